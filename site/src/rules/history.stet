@@ -1,0 +1,97 @@
+// Replays the undo stack, to find which action each undo and redo was about.
+import ./log { Command, Verb }
+
+pub type History {
+  pub readonly verbs: List<Verb> = [],
+  // For each undo or redo, the action that it took back or restored, if there was one.
+  pub readonly targets: List<Size?> = [],
+  // For each action that's undone now, the undo that did it.
+  pub readonly undone_by: List<Size?> = [],
+  // For each command, the newest action that was in force just before it.
+  pub readonly parents: List<Size?> = [],
+  undoable: List<Size> = [],
+  redoable: List<Size> = [],
+}
+  claim @targets.size == @verbs.size and @undone_by.size == @verbs.size
+  claim @parents.size == @verbs.size
+  claim every action in @undoable { action < @verbs.size and @verbs[action].is_action() }
+  claim every action in @redoable { action < @verbs.size and @verbs[action].is_action() }
+  claim every i, target in @targets {
+    if target is some(action) { action < i and @verbs[action].is_action() }
+  }
+  // An action counts as undone if, and only if, an undo was the last thing to touch it.
+  claim every undo, target in @targets {
+    if target is some(action) and @verbs[undo] == :undo {
+      @undone_by[action] == undo or any later in undo + 1..@verbs.size { @targets[later] == action }
+    }
+  }
+  claim every action, by in @undone_by {
+    if by is some(undo) {
+      undo < @verbs.size
+        and @verbs[undo] == :undo
+        and @targets[undo] == action
+        and every later in undo + 1..@verbs.size { @targets[later] != action }
+    }
+  }
+
+// An undo takes back the newest action in force, and a redo restores the latest one taken back. A
+// new action abandons all that could have been redone.
+fn History.record(edit self, verb: Verb) {
+  claim @verbs == old @verbs + [verb]
+  claim if verb == :undo { @targets[old @verbs.size] == old @undoable.last() }
+  claim if verb == :redo { @targets[old @verbs.size] == old @redoable.last() }
+  claim if verb.is_action() { @undoable.last() == old @verbs.size and @redoable.is_empty() }
+
+  position = @verbs.size
+  parent = @undoable.last()
+  var target: Size? = none
+  match verb {
+    :undo => {
+      target = @undoable.pop()
+      if target is some(action) {
+        @redoable.push(action)
+        @undone_by[action] = position
+      }
+    }
+    :redo => {
+      target = @redoable.pop()
+      if target is some(action) {
+        @undoable.push(action)
+        @undone_by[action] = none
+      }
+    }
+    else => {
+      @undoable.push(position)
+      @redoable.clear()
+    }
+  }
+
+  @verbs.push(verb)
+  @targets.push(target)
+  @undone_by.push(none)
+  @parents.push(parent)
+}
+
+pub fn replay(commands: [Command]) -> History {
+  claim result.verbs == commands.map(command => command.verb)
+
+  var history = History {}
+  for command in commands { history.record(command.verb) }
+
+  history
+}
+
+fn followed_by(take history: History, verb: Verb) -> History? {
+  history.record(verb)
+  history
+}
+
+// An undo marks its action as undone, and a redo straight after it leaves no trace of that.
+pub proof fn redo_cancels_undo(before: History, undone: History, redone: History, action: Size) {
+  require before.undoable.last() == action
+  require followed_by(before, :undo) == some(undone)
+  require followed_by(undone, :redo) == some(redone)
+  claim undone.undone_by[action] == before.verbs.size
+  claim redone.undone_by[action] is none
+  claim redone.undoable == before.undoable and redone.redoable == before.redoable
+}
