@@ -1,0 +1,176 @@
+// Decides what became of each editing action.
+import ./log { Command }
+
+pub table Fate | label: Str    | meaning: Str {
+  surviving    | "Surviving"   | "It's in the final design"
+  undone       | "Undone"      | "Taken back for good"
+  overwritten  | "Overwritten" | "Replaced by later work"
+  deleted      | "Deleted"     | "Gone with its object"
+}
+
+// An action's fate, with the position of the command that ended it.
+pub type Verdict = surviving | undone(by: Size) | overwritten(by: Size) | deleted(by: Size)
+
+pub fn Verdict.fate(self) -> Fate {
+  match self {
+    :surviving => :surviving
+    :undone(_) => :undone
+    :overwritten(_) => :overwritten
+    :deleted(_) => :deleted
+  }
+}
+
+pub fn Verdict.ended_by(self) -> Size? {
+  match self {
+    :surviving => none
+    :undone(by) | :overwritten(by) | :deleted(by) => by
+  }
+}
+
+// Deleting an object, or creating it afresh, wipes out all the work on it. An edit only wipes out
+// an edit of the same property. Nothing wipes out a deletion, since what it removed stays removed.
+spec fn wipes_out(later: Command, earlier: Command) -> Bool {
+  earlier.verb is :create | :modify and later.object == earlier.object and match later.verb {
+    :create | :delete => true
+    :modify => earlier.verb == :modify and later.property == earlier.property
+    :undo | :redo => false
+  }
+}
+
+// Whether no action that's still in force wipes out `action` before the position `until`.
+spec fn lasts_until(commands: [Command], undone_by: [Size?], action: Size, until: Size) -> Bool {
+  require action < commands.size and until <= commands.size and undone_by.size == commands.size
+
+  every later in action + 1..until {
+    undone_by[later] is not none or not wipes_out(commands[later], commands[action])
+  }
+}
+
+// The rule: an action that's undone is just that. Any other is judged by the first action still in
+// force that wiped it out, and survives if there's none.
+pub spec fn is_fair(
+  commands: [Command],
+  undone_by: [Size?],
+  action: Size,
+  verdict: Verdict,
+) -> Bool {
+  require action < commands.size and undone_by.size == commands.size
+
+  match verdict {
+    :undone(by) => undone_by[action] == by
+    :surviving =>
+      undone_by[action] is none and lasts_until(commands, undone_by, action, commands.size)
+    :overwritten(by) | :deleted(by) => {
+      undone_by[action] is none
+        and action < by < commands.size
+        and undone_by[by] is none
+        and wipes_out(commands[by], commands[action])
+        and lasts_until(commands, undone_by, action, by)
+        and (verdict is :deleted(_)) == (commands[by].verb == :delete)
+    }
+  }
+}
+
+// The rule never allows an action two verdicts.
+pub proof fn only_one_verdict(
+  commands: [Command],
+  undone_by: [Size?],
+  action: Size,
+  a: Verdict,
+  b: Verdict,
+) {
+  require action < commands.size and undone_by.size == commands.size
+  require is_fair(commands, undone_by, action, a) and is_fair(commands, undone_by, action, b)
+  claim a == b
+}
+
+// Returns a verdict for each action, and none for each undo or redo.
+pub fn judge(commands: [Command], undone_by: [Size?]) -> List<Verdict?> {
+  require undone_by.size == commands.size
+  claim result.size == commands.size
+  claim every i, command in commands { (result[i] is not none) == command.verb.is_action() }
+  claim every i, found in result {
+    if found is some(verdict) { is_fair(commands, undone_by, i, verdict) }
+  }
+
+  // No tool gets credit for work on an object that was later deleted for good.
+  claim every later, deletion in commands {
+    every i in 0..later {
+      if deletion.verb == :delete
+          and undone_by[later] is none
+          and commands[i].object == deletion.object {
+        commands[i].verb == :delete or result[i] != some(Verdict.surviving)
+      }
+    }
+  }
+
+  // Going backward, these hold the nearest later action in force: the creation or deletion of each
+  // object, and the edit of each of its properties.
+  var next_reset = Map<Text, Size>()
+  var next_edit = Map<(Text, Text), Size>()
+  var verdicts = List<Verdict?>.filled(commands.size, none)
+  for i, command in reverse commands {
+    invariant every done, found in verdicts {
+      if found is some(verdict) { is_fair(commands, undone_by, done, verdict) }
+    }
+
+    invariant every object, at in next_reset {
+      i <= at < commands.size
+        and undone_by[at] is none
+        and commands[at].verb is :create | :delete
+        and commands[at].object == object
+    }
+
+    invariant every slot, at in next_edit {
+      i <= at < commands.size
+        and undone_by[at] is none
+        and commands[at].verb == :modify
+        and (commands[at].object, commands[at].property) == slot
+    }
+
+    invariant every at, later in commands {
+      if at >= i and undone_by[at] is none and later.verb is :create | :delete {
+        next_reset.get(later.object) is some(nearest) and nearest <= at
+      }
+    }
+
+    invariant every at, later in commands {
+      if at >= i and undone_by[at] is none and later.verb == :modify {
+        next_edit.get((later.object, later.property)) is some(nearest) and nearest <= at
+      }
+    }
+
+    if not command.verb.is_action() { continue }
+    if undone_by[i] is some(undo) {
+      verdicts[i] = Verdict.undone(undo)
+      continue
+    }
+
+    reset = next_reset.get(command.object)
+    if command.verb == :modify {
+      ender = earliest(reset, next_edit.get((command.object, command.property)))
+      verdicts[i] = verdict_by(commands, ender)
+      next_edit[(command.object, command.property)] = i
+    } else {
+      verdicts[i] = if command.verb == :create {
+        verdict_by(commands, reset)
+      } else {
+        Verdict.surviving
+      }
+
+      next_reset[command.object] = i
+    }
+  }
+
+  verdicts
+}
+
+fn earliest(a: Size?, b: Size?) -> Size? {
+  first = a else return b
+  min(first, b else first)
+}
+
+fn verdict_by(commands: [Command], ender: Size?) -> Verdict {
+  by = ender else return :surviving
+  if commands[by].verb == :delete { :deleted(by) } else { :overwritten(by) }
+}

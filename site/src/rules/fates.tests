@@ -1,0 +1,89 @@
+import ./history
+import ./logs { Move, commands_of, create, delete, modify, redo, undo }
+
+fn verdicts_of(commands: [Command]) -> List<Verdict> {
+  judge(commands, history.replay(commands).undone_by).filter_map(verdict => verdict)
+}
+
+test "an edit is overwritten only by an edit of the same property of the same object" {
+  commands = [
+    create(0, "A"), modify(1, "A", "height"), modify(2, "A", "color"), modify(3, "B", "height"),
+    modify(4, "A", "height"),
+  ]
+  expect verdicts_of(commands) == [:surviving, :overwritten(4), :surviving, :surviving, :surviving]
+}
+
+test "an edit that was overwritten stays so when its object is deleted" {
+  commands = [create(0, "A"), modify(1, "A", "height"), modify(2, "A", "height"), delete(3, "A")]
+  expect verdicts_of(commands) == [:deleted(3), :overwritten(2), :deleted(3), :surviving]
+}
+
+test "an action that's undone harms nothing" {
+  commands = [modify(0, "A", "height"), modify(1, "A", "height"), delete(2, "A"), undo(3), undo(4)]
+  expect verdicts_of(commands) == [:surviving, :undone(4), :undone(3)]
+}
+
+test "an action that's undone and redone is judged by what happens afterward" {
+  start: List<Command> = [modify(0, "A", "height"), undo(1), redo(2)]
+  expect verdicts_of(start)[0] == :surviving
+  expect verdicts_of(start + [undo(3)])[0] == :undone(3)
+  expect verdicts_of(start + [modify(3, "A", "height")])[0] == :overwritten(3)
+  expect verdicts_of(start + [delete(3, "A")])[0] == :deleted(3)
+}
+
+test "using a name again doesn't bring back the old object's work" {
+  commands = [
+    create(0, "A"), delete(1, "A"), create(2, "A"), modify(3, "A", "color"), create(4, "A"),
+  ]
+  expect verdicts_of(commands)
+    == [:deleted(1), :surviving, :overwritten(4), :overwritten(4), :surviving]
+}
+
+// A plain model works as a simple editor does. It keeps a whole copy of the document for each undo
+// level, and each copy lists the actions that went into it, with their fates so far.
+type Document = List<(Int, Fate)>
+
+fn applied(take document: Document, commands: [Command], position: Int) -> Document {
+  command = commands[position]
+  for edit entry in document {
+    earlier = commands[entry.0]
+    if entry.1 != :surviving or earlier.verb == :delete or earlier.object != command.object {
+      continue
+    }
+
+    if command.verb == :delete {
+      entry.1 = :deleted
+    } else if command.verb == :create or earlier.property == command.property {
+      entry.1 = :overwritten
+    }
+  }
+
+  document.push((position, :surviving))
+  document
+}
+
+test "the fates match those of an editor that copies its document at each step" (
+  moves: List<Move>,
+) {
+  commands = commands_of(moves)
+  var versions: List<Document> = [[]]
+  var current = 0
+  for position, command in commands {
+    match command.verb {
+      :undo => current = max(current - 1, 0)
+      :redo => current = min(current + 1, versions.size - 1)
+      else => {
+        versions.truncate(current + 1)
+        versions.push(applied(versions[current], commands, position))
+        current += 1
+      }
+    }
+  }
+
+  verdicts = judge(commands, history.replay(commands).undone_by)
+  for position, command in commands {
+    if not command.verb.is_action() { continue }
+    expected = versions[current].first_where(entry => entry.0 == position)?.1 else Fate.undone
+    expect verdicts[position]?.fate() == expected
+  }
+}

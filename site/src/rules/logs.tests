@@ -1,0 +1,56 @@
+// Short ways to write logs in tests. Times are in seconds.
+import ./log { Command, Verb }
+
+pub fn create(second: u32, object: Str, tool: Str = "Wall") -> Command {
+  Command { at: Int(second) * 1000, verb: :create, tool, object }
+}
+
+pub fn modify(second: u32, object: Str, property: Str, tool: Str = "Move") -> Command {
+  Command { at: Int(second) * 1000, verb: :modify, tool, object, property }
+}
+
+pub fn delete(second: u32, object: Str) -> Command {
+  Command { at: Int(second) * 1000, verb: :delete, tool: "Delete", object }
+}
+
+pub fn undo(second: u32) -> Command { Command { at: Int(second) * 1000, verb: :undo } }
+
+pub fn redo(second: u32) -> Command { Command { at: Int(second) * 1000, verb: :redo } }
+
+// With so few objects, properties and tools, generated commands often meet.
+pub table Object | text: Str {
+  first_wall     | "Wall 1"
+  second_wall    | "Wall 2"
+  roof           | "Roof"
+}
+
+pub type Property = height | color
+pub type Tool = pen | brush | ruler
+
+pub table Pause | seconds: Int {
+  instant       | 0
+  brief         | 7
+  at_the_limit  | 300
+  just_idle     | 301
+  lunch         | 3600
+}
+
+pub data Move { pause: Pause, verb: Verb, tool: Tool, object: Object, property: Property }
+
+// A log always has a command, so this begins with one of its own.
+pub fn commands_of(moves: [Move]) -> List<Command> {
+  var commands: List<Command> = [create(0, "Roof")]
+  var at = 0
+  for move in moves {
+    at += move.pause.seconds * 1000
+    var command = Command { at, verb: move.verb }
+    if move.verb.is_action() {
+      (command.tool, command.object) = (move.tool.name, move.object.text)
+    }
+
+    if move.verb == :modify { command.property = move.property.name }
+    commands.push(command)
+  }
+
+  commands
+}
