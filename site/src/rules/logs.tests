@@ -1,5 +1,11 @@
 // Short ways to write logs in tests. Times are in seconds.
-import ./log { Command, Verb }
+import ./log { Command, Log, Verb }
+import ./steps { Step }
+
+// A gap of over five minutes is idle.
+pub fn steps_of(commands: [Command]) -> List<Step> {
+  steps.of(Log.of(commands) else panic("a test's log is in order"), 300_000)
+}
 
 pub fn create(second: u32, object: Str, tool: Str = "Wall") -> Command {
   Command { at: Int(second) * 1000, verb: :create, tool, object }

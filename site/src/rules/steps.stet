@@ -1,0 +1,60 @@
+// Joins each command to its fate and its time. Everything that the page shows comes from these.
+import ./fates { Fate, Verdict }
+import ./history
+import ./log { Command, Log }
+
+pub type Millis = Int where it >= 0
+
+pub data Step {
+  command: Command,
+  verdict: Verdict?,
+  target: Size?,  // The action that an undo or a redo was about.
+  parent: Size?,  // The newest action that was in force just before this command.
+  // The gap since the command before is either all work or all idle.
+  work: Millis,
+  idle: Millis,
+}
+
+pub fn Step.fate(self) -> Fate? { @verdict?.fate() }
+
+pub fn Step.ended_by(self) -> Size? { (try @verdict).ended_by() }
+
+// Whether this is an action that didn't reach the final design.
+pub fn Step.is_lost(self) -> Bool { @ended_by() is not none }
+
+// A command is stamped when it finishes, so it took the time since the one before. A gap that's
+// longer than `idle_limit` is a break, and none of it is charged.
+pub fn of(log: Log, idle_limit: Millis) -> List<Step> {
+  claim result.size == log.commands.size
+  claim every i, step in result { identical(step.command, log.commands[i]) }
+  claim every step in result { (step.verdict is not none) == step.command.verb.is_action() }
+  spec undone_by = history.replay(log.commands).undone_by
+  claim every i, step in result {
+    if step.verdict is some(verdict) { fates.is_fair(log.commands, undone_by, i, verdict) }
+  }
+
+  claim every step in result { step.work <= idle_limit }
+  claim result[0].work == 0 and result[0].idle == 0
+  claim every i in 1..result.size {
+    gap = log.commands[i].at - log.commands[i - 1].at
+    (result[i].work, result[i].idle) == if gap > idle_limit { (0, gap) } else { (gap, 0) }
+  }
+
+  replayed = history.replay(log.commands)
+  verdicts = fates.judge(log.commands, replayed.undone_by)
+  var steps = List<Step>()
+  for i, command in log.commands {
+    gap = if i == 0 { 0 } else { command.at - log.commands[i - 1].at }
+    idle = if gap > idle_limit { gap } else { 0 }
+    steps.push(Step {
+      command,
+      verdict: verdicts[i],
+      target: replayed.targets[i],
+      parent: replayed.parents[i],
+      work: gap - idle,
+      idle,
+    })
+  }
+
+  steps
+}
