@@ -1,0 +1,23 @@
+import ./logs { Move, commands_of, create, delete, modify, steps_of, undo }
+
+test "tools are ranked by time lost, and not by time spent or by actions lost" {
+  ranked = rank(steps_of([
+    create(0, "A"), create(200, "B"),
+    modify(203, "A", "x"), modify(207, "A", "x"), modify(212, "A", "x"),
+    create(242, "C", tool: "Stair"), undo(250),
+    create(270, "D", tool: "Roof"), delete(271, "D"),
+  ]))
+  expect ranked.map(score => "{score.tool} {score.time.lost() / 1000}")
+    == ["Stair 30", "Roof 20", "Move 7", "Delete 0", "Wall 0"]
+}
+
+test "a tool isn't blamed for the lunch before it was used" {
+  ranked = rank(steps_of([create(0, "A"), create(3600, "B", tool: "Stair"), undo(3601)]))
+  expect ranked[0] == Score { tool: "Stair", actions: Tally { undone: 1 } }
+}
+
+test "the tools' losses add up to the log's" (moves: List<Move>) {
+  all = steps_of(commands_of(moves))
+  expect rank(all).sum(score => score.time.lost()) == totals.of(all).time.lost()
+  expect rank(all).sum(score => score.actions.lost()) == all.count(step => step.is_lost())
+}
