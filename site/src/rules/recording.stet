@@ -1,0 +1,126 @@
+// Reads a volunteer's log from CSV.
+import csv
+import time
+import ./log { Command, Instant, Log, Verb }
+
+// Times are shown on the architect's own clock, which is `utc_offset` minutes ahead of UTC.
+pub data Recording { name: Text, log: Log, utc_offset: time.Offset = 0 }
+
+// One bad line refuses the whole log, since every undo after it could land on the wrong action.
+pub data Unreadable { line: Int, reason: Text }
+
+pub const column_names: List<Text> = ["time", "action", "tool", "object", "property", "value"]
+
+pub fn read(name: Str, text: Str) -> Recording fails Unreadable {
+  read_rows(name, text) catch csv.ParseError(error) {
+    fail Unreadable { line: error.line, reason: "it isn't valid CSV ({error.kind.message()})" }
+  }
+}
+
+fn read_rows(name: Str, text: Str) -> Recording {
+  separator = csv.guess_separator(text)
+  repaired = csv.repair(text, separator)
+  var reader = csv.reader(repaired, separator)
+  if not reader.next() { fail Unreadable { line: 1, reason: "the file is empty" } }
+  header = read_header(reader.row, reader.line)
+
+  var commands = List<Command>()
+  var utc_offset: time.Offset = 0
+  while reader.next() {
+    if reader.row.all(cell => cell.is_blank()) { continue }
+    row = Row { header, cells: reader.row, line: reader.line }
+    (at, offset) = row.time()
+    match commands.last()?.at {
+      none => utc_offset = offset
+      some(before) => if at < before {
+        fail row.problem("its time is earlier than the line before")
+      }
+    }
+
+    commands.push(row.command(at))
+  }
+
+  log = Log.of(commands) else fail Unreadable { line: 1, reason: "no commands follow the header" }
+  Recording { name, log, utc_offset }
+}
+
+fn read_header(cells: [Text], line: Int) -> List<Text> {
+  header = cells.map(cell => cell.trim().lower_ascii())
+  for name in column_names {
+    count = header.count(other => other == name)
+    if count > 1 {
+      fail Unreadable { line, reason: "the header has “{name}” twice" }
+    }
+
+    if count == 0 and name is "time" | "action" | "tool" | "object" {
+      fail Unreadable { line, reason: "the header has no “{name}” column" }
+    }
+  }
+
+  header
+}
+
+type Row { header: [Text], cells: [Text], line: Int }
+
+fn Row.problem(self, reason: Str) -> Unreadable { Unreadable { line: @line, reason } }
+
+// A row may stop early, as an undo's often does.
+fn Row.cell(self, name: Str) -> Str {
+  column = @header.find_where(other => other == name) else return ""
+  if column < @cells.size { @cells[column].trim() } else { "" }
+}
+
+fn Row.required(self, name: Str) -> Str {
+  if @cell(name).is_empty() { fail @problem("it has no {name}") }
+  @cell(name)
+}
+
+// A time with no zone is shown as it's written.
+fn Row.time(self) -> (Instant, time.Offset) {
+  written = @required("time")
+  stamp = written.replace(" ", "T")
+  parse_time(stamp)
+    else parse_time("{stamp}Z")
+    else fail @problem("“{written.first_bytes(40)}” isn't a time such as 2027-01-04 09:30:00")
+}
+
+fn parse_time(text: Str) -> (Instant, time.Offset)? {
+  (stamp, offset) = time.Timestamp.parse_zoned(text) catch _ { return none }
+  (try Instant.of(stamp.moment().ms()), offset)
+}
+
+table verb_named(word: Str) -> Verb? {
+  "create" => :create
+  "edit"   => :modify
+  "delete" => :delete
+  "undo"   => :undo
+  "redo"   => :redo
+  else     => none
+}
+
+fn Row.command(self, at: Instant) -> Command {
+  if @cells.size > @header.size and @cells[@header.size..].any(cell => not cell.is_blank()) {
+    fail @problem("it has more cells than the header")
+  }
+
+  word = @required("action")
+  verb = verb_named(word.lower_ascii())
+    else fail @problem("“{word.first_bytes(40)}” isn't create, edit, delete, undo or redo")
+  if not verb.is_action() { return Command { at, verb } }
+
+  var command = Command {
+    at,
+    verb,
+    tool: @required("tool"),
+    object: @required("object"),
+    value: @cell("value"),
+  }
+
+  if verb == :modify {
+    // If a log doesn't say what an edit changed, the best guess is that each tool changes one
+    // thing.
+    command.property = if @cell("property").is_empty() { @cell("tool") } else { @cell("property") }
+  }
+
+  command
+}
