@@ -1,5 +1,6 @@
 // A command log, as the rest of the page sees it. A command is known by its position in the log.
 import time
+import ./shape { Shape }
 
 // Milliseconds since 1970, within the years that a timestamp can name.
 pub type Instant = Int where time.min_millis <= it <= time.max_millis
@@ -17,6 +18,7 @@ pub data Command {
   object: Text = "",
   property: Text = "",
   value: Text = "",
+  shape: Shape = [],  // The object's new outline, if this command changed it.
 }
 
 pub type Log { pub readonly commands: List<Command> }

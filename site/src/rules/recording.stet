@@ -2,6 +2,7 @@
 import csv
 import time
 import ./log { Command, Instant, Log, Verb }
+import ./shape
 
 // Times are shown on the architect's own clock, which is `utc_offset` minutes ahead of UTC.
 pub data Recording { name: Text, log: Log, utc_offset: time.Offset = 0 }
@@ -9,7 +10,7 @@ pub data Recording { name: Text, log: Log, utc_offset: time.Offset = 0 }
 // One bad line refuses the whole log, since every undo after it could land on the wrong action.
 pub data Unreadable { line: Int, reason: Text }
 
-pub const column_names: List<Text> = ["time", "action", "tool", "object", "property", "value"]
+const column_names: List<Text> = ["time", "action", "tool", "object", "property", "value", "shape"]
 
 pub fn read(name: Str, text: Str) -> Recording fails Unreadable {
   read_rows(name, text) catch csv.ParseError(error) {
@@ -114,6 +115,7 @@ fn Row.command(self, at: Instant) -> Command {
     tool: @required("tool"),
     object: @required("object"),
     value: @cell("value"),
+    shape: shape.parse(@cell("shape")) else fail @problem("its shape isn't like “wall 0 0 6 0”"),
   }
 
   if verb == :modify {

@@ -1,4 +1,4 @@
-const header = "time,action,tool,object,property,value\n"
+const header = "time,action,tool,object,property,value,shape\n"
 
 fn problem_with(text: Str) -> Text {
   _ = read("log", text) catch problem { return "{problem.line}: {problem.reason}" }
@@ -57,7 +57,9 @@ test "a bad line is named" {
   expect problem_with(next + "orbit") == "3: “orbit” isn't create, edit, delete, undo or redo"
   expect problem_with(next + "create,,A") == "3: it has no tool"
   expect problem_with(next + "create,Wall") == "3: it has no object"
-  expect problem_with(next + "edit,Move,Wall,north,x,1") == "3: it has more cells than the header"
+  expect problem_with(next + "create,Wall,A,,,wall 0") == "3: its shape isn't like “wall 0 0 6 0”"
+  expect problem_with(next + "edit,Move,Wall,north,x,1,wall")
+    == "3: it has more cells than the header"
 }
 
 test "no text makes the reader panic" (text: Text) {
