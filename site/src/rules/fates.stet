@@ -2,10 +2,10 @@
 import ./log { Command }
 
 pub table Fate | label: Str    | meaning: Str {
-  surviving    | "Surviving"   | "It's in the final design"
-  undone       | "Undone"      | "Taken back for good"
-  overwritten  | "Overwritten" | "Replaced by later work"
-  deleted      | "Deleted"     | "Gone with its object"
+  surviving    | "Surviving"   | "in the final design"
+  undone       | "Undone"      | "taken back for good"
+  overwritten  | "Overwritten" | "replaced later"
+  deleted      | "Deleted"     | "lost with the object"
 }
 
 // An action's fate, with the position of the command that ended it.

@@ -1,0 +1,17 @@
+// The logs that are open, and all that's worked out from the one that's showing.
+import ../rules/recording { Recording }
+import ../rules/steps
+import ../rules/totals
+import ../samples/samples
+
+pub var recordings: List<Recording> = samples.all()
+pub var chosen: Size = 0
+pub var idle_minutes: u8 = 5
+
+pub live current = @recordings[@chosen]
+pub live all_steps = steps.of(@current.log, Int(@idle_minutes) * 60_000)
+pub live sums = totals.of(@all_steps)
+
+pub fn choose(position: Size) { @chosen = position }
+
+pub fn set_idle_minutes(minutes: u8) { @idle_minutes = minutes }

@@ -1,0 +1,53 @@
+// The log's verdict in one sentence, and the four fates, which are also the key to the colors.
+import ../rules/fates { Fate }
+import ../state/study
+import ../words
+import ./tally_bar { TallyBar }
+
+pub view Summary() {
+  live time = study.sums.time
+
+  <section class="summary" aria-label="Summary">
+    <div>
+      <h2>
+        if @time.total() == 0 {
+          "No editing time was charged in this log."
+        } else {
+          <strong>{words.share(@time.surviving, @time.total())}</strong>
+          " of {words.duration(@time.total())} of editing reached the final design."
+        }
+      </h2>
+      <Uncharged/>
+    </div>
+    <div>
+      <TallyBar tally={@time} scale={@time.total()} order={Fate.all}/>
+      <dl>
+        for fate in Fate.all {
+          <div class="fate-{fate.name}">
+            <dt>{fate.label}</dt>
+            <dd class="time">{words.duration(@time.of(fate))}</dd>
+            <dd class="count">
+              "{study.sums.actions.of(fate).with_noun("action", "actions")} {fate.meaning}"
+            </dd>
+          </div>
+        }
+      </dl>
+    </div>
+  </section>
+}
+
+view Uncharged() {
+  <p class="uncharged">
+    <span>
+      "No tool is charged for {words.duration(study.sums.backtracking)} of undoing and redoing, "
+      "or for {words.duration(study.sums.idle)} in {study.sums.breaks.with_noun("idle gap", "idle gaps")} of over "
+    </span>
+    <select
+      aria-label="Idle limit"
+      value={study.idle_minutes}
+      on.change={study.set_idle_minutes(value)}
+    >
+      for minutes in [1, 2, 5, 10, 30] { <option value="{minutes}">"{minutes} min"</option> }
+    </select>
+  </p>
+}
