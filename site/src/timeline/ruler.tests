@@ -1,0 +1,46 @@
+import ../rules/logs { Move, commands_of, create, steps_of }
+import ./axis { Axis }
+import ./viewport { Viewport }
+
+// These have two minutes of work on a Thursday, and two more on the Saturday.
+fn two_sittings(is_folded: Bool) -> Axis {
+  Axis(
+    steps_of([create(30, "A"), create(150, "B"), create(172_830, "C"), create(172_950, "D")]),
+    is_folded,
+  )
+}
+
+fn whole(axis: Axis, width: F64) -> Frame {
+  Frame { axis, viewport: Viewport(0, axis.length, axis.length), width }
+}
+
+fn described(marks: [Mark]) -> List<Text> {
+  marks.map(mark => "{mark.label} at {mark.x.to_fixed(0)}")
+}
+
+test "a folded axis skips the times and the days in its gaps" {
+  // The axis has 20 + 120 + 30 + 20 + 120 seconds, at two pixels each.
+  axis = two_sittings(true)
+  frame = whole(axis, 620.0)
+  expect described(ticks(frame, 0))
+    == ["00:01 at 100", "00:02 at 220", "00:01 at 440", "00:02 at 560"]
+  expect described(days(frame, 0)) == ["Thu 1 Jan at 0", "Sat 3 Jan at 340"]
+  expect described(gaps(frame)) == ["Idle for 47 h 58 min at 280"]
+}
+
+test "an unfolded axis has every day" {
+  axis = two_sittings(false)
+  expect days(whole(axis, 620.0), 0).map(mark => mark.label) == ["Thu 1 Jan", "Fri 2 Jan", ""]
+}
+
+test "labels are on the architect's clock" {
+  axis = two_sittings(true)
+  expect ticks(whole(axis, 620.0), -3_600_000)[0].label == "23:01"
+  expect days(whole(axis, 620.0), -3_600_000)[0].label == "Wed 31 Dec"
+}
+
+test "ticks never crowd each other" (moves: List<Move>, is_folded: Bool) {
+  axis = Axis(steps_of(commands_of(moves)), is_folded)
+  marks = ticks(whole(axis, 900.0), 0)
+  for i in 1..marks.size { expect marks[i].x - marks[i - 1].x > 50.0 }
+}
