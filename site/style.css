@@ -21,6 +21,7 @@
 .fate-undone { --fate: var(--undone) }
 .fate-overwritten { --fate: var(--overwritten); --on-fate: #171614 }
 .fate-deleted { --fate: var(--deleted) }
+.fate-none { --fate: light-dark(#dedad0, #45423c); --on-fate: var(--foreground) }
 
 main {
   display: grid;
@@ -30,3 +31,24 @@ main {
   margin-inline: auto;
   padding: 0.75rem clamp(0.75rem, 2vw, 2rem) 2rem;
 }
+
+.panel {
+  min-width: 0;
+  overflow: clip;
+  border: 1px solid var(--border);
+  border-radius: 10px;
+  background: var(--card);
+}
+
+.panel > header {
+  display: flex;
+  flex-wrap: wrap;
+  gap: 0.4rem 0.75rem;
+  align-items: center;
+  min-height: 3rem;
+  padding: 0.45rem 0.9rem;
+  border-bottom: 1px solid var(--border);
+}
+
+.panel > header h2 { font-size: 1.1rem }
+.panel > header p { flex: 1 1 10rem; margin: 0; color: var(--muted-foreground); font-size: 0.8125rem }

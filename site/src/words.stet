@@ -1,5 +1,30 @@
-// Writes times and shares for people to read.
+// Writes commands, times and shares for people to read.
 import time
+import ./rules/fates { Fate }
+import ./rules/log { Command }
+
+pub fn tool(of: Command) -> Str {
+  match of.verb {
+    :undo => "Undo"
+    :redo => "Redo"
+    else => of.tool
+  }
+}
+
+pub fn command(of: Command) -> Text {
+  match of.verb {
+    :create => "Created {of.object}"
+    :modify if of.value.is_empty() => "Edited {of.object} ({of.property})"
+    :modify => "Set the {of.property} of {of.object} to {of.value}"
+    :delete => "Deleted {of.object}"
+    :undo | :redo => tool(of)
+  }
+}
+
+// The class that gives a fate its color. An undo or a redo has no fate, and is gray.
+pub fn fate_class(fate: Fate?) -> HtmlName {
+  if fate is some(known) { "fate-{known.name}" } else { "fate-none" }
+}
 
 // Rounds to the two largest units.
 pub fn duration(millis: Int) -> Text {

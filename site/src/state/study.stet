@@ -9,6 +9,7 @@ pub var chosen: Size = 0
 pub var idle_minutes: u8 = 5
 
 pub live current = @recordings[@chosen]
+pub live clock_offset = @current.utc_offset * 60_000
 pub live all_steps = steps.of(@current.log, Int(@idle_minutes) * 60_000)
 pub live sums = totals.of(@all_steps)
 

@@ -1,0 +1,54 @@
+// From far away, commands are too thin to see, so the timeline shows a column for each few pixels.
+import ../rules/fates { Fate }
+import ../rules/steps { Step }
+import ../rules/totals { Tally }
+import ./frame { Frame }
+import ./scene
+
+const column_pixels = 6.0
+
+// `filled` says how much of the column's `span` each fate takes, and `depth` how far its longest
+// abandoned branch hangs.
+pub data Column { x: F64, width: F64, span: Int, filled: Tally = Tally {}, depth: Int = 0 }
+
+pub data Band { key fate: Fate, y: F64, height: F64 }
+
+// Columns start at multiples of their span, so that they don't flicker as the timeline is dragged.
+pub fn gather(frame: Frame, steps: [Step], depths: [Int]) -> List<Column> {
+  span = frame.reach(column_pixels)
+  var columns = List<Column>()
+  for index in frame.viewport.start / span..frame.viewport.end().ceil_div(span) {
+    (from, to) = (index * span, (index + 1) * span)
+    var column = Column {
+      x: frame.x(from),
+      width: max(frame.x(to) - frame.x(from) - 1.0, 0.0),
+      span,
+    }
+
+    for position in frame.axis.command_at(from)..=frame.axis.command_at(to - 1) {
+      slot = frame.axis.slots[position]
+      overlap = min(slot.end, to) - max(slot.start, from)
+      fate = steps[position].fate() else continue
+      if overlap <= 0 { continue }
+      column.filled.add(fate, overlap)
+      column.depth = max(column.depth, depths[position])
+    }
+
+    columns.push(column)
+  }
+
+  columns
+}
+
+// Stacks the work that stayed in the trunk. What was undone leaves a notch, and hangs below it.
+pub fn Column.bands(self) -> List<Band> {
+  var bands = List<Band>()
+  var y = scene.trunk_bottom
+  for fate in [Fate.surviving, Fate.overwritten, Fate.deleted] {
+    height = (scene.trunk_bottom - scene.trunk_top) * F64(@filled.of(fate)) / F64(@span)
+    y -= height
+    if height > 0.0 { bands.push(Band { fate, y, height }) }
+  }
+
+  bands
+}

@@ -1,0 +1,31 @@
+import ../rules/logs { create, delete, modify, redo, steps_of, undo }
+import ./axis { Axis }
+import ./viewport { Viewport }
+
+test "a branch of a branch hangs from where it forked" {
+  all = steps_of([
+    create(0, "A"), create(1, "B"), create(2, "C"), undo(3), create(4, "D"), undo(5), undo(6),
+    create(7, "E"), undo(8), redo(9),
+  ])
+  expect scene.depths(all) == [0, 1, 2, 2, 2, 2, 1, 0, 0, 0]
+}
+
+test "a command that straddles two columns is shared between them" {
+  // These lie at 0-20, 20-50, 50-60, 60-70, 70-75 and 75-80 seconds, and a column holds 40.
+  all = steps_of([
+    create(0, "A"), modify(30, "B", "x"), modify(40, "B", "x"), create(50, "C"), undo(55),
+    delete(60, "A"),
+  ])
+  axis = Axis(all, true)
+  found = gather(
+    Frame { axis, viewport: Viewport(0, 80_000, 80_000), width: 12.0 },
+    all,
+    scene.depths(all),
+  )
+  expect found.map(column => column.depth) == [0, 1]
+  expect found[0].filled == Tally { deleted: 20_000, overwritten: 20_000 }
+  expect found[1].bands() == [
+    Band { fate: :surviving, y: 128.0, height: 30.0 },
+    Band { fate: :overwritten, y: 108.0, height: 20.0 },
+  ]
+}

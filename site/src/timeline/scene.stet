@@ -1,0 +1,81 @@
+// Places the commands in the picture. Actions that stayed in force form the trunk, and each
+// abandoned branch hangs below it, a level deeper for every action.
+import ../rules/steps { Step }
+import ./frame { Frame }
+
+pub const height = 340.0
+pub const trunk_top = 78.0
+pub const trunk_bottom = 158.0
+const branch_height = 22.0
+
+// With less room than this for each command, they're gathered into columns.
+const pixels_per_command = 7.0
+
+pub fn shows_commands(frame: Frame) -> Bool {
+  F64(frame.last() - frame.first() + 1) * pixels_per_command <= frame.width
+}
+
+// How far each command hangs below the trunk. An undo or a redo is level with its action.
+pub fn depths(steps: [Step]) -> List<Int> {
+  var found = List<Int>()
+  for step in steps {
+    depth = if step.fate() == :undone {
+      1 + if step.parent is some(parent) { found[parent] } else { 0 }
+    } else if step.target is some(action) {
+      found[action]
+    } else {
+      0
+    }
+
+    found.push(depth)
+  }
+
+  found
+}
+
+// The levels get closer as they go down, so that a branch of any length fits.
+pub fn level_top(depth: Int) -> F64 {
+  (trunk_bottom + 14.0 + 140.0 * (1.0 - (-0.2 * F64(depth - 1)).exp())).round()
+}
+
+pub data Block { key position: Size, x: F64, y: F64, width: F64, height: F64 }
+
+pub fn block(frame: Frame, steps: [Step], depths: [Int], position: Size) -> Block {
+  slot = frame.axis.slots[position]
+  (top, tall) = if depths[position] > 0 {
+    (level_top(depths[position]), branch_height)
+  } else if steps[position].verdict is none {
+    (trunk_bottom - branch_height - 2.0, branch_height)
+  } else {
+    (trunk_top, trunk_bottom - trunk_top)
+  }
+
+  x = frame.x(slot.start)
+  Block { position, x, y: top, width: max(frame.x(slot.end) - x - 1.0, 1.0), height: tall }
+}
+
+// Returns the path that hangs an undone action from the one before it, or else from the trunk.
+pub fn stem(frame: Frame, steps: [Step], depths: [Int], position: Size) -> Text? {
+  if steps[position].fate() != :undone { return none }
+  child = block(frame, steps, depths, position)
+  x = child.x + min(child.width / 2.0, 12.0)
+  if steps[position].parent is some(above) and depths[above] > 0 {
+    parent = block(frame, steps, depths, above)
+    (from, y) = (parent.x + parent.width, parent.y + 6.0)
+    return "M{from} {y} H{max(from, x - 8.0)} Q{x} {y} {x} {y + 8.0} V{child.y}"
+  }
+
+  "M{x} {trunk_bottom} V{child.y}"
+}
+
+// Shortens a label to what fits in this many pixels.
+pub fn fit(label: Str, width: F64) -> Text {
+  room = ((width - 8.0) / 6.2).to_int_clamped(0, 1000)
+  if label.size <= room {
+    label
+  } else if room < 5 {
+    ""
+  } else {
+    "{label.first_bytes(room - 1).trim()}…"
+  }
+}

@@ -1,0 +1,14 @@
+text { fill: var(--muted-foreground); font-size: 11px }
+
+.hatching { stroke: var(--border); stroke-width: 3 }
+.gap text { text-anchor: middle }
+.tick line { stroke: var(--border); opacity: 0.55 }
+.day line { stroke: var(--muted-foreground); opacity: 0.55 }
+.day text { fill: var(--foreground); font-size: 12px; font-weight: 600 }
+
+.trunk { stroke: var(--foreground); stroke-width: 2 }
+.stem { fill: none; stroke: var(--undone); stroke-width: 1.25 }
+
+.column :is(rect, circle), .command rect { fill: var(--fate) }
+.command text { fill: var(--on-fate) }
+.command .tool { font-weight: 600 }

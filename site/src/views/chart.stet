@@ -1,0 +1,97 @@
+// Draws the timeline, at one unit to a pixel.
+import ../rules/steps { Step }
+import ../state/camera
+import ../state/study
+import ../timeline/columns
+import ../timeline/frame { Frame }
+import ../timeline/ruler
+import ../timeline/scene { Block }
+import ../words
+
+pub view Chart() {
+  seen = Frame { axis: camera.line, viewport: camera.shown, width: camera.width }
+
+  <Ruler seen={seen}/>
+  <line class="trunk" x2={seen.width} y1={scene.trunk_bottom + 1.0} y2={scene.trunk_bottom + 1.0}/>
+  if scene.shows_commands(seen) { <Commands seen={seen}/> } else { <Columns seen={seen}/> }
+}
+
+view Ruler(seen: Frame) {
+  <pattern
+    id="hatch"
+    width="5"
+    height="5"
+    patternUnits="userSpaceOnUse"
+    patternTransform="rotate(45)"
+  >
+    <line class="hatching" y2="5"/>
+  </pattern>
+  for i, gap in ruler.gaps(seen) key i {
+    <g class="gap">
+      <rect x={gap.x} y="38" width={gap.width} height={scene.height} fill="url(#hatch)"/>
+      <text transform="translate({gap.x + gap.width / 2.0 + 4.0} 250) rotate(-90)">
+        {gap.label}
+      </text>
+    </g>
+  }
+  for i, tick in ruler.ticks(seen, study.clock_offset) key i {
+    <g class="tick" transform="translate({tick.x})">
+      <line y1="22" y2={scene.height}/>
+      <text x="4" y="32">{tick.label}</text>
+    </g>
+  }
+  for i, day in ruler.days(seen, study.clock_offset) key i {
+    <g class="day" transform="translate({day.x})">
+      if day.x > 0.0 { <line y2={scene.height}/> }
+      <text x="6" y="15">{day.label}</text>
+    </g>
+  }
+}
+
+view Columns(seen: Frame) {
+  for i, column in columns.gather(seen, study.all_steps, camera.depths) key i {
+    <g class="column" transform="translate({column.x})">
+      for band in column.bands() {
+        <rect class="fate-{band.fate.name}" y={band.y} width={column.width} height={band.height}/>
+      }
+      if column.depth > 0 {
+        tip = scene.level_top(column.depth) + 10.0
+        <path class="stem" d="M2.5 {scene.trunk_bottom + 2.0} V{tip}"/>
+        <circle class="fate-undone" cx="2.5" cy={tip} r="2.75"/>
+      }
+    </g>
+  }
+}
+
+view Commands(seen: Frame) {
+  for position in seen.first()..=seen.last() {
+    if scene.stem(seen, study.all_steps, camera.depths, position) is some(path) {
+      <path class="stem" d={path}/>
+    }
+  }
+  for position in seen.first()..=seen.last() {
+    <CommandBlock
+      step={study.all_steps[position]}
+      block={scene.block(seen, study.all_steps, camera.depths, position)}
+    />
+  }
+}
+
+view CommandBlock(step: Step, block: Block) {
+  command = step.command
+
+  <g
+    class="command {words.fate_class(step.fate())}"
+    data-number={block.position + 1}
+    data-tip={words.command(command)}
+    transform="translate({block.x} {block.y})"
+  >
+    <rect width={block.width} height={block.height} rx="2.5"/>
+    <text x="5" y="15" class="tool">{scene.fit(words.tool(command), block.width)}</text>
+    if block.height > 60.0 {
+      for row, label in [command.object, command.property, command.value] key row {
+        <text x="5" y={31 + row * 15}>{scene.fit(label, block.width)}</text>
+      }
+    }
+  </g>
+}

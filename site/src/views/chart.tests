@@ -1,0 +1,40 @@
+import test_tabs { BoundingBox, BrowserTab, css, open_tab }
+import ./visits { open_primer }
+
+with test_tabs
+
+fn box_of(tab: BrowserTab, number: Int) -> BoundingBox {
+  tab.bounding_box(css(".command[data-number='{number}'] rect"))
+}
+
+fn numbers_with(tab: BrowserTab, fate: Str) -> List<Int> {
+  List.filled_by(17, i => i + 1).filter(n => tab.count(css(".fate-{fate}[data-number='{n}']")) == 1)
+}
+
+test "each command has the color of its fate" {
+  tab = open_primer()
+  expect numbers_with(tab, "surviving") == [1, 2, 4, 13, 14, 17]
+  expect numbers_with(tab, "undone") == [7, 8, 15]
+  expect numbers_with(tab, "overwritten") == [3]
+  expect numbers_with(tab, "deleted") == [11, 12]
+  expect numbers_with(tab, "none") == [5, 6, 9, 10, 16]
+}
+
+test "abandoned actions hang below the trunk, and each is as wide as its time" {
+  tab = open_primer()
+  (wall, stair, railing, second_stair) =
+    (box_of(tab, 2), box_of(tab, 7), box_of(tab, 8), box_of(tab, 11))
+  expect wall.y + wall.height < stair.y < railing.y
+  expect second_stair.y == wall.y and box_of(tab, 4).y == wall.y
+  expect tab.count(css("#chart .stem")) == 3
+
+  // These took 80 and 40 seconds, and each gives up a pixel to the gap after it.
+  expect ((second_stair.width + 1.0) - 2.0 * (wall.width + 1.0)).abs() < 0.5
+}
+
+test "a week is drawn as columns, under the names of its days" {
+  tab = open_tab("/")
+  expect tab.texts(css("#chart .day text"))
+    == ["Mon 4 Jan", "Tue 5 Jan", "Wed 6 Jan", "Thu 7 Jan", "Fri 8 Jan"]
+  expect tab.count(css(".column")) > 100 and tab.count(css(".command")) == 0
+}
