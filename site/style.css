@@ -23,6 +23,8 @@
 .fate-deleted { --fate: var(--deleted) }
 .fate-none { --fate: light-dark(#dedad0, #45423c); --on-fate: var(--foreground) }
 
+h1, h2, h3 { margin: 0; font-family: var(--font-heading) }
+
 main {
   display: grid;
   grid-template-columns: minmax(0, 1fr);

@@ -1,13 +1,100 @@
 // Where the timeline is looking.
+import extra/gestures { Motion }
 import ../timeline/axis { Axis }
 import ../timeline/scene
 import ../timeline/viewport { Viewport }
 import ./study
 
-pub var width = 1000.0
+const minute = 60_000
+const day = 24 * 60 * minute
+const glide_millis = 380.0
 
-pub live line = Axis(study.all_steps, true)
+pub table Level | label: Str {
+  whole         | "All"
+  day           | "Day"
+  hour          | "Hour"
+  commands      | "Commands"
+}
+
+pub var width = 1000.0
+pub var is_folded = true
+
+// This is none until the person moves, and the whole log shows.
+var window: Viewport? = none
+
+// Where a glide will end, so that two quick presses of a button go twice as far.
+var destination: Viewport? = none
+
+pub live line = Axis(study.all_steps, @is_folded)
 pub live depths = scene.depths(study.all_steps)
-pub live shown = Viewport(0, @line.length, @line.length)
+live whole = Viewport(0, @line.length, @line.length)
+pub live shown = @window else @whole
+live aim = @destination else @shown
 
 pub fn resize(pixels: F64) { @width = max(pixels.round(), 100.0) }
+
+pub fn reset() { jump(none) }
+
+pub fn follow(motion: Motion) {
+  jump(@shown.panned(-motion.dx / @width).zoomed(motion.scale, motion.x / @width))
+}
+
+pub fn zoom(scale: F64, fraction: F64 = 0.5) { glide(@aim.zoomed(scale, fraction)) }
+
+pub fn zoom_to(level: Level) {
+  // The middle of an idle gap would show nothing, so this goes to the command after it.
+  slot = @line.slots[@line.command_at(@aim.middle())]
+  middle = (slot.start + slot.end) / 2
+  glide(match level {
+    :whole => @whole
+    :day => day_around(slot.until)
+    :hour => @aim.centered(middle, 60 * minute)
+    :commands => @aim.centered(middle, close_span())
+  })
+}
+
+// At three pixels a second, most commands have room for their names.
+fn close_span() -> Int { (@width / 3.0).to_int_clamped(1, 3600) * 1000 }
+
+fn day_around(time: Int) -> Viewport {
+  midnight = (time + study.clock_offset).floor_div(day) * day - study.clock_offset
+  first = @line.slots.partition_point(slot => slot.until < midnight)
+  around(first, @line.slots.partition_point(slot => slot.until < midnight + day) - 1)
+}
+
+fn around(first: Size, last: Size) -> Viewport {
+  start = @line.slots[first].start
+  Viewport(start, @line.slots[last].end - start, @line.length)
+}
+
+// Both of these settings move every place on the axis, so the view is found again by its commands.
+pub fn reshape(is_folded: Bool, idle_minutes: u8) {
+  (first, last) = (@line.command_at(@aim.start), @line.command_at(@aim.end() - 1))
+  @is_folded = is_folded
+  study.set_idle_minutes(idle_minutes)
+  jump(around(first, last))
+}
+
+fn jump(to: Viewport?) {
+  glide.stop()
+  @window = to
+  @destination = none
+}
+
+action glide(goal: Viewport) {
+  restart if running
+
+  from = @shown
+  @destination = goal
+  if not Window.matches_media("(prefers-reduced-motion: reduce)") {
+    began = await Window.next_frame()
+    loop {
+      progress = (await Window.next_frame() - began) / glide_millis
+      if progress >= 1.0 { break }
+      @window = from.toward(goal, progress * progress * (3.0 - 2.0 * progress))
+    }
+  }
+
+  @window = goal
+  @destination = none
+}

@@ -1,11 +1,7 @@
-import test_tabs { BoundingBox, BrowserTab, css, open_tab }
-import ./visits { open_primer }
+import test_tabs { BrowserTab, css, open_tab }
+import ./visits { box_of, open_primer }
 
 with test_tabs
-
-fn box_of(tab: BrowserTab, number: Int) -> BoundingBox {
-  tab.bounding_box(css(".command[data-number='{number}'] rect"))
-}
 
 fn numbers_with(tab: BrowserTab, fate: Str) -> List<Int> {
   List.filled_by(17, i => i + 1).filter(n => tab.count(css(".fate-{fate}[data-number='{n}']")) == 1)

@@ -1,5 +1,6 @@
 // The log's verdict in one sentence, and the four fates, which are also the key to the colors.
 import ../rules/fates { Fate }
+import ../state/camera
 import ../state/study
 import ../words
 import ./tally_bar { TallyBar }
@@ -45,7 +46,7 @@ view Uncharged() {
     <select
       aria-label="Idle limit"
       value={study.idle_minutes}
-      on.change={study.set_idle_minutes(value)}
+      on.change={camera.reshape(camera.is_folded, value)}
     >
       for minutes in [1, 2, 5, 10, 30] { <option value="{minutes}">"{minutes} min"</option> }
     </select>

@@ -2,4 +2,12 @@
   display: block;
   width: 100%;
   height: 340px;
+  cursor: grab;
+  touch-action: pan-y;
+  user-select: none;
 }
+
+#chart:active { cursor: grabbing }
+
+.fold { font-size: 0.8125rem; font-weight: 400 }
+.zoom { display: flex; border: 1px solid var(--border); border-radius: var(--radius) }

@@ -1,9 +1,19 @@
 // Ways into the page that its tests share.
-import test_tabs { BrowserTab, open_tab }
+import test_tabs { BoundingBox, BrowserTab, css, open_tab, wait }
 
 // The primer is short enough that every figure in these tests was worked out by hand.
 pub fn open_primer() -> BrowserTab {
   tab = open_tab("/")
   tab.type("Log", "Garden studio, a primer")
   tab
+}
+
+// Waits for the timeline to finish gliding.
+pub fn press_and_settle(tab: BrowserTab, target: Str) {
+  tab.click(target)
+  wait(500ms)
+}
+
+pub fn box_of(tab: BrowserTab, number: Int) -> BoundingBox {
+  tab.bounding_box(css(".command[data-number='{number}'] rect"))
 }
