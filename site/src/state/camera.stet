@@ -41,9 +41,18 @@ pub fn follow(motion: Motion) {
 
 pub fn zoom(scale: F64, fraction: F64 = 0.5) { glide(@aim.zoomed(scale, fraction)) }
 
-pub fn zoom_to(level: Level) {
-  // The middle of an idle gap would show nothing, so this goes to the command after it.
-  slot = @line.slots[@line.command_at(@aim.middle())]
+pub fn command_under(x: F64) -> Size { @line.command_at(@shown.place_at(x / @width)) }
+
+pub fn keep_in_view(position: Size) {
+  slot = @line.slots[position]
+  if slot.end <= @aim.start or slot.start >= @aim.end() {
+    jump(Viewport(slot.start - @aim.span / 5, @aim.span, @line.length))
+  }
+}
+
+// Zooms to the command that's given, or else to the one in the middle.
+pub fn zoom_to(level: Level, command: Size?) {
+  slot = @line.slots[command else @line.command_at(@aim.middle())]
   middle = (slot.start + slot.end) / 2
   glide(match level {
     :whole => @whole

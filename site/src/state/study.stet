@@ -3,6 +3,7 @@ import ../rules/recording { Recording }
 import ../rules/steps
 import ../rules/totals
 import ../samples/samples
+import ../words
 
 pub var recordings: List<Recording> = samples.all()
 pub var chosen: Size = 0
@@ -12,6 +13,11 @@ pub live current = @recordings[@chosen]
 pub live clock_offset = @current.utc_offset * 60_000
 pub live all_steps = steps.of(@current.log, Int(@idle_minutes) * 60_000)
 pub live sums = totals.of(@all_steps)
+
+pub fn when(position: Size) -> Text {
+  local = @all_steps[position].command.at + @clock_offset
+  "{words.day(local)}, {words.second(local)}"
+}
 
 pub fn choose(position: Size) { @chosen = position }
 

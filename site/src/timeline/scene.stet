@@ -68,6 +68,14 @@ pub fn stem(frame: Frame, steps: [Step], depths: [Int], position: Size) -> Text?
   "M{x} {trunk_bottom} V{child.y}"
 }
 
+// Returns a path that arches from the top of one block to the top of another.
+pub fn thread(from: Block, to: Block) -> Text {
+  (start, end) = (from.x + from.width / 2.0, to.x + to.width / 2.0)
+  top = min(from.y, to.y) - 9.0
+  bend = min((end - start) / 2.0, 8.0)
+  "M{start} {from.y} Q{start} {top} {start + bend} {top} H{end - bend} Q{end} {top} {end} {to.y}"
+}
+
 // Shortens a label to what fits in this many pixels.
 pub fn fit(label: Str, width: F64) -> Text {
   room = ((width - 8.0) / 6.2).to_int_clamped(0, 1000)

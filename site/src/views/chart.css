@@ -12,3 +12,8 @@ text { fill: var(--muted-foreground); font-size: 11px }
 .column :is(rect, circle), .command rect { fill: var(--fate) }
 .command text { fill: var(--on-fate) }
 .command .tool { font-weight: 600 }
+
+.cursor { fill: none; stroke: var(--foreground); stroke-width: 1.5; pointer-events: none }
+.cursor .head { fill: var(--foreground) }
+.cursor .thread { stroke-dasharray: 2 3; stroke-width: 1.25 }
+.future { fill: var(--card); opacity: 0.7; stroke: none }

@@ -1,6 +1,7 @@
 // Draws the timeline, at one unit to a pixel.
 import ../rules/steps { Step }
 import ../state/camera
+import ../state/player
 import ../state/study
 import ../timeline/columns
 import ../timeline/frame { Frame }
@@ -14,6 +15,7 @@ pub view Chart() {
   <Ruler seen={seen}/>
   <line class="trunk" x2={seen.width} y1={scene.trunk_bottom + 1.0} y2={scene.trunk_bottom + 1.0}/>
   if scene.shows_commands(seen) { <Commands seen={seen}/> } else { <Columns seen={seen}/> }
+  if player.cursor is some(position) { <Cursor seen={seen} position={position}/> }
 }
 
 view Ruler(seen: Frame) {
@@ -93,5 +95,31 @@ view CommandBlock(step: Step, block: Block) {
         <text x="5" y={31 + row * 15}>{scene.fit(label, block.width)}</text>
       }
     }
+  </g>
+}
+
+// Marks the selected command, and runs a thread from it to the command that ended it.
+view Cursor(seen: Frame, position: Size) {
+  block = scene.block(seen, study.all_steps, camera.depths, position)
+  (middle, right) = (block.x + block.width / 2.0, block.x + block.width)
+
+  <g class="cursor">
+    if player.is_playing {
+      <rect class="future" x={right + 1.0} y="38" width={seen.width} height={scene.height}/>
+    } else if study.all_steps[position].ended_by() is some(end) {
+      <path
+        class="thread"
+        d={scene.thread(block, scene.block(seen, study.all_steps, camera.depths, end))}
+      />
+    }
+    <rect
+      class="outline"
+      x={block.x - 1.0}
+      y={block.y - 1.0}
+      width={block.width + 2.0}
+      height={block.height + 2.0}
+      rx="3"
+    />
+    <path class="head" d="M{middle} {block.y - 3.0} l-3 -5 h6 z"/>
   </g>
 }

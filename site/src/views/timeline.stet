@@ -3,8 +3,11 @@ import icons { Icon }
 import page
 import extra/gestures
 import ../state/camera { Level }
+import ../state/player
 import ../state/study
 import ./chart { Chart }
+import ./inspector { Inspector }
+import ./transport { Transport }
 
 pub view Timeline() {
   <section class="panel timeline" id="timeline" aria-label="Timeline">
@@ -14,6 +17,8 @@ pub view Timeline() {
       <ZoomControls/>
     </header>
     <Surface/>
+    <Transport/>
+    <Inspector/>
   </section>
 }
 
@@ -29,7 +34,9 @@ view ZoomControls() {
   </label>
   <div class="zoom" role="group" aria-label="Zoom">
     for level in Level.all {
-      <button class="ghost small" on.click={camera.zoom_to(level)}>{level.label}</button>
+      <button class="ghost small" on.click={camera.zoom_to(level, player.cursor)}>
+        {level.label}
+      </button>
     }
     <button
       class="ghost small icon"
@@ -59,6 +66,7 @@ view Surface() {
   }
 
   fn tap(event: PointerEvent) {
+    player.select(camera.command_under(event.x))
     if @taps.is_double(event) { camera.zoom(4.0, fraction: event.x / camera.width) }
   }
 

@@ -1,0 +1,31 @@
+// Tells what happened to one action after it was made.
+import ./steps { Step }
+
+pub table Turn | label: Str {
+  undone       | "Undone"
+  redone       | "Redone"
+  overwritten  | "Overwritten"
+  deleted      | "Deleted"
+}
+
+pub data Episode { key position: Size, turn: Turn }
+
+pub fn of(steps: [Step], action: Size) -> List<Episode> {
+  var episodes = List<Episode>()
+  for position in action + 1..steps.size {
+    if steps[position].target != action { continue }
+    episodes.push(Episode {
+      position,
+      turn: if steps[position].command.verb == :undo { :undone } else { :redone },
+    })
+  }
+
+  match steps[action].verdict {
+    some(:overwritten(position)) => episodes.push(Episode { position, turn: :overwritten })
+    some(:deleted(position)) => episodes.push(Episode { position, turn: :deleted })
+    else => {}
+  }
+
+  // It may have been undone and redone after it ended, along with whatever ended it.
+  episodes.sorted_by(episode => episode.position)
+}

@@ -1,0 +1,70 @@
+// The command that's selected, which is also where the replay has reached.
+import ./camera
+import ./study
+
+pub table Speed | label: Str | commands_per_second: F64 {
+  slow          | "Slow"     | 2.0
+  brisk         | "Brisk"    | 40.0
+  fast          | "Fast"     | 400.0
+}
+
+// With none selected, the page shows the final design.
+pub var cursor: Size? = none
+pub var is_playing = false
+var chosen_speed: Speed? = none
+
+pub live last = study.all_steps.size - 1
+
+// A short log would be over in a blink at any speed but the slowest.
+pub live speed: Speed = @chosen_speed else if @last < 100 { :slow } else { :brisk }
+
+pub fn set_speed(to: Speed) { @chosen_speed = to }
+
+pub fn select(position: Size) {
+  @is_playing = false
+  @cursor = position
+  camera.keep_in_view(position)
+}
+
+pub fn clear() {
+  @is_playing = false
+  @cursor = none
+}
+
+pub fn go_back() {
+  select(if @cursor is some(at) { max(at - 1, 0) } else { @last })
+}
+
+pub fn go_forward() {
+  select(if @cursor is some(at) { min(at + 1, @last) } else { 0 })
+}
+
+pub fn toggle() {
+  if not @is_playing and (@cursor else @last) == @last { select(0) }
+  @is_playing = not @is_playing
+}
+
+task play {
+  run while @is_playing
+
+  var due = 0.0
+  var last_frame = await Window.next_frame()
+  while @cursor is some(at) and at < @last {
+    now = await Window.next_frame()
+
+    // A hidden tab gets no frames, and shouldn't race ahead when it comes back.
+    due += min(now - last_frame, 250.0) / 1000.0 * @speed.commands_per_second
+    last_frame = now
+    count = due.floor().to_int_clamped(0, 1000)
+    due -= F64(count)
+    if count > 0 { advance(count) }
+  }
+
+  @is_playing = false
+}
+
+fn advance(count: Int) {
+  position = min((@cursor else 0) + count, @last)
+  @cursor = position
+  camera.keep_in_view(position)
+}
