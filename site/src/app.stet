@@ -1,5 +1,6 @@
 import widgets/tooltips
 import ./views/masthead { Masthead }
+import ./views/plan { Plan }
 import ./views/summary { Summary }
 import ./views/timeline { Timeline }
 
@@ -7,7 +8,7 @@ view Page() {
   <main>
     <Masthead/>
     <Summary/>
-    <Timeline/>
+    <div class="stage"><Timeline/><Plan/></div>
     <tooltips.Tooltips/>
   </main>
 }

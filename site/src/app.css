@@ -1,0 +1,5 @@
+.stage { display: grid; grid-template-columns: minmax(0, 1.9fr) minmax(0, 1fr); gap: 1rem }
+
+@media (width < 1000px) {
+  .stage { grid-template-columns: minmax(0, 1fr) }
+}

@@ -1,0 +1,63 @@
+// Works out what was in the model at any point in the log.
+import ./steps { Step }
+
+// `action` is the one that gave an object this form. A ghost is lost work that's already gone.
+pub data Figure { key action: Size, is_ghost: Bool }
+
+// Returns the figures as they stood just after the last of `steps`, with the ghosts first. With
+// `by_shape`, an object is shown by its latest outline, and otherwise by its creation.
+pub fn figures(steps: [Step], by_shape: Bool) -> List<Figure> {
+  var current = Map<Text, Size>()
+  for action, is_in_force in actions_in_force(steps) {
+    if not is_in_force { continue }
+    command = steps[action].command
+    if command.verb != :modify { _ = current.swap_remove(command.object) }
+    if gives_form(steps[action], by_shape) { current[command.object] = action }
+  }
+
+  var found = List<Figure>()
+  for action, step in steps {
+    if not gives_form(step, by_shape) { continue }
+    is_ghost = current.get(step.command.object) != action
+    if step.is_lost() or not is_ghost { found.push(Figure { action, is_ghost }) }
+  }
+
+  found.sorted_by(figure => not figure.is_ghost)
+}
+
+fn gives_form(step: Step, by_shape: Bool) -> Bool {
+  if not by_shape { return step.command.verb == :create }
+  step.command.verb != :delete and not step.command.shape.is_empty()
+}
+
+fn actions_in_force(steps: [Step]) -> List<Bool> {
+  var in_force = steps.map(step => step.command.verb.is_action())
+  for step in steps {
+    if step.target is some(action) { in_force[action] = step.command.verb == :redo }
+  }
+
+  in_force
+}
+
+pub data Bounds { left: F64, bottom: F64, right: F64, top: F64 }
+
+// Returns the box round everything that was ever drawn, or none if the log has no outlines.
+pub fn bounds(steps: [Step]) -> Bounds? {
+  var found: Bounds? = none
+  for step in steps {
+    for stroke in step.command.shape {
+      for point in stroke.points {
+        (x, y) = (point.x, point.y)
+        box = found else Bounds { left: x, bottom: y, right: x, top: y }
+        found = Bounds {
+          left: min(box.left, x),
+          bottom: min(box.bottom, y),
+          right: max(box.right, x),
+          top: max(box.top, y),
+        }
+      }
+    }
+  }
+
+  found
+}

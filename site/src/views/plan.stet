@@ -1,0 +1,99 @@
+// The design as it stood at the selected command. Each object has the color of its final fate, so
+// work that's doomed shows as soon as it's drawn.
+import ../rules/model { Bounds, Figure }
+import ../rules/shape { Stroke }
+import ../state/player
+import ../state/study
+import ../words
+
+// A browser slows down with more than this, so the oldest figures are left out, ghosts first.
+const most_figures = 1500
+
+pub view Plan() {
+  var shows_ghosts = true
+  live bounds = model.bounds(study.all_steps)
+  live figures =
+    model.figures(study.all_steps[..(player.cursor else player.last) + 1], @bounds is not none)
+  live wanted = @figures.filter(figure => @shows_ghosts or not figure.is_ghost)
+  live drawn: List<Figure> = @wanted[max(@wanted.size - most_figures, 0)..]
+
+  <section class="panel plan" aria-label="Plan">
+    <header>
+      <h2>
+        if player.cursor is some(at) { {study.when(at)} } else { "The final design" }
+      </h2>
+      <label><input type="checkbox" role="switch" checked={edit @shows_ghosts}/>"Lost work"</label>
+    </header>
+    <div class="sheet">
+      if @bounds is some(bounds) {
+        <Drawing figures={@drawn} bounds={bounds}/>
+      } else {
+        <Names figures={@drawn}/>
+      }
+    </div>
+    <p class="caption">
+      ghosts = @figures.count(figure => figure.is_ghost)
+      "{(@figures.size - ghosts).with_noun("object", "objects")} standing, and {ghosts.with_commas()} thrown away."
+      if @drawn.size < @wanted.size { " Only the latest {most_figures.with_commas()} are shown." }
+    </p>
+  </section>
+}
+
+view Drawing(figures: [Figure], bounds: Bounds) {
+  (width, height) = (bounds.right - bounds.left, bounds.top - bounds.bottom)
+  margin = max(max(width, height) * 0.04, 0.001)
+
+  <svg
+    viewBox="{bounds.left - margin} {-bounds.top - margin} {width + 2.0 * margin} {height + 2.0 * margin}"
+    role="img"
+    aria-label="Floor plan"
+  >
+    for figure in figures { <Outline figure={figure}/> }
+  </svg>
+}
+
+view Outline(figure: Figure) {
+  live is_picked = picked(figure)
+
+  step = study.all_steps[figure.action]
+
+  <g
+    class="figure {words.fate_class(step.fate())}"
+    class.gone={figure.is_ghost}
+    class.picked={@is_picked}
+    data-tip={step.command.object}
+    on.pointerup={player.select(figure.action)}
+  >
+    for i, stroke in step.command.shape key i {
+      <polyline class="pen-{stroke.pen.name}" points={points(stroke)}/>
+    }
+  </g>
+}
+
+// North is up in a plan, and down in SVG.
+fn points(stroke: Stroke) -> Text {
+  stroke.points.map(point => "{point.x},{0.0 - point.y}").join(" ")
+}
+
+view Names(figures: [Figure]) {
+  <div class="names">
+    <p>"This log has no outlines to draw, so these are the objects that it created."</p>
+    for figure in figures.reversed() {
+      step = study.all_steps[figure.action]
+      <button
+        class="plain figure {words.fate_class(step.fate())}"
+        class.gone={figure.is_ghost}
+        class.picked={picked(figure)}
+        on.click={player.select(figure.action)}
+      >
+        {step.command.object}
+      </button>
+    }
+  </div>
+}
+
+fn picked(figure: Figure) -> Bool {
+  at = player.cursor else return false
+  selected = study.all_steps[study.all_steps[at].target else at]
+  selected.command.object == study.all_steps[figure.action].command.object
+}
