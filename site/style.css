@@ -54,3 +54,8 @@ main {
 
 .panel > header h2 { font-size: 1.1rem }
 .panel > header p { flex: 1 1 10rem; margin: 0; color: var(--muted-foreground); font-size: 0.8125rem }
+
+/* These fit extra/data_table into a panel. */
+.findings { max-height: 27rem; border: 0; border-radius: 0; --row-background: var(--card) }
+.findings .bars { width: 40%; min-width: 6rem; --surviving-opacity: 0.3 }
+.findings td { height: auto; padding-block: 0.45rem }

@@ -1,6 +1,7 @@
 // Changes that reach across the page's state.
 import ./camera
 import ./player
+import ./spotlight
 import ./study
 
 pub fn choose_log(position: Size) {
@@ -11,5 +12,6 @@ pub fn choose_log(position: Size) {
 // Positions in one log mean nothing in another.
 fn start_afresh() {
   player.clear()
+  spotlight.clear()
   camera.reset()
 }

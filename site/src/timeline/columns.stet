@@ -14,7 +14,8 @@ pub data Column { x: F64, width: F64, span: Int, filled: Tally = Tally {}, depth
 pub data Band { key fate: Fate, y: F64, height: F64 }
 
 // Columns start at multiples of their span, so that they don't flicker as the timeline is dragged.
-pub fn gather(frame: Frame, steps: [Step], depths: [Int]) -> List<Column> {
+// With `only`, they hold just the commands that it marks.
+pub fn gather(frame: Frame, steps: [Step], depths: [Int], only: [Bool]? = none) -> List<Column> {
   span = frame.reach(column_pixels)
   var columns = List<Column>()
   for index in frame.viewport.start / span..frame.viewport.end().ceil_div(span) {
@@ -29,7 +30,7 @@ pub fn gather(frame: Frame, steps: [Step], depths: [Int]) -> List<Column> {
       slot = frame.axis.slots[position]
       overlap = min(slot.end, to) - max(slot.start, from)
       fate = steps[position].fate() else continue
-      if overlap <= 0 { continue }
+      if overlap <= 0 or (only is some(marks) and not marks[position]) { continue }
       column.filled.add(fate, overlap)
       column.depth = max(column.depth, depths[position])
     }

@@ -17,3 +17,5 @@ text { fill: var(--muted-foreground); font-size: 11px }
 .cursor .head { fill: var(--foreground) }
 .cursor .thread { stroke-dasharray: 2 3; stroke-width: 1.25 }
 .future { fill: var(--card); opacity: 0.7; stroke: none }
+
+.dimmed { opacity: 0.16 }

@@ -2,6 +2,7 @@
 import ../rules/steps { Step }
 import ../state/camera
 import ../state/player
+import ../state/spotlight
 import ../state/study
 import ../timeline/columns
 import ../timeline/frame { Frame }
@@ -14,7 +15,12 @@ pub view Chart() {
 
   <Ruler seen={seen}/>
   <line class="trunk" x2={seen.width} y1={scene.trunk_bottom + 1.0} y2={scene.trunk_bottom + 1.0}/>
-  if scene.shows_commands(seen) { <Commands seen={seen}/> } else { <Columns seen={seen}/> }
+  if scene.shows_commands(seen) {
+    <Commands seen={seen}/>
+  } else {
+    <g class.dimmed={spotlight.lit is not none}><Columns seen={seen}/></g>
+    if spotlight.lit is some(marks) { <g class="lit"><Columns seen={seen} only={marks}/></g> }
+  }
   if player.cursor is some(position) { <Cursor seen={seen} position={position}/> }
 }
 
@@ -50,8 +56,8 @@ view Ruler(seen: Frame) {
   }
 }
 
-view Columns(seen: Frame) {
-  for i, column in columns.gather(seen, study.all_steps, camera.depths) key i {
+view Columns(seen: Frame, only: [Bool]? = none) {
+  for i, column in columns.gather(seen, study.all_steps, camera.depths, only: only) key i {
     <g class="column" transform="translate({column.x})">
       for band in column.bands() {
         <rect class="fate-{band.fate.name}" y={band.y} width={column.width} height={band.height}/>
@@ -68,7 +74,7 @@ view Columns(seen: Frame) {
 view Commands(seen: Frame) {
   for position in seen.first()..=seen.last() {
     if scene.stem(seen, study.all_steps, camera.depths, position) is some(path) {
-      <path class="stem" d={path}/>
+      <path class="stem" class.dimmed={spotlight.is_dimmed(position)} d={path}/>
     }
   }
   for position in seen.first()..=seen.last() {
@@ -84,6 +90,7 @@ view CommandBlock(step: Step, block: Block) {
 
   <g
     class="command {words.fate_class(step.fate())}"
+    class.dimmed={spotlight.is_dimmed(block.position)}
     data-number={block.position + 1}
     data-tip={words.command(command)}
     transform="translate({block.x} {block.y})"

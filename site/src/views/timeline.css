@@ -11,3 +11,4 @@
 
 .fold { font-size: 0.8125rem; font-weight: 400 }
 .zoom { display: flex; border: 1px solid var(--border); border-radius: var(--radius) }
+.spotlit { flex: 1; min-width: 0 }

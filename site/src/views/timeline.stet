@@ -4,6 +4,7 @@ import page
 import extra/gestures
 import ../state/camera { Level }
 import ../state/player
+import ../state/spotlight
 import ../state/study
 import ./chart { Chart }
 import ./inspector { Inspector }
@@ -13,7 +14,15 @@ pub view Timeline() {
   <section class="panel timeline" id="timeline" aria-label="Timeline">
     <header>
       <h2>"Timeline"</h2>
-      <p>"Abandoned branches hang below the line."</p>
+      if spotlight.tool is some(title) {
+        <div class="spotlit">
+          <button class="small" aria-label="Stop picking out {title}" on.click={spotlight.clear()}>
+            {title} <Icon name={icons.x}/>
+          </button>
+        </div>
+      } else {
+        <p>"Abandoned branches hang below the line."</p>
+      }
       <ZoomControls/>
     </header>
     <Surface/>

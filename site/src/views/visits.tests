@@ -17,3 +17,8 @@ pub fn press_and_settle(tab: BrowserTab, target: Str) {
 pub fn box_of(tab: BrowserTab, number: Int) -> BoundingBox {
   tab.bounding_box(css(".command[data-number='{number}'] rect"))
 }
+
+// The texts down one column of a panel's table, counting columns from 1.
+pub fn column_of(tab: BrowserTab, panel: Str, column: Int) -> List<Text> {
+  tab.texts(css(".{panel} tbody tr:has(.row-link) > :nth-child({column})"))
+}

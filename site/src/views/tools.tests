@@ -1,0 +1,42 @@
+import test_tabs { css, open_tab }
+import ./visits { column_of, open_primer }
+
+with test_tabs
+
+test "tools are ranked by time lost, and the Door isn't charged for the break" {
+  tab = open_primer()
+  expect column_of(tab, "tools", 1)
+    == ["Stair Sketch", "Railing", "Properties", "Delete", "Door", "Floor Slab", "Wall"]
+  expect column_of(tab, "tools", 2) == ["2 min 20 s", "1 min", "20 s", "0 s", "0 s", "0 s", "0 s"]
+  expect column_of(tab, "tools", 4) == ["74%", "100%", "40%", "0%", "0%", "–", "0%"]
+  expect column_of(tab, "tools", 5) == ["3", "2", "2", "1", "2", "1", "1"]
+}
+
+test "the bars share one scale, and stay with their tools through a sort" {
+  tab = open_primer()
+  tab.click("Share lost")
+  expect column_of(tab, "tools", 1)[5..] == ["Stair Sketch", "Railing"]
+  bars = tab.bounding_boxes(css(".tools .fate-undone"))
+  expect (bars[0].width / bars[1].width - 60.0 / 25.0).abs() < 0.1
+}
+
+test "picking a tool dims every other command, until it's picked again" {
+  tab = open_primer()
+  tab.click(css(".tools button", text: "Railing"))
+  expect tab.count(css(".command.dimmed")) == 15
+  expect tab.count(css(":is([data-number='8'], [data-number='12']):not(.dimmed)")) == 2
+  tab.click(css(".tools button", text: "Railing"))
+  expect tab.count(css(".dimmed")) == 0
+}
+
+test "over the week, the stairs show only on Thursday" {
+  tab = open_tab("/")
+  tab.click(css(".tools button", text: "Stair Sketch"))
+  days = tab.bounding_boxes(css("#chart .day"))
+  stairs = tab.bounding_box(css("#chart .lit"))
+
+  // A column is six pixels wide, and the first may begin on Wednesday.
+  expect days[3].x < stairs.x + 6.0 and stairs.x + stairs.width < days[4].x
+  tab.click("Stop picking out Stair Sketch")
+  expect tab.count(css("#chart .lit")) == 0
+}
