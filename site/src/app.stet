@@ -1,6 +1,7 @@
 import widgets/tooltips
 import ./views/masthead { Masthead }
 import ./views/plan { Plan }
+import ./views/struggle_list { StruggleList }
 import ./views/summary { Summary }
 import ./views/timeline { Timeline }
 import ./views/tools { Tools }
@@ -10,7 +11,7 @@ view Page() {
     <Masthead/>
     <Summary/>
     <div class="stage"><Timeline/><Plan/></div>
-    <Tools/>
+    <div class="stage"><Tools/><StruggleList/></div>
     <tooltips.Tooltips/>
   </main>
 }

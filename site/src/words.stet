@@ -2,6 +2,8 @@
 import time
 import ./rules/fates { Fate }
 import ./rules/log { Command }
+import ./rules/steps { Step }
+import ./rules/struggles { Struggle }
 
 pub fn tool(of: Command) -> Str {
   match of.verb {
@@ -19,6 +21,13 @@ pub fn command(of: Command) -> Text {
     :delete => "Deleted {of.object}"
     :undo | :redo => tool(of)
   }
+}
+
+// Names the result that a struggle was after.
+pub fn goal(struggle: Struggle, steps: [Step]) -> Text {
+  (first, last) = (steps[struggle.first()].command, steps[struggle.last()].command)
+  if last.verb == :modify { return "{last.object}: {last.property}" }
+  if first.object == last.object { last.object } else { "{first.object} to {last.object}" }
 }
 
 // The class that gives a fate its color. An undo or a redo has no fate, and is gray.

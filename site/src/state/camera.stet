@@ -50,6 +50,12 @@ pub fn keep_in_view(position: Size) {
   }
 }
 
+// Frames the commands from `first` to `last`, with some room on each side.
+pub fn show(first: Size, last: Size) {
+  tight = around(first, last)
+  glide(tight.centered(tight.middle(), tight.span * 5 / 4))
+}
+
 // Zooms to the command that's given, or else to the one in the middle.
 pub fn zoom_to(level: Level, command: Size?) {
   slot = @line.slots[command else @line.command_at(@aim.middle())]

@@ -1,4 +1,5 @@
 // Changes that reach across the page's state.
+import ../rules/struggles { Struggle }
 import ./camera
 import ./player
 import ./spotlight
@@ -7,6 +8,14 @@ import ./study
 pub fn choose_log(position: Size) {
   start_afresh()
   study.choose(position)
+}
+
+// Selects the last attempt, so that the plan has the ghosts of all those before it.
+pub fn show_struggle(struggle: Struggle) {
+  spotlight.pick_struggle(struggle)
+  camera.show(struggle.first(), struggle.last())
+  player.select(struggle.last())
+  Window.scroll_into_view("timeline")
 }
 
 // Positions in one log mean nothing in another.

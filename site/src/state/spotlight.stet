@@ -1,19 +1,50 @@
 // What the timeline picks out, while it dims the rest.
+import ../rules/struggles { Struggle }
+import ../words
 import ./study
 
 pub var tool: Text? = none
 
+// A struggle can be picked from among a tool's, and then it alone is lit.
+pub var struggle: Struggle? = none
+
+pub live title: Text? = if @struggle is some(picked) {
+  words.goal(picked, study.all_steps)
+} else {
+  @tool
+}
+
 // Which commands are lit, or none if nothing is picked out.
-pub live lit: List<Bool>? = if @tool is some(name) {
+pub live lit: List<Bool>? = if @struggle is some(picked) {
+  marks_of(picked.attempts, study.all_steps.size)
+} else if @tool is some(name) {
   study.all_steps.map(step => step.command.tool == name)
 } else {
   none
 }
 
-pub fn is_dimmed(position: Size) -> Bool { @lit is some(flags) and not flags[position] }
+fn marks_of(positions: [Size], count: Size) -> List<Bool> {
+  var marks = List.filled(count, false)
+  for position in positions { marks[position] = true }
+
+  marks
+}
+
+pub fn is_dimmed(position: Size) -> Bool { @lit is some(marks) and not marks[position] }
 
 pub fn toggle_tool(name: Str) {
   @tool = if @tool == name { none } else { name }
+  @struggle = none
 }
 
-pub fn clear() { @tool = none }
+pub fn pick_struggle(picked: Struggle) { @struggle = picked }
+
+// Goes from a struggle back to the tool that was picked, and from there to everything.
+pub fn widen() {
+  if @struggle is none { @tool = none } else { @struggle = none }
+}
+
+pub fn clear() {
+  @tool = none
+  @struggle = none
+}

@@ -19,3 +19,8 @@ text { fill: var(--muted-foreground); font-size: 11px }
 .future { fill: var(--card); opacity: 0.7; stroke: none }
 
 .dimmed { opacity: 0.16 }
+
+.bracket { cursor: pointer }
+.bracket rect { fill: var(--muted-foreground) }
+.bracket:is(:hover, .current) rect { fill: var(--foreground) }
+.bracket text { fill: var(--card); font-size: 10px; font-weight: 600 }

@@ -4,6 +4,7 @@ import ../state/camera
 import ../state/player
 import ../state/spotlight
 import ../state/study
+import ../timeline/brackets
 import ../timeline/columns
 import ../timeline/frame { Frame }
 import ../timeline/ruler
@@ -14,6 +15,7 @@ pub view Chart() {
   seen = Frame { axis: camera.line, viewport: camera.shown, width: camera.width }
 
   <Ruler seen={seen}/>
+  <Brackets seen={seen}/>
   <line class="trunk" x2={seen.width} y1={scene.trunk_bottom + 1.0} y2={scene.trunk_bottom + 1.0}/>
   if scene.shows_commands(seen) {
     <Commands seen={seen}/>
@@ -52,6 +54,30 @@ view Ruler(seen: Frame) {
     <g class="day" transform="translate({day.x})">
       if day.x > 0.0 { <line y2={scene.height}/> }
       <text x="6" y="15">{day.label}</text>
+    </g>
+  }
+}
+
+view Brackets(seen: Frame) {
+  for bracket in brackets.place(seen, study.all_struggles) {
+    struggle = study.all_struggles[bracket.struggle]
+    label = "{struggle.attempts.size} tries · {words.goal(struggle, study.all_steps)}"
+    <g
+      class="bracket"
+      class.current={spotlight.struggle == struggle}
+      data-tip={label}
+      transform="translate({bracket.x} {bracket.y})"
+    >
+      <rect width={bracket.width} height={brackets.height} rx="3"/>
+      if bracket.width > 22.0 {
+        <text x="4" y="10">
+          if bracket.width > 90.0 {
+            {scene.fit(label, bracket.width)}
+          } else {
+            "×{struggle.attempts.size}"
+          }
+        </text>
+      }
     </g>
   }
 }

@@ -15,7 +15,7 @@ p { margin: 0; color: var(--muted-foreground); font-size: 0.8125rem }
 
 .figure { cursor: pointer }
 svg .gone { opacity: 0.38 }
-svg .picked { opacity: 1; filter: drop-shadow(0 0 0.25px var(--fate)); --extra: 1.5px }
+svg .picked { opacity: 1; filter: drop-shadow(0 0 0.25px var(--fate)); --extra: 0.75px }
 
 polyline {
   fill: none;

@@ -3,6 +3,7 @@
 import ../rules/model { Bounds, Figure }
 import ../rules/shape { Stroke }
 import ../state/player
+import ../state/spotlight
 import ../state/study
 import ../words
 
@@ -93,6 +94,7 @@ view Names(figures: [Figure]) {
 }
 
 fn picked(figure: Figure) -> Bool {
+  if spotlight.struggle is some(struggle) and struggle.attempts.has(figure.action) { return true }
   at = player.cursor else return false
   selected = study.all_steps[study.all_steps[at].target else at]
   selected.command.object == study.all_steps[figure.action].command.object

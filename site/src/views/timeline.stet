@@ -4,8 +4,11 @@ import page
 import extra/gestures
 import ../state/camera { Level }
 import ../state/player
+import ../state/session
 import ../state/spotlight
 import ../state/study
+import ../timeline/brackets
+import ../timeline/frame { Frame }
 import ./chart { Chart }
 import ./inspector { Inspector }
 import ./transport { Transport }
@@ -14,14 +17,14 @@ pub view Timeline() {
   <section class="panel timeline" id="timeline" aria-label="Timeline">
     <header>
       <h2>"Timeline"</h2>
-      if spotlight.tool is some(title) {
+      if spotlight.title is some(title) {
         <div class="spotlit">
-          <button class="small" aria-label="Stop picking out {title}" on.click={spotlight.clear()}>
+          <button class="small" aria-label="Stop picking out {title}" on.click={spotlight.widen()}>
             {title} <Icon name={icons.x}/>
           </button>
         </div>
       } else {
-        <p>"Abandoned branches hang below the line."</p>
+        <p>"Struggles above, abandoned branches below."</p>
       }
       <ZoomControls/>
     </header>
@@ -75,6 +78,11 @@ view Surface() {
   }
 
   fn tap(event: PointerEvent) {
+    if struggle_under(event) is some(found) {
+      session.show_struggle(copy study.all_struggles[found])
+      return
+    }
+
     player.select(camera.command_under(event.x))
     if @taps.is_double(event) { camera.zoom(4.0, fraction: event.x / camera.width) }
   }
@@ -91,6 +99,11 @@ view Surface() {
   >
     <Chart/>
   </svg>
+}
+
+fn struggle_under(event: PointerEvent) -> Size? {
+  seen = Frame { axis: camera.line, viewport: camera.shown, width: camera.width }
+  brackets.at(brackets.place(seen, study.all_struggles), event.x, event.y)
 }
 
 fn turn_wheel(event: PointerEvent) {

@@ -1,0 +1,46 @@
+import test_tabs { css, open_tab }
+import ./visits { box_of, column_of, open_primer, press_and_settle }
+
+with test_tabs
+
+test "three stairs are a struggle, and two doors aren't" {
+  tab = open_primer()
+  expect tab.texts(css(".struggles h2")) == ["1 struggle"]
+  expect tab.texts(css(".struggles tbody :is(button, small)"))
+    == ["Stair 1 to Stair 3", "Stair Sketch · Mon 4 Jan, 09:02:50", "kept try 3 of 3"]
+  expect column_of(tab, "struggles", 3) == ["2 min 20 s"]
+  expect tab.count(css(".dots .fate-undone + .fate-deleted + .fate-surviving")) == 1
+}
+
+test "a struggle's bracket spans its attempts, and picks them out" {
+  tab = open_primer()
+  (bracket, last) = (tab.bounding_box(css(".bracket rect")), box_of(tab, 14))
+  expect (bracket.x - box_of(tab, 7).x).abs() < 0.5
+  expect (bracket.x + bracket.width - last.x - last.width).abs() < 0.5
+  press_and_settle(tab, css(".bracket"))
+  expect tab.texts(css(".command:not(.dimmed) .tool"))
+    == ["Stair Sketch", "Stair Sketch", "Stair Sketch"]
+  expect tab.count(css(".figure.picked")) == 3
+}
+
+test "picking a tool lists only its struggles" {
+  tab = open_primer()
+  tab.click(css(".tools button", text: "Railing"))
+  expect tab.texts(css(".struggles h2")) == ["0 struggles with Railing"]
+  expect tab.is_visible("Nothing here took that many tries.")
+  tab.click(css(".tools button", text: "Stair Sketch"))
+  tab.click(css(".struggles .row-link"))
+  tab.click("Stop picking out Stair 1 to Stair 3")
+  expect tab.texts(css(".struggles h2")) == ["1 struggle with Stair Sketch"]
+}
+
+test "a struggle in the week is zoomed to, and forgotten with its log" {
+  tab = open_tab("/")
+  press_and_settle(
+    tab,
+    css(".struggles .row-link", text: tab.texts(css(".struggles .row-link"))[0]),
+  )
+  expect tab.count(css(".command:not(.dimmed)")) == tab.count(css("tr:has([aria-current]) .dots i"))
+  tab.type("Log", "Garden studio, a primer")
+  expect tab.count(css(".command:not(.dimmed)")) == 17
+}
