@@ -59,3 +59,6 @@ main {
 .findings { max-height: 27rem; border: 0; border-radius: 0; --row-background: var(--card) }
 .findings .bars { width: 40%; min-width: 6rem; --surviving-opacity: 0.3 }
 .findings td { height: auto; padding-block: 0.45rem }
+
+.whole-page { min-height: 100dvh }
+.whole-page.dropping { outline: 3px dashed var(--surviving); outline-offset: -6px }

@@ -1,4 +1,5 @@
 // Changes that reach across the page's state.
+import ../rules/recording { Recording }
 import ../rules/struggles { Struggle }
 import ./camera
 import ./player
@@ -8,6 +9,16 @@ import ./study
 pub fn choose_log(position: Size) {
   start_afresh()
   study.choose(position)
+}
+
+pub fn add_log(take opened: Recording) -> Bool {
+  start_afresh()
+  study.add(opened)
+}
+
+pub fn close_log() {
+  start_afresh()
+  study.close_current()
 }
 
 // Selects the last attempt, so that the plan has the ghosts of all those before it.

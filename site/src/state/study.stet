@@ -7,6 +7,7 @@ import ../samples/samples
 import ../words
 
 pub var recordings: List<Recording> = samples.all()
+pub var has_samples = true
 pub var chosen: Size = 0
 pub var idle_minutes: u8 = 5
 
@@ -22,5 +23,39 @@ pub fn when(position: Size) -> Text {
 }
 
 pub fn choose(position: Size) { @chosen = position }
+
+// The first real log replaces the samples. Returns false, and just shows it, if it's already open.
+pub fn add(take opened: Recording) -> Bool {
+  if @has_samples { @recordings.clear() }
+  @has_samples = false
+  if @recordings.find_where(other => other.log == opened.log) is some(position) {
+    @chosen = position
+    return false
+  }
+
+  opened.name = unused_name(opened.name)
+  @recordings.push(opened)
+  @chosen = @recordings.size - 1
+  true
+}
+
+// Two volunteers may well both send a log.csv.
+fn unused_name(wanted: Str) -> Text {
+  var name = "{wanted}", number = 1
+  while @recordings.any(other => other.name == name) {
+    number += 1
+    name = "{wanted} ({number})"
+  }
+
+  name
+}
+
+// Closing the last log brings the samples back.
+pub fn close_current() {
+  _ = @recordings.remove(@chosen)
+  @chosen = 0
+  @has_samples = @recordings.is_empty()
+  if @has_samples { @recordings = samples.all() }
+}
 
 pub fn set_idle_minutes(minutes: u8) { @idle_minutes = minutes }

@@ -22,3 +22,9 @@ pub fn box_of(tab: BrowserTab, number: Int) -> BoundingBox {
 pub fn column_of(tab: BrowserTab, panel: Str, column: Int) -> List<Text> {
   tab.texts(css(".{panel} tbody tr:has(.row-link) > :nth-child({column})"))
 }
+
+pub fn open_log(tab: BrowserTab, name: Str, rows: Str) {
+  tab.add_file(name, "text/csv", "time,action,tool,object,property\n{rows}".bytes)
+  tab.drop_files(css("main"), [name])
+  wait(100ms)
+}

@@ -1,0 +1,58 @@
+import test_tabs { css, open_tab }
+import ./visits { column_of, open_log, open_primer }
+
+with test_tabs
+
+const shed = """
+  2027-03-01T23:59:50-05:00,create,Wall,North wall
+  2027-03-02T00:00:00-05:00,create,Wall,South wall
+  2027-03-02T00:00:30-05:00,create,Roof,Roof
+  2027-03-02T00:00:35-05:00,undo
+  """
+
+test "a log of one's own replaces the samples, and is shown on its own clock" {
+  tab = open_tab("/")
+  tab.type("Command number", "900")
+  open_log(tab, "shed.csv", shed)
+  expect tab.texts(css("[aria-label=Log] option")) == ["shed.csv"]
+  expect tab.texts(css(".summary h2")) == ["25% of 40 s of editing reached the final design."]
+  expect tab.texts(css("#chart .day text")) == ["Mon 1 Mar", "Tue 2 Mar"]
+  expect tab.texts(css(".names button:not(.gone)")) == ["South wall", "North wall"]
+  expect tab.texts(css(".names .gone")) == ["Roof"]
+  expect not tab.is_visible("Made-up sample")
+  tab.click("Close log")
+  expect tab.is_visible("Made-up sample")
+}
+
+test "a bad log is refused by its line, and leaves the page as it was" {
+  tab = open_primer()
+  open_log(tab, "bad.csv", shed + "\nsoon,undo")
+  expect tab.has_text(css(".toast"), "bad.csv wasn't opened. At line 6, “soon” isn't a time")
+  expect tab.texts(css(".summary h2 strong")) == ["45%"]
+}
+
+test "a file that isn't text is refused" {
+  tab = open_primer()
+  tab.add_file("model.rvt", "application/octet-stream", [0xd0, 0xcf, 0xff])
+  tab.drop_files(css("main"), ["model.rvt"])
+  expect tab.has_text(css(".toast"), "It couldn't be read as UTF-8 text.")
+}
+
+test "the same log isn't opened twice, but another with its name is" {
+  tab = open_primer()
+  open_log(tab, "log.csv", shed)
+  open_log(tab, "copy.csv", shed)
+  expect tab.has_text(css(".toast"), "copy.csv is the same as a log that's already open.")
+  open_log(tab, "log.csv", shed + "\n2027-03-03 00:00:00,redo")
+  expect tab.texts(css("[aria-label=Log] option")) == ["log.csv", "log.csv (2)"]
+}
+
+test "a log of one stray undo shows empty panels, and can be replayed" {
+  tab = open_primer()
+  open_log(tab, "tiny.csv", "9999-12-31 23:59:59,undo")
+  expect tab.texts(css(".summary h2")) == ["No editing time was charged in this log."]
+  expect column_of(tab, "tools", 1).is_empty()
+    and tab.is_visible("This log has no editing actions.")
+  for button in ["Day", "Hour", "Commands", "Fold idle gaps", "Replay"] { tab.click(button) }
+  expect tab.is_visible("The log has nothing for it to undo.")
+}
