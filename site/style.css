@@ -53,6 +53,7 @@ main {
 }
 
 .panel > header h2 { font-size: 1.1rem }
+.panel > header label { font-size: 0.8125rem; font-weight: 400 }
 .panel > header p { flex: 1 1 10rem; margin: 0; color: var(--muted-foreground); font-size: 0.8125rem }
 
 /* These fit extra/data_table into a panel. */

@@ -1,4 +1,5 @@
 // Ranks the tools by the time spent on work that didn't last.
+import csv
 import ./fates { Fate }
 import ./steps { Step }
 import ./totals { Tally }
@@ -43,4 +44,17 @@ fn scores_by_tool(steps: [Step]) -> Map<Text, Score> {
   }
 
   scores
+}
+
+pub fn to_csv(scores: [Score]) -> Text {
+  var writer = csv.Writer.for_people(',')
+  writer.write_row(["tool", "uses", "lost_seconds"] + Fate.all.map(fate => "{fate.name}_seconds"))
+  for score in scores {
+    times = [score.time.lost()] + Fate.all.map(fate => score.time.of(fate))
+    writer.write_row(
+      [score.tool, "{score.actions.total()}"] + times.map(millis => "{F64(millis) / 1000.0}")
+    )
+  }
+
+  writer.take_text()
 }

@@ -1,4 +1,5 @@
 // The logs that are open, and all that's worked out from the one that's showing.
+import ../rules/ranking
 import ../rules/recording { Recording }
 import ../rules/steps
 import ../rules/struggles
@@ -13,9 +14,16 @@ pub var idle_minutes: u8 = 5
 
 pub live current = @recordings[@chosen]
 pub live clock_offset = @current.utc_offset * 60_000
-pub live all_steps = steps.of(@current.log, Int(@idle_minutes) * 60_000)
+live idle_limit = Int(@idle_minutes) * 60_000
+pub live all_steps = steps.of(@current.log, @idle_limit)
 pub live all_struggles = struggles.find(@all_steps)
 pub live sums = totals.of(@all_steps)
+
+// Each log is judged alone, so that nobody's undo reaches into another's work.
+pub fn rank_across_logs() -> List<ranking.Score> {
+  limit = @idle_limit
+  ranking.rank(@recordings.flat_map(each => steps.of(each.log, limit)))
+}
 
 pub fn when(position: Size) -> Text {
   local = @all_steps[position].command.at + @clock_offset

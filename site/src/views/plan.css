@@ -1,6 +1,5 @@
 .plan { display: flex; flex-direction: column }
 h2 { flex: 1; font-variant-numeric: tabular-nums }
-label { font-size: 0.8125rem; font-weight: 400 }
 p { margin: 0; color: var(--muted-foreground); font-size: 0.8125rem }
 .caption { padding: 0.6rem 0.9rem; border-top: 1px solid var(--border) }
 

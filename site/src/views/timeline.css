@@ -9,6 +9,5 @@
 
 #chart:active { cursor: grabbing }
 
-.fold { font-size: 0.8125rem; font-weight: 400 }
 .zoom { display: flex; border: 1px solid var(--border); border-radius: var(--radius) }
 .spotlit { flex: 1; min-width: 0 }

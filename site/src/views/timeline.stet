@@ -35,7 +35,7 @@ pub view Timeline() {
 }
 
 view ZoomControls() {
-  <label class="fold">
+  <label>
     <input
       type="checkbox"
       role="switch"

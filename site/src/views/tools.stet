@@ -1,5 +1,6 @@
 // The ranking of tools.
 import fields
+import icons { Icon }
 import extra/data_table
 import ../rules/ranking { Score }
 import ../rules/totals { Tally }
@@ -19,7 +20,8 @@ fn row_of(rank: Int, score: Score) -> ToolRow {
 }
 
 pub view Tools() {
-  live scores = ranking.rank(study.all_steps)
+  var is_pooled = false
+  live scores = if @is_pooled { study.rank_across_logs() } else { ranking.rank(study.all_steps) }
   live busiest = @scores.map(score => score.time.total()).max() else 0
   live rows = List.filled_by(@scores.size, rank => row_of(rank, @scores[rank]))
   live columns = [
@@ -36,6 +38,20 @@ pub view Tools() {
     <header>
       <h2>"Tools that lose the most time"</h2>
       <p>"Pick one to find it on the timeline."</p>
+      if study.recordings.size > 1 {
+        <label>
+          <input type="checkbox" role="switch" checked={edit @is_pooled}/>
+          "All {study.recordings.size} logs"
+        </label>
+      }
+      <button
+        class="ghost small icon"
+        aria-label="Download the ranking"
+        data-tip="Download as CSV"
+        on.click={download(@scores)}
+      >
+        <Icon name={icons.download}/>
+      </button>
     </header>
     <data_table.Table
       table={@table}
@@ -71,6 +87,12 @@ view ToolCell(row: ToolRow, field: Str, time: Tally, scale: Int) {
     "share" => <span>{words.share(row.lost, time.total())}</span>
     else => <span>{row.uses.with_commas()}</span>
   }
+}
+
+// Excel needs the byte-order mark to read the file as UTF-8.
+fn download(scores: [Score]) {
+  text = "\u{feff}{ranking.to_csv(scores)}"
+  Files.download(Files.from_bytes("tool-ranking.csv", "text/csv", text.bytes))
 }
 
 fn pick(tool: Str) {

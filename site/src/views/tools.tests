@@ -1,5 +1,5 @@
 import test_tabs { css, open_tab }
-import ./visits { column_of, open_primer }
+import ./visits { column_of, open_log, open_primer }
 
 with test_tabs
 
@@ -39,4 +39,25 @@ test "over the week, the stairs show only on Thursday" {
   expect days[3].x < stairs.x + 6.0 and stairs.x + stairs.width < days[4].x
   tab.click("Stop picking out Stair Sketch")
   expect tab.count(css("#chart .lit")) == 0
+}
+
+test "logs are ranked together, and one's undo doesn't reach into another" {
+  tab = open_primer()
+  start = "2027-03-01 09:00:00,undo\n2027-03-01 09:00:10,edit,Move,A,x\n"
+  open_log(tab, "first.csv", start + "2027-03-01 09:00:30,edit,Move,A,x")
+  open_log(tab, "second.csv", start + "2027-03-01 09:00:50,edit,Move,A,x")
+  expect column_of(tab, "tools", 2) == ["10 s"] and column_of(tab, "tools", 4) == ["20%"]
+  tab.click("All 2 logs")
+  expect column_of(tab, "tools", 2) == ["20 s"] and column_of(tab, "tools", 4) == ["25%"]
+}
+
+test "the ranking can be downloaded" {
+  tab = open_primer()
+  tab.click("Download the ranking")
+  expect tab.downloads()[0].body.starts_with("\u{feff}")  // Reading it as lines drops this mark.
+  expect tab.downloads()[0].text().lines()[..3].map(line => "{line}") == [
+    "tool,uses,lost_seconds,surviving_seconds,undone_seconds,overwritten_seconds,deleted_seconds",
+    "Stair Sketch,3,140,50,60,0,80",
+    "Railing,2,60,0,25,0,35",
+  ]
 }
