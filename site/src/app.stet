@@ -1,7 +1,9 @@
 import uploads
 import widgets/toasts
 import widgets/tooltips
+import ./state/hotkeys
 import ./state/opening
+import ./views/help { Help }
 import ./views/masthead { Masthead }
 import ./views/plan { Plan }
 import ./views/struggle_list { StruggleList }
@@ -10,7 +12,7 @@ import ./views/timeline { Timeline }
 import ./views/tools { Tools }
 
 view Page() {
-  <div>
+  <div on.keydown={hotkeys.press(event)}>
     <uploads.DropZone class="whole-page" on.files={opening.open(value)}>
       <main>
         <Masthead/>
@@ -19,6 +21,7 @@ view Page() {
         <div class="stage"><Tools/><StruggleList/></div>
       </main>
     </uploads.DropZone>
+    if hotkeys.shows_help { <Help on.close={hotkeys.show_help(false)}/> }
     <toasts.ToastList/>
     <tooltips.Tooltips/>
   </div>

@@ -39,7 +39,14 @@ pub fn follow(motion: Motion) {
   jump(@shown.panned(-motion.dx / @width).zoomed(motion.scale, motion.x / @width))
 }
 
-pub fn zoom(scale: F64, fraction: F64 = 0.5) { glide(@aim.zoomed(scale, fraction)) }
+pub fn zoom(scale: F64, fraction: F64) { glide(@aim.zoomed(scale, fraction)) }
+
+// Keeps the command where it is if it's on screen, and otherwise zooms about the middle.
+pub fn zoom_about(command: Size?, scale: F64) {
+  fraction =
+    command.map(at => @aim.fraction_at((@line.slots[at].start + @line.slots[at].end) / 2)) else 0.5
+  zoom(scale, if 0.0 <= fraction <= 1.0 { fraction } else { 0.5 })
+}
 
 pub fn command_under(x: F64) -> Size { @line.command_at(@shown.place_at(x / @width)) }
 

@@ -29,8 +29,8 @@ pub fn show_struggle(struggle: Struggle) {
   Window.scroll_into_view("timeline")
 }
 
-// Positions in one log mean nothing in another.
-fn start_afresh() {
+// This has to come before any change of log, since positions in one mean nothing in another.
+pub fn start_afresh() {
   player.clear()
   spotlight.clear()
   camera.reset()

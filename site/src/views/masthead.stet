@@ -1,6 +1,7 @@
 // The page's title, and the choice of log.
 import icons { Icon }
 import uploads
+import ../state/hotkeys
 import ../state/opening
 import ../state/session
 import ../state/study
@@ -19,5 +20,6 @@ pub view Masthead() {
     <uploads.FileButton accept=".csv,.tsv,.txt,.log" on.files={opening.open(value)}>
       <Icon name={icons.folder_open}/> "Open logs"
     </uploads.FileButton>
+    <button class="ghost" on.click={hotkeys.show_help(true)}>"How it works"</button>
   </header>
 }

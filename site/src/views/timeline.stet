@@ -54,7 +54,7 @@ view ZoomControls() {
       class="ghost small icon"
       aria-label="Zoom out"
       disabled={camera.shown.is_whole()}
-      on.click={camera.zoom(0.5)}
+      on.click={camera.zoom_about(player.cursor, 0.5)}
     >
       <Icon name={icons.minus}/>
     </button>
@@ -62,7 +62,7 @@ view ZoomControls() {
       class="ghost small icon"
       aria-label="Zoom in"
       disabled={camera.shown.is_closest()}
-      on.click={camera.zoom(2.0)}
+      on.click={camera.zoom_about(player.cursor, 2.0)}
     >
       <Icon name={icons.plus}/>
     </button>
@@ -84,7 +84,7 @@ view Surface() {
     }
 
     player.select(camera.command_under(event.x))
-    if @taps.is_double(event) { camera.zoom(4.0, fraction: event.x / camera.width) }
+    if @taps.is_double(event) { camera.zoom(4.0, event.x / camera.width) }
   }
 
   <svg

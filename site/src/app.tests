@@ -1,0 +1,39 @@
+import test_tabs { css, open_tab }
+import ./views/visits { open_primer }
+
+with test_tabs
+
+test "the arrows step through the log, and Escape goes back to the final design" {
+  tab = open_primer()
+  tab.focus("Replay")
+  for key in ["right", "right", "right", "left"] { tab.press(key) }
+  expect tab.texts(css(".details h3")) == ["Created Wall 1"]
+  tab.press("escape")
+  expect tab.is_visible("The final design")
+}
+
+test "an arrow on the slider moves by one command, and not by two" {
+  tab = open_primer()
+  tab.type("Command number", "5")
+  tab.press_in("Command number", "right")
+  expect tab.value("Command number") == "6"
+}
+
+test "the help shows a log to copy, and closes" {
+  tab = open_primer()
+  tab.click("How it works")
+  expect tab.has_text(css("dialog"), "time,action,tool,object,property,value,shape")
+  tab.click("Close")
+  expect tab.count(css("dialog")) == 0
+}
+
+test "the page fits a phone" {
+  tab = open_tab("/")
+  tab.resize(390, 800)
+  expect not tab.overflows_horizontally(css("html"))
+}
+
+test "random use never breaks the page" {
+  set_time_limit(120s)
+  open_primer().run_random_steps(60)
+}

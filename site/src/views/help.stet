@@ -1,0 +1,45 @@
+// Explains the rules, the format of a log and the keys.
+import extra/code_view
+import widgets/dialog
+import widgets/shortcuts
+import ../rules/struggles
+import ../samples/samples
+import ../state/hotkeys
+
+pub view Help(on.close) {
+  <dialog.Dialog class="help" aria-label="How it works" on.close={on.close()}>
+    <header>
+      <h2>"How it works"</h2>
+      <button class="small" on.click={on.close()}>"Close"</button>
+    </header>
+    <Rules/>
+    <h3>"Your own logs"</h3>
+    <p>
+      "Open or drop CSV files like this one, with the oldest command first. The last three columns "
+      "are optional. Logs are read in your browser, and never leave it."
+    </p>
+    <code_view.Code text={samples.primer_csv} title="primer.csv"/>
+    <h3>"Keys"</h3>
+    <shortcuts.Sheet commands={hotkeys.commands}/>
+  </dialog.Dialog>
+}
+
+view Rules() {
+  <p>
+    "Each creation, edit and deletion ends in one way. It's " <b class="fate-undone">"undone"</b>
+    " if it was taken back and never redone. Otherwise it's "
+    <b class="fate-overwritten">"overwritten"</b> " if later work replaced it, "
+    <b class="fate-deleted">"deleted"</b> " if its object went first, and "
+    <b class="fate-surviving">"surviving"</b> " if neither happened. The "
+    <b class="fate-none">"undos and redos"</b> " themselves have no fate."
+  </p>
+  <p>
+    "A tool is charged the time since the command before, unless that's over the idle limit. Then "
+    "it's charged nothing."
+  </p>
+  <p>
+    "A struggle is {struggles.fewest_attempts} or more tries at one object, or at one of its "
+    "properties, each within {struggles.patience_minutes} minutes of the last. Its cost is the time "
+    "of the tries that didn't survive."
+  </p>
+}
