@@ -58,8 +58,10 @@ main {
 
 /* These fit extra/data_table into a panel. */
 .findings { max-height: 27rem; border: 0; border-radius: 0; --row-background: var(--card) }
-.findings .bars { width: 40%; min-width: 6rem; --surviving-opacity: 0.3 }
-.findings td { height: auto; padding-block: 0.45rem }
+.findings .bars .tally-bar { width: clamp(5rem, 15vw, 17rem); --surviving-opacity: 0.3 }
+.findings tr > :first-child { padding-inline-start: 0.9rem }
+.findings tr > :last-child { padding-inline-end: 0.9rem }
+.findings tr:has(.row-link) td { height: auto; padding-block: 0.45rem }
 
 .whole-page { min-height: 100dvh }
 .whole-page.dropping { outline: 3px dashed var(--surviving); outline-offset: -6px }

@@ -18,7 +18,7 @@ view Page() {
         <Masthead/>
         <Summary/>
         <div class="stage"><Timeline/><Plan/></div>
-        <div class="stage"><Tools/><StruggleList/></div>
+        <div class="stage even"><Tools/><StruggleList/></div>
       </main>
     </uploads.DropZone>
     if hotkeys.shows_help { <Help on.close={hotkeys.show_help(false)}/> }

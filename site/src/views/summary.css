@@ -1,13 +1,14 @@
 .summary {
   display: grid;
-  grid-template-columns: minmax(0, 4fr) minmax(0, 6fr);
+  grid-template-columns: minmax(0, 1fr) minmax(0, 1fr);
   gap: 1rem 3rem;
   align-items: center;
 }
 
-h2 { font-size: 1.75rem; font-weight: 400; line-height: 1.15 }
+h2 { font-size: 1.7rem; font-weight: 400; line-height: 1.15 }
 h2 strong { color: var(--surviving) }
 
+.worst { margin: 0.3rem 0 0 }
 .uncharged { margin: 0.4rem 0 0; color: var(--muted-foreground); font-size: 0.8125rem }
 .uncharged select { display: inline-block; width: auto; min-height: 0; height: 1.5rem; padding-block: 0; font-size: inherit }
 

@@ -1,5 +1,6 @@
 // The log's verdict in one sentence, and the four fates, which are also the key to the colors.
 import ../rules/fates { Fate }
+import ../rules/ranking
 import ../state/camera
 import ../state/study
 import ../words
@@ -7,6 +8,7 @@ import ./tally_bar { TallyBar }
 
 pub view Summary() {
   live time = study.sums.time
+  live worst = ranking.rank(study.all_steps).first()
 
   <section class="summary" aria-label="Summary">
     <div>
@@ -18,6 +20,11 @@ pub view Summary() {
           " of {words.duration(@time.total())} of editing reached the final design."
         }
       </h2>
+      if @worst is some(score) and score.time.lost() > 0 {
+        <p class="worst">
+          <strong>{score.tool}</strong> " lost the most: {words.duration(score.time.lost())}."
+        </p>
+      }
       <Uncharged/>
     </div>
     <div>

@@ -6,6 +6,7 @@ with test_tabs
 test "the summary gives each fate its time and its count" {
   tab = open_primer()
   expect tab.texts(css(".summary h2")) == ["45% of 6 min 40 s of editing reached the final design."]
+  expect tab.texts(css(".worst")) == ["Stair Sketch lost the most: 2 min 20 s."]
   expect tab.texts(css(".summary dt")) == ["Surviving", "Undone", "Overwritten", "Deleted"]
   expect tab.texts(css(".summary .time")) == ["3 min", "1 min 25 s", "20 s", "1 min 55 s"]
   expect tab.texts(css(".summary .count")) == [

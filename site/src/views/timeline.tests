@@ -56,5 +56,5 @@ test "unfolding gives the idle gap its true length, and changes no total" {
   tab.click("Fold idle gaps")
   expect tab.texts(css(".gap text")) == ["Idle for 2 h"]
   expect tab.bounding_box(css(".gap rect")).width > 0.9 * tab.bounding_box(surface).width
-  expect tab.count(css(".command")) == 17 and tab.texts(css(".summary strong")) == ["45%"]
+  expect tab.count(css(".command")) == 17 and tab.texts(css(".summary h2 strong")) == ["45%"]
 }
