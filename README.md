@@ -63,4 +63,4 @@ So is everything else: reading and writing CSV, the counts of actions, the plan,
 
 In site/src, rules/ has the analysis and timeline/ the layout, and neither has vars or views. state/ has what the page remembers, views/ draws it, and samples/ simulates an architect.
 
-It uses Stet's look, data_table, gestures, uploads, icons, dialog, toasts, tooltips and shortcuts. It leaves out extra/zoomable, which magnifies a picture both ways: the timeline zooms only in time and is laid out afresh at each scale, so it uses extra/gestures.
+It uses Stet's look, data_table, code_view, gestures, uploads, icons, dialog, toasts, tooltips and shortcuts. It leaves out extra/zoomable, which magnifies a picture both ways: the timeline zooms only in time and is laid out afresh at each scale, so it uses extra/gestures.

@@ -58,7 +58,7 @@ main {
 
 /* These fit extra/data_table into a panel. */
 .findings { max-height: 27rem; border: 0; border-radius: 0; --row-background: var(--card) }
-.findings .bars .tally-bar { width: clamp(5rem, 15vw, 17rem); --surviving-opacity: 0.3 }
+.findings .tally-bar { min-width: 6rem; --surviving-opacity: 0.3 }
 .findings tr > :first-child { padding-inline-start: 0.9rem }
 .findings tr > :last-child { padding-inline-end: 0.9rem }
 .findings tr:has(.row-link) td { height: auto; padding-block: 0.45rem }

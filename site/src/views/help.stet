@@ -27,7 +27,7 @@ pub view Help(on.close) {
 view Rules() {
   <p>
     "Each creation, edit and deletion ends in one way. It's " <b class="fate-undone">"undone"</b>
-    " if it was taken back and never redone. Otherwise it's "
+    " if it was taken back and left that way. Otherwise it's "
     <b class="fate-overwritten">"overwritten"</b> " if later work replaced it, "
     <b class="fate-deleted">"deleted"</b> " if its object went first, and "
     <b class="fate-surviving">"surviving"</b> " if neither happened. The "

@@ -45,8 +45,8 @@ pub view StruggleList() {
     .filter(row => is_listed(row))
   live columns = [
     data_table.column("goal", "Result", cell_class: "wrap"),
-    data_table.column("attempts", "Attempts"),
-    data_table.column("lost", "Cost"),
+    data_table.column("attempts", "Attempts", width: 170),
+    data_table.column("lost", "Cost", width: 120),
   ]
   live table = data_table.table(
     @rows,
@@ -68,7 +68,6 @@ pub view StruggleList() {
       table={@table}
       label="Struggles"
       empty="Nothing here took that many tries."
-      cards={false}
       class="findings"
     >
       view cell(row, field) {

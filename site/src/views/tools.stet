@@ -27,7 +27,7 @@ pub view Tools() {
   live columns = [
     data_table.column("tool", "Tool"),
     data_table.column("lost", "Time lost"),
-    data_table.column("fates", "Time by fate", cell_class: "bars", has_data: false),
+    data_table.column("fates", "Time by fate", width: 240, has_data: false),
     data_table.column("share", "Share lost"),
     data_table.column("uses", "Uses"),
   ]
@@ -57,7 +57,6 @@ pub view Tools() {
       table={@table}
       label="Tools"
       empty="This log has no editing actions."
-      cards={false}
       class="findings"
     >
       view cell(row, field) {

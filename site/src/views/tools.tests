@@ -20,6 +20,13 @@ test "the bars share one scale, and stay with their tools through a sort" {
   expect (bars[0].width / bars[1].width - 60.0 / 25.0).abs() < 0.1
 }
 
+test "the longest bar fits in its cell" {
+  tab = open_primer()
+  bar = tab.bounding_boxes(css(".tools .tally-bar"))[0]
+  cell = tab.bounding_boxes(css(".tools td:has(.tally-bar)"))[0]
+  expect bar.x + bar.width <= cell.x + cell.width
+}
+
 test "picking a tool dims every other command, until it's picked again" {
   tab = open_primer()
   tab.click(css(".tools button", text: "Railing"))
