@@ -23,6 +23,32 @@ pub fn undo(second: u32) -> Command { Command { at: Int(second) * 1000, verb: :u
 
 pub fn redo(second: u32) -> Command { Command { at: Int(second) * 1000, verb: :redo } }
 
+// Reads a list such as "Wall 1, delete Wall 1, undo", in which a bare name is a creation. The log
+// begins by creating Slab, and the commands follow ten seconds apart.
+pub fn script(text: Str) -> List<Command> {
+  var commands: List<Command> = [create(0, "Slab")]
+  for word in text.split_text(", ") {
+    second = u32(commands.size * 10)
+    commands.push(match word {
+      "undo" => undo(second)
+      "redo" => redo(second)
+      else => if word.strip_prefix("delete ") is some(object) {
+        delete(second, object)
+      } else {
+        create(second, word)
+      }
+    })
+  }
+
+  commands
+}
+
+// Four walls are drawn six times under new numbers, and undone every time but the last.
+pub fn room() -> List<Command> {
+  drafts = List.filled_by(6, draft => List.filled_by(4, i => "Wall {draft * 4 + i + 1}").join(", "))
+  script(drafts.join(", undo, undo, undo, undo, "))
+}
+
 // With so few objects, properties and tools, generated commands often meet.
 pub table Object | text: Str {
   first_wall     | "Wall 1"

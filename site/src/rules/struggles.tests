@@ -1,7 +1,17 @@
-import ./logs { Move, commands_of, create, delete, modify, steps_of, undo }
+import ./logs { Move, commands_of, create, delete, modify, room, script, steps_of, undo }
 
 fn attempts_in(commands: [Command]) -> List<List<Size>> {
   find(steps_of(commands)).map(struggle => struggle.attempts)
+}
+
+// Gives each struggle's objects, the try that was kept and the cost.
+fn listed(commands: [Command]) -> List<Text> {
+  all = steps_of(commands)
+  find(all).map(struggle => {
+    objects = struggle.attempts.map(attempt => all[attempt].command.object).join(", ")
+    kept = struggle.survivor(all).map(index => "{index + 1}") else "none"
+    "{objects}: kept {kept}, cost {struggle.time_lost(all) / 1000} s"
+  })
 }
 
 expect family("Stair 12") == "Stair" and family("Wall#0042") == "Wall"
@@ -34,6 +44,49 @@ test "a row of columns is no struggle, even if it's deleted afterward" {
 test "two objects that are made and undone together are each followed by name" {
   pair: List<Command> = [create(0, "Wall 1"), create(0, "Wall 2"), undo(0), undo(0)]
   expect attempts_in(pair + pair + pair) == [[0, 4, 8], [1, 5, 9]]
+}
+
+test "two walls that are drawn three times under new numbers are two struggles" {
+  expect listed(script("Wall 1, Wall 2, undo, undo, Wall 3, Wall 4, undo, undo, Wall 5, Wall 6"))
+    == ["Wall 1, Wall 3, Wall 5: kept 3, cost 20 s", "Wall 2, Wall 4, Wall 6: kept 3, cost 20 s"]
+}
+
+test "a room that's drawn six times is a struggle for each wall" {
+  expect listed(room()) == [
+    "Wall 1, Wall 5, Wall 9, Wall 13, Wall 17, Wall 21: kept 6, cost 50 s",
+    "Wall 2, Wall 6, Wall 10, Wall 14, Wall 18, Wall 22: kept 6, cost 50 s",
+    "Wall 3, Wall 7, Wall 11, Wall 15, Wall 19, Wall 23: kept 6, cost 50 s",
+    "Wall 4, Wall 8, Wall 12, Wall 16, Wall 20, Wall 24: kept 6, cost 50 s",
+  ]
+}
+
+test "another stair may be placed between the tries at one" {
+  expect listed(script("Stair 1, delete Stair 1, Stair 2, Stair 3, delete Stair 2, Stair 4"))
+    == ["Stair 1, Stair 2, Stair 4: kept 3, cost 20 s"]
+}
+
+test "the half hour runs from when the last try was made, and not from when it went" {
+  start = script("Stair 1, delete Stair 1, Stair 2, Stair 3, delete Stair 2")
+  expect listed(start + [create(1830, "Stair 4")])
+    == ["Stair 1, Stair 2, Stair 4: kept 3, cost 20 s"]
+  expect listed(start + [create(1831, "Stair 4")]).is_empty()
+}
+
+test "undoing back to the first stair leaves the struggle, which kept that one" {
+  expect listed(script("Stair 1, delete Stair 1, Stair 2, undo, Stair 3, undo, undo"))
+    == ["Stair 1, Stair 2, Stair 3: kept 1, cost 20 s"]
+}
+
+test "a new wall follows the one that went most recently" {
+  start = "Wall 1, undo, Wall 2, Wall 3"
+  expect listed(script("{start}, delete Wall 3, delete Wall 2, Wall 4"))
+    == ["Wall 1, Wall 2, Wall 4: kept 3, cost 20 s"]
+  expect listed(script("{start}, delete Wall 2, delete Wall 3, Wall 4")).is_empty()
+}
+
+test "the same name counts for more than having gone recently" {
+  expect listed(script("Wall 1, undo, Wall 1, Wall 2, delete Wall 1, delete Wall 2, Wall 1"))
+    == ["Wall 1, Wall 1, Wall 1: kept 3, cost 20 s"]
 }
 
 test "a wait of over half an hour ends a struggle" {

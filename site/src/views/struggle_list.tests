@@ -1,5 +1,7 @@
 import test_tabs { css, open_tab }
-import ./visits { box_of, column_of, open_primer, press_and_settle }
+import ../rules/logs
+import ../words
+import ./visits { box_of, column_of, open_log, open_primer, press_and_settle }
 
 with test_tabs
 
@@ -10,6 +12,20 @@ test "three stairs are a struggle, and two doors aren't" {
     == ["Stair 1 to Stair 3", "Stair Sketch · Mon 4 Jan, 09:02:50", "kept try 3 of 3"]
   expect column_of(tab, "struggles", 3) == ["2 min 20 s"]
   expect tab.count(css(".dots .fate-undone + .fate-deleted + .fate-surviving")) == 1
+}
+
+test "a room that's drawn six times is listed as four struggles" {
+  tab = open_primer()
+  rows = logs.room().map(command => {
+    "2027-03-01 {words.second(command.at)},{command.verb.name},{command.tool},{command.object}"
+  })
+
+  open_log(tab, "room.csv", rows.join("\n"))
+  expect tab.texts(css(".struggles h2")) == ["4 struggles"]
+  expect tab.texts(css(".struggles .row-link"))
+    == ["Wall 1 to Wall 21", "Wall 2 to Wall 22", "Wall 3 to Wall 23", "Wall 4 to Wall 24"]
+  expect tab.texts(css(".struggles .outcome")) == List.filled(4, "kept try 6 of 6")
+  expect column_of(tab, "struggles", 3) == ["50 s", "50 s", "50 s", "50 s"]
 }
 
 test "a struggle's bracket spans its attempts, and picks them out" {
