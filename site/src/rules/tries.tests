@@ -1,0 +1,106 @@
+// Compares the struggles with a plain reading of their rule, on logs of much redrawing.
+import random
+import ./log { Command }
+import ./logs { create, delete, modify, redo, steps_of, undo }
+import ./struggles
+
+// These pauses often add up to just half an hour, or to a second more.
+const pauses = [0, 0, 0, 0, 0, 0, 0, 0, 0, 1, 600, 900]
+
+// Most of the creations take a new number. The other commands name one of the last few objects,
+// whether or not it's still there.
+fn redrawing(seed: Int) -> List<Command> {
+  var rng = random.new(seed)
+  var commands = List<Command>()
+  var names: List<Text> = ["Wall 0"]
+  var second: u32 = 0
+  for _ in 0..60 {
+    second += u32(pauses[rng.below(pauses.size)])
+    recent = copy names[names.size - 1 - rng.below(min(names.size, 4))]
+    commands.push(match rng.below(14) {
+      0..=2 => {
+        names.push("{if rng.below(4) == 0 { "Stair" } else { "Wall" }} {names.size}")
+        create(second, names[names.size - 1])
+      }
+      3..=4 => create(second, recent)
+      5..=7 => delete(second, recent)
+      8 => modify(second, recent, if rng.below(4) == 0 { "color" } else { "height" })
+      9..=12 => undo(second)
+      else => redo(second)
+    })
+  }
+
+  commands
+}
+
+// Returns the objects in the model before each command, and after the last. It works as a simple
+// editor does, with a whole copy of the document for each undo level.
+fn documents(commands: [Command]) -> List<Set<Text>> {
+  var versions: List<Set<Text>> = [Set<Text>()]
+  var current = 0
+  var seen = copy versions
+  for command in commands {
+    match command.verb {
+      :undo => current = max(current - 1, 0)
+      :redo => current = min(current + 1, versions.size - 1)
+      else => {
+        var next = copy versions[current]
+        if command.verb == :create { _ = next.add(command.object) }
+        if command.verb == :delete { _ = next.swap_remove(command.object) }
+        versions.truncate(current + 1)
+        versions.push(next)
+        current += 1
+      }
+    }
+
+    seen.push(versions[current])
+  }
+
+  seen
+}
+
+fn plain_struggles(commands: [Command]) -> List<List<Size>> {
+  standing = documents(commands)
+  var runs = List<List<Size>>()
+  for now, command in commands {
+    if command.verb is not :create | :modify { continue }
+    latest = runs
+      .map(run => run[run.size - 1])
+      .filter(at => commands[at].verb == command.verb and command.at - commands[at].at <= 1_800_000)
+    namesake = latest.first_where(at => {
+      (commands[at].object, commands[at].property) == (command.object, command.property)
+    })
+
+    last_gone = latest
+      .filter(at => command.verb == :create and not standing[now].has(commands[at].object))
+      .filter(at => commands[at].object.cut(' ').0 == command.object.cut(' ').0)
+      .max_by(at => standing[..now].find_last_where(it => it.has(commands[at].object)) else -1)
+    followed = if namesake is none { last_gone } else { namesake }
+    match runs.find_where(run => run.last() == followed) {
+      some(run) => runs[run].push(now)
+      none => runs.push([now])
+    }
+  }
+
+  runs.filter(run => run.size >= 3)
+}
+
+fn found_in(commands: [Command]) -> List<List<Size>> {
+  struggles.find(steps_of(commands)).map(struggle => struggle.attempts)
+}
+
+test "every struggle that the rule gives is found, and no other" {
+  commands = redrawing(each(0..1000))
+  expect found_in(commands) == plain_struggles(commands)
+}
+
+test "a try never stands side by side with the one that it follows" {
+  commands = redrawing(each(0..1000))
+  standing = documents(commands)
+  for attempts in found_in(commands) {
+    for i in 1..attempts.size {
+      (earlier, later) = (commands[attempts[i - 1]].object, commands[attempts[i]].object)
+      expect earlier == later or not standing[attempts[i] + 1].has(earlier)
+    }
+  }
+}
