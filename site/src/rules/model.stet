@@ -1,4 +1,5 @@
 // Works out what was in the model at any point in the log.
+import ./log { Verb }
 import ./steps { Step }
 
 // `action` is the one that gave an object this form. A ghost is lost work that's already gone.
@@ -37,6 +38,31 @@ fn actions_in_force(steps: [Step]) -> List<Bool> {
   }
 
   in_force
+}
+
+// A command may bring one object into the model, or take one out of it.
+pub type Passage = came(object: Text) | went(object: Text)
+
+// Returns what came or went at each step. An object is known by its name, and is in the model while
+// its latest creation or deletion that's in force is a creation.
+pub fn passages(steps: [Step]) -> List<Passage?> {
+  claim result.size == steps.size
+
+  var in_force = Map<Text, List<Verb>>()
+  var found = List<Passage?>.filled(steps.size, none)
+  for position, step in steps {
+    action = steps[step.target else position].command
+    if action.verb is not :create | :delete { continue }
+
+    edit verbs = in_force.get_or_insert(action.object, [])
+    stood = verbs.last() == :create
+    if step.command.verb == :undo { _ = verbs.pop() } else { verbs.push(action.verb) }
+    stands = verbs.last() == :create
+    if stands and not stood { found[position] = Passage.came(action.object) }
+    if stood and not stands { found[position] = Passage.went(action.object) }
+  }
+
+  found
 }
 
 pub data Bounds { left: F64, bottom: F64, right: F64, top: F64 }

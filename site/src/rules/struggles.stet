@@ -1,5 +1,6 @@
 // Groups repeated attempts at one result into struggles.
-import ./log { Command }
+import ./log { Command, Instant }
+import ./model { Passage }
 import ./steps { Step }
 
 // A second try is a correction, and a third is a struggle.
@@ -31,65 +32,137 @@ pub fn family(object: Str) -> Str {
   object.first_bytes((last_letter else return object) + 1)
 }
 
+// Whether the object went out of the model before the command at `now`, and hasn't come back.
+spec fn is_gone(passages: [Passage?], object: Text, now: Size) -> Bool {
+  require now <= passages.size
+
+  if now == 0 { return false }
+  match passages[now - 1] {
+    some(:came(other)) if other == object => false
+    some(:went(other)) if other == object => true
+    else => is_gone(passages, object, now - 1)
+  }
+}
+
 // An edit tries again at an edit of the same property. A creation tries again at one of the same
-// name, or at one of its family that's already gone, so that a row of columns is no struggle.
-fn is_retry(steps: [Step], earlier: Size, later: Size) -> Bool {
-  if not (earlier < later < steps.size) { return false }
+// name, or at one of its family that's gone at that moment, so that a row of columns is no
+// struggle.
+spec fn is_retry(steps: [Step], passages: [Passage?], earlier: Size, later: Size) -> Bool {
+  if not (earlier < later < steps.size and later < passages.size) { return false }
   (before, after) = (steps[earlier].command, steps[later].command)
   if after.at - before.at > patience_minutes * 60_000 or before.verb != after.verb { return false }
 
-  is_gone = steps[earlier].ended_by() is some(end) and end < later
   match after.verb {
     :modify => before.object == after.object and before.property == after.property
-    :create =>
-      before.object == after.object or (is_gone and family(before.object) == family(after.object))
+    :create => before.object == after.object
+      or (is_gone(passages, before.object, later) and family(before.object) == family(after.object))
     else => false
   }
 }
 
-type Goal = property(object: Text, name: Text) | object(Text) | family(Text)
-
-// The results that a command may have been after, with the likeliest first.
-fn goals(command: Command) -> List<Goal> {
-  match command.verb {
-    :modify => [:property(command.object, command.property)]
-    :create => [:object(command.object), :family(family(command.object))]
-    else => []
-  }
-}
-
-spec fn is_chain(steps: [Step], attempts: [Size]) -> Bool {
-  every i in 1..attempts.size { is_retry(steps, attempts[i - 1], attempts[i]) }
+spec fn is_run(steps: [Step], passages: [Passage?], attempts: [Size]) -> Bool {
+  every i in 1..attempts.size { is_retry(steps, passages, attempts[i - 1], attempts[i]) }
 }
 
 // Returns the struggles in the order that they began.
 pub fn find(steps: [Step]) -> List<Struggle> {
-  claim every struggle in result { is_chain(steps, struggle.attempts) }
+  spec passages = model.passages(steps)
+  claim every struggle in result { is_run(steps, passages, struggle.attempts) }
 
   var found = List<Struggle>()
-  for attempts in chains(steps) {
+  for attempts in runs(steps, model.passages(steps)) {
     if attempts.size >= fewest_attempts { found.push(Struggle { attempts }) }
   }
 
   found
 }
 
-// Each creation and edit goes on the end of the latest chain with its goal, or else starts one.
-fn chains(steps: [Step]) -> List<List<Size>> {
-  claim every attempts in result { is_chain(steps, attempts) }
+// The result that a creation or an edit was after.
+type Goal = property(object: Text, name: Text) | object(Text)
+
+fn goal_of(command: Command) -> Goal? {
+  match command.verb {
+    :modify => :property(command.object, command.property)
+    :create => :object(command.object)
+    else => none
+  }
+}
+
+// The end of a run: its place in the list of them, and when its latest attempt was made.
+type End { run: Size, at: Instant }
+
+fn open_run(ends: Map<Goal, End>, goal: Goal, now: Instant) -> Size? {
+  end = try ends.get(goal)
+  if now - end.at <= patience_minutes * 60_000 { end.run } else { none }
+}
+
+// `went` has each family's objects in the order that they went, though some may be back since.
+type Departures { gone: Set<Text> = Set(), went: Map<Text, List<Text>> = Map() }
+  claim every name, objects in @went {
+    every object in objects { family(object) == name }
+  }
+
+fn Departures.record(edit self, passage: Passage) {
+  match passage {
+    :came(object) => _ = @gone.swap_remove(object)
+    :went(object) => {
+      _ = @gone.add(object)
+      @went.get_or_insert(family(object), []).push(object)
+    }
+  }
+}
+
+// Returns the object that went most recently, of those that this creation could follow. One that's
+// passed over can be dropped, since it can't be followed until it has come back and gone again.
+fn Departures.take_latest(edit self, creation: Command, ends: Map<Goal, End>) -> Text? {
+  claim identical(@gone, old @gone)
+  claim if result is some(object) {
+    @gone.has(object) and family(object) == family(creation.object)
+  }
+
+  edit objects = try @went.get(family(creation.object))
+  loop {
+    object = try objects.pop()
+    if @gone.has(object) and open_run(ends, :object(object), creation.at) is not none {
+      return object
+    }
+  }
+}
+
+// Each creation and edit continues the run whose latest attempt had its goal. Failing that, a
+// creation continues the run of an object that's gone. Anything else starts a run.
+fn runs(steps: [Step], passages: [Passage?]) -> List<List<Size>> {
+  require passages.size == steps.size
+  claim every attempts in result { is_run(steps, passages, attempts) }
 
   var all = List<List<Size>>()
-  var latest = Map<Goal, Size>()
+  var ends = Map<Goal, End>()
+  var departures = Departures {}
   for position, step in steps {
-    wanted = goals(step.command)
-    if wanted.is_empty() { continue }
+    invariant every attempts in all { is_run(steps, passages, attempts) }
+    invariant every object in departures.gone { is_gone(passages, object, position) }
+    invariant every goal, end in ends {
+      end.run < all.size
+        and all[end.run].last() is some(latest)
+        and latest < position
+        and goal_of(steps[latest].command) == goal
+        and steps[latest].command.at == end.at
+    }
 
-    continued = wanted.filter_map(goal => latest.get(goal)).first_where(chain => {
-      all[chain].last() is some(attempt) and is_retry(steps, attempt, position)
-    })
+    command = step.command
+    if goal_of(command) is some(goal) {
+      var followed = goal
+      if command.verb == :create and open_run(ends, goal, command.at) is none {
+        if departures.take_latest(command, ends) is some(object) { followed = :object(object) }
+      }
 
-    for goal in wanted { latest[goal] = continued else all.size }
-    if continued is some(chain) { all[chain].push(position) } else { all.push([position]) }
+      continued = open_run(ends, followed, command.at)
+      _ = ends.swap_remove(followed)
+      ends[goal] = End { run: continued else all.size, at: command.at }
+      if continued is some(run) { all[run].push(position) } else { all.push([position]) }
+    }
+
+    if passages[position] is some(passage) { departures.record(passage) }
   }
 
   all

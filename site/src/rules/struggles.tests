@@ -89,6 +89,23 @@ test "the same name counts for more than having gone recently" {
     == ["Wall 1, Wall 1, Wall 1: kept 3, cost 20 s"]
 }
 
+test "a wall that has come back isn't followed, until a redo takes it away again" {
+  start = "Wall 1, undo, Wall 2, delete Wall 2, undo"
+  expect listed(script("{start}, Wall 3")).is_empty()
+  expect listed(script("{start}, redo, Wall 3")) == ["Wall 1, Wall 2, Wall 3: kept 3, cost 20 s"]
+}
+
+test "a wall isn't gone if undoing it brings back an older one of that name" {
+  expect listed(script("Wall 1, Wall 1, undo, Wall 2")).is_empty()
+  expect listed(script("Wall 1, delete Wall 1, Wall 1, undo, undo, Wall 2")).is_empty()
+}
+
+// README.md asks the owner about this one, since Stairs 1 and 3 both stand in the end.
+test "a run goes on from its latest attempt, even if an earlier one has come back" {
+  expect listed(script("Stair 1, delete Stair 1, Stair 2, undo, undo, Stair 3"))
+    == ["Stair 1, Stair 2, Stair 3: kept 3, cost 10 s"]
+}
+
 test "a wait of over half an hour ends a struggle" {
   start: List<Command> = [modify(0, "A", "x"), modify(1, "A", "x")]
   expect attempts_in(start + [modify(1801, "A", "x")]) == [[0, 1, 2]]
