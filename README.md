@@ -9,6 +9,10 @@ It's written in Stet, whose pages are experimental, and has only been tried in C
     stet prove          # proves the claims
     stet release        # writes the site to site/dist
 
+## A question for the owner
+
+**Should a run end when one of its earlier tries comes back?** Take Stair 1, delete Stair 1, Stair 2, undo, undo, Stair 3. Rule 6 looks only at the run's latest attempt, Stair 2, which is gone. So the page lists "Stair 1 to Stair 3", though Stairs 1 and 3 stand side by side. It follows the rule as given, and takes "objects that stand side by side are never tries at one another" to be about each try and the one that it follows.
+
 ## Using it
 
 The page opens on a made-up week of work on a library. "Garden studio, a primer" has just 17 commands, and shows every fate.
@@ -27,7 +31,7 @@ time,action,tool,object,property,value,shape
 2027-01-04 09:01:45,delete,Delete,Wall 1
 ```
 
-The last three columns are optional. A shape is strokes between semicolons, and each is `wall`, `glass`, `line`, `dashed` or `area`, followed by the x and y of its points. Times are shown in the first row's zone. A log with a bad or out-of-order line is refused whole, since any undo after it could land on the wrong action.
+The last three columns are optional. A shape is strokes between semicolons, and each is `wall`, `glass`, `line`, `dashed` or `area`, followed by the x and y of its points. Times are shown in the first row's zone.
 
 ## The rules
 
@@ -35,13 +39,17 @@ The last three columns are optional. A shape is strokes between semicolons, and 
 2. **An action that's undone and redone is judged by what happened afterward.** There's one undo stack, and a new action abandons whatever could have been redone.
 3. **Long idle gaps are never charged to a tool.** A command takes the time since the one before. If that's over the idle limit, which starts at 5 minutes, none of it is charged. Nor is the time that undos and redos take.
 4. **Tools are ranked by the time spent on their actions that didn't survive.**
-5. **A struggle is three or more attempts at one result,** each within 30 minutes of the last. They're edits of one property of one object, or creations of one object. "Stair 3" is another try at "Stair 2" only if that was already gone.
+5. **A struggle is a run of three or more attempts at one result,** each within 30 minutes of the last. They're edits of one property of one object, or creations that rule 6 joins. Every such run is listed, and no action is in two.
+6. **Which object replaces which is a guess,** since a log can't say for certain. A creation looks at the latest attempt of each run of creations, if that was made no more than 30 minutes before.
+   1. If one has the same name, the creation continues that run.
+   2. Otherwise it looks at those with the same name apart from its number that are gone from the model at that moment, by an undo or a deletion. It continues the run of the one that went most recently, even if a later undo brings that one back.
+   3. If there's none, it starts a new run.
 
-The brief left these open, so they're worth the owner's review.
-
-- A deletion that stays in force counts as surviving, even if its name is used again.
-- Every edit replaces its property, so ten small moves are nine overwritten actions. An edit that names no property is taken to change one named after its tool.
-- An object that's edited without being created is taken to have been there already.
+   An object is known by its name, so "Wall 1" isn't gone while an older "Wall 1" stands in its place. A try never stands side by side with the one that it follows.
+7. **A deletion that stays in force counts as surviving,** even if its name is used again.
+8. **Every edit replaces its property,** so ten small moves are nine overwritten actions. An edit that names no property is taken to change one named after its tool.
+9. **An object that's edited without being created** is taken to have been there already.
+10. **A log with a bad or out-of-order line is refused whole,** since any undo after it could land on the wrong action.
 
 ## What's proved, and what's only tested
 
@@ -54,8 +62,9 @@ These are proved for every log, in site/src/rules.
 - The time for each fate is the sum of its actions' times, and the totals count every millisecond once.
 - Every tool that was used is in the ranking, with just its own actions' time for each fate, in order of time lost.
 - The timeline's view always lies within its axis.
+- Each try in a struggle comes within 30 minutes of the one before. It edits the same property of the same object, or creates the same name, or follows an object of its family that was found to be gone at that moment.
 
-Each attempt in a struggle is proved to pass the code's own test for a retry. That this test matches rule 5, that no struggle is missed and that no action is in two are only tested.
+Finding when each object came and went, and taking the number off a name to get its family, are only tested. So is the rest of rules 5 and 6: that the right run is continued, that no struggle is missed and that no action is in two. The struggles are compared with a plain reading of those rules on a thousand generated logs.
 
 So is everything else: reading and writing CSV, the counts of actions, the plan, the timeline's layout and all that the page shows. The fates are also compared with a plain model of an editor on generated logs, and page tests read back the primer's figures against answers worked out by hand.
 

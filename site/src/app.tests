@@ -27,6 +27,14 @@ test "the help shows a log to copy, and closes" {
   expect tab.count(css("dialog")) == 0
 }
 
+test "the help gives the rule for which object replaces which, and says that it's a guess" {
+  tab = open_primer()
+  tab.click("How it works")
+  expect tab.has_text(css("dialog"), "so this is a guess")
+  expect tab.has_text(css("dialog"), "no more than 30 minutes before")
+  expect tab.has_text(css("dialog ol"), "the one that went most recently")
+}
+
 test "the page fits a phone" {
   tab = open_tab("/")
   tab.resize(390, 800)

@@ -38,8 +38,22 @@ view Rules() {
     "it's charged nothing."
   </p>
   <p>
-    "A struggle is {struggles.fewest_attempts} or more tries at one object, or at one of its "
-    "properties, each within {struggles.patience_minutes} minutes of the last. Its cost is the time "
-    "of the tries that didn't survive."
+    "A struggle is a run of {struggles.fewest_attempts} or more tries at one object, or at one of "
+    "its properties, each within {struggles.patience_minutes} minutes of the last. Its cost is the "
+    "time of the tries that didn't survive."
   </p>
+  <p>
+    "A log can't say for certain which object replaces which, so this is a guess. A creation looks "
+    "at the latest try of each run of creations, if that was made no more than "
+    "{struggles.patience_minutes} minutes before."
+  </p>
+  <ol>
+    <li>"If one has the same name, the creation continues that run."</li>
+    <li>
+      "Otherwise it looks at those with the same name apart from its number that are gone from the "
+      "model at that moment, by an undo or a deletion. It continues the run of the one that went "
+      "most recently, even if a later undo brings that one back."
+    </li>
+    <li>"If there's none, it starts a new run."</li>
+  </ol>
 }
