@@ -63,8 +63,9 @@ These are proved for every log, in site/src/rules.
 - Every tool that was used is in the ranking, with just its own actions' time for each fate, in order of time lost.
 - The timeline's view always lies within its axis.
 - Each try in a struggle comes within 30 minutes of the one before. It edits the same property of the same object, or creates the same name, or follows an object of its family that was found to be gone at that moment.
+- No action is in two struggles.
 
-Finding when each object came and went, and taking the number off a name to get its family, are only tested. So is the rest of rules 5 and 6: that the right run is continued, that no struggle is missed and that no action is in two. The struggles are compared with a plain reading of those rules on a thousand generated logs.
+Finding when each object came and went, and taking the number off a name to get its family, are only tested. So is the rest of rules 5 and 6: that the right run is continued, and that no struggle is missed. The struggles are compared with a plain reading of those rules on a thousand generated logs.
 
 So is everything else: reading and writing CSV, the counts of actions, the plan, the timeline's layout and all that the page shows. The fates are also compared with a plain model of an editor on generated logs, and page tests read back the primer's figures against answers worked out by hand.
 

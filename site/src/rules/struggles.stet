@@ -64,10 +64,25 @@ spec fn is_run(steps: [Step], passages: [Passage?], attempts: [Size]) -> Bool {
   every i in 1..attempts.size { is_retry(steps, passages, attempts[i - 1], attempts[i]) }
 }
 
+spec fn share_nothing(all: [List<Size>]) -> Bool {
+  every j in 0..all.size {
+    every i in 0..j {
+      every attempt in all[i] { not all[j].has(attempt) }
+    }
+  }
+}
+
 // Returns the struggles in the order that they began.
 pub fn find(steps: [Step]) -> List<Struggle> {
   spec passages = model.passages(steps)
   claim every struggle in result { is_run(steps, passages, struggle.attempts) }
+
+  // No action is in two struggles.
+  claim every j in 0..result.size {
+    every i in 0..j {
+      every attempt in result[i].attempts { not result[j].attempts.has(attempt) }
+    }
+  }
 
   var found = List<Struggle>()
   for attempts in runs(steps, model.passages(steps)) {
@@ -134,12 +149,18 @@ fn Departures.take_latest(edit self, creation: Command, ends: Map<Goal, End>) ->
 fn runs(steps: [Step], passages: [Passage?]) -> List<List<Size>> {
   require passages.size == steps.size
   claim every attempts in result { is_run(steps, passages, attempts) }
+  claim share_nothing(result)
 
   var all = List<List<Size>>()
   var ends = Map<Goal, End>()
   var departures = Departures {}
   for position, step in steps {
     invariant every attempts in all { is_run(steps, passages, attempts) }
+    invariant every attempts in all {
+      every attempt in attempts { attempt < position }
+    }
+
+    invariant share_nothing(all)
     invariant every object in departures.gone { is_gone(passages, object, position) }
     invariant every goal, end in ends {
       end.run < all.size
