@@ -1,4 +1,4 @@
-import test_tabs { BrowserTab, css, open_tab }
+import test_tabs { BrowserTab, css, open_tab, wait }
 import ./visits { box_of, open_primer }
 
 with test_tabs
@@ -33,4 +33,12 @@ test "a week is drawn as columns, under the names of its days" {
   expect tab.texts(css("#chart .day text"))
     == ["Mon 4 Jan", "Tue 5 Jan", "Wed 6 Jan", "Thu 7 Jan", "Fri 8 Jan"]
   expect tab.count(css(".column")) > 100 and tab.count(css(".command")) == 0
+}
+
+test "on the first screen, the times at the edge and by Wednesday's line are left out" {
+  tab = open_tab("/")
+  tab.resize(1400, 900)
+  wait(100ms)
+  expect tab.texts(css("#chart .tick text")).filter(label => not label.is_empty()).join(" ")
+    == "10:00 10:00 12:00 10:00 14:00 10:00 10:00"
 }
