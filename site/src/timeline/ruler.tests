@@ -44,3 +44,33 @@ test "ticks never crowd each other" (moves: List<Move>, is_folded: Bool) {
   marks = ticks(whole(axis, 900.0), 0)
   for i in 1..marks.size { expect marks[i].x - marks[i - 1].x > 50.0 }
 }
+
+// In Chromium, a time is 28 pixels wide, or 43 with its seconds.
+test "every time has room before the next day's line and the edge" (
+  moves: List<Move>,
+  is_folded: Bool,
+  hours_ahead: u8,
+) {
+  axis = Axis(steps_of(commands_of(moves)), is_folded)
+  offset = Int(hours_ahead) * 3_600_000
+  for width in 300..340 {
+    frame = whole(axis, F64(width))
+    stops = days(frame, offset).map(mark => mark.x) + [frame.width]
+    for tick in ticks(frame, offset) {
+      end = tick.x + 4.0 + if tick.label.size == 5 { 28.0 } else { 43.0 }
+      expect tick.label.is_empty() or not stops.any(stop => tick.x < stop <= end)
+    }
+  }
+}
+
+// The widest names, such as "Wed 28 May", take 69 pixels.
+test "a day's name isn't cut off by the edge" {
+  axis = two_sittings(false)
+  frame = Frame {
+    axis,
+    viewport: Viewport(0, each(1440..1800) * 60_000, axis.length),
+    width: 620.0,
+  }
+
+  expect days(frame, 0).all(mark => mark.label.is_empty() or mark.x + 6.0 + 69.0 <= frame.width)
+}

@@ -42,3 +42,29 @@ test "on the first screen, the times at the edge and by Wednesday's line are lef
   expect tab.texts(css("#chart .tick text")).filter(label => not label.is_empty()).join(" ")
     == "10:00 10:00 12:00 10:00 14:00 10:00 10:00"
 }
+
+fn expect_clear_labels(tab: BrowserTab) {
+  chart = tab.bounding_box(css("#chart"))
+  lines = tab.bounding_boxes(css(":is(.tick, .day) line"))
+  for label in tab.bounding_boxes(css(":is(.tick, .day) text")) {
+    if label.width == 0.0 { continue }
+    expect chart.x <= label.x and label.x + label.width <= chart.x + chart.width
+    expect not lines.any(line => {
+      label.x <= line.x <= label.x + label.width and line.y < label.y + label.height
+    })
+  }
+}
+
+test "at any width and zoom, each label on the ruler is whole, with no line through it" {
+  set_time_limit(120s)
+  tab = open_tab("/")
+  tab.set_reduced_motion(true)
+  for level in ["All", "Day", "Hour", "Commands"] {
+    tab.click(level)
+    for width in [390, 560, 730, 900, 1060, 1230, 1400, 1700] {
+      tab.resize(width, 900)
+      wait(100ms)
+      expect_clear_labels(tab)
+    }
+  }
+}
