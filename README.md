@@ -17,7 +17,7 @@ It's written in Stet, whose pages are experimental, and has only been tried in C
 
 The page opens on a made-up week of work on a library. "Garden studio, a primer" has just 17 commands, and shows every fate.
 
-- **The timeline** zooms from the whole log to single commands, by its buttons, the wheel or a pinch. Struggles are bracketed above it, and abandoned branches hang below it. Pick a command to follow its fate.
+- **The timeline** zooms from the whole log to single commands, by its buttons, the wheel or a pinch. Struggles are bracketed above it, two at a time at most, and abandoned branches hang below it. A time label is left out if it can't be whole and clear. Pick a command to follow its fate.
 - **Replay** rebuilds the plan a command at a time, and leaves lost work as ghosts.
 - **Pick a tool or a struggle** to find it on the timeline. The ranking can cover all the open logs, and can be downloaded.
 - **Open logs,** or drop them on the page. Each is a CSV file of up to 10 MB, with its oldest command first.

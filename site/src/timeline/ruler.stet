@@ -9,11 +9,16 @@ const label_width = 76.0
 
 pub data Mark { x: F64, width: F64 = 0.0, label: Text }
 
-// Ticks fall on round times, and never inside a fold.
+// How far a time's label reaches past its tick, with a little to spare for a wider font.
+fn room_for(label: Str) -> F64 { 4.0 + 6.5 * F64(label.size) }
+
+// Ticks fall on round times, and never inside a fold. One has no label if a day's line or the edge
+// would cut through it.
 pub fn ticks(frame: Frame, offset: Int) -> List<Mark> {
   seconds =
     tick_seconds.first_where(choice => choice * 1000 >= frame.reach(label_width)) else return []
   interval = seconds * 1000
+  day_lines = days(frame, offset).map(mark => mark.x)
   var marks = List<Mark>()
   var from = frame.viewport.start
   var earliest = frame.axis.time_at(from)
@@ -22,11 +27,11 @@ pub fn ticks(frame: Frame, offset: Int) -> List<Mark> {
     place = frame.axis.place_of(local - offset) else break
     earliest = local - offset + 1
     if from <= place < frame.viewport.end() and frame.axis.past_fold(place) == place {
-      marks.push(Mark {
-        x: frame.x(place),
-        label: if seconds < 60 { words.second(local) } else { words.minute(local) },
-      })
-
+      x = frame.x(place)
+      label = if seconds < 60 { words.second(local) } else { words.minute(local) }
+      is_cut =
+        x + room_for(label) > frame.width or day_lines.any(line => x < line < x + room_for(label))
+      marks.push(Mark { x, label: if is_cut { "" } else { label } })
       from = place + frame.reach(label_width * 0.75)
     } else {
       from = max(from, frame.axis.past_fold(place))
@@ -46,7 +51,7 @@ pub fn days(frame: Frame, offset: Int) -> List<Mark> {
     earliest = (local.floor_div(day) + 1) * day - offset
     midnight = frame.axis.place_of(earliest) else frame.axis.length
     to = frame.axis.past_fold(max(midnight, from + frame.reach(8.0)))
-    width = frame.x(to) - frame.x(from)
+    width = min(frame.x(to), frame.width) - frame.x(from)
     marks.push(Mark {
       x: frame.x(from),
       width,
