@@ -41,6 +41,18 @@ test "the page fits a phone" {
   expect not tab.overflows_horizontally(css("html"))
 }
 
+// A card's label is no element of its own, and begins where its cell does.
+test "on a phone, “Sort by” and the cards' labels line up with the titles" {
+  tab = open_primer()
+  tab.resize(390, 800)
+  for panel in [".tools", ".struggles"] {
+    title = tab.bounding_box(css("{panel} h2"))
+    for part in [".row-link", ".table-order > :first-child", "tr:has(.row-link) > :nth-child(2)"] {
+      expect tab.bounding_boxes(css("{panel} {part}")).all(box => (box.x - title.x).abs() < 0.5)
+    }
+  }
+}
+
 test "random use never breaks the page" {
   set_time_limit(120s)
   open_primer().run_random_steps(60)
