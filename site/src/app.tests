@@ -53,6 +53,24 @@ test "on a phone, “Sort by” and the cards' labels line up with the titles" {
   }
 }
 
+// The rows are cards up to 768 pixels, and a table above that.
+test "at any width, all that's in a table keeps its title's distance from both borders" {
+  set_time_limit(120s)
+  tab = open_primer()
+  for width in [320, 390, 600, 768, 769, 1400] {
+    tab.resize(width, 800)
+    for panel in [".tools", ".struggles"] {
+      (border, title) = (tab.bounding_box(css(panel)), tab.bounding_box(css("{panel} h2")))
+      right = border.x + border.width - (title.x - border.x)
+      contents = tab.bounding_boxes(css("{panel} :is(.table-order, td) > *"))
+      cells = tab.bounding_boxes(css("{panel} td:not(:first-child)"))
+      expect (contents + cells).all(box => box.x > title.x - 0.5)
+      expect contents.all(box => box.x + box.width < right + 0.5)
+      expect (tab.bounding_boxes(css("{panel} .row-link"))[0].x - title.x).abs() < 0.5
+    }
+  }
+}
+
 test "random use never breaks the page" {
   set_time_limit(120s)
   open_primer().run_random_steps(60)
