@@ -59,9 +59,17 @@ main {
 /* These fit extra/data_table into a panel. */
 .findings { max-height: 27rem; border: 0; border-radius: 0; --row-background: var(--card) }
 .findings .tally-bar { min-width: 6rem; --surviving-opacity: 0.3 }
-.findings tr > :first-child { padding-inline-start: 0.9rem }
-.findings tr > :last-child { padding-inline-end: 0.9rem }
 .findings tr:has(.row-link) td { height: auto; padding-block: 0.45rem }
+
+/* Up to this width each row is a card, in which any cell may begin a line. */
+@media (width <= 768px) {
+  .findings :is(tr, .table-order) { padding-inline: 0.9rem }
+}
+
+@media (width > 768px) {
+  .findings tr > :first-child { padding-inline-start: 0.9rem }
+  .findings tr > :last-child { padding-inline-end: 0.9rem }
+}
 
 .whole-page { min-height: 100dvh }
 .whole-page.dropping { outline: 3px dashed var(--surviving); outline-offset: -6px }
