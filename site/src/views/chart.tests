@@ -46,7 +46,7 @@ test "on the first screen, the times at the edge and by Wednesday's line are lef
 fn expect_clear_labels(tab: BrowserTab) {
   chart = tab.bounding_box(css("#chart"))
   lines = tab.bounding_boxes(css(":is(.tick, .day) line"))
-  for label in tab.bounding_boxes(css(":is(.tick, .day) text")) {
+  for label in tab.bounding_boxes(css(":is(.tick, .day, .gap) text")) {
     if label.width == 0.0 { continue }
     expect chart.x <= label.x and label.x + label.width <= chart.x + chart.width
     expect not lines.any(line => {
@@ -66,5 +66,17 @@ test "at any width and zoom, each label on the ruler is whole, with no line thro
       wait(100ms)
       expect_clear_labels(tab)
     }
+  }
+}
+
+test "with the gaps unfolded, each night's length is clear of midnight's line" {
+  set_time_limit(120s)
+  tab = open_tab("/")
+  tab.click("Fold idle gaps")
+  for width in [390, 900, 1400] {
+    tab.resize(width, 900)
+    wait(100ms)
+    expect_clear_labels(tab)
+    expect tab.texts(css(".gap text")).count(label => label.starts_with("Idle for")) == 4
   }
 }
