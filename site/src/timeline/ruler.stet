@@ -6,6 +6,7 @@ import ./frame { Frame }
 const day = 86_400_000
 const tick_seconds = [5, 10, 30, 60, 120, 300, 600, 1800, 3600, 7200, 21_600, 43_200]
 const label_width = 76.0
+const gap_label_width = 22.0
 
 pub data Mark { x: F64, width: F64 = 0.0, label: Text }
 
@@ -70,9 +71,23 @@ pub fn gaps(frame: Frame) -> List<Mark> {
     if slot.start == slot.gap { continue }
     width = frame.x(slot.start) - frame.x(slot.gap)
     if width < 1.0 { continue }
-    label = if width < 22.0 { "" } else { "Idle for {words.duration(slot.until - slot.since)}" }
+    label = if width < gap_label_width {
+      ""
+    } else {
+      "Idle for {words.duration(slot.until - slot.since)}"
+    }
+
     marks.push(Mark { x: frame.x(slot.gap), width, label })
   }
 
   marks
+}
+
+// A gap's label runs up its middle, or steps aside from a line there. Returns none if it can't.
+pub fn label_x(gap: Mark, lines: [Mark]) -> F64? {
+  middle = gap.x + gap.width / 2.0
+  [middle, middle - 16.0, middle + 16.0].first_where(x => {
+    (x - middle).abs() * 2.0 + gap_label_width <= gap.width
+      and lines.all(line => (line.x - x).abs() >= 8.0)
+  })
 }

@@ -27,6 +27,10 @@ pub view Chart() {
 }
 
 view Ruler(seen: Frame) {
+  ticks = ruler.ticks(seen, study.clock_offset)
+  days = ruler.days(seen, study.clock_offset)
+  lines = ticks + days
+
   <pattern
     id="hatch"
     width="5"
@@ -39,18 +43,18 @@ view Ruler(seen: Frame) {
   for i, gap in ruler.gaps(seen) key i {
     <g class="gap">
       <rect x={gap.x} y="38" width={gap.width} height={scene.height} fill="url(#hatch)"/>
-      <text transform="translate({gap.x + gap.width / 2.0 + 4.0} 250) rotate(-90)">
-        {gap.label}
-      </text>
+      if ruler.label_x(gap, lines) is some(x) {
+        <text transform="translate({x + 4.0} 250) rotate(-90)">{gap.label}</text>
+      }
     </g>
   }
-  for i, tick in ruler.ticks(seen, study.clock_offset) key i {
+  for i, tick in ticks key i {
     <g class="tick" transform="translate({tick.x})">
       <line y1="22" y2={scene.height}/>
       <text x="4" y="32">{tick.label}</text>
     </g>
   }
-  for i, day in ruler.days(seen, study.clock_offset) key i {
+  for i, day in days key i {
     <g class="day" transform="translate({day.x})">
       if day.x > 0.0 { <line y2={scene.height}/> }
       <text x="6" y="15">{day.label}</text>
