@@ -67,7 +67,7 @@ These are proved for every log, in site/src/rules.
 
 Finding when each object came and went, and taking the number off a name to get its family, are only tested. So is the rest of rules 5 and 6: that the right run is continued, and that no struggle is missed. The struggles are compared with a plain reading of those rules on a thousand generated logs.
 
-So is everything else: reading and writing CSV, the counts of actions, the plan, the timeline's layout and all that the page shows. The fates are also compared with a plain model of an editor on generated logs, and page tests read back the primer's figures against answers worked out by hand.
+Everything else is only tested too: reading and writing CSV, the counts of actions, the plan, the timeline's layout and all that the page shows. The fates are also compared with a plain model of an editor on generated logs, and page tests read back the primer's figures against answers worked out by hand.
 
 ## The code
 

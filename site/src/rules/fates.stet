@@ -110,6 +110,7 @@ pub fn judge(commands: [Command], undone_by: [Size?]) -> List<Verdict?> {
   var next_edit = Map<(Text, Text), Size>()
   var verdicts = List<Verdict?>.filled(commands.size, none)
   for i, command in reverse commands {
+    // Every verdict so far is fair. The other invariants are what make the next one so.
     invariant every done, found in verdicts {
       if found is some(verdict) { is_fair(commands, undone_by, done, verdict) }
     }
