@@ -10,7 +10,7 @@ import { tmpdir } from "node:os";
 import { extname, join } from "node:path";
 
 const walls = 54_000;
-const { SITE, PORT, CHROME_PATH = "chromium" } = process.env;
+const { SITE, CHROME_PATH = "chromium" } = process.env;
 
 // This runs in the page.
 async function dropLog(walls) {
@@ -40,7 +40,8 @@ const server = createServer((request, response) => {
   } catch {
     response.writeHead(404).end();
   }
-}).listen(PORT, "127.0.0.1");
+}).listen(0, "127.0.0.1");
+await once(server, "listening");
 
 const profile = mkdtempSync(join(tmpdir(), "largest-log-"));
 const flags = ["--headless", "--no-sandbox", "--remote-debugging-pipe", `--user-data-dir=${profile}`];
@@ -67,7 +68,7 @@ async function send(method, params, sessionId) {
 try {
   const { targetId } = await send("Target.createTarget", { url: "about:blank" });
   const { sessionId } = await send("Target.attachToTarget", { targetId, flatten: true });
-  await send("Page.navigate", { url: `http://127.0.0.1:${PORT}/` }, sessionId);
+  await send("Page.navigate", { url: `http://127.0.0.1:${server.address().port}/` }, sessionId);
   const call = { expression: `(${dropLog})(${walls})`, awaitPromise: true, returnByValue: true };
   const { value } = (await send("Runtime.evaluate", call, sessionId)).result;
   console.log(value);
