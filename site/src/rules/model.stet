@@ -52,9 +52,13 @@ pub fn passages(steps: [Step]) -> List<Passage?> {
   var found = List<Passage?>.filled(steps.size, none)
   for position, step in steps {
     action = steps[step.target else position].command
-    if action.verb is not :create | :delete { continue }
+    if not action.verb.is_action() { continue }
 
-    edit verbs = in_force.get_or_insert(action.object, [])
+    // An object that the log doesn't begin by creating was there already.
+    at_first: List<Verb> = if action.verb == :create { [] } else { [:create] }
+    edit verbs = in_force.get_or_insert(action.object, at_first)
+    if action.verb == :modify { continue }
+
     stood = verbs.last() == :create
     if step.command.verb == :undo { _ = verbs.pop() } else { verbs.push(action.verb) }
     stands = verbs.last() == :create

@@ -100,6 +100,12 @@ test "a wall isn't gone if undoing it brings back an older one of that name" {
   expect listed(script("Wall 1, delete Wall 1, Wall 1, undo, undo, Wall 2")).is_empty()
 }
 
+test "a wall that was there before the log began can come back too" {
+  redrawn = script("Wall 1, undo, Wall 2, undo, Wall 3")
+  expect listed(redrawn) == ["Wall 1, Wall 2, Wall 3: kept 3, cost 20 s"]
+  expect listed([modify(0, "Wall 1", "height")] + redrawn).is_empty()
+}
+
 // README.md asks the owner about this one, since Stairs 1 and 3 both stand in the end.
 test "a run goes on from its latest attempt, even if an earlier one has come back" {
   expect listed(script("Stair 1, delete Stair 1, Stair 2, undo, undo, Stair 3"))

@@ -36,7 +36,11 @@ fn redrawing(seed: Int) -> List<Command> {
 // Returns the objects in the model before each command, and after the last. It works as a simple
 // editor does, with a whole copy of the document for each undo level.
 fn documents(commands: [Command]) -> List<Set<Text>> {
-  var versions: List<Set<Text>> = [Set<Text>()]
+  there_already = commands.map(command => command.object).filter(object => {
+    commands.first_where(first => first.object == object)?.verb is some(:modify | :delete)
+  })
+
+  var versions: List<Set<Text>> = [Set.of(there_already)]
   var current = 0
   var seen = copy versions
   for command in commands {
