@@ -15,12 +15,31 @@ pub data Step {
   idle: Millis,
 }
 
-pub fn Step.fate(self) -> Fate? { @verdict?.fate() }
+pub fn Step.fate(self) -> Fate? {
+  claim result == match @verdict {
+    some(:surviving) => some(Fate.surviving)
+    some(:undone(_)) => some(Fate.undone)
+    some(:overwritten(_)) => some(Fate.overwritten)
+    some(:deleted(_)) => some(Fate.deleted)
+    none => none
+  }
+
+  @verdict?.fate()
+}
 
 pub fn Step.ended_by(self) -> Size? { (try @verdict).ended_by() }
 
 // Whether this is an action that didn't reach the final design.
-pub fn Step.is_lost(self) -> Bool { @ended_by() is not none }
+pub fn Step.is_lost(self) -> Bool {
+  claim result == (@fate() is some(:undone | :overwritten | :deleted))
+
+  @ended_by() is not none
+}
+
+// The time that this command took, if it was work that didn't last.
+pub spec fn Step.time_lost(self) -> Int {
+  if @fate() is some(:undone | :overwritten | :deleted) { @work } else { 0 }
+}
 
 // A command is stamped when it finishes, so it took the time since the one before. A gap that's
 // longer than `idle_limit` is a break, and none of it is charged.
@@ -40,10 +59,17 @@ pub fn of(log: Log, idle_limit: Millis) -> List<Step> {
     (result[i].work, result[i].idle) == if gap > idle_limit { (0, gap) } else { (gap, 0) }
   }
 
+  // The steps share out the time from the first command to the last.
+  claim result.sum(step => step.work + step.idle)
+    == log.commands[log.commands.size - 1].at - log.commands[0].at
+
   replayed = history.replay(log.commands)
   verdicts = fates.judge(log.commands, replayed.undone_by)
   var steps = List<Step>()
   for i, command in log.commands {
+    invariant steps.sum(step => step.work + step.idle)
+      == log.commands[max(i - 1, 0)].at - log.commands[0].at
+
     gap = if i == 0 { 0 } else { command.at - log.commands[i - 1].at }
     idle = if gap > idle_limit { gap } else { 0 }
     steps.push(Step {

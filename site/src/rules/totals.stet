@@ -1,6 +1,7 @@
 // Adds up where a log's time went.
 import ./fates { Fate }
-import ./steps { Step }
+import ./log { Log }
+import ./steps { Millis, Step }
 
 // An amount for each fate, such as a time or a count.
 pub data Tally { surviving: Int = 0, undone: Int = 0, overwritten: Int = 0, deleted: Int = 0 }
@@ -23,9 +24,17 @@ pub fn Tally.add(edit self, fate: Fate, amount: Int) {
   }
 }
 
-pub fn Tally.lost(self) -> Int { @undone + @overwritten + @deleted }
+pub fn Tally.lost(self) -> Int {
+  claim result == Fate.all.sum(fate => if fate == :surviving { 0 } else { @of(fate) })
 
-pub fn Tally.total(self) -> Int { @surviving + @lost() }
+  @undone + @overwritten + @deleted
+}
+
+pub fn Tally.total(self) -> Int {
+  claim result == Fate.all.sum(fate => @of(fate))
+
+  @surviving + @lost()
+}
 
 pub data Totals {
   time: Tally = Tally {},
@@ -39,6 +48,16 @@ pub fn of(steps: [Step]) -> Totals {
   claim every fate: Fate {
     result.time.of(fate) == steps.sum(step => if step.fate() == fate { step.work } else { 0 })
   }
+
+  claim every fate: Fate {
+    result.actions.of(fate) == steps.count(step => step.fate() == fate)
+  }
+
+  claim result.actions.total() == steps.count(step => step.verdict is not none)
+  claim result.time.lost() == steps.sum(step => step.time_lost())
+  claim result.backtracking == steps.sum(step => if step.verdict is none { step.work } else { 0 })
+  claim result.idle == steps.sum(step => step.idle)
+  claim result.breaks == steps.count(step => step.idle > 0)
 
   // Every millisecond is counted, and none twice.
   claim result.time.surviving
@@ -63,4 +82,32 @@ pub fn of(steps: [Step]) -> Totals {
   }
 
   totals
+}
+
+// The time between the command at `position` and the one before it.
+spec fn gap_before(log: Log, position: Int) -> Int {
+  if not 0 < position < log.commands.size { return 0 }
+  log.commands[position].at - log.commands[position - 1].at
+}
+
+// What the totals say about the log itself. The time from its first command to its last is either
+// idle, backtracking or editing, and the gaps alone say which.
+pub proof fn account_for_the_log(log: Log, idle_limit: Millis) {
+  spec totals = of(steps.of(log, idle_limit))
+  spec positions = range_list(0, log.commands.size)
+  claim totals.time.total() + totals.backtracking + totals.idle
+    == log.commands[log.commands.size - 1].at - log.commands[0].at
+  claim totals.idle
+    == positions.sum(i => if gap_before(log, i) > idle_limit { gap_before(log, i) } else { 0 })
+  claim totals.breaks == positions.count(i => gap_before(log, i) > idle_limit)
+  claim totals.backtracking == positions.sum(i => {
+    if log.commands[i].verb is :undo | :redo and gap_before(log, i) <= idle_limit {
+      gap_before(log, i)
+    } else {
+      0
+    }
+  })
+
+  claim totals.actions.total()
+    == log.commands.count(command => command.verb is :create | :modify | :delete)
 }
