@@ -10,18 +10,53 @@ spec fn time_spent(steps: [Step], tool: Str, fate: Fate) -> Int {
   steps.sum(step => if step.command.tool == tool and step.fate() == fate { step.work } else { 0 })
 }
 
+spec fn uses(steps: [Step], tool: Str, fate: Fate) -> Int {
+  steps.count(step => step.command.tool == tool and step.fate() == fate)
+}
+
+spec fn time_lost(steps: [Step], tool: Str) -> Int {
+  time_spent(steps, tool, :undone)
+    + time_spent(steps, tool, :overwritten)
+    + time_spent(steps, tool, :deleted)
+}
+
+spec fn is_used(steps: [Step], tool: Str) -> Bool {
+  steps.any(step => step.verdict is not none and step.command.tool == tool)
+}
+
+// A score has all of its own tool's actions, and no others.
+spec fn is_fair(score: Score, steps: [Step]) -> Bool {
+  every fate: Fate {
+    score.time.of(fate) == time_spent(steps, score.tool, fate)
+      and score.actions.of(fate) == uses(steps, score.tool, fate)
+  }
+}
+
+// This is `score.time.lost()`, with no limit on its size.
+spec fn blame(score: Score) -> Int {
+  score.time.undone + score.time.overwritten + score.time.deleted
+}
+
 // The worst tool comes first, and tools that tie are in order of name.
 pub fn rank(steps: [Step]) -> List<Score> {
-  claim every score in result {
-    every fate: Fate { score.time.of(fate) == time_spent(steps, score.tool, fate) }
+  claim every score in result { is_fair(score, steps) }
+  claim every j in 0..result.size {
+    every i in 0..j {
+      (above, below) = (time_lost(steps, result[i].tool), time_lost(steps, result[j].tool))
+      above > below or (above == below and result[i].tool < result[j].tool)
+    }
   }
 
-  claim every i in 1..result.size { result[i - 1].time.lost() >= result[i].time.lost() }
-
-  // No tool escapes the ranking.
+  // No tool escapes the ranking, none is made up, and none is in it twice.
   claim every step in steps {
     step.verdict is none or any score in result { score.tool == step.command.tool }
   }
+
+  claim every score in result { is_used(steps, score.tool) }
+  claim result.all_distinct(score => score.tool)
+
+  // The tools are blamed for all the time that was lost, and no more.
+  claim result.sum(blame) == steps.sum(step => step.time_lost())
 
   var ranked = scores_by_tool(steps).values()
   ranked.sort_by(score => (-score.time.lost(), score.tool[..]))
@@ -29,14 +64,19 @@ pub fn rank(steps: [Step]) -> List<Score> {
 }
 
 fn scores_by_tool(steps: [Step]) -> Map<Text, Score> {
-  claim every tool, score in result {
-    score.tool == tool and every fate: Fate { score.time.of(fate) == time_spent(steps, tool, fate) }
-  }
-
+  claim every tool, score in result { score.tool == tool and is_fair(score, steps) }
+  claim every tool, _ in result { is_used(steps, tool) }
+  claim result.values().sum(blame) == steps.sum(step => step.time_lost())
   claim every step in steps { step.verdict is none or result.has(step.command.tool) }
 
   var scores = Map<Text, Score>()
-  for step in steps {
+  for at, step in steps {
+    invariant every tool, score in scores { score.tool == tool and is_fair(score, steps[..at]) }
+    invariant every tool, _ in scores { is_used(steps, tool) }
+    invariant every tool: Text { scores.has(tool) or is_fair(Score { tool }, steps[..at]) }
+    invariant every done in steps[..at] { done.verdict is none or scores.has(done.command.tool) }
+    invariant scores.values().sum(blame) == steps[..at].sum(done => done.time_lost())
+
     fate = step.fate() else continue
     edit score = scores.get_or_insert(step.command.tool, Score { tool: step.command.tool })
     score.time.add(fate, step.work)

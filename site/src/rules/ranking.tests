@@ -21,3 +21,26 @@ test "the tools' losses add up to the log's" (moves: List<Move>) {
   expect rank(all).sum(score => score.time.lost()) == totals.of(all).time.lost()
   expect rank(all).sum(score => score.actions.lost()) == all.count(step => step.is_lost())
 }
+
+test "tools that tie are in order of name, whichever was used first or most" {
+  ranked = rank(steps_of([
+    create(0, "A", tool: "Wall"),
+    create(10, "B", tool: "Stair"),
+    create(15, "C", tool: "Roof"),
+    create(20, "D", tool: "Roof"),
+    create(30, "E", tool: "Door"),
+    undo(31),
+    undo(32),
+    undo(33),
+    undo(34),
+  ]))
+  expect ranked.map(score => score.tool) == ["Door", "Roof", "Stair", "Wall"]
+}
+
+test "the download has each fate in its own column, and no tool's name can run as a formula" {
+  time = Tally { surviving: 1500, undone: 20_000, overwritten: 300_000, deleted: 1 }
+  actions = Tally { surviving: 1, undone: 2, overwritten: 4, deleted: 8 }
+  text = to_csv([Score { tool: "Trim, \"exact\"", time, actions }, Score { tool: "=1+1" }])
+  expect text.lines()[1..].map(line => "{line}")
+    == [`"Trim, ""exact""",15,320.001,1.5,20,300,0.001`, `"'=1+1","0","0","0","0","0","0"`]
+}
