@@ -1,4 +1,5 @@
 // Replays the undo stack, to find which action each undo and redo was about.
+import ./editor
 import ./log { Command, Verb }
 
 pub type History {
@@ -74,9 +75,31 @@ fn History.record(edit self, verb: Verb) {
 
 pub fn replay(commands: [Command]) -> History {
   claim result.verbs == commands.map(command => command.verb)
+  claim every i, target in result.targets { target == editor.target(commands, i) }
+  claim every i, parent in result.parents { parent == editor.in_force(commands, i).last() }
+
+  // An action is undone if, and only if, it isn't in force at the end.
+  claim every i, command in commands {
+    (result.undone_by[i] is not none)
+      == (command.verb.is_action() and not editor.in_force(commands, commands.size).has(i))
+  }
 
   var history = History {}
-  for command in commands { history.record(command.verb) }
+  for now, command in commands {
+    spec state = editor.at(commands, now)
+
+    invariant history.verbs == commands[..now].map(done => done.verb)
+    invariant history.undoable == state.line[..state.current]
+    invariant history.redoable.size == state.line.size - state.current
+    invariant every i, action in history.redoable { action == state.line[state.line.size - 1 - i] }
+    invariant every i, target in history.targets { target == editor.target(commands, i) }
+    invariant every i, parent in history.parents { parent == editor.in_force(commands, i).last() }
+    invariant every i, undo in history.undone_by {
+      (undo is not none) == (commands[i].verb.is_action() and not history.undoable.has(i))
+    }
+
+    history.record(command.verb)
+  }
 
   history
 }

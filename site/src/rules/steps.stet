@@ -1,4 +1,5 @@
 // Joins each command to its fate and its time. Everything that the page shows comes from these.
+import ./editor
 import ./fates { Fate, Verdict }
 import ./history
 import ./log { Command, Log }
@@ -50,6 +51,24 @@ pub fn of(log: Log, idle_limit: Millis) -> List<Step> {
   spec undone_by = history.replay(log.commands).undone_by
   claim every i, step in result {
     if step.verdict is some(verdict) { fates.is_fair(log.commands, undone_by, i, verdict) }
+  }
+
+  // Each undo and redo takes the action that an editor would. The fates go by what that leaves in
+  // force, and an action that's undone names the last undo or redo to touch it.
+  spec in_force = editor.in_force(log.commands, log.commands.size)
+  claim every i, step in result { step.target == editor.target(log.commands, i) }
+  claim every i, step in result { step.parent == editor.in_force(log.commands, i).last() }
+  claim every i, step in result {
+    (undone_by[i] is not none) == (step.command.verb is not :undo | :redo and not in_force.has(i))
+  }
+
+  claim every i, step in result {
+    if step.verdict is some(:undone(by)) {
+      i < by < result.size
+        and result[by].command.verb == :undo
+        and result[by].target == i
+        and every later in by + 1..result.size { result[later].target != i }
+    }
   }
 
   claim every step in result { step.work <= idle_limit }
