@@ -104,6 +104,23 @@ pub fn judge(commands: [Command], undone_by: [Size?]) -> List<Verdict?> {
     }
   }
 
+  // A deletion that stays in force survives, even if its name is used again.
+  claim every i, command in commands {
+    if command.verb == :delete and undone_by[i] is none { result[i] == some(Verdict.surviving) }
+  }
+
+  // The final design never has two creations of one object, or two values of one property.
+  claim every j, later in commands {
+    every i, earlier in commands[..j] {
+      is_same = (earlier.verb, earlier.object) == (later.verb, later.object)
+        and (later.verb == :create
+          or (later.verb == :modify and earlier.property == later.property))
+      not (is_same
+        and result[i] == some(Verdict.surviving)
+        and result[j] == some(Verdict.surviving))
+    }
+  }
+
   // Going backward, these hold the nearest later action in force: the creation or deletion of each
   // object, and the edit of each of its properties.
   var next_reset = Map<Text, Size>()

@@ -87,3 +87,15 @@ test "the fates match those of an editor that copies its document at each step" 
     expect verdicts[position]?.fate() == expected
   }
 }
+
+test "undoing some actions and redoing them all changes no fate" (
+  before: List<Move>,
+  depth: u8,
+  after: List<Move>,
+) {
+  start = commands_of(before) + [create(0, "Slab")]
+  count = Int(depth) % 4 + 1
+  detour = List.filled(count, undo(0)) + List.filled(count, redo(0))
+  expect verdicts_of(start + detour + commands_of(after)[1..]).map(verdict => verdict.fate())
+    == verdicts_of(start + commands_of(after)[1..]).map(verdict => verdict.fate())
+}

@@ -8,7 +8,11 @@ pub type Instant = Int where time.min_millis <= it <= time.max_millis
 pub type Verb = create | modify | delete | undo | redo
 
 // Creations, edits and deletions are the editing actions. Only they have a fate.
-pub fn Verb.is_action(self) -> Bool { self is :create | :modify | :delete }
+pub fn Verb.is_action(self) -> Bool {
+  claim result == (self is not :undo | :redo)
+
+  self is :create | :modify | :delete
+}
 
 // An undo or a redo has only its time and its verb, and only an edit has a property.
 pub data Command {
@@ -27,6 +31,10 @@ pub type Log { pub readonly commands: List<Command> }
 
 // Returns none if there are no commands, or if they aren't in order of time.
 pub fn Log.of(take commands: List<Command>) -> Log? {
+  claim (result is none)
+    == (commands.is_empty() or any i in 1..commands.size { commands[i].at < commands[i - 1].at })
+  claim if result is some(log) { identical(log.commands, commands) }
+
   if commands.is_empty() { return none }
   for i in 1..commands.size {
     if commands[i].at < commands[i - 1].at { return none }
