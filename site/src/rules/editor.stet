@@ -1,6 +1,6 @@
 // Rule 2, in words for claims to use. It's stated as an editor sees it, with no stacks: there's a
 // line of actions, of which the first few are in force. Nothing here runs.
-import ./log { Command }
+import ./log { Command, Verb }
 
 // Undo and redo move `current` along the line, and a new action cuts off whatever lies ahead.
 pub spec data Editor { line: [Size], current: Int }
@@ -58,4 +58,88 @@ pub proof fn abandoned_for_good(commands: [Command], action: Size, newer: Size, 
   require action < newer < now <= commands.size and commands[newer].verb.is_action()
   require not in_force(commands, newer).has(action)
   claim not at(commands, now).line.has(action)
+}
+
+// Rule 9: an object that the log doesn't begin by creating was there already.
+pub spec fn was_there(commands: [Command], object: Text) -> Bool {
+  first = commands.find_where(command => command.verb.is_action() and command.object == object)
+    else return false
+  commands[first].verb != :create
+}
+
+// The creations and deletions of an object that are among `actions`. If it was there already, they
+// begin with the creation that the log doesn't show.
+spec fn life_in(commands: [Command], object: Text, actions: [Size]) -> [Verb] {
+  require every action in actions { action < commands.size }
+  claim if every action in actions { commands[action].object != object } {
+    result == if was_there(commands, object) { [Verb.create] } else { [] }
+  }
+
+  last = actions.last() else return if was_there(commands, object) { [:create] } else { [] }
+  earlier = life_in(commands, object, actions[..actions.size - 1])
+  if makes_or_deletes(commands[last], object) { earlier + [commands[last].verb] } else { earlier }
+}
+
+spec fn makes_or_deletes(command: Command, object: Text) -> Bool {
+  command.object == object and command.verb is :create | :delete
+}
+
+// Those that are in force just before the command at `now`.
+pub spec fn life(commands: [Command], object: Text, now: Size) -> [Verb] {
+  opaque
+
+  require now <= commands.size
+
+  life_in(commands, object, in_force(commands, now))
+}
+
+// An object is in the model while its latest creation or deletion that's in force is a creation.
+pub spec fn stands(commands: [Command], object: Text, now: Size) -> Bool {
+  require now <= commands.size
+
+  life(commands, object, now).last() == some(Verb.create)
+}
+
+// A command adds to the life of at most one object, or takes its last entry off.
+pub proof fn lives_go_on(commands: [Command], now: Size) {
+  require now < commands.size
+
+  spec action = commands[target(commands, now) else now]
+  claim every object: Text {
+    (before, after) = (life(commands, object, now), life(commands, object, now + 1))
+    if not makes_or_deletes(action, object) {
+      after == before
+    } else if commands[now].verb == :undo {
+      before == after + [action.verb]
+    } else {
+      after == before + [action.verb]
+    }
+  }
+
+  (earlier, later) = (in_force(commands, now), in_force(commands, now + 1))
+  if commands[now].verb.is_action() {
+    prove later == earlier + [now]
+  } else if target(commands, now) is some(moved) {
+    prove if commands[now].verb == :undo {
+      earlier == later + [moved]
+    } else {
+      later == earlier + [moved]
+    }
+  } else {
+    prove later == earlier
+  }
+}
+
+// The first action on an object says whether it was there already.
+pub proof fn life_begins(commands: [Command], now: Size) {
+  require now < commands.size and commands[now].verb.is_action()
+
+  spec object = commands[now].object
+
+  require every i in 0..now {
+    not commands[i].verb.is_action() or commands[i].object != object
+  }
+
+  claim life(commands, object, now)
+    == if commands[now].verb == :create { [] } else { [Verb.create] }
 }

@@ -1,6 +1,7 @@
 // Works out what was in the model at any point in the log.
-import ./log { Verb }
-import ./steps { Step }
+import ./editor
+import ./log { Command, Verb }
+import ./steps { Step, commands_in, is_replay }
 
 // `action` is the one that gave an object this form. A ghost is lost work that's already gone.
 pub data Figure { key action: Size, is_ghost: Bool }
@@ -43,14 +44,46 @@ fn actions_in_force(steps: [Step]) -> List<Bool> {
 // A command may bring one object into the model, or take one out of it.
 pub type Passage = came(object: Text) | went(object: Text)
 
+// Whether `passage` is the whole of what the command at `position` did to the model's objects.
+pub spec fn tells(commands: [Command], position: Size, passage: Passage?) -> Bool {
+  require position < commands.size
+
+  every object: Text {
+    (stood, still) =
+      (editor.stands(commands, object, position), editor.stands(commands, object, position + 1))
+    (passage == some(Passage.came(object))) == (still and not stood)
+      and (passage == some(Passage.went(object))) == (stood and not still)
+  }
+}
+
 // Returns what came or went at each step. An object is known by its name, and is in the model while
 // its latest creation or deletion that's in force is a creation.
 pub fn passages(steps: [Step]) -> List<Passage?> {
+  spec commands = commands_in(steps)
   claim result.size == steps.size
+  claim if is_replay(steps) {
+    every i, passage in result { tells(commands, i, passage) }
+  }
 
   var in_force = Map<Text, List<Verb>>()
   var found = List<Passage?>.filled(steps.size, none)
   for position, step in steps {
+    invariant every i in position..found.size { found[i] is none }
+    invariant if is_replay(steps) {
+      (every i in 0..position { tells(commands, i, found[i]) })
+        and (every object, known in in_force { known == editor.life(commands, object, position) })
+        and every done in commands[..position] {
+          not done.verb.is_action() or in_force.has(done.object)
+        }
+    }
+
+    proof editor.lives_go_on(commands, position)
+    proof if is_replay(steps)
+        and step.command.verb.is_action()
+        and not in_force.has(step.command.object) {
+      editor.life_begins(commands, position)
+    }
+
     action = steps[step.target else position].command
     if not action.verb.is_action() { continue }
 

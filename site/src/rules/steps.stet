@@ -42,6 +42,16 @@ pub spec fn Step.time_lost(self) -> Int {
   if @fate() is some(:undone | :overwritten | :deleted) { @work } else { 0 }
 }
 
+pub spec fn commands_in(steps: [Step]) -> [Command] { steps.map(step => step.command) }
+
+// Whether these are a log's steps: they're in order, and each undo and redo has its true target.
+pub spec fn is_replay(steps: [Step]) -> Bool {
+  (every i in 0..steps.size { steps[i].target == editor.target(commands_in(steps), i) })
+    and every j in 0..steps.size {
+      every i in 0..j { steps[i].command.at <= steps[j].command.at }
+    }
+}
+
 // A command is stamped when it finishes, so it took the time since the one before. A gap that's
 // longer than `idle_limit` is a break, and none of it is charged.
 pub fn of(log: Log, idle_limit: Millis) -> List<Step> {
@@ -57,6 +67,7 @@ pub fn of(log: Log, idle_limit: Millis) -> List<Step> {
   // force, and an action that's undone names the last undo or redo to touch it.
   spec in_force = editor.in_force(log.commands, log.commands.size)
   claim every i, step in result { step.target == editor.target(log.commands, i) }
+  claim identical(commands_in(result), log.commands) and is_replay(result)
   claim every i, step in result { step.parent == editor.in_force(log.commands, i).last() }
   claim every i, step in result {
     (undone_by[i] is not none) == (step.command.verb is not :undo | :redo and not in_force.has(i))
