@@ -108,3 +108,51 @@ test "a try never stands side by side with the one that it follows" {
     }
   }
 }
+
+// The two families of a log, under names that a careless reading would mix up or cut in two.
+const stems: List<(Text, Text)> = [
+  ("Wall", "Wall panel"), ("Wall", "wall"), ("Level 2 wall", "Level 3 wall"),
+  ("2 by 4 stud", "2 by 6 stud"), ("Door (left)", "Door (right)"), ("Façade é", "Façade è"),
+  ("壁", "壁面"), ("A", "B"),
+]
+
+// Each of these writes a number as some modeling program does. Number 0 is often left off.
+fn numbered(stem: Str, number: Int) -> Text {
+  if number == 0 { return stem }
+  match number % 8 {
+    0 => "{stem}{number}"
+    1 => "{stem} {number}"
+    2 => "{stem}#{number.zero_pad(4)}"
+    3 => "{stem}.{number.zero_pad(3)}"
+    4 => "{stem}_{number}"
+    5 => "{stem}-{number}"
+    6 => "{stem} - {number}.9"
+    else => "{stem} #{number}"
+  }
+}
+
+// Gives each "Wall 3" or "Stair 3" the name that `name` makes from its kind and its number.
+fn renamed(commands: [Command], name: fn(Bool, Int) -> Text) -> List<Command> {
+  commands.map(command => {
+    (kind, some(digits)) = command.object.cut(' ') else return command
+    Command {
+      ..command,
+      object: name(kind == "Wall", digits.to_int() else panic("that's a number")),
+    }
+  })
+}
+
+// The plain reading gets the plain names, so it shares no idea with `family` of what a number is.
+test "the struggles are the same, whatever the objects are called and however they're numbered" {
+  seed = each(0..1000)
+  commands = redrawing(seed)
+  (wall, stair) = stems[seed % stems.size]
+  others =
+    renamed(commands, (is_wall, number) => numbered(if is_wall { wall } else { stair }, number))
+  expect found_in(others) == plain_struggles(commands)
+}
+
+test "objects that have only a number are followed by that alone" {
+  commands = renamed(redrawing(each(0..200)), (_, number) => "#{4700 + number}")
+  expect found_in(commands) == plain_struggles(commands)
+}
