@@ -25,9 +25,9 @@ pub fn Struggle.survivor(self, steps: [Step]) -> Size? {
   @attempts.find_last_where(attempt => steps[attempt].fate() == :surviving)
 }
 
-// What a name's number can be made of: digits, and the marks that go before and between them.
+// What a name's number can be made of: digits, and the marks that go around and between them.
 spec fn is_numbering(bytes: [u8]) -> Bool {
-  every byte in bytes { "0123456789 #-_.".has(byte) }
+  every byte in bytes { "0123456789 #-_.()[]".has(byte) }
 }
 
 // Modeling programs number each new object, so "Stair 3" may be another try at "Stair 2".
@@ -40,8 +40,9 @@ pub fn family(object: Str) -> Str {
     result.size > 0 and not is_numbering(result.bytes[result.size - 1..])
   }
 
-  last_letter =
-    object.bytes.find_last_where(byte => byte is not '0'..='9' | ' ' | '#' | '-' | '_' | '.')
+  last_letter = object.bytes.find_last_where(
+    byte => byte is not '0'..='9' | ' ' | '#' | '-' | '_' | '.' | '(' | ')' | '[' | ']'
+  )
   object.first_bytes((last_letter else return object) + 1)
 }
 

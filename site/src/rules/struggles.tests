@@ -33,6 +33,12 @@ test "an object that's made again under new numbers is one struggle" {
   expect attempts_in(commands) == [[0, 2, 4]]
 }
 
+test "a number in brackets is a number too" {
+  expect listed(script("Stair (1), undo, Stair (2), undo, Stair [3]"))
+    == ["Stair (1), Stair (2), Stair [3]: kept 3, cost 20 s"]
+  expect listed(script("Stair (east), undo, Stair (west), undo, Stair (north)")).is_empty()
+}
+
 test "a row of columns is no struggle, even if it's deleted afterward" {
   commands = [
     create(0, "Column 1"), create(1, "Column 2"), create(2, "Column 3"),

@@ -119,7 +119,7 @@ const stems: List<(Text, Text)> = [
 // Each of these writes a number as some modeling program does. Number 0 is often left off.
 fn numbered(stem: Str, number: Int) -> Text {
   if number == 0 { return stem }
-  match number % 8 {
+  match number % 10 {
     0 => "{stem}{number}"
     1 => "{stem} {number}"
     2 => "{stem}#{number.zero_pad(4)}"
@@ -127,6 +127,8 @@ fn numbered(stem: Str, number: Int) -> Text {
     4 => "{stem}_{number}"
     5 => "{stem}-{number}"
     6 => "{stem} - {number}.9"
+    7 => "{stem} ({number})"
+    8 => "{stem} [{number}]"
     else => "{stem} #{number}"
   }
 }
