@@ -1,7 +1,11 @@
 // Groups repeated attempts at one result into struggles.
+import ./editor
 import ./log { Command, Instant }
 import ./model { Passage }
-import ./steps { Step }
+import ./steps { Step, commands_in, is_replay }
+import ./tries
+
+part struggles_proof
 
 // A second try is a correction, and a third is a struggle.
 pub const fewest_attempts = 3
@@ -97,6 +101,11 @@ pub fn find(steps: [Step]) -> List<Struggle> {
   spec passages = model.passages(steps)
   claim every struggle in result { is_run(steps, passages, struggle.attempts) }
 
+  // It finds every struggle that rules 5 and 6 give, and no other.
+  claim if is_replay(steps) {
+    result.map(struggle => struggle.attempts) == tries.struggles_in(commands_in(steps))
+  }
+
   // No action is in two struggles.
   claim every j in 0..result.size {
     every i in 0..j {
@@ -138,6 +147,8 @@ type Departures { gone: Set<Text> = Set(), went: Map<Text, List<Text>> = Map() }
   }
 
 fn Departures.record(edit self, passage: Passage) {
+  claim is_recorded(old self, passage, self)
+
   match passage {
     :came(object) => _ = @gone.swap_remove(object)
     :went(object) => {
@@ -155,8 +166,21 @@ fn Departures.take_latest(edit self, creation: Command, ends: Map<Goal, End>) ->
     @gone.has(object) and family(object) == family(creation.object)
   }
 
+  // It takes the last in the queue that can be followed, and drops only what's behind that.
+  spec name = family(creation.object)
+  spec waiting = (old self).queue(name)
+  spec found = waiting.find_last_where(object => can_follow(old @gone, ends, object, creation.at))
+  claim result == if found is some(index) { some(waiting[index]) } else { none }
+  claim @queue(name) == waiting[..found else 0]
+  claim every other: Text { other == name or @queue(other) == (old self).queue(other) }
+
   edit objects = try @went.get(family(creation.object))
   loop {
+    invariant objects.is_prefix_of(waiting)
+    invariant every i in objects.size..waiting.size {
+      not can_follow(@gone, ends, waiting[i], creation.at)
+    }
+
     object = try objects.pop()
     if @gone.has(object) and open_run(ends, :object(object), creation.at) is not none {
       return object
@@ -171,6 +195,12 @@ fn runs(steps: [Step], passages: [Passage?]) -> List<List<Size>> {
   claim every attempts in result { is_run(steps, passages, attempts) }
   claim share_nothing(result)
 
+  // struggles_proof.stet has the words and the lemmas for this one.
+  spec commands = commands_in(steps)
+  spec is_real_log = is_replay(steps)
+    and every i, passage in passages { model.tells(commands, i, passage) }
+  claim if is_real_log { result == tries.runs_before(commands, commands.size) }
+
   var all = List<List<Size>>()
   var ends = Map<Goal, End>()
   var departures = Departures {}
@@ -182,28 +212,53 @@ fn runs(steps: [Step], passages: [Passage?]) -> List<List<Size>> {
 
     invariant share_nothing(all)
     invariant every object in departures.gone { is_gone(passages, object, position) }
-    invariant every goal, end in ends {
-      end.run < all.size
-        and all[end.run].last() is some(latest)
-        and latest < position
-        and goal_of(steps[latest].command) == goal
-        and steps[latest].command.at == end.at
-    }
+    invariant are_ends(commands, position, all, ends)
+    invariant if is_real_log { all == tries.runs_before(commands, position) }
 
+    spec time = clock(commands, position)
+
+    invariant if is_real_log { has_open_runs(commands, position, all, ends, time) }
+    invariant if is_real_log { knows_the_gone(commands, position, departures.gone, ends) }
+    invariant if is_real_log { queues_the_gone(commands, position, departures, ends, time) }
+
+    spec ends_before = ends
+    spec before = departures
     command = step.command
     if goal_of(command) is some(goal) {
+      proof if is_real_log {
+        finds_the_namesake(commands, position, all, ends, time, goal)
+        finds_the_last_to_go(commands, position, all, ends, time, departures)
+      }
+
       var followed = goal
       if command.verb == :create and open_run(ends, goal, command.at) is none {
         if departures.take_latest(command, ends) is some(object) { followed = :object(object) }
       }
 
       continued = open_run(ends, followed, command.at)
+      prove if is_real_log { continued == tries.continued(commands, all, position) }
+
       _ = ends.swap_remove(followed)
       ends[goal] = End { run: continued else all.size, at: command.at }
       if continued is some(run) { all[run].push(position) } else { all.push([position]) }
     }
 
+    prove if is_real_log { keeps_places(command, before, ends_before, departures, ends) }
+    spec between = departures
     if passages[position] is some(passage) { departures.record(passage) }
+    proof if is_real_log {
+      keeps_up(
+        commands,
+        position,
+        time,
+        before,
+        ends_before,
+        between,
+        ends,
+        passages[position],
+        departures,
+      )
+    }
   }
 
   all
