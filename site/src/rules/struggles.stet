@@ -1,5 +1,6 @@
 // Groups repeated attempts at one result into struggles.
 import ./editor
+import ./fates { Verdict }
 import ./log { Command, Instant }
 import ./model { Passage }
 import ./steps { Step, commands_in, is_replay }
@@ -21,11 +22,21 @@ pub fn Struggle.first(self) -> Size { @attempts[0] }
 pub fn Struggle.last(self) -> Size { @attempts[@attempts.size - 1] }
 
 pub fn Struggle.time_lost(self, steps: [Step]) -> Int {
+  // It costs the time of its tries that didn't last, which leaves out any idle gap before them.
+  claim result == @attempts.sum(attempt => steps.get(attempt)?.time_lost() else 0)
+
   @attempts.sum(attempt => if steps[attempt].is_lost() { steps[attempt].work } else { 0 })
 }
 
-// Which of the attempts reached the final design, counting from 0. It needn't be the last.
+// Which of the attempts reached the final design, counting from 0. It needn't be the last. If
+// several did, it's the latest of those.
 pub fn Struggle.survivor(self, steps: [Step]) -> Size? {
+  spec survives = @attempts.map(attempt => steps.get(attempt)?.verdict == some(Verdict.surviving))
+  claim (result is none) == not survives.has(true)
+  claim if result is some(kept) {
+    kept < survives.size and survives[kept] and not survives[kept + 1..].has(true)
+  }
+
   @attempts.find_last_where(attempt => steps[attempt].fate() == :surviving)
 }
 
@@ -101,9 +112,22 @@ pub fn find(steps: [Step]) -> List<Struggle> {
   spec passages = model.passages(steps)
   claim every struggle in result { is_run(steps, passages, struggle.attempts) }
 
-  // It finds every struggle that rules 5 and 6 give, and no other.
+  // Given a log's steps, it finds every struggle that rules 5 and 6 give, and no other.
+  spec commands = commands_in(steps)
   claim if is_replay(steps) {
-    result.map(struggle => struggle.attempts) == tries.struggles_in(commands_in(steps))
+    result.map(struggle => struggle.attempts) == tries.struggles_in(commands)
+  }
+
+  // A try never stands side by side with the one that it follows.
+  claim if is_replay(steps) {
+    every struggle in result {
+      every i in 1..struggle.attempts.size {
+        (earlier, later) = (struggle.attempts[i - 1], struggle.attempts[i])
+        earlier < later < commands.size
+          and (commands[earlier].object == commands[later].object
+            or not editor.stands(commands, commands[earlier].object, later + 1))
+      }
+    }
   }
 
   // No action is in two struggles.
@@ -112,6 +136,8 @@ pub fn find(steps: [Step]) -> List<Struggle> {
       every attempt in result[i].attempts { not result[j].attempts.has(attempt) }
     }
   }
+
+  proof if is_replay(steps) { retries_are_apart(steps, passages) }
 
   var found = List<Struggle>()
   for attempts in runs(steps, model.passages(steps)) {

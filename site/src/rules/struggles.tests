@@ -130,6 +130,14 @@ test "a struggle can end by going back to an earlier attempt" {
   expect struggle.survivor(all) == 1 and struggle.time_lost(all) == 20_000
 }
 
+test "a struggle can keep nothing, and a break before a try adds nothing to its cost" {
+  commands = [
+    create(0, "Slab"), create(10, "Stair 1"), undo(15), create(1000, "Stair 2"), undo(1005),
+    create(1045, "Stair 3"), delete(1050, "Stair 3"),
+  ]
+  expect listed(commands) == ["Stair 1, Stair 2, Stair 3: kept none, cost 50 s"]
+}
+
 test "every struggle lost something, and no action is in two" (moves: List<Move>) {
   all = steps_of(commands_of(moves))
   found = find(all)

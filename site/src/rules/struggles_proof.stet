@@ -192,3 +192,32 @@ proof fn keeps_up(
   editor.lives_go_on(commands, now)
   prove if commands[now].verb == :create { editor.stands(commands, commands[now].object, now + 1) }
 }
+
+// An object that `is_gone` isn't in the model.
+proof fn gone_is_absent(commands: [Command], passages: [Passage?], object: Text, now: Size) {
+  require now <= commands.size and passages.size == commands.size
+  require every i, passage in passages { model.tells(commands, i, passage) }
+  claim not (is_gone(passages, object, now) and editor.stands(commands, object, now))
+
+  if now > 0 { gone_is_absent(commands, passages, object, now - 1) }
+}
+
+// Nor does creating another object bring it back.
+proof fn retries_are_apart(steps: [Step], passages: [Passage?]) {
+  spec commands = commands_in(steps)
+
+  require passages.size == steps.size
+  require every i, passage in passages { model.tells(commands, i, passage) }
+
+  claim every later in 0..steps.size {
+    every earlier in 0..later {
+      if is_retry(steps, passages, earlier, later)
+          and commands[earlier].object != commands[later].object {
+        not editor.stands(commands, commands[earlier].object, later + 1)
+      }
+    }
+  } by {
+    gone_is_absent(commands, passages, commands[earlier].object, later)
+    editor.lives_go_on(commands, later)
+  }
+}
