@@ -55,6 +55,8 @@ pub spec fn is_replay(steps: [Step]) -> Bool {
 // A command is stamped when it finishes, so it took the time since the one before. A gap that's
 // longer than `idle_limit` is a break, and none of it is charged.
 pub fn of(log: Log, idle_limit: Millis) -> List<Step> {
+  claim never panics
+  claim terminates
   claim result.size == log.commands.size
   claim every i, step in result { identical(step.command, log.commands[i]) }
   claim every step in result { (step.verdict is not none) == step.command.verb.is_action() }
