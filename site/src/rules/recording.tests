@@ -1,3 +1,5 @@
+import ./logs { Move, commands_of }
+
 const header = "time,action,tool,object,property,value,shape\n"
 
 fn problem_with(text: Str) -> Text {
@@ -65,4 +67,90 @@ test "a bad line is named" {
 test "no text makes the reader panic" (text: Text) {
   _ = problem_with(text)
   _ = problem_with(header + "2027-01-04 09:00:00," + text)
+}
+
+table Separator | text: Str {
+  comma         | ","
+  semicolon     | ";"
+  tab           | "\t"
+}
+
+// Writes a log as a volunteer might, with no help from the reader. The first row is the header.
+fn rows_of(commands: [Command]) -> List<List<Text>> {
+  header_row: List<Text> = ["time", "action", "tool", "object", "property", "value"]
+  [header_row] + commands.map(command => {
+    action = if command.verb == :modify { "edit" } else { command.verb.name }
+    cells: List<Text> = [
+      "{Moment.from_ms(command.at)}",
+      action,
+      command.tool,
+      command.object,
+      command.property,
+      command.value,
+    ]
+    cells
+  })
+}
+
+fn file_of(rows: [List<Text>], separator: Str) -> Text {
+  rows.map(row => row.map(cell => "\"{cell.replace(`"`, `""`)}\"").join(separator)).join("\n")
+}
+
+test "a log reads back command for command, whatever its separator and its order of columns" (
+  moves: List<Move>,
+  separator: Separator,
+  turns: u8,
+  value: Text,
+) {
+  commands = commands_of(moves).map(command => if command.verb == :modify {
+    Command { ..command, value: "<{value}>" }
+  } else {
+    command
+  })
+
+  first = Int(turns) % 6
+  rows = rows_of(commands).map(row => row[first..] + row[..first])
+  expect read("log", file_of(rows, separator.text)).log.commands == commands
+}
+
+type Fault = no_time | no_such_day | out_of_order | no_action | no_tool | no_object | extra_cell
+
+test "one bad line refuses the whole log, wherever it is" (
+  before: List<Move>,
+  fault: Fault,
+  after: List<Move>,
+) {
+  var rows = rows_of(commands_of(before + after))
+  position = before.size + 2
+  at = commands_of(before)[before.size].at
+  good = rows_of([Command { at, verb: :delete, tool: "Delete", object: "Roof" }])[1]
+  rows.insert(position, good)
+  expect problem_with(file_of(rows, ",")) == "none"
+
+  match fault {
+    :no_time => rows[position][0] = ""
+    :no_such_day => rows[position][0] = "2027-02-30 09:00:00"
+    :out_of_order => rows[position][0] = "{Moment.from_ms(at - 1)}"
+    :no_action => rows[position][1] = "undone"
+    :no_tool => rows[position][2] = " "
+    :no_object => rows[position][3] = ""
+    :extra_cell => rows[position].push("undo")
+  }
+
+  expect problem_with(file_of(rows, ",")).starts_with("{position + 1}: ")
+}
+
+test "a quote that's left open can't swallow the undo on the next line" {
+  rows = """
+    2027-01-04 09:00:00,create,Wall,"Wall, north
+    2027-01-04 09:00:05,undo
+    2027-01-04 09:00:10,create,Wall,"Wall, south"
+    """
+  expect problem_with(header + rows).starts_with("4: it isn't valid CSV")
+}
+
+test "a file from Excel or an old Mac is read" {
+  text = "{header}1970-01-01 00:00:01,undo\n1970-01-01 00:00:02,redo\n"
+  expect read("log", each("\u{feff}{text}", text.replace("\n", "\r"))).log.commands
+    == [Command { at: 1000, verb: :undo }, Command { at: 2000, verb: :redo }]
 }
