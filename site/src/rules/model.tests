@@ -1,5 +1,5 @@
 import ./log { Command }
-import ./logs { create, modify, steps_of, undo }
+import ./logs { Move, commands_of, create, modify, steps_of, undo }
 import ./shape
 
 fn outlined(command: Command, text: Str) -> Command {
@@ -18,4 +18,73 @@ test "an object has the latest outline that's in force" {
   expect figures(all, true)
     == [Figure { action: 1, is_ghost: true }, Figure { action: 0, is_ghost: false }]
   expect bounds(all) == Bounds { left: -4.0, bottom: 1.0, right: 2.0, top: 5.0 }
+}
+
+// A plain editor keeps a whole copy of the plan for each undo level. Each has the action that gave
+// each object its form. This returns the plan after each command.
+fn plans(commands: [Command], by_shape: Bool) -> List<List<Size>> {
+  var versions: List<List<Size>> = [[]]
+  var current = 0
+  var seen = List<List<Size>>()
+  for position, command in commands {
+    match command.verb {
+      :undo => current = max(current - 1, 0)
+      :redo => current = min(current + 1, versions.size - 1)
+      else => {
+        has_outline = not command.shape.is_empty()
+        is_drawn = match command.verb {
+          :create => has_outline or not by_shape
+          :modify => has_outline and by_shape
+          else => false
+        }
+
+        var next = copy versions[current]
+        if is_drawn or command.verb != :modify {
+          next.retain(action => commands[action].object != command.object)
+        }
+
+        if is_drawn { next.push(position) }
+        versions.truncate(current + 1)
+        versions.push(next)
+        current += 1
+      }
+    }
+
+    seen.push(versions[current])
+  }
+
+  seen
+}
+
+test "at each command, the plan has what an editor would show, over the ghosts of lost work" (
+  moves: List<Move>,
+  by_shape: Bool,
+) {
+  // Two of the three tools draw an outline.
+  commands = commands_of(moves).map(command => if command.tool is "pen" | "ruler" {
+    outlined(command, "line 0 0 1 1")
+  } else {
+    command
+  })
+
+  all = steps_of(commands)
+  shown = plans(commands, by_shape)
+  for position, standing in shown {
+    ghosts = List.filled_by(position + 1, action => action).filter(action => {
+      shown[action].has(action) and not standing.has(action) and all[action].fate() != :surviving
+    })
+
+    expect figures(all[..position + 1], by_shape)
+      == ghosts.map(action => Figure { action, is_ghost: true })
+        + standing.map(action => Figure { action, is_ghost: false })
+  }
+}
+
+test "the final design has each creation that survived, and no other" (moves: List<Move>) {
+  all = steps_of(commands_of(moves))
+  found = figures(all, false)
+  expect found.size == all.count(step => step.command.verb == :create)
+  for figure in found {
+    expect figure.is_ghost == (all[figure.action].fate() != :surviving)
+  }
 }
