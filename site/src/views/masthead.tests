@@ -1,4 +1,4 @@
-import test_tabs { css, open_tab }
+import test_tabs { css, open_tab, wait }
 import ./visits { column_of, open_log, open_primer }
 
 with test_tabs
@@ -36,6 +36,19 @@ test "a file that isn't text is refused" {
   tab.add_file("model.rvt", "application/octet-stream", [0xd0, 0xcf, 0xff])
   tab.drop_files(css("main"), ["model.rvt"])
   expect tab.has_text(css(".toast"), "It couldn't be read as UTF-8 text.")
+}
+
+test "a file of 10 MB is read, and one that's a byte longer is refused" {
+  set_time_limit(120s)
+  tab = open_primer()
+  start = "time,action,tool,object\n2027-03-01 09:00:00,undo\n"
+  largest = start + " ".repeat(10_000_000 - start.size)
+  tab.add_file("over.csv", "text/csv", "{largest} ".bytes)
+  tab.add_file("largest.csv", "text/csv", largest.bytes)
+  tab.drop_files(css("main"), ["over.csv", "largest.csv"])
+  wait(100ms)
+  expect tab.has_text(css(".toast"), "over.csv wasn't opened. It's over 10 MB.")
+  expect tab.texts(css("[aria-label=Log] option")) == ["largest.csv"]
 }
 
 test "the same log isn't opened twice, but another with its name is" {

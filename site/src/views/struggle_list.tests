@@ -1,7 +1,7 @@
 import test_tabs { css, open_tab }
 import ../rules/logs
 import ../words
-import ./visits { box_of, column_of, open_log, open_primer, press_and_settle }
+import ./visits { box_of, column_of, open_log, open_primer, press_and_settle, second_thoughts }
 
 with test_tabs
 
@@ -26,6 +26,28 @@ test "a room that's drawn six times is listed as four struggles" {
     == ["Wall 1 to Wall 21", "Wall 2 to Wall 22", "Wall 3 to Wall 23", "Wall 4 to Wall 24"]
   expect tab.texts(css(".struggles .outcome")) == List.filled(4, "kept try 6 of 6")
   expect column_of(tab, "struggles", 3) == ["50 s", "50 s", "50 s", "50 s"]
+}
+
+test "the costliest struggle comes first, and its cost follows the idle limit" {
+  tab = open_primer()
+  open_log(tab, "log.csv", second_thoughts)
+  expect tab.texts(css(".struggles tbody :is(button, small)")) == [
+    "Stair 1 to Stair 3", "Stair · Mon 1 Mar, 09:01:15", "kept none of 3",
+    "Wall 1: place", "Move, Nudge · Mon 1 Mar, 09:00:20", "kept try 3 of 3",
+  ]
+  expect column_of(tab, "struggles", 3) == ["2 min 15 s", "50 s"]
+  tab.type("Idle limit", "1 min")
+  expect tab.texts(css(".struggles .row-link")) == ["Wall 1: place", "Stair 1 to Stair 3"]
+  expect column_of(tab, "struggles", 3) == ["50 s", "15 s"]
+}
+
+test "a struggle is listed under each tool that it tried" {
+  tab = open_primer()
+  open_log(tab, "log.csv", second_thoughts)
+  for tool in ["Move", "Nudge"] {
+    tab.click(css(".tools button", text: tool))
+    expect tab.texts(css(".struggles .row-link")) == ["Wall 1: place"]
+  }
 }
 
 test "a struggle's bracket spans its attempts, and picks them out" {

@@ -1,5 +1,5 @@
 import test_tabs { css, open_tab }
-import ./visits { column_of, open_log, open_primer }
+import ./visits { column_of, open_log, open_primer, second_thoughts }
 
 with test_tabs
 
@@ -56,6 +56,31 @@ test "logs are ranked together, and one's undo doesn't reach into another" {
   expect column_of(tab, "tools", 2) == ["10 s"] and column_of(tab, "tools", 4) == ["20%"]
   tab.click("All 2 logs")
   expect column_of(tab, "tools", 2) == ["20 s"] and column_of(tab, "tools", 4) == ["25%"]
+}
+
+test "the idle limit starts at 5 minutes, and the ranking follows it for one log or for all" {
+  tab = open_primer()
+  open_log(
+    tab,
+    "first.csv",
+    "2027-03-01 08:00:00,create,Stair,A\n2027-03-01 08:01:30,create,Stair,B\n2027-03-01 08:01:35,undo",
+  )
+  open_log(tab, "second.csv", second_thoughts)
+  expect tab.value("Idle limit") == "5"
+  expect column_of(tab, "tools", 2)[..2] == ["2 min 15 s", "50 s"]
+
+  // A gap of just ten minutes isn't over that limit.
+  tab.type("Idle limit", "10 min")
+  expect column_of(tab, "tools", 2)[..2] == ["12 min 15 s", "50 s"]
+  tab.click("All 2 logs")
+  expect column_of(tab, "tools", 2)[..2] == ["13 min 45 s", "50 s"]
+  tab.click("Download the ranking")
+  expect tab.downloads()[0].text().lines()[1] == "Stair,5,825,0,225,0,600"
+
+  tab.type("Idle limit", "1 min")
+  expect column_of(tab, "tools", 1)[..2] == ["Move", "Stair"]
+  expect column_of(tab, "tools", 2)[..2] == ["50 s", "15 s"]
+  expect tab.texts(css(".worst")) == ["Move lost the most: 50 s."]
 }
 
 test "the ranking can be downloaded" {

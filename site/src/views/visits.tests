@@ -23,6 +23,21 @@ pub fn column_of(tab: BrowserTab, panel: Str, column: Int) -> List<Text> {
   tab.texts(css(".{panel} tbody tr:has(.row-link) > :nth-child({column})"))
 }
 
+// Three moves, of which two are lost, and then three stairs that are all lost. The second stair
+// comes two minutes after the command before, and the third after ten.
+pub const second_thoughts = """
+  2027-03-01 09:00:00,create,Wall,Wall 1
+  2027-03-01 09:00:20,edit,Move,Wall 1,place
+  2027-03-01 09:00:50,edit,Move,Wall 1,place
+  2027-03-01 09:01:00,edit,Nudge,Wall 1,place
+  2027-03-01 09:01:15,create,Stair,Stair 1
+  2027-03-01 09:01:20,undo
+  2027-03-01 09:03:20,create,Stair,Stair 2
+  2027-03-01 09:03:25,undo
+  2027-03-01 09:13:25,create,Stair,Stair 3
+  2027-03-01 09:13:30,delete,Delete,Stair 3
+  """
+
 pub fn open_log(tab: BrowserTab, name: Str, rows: Str) {
   tab.add_file(name, "text/csv", "time,action,tool,object,property\n{rows}".bytes)
   tab.drop_files(css("main"), [name])
