@@ -3,6 +3,7 @@ import ./editor
 import ./fates { Verdict }
 import ./log { Command, Instant }
 import ./model { Passage }
+import ./names { family }
 import ./steps { Step, commands_in, is_replay }
 import ./tries
 
@@ -38,33 +39,6 @@ pub fn Struggle.survivor(self, steps: [Step]) -> Size? {
   }
 
   @attempts.find_last_where(attempt => steps[attempt].fate() == :surviving)
-}
-
-// What a name's number can be made of: digits, and the marks that go around and between them.
-spec fn is_numbering(bytes: [u8]) -> Bool {
-  every byte in bytes { "0123456789 #-_.()[]".has(byte) }
-}
-
-// Modeling programs number each new object, so "Stair 3" may be another try at "Stair 2".
-pub fn family(object: Str) -> Str {
-  // A name that's nothing but a number is its own family. Any other loses its number, and no more.
-  claim result.bytes.is_prefix_of(object.bytes) and is_numbering(object.bytes[result.size..])
-  claim if is_numbering(object.bytes) {
-    result == object
-  } else {
-    result.size > 0 and not is_numbering(result.bytes[result.size - 1..])
-  }
-
-  last_letter = object.bytes.find_last_where(
-    byte => byte is not '0'..='9' | ' ' | '#' | '-' | '_' | '.' | '(' | ')' | '[' | ']'
-  )
-  object.first_bytes((last_letter else return object) + 1)
-}
-
-// However many digits it has, a number makes no difference.
-pub proof fn numbers_are_ignored(stem: Text, numbered: Text, number: Size) {
-  require not is_numbering(stem.bytes) and numbered == "{stem} {number}"
-  claim family(numbered) == family(stem)
 }
 
 // Whether the object went out of the model before the command at `now`, and hasn't come back.

@@ -14,9 +14,6 @@ fn listed(commands: [Command]) -> List<Text> {
   })
 }
 
-expect family("Stair 12") == "Stair" and family("Wall#0042") == "Wall"
-expect family("Façade é 2") == "Façade é" and family("4711") == "4711"
-
 test "three edits of one property are a struggle, even with other work between them" {
   commands = [
     modify(0, "A", "x"), modify(1, "A", "y"), modify(2, "A", "x"), modify(3, "B", "x"),

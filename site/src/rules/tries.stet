@@ -2,7 +2,7 @@
 // limit.
 import ./editor
 import ./log { Command }
-import ./struggles { family }
+import ./names { family }
 
 // A run has the positions of its attempts, in order, and is never empty.
 pub spec fn latest(run: [Size]) -> Size { run.last() else 0 }

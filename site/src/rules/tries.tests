@@ -1,6 +1,7 @@
 // Compares the struggles with a plain reading of their rule, on logs of much redrawing.
 import random
 import ./logs { create, delete, modify, redo, steps_of, undo }
+import ./struggles
 
 // These pauses often add up to just half an hour, or to a second more.
 const pauses = [0, 0, 0, 0, 0, 0, 0, 0, 0, 1, 600, 900]
