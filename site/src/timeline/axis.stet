@@ -16,15 +16,28 @@ fn Slot.running(self) -> (Int, Int) {
 }
 
 pub type Axis { pub readonly slots: List<Slot>, pub readonly length: Int, is_folded: Bool }
+  claim not @slots.is_empty() and are_end_to_end(@slots, @length)
+
+// The slots fill the axis in order, and each command has at least three seconds of it.
+spec fn are_end_to_end(slots: [Slot], length: Int) -> Bool {
+  length == (slots.last()?.end else 0) and every i, slot in slots {
+    slot.gap == (if i == 0 { 0 } else { slots[i - 1].end })
+      and 0 <= slot.gap <= slot.start
+      and slot.start + 3000 <= slot.end
+  }
+}
 
 pub fn Axis.new(steps: [Step], is_folded: Bool) -> Axis {
   require not steps.is_empty()
+  claim result.slots.size == steps.size
 
   // A fold is a few pixels wide when the whole log shows.
   fold = max(steps.sum(step => step.work) / 300, 30_000)
   var slots = List<Slot>()
   var length = 0
   for i, step in steps {
+    invariant are_end_to_end(slots, length)
+
     start = length + if is_folded { min(step.idle, fold) } else { step.idle }
     end = start
       + if i == 0 or step.idle > 0 { untimed_command } else { max(step.work, narrowest_command) }
@@ -38,6 +51,9 @@ pub fn Axis.new(steps: [Step], is_folded: Bool) -> Axis {
 
 // Returns the command at this place, or the one that follows the idle gap there.
 pub fn Axis.command_at(self, place: Int) -> Size {
+  claim result < @slots.size
+  claim if 0 <= place < @length { @slots[result].gap <= place < @slots[result].end }
+
   min(@slots.partition_point(slot => slot.end <= place), @slots.size - 1)
 }
 

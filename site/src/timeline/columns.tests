@@ -1,4 +1,4 @@
-import ../rules/logs { create, delete, modify, redo, steps_of, undo }
+import ../rules/logs { Move, commands_of, create, delete, modify, redo, steps_of, undo }
 import ./axis { Axis }
 import ./viewport { Viewport }
 
@@ -28,4 +28,24 @@ test "a command that straddles two columns is shared between them" {
     Band { fate: :surviving, y: 128.0, height: 30.0 },
     Band { fate: :overwritten, y: 108.0, height: 20.0 },
   ]
+}
+
+test "at any width, the columns hold each fate's whole length, and none of it twice" (
+  moves: List<Move>,
+  is_folded: Bool,
+  extra_pixels: u8,
+) {
+  all = steps_of(commands_of(moves))
+  axis = Axis(all, is_folded)
+  viewport = Viewport(0, axis.length, axis.length)
+  found = gather(Frame { axis, viewport, width: 100.0 + F64(extra_pixels) }, all, scene.depths(all))
+  for fate in Fate.all {
+    lengths = List.filled_by(all.size, i => if all[i].fate() == fate {
+      axis.slots[i].end - axis.slots[i].start
+    } else {
+      0
+    })
+
+    expect found.sum(column => column.filled.of(fate)) == lengths.sum()
+  }
 }

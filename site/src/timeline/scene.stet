@@ -15,10 +15,26 @@ pub fn shows_commands(frame: Frame) -> Bool {
   F64(frame.last() - frame.first() + 1) * pixels_per_command <= frame.width
 }
 
+// An action hangs below the trunk only if it was undone, and then a level below its parent.
+spec fn hangs_right(steps: [Step], depths: [Int]) -> Bool {
+  depths.size <= steps.size and every i, depth in depths {
+    if steps[i].fate() == :undone {
+      above = if steps[i].parent is some(parent) { depths.get(parent) } else { some(0) }
+      depth >= 1 and above == depth - 1
+    } else {
+      depth == 0 or (depth > 0 and steps[i].target is not none)
+    }
+  }
+}
+
 // How far each command hangs below the trunk. An undo or a redo is level with its action.
 pub fn depths(steps: [Step]) -> List<Int> {
+  claim result.size == steps.size and hangs_right(steps, result)
+
   var found = List<Int>()
   for step in steps {
+    invariant hangs_right(steps, found)
+
     depth = if step.fate() == :undone {
       1 + if step.parent is some(parent) { found[parent] } else { 0 }
     } else if step.target is some(action) {
