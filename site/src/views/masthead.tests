@@ -24,6 +24,26 @@ test "a log of one's own replaces the samples, and is shown on its own clock" {
   expect tab.is_visible("Made-up sample")
 }
 
+test "a command's time is on the first row's clock, and a row with no zone is in UTC" {
+  tab = open_primer()
+  open_log(tab, "shed.csv", shed + "\n2027-03-02 05:01:00,redo")
+  tab.type("Command number", "1")
+  expect tab.texts(css(".plan h2")) == ["Mon 1 Mar, 23:59:50"]
+  tab.type("Command number", "5")
+  expect tab.texts(css(".plan h2")) == ["Tue 2 Mar, 00:01:00"]
+}
+
+test "closing a log closes the one that's showing, and forgets the command that was picked" {
+  tab = open_primer()
+  open_log(tab, "tiny.csv", "2027-03-01 09:00:00,undo")
+  open_log(tab, "shed.csv", shed)
+  tab.type("Command number", "3")
+  expect not tab.is_visible("The final design")
+  tab.click("Close log")
+  expect tab.texts(css("[aria-label=Log] option")) == ["tiny.csv"]
+  expect tab.is_visible("The final design") and tab.count(css(".command")) == 1
+}
+
 test "a bad log is refused by its line, and leaves the page as it was" {
   tab = open_primer()
   open_log(tab, "bad.csv", shed + "\nsoon,undo")

@@ -41,6 +41,14 @@ test "the costliest struggle comes first, and its cost follows the idle limit" {
   expect column_of(tab, "struggles", 3) == ["50 s", "15 s"]
 }
 
+test "a long struggle shows its last twelve tries" {
+  tab = open_primer()
+  open_log(tab, "long.csv", List.filled(14, "2027-03-01 09:00:00,edit,Move,A,x").join("\n"))
+  expect tab.count(css(".dots .fate-overwritten")) == 11
+  expect tab.count(css(".dots .fate-surviving:last-child")) == 1
+  expect tab.texts(css(".struggles .outcome")) == ["kept try 14 of 14"]
+}
+
 test "a struggle is listed under each tool that it tried" {
   tab = open_primer()
   open_log(tab, "log.csv", second_thoughts)
