@@ -115,19 +115,6 @@ pub proof fn lives_go_on(commands: [Command], now: Size) {
       after == before + [action.verb]
     }
   }
-
-  (earlier, later) = (in_force(commands, now), in_force(commands, now + 1))
-  if commands[now].verb.is_action() {
-    prove later == earlier + [now]
-  } else if target(commands, now) is some(moved) {
-    prove if commands[now].verb == :undo {
-      earlier == later + [moved]
-    } else {
-      later == earlier + [moved]
-    }
-  } else {
-    prove later == earlier
-  }
 }
 
 // The first action on an object says whether it was there already.

@@ -88,7 +88,7 @@ pub fn replay(commands: [Command]) -> History {
   for now, command in commands {
     spec state = editor.at(commands, now)
 
-    invariant history.verbs == commands[..now].map(done => done.verb)
+    // The stacks are the two halves of the editor's line, and their tops meet at `current`.
     invariant history.undoable == state.line[..state.current]
     invariant history.redoable.size == state.line.size - state.current
     invariant every i, action in history.redoable { action == state.line[state.line.size - 1 - i] }

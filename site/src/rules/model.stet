@@ -69,6 +69,8 @@ pub fn passages(steps: [Step]) -> List<Passage?> {
   var found = List<Passage?>.filled(steps.size, none)
   for position, step in steps {
     invariant every i in position..found.size { found[i] is none }
+
+    // Each object's list is its life in the editor, and an object with none hasn't been named yet.
     invariant if is_replay(steps) {
       (every i in 0..position { tells(commands, i, found[i]) })
         and (every object, known in in_force { known == editor.life(commands, object, position) })

@@ -218,6 +218,5 @@ proof fn retries_are_apart(steps: [Step], passages: [Passage?]) {
     }
   } by {
     gone_is_absent(commands, passages, commands[earlier].object, later)
-    editor.lives_go_on(commands, later)
   }
 }

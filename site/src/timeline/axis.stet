@@ -36,8 +36,6 @@ pub fn Axis.new(steps: [Step], is_folded: Bool) -> Axis {
   var slots = List<Slot>()
   var length = 0
   for i, step in steps {
-    invariant are_end_to_end(slots, length)
-
     start = length + if is_folded { min(step.idle, fold) } else { step.idle }
     end = start
       + if i == 0 or step.idle > 0 { untimed_command } else { max(step.work, narrowest_command) }

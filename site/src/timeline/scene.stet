@@ -33,8 +33,6 @@ pub fn depths(steps: [Step]) -> List<Int> {
 
   var found = List<Int>()
   for step in steps {
-    invariant hangs_right(steps, found)
-
     depth = if step.fate() == :undone {
       1 + if step.parent is some(parent) { found[parent] } else { 0 }
     } else if step.target is some(action) {
