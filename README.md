@@ -31,21 +31,23 @@ time,action,tool,object,property,value,shape
 2027-01-04 09:01:45,delete,Delete,Wall 1
 ```
 
-The last three columns are optional. A shape is strokes between semicolons, and each is `wall`, `glass`, `line`, `dashed` or `area`, followed by the x and y of its points. Times are shown in the first row's zone.
+The last three columns are optional. A shape is strokes between semicolons, and each is `wall`, `glass`, `line`, `dashed` or `area`, followed by the x and y of its points. Times are shown in the first row's zone, and one with no zone is taken to be in UTC.
 
 ## The rules
 
 1. **Each creation, edit and deletion has exactly one fate.** It's *undone* if an undo was the last thing to touch it. Otherwise the first later action that's still in force and wipes it out decides. It's *deleted* if that deleted its object, and *overwritten* if that edited the same property or created the object afresh. If there's none, it's *surviving*.
 2. **An action that's undone and redone is judged by what happened afterward.** There's one undo stack, and a new action abandons whatever could have been redone.
 3. **Long idle gaps are never charged to a tool.** A command takes the time since the one before. If that's over the idle limit, which starts at 5 minutes, none of it is charged. Nor is the time that undos and redos take.
-4. **Tools are ranked by the time spent on their actions that didn't survive.**
-5. **A struggle is a run of three or more attempts at one result,** each within 30 minutes of the last. They're edits of one property of one object, or creations that rule 6 joins. Every such run is listed, and no action is in two.
+4. **Tools are ranked by the time spent on their actions that didn't survive.** Those that tie are in order of name.
+5. **A struggle is a run of three or more attempts at one result,** each within 30 minutes of the last. They're edits of one property of one object, or creations that rule 6 joins. Every such run is listed, and no action is in two. Its cost is the time of its tries that didn't survive, and the try that it kept is the latest one that did.
 6. **Which object replaces which is a guess,** since a log can't say for certain. A creation looks at the latest attempt of each run of creations, if that was made no more than 30 minutes before.
    1. If one has the same name, the creation continues that run.
    2. Otherwise it looks at those with the same name apart from its number that are gone from the model at that moment, by an undo or a deletion. It continues the run of the one that went most recently, even if a later undo brings that one back.
    3. If there's none, it starts a new run.
 
    An object is known by its name, so "Wall 1" isn't gone while an older "Wall 1" stands in its place. A try never stands side by side with the one that it follows.
+
+   A name's number is all the digits, spaces and marks `# - _ . ( ) [ ]` at its end. So "Wall", "Wall.003" and "Wall (4)" are one family, but "Level 2 wall" and "Level 3 wall" are two. A name that has nothing else, such as "#4711", is only matched whole.
 7. **A deletion that stays in force counts as surviving,** even if its name is used again.
 8. **Every edit replaces its property,** so ten small moves are nine overwritten actions. An edit that names no property is taken to change one named after its tool.
 9. **An object that's edited without being created** is taken to have been there already.
@@ -53,24 +55,46 @@ The last three columns are optional. A shape is strokes between semicolons, and 
 
 ## What's proved, and what's only tested
 
-These are proved for every log, in site/src/rules.
+These are proved for every log and every idle limit.
 
+**Undo and redo (rule 2)**
+- Through the whole log, each undo and redo takes the action that a plain editor would, as rules/editor.stet describes one. An undo takes the newest action in force, and an action that's undone when a new one is made never comes back.
+- An action counts as undone exactly when it isn't in force at the end, and then an undo was the last thing to touch it. A redo straight after an undo puts that action back in force, and leaves the stacks as they were.
+
+**Fates (rules 1 and 7, and that an edit replaces its property)**
 - Every action has a fate, no undo or redo has one, and the fate is the only one that rule 1 allows.
-- An action counts as undone exactly when an undo was the last thing to touch it. A redo straight after an undo puts that action back in force, and leaves the stacks as they were.
-- No creation or edit survives a later deletion of its object that stays in force.
+- No creation or edit survives a later deletion of its object that stays in force, and that deletion always survives. Two creations of one object never both survive, and nor do two edits of one of its properties.
+
+**Time (rule 3)**
 - A gap over the idle limit is charged nothing, and any other gap is charged in full to the command that ends it.
-- The time for each fate is the sum of its actions' times, and the totals count every millisecond once.
-- Every tool that was used is in the ranking, with just its own actions' time for each fate, in order of time lost.
-- The timeline's view always lies within its axis.
-- Each try in a struggle comes within 30 minutes of the one before. It edits the same property of the same object, or creates the same name, or follows an object of its family that was found to be gone at that moment.
-- No action is in two struggles.
+- The totals add up to the time from the first command to the last. The idle time is just the gaps over the limit, the backtracking is just the other gaps that end in an undo or a redo, and each fate has its own actions' time. The counts of actions and of idle gaps are exact.
 
-Finding when each object came and went, and taking the number off a name to get its family, are only tested. So is the rest of rules 5 and 6: that the right run is continued, and that no struggle is missed. The struggles are compared with a plain reading of those rules on a thousand generated logs.
+**The ranking (rule 4)**
+- Each tool that made an action is in it once, and no other is. It has just its own actions' time and count for each fate.
+- It's in order of time lost and then of name, and the tools' losses add up to the log's.
 
-Everything else is only tested too: reading and writing CSV, the counts of actions, the plan, the timeline's layout and all that the page shows. The fates are also compared with a plain model of an editor on generated logs, and page tests read back the primer's figures against answers worked out by hand.
+**Struggles (rules 5, 6 and 9)**
+- The struggles are exactly those that rules 5 and 6 give, as rules/tries.stet states them. None is missed or made up, and each try continues the right run.
+- An object is found to come and go just when it does in the plain editor, including one that was there before the log began. A name loses its number and nothing more.
+- Each try comes within 30 minutes of the one before, and never stands side by side with it. No action is in two struggles.
+- A struggle's cost and its kept try are those that rule 5 gives.
+
+**The timeline**
+- The commands lie end to end on its axis, each at least three seconds wide, and a place on the axis leads to the command that's there or that follows the gap there. The view always lies within the length that it's given for the axis.
+- An action hangs below the trunk only if it was undone, and then a level below the action that it was made on top of.
+
+**Where the proofs stop.** They begin at a list of commands in order of time, and end at the figures, before any is rounded or drawn. Working out the fates and times is proved to finish without a panic. The other claims are about calls that return, and there indexes and sums are checked at run time. editor.stet and tries.stet are themselves readings of the rules, so the fates and the struggles are also compared with separate plain models on generated logs, the struggles under many kinds of name.
+
+**Only tested**
+- Reading a file: the 10 MB limit, rule 10, and the property of an edit that names none. Generated logs are read back, and refused with one bad line put anywhere.
+- The plan, which is compared with a plain editor's after each command.
+- A command's story, the rest of the timeline's layout, and the downloaded CSV.
+- All that the page shows, including that it passes on the right log and idle limit, pools several logs and sorts its tables. Page tests read back the figures against answers worked out by hand.
+
+That a log is never sent or saved is checked by the compiler: package.stet bars the page's code from requests, links and the browser's storage.
 
 ## The code
 
-In site/src, rules/ has the analysis and timeline/ the layout, and neither has vars or views. state/ has what the page remembers, views/ draws it, and samples/ simulates an architect.
+In site/src, rules/ has the analysis and timeline/ the layout, and neither has vars or views. In rules/, editor.stet, tries.stet and struggles_proof.stet are only for the proofs, and never run. state/ has what the page remembers, views/ draws it, and samples/ simulates an architect.
 
 It uses Stet's look, data_table, code_view, gestures, uploads, icons, dialog, toasts, tooltips and shortcuts. It leaves out extra/zoomable, which magnifies a picture both ways: the timeline zooms only in time and is laid out afresh at each scale, so it uses extra/gestures.
