@@ -149,6 +149,16 @@ test "a quote that's left open can't swallow the undo on the next line" {
   expect problem_with(header + rows).starts_with("4: it isn't valid CSV")
 }
 
+test "an inch mark on a later line doesn't close a quote that was left open" {
+  rows = """
+    2027-01-04 09:00:00,edit,Text,Note 1,text,"see plan
+    2027-01-04 09:00:05,undo
+    2027-01-04 09:00:10,edit,Properties,Wall 1,height,96"
+    2027-01-04 09:00:15,create,Wall,Wall 2
+    """
+  expect problem_with(header + rows) == "2: a quote runs on into a later command"
+}
+
 test "a file from Excel or an old Mac is read" {
   text = "{header}1970-01-01 00:00:01,undo\n1970-01-01 00:00:02,redo\n"
   expect read("log", each("\u{feff}{text}", text.replace("\n", "\r"))).log.commands
