@@ -159,6 +159,53 @@ test "an inch mark on a later line doesn't close a quote that was left open" {
   expect problem_with(header + rows) == "2: a quote runs on into a later command"
 }
 
+table LineEnd | text: Str {
+  unix        | "\n"
+  windows     | "\r\n"
+  old_mac     | "\r"
+}
+
+// Where a stray quote is. Both numbers wrap round.
+data Spot { row: u8, column: u8 }
+
+test "no line is lost between two stray quotes, wherever they are" (
+  moves: List<Move>,
+  separator: Separator,
+  line_end: LineEnd,
+  turns: u8,
+  opening: Spot,
+  closing: Spot,
+) {
+  commands = commands_of(moves)
+  first = Int(turns) % 6
+  var rows = rows_of(commands).map(row => row[first..] + row[..first])
+  for (spot, before, after) in [(opening, `"`, ""), (closing, "", `"`)] {
+    edit cell = rows[1 + Int(spot.row) % commands.size][Int(spot.column) % 6]
+    cell = "{before}{cell}{after}"
+  }
+
+  text = rows.map(row => row.join(separator.text)).join(line_end.text)
+  recording = read("log", text) catch _ { return }
+  expect recording.log.commands.map(command => command.at) == commands.map(command => command.at)
+}
+
+test "a note may have several lines, even with a time or an action's name on one" {
+  note =
+    each("Printed\n2027-01-04 09:00:00", "Stair:\r\nredo", "2027-01-04 09:00:00\ndelete, or keep")
+  first = each(0..6)
+  command = Command {
+    at: 0,
+    verb: :modify,
+    tool: "Edit",
+    object: "A",
+    property: "text",
+    value: note,
+  }
+
+  rows = rows_of([command]).map(row => row[first..] + row[..first])
+  expect read("log", file_of(rows, ",")).log.commands == [command]
+}
+
 test "a file from Excel or an old Mac is read" {
   text = "{header}1970-01-01 00:00:01,undo\n1970-01-01 00:00:02,redo\n"
   expect read("log", each("\u{feff}{text}", text.replace("\n", "\r"))).log.commands
