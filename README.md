@@ -51,7 +51,7 @@ The last three columns are optional. A shape is strokes between semicolons, and 
 7. **A deletion that stays in force counts as surviving,** even if its name is used again.
 8. **Every edit replaces its property,** so ten small moves are nine overwritten actions. An edit that names no property is taken to change one named after its tool.
 9. **An object that's edited without being created** is taken to have been there already.
-10. **A log with a bad or out-of-order line is refused whole,** since any undo after it could land on the wrong action.
+10. **A log with a bad or out-of-order line is refused whole,** since any undo after it could land on the wrong action. A quoted cell may have several lines, but a row is bad if more than one of its lines has a command's time and action, since a stray quote has then joined two commands.
 
 ## What's proved, and what's only tested
 
@@ -86,7 +86,7 @@ These are proved for every log and every idle limit.
 **Where the proofs stop.** They begin at a list of commands in order of time, and end at the figures, before any is rounded or drawn. Working out the fates and times is proved to finish without a panic. The other claims are about calls that return, and there indexes and sums are checked at run time. editor.stet and tries.stet are themselves readings of the rules, so the fates and the struggles are also compared with separate plain models on generated logs, the struggles under many kinds of name.
 
 **Only tested**
-- Reading a file: the 10 MB limit, rule 10, and the property of an edit that names none. Generated logs are read back, and refused with one bad line put anywhere.
+- Reading a file: the 10 MB limit, rule 10, and the property of an edit that names none. Generated logs are read back, and refused with one bad line put anywhere. None loses a line to two stray quotes.
 - The plan, which is compared with a plain editor's after each command.
 - A command's story, the rest of the timeline's layout, and the downloaded CSV.
 - All that the page shows, including that it passes on the right log and idle limit, pools several logs and sorts its tables. Page tests read back the figures against answers worked out by hand.

@@ -30,6 +30,10 @@ fn read_rows(name: Str, text: Str) -> Recording {
   while reader.next() {
     if reader.row.all(cell => cell.is_blank()) { continue }
     row = Row { header, cells: reader.row, line: reader.line }
+    if row.has_several_commands(separator) {
+      fail row.problem("a quote runs on into a later command")
+    }
+
     (at, offset) = row.time()
     match commands.last()?.at {
       none => utc_offset = offset
@@ -65,9 +69,11 @@ type Row { header: [Text], cells: [Text], line: Int }
 
 fn Row.problem(self, reason: Str) -> Unreadable { Unreadable { line: @line, reason } }
 
+fn Row.column(self, name: Str) -> Size? { @header.find_where(other => other == name) }
+
 // A row may stop early, as an undo's often does.
 fn Row.cell(self, name: Str) -> Str {
-  column = @header.find_where(other => other == name) else return ""
+  column = @column(name) else return ""
   if column < @cells.size { @cells[column].trim() } else { "" }
 }
 
@@ -76,16 +82,41 @@ fn Row.required(self, name: Str) -> Str {
   @cell(name)
 }
 
-// A time with no zone is shown as it's written.
+// A quoted cell may have several lines, as a note does. But so does all that lies between a quote
+// that's left open and a later inch mark, and then more than one line has a time and an action.
+fn Row.has_several_commands(self, separator: csv.Separator) -> Bool {
+  if not @cells.any(cell => cell.has('\n') or cell.has('\r')) { return false }
+  lines = @cells.join("{Char(separator)}").replace("\r", "\n").lines()
+  lines.count(line => @is_command(line.split(separator).list())) > 1
+}
+
+// Looks for a time and an action that are as far apart as the header has them. Both may have been
+// pushed along, by a separator in the cell with the stray quote.
+fn Row.is_command(self, cells: [Str]) -> Bool {
+  distance = (@column("action") else panic("the header was checked"))
+    - (@column("time") else panic("the header was checked"))
+  for i, cell in cells {
+    action = cells.get(i + distance) else continue
+    if verb_named(action.trim().lower_ascii()) is none { continue }
+    if parse_time(cell.trim()) is not none { return true }
+  }
+
+  false
+}
+
 fn Row.time(self) -> (Instant, time.Offset) {
   written = @required("time")
-  stamp = written.replace(" ", "T")
-  parse_time(stamp)
-    else parse_time("{stamp}Z")
+  parse_time(written)
     else fail @problem("“{written.first_bytes(40)}” isn't a time such as 2027-01-04 09:30:00")
 }
 
-fn parse_time(text: Str) -> (Instant, time.Offset)? {
+// A time with no zone is in UTC.
+fn parse_time(written: Str) -> (Instant, time.Offset)? {
+  stamp = written.replace(" ", "T")
+  parse_zoned(stamp) else parse_zoned("{stamp}Z")
+}
+
+fn parse_zoned(text: Str) -> (Instant, time.Offset)? {
   (stamp, offset) = time.Timestamp.parse_zoned(text) catch _ { return none }
   (try Instant.of(stamp.moment().ms()), offset)
 }

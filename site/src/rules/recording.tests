@@ -157,6 +157,13 @@ test "an inch mark on a later line doesn't close a quote that was left open" {
     2027-01-04 09:00:15,create,Wall,Wall 2
     """
   expect problem_with(header + rows) == "2: a quote runs on into a later command"
+
+  names_first = """
+    object,time,action,tool
+    "Wall, north,2027-01-04 09:00:00,create,Wall
+    Pipe, 6",2027-01-04 09:00:05,create,Pipe
+    """
+  expect problem_with(names_first) == "2: a quote runs on into a later command"
 }
 
 table LineEnd | text: Str {
