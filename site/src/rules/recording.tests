@@ -218,3 +218,9 @@ test "a file from Excel or an old Mac is read" {
   expect read("log", each("\u{feff}{text}", text.replace("\n", "\r"))).log.commands
     == [Command { at: 1000, verb: :undo }, Command { at: 2000, verb: :redo }]
 }
+
+test "a header with a great many columns doesn't slow every row" {
+  rows = "1970-01-01 00:00:01,edit,Move,A\n".repeat(50_000)
+  expect read("log", "time,action,tool,object{",".repeat(500_000)}\n{rows}").log.commands.size
+    == 50_000
+}
