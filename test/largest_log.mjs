@@ -1,6 +1,6 @@
 #!/usr/bin/env node
-// Drops a log of nearly 10 MB on the built page. All its walls are drawn three times within one half
-// hour, so every run is open at once.
+// Drops logs of nearly 10 MB on the built page, and picks a struggle in each. Each log is large in
+// a different way, and none may take much longer than the first.
 import { spawn } from "node:child_process";
 import { once } from "node:events";
 import { mkdtempSync, readFileSync } from "node:fs";
@@ -9,26 +9,51 @@ import { createServer } from "node:http";
 import { tmpdir } from "node:os";
 import { extname, join } from "node:path";
 
-const walls = 54_000;
 const { SITE, CHROME_PATH = "chromium" } = process.env;
 
+// Work that grows with the square of any of these sizes takes many times longer still.
+const slowestRatio = 10;
+
+const at = "2027-01-04 09:00:00";
+const header = "time,action,tool,object";
+const rows = (count, row) => Array.from({ length: count }, (_, i) => `${at},${row(i)}\n`).join("");
+const walls = draft => rows(54_000, i => `create,Wall,Wall ${draft * 54_000 + i + 1}`);
+
+const logs = [
+  {
+    name: "every wall drawn three times, with all the runs open at once",
+    text: `${header}\n${[0, 1, 2].map(walls).join(rows(54_000, () => "undo"))}`,
+    heading: "54,000 struggles",
+  },
+  {
+    name: "millions of columns",
+    text: `${header}${",".repeat(5_000_000)}\n${rows(150_000, () => "edit,Move,A")}`,
+    heading: "1 struggle",
+  },
+  {
+    name: "one struggle, with a new tool for each try",
+    text: `${header},property\n${rows(1500, i => `create,Wall,Wall ${i}`)}${rows(270_000, i => `edit,${i},A,x`)}`,
+    heading: "1 struggle",
+  },
+  {
+    name: "a note of a million lines",
+    text: `${header},value\n${rows(3, () => `edit,Text,A,"${"soon,redo\n".repeat(330_000)}"`)}`,
+    heading: "1 struggle",
+  },
+];
+
 // This runs in the page.
-async function dropLog(walls) {
+async function dropLog(text) {
   const heading = () => document.querySelector(".struggles h2")?.textContent;
   const pause = () => new Promise(resolve => setTimeout(resolve, 50));
-  const at = "2027-01-04 09:00:00";
-  let text = "time,action,tool,object\n";
-  for (let draft = 0; draft < 3; draft++) {
-    if (draft > 0) text += `${at},undo\n`.repeat(walls);
-    for (let i = 1; i <= walls; i++) text += `${at},create,Wall,Wall ${draft * walls + i}\n`;
-  }
-
   while (!heading()) await pause();
   const [before, began, dataTransfer] = [heading(), performance.now(), new DataTransfer()];
-  dataTransfer.items.add(new File([text], "walls.csv"));
+  dataTransfer.items.add(new File([text], "log.csv"));
   document.querySelector("main").dispatchEvent(new DragEvent("drop", { dataTransfer, bubbles: true }));
-  while (heading() === before) await pause();
-  return { bytes: text.length, heading: heading(), millis: Math.round(performance.now() - began) };
+  while (heading() === before || !document.querySelector(".struggles .row-link")) await pause();
+  document.querySelector(".struggles .row-link").click();
+  while (!document.querySelector(".details")) await pause();
+  return { heading: heading(), millis: Math.round(performance.now() - began) };
 }
 
 const types = { ".html": "text/html", ".js": "text/javascript", ".css": "text/css" };
@@ -65,14 +90,26 @@ async function send(method, params, sessionId) {
   }
 }
 
-try {
+async function open(text) {
   const { targetId } = await send("Target.createTarget", { url: "about:blank" });
   const { sessionId } = await send("Target.attachToTarget", { targetId, flatten: true });
   await send("Page.navigate", { url: `http://127.0.0.1:${server.address().port}/` }, sessionId);
-  const call = { expression: `(${dropLog})(${walls})`, awaitPromise: true, returnByValue: true };
+  const expression = `(${dropLog})(${JSON.stringify(text)})`;
+  const call = { expression, awaitPromise: true, returnByValue: true };
   const { value } = (await send("Runtime.evaluate", call, sessionId)).result;
-  console.log(value);
-  if (value?.heading !== "54,000 struggles") process.exitCode = 1;
+  await send("Target.closeTarget", { targetId });
+  return value;
+}
+
+try {
+  let mostMillis;
+  for (const { name, text, heading } of logs) {
+    console.log(`${name}: ${text.length} bytes`);
+    const found = await open(text);
+    console.log(found);
+    mostMillis ??= found.millis * slowestRatio;
+    if (found.heading !== heading || found.millis > mostMillis) process.exitCode = 1;
+  }
 } finally {
   browser.stdio[3].end();  // Chromium shuts down when its pipe closes.
   await closed;
