@@ -5,7 +5,7 @@ A web page that replays an architect's command log, and colors each action by wh
 It's written in Stet, whose pages are experimental, and has only been tried in Chromium. It has no server. Logs are read in the browser, and are never sent or saved.
 
     stet run --watch    # serves it at http://127.0.0.1:8080 (needs Node 22.15 or later)
-    stet test           # runs the tests (needs Chromium), and with --scripts a 10 MB log too
+    stet test           # runs the tests (needs Chromium), and with --scripts some 10 MB logs too
     stet prove          # proves the claims
     stet release        # writes the site to site/dist
 

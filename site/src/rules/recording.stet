@@ -49,31 +49,34 @@ fn read_rows(name: Str, text: Str) -> Recording {
   Recording { name, log, utc_offset }
 }
 
-fn read_header(cells: [Text], line: Int) -> List<Text> {
-  header = cells.map(cell => cell.trim().lower_ascii())
+// `columns` says where each of `column_names` is. `size` counts the header's other columns too.
+type Header { columns: Map<Text, Size>, size: Size }
+
+fn read_header(cells: [Text], line: Int) -> Header {
+  names = cells.map(cell => cell.trim().lower_ascii())
+  var columns = Map<Text, Size>()
   for name in column_names {
-    count = header.count(other => other == name)
-    if count > 1 {
+    if names.count(other => other == name) > 1 {
       fail Unreadable { line, reason: "the header has “{name}” twice" }
     }
 
-    if count == 0 and name is "time" | "action" | "tool" | "object" {
+    if names.find(name) is some(column) {
+      columns[name] = column
+    } else if name is "time" | "action" | "tool" | "object" {
       fail Unreadable { line, reason: "the header has no “{name}” column" }
     }
   }
 
-  header
+  Header { columns, size: cells.size }
 }
 
-type Row { header: [Text], cells: [Text], line: Int }
+type Row { header: read Header, cells: [Text], line: Int }
 
 fn Row.problem(self, reason: Str) -> Unreadable { Unreadable { line: @line, reason } }
 
-fn Row.column(self, name: Str) -> Size? { @header.find_where(other => other == name) }
-
 // A row may stop early, as an undo's often does.
 fn Row.cell(self, name: Str) -> Str {
-  column = @column(name) else return ""
+  column = @header.columns.get(name) else return ""
   if column < @cells.size { @cells[column].trim() } else { "" }
 }
 
@@ -93,8 +96,7 @@ fn Row.has_several_commands(self, separator: csv.Separator) -> Bool {
 // Looks for a time and an action that are as far apart as the header has them. Both may have been
 // pushed along, by a separator in the cell with the stray quote.
 fn Row.is_command(self, cells: [Str]) -> Bool {
-  distance = (@column("action") else panic("the header was checked"))
-    - (@column("time") else panic("the header was checked"))
+  distance = @header.columns["action"] - @header.columns["time"]
   for i, cell in cells {
     action = cells.get(i + distance) else continue
     if verb_named(action.trim().lower_ascii()) is none { continue }

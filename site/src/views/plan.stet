@@ -94,7 +94,7 @@ view Names(figures: [Figure]) {
 }
 
 fn picked(figure: Figure) -> Bool {
-  if spotlight.struggle is some(struggle) and struggle.attempts.has(figure.action) { return true }
+  if spotlight.struggle is not none and not spotlight.is_dimmed(figure.action) { return true }
   at = player.cursor else return false
   selected = study.all_steps[study.all_steps[at].target else at]
   selected.command.object == study.all_steps[figure.action].command.object

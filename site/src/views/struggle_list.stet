@@ -24,14 +24,9 @@ fn row_of(position: Int) -> StruggleRow {
   }
 }
 
+// These are in the order that they were first tried.
 fn tools_of(struggle: Struggle) -> List<Text> {
-  var tools = List<Text>()
-  for attempt in struggle.attempts {
-    tool = study.all_steps[attempt].command.tool
-    if not tools.has(tool) { tools.push(tool) }
-  }
-
-  tools
+  Set.of(struggle.attempts.map(attempt => study.all_steps[attempt].command.tool)).keys()
 }
 
 fn is_listed(row: StruggleRow) -> Bool {
