@@ -51,6 +51,16 @@ test "a bad log is refused by its line, and leaves the page as it was" {
   expect tab.texts(css(".summary h2 strong")) == ["45%"]
 }
 
+test "a log that's dropped on the help is opened, and the help gets out of its way" {
+  tab = open_primer()
+  tab.click("How it works")
+  tab.add_file("shed.csv", "text/csv", "time,action,tool,object\n{shed}".bytes)
+  tab.drop_files(css("dialog"), ["shed.csv"])
+  wait(100ms)
+  expect tab.texts(css("[aria-label=Log] option")) == ["shed.csv"]
+  expect tab.count(css("dialog")) == 0
+}
+
 test "a file that isn't text is refused" {
   tab = open_primer()
   tab.add_file("model.rvt", "application/octet-stream", [0xd0, 0xcf, 0xff])
