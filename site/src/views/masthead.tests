@@ -61,6 +61,16 @@ test "a log that's dropped on the help is opened, and the help gets out of its w
   expect tab.count(css("dialog")) == 0
 }
 
+test "all that the page shows takes a drop, out to the window's edges" {
+  tab = open_primer()
+  tab.resize(1900, 1600)
+  open_log(tab, "bad.csv", "soon,undo")
+  tab.click("How it works")
+  expect tab.count(css("dialog, .toast")) == 2
+  expect tab.texts(css("body *:not(.drop-zone, .drop-zone *, :has(.drop-zone))")).is_empty()
+  expect tab.bounding_box(css(".drop-zone")) == tab.bounding_box(css("html"))
+}
+
 test "a file that isn't text is refused" {
   tab = open_primer()
   tab.add_file("model.rvt", "application/octet-stream", [0xd0, 0xcf, 0xff])
