@@ -1,3 +1,4 @@
+import random
 import test_tabs { BrowserTab, css, wait }
 import ./visits { open_primer }
 
@@ -29,12 +30,17 @@ test "partway through, doomed work still stands, in the color of its fate" {
   expect drawn_as(tab, ".picked.fate-deleted") == ["Stair 2"]
 }
 
-fn caption_for(rows: [Str]) -> List<Text> {
-  tab = open_primer()
+// Each row has an action, a tool, an object and a shape.
+fn open_rows(tab: BrowserTab, rows: [Text]) {
   lines = rows.map(row => "2027-03-01 09:00:00,{row}").join("\n")
   tab.add_file("log.csv", "text/csv", "time,action,tool,object,shape\n{lines}".bytes)
   tab.drop_files(css("main"), ["log.csv"])
   wait(100ms)
+}
+
+fn caption_for(rows: [Text]) -> List<Text> {
+  tab = open_primer()
+  open_rows(tab, rows)
   tab.texts(css(".plan .caption"))
 }
 
@@ -52,4 +58,57 @@ test "objects with no outline are counted, though they aren't drawn" {
 test "objects that were there before the log began are counted" {
   expect caption_for(["edit,Move,A", "edit,Move,B", "delete,Delete,C"])
     == ["2 objects standing, and 1 thrown away."]
+}
+
+// A plain editor keeps a whole copy of the model for each undo level, and knows nothing of
+// outlines. This returns how many objects it has after each command, and how many others it has
+// ever had.
+fn head_counts(commands: [(Text, Text)]) -> List<(Int, Int)> {
+  var versions: List<Set<Text>> = [Set()]
+  var current = 0, ever = 0
+  var named = Set<Text>()
+  var counts = List<(Int, Int)>()
+  for (action, object) in commands {
+    match action {
+      "undo" => current = max(current - 1, 0)
+      "redo" => current = min(current + 1, versions.size - 1)
+      else => {
+        was_there = named.add(object) and action != "create"
+        if was_there {
+          for edit version in versions { version.add(object) }
+        }
+
+        if was_there or action == "create" { ever += 1 }
+        var next = copy versions[current]
+        if action == "create" { next.add(object) }
+        if action == "delete" { next.swap_remove(object) }
+        versions.truncate(current + 1)
+        versions.push(next)
+        current += 1
+      }
+    }
+
+    counts.push((versions[current].size, ever - versions[current].size))
+  }
+
+  counts
+}
+
+test "at each command, the caption counts an editor's objects, whichever of them have outlines" {
+  set_time_limit(120s)
+  tab = open_primer()
+  actions: List<Text> = ["create", "create", "edit", "edit", "delete", "undo", "undo", "redo"]
+  var rng = random.new(1)
+  for outlines_in_three in [3, 2, 1, 0, 3, 2, 1, 0] {
+    commands = List.filled_by(16, _ => (actions[rng.below(actions.size)], "Wall {rng.below(4)}"))
+    open_rows(tab, commands.map(((action, object)) => {
+      "{action},Pen,{object},{if rng.below(3) < outlines_in_three { "wall 0 0 1 1" } else { "" }}"
+    }))
+
+    for i, (standing, thrown_away) in head_counts(commands) {
+      tab.type("Command number", "{i + 1}")
+      expect tab.texts(css(".plan .caption"))[0].cut('.').0
+        == "{standing.with_noun("object", "objects")} standing, and {thrown_away} thrown away"
+    }
+  }
 }
