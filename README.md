@@ -18,7 +18,7 @@ It's written in Stet, whose pages are experimental, and has only been tried in C
 The page opens on a made-up week of work on a library. "Garden studio, a primer" has just 17 commands, and shows every fate.
 
 - **The timeline** zooms from the whole log to single commands, by its buttons, the wheel or a pinch. Struggles are bracketed above it, two at a time at most, and abandoned branches hang below it. A time label is left out if it can't be whole and clear. Pick a command to follow its fate.
-- **Replay** rebuilds the plan a command at a time, and leaves lost work as ghosts.
+- **Replay** rebuilds the plan a command at a time, and leaves lost work as ghosts. Its caption counts objects, with outlines or without. Each creation makes one, and one that was there already counts from when the log first names it.
 - **Pick a tool or a struggle** to find it on the timeline. The ranking can cover all the open logs, and can be downloaded.
 - **Open logs,** or drop them on the page. Each is a CSV file of up to 10 MB, with its oldest command first.
 
@@ -87,7 +87,7 @@ These are proved for every log and every idle limit.
 
 **Only tested**
 - Reading a file: the 10 MB limit, rule 10, and the property of an edit that names none. Generated logs are read back, and refused with one bad line put anywhere. None loses a line to two stray quotes.
-- The plan, which is compared with a plain editor's after each command.
+- The plan and its count of objects, which are compared with a plain editor's after each command.
 - A command's story, the rest of the timeline's layout, and the downloaded CSV.
 - All that the page shows, including that it passes on the right log and idle limit, pools several logs and sorts its tables. Page tests read back the figures against answers worked out by hand.
 

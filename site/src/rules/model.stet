@@ -41,6 +41,25 @@ fn actions_in_force(steps: [Step]) -> List<Bool> {
   in_force
 }
 
+pub data Census { standing: Int, thrown_away: Int }
+
+// Counts the objects just after the last of `steps`, with outlines or without. Each creation makes
+// one, and one that was there already counts from when it's first named.
+pub fn census(steps: [Step]) -> Census {
+  var named = Set<Text>(), standing = Set<Text>()
+  var ever = 0
+  for action, is_in_force in actions_in_force(steps) {
+    command = steps[action].command
+    if not command.verb.is_action() { continue }
+    was_there = named.add(command.object) and command.verb != :create
+    if was_there or command.verb == :create { ever += 1 }
+    if was_there or (is_in_force and command.verb == :create) { standing.add(command.object) }
+    if is_in_force and command.verb == :delete { standing.swap_remove(command.object) }
+  }
+
+  Census { standing: standing.size, thrown_away: ever - standing.size }
+}
+
 // A command may bring one object into the model, or take one out of it.
 pub type Passage = came(object: Text) | went(object: Text)
 

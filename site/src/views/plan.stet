@@ -13,8 +13,9 @@ const most_figures = 1500
 pub view Plan() {
   var shows_ghosts = true
   live bounds = model.bounds(study.all_steps)
-  live figures =
-    model.figures(study.all_steps[..(player.cursor else player.last) + 1], @bounds is not none)
+  live steps_so_far = (player.cursor else player.last) + 1
+  live figures = model.figures(study.all_steps[..@steps_so_far], @bounds is not none)
+  live census = model.census(study.all_steps[..@steps_so_far])
   live wanted = @figures.filter(figure => @shows_ghosts or not figure.is_ghost)
   live drawn: List<Figure> = @wanted[max(@wanted.size - most_figures, 0)..]
 
@@ -33,8 +34,11 @@ pub view Plan() {
       }
     </div>
     <p class="caption">
-      ghosts = @figures.count(figure => figure.is_ghost)
-      "{(@figures.size - ghosts).with_noun("object", "objects")} standing, and {ghosts.with_commas()} thrown away."
+      "{@census.standing.with_noun("object", "objects")} standing, "
+      "and {@census.thrown_away.with_commas()} thrown away."
+      if @bounds is not none and @figures.count(figure => not figure.is_ghost) < @census.standing {
+        " Only those with outlines are drawn."
+      }
       if @drawn.size < @wanted.size { " Only the latest {most_figures.with_commas()} are shown." }
     </p>
   </section>
