@@ -91,7 +91,7 @@ These are proved for every log and every idle limit.
 - A command's story, the rest of the timeline's layout, and the downloaded CSV.
 - All that the page shows, including that it passes on the right log and idle limit, pools several logs and sorts its tables. Page tests read back the figures against answers worked out by hand.
 
-That a log is never sent or saved is checked by the compiler: package.stet bars the page's code from requests, links and the browser's storage.
+That a log is never sent or saved is partly checked by the compiler. package.stet bars the page's code from requests, links, connections to other computers or tabs, sharing, cookies, the clipboard and the browser's storage, and only the ranking's panel may download a file. It doesn't cover the style sheets, or what goes in that file.
 
 ## The code
 

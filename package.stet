@@ -5,5 +5,9 @@ limits site
   may connect to self
   // A volunteer's log is never sent or saved.
   nobody may use Http, Nav, Storage, Dom.load, Dom.link
+  nobody may use Cookies, Peers, Messages, Share, ServiceWorker, Address, AnyScript
+  // The help can copy its sample log, and the ranking can be downloaded.
+  only deps/extra.code_view, deps/extra.viewer_parts may use Clipboard
+  only site/src/views/tools may use Files.download
 
 ui site/
