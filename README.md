@@ -9,9 +9,15 @@ It's written in Stet, whose pages are experimental, and has only been tried in C
     stet prove          # proves the claims
     stet release        # writes the site to site/dist
 
-## A question for the owner
+## Questions for the owner
 
-**Should a run end when one of its earlier tries comes back?** Take Stair 1, delete Stair 1, Stair 2, undo, undo, Stair 3. Rule 6 looks only at the run's latest attempt, Stair 2, which is gone. So the page lists "Stair 1 to Stair 3", though Stairs 1 and 3 stand side by side. It follows the rule as given, and takes "objects that stand side by side are never tries at one another" to be about each try and the one that it follows.
+In each of these the page follows its rules, and its answer may mislead. Please settle the first three before a release.
+
+1. **Should a run end when one of its earlier tries comes back?** Take Stair 1, delete Stair 1, Stair 2, undo, undo, Stair 3. Rule 6 looks only at the run's latest attempt, Stair 2, which is gone. So the page lists "Stair 1 to Stair 3", though Stairs 1 and 3 stand side by side. Two of your requirements disagree here: "every struggle that this rule gives is listed" and "objects that stand side by side are never tries at one another". The page keeps the first, and keeps the second only for each try and the one that it follows. To keep all of the second, a creation would pass over any run that has a try of another name standing.
+2. **What's the fate of an edit to an object that has already gone?** Take Wall 1, delete Wall 1, edit Wall 1, as a log would have if it missed a paste. Nothing later wipes out the edit, so it's surviving and its tool gets the credit. The plan draws it if it has an outline, but the caption and rule 6 take Wall 1 to be gone. Instead, the edit could count as deleted, or bring the object back, or the log could be refused.
+3. **Can an undo reach work from before the log began?** Take a log of Wall 1, undo, undo, redo. The page takes the second undo to do nothing, so the redo restores Wall 1, and it survives. If the recording began partway through a session, as rule 9 allows, that redo restored something older and Wall 1 stayed undone. Instead, such an undo could take an unknown action, which would be wrong for a program that logs an undo with nothing to take back.
+4. **Should a row with no zone take the first row's?** It's in UTC, so `09:00:00+01:00` followed by `09:00:10` is an idle hour, and the second command isn't charged. Instead, it could take that zone, or the log could be refused.
+5. **Is only a name's last number its number?** All the digits and marks at the end go, so "Stud 2x4 1", "Stud 2x6 1" and "Stud 2x8 1" can make a struggle. Instead, just the last group of digits could go, and then "Wall 1.2" and "Wall 2.1" would never be tries at one result.
 
 ## Using it
 
@@ -38,7 +44,7 @@ The last three columns are optional. A shape is strokes between semicolons, and 
 1. **Each creation, edit and deletion has exactly one fate.** It's *undone* if an undo was the last thing to touch it. Otherwise the first later action that's still in force and wipes it out decides. It's *deleted* if that deleted its object, and *overwritten* if that edited the same property or created the object afresh. If there's none, it's *surviving*.
 2. **An action that's undone and redone is judged by what happened afterward.** There's one undo stack, and a new action abandons whatever could have been redone.
 3. **Long idle gaps are never charged to a tool.** A command takes the time since the one before. If that's over the idle limit, which starts at 5 minutes, none of it is charged. Nor is the time that undos and redos take.
-4. **Tools are ranked by the time spent on their actions that didn't survive.** Those that tie are in order of name.
+4. **Tools are ranked by the time spent on their actions that didn't survive.** Those that tie are in order of name, by character code, so "Zone" comes before "align" and "Pen 10" before "Pen 2".
 5. **A struggle is a run of three or more attempts at one result,** each within 30 minutes of the last. They're edits of one property of one object, or creations that rule 6 joins. Every such run is listed, and no action is in two. Its cost is the time of its tries that didn't survive, and the try that it kept is the latest one that did.
 6. **Which object replaces which is a guess,** since a log can't say for certain. A creation looks at the latest attempt of each run of creations, if that was made no more than 30 minutes before.
    1. If one has the same name, the creation continues that run.
@@ -76,7 +82,7 @@ These are proved for every log and every idle limit.
 **Struggles (rules 5, 6 and 9)**
 - The struggles are exactly those that rules 5 and 6 give, as rules/tries.stet states them. None is missed or made up, and each try continues the right run.
 - An object is found to come and go just when it does in the plain editor, including one that was there before the log began. A name loses its number and nothing more.
-- Each try comes within 30 minutes of the one before, and never stands side by side with it. No action is in two struggles.
+- Each try comes within 30 minutes of the one before, which doesn't stand beside it when it's made. No action is in two struggles.
 - A struggle's cost and its kept try are those that rule 5 gives.
 
 **The timeline**
@@ -88,6 +94,7 @@ These are proved for every log and every idle limit.
 **Only tested**
 - Reading a file: the 10 MB limit, rule 10, and the property of an edit that names none. Generated logs are read back, and refused with one bad line put anywhere. None loses a line to two stray quotes.
 - The plan and its count of objects, which are compared with a plain editor's after each command.
+- That a try and the one that it follows never both survive. Tries that are further apart can (question 1).
 - A command's story, the rest of the timeline's layout, and the downloaded CSV.
 - All that the page shows, including that it passes on the right log and idle limit, pools several logs and sorts its tables. Page tests read back the figures against answers worked out by hand.
 

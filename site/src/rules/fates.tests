@@ -31,6 +31,16 @@ test "an action that's undone and redone is judged by what happens afterward" {
   expect verdicts_of(start + [delete(3, "A")])[0] == :deleted(3)
 }
 
+// README.md asks the owner about these two.
+test "an edit of an object that has already gone survives" {
+  expect verdicts_of([create(0, "A"), delete(1, "A"), modify(2, "A", "height")])[2] == :surviving
+  expect verdicts_of([create(0, "A"), undo(1), modify(2, "A", "height")])[1] == :surviving
+}
+
+test "an undo never reaches back past the start of the log" {
+  expect verdicts_of([create(0, "A"), undo(1), undo(2), redo(3)]) == [:surviving]
+}
+
 test "using a name again doesn't bring back the old object's work" {
   commands = [
     create(0, "A"), delete(1, "A"), create(2, "A"), modify(3, "A", "color"), create(4, "A"),

@@ -92,7 +92,7 @@ pub fn find(steps: [Step]) -> List<Struggle> {
     result.map(struggle => struggle.attempts) == tries.struggles_in(commands)
   }
 
-  // A try never stands side by side with the one that it follows.
+  // When a try is made, the one that it follows doesn't stand beside it.
   claim if is_replay(steps) {
     every struggle in result {
       every i in 1..struggle.attempts.size {

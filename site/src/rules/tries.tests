@@ -97,13 +97,22 @@ test "every struggle that the rule gives is found, and no other" {
   expect found_in(commands) == plain_struggles(commands)
 }
 
-test "a try never stands side by side with the one that it follows" {
+test "when a try is made, the one that it follows doesn't stand beside it" {
   commands = redrawing(each(0..1000))
   standing = documents(commands)
   for attempts in found_in(commands) {
     for i in 1..attempts.size {
       (earlier, later) = (commands[attempts[i - 1]].object, commands[attempts[i]].object)
       expect earlier == later or not standing[attempts[i] + 1].has(earlier)
+    }
+  }
+}
+
+test "a try and the one that it follows never both reach the final design" {
+  all = steps_of(redrawing(each(0..1000)))
+  for struggle in struggles.find(all) {
+    for i in 1..struggle.attempts.size {
+      expect all[struggle.attempts[i - 1]].is_lost() or all[struggle.attempts[i]].is_lost()
     }
   }
 }
