@@ -34,6 +34,8 @@ pub fn script(text: Str) -> List<Command> {
       "redo" => redo(second)
       else => if word.strip_prefix("delete ") is some(object) {
         delete(second, object)
+      } else if word.strip_prefix("edit ") is some(object) {
+        modify(second, object, "place")
       } else {
         create(second, word)
       }

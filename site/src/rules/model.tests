@@ -1,5 +1,5 @@
 import ./log { Command }
-import ./logs { Move, commands_of, create, modify, steps_of, undo }
+import ./logs { Move, commands_of, create, modify, script, steps_of, undo }
 import ./shape
 
 fn outlined(command: Command, text: Str) -> Command {
@@ -87,4 +87,18 @@ test "the final design has each creation that survived, and no other" (moves: Li
   for figure in found {
     expect figure.is_ghost == (all[figure.action].fate() != :surviving)
   }
+}
+
+fn counted(text: Str) -> (Int, Int) {
+  found = census(steps_of(script(text)))
+  (found.standing, found.thrown_away)
+}
+
+test "an edit brings back an object that's gone, as one more object" {
+  expect counted("Wall 1, delete Wall 1, edit Wall 1") == (2, 1)
+  expect counted("Wall 1, delete Wall 1, edit Wall 1, undo") == (1, 2)
+  expect counted("Wall 1, delete Wall 1, edit Wall 1, undo, redo") == (2, 1)
+  expect counted("Wall 1, undo, edit Wall 1") == (2, 1)
+  expect counted("Wall 1, delete Wall 1, edit Wall 1, Wall 2, undo, Wall 3") == (3, 2)
+  expect counted("Wall 1, delete Wall 1, edit Wall 1, undo, Wall 2, undo, Wall 3") == (2, 3)
 }

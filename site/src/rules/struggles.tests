@@ -109,6 +109,14 @@ test "a wall that was there before the log began can come back too" {
   expect listed([modify(0, "Wall 1", "height")] + redrawn).is_empty()
 }
 
+test "a wall that an edit has brought back isn't followed, until that edit is undone" {
+  start = "Wall 1, delete Wall 1, edit Wall 1"
+  expect listed(script("{start}, Wall 2, undo, Wall 3")).is_empty()
+  expect listed(script("{start}, undo, Wall 2, undo, Wall 3"))
+    == ["Wall 1, Wall 2, Wall 3: kept 3, cost 20 s"]
+  expect listed(script("{start}, undo, redo, Wall 2, undo, Wall 3")).is_empty()
+}
+
 // README.md asks the owner about this one, since Stairs 1 and 3 both stand in the end.
 test "a run goes on from its latest attempt, even if an earlier one has come back" {
   expect listed(script("Stair 1, delete Stair 1, Stair 2, undo, undo, Stair 3"))

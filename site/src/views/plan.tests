@@ -60,6 +60,27 @@ test "objects that were there before the log began are counted" {
     == ["2 objects standing, and 1 thrown away."]
 }
 
+test "a wall that's edited after it has gone is drawn, and counted, as standing" {
+  tab = open_primer()
+  open_rows(tab, ["create,Wall,A,wall 0 0 8 0", "delete,Delete,A", "edit,Move,A,wall 0 1 8 1"])
+  expect tab.attribute(css(".figure.fate-surviving:not(.gone) polyline"), "points") == "0,-1 8,-1"
+  expect tab.attribute(css(".figure.fate-deleted.gone polyline"), "points") == "0,0 8,0"
+  expect tab.texts(css(".plan .caption")) == ["1 object standing, and 1 thrown away."]
+}
+
+test "a log with no outlines names the wall that an edit brought back" {
+  tab = open_primer()
+  open_rows(tab, ["create,Wall,A", "delete,Delete,A", "edit,Move,A", "edit,Paint,A"])
+  expect tab.texts(css(".figure:not(.gone)")) == ["A"]
+  expect tab.texts(css(".figure.fate-deleted.gone")) == ["A"]
+  expect tab.texts(css(".plan .caption")) == ["1 object standing, and 1 thrown away."]
+}
+
+test "an edit with no outline doesn't bring back the outline that was thrown away" {
+  expect caption_for(["create,Wall,A,wall 0 0 8 0", "delete,Delete,A", "edit,Paint,A"])
+    == ["1 object standing, and 1 thrown away. Only those with outlines are drawn."]
+}
+
 // A plain editor keeps a whole copy of the model for each undo level, and knows nothing of
 // outlines. This returns how many objects it has after each command, and how many others it has
 // ever had.
