@@ -20,10 +20,17 @@ test "an object has the latest outline that's in force" {
   expect bounds(all) == Bounds { left: -4.0, bottom: 1.0, right: 2.0, top: 5.0 }
 }
 
-// A plain editor keeps a whole copy of the plan for each undo level. Each has the action that gave
-// each object its form. This returns the plan after each command.
+// Each object that's drawn has the action that gave it its form.
+data Document { drawn: List<Size>, objects: Set<Text> }
+
+// A plain editor keeps a whole copy of the document for each undo level. This returns what's drawn
+// after each command.
 fn plans(commands: [Command], by_shape: Bool) -> List<List<Size>> {
-  var versions: List<List<Size>> = [[]]
+  there_already = commands.map(command => command.object).filter(object => {
+    commands.first_where(first => first.object == object)?.verb is some(:modify | :delete)
+  })
+
+  var versions: List<Document> = [Document { drawn: [], objects: Set.of(there_already) }]
   var current = 0
   var seen = List<List<Size>>()
   for position, command in commands {
@@ -34,23 +41,29 @@ fn plans(commands: [Command], by_shape: Bool) -> List<List<Size>> {
         has_outline = not command.shape.is_empty()
         is_drawn = match command.verb {
           :create => has_outline or not by_shape
-          :modify => has_outline and by_shape
+          :modify => if by_shape {
+            has_outline
+          } else {
+            not versions[current].objects.has(command.object)
+          }
           else => false
         }
 
         var next = copy versions[current]
         if is_drawn or command.verb != :modify {
-          next.retain(action => commands[action].object != command.object)
+          next.drawn.retain(action => commands[action].object != command.object)
         }
 
-        if is_drawn { next.push(position) }
+        if is_drawn { next.drawn.push(position) }
+        if command.verb is :create | :modify { next.objects.add(command.object) }
+        if command.verb == :delete { next.objects.swap_remove(command.object) }
         versions.truncate(current + 1)
         versions.push(next)
         current += 1
       }
     }
 
-    seen.push(versions[current])
+    seen.push(versions[current].drawn)
   }
 
   seen
@@ -82,11 +95,17 @@ test "at each command, the plan has what an editor would show, over the ghosts o
 
 test "the final design has each creation that survived, and no other" (moves: List<Move>) {
   all = steps_of(commands_of(moves))
-  found = figures(all, false)
+  found = figures(all, false).filter(figure => all[figure.action].command.verb == :create)
   expect found.size == all.count(step => step.command.verb == :create)
   for figure in found {
     expect figure.is_ghost == (all[figure.action].fate() != :surviving)
   }
+}
+
+test "every object with work that survived is counted as standing" (moves: List<Move>) {
+  all = steps_of(commands_of(moves))
+  kept = all.filter(step => step.fate() == :surviving and step.command.verb != :delete)
+  expect census(all).standing >= Set.of(kept.map(step => step.command.object)).size
 }
 
 fn counted(text: Str) -> (Int, Int) {

@@ -84,6 +84,13 @@ pub fn of(log: Log, idle_limit: Millis) -> List<Step> {
     }
   }
 
+  // No tool gets credit for work on an object that isn't in the final design.
+  claim every step in result {
+    if step.verdict == some(Verdict.surviving) and step.command.verb != :delete {
+      editor.stands(log.commands, step.command.object, log.commands.size)
+    }
+  }
+
   claim every step in result { step.work <= idle_limit }
   claim result[0].work == 0 and result[0].idle == 0
   claim every i in 1..result.size {

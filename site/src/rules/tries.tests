@@ -48,7 +48,7 @@ fn documents(commands: [Command]) -> List<Set<Text>> {
       :redo => current = min(current + 1, versions.size - 1)
       else => {
         var next = copy versions[current]
-        if command.verb == :create { _ = next.add(command.object) }
+        if command.verb is :create | :modify { _ = next.add(command.object) }
         if command.verb == :delete { _ = next.swap_remove(command.object) }
         versions.truncate(current + 1)
         versions.push(next)

@@ -99,9 +99,10 @@ fn head_counts(commands: [(Text, Text)]) -> List<(Int, Int)> {
           for edit version in versions { version.add(object) }
         }
 
-        if was_there or action == "create" { ever += 1 }
         var next = copy versions[current]
-        if action == "create" { next.add(object) }
+        is_back = action == "edit" and not next.has(object)
+        if was_there or is_back or action == "create" { ever += 1 }
+        if action is "create" | "edit" { next.add(object) }
         if action == "delete" { next.swap_remove(object) }
         versions.truncate(current + 1)
         versions.push(next)
