@@ -14,7 +14,6 @@ It's written in Stet, whose pages are experimental, and has only been tried in C
 In each of these the page follows its rules, and its answer may mislead. Please settle the first three before a release.
 
 1. **Should a run end when one of its earlier tries comes back?** Take Stair 1, delete Stair 1, Stair 2, undo, undo, Stair 3. Rule 6 looks only at the run's latest attempt, Stair 2, which is gone. So the page lists "Stair 1 to Stair 3", though Stairs 1 and 3 stand side by side. Two of your requirements disagree here: "every struggle that this rule gives is listed" and "objects that stand side by side are never tries at one another". The page keeps the first, and keeps the second only for each try and the one that it follows. To keep all of the second, a creation would pass over any run that has a try of another name standing.
-2. **What's the fate of an edit to an object that has already gone?** Take Wall 1, delete Wall 1, edit Wall 1, as a log would have if it missed a paste. Nothing later wipes out the edit, so it's surviving and its tool gets the credit. The plan draws it if it has an outline, but the caption and rule 6 take Wall 1 to be gone. Instead, the edit could count as deleted, or bring the object back, or the log could be refused.
 3. **Can an undo reach work from before the log began?** Take a log of Wall 1, undo, undo, redo. The page takes the second undo to do nothing, so the redo restores Wall 1, and it survives. If the recording began partway through a session, as rule 9 allows, that redo restored something older and Wall 1 stayed undone. Instead, such an undo could take an unknown action, which would be wrong for a program that logs an undo with nothing to take back.
 4. **Should a row with no zone take the first row's?** It's in UTC, so `09:00:00+01:00` followed by `09:00:10` is an idle hour, and the second command isn't charged. Instead, it could take that zone, or the log could be refused.
 5. **Is only a name's last number its number?** All the digits and marks at the end go, so "Stud 2x4 1", "Stud 2x6 1" and "Stud 2x8 1" can make a struggle. Instead, just the last group of digits could go, and then "Wall 1.2" and "Wall 2.1" would never be tries at one result.
@@ -24,7 +23,7 @@ In each of these the page follows its rules, and its answer may mislead. Please 
 The page opens on a made-up week of work on a library. "Garden studio, a primer" has just 17 commands, and shows every fate.
 
 - **The timeline** zooms from the whole log to single commands, by its buttons, the wheel or a pinch. Struggles are bracketed above it, two at a time at most, and abandoned branches hang below it. A time label is left out if it can't be whole and clear. Pick a command to follow its fate.
-- **Replay** rebuilds the plan a command at a time, and leaves lost work as ghosts. Its caption counts objects, with outlines or without. Each creation makes one, and one that was there already counts from when the log first names it.
+- **Replay** rebuilds the plan a command at a time, and leaves lost work as ghosts. Its caption counts objects, with outlines or without. Each creation makes one, as does an edit that brings one back, and one that was there already counts from when the log first names it.
 - **Pick a tool or a struggle** to find it on the timeline. The ranking can cover all the open logs, and can be downloaded.
 - **Open logs,** or drop them on the page. Each is a CSV file of up to 10 MB, with its oldest command first.
 
@@ -56,7 +55,7 @@ The last three columns are optional. A shape is strokes between semicolons, and 
    A name's number is all the digits, spaces and marks `# - _ . ( ) [ ]` at its end. So "Wall", "Wall.003" and "Wall (4)" are one family, but "Level 2 wall" and "Level 3 wall" are two. A name that has nothing else, such as "#4711", is only matched whole.
 7. **A deletion that stays in force counts as surviving,** even if its name is used again.
 8. **Every edit replaces its property,** so ten small moves are nine overwritten actions. An edit that names no property is taken to change one named after its tool.
-9. **An object that's edited without being created** is taken to have been there already.
+9. **An object that's edited without being created** is taken to have been there already. **An edit of an object that's gone,** by a deletion or an undo, brings it back, since the log has missed its return. Undoing that edit takes it away again, and redoing it brings it back. The plan, its caption and rule 6 follow this, but the edit is never a try in a run of creations, and the work that went with the object stays lost. That includes its outline, so it's only drawn again once an edit gives it one. In a log with no outlines, the plan names it.
 10. **A log with a bad or out-of-order line is refused whole,** since any undo after it could land on the wrong action. A quoted cell may have several lines, but a row is bad if more than one of its lines has a command's time and action, since a stray quote has then joined two commands.
 
 ## What's proved, and what's only tested
@@ -70,6 +69,7 @@ These are proved for every log and every idle limit.
 **Fates (rules 1 and 7, and that an edit replaces its property)**
 - Every action has a fate, no undo or redo has one, and the fate is the only one that rule 1 allows.
 - No creation or edit survives a later deletion of its object that stays in force, and that deletion always survives. Two creations of one object never both survive, and nor do two edits of one of its properties.
+- Every creation or edit that survives is of an object that stands at the end.
 
 **Time (rule 3)**
 - A gap over the idle limit is charged nothing, and any other gap is charged in full to the command that ends it.
@@ -81,7 +81,7 @@ These are proved for every log and every idle limit.
 
 **Struggles (rules 5, 6 and 9)**
 - The struggles are exactly those that rules 5 and 6 give, as rules/tries.stet states them. None is missed or made up, and each try continues the right run.
-- An object is found to come and go just when it does in the plain editor, including one that was there before the log began. A name loses its number and nothing more.
+- An object is found to come and go just when it does in the plain editor, including one that was there before the log began or that an edit brings back. A name loses its number and nothing more.
 - Each try comes within 30 minutes of the one before, which doesn't stand beside it when it's made. No action is in two struggles.
 - A struggle's cost and its kept try are those that rule 5 gives.
 

@@ -67,21 +67,25 @@ pub spec fn was_there(commands: [Command], object: Text) -> Bool {
   commands[first].verb != :create
 }
 
-// The creations and deletions of an object that are among `actions`. If it was there already, they
-// begin with the creation that the log doesn't show.
+// What those of `actions` that are on an object did to it. If it was there already, this begins
+// with the creation that the log doesn't show.
 spec fn life_in(commands: [Command], object: Text, actions: [Size]) -> [Verb] {
   require every action in actions { action < commands.size }
   claim if every action in actions { commands[action].object != object } {
     result == if was_there(commands, object) { [Verb.create] } else { [] }
   }
 
+  claim if actions.find_last_where(action => acts_on(commands[action], object)) is some(latest) {
+    result.last() == commands[actions[latest]].verb
+  }
+
   last = actions.last() else return if was_there(commands, object) { [:create] } else { [] }
   earlier = life_in(commands, object, actions[..actions.size - 1])
-  if makes_or_deletes(commands[last], object) { earlier + [commands[last].verb] } else { earlier }
+  if acts_on(commands[last], object) { earlier + [commands[last].verb] } else { earlier }
 }
 
-spec fn makes_or_deletes(command: Command, object: Text) -> Bool {
-  command.object == object and command.verb is :create | :delete
+spec fn acts_on(command: Command, object: Text) -> Bool {
+  command.object == object and command.verb.is_action()
 }
 
 // Those that are in force just before the command at `now`.
@@ -93,11 +97,11 @@ pub spec fn life(commands: [Command], object: Text, now: Size) -> [Verb] {
   life_in(commands, object, in_force(commands, now))
 }
 
-// An object is in the model while its latest creation or deletion that's in force is a creation.
+// An object is in the model while its latest action that's in force is a creation or an edit.
 pub spec fn stands(commands: [Command], object: Text, now: Size) -> Bool {
   require now <= commands.size
 
-  life(commands, object, now).last() == some(Verb.create)
+  life(commands, object, now).last() is some(:create | :modify)
 }
 
 // A command adds to the life of at most one object, or takes its last entry off.
@@ -107,7 +111,7 @@ pub proof fn lives_go_on(commands: [Command], now: Size) {
   spec action = commands[target(commands, now) else now]
   claim every object: Text {
     (before, after) = (life(commands, object, now), life(commands, object, now + 1))
-    if not makes_or_deletes(action, object) {
+    if not acts_on(action, object) {
       after == before
     } else if commands[now].verb == :undo {
       before == after + [action.verb]
@@ -129,4 +133,18 @@ pub proof fn life_begins(commands: [Command], now: Size) {
 
   claim life(commands, object, now)
     == if commands[now].verb == :create { [] } else { [Verb.create] }
+}
+
+// An object that's created or edited stands for as long as that's in force and no later deletion is.
+pub proof fn stands_until_deleted(commands: [Command], action: Size, now: Size) {
+  require now <= commands.size and in_force(commands, now).has(action)
+  require commands[action].verb != :delete
+
+  spec object = commands[action].object
+
+  require every later in in_force(commands, now) {
+    later <= action or commands[later].object != object or commands[later].verb != :delete
+  }
+
+  claim stands(commands, object, now)
 }

@@ -31,7 +31,6 @@ test "an action that's undone and redone is judged by what happens afterward" {
   expect verdicts_of(start + [delete(3, "A")])[0] == :deleted(3)
 }
 
-// README.md asks the owner about these two.
 test "an edit of an object that has already gone survives" {
   expect verdicts_of([create(0, "A"), delete(1, "A"), modify(2, "A", "height")])[2] == :surviving
   expect verdicts_of([create(0, "A"), undo(1), modify(2, "A", "height")])[1] == :surviving

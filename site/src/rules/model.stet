@@ -7,19 +7,20 @@ import ./steps { Step, commands_in, is_replay }
 pub data Figure { key action: Size, is_ghost: Bool }
 
 // Returns the figures as they stood just after the last of `steps`, with the ghosts first. With
-// `by_shape`, an object is shown by its latest outline, and otherwise by its creation.
-pub fn figures(steps: [Step], by_shape: Bool) -> List<Figure> {
+// `by_shape`, an object is shown by its latest outline, and otherwise by the action that made it.
+// `traffic` is the whole log's `passages`.
+pub fn figures(steps: [Step], traffic: [Passage?], by_shape: Bool) -> List<Figure> {
   var current = Map<Text, Size>()
   for action, is_in_force in actions_in_force(steps) {
     if not is_in_force { continue }
     command = steps[action].command
     if command.verb != :modify { _ = current.swap_remove(command.object) }
-    if gives_form(steps[action], by_shape) { current[command.object] = action }
+    if gives_form(command, traffic[action], by_shape) { current[command.object] = action }
   }
 
   var found = List<Figure>()
   for action, step in steps {
-    if not gives_form(step, by_shape) { continue }
+    if not gives_form(step.command, traffic[action], by_shape) { continue }
     is_ghost = current.get(step.command.object) != action
     if step.is_lost() or not is_ghost { found.push(Figure { action, is_ghost }) }
   }
@@ -27,9 +28,14 @@ pub fn figures(steps: [Step], by_shape: Bool) -> List<Figure> {
   found.sorted_by(figure => not figure.is_ghost)
 }
 
-fn gives_form(step: Step, by_shape: Bool) -> Bool {
-  if not by_shape { return step.command.verb == :create }
-  step.command.verb != :delete and not step.command.shape.is_empty()
+fn gives_form(command: Command, passage: Passage?, by_shape: Bool) -> Bool {
+  if not by_shape { return makes_object(command, passage) }
+  command.verb != :delete and not command.shape.is_empty()
+}
+
+// Each creation makes an object, and so does an edit that brings one back.
+fn makes_object(command: Command, passage: Passage?) -> Bool {
+  command.verb == :create or (command.verb == :modify and passage is some(:came(_)))
 }
 
 fn actions_in_force(steps: [Step]) -> List<Bool> {
@@ -43,17 +49,18 @@ fn actions_in_force(steps: [Step]) -> List<Bool> {
 
 pub data Census { standing: Int, thrown_away: Int }
 
-// Counts the objects just after the last of `steps`, with outlines or without. Each creation makes
-// one, and one that was there already counts from when it's first named.
-pub fn census(steps: [Step]) -> Census {
+// Counts the objects just after the last of `steps`, with outlines or without. One that was there
+// already counts from when it's first named.
+pub fn census(steps: [Step], traffic: [Passage?]) -> Census {
   var named = Set<Text>(), standing = Set<Text>()
   var ever = 0
   for action, is_in_force in actions_in_force(steps) {
     command = steps[action].command
     if not command.verb.is_action() { continue }
     was_there = named.add(command.object) and command.verb != :create
-    if was_there or command.verb == :create { ever += 1 }
-    if was_there or (is_in_force and command.verb == :create) { standing.add(command.object) }
+    is_made = makes_object(command, traffic[action])
+    if was_there or is_made { ever += 1 }
+    if was_there or (is_in_force and is_made) { standing.add(command.object) }
     if is_in_force and command.verb == :delete { standing.swap_remove(command.object) }
   }
 
@@ -76,7 +83,7 @@ pub spec fn tells(commands: [Command], position: Size, passage: Passage?) -> Boo
 }
 
 // Returns what came or went at each step. An object is known by its name, and is in the model while
-// its latest creation or deletion that's in force is a creation.
+// its latest action that's in force is a creation or an edit.
 pub fn passages(steps: [Step]) -> List<Passage?> {
   spec commands = commands_in(steps)
   claim result.size == steps.size
@@ -111,11 +118,9 @@ pub fn passages(steps: [Step]) -> List<Passage?> {
     // An object that the log doesn't begin by creating was there already.
     at_first: List<Verb> = if action.verb == :create { [] } else { [:create] }
     edit verbs = in_force.get_or_insert(action.object, at_first)
-    if action.verb == :modify { continue }
-
-    stood = verbs.last() == :create
+    stood = verbs.last() is some(:create | :modify)
     if step.command.verb == :undo { _ = verbs.pop() } else { verbs.push(action.verb) }
-    stands = verbs.last() == :create
+    stands = verbs.last() is some(:create | :modify)
     if stands and not stood { found[position] = Passage.came(action.object) }
     if stood and not stands { found[position] = Passage.went(action.object) }
   }

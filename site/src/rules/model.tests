@@ -14,8 +14,8 @@ test "an object has the latest outline that's in force" {
     undo(3),
     undo(4),
   ])
-  expect figures(all[..3], true) == [Figure { action: 1, is_ghost: false }]
-  expect figures(all, true)
+  expect figures(all[..3], passages(all), true) == [Figure { action: 1, is_ghost: false }]
+  expect figures(all, passages(all), true)
     == [Figure { action: 1, is_ghost: true }, Figure { action: 0, is_ghost: false }]
   expect bounds(all) == Bounds { left: -4.0, bottom: 1.0, right: 2.0, top: 5.0 }
 }
@@ -87,7 +87,7 @@ test "at each command, the plan has what an editor would show, over the ghosts o
       shown[action].has(action) and not standing.has(action) and all[action].fate() != :surviving
     })
 
-    expect figures(all[..position + 1], by_shape)
+    expect figures(all[..position + 1], passages(all), by_shape)
       == ghosts.map(action => Figure { action, is_ghost: true })
         + standing.map(action => Figure { action, is_ghost: false })
   }
@@ -95,7 +95,8 @@ test "at each command, the plan has what an editor would show, over the ghosts o
 
 test "the final design has each creation that survived, and no other" (moves: List<Move>) {
   all = steps_of(commands_of(moves))
-  found = figures(all, false).filter(figure => all[figure.action].command.verb == :create)
+  found =
+    figures(all, passages(all), false).filter(figure => all[figure.action].command.verb == :create)
   expect found.size == all.count(step => step.command.verb == :create)
   for figure in found {
     expect figure.is_ghost == (all[figure.action].fate() != :surviving)
@@ -105,11 +106,12 @@ test "the final design has each creation that survived, and no other" (moves: Li
 test "every object with work that survived is counted as standing" (moves: List<Move>) {
   all = steps_of(commands_of(moves))
   kept = all.filter(step => step.fate() == :surviving and step.command.verb != :delete)
-  expect census(all).standing >= Set.of(kept.map(step => step.command.object)).size
+  expect census(all, passages(all)).standing >= Set.of(kept.map(step => step.command.object)).size
 }
 
 fn counted(text: Str) -> (Int, Int) {
-  found = census(steps_of(script(text)))
+  all = steps_of(script(text))
+  found = census(all, passages(all))
   (found.standing, found.thrown_away)
 }
 

@@ -85,10 +85,12 @@ pub fn of(log: Log, idle_limit: Millis) -> List<Step> {
   }
 
   // No tool gets credit for work on an object that isn't in the final design.
-  claim every step in result {
+  claim every i, step in result {
     if step.verdict == some(Verdict.surviving) and step.command.verb != :delete {
       editor.stands(log.commands, step.command.object, log.commands.size)
     }
+  } by {
+    editor.stands_until_deleted(log.commands, i, log.commands.size)
   }
 
   claim every step in result { step.work <= idle_limit }

@@ -34,6 +34,10 @@ view Rules() {
     <b class="fate-none">"undos and redos"</b> " themselves have no fate."
   </p>
   <p>
+    "An edit of an object that's gone, by a deletion or an undo, brings it back as one more object. "
+    "Undoing that edit takes it away again."
+  </p>
+  <p>
     "A tool is charged the time since the command before, unless that's over the idle limit. Then "
     "it's charged nothing."
   </p>

@@ -13,9 +13,10 @@ const most_figures = 1500
 pub view Plan() {
   var shows_ghosts = true
   live bounds = model.bounds(study.all_steps)
+  live passages = model.passages(study.all_steps)
   live steps_so_far = (player.cursor else player.last) + 1
-  live figures = model.figures(study.all_steps[..@steps_so_far], @bounds is not none)
-  live census = model.census(study.all_steps[..@steps_so_far])
+  live figures = model.figures(study.all_steps[..@steps_so_far], @passages, @bounds is not none)
+  live census = model.census(study.all_steps[..@steps_so_far], @passages)
   live wanted = @figures.filter(figure => @shows_ghosts or not figure.is_ghost)
   live drawn: List<Figure> = @wanted[max(@wanted.size - most_figures, 0)..]
 
@@ -81,8 +82,13 @@ fn points(stroke: Stroke) -> Text {
 }
 
 view Names(figures: [Figure]) {
+  has_edits = figures.any(figure => study.all_steps[figure.action].command.verb == :modify)
+
   <div class="names">
-    <p>"This log has no outlines to draw, so these are the objects that it created."</p>
+    <p>
+      "This log has no outlines to draw, so these are the objects that it created"
+      if has_edits { " or brought back." } else { "." }
+    </p>
     for figure in figures.reversed() {
       step = study.all_steps[figure.action]
       <button

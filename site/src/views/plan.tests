@@ -71,6 +71,7 @@ test "a wall that's edited after it has gone is drawn, and counted, as standing"
 test "a log with no outlines names the wall that an edit brought back" {
   tab = open_primer()
   open_rows(tab, ["create,Wall,A", "delete,Delete,A", "edit,Move,A", "edit,Paint,A"])
+  expect tab.has_text(css(".names p"), "the objects that it created or brought back.")
   expect tab.texts(css(".figure:not(.gone)")) == ["A"]
   expect tab.texts(css(".figure.fate-deleted.gone")) == ["A"]
   expect tab.texts(css(".plan .caption")) == ["1 object standing, and 1 thrown away."]
