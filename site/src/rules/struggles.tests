@@ -117,10 +117,34 @@ test "a wall that an edit has brought back isn't followed, until that edit is un
   expect listed(script("{start}, undo, redo, Wall 2, undo, Wall 3")).is_empty()
 }
 
-// README.md asks the owner about this one, since Stairs 1 and 3 both stand in the end.
-test "a run goes on from its latest attempt, even if an earlier one has come back" {
-  expect listed(script("Stair 1, delete Stair 1, Stair 2, undo, undo, Stair 3"))
-    == ["Stair 1, Stair 2, Stair 3: kept 3, cost 10 s"]
+test "a run is passed over while an earlier try stands" {
+  start = "Stair 1, delete Stair 1, Stair 2, undo, undo"
+  expect listed(script("{start}, {each("Stair 3", "Stair 2")}")).is_empty()
+}
+
+test "a run that's passed over can be continued once that try has gone again" {
+  start = "Stair 1, delete Stair 1, Stair 2, undo, undo"
+  expect listed(script("{start}, delete Stair 1, Stair 3"))
+    == ["Stair 1, Stair 2, Stair 3: kept 3, cost 20 s"]
+  expect listed(script("{start}, Stair 3, delete Stair 1, Stair 4"))
+    == ["Stair 1, Stair 2, Stair 4: kept 3, cost 20 s"]
+}
+
+test "a standing try with the creation's own name doesn't bar its run" {
+  expect listed(script("Stair 1, delete Stair 1, Stair 2, undo, undo, Stair 1"))
+    == ["Stair 1, Stair 2, Stair 1: kept 3, cost 20 s"]
+}
+
+test "a try that an edit has brought back bars its run too" {
+  expect listed(script("Stair 1, undo, Stair 2, undo, edit Stair 1, Stair 3")).is_empty()
+}
+
+test "of two runs whose latest attempts have one name, the one tried most recently goes on" {
+  start = "Stair 1, delete Stair 1, Stair 2, undo, undo, Stair 2, delete Stair 1, delete Stair 2"
+  commands = script("{start}, Stair 2, undo, Stair 3")
+  expect attempts_in(commands) == [[6, 9, 11]]
+  expect listed(commands) == ["Stair 2, Stair 2, Stair 3: kept 3, cost 20 s"]
+  expect attempts_in(script("{start}, Stair 3, undo, Stair 4")) == [[6, 9, 11]]
 }
 
 test "a wait of over half an hour ends a struggle" {
