@@ -1,10 +1,10 @@
 // Groups repeated attempts at one result into struggles.
 import ./editor
 import ./fates { Verdict }
-import ./log { Command, Instant }
+import ./log { Command, Instant, Log }
 import ./model { Passage }
 import ./names { family }
-import ./steps { Step, commands_in, is_replay }
+import ./steps { Millis, Step, commands_in, is_replay }
 import ./tries
 
 part struggles_proof
@@ -81,6 +81,16 @@ spec fn share_nothing(all: [List<Size>]) -> Bool {
   }
 }
 
+spec fn are_apart(commands: [Command], attempts: [Size]) -> Bool {
+  every j, later in attempts {
+    every earlier in attempts[..j] {
+      earlier < later < commands.size
+        and (commands[earlier].object == commands[later].object
+          or not editor.stands(commands, commands[earlier].object, later + 1))
+    }
+  }
+}
+
 // Returns the struggles in the order that they began.
 pub fn find(steps: [Step]) -> List<Struggle> {
   spec passages = model.passages(steps)
@@ -92,16 +102,9 @@ pub fn find(steps: [Step]) -> List<Struggle> {
     result.map(struggle => struggle.attempts) == tries.struggles_in(commands)
   }
 
-  // When a try is made, the one that it follows doesn't stand beside it.
+  // When a try is made, no earlier one stands beside it.
   claim if is_replay(steps) {
-    every struggle in result {
-      every i in 1..struggle.attempts.size {
-        (earlier, later) = (struggle.attempts[i - 1], struggle.attempts[i])
-        earlier < later < commands.size
-          and (commands[earlier].object == commands[later].object
-            or not editor.stands(commands, commands[earlier].object, later + 1))
-      }
-    }
+    every struggle in result { are_apart(commands, struggle.attempts) }
   }
 
   // No action is in two struggles.
@@ -119,6 +122,18 @@ pub fn find(steps: [Step]) -> List<Struggle> {
   }
 
   found
+}
+
+// No struggle over creations has two tries that both survive.
+pub proof fn keeps_one_creation_at_most(log: Log, idle_limit: Millis) {
+  spec all = steps.of(log, idle_limit)
+  claim every struggle in find(all) {
+    every j, later in struggle.attempts {
+      every earlier in struggle.attempts[..j] {
+        all[later].command.verb != :create or all[earlier].is_lost() or all[later].is_lost()
+      }
+    }
+  }
 }
 
 // The result that a creation or an edit was after.

@@ -67,9 +67,15 @@ fn plain_struggles(commands: [Command]) -> List<List<Size>> {
   var runs = List<List<Size>>()
   for now, command in commands {
     if command.verb is not :create | :modify { continue }
+
+    // These are in the order that they were tried, with the most recent first.
     latest = runs
+      .filter(run => run.all(at => {
+        commands[at].object == command.object or not standing[now].has(commands[at].object)
+      }))
       .map(run => run[run.size - 1])
       .filter(at => commands[at].verb == command.verb and command.at - commands[at].at <= 1_800_000)
+      .sorted_by(at => -at)
     namesake = latest.first_where(at => {
       (commands[at].object, commands[at].property) == (command.object, command.property)
     })
@@ -77,7 +83,9 @@ fn plain_struggles(commands: [Command]) -> List<List<Size>> {
     last_gone = latest
       .filter(at => command.verb == :create and not standing[now].has(commands[at].object))
       .filter(at => commands[at].object.cut(' ').0 == command.object.cut(' ').0)
-      .max_by(at => standing[..now].find_last_where(it => it.has(commands[at].object)) else -1)
+      .max_by(
+        at => (standing[..now].find_last_where(it => it.has(commands[at].object)) else -1, at)
+      )
     followed = if namesake is none { last_gone } else { namesake }
     match runs.find_where(run => run.last() == followed) {
       some(run) => runs[run].push(now)
@@ -97,23 +105,22 @@ test "every struggle that the rule gives is found, and no other" {
   expect found_in(commands) == plain_struggles(commands)
 }
 
-test "when a try is made, the one that it follows doesn't stand beside it" {
+test "when a try is made, no earlier one stands beside it" {
   commands = redrawing(each(0..1000))
   standing = documents(commands)
   for attempts in found_in(commands) {
-    for i in 1..attempts.size {
-      (earlier, later) = (commands[attempts[i - 1]].object, commands[attempts[i]].object)
-      expect earlier == later or not standing[attempts[i] + 1].has(earlier)
+    for i, later in attempts {
+      for earlier in attempts[..i].map(attempt => commands[attempt].object) {
+        expect earlier == commands[later].object or not standing[later + 1].has(earlier)
+      }
     }
   }
 }
 
-test "a try and the one that it follows never both reach the final design" {
+test "no two tries of a struggle both reach the final design" {
   all = steps_of(redrawing(each(0..1000)))
   for struggle in struggles.find(all) {
-    for i in 1..struggle.attempts.size {
-      expect all[struggle.attempts[i - 1]].is_lost() or all[struggle.attempts[i]].is_lost()
-    }
+    expect struggle.attempts.count(attempt => not all[attempt].is_lost()) <= 1
   }
 }
 
