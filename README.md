@@ -13,7 +13,6 @@ It's written in Stet, whose pages are experimental, and has only been tried in C
 
 In each of these the page follows its rules, and its answer may mislead. Please settle the first three before a release.
 
-1. **Should a run end when one of its earlier tries comes back?** Take Stair 1, delete Stair 1, Stair 2, undo, undo, Stair 3. Rule 6 looks only at the run's latest attempt, Stair 2, which is gone. So the page lists "Stair 1 to Stair 3", though Stairs 1 and 3 stand side by side. Two of your requirements disagree here: "every struggle that this rule gives is listed" and "objects that stand side by side are never tries at one another". The page keeps the first, and keeps the second only for each try and the one that it follows. To keep all of the second, a creation would pass over any run that has a try of another name standing.
 3. **Can an undo reach work from before the log began?** Take a log of Wall 1, undo, undo, redo. The page takes the second undo to do nothing, so the redo restores Wall 1, and it survives. If the recording began partway through a session, as rule 9 allows, that redo restored something older and Wall 1 stayed undone. Instead, such an undo could take an unknown action, which would be wrong for a program that logs an undo with nothing to take back.
 4. **Should a row with no zone take the first row's?** It's in UTC, so `09:00:00+01:00` followed by `09:00:10` is an idle hour, and the second command isn't charged. Instead, it could take that zone, or the log could be refused.
 5. **Is only a name's last number its number?** All the digits and marks at the end go, so "Stud 2x4 1", "Stud 2x6 1" and "Stud 2x8 1" can make a struggle. Instead, just the last group of digits could go, and then "Wall 1.2" and "Wall 2.1" would never be tries at one result.
@@ -45,12 +44,14 @@ The last three columns are optional. A shape is strokes between semicolons, and 
 3. **Long idle gaps are never charged to a tool.** A command takes the time since the one before. If that's over the idle limit, which starts at 5 minutes, none of it is charged. Nor is the time that undos and redos take.
 4. **Tools are ranked by the time spent on their actions that didn't survive.** Those that tie are in order of name, by character code, so "Zone" comes before "align" and "Pen 10" before "Pen 2".
 5. **A struggle is a run of three or more attempts at one result,** each within 30 minutes of the last. They're edits of one property of one object, or creations that rule 6 joins. Every such run is listed, and no action is in two. Its cost is the time of its tries that didn't survive, and the try that it kept is the latest one that did.
-6. **Which object replaces which is a guess,** since a log can't say for certain. A creation looks at the latest attempt of each run of creations, if that was made no more than 30 minutes before.
+6. **Which object replaces which is a guess,** since a log can't say for certain. A creation first passes over every run that has a try standing at that moment, unless that try has the creation's own name. It looks at the latest attempt of each other run of creations, if that was made no more than 30 minutes before.
    1. If one has the same name, the creation continues that run.
    2. Otherwise it looks at those with the same name apart from its number that are gone from the model at that moment, by an undo or a deletion. It continues the run of the one that went most recently, even if a later undo brings that one back.
    3. If there's none, it starts a new run.
 
-   An object is known by its name, so "Wall 1" isn't gone while an older "Wall 1" stands in its place. A try never stands side by side with the one that it follows.
+   A run that's passed over can still be continued later. Where two runs fit equally, because their latest attempts have one name, the creation continues the one tried most recently.
+
+   An object is known by its name, so "Wall 1" isn't gone while an older "Wall 1" stands in its place. No try is made beside an earlier one of its run, and no struggle over creations has two tries that both survive.
 
    A name's number is all the digits, spaces and marks `# - _ . ( ) [ ]` at its end. So "Wall", "Wall.003" and "Wall (4)" are one family, but "Level 2 wall" and "Level 3 wall" are two. A name that has nothing else, such as "#4711", is only matched whole.
 7. **A deletion that stays in force counts as surviving,** even if its name is used again.
@@ -82,7 +83,8 @@ These are proved for every log and every idle limit.
 **Struggles (rules 5, 6 and 9)**
 - The struggles are exactly those that rules 5 and 6 give, as rules/tries.stet states them. None is missed or made up, and each try continues the right run.
 - An object is found to come and go just when it does in the plain editor, including one that was there before the log began or that an edit brings back. A name loses its number and nothing more.
-- Each try comes within 30 minutes of the one before, which doesn't stand beside it when it's made. No action is in two struggles.
+- No struggle over creations has two tries that both survive. When a try is made, no earlier one of another name stands beside it.
+- Each try comes within 30 minutes of the one before. No action is in two struggles.
 - A struggle's cost and its kept try are those that rule 5 gives.
 
 **The timeline**
@@ -94,7 +96,6 @@ These are proved for every log and every idle limit.
 **Only tested**
 - Reading a file: the 10 MB limit, rule 10, and the property of an edit that names none. Generated logs are read back, and refused with one bad line put anywhere. None loses a line to two stray quotes.
 - The plan and its count of objects, which are compared with a plain editor's after each command.
-- That a try and the one that it follows never both survive. Tries that are further apart can (question 1).
 - A command's story, the rest of the timeline's layout, and the downloaded CSV.
 - All that the page shows, including that it passes on the right log and idle limit, pools several logs and sorts its tables. Page tests read back the figures against answers worked out by hand.
 
@@ -102,6 +103,6 @@ That a log is never sent or saved is partly checked by the compiler. package.ste
 
 ## The code
 
-In site/src, rules/ has the analysis and timeline/ the layout, and neither has vars or views. In rules/, editor.stet, tries.stet and struggles_proof.stet are only for the proofs, and never run. state/ has what the page remembers, views/ draws it, and samples/ simulates an architect.
+In site/src, rules/ has the analysis and timeline/ the layout, and neither has vars or views. In rules/, editor.stet, tries.stet and struggles_proof.stet are only for the proofs, and never run. open_runs.stet applies rule 6, with lineup.stet to keep the runs in order and lookout.stet to say which have a try standing. state/ has what the page remembers, views/ draws it, and samples/ simulates an architect.
 
 It uses Stet's look, data_table, code_view, gestures, uploads, icons, dialog, toasts, tooltips and shortcuts. It leaves out extra/zoomable, which magnifies a picture both ways: the timeline zooms only in time and is laid out afresh at each scale, so it uses extra/gestures.

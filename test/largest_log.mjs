@@ -19,6 +19,12 @@ const header = "time,action,tool,object";
 const rows = (count, row) => Array.from({ length: count }, (_, i) => `${at},${row(i)}\n`).join("");
 const walls = draft => rows(54_000, i => `create,Wall,Wall ${draft * 54_000 + i + 1}`);
 
+// Repeats a list such as "Wall 1, delete Wall 1, undo", in which a bare name is a creation.
+const rowFor = word => word === "undo" ? word : word.replace(/^(delete )?/, (_, is) => is ? "delete,D," : "create,C,");
+const script = (count, list) => Array.from({ length: count }, (_, i) => list(i)).join(", ")
+  .split(", ").map(word => `${at},${rowFor(word)}\n`).join("");
+const oneStruggle = script(3, () => "Roof");
+
 const logs = [
   {
     name: "every wall drawn three times, with all the runs open at once",
@@ -38,6 +44,21 @@ const logs = [
   {
     name: "a note of a million lines",
     text: `${header},value\n${rows(3, () => `edit,Text,A,"${"soon,redo\n".repeat(330_000)}"`)}`,
+    heading: "1 struggle",
+  },
+  {
+    name: "one struggle, with a new name for each try",
+    text: `${header}\n${script(155_000, i => `S${i}, undo`)}`,
+    heading: "1 struggle",
+  },
+  {
+    name: "runs that are all passed over, and whose latest attempts have one name",
+    text: `${header}\n${oneStruggle}${script(60_000, i => `S${i}, delete S${i}, S, undo, undo`)}`,
+    heading: "1 struggle",
+  },
+  {
+    name: "runs that all share a try, which keeps coming and going",
+    text: `${header}\n${oneStruggle}${script(100_000, i => `S, undo, S${i}`)}`,
     heading: "1 struggle",
   },
 ];

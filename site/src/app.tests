@@ -31,6 +31,8 @@ test "the help gives the rule for which object replaces which, and says that it'
   tab = open_primer()
   tab.click("How it works")
   expect tab.has_text(css("dialog"), "so this is a guess")
+  expect tab.has_text(css("dialog"), "first passes over every run that has a try standing")
+  expect tab.has_text(css("dialog"), "continues the one tried most recently")
   expect tab.has_text(css("dialog"), "no more than 30 minutes before")
   expect tab.has_text(css("dialog ol"), "the one that went most recently")
 }

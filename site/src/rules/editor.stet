@@ -135,7 +135,8 @@ pub proof fn life_begins(commands: [Command], now: Size) {
     == if commands[now].verb == :create { [] } else { [Verb.create] }
 }
 
-// An object that's created or edited stands for as long as that's in force and no later deletion is.
+// An object that's created or edited stands for as long as that's in force and no later deletion
+// is.
 pub proof fn stands_until_deleted(commands: [Command], action: Size, now: Size) {
   require now <= commands.size and in_force(commands, now).has(action)
   require commands[action].verb != :delete
@@ -147,4 +148,34 @@ pub proof fn stands_until_deleted(commands: [Command], action: Size, now: Size) 
   }
 
   claim stands(commands, object, now)
+}
+
+// What was in force beneath an action when it was made stays so for as long as it can be redone.
+pub proof fn rests_on_its_past(commands: [Command], now: Size) {
+  require now <= commands.size
+
+  spec line = at(commands, now).line
+  claim every i, action in line { in_force(commands, action + 1) == line[..i + 1] }
+
+  if now > 0 { rests_on_its_past(commands, now - 1) }
+}
+
+// So an object that's never deleted for good stood when each later action that lasts was made.
+pub proof fn stood_all_along(commands: [Command], action: Size, newer: Size) {
+  spec lasting = in_force(commands, commands.size)
+
+  require action < newer and lasting.has(action) and lasting.has(newer)
+  require commands[action].verb != :delete
+
+  spec object = commands[action].object
+
+  require every later in lasting {
+    later <= action or commands[later].object != object or commands[later].verb != :delete
+  }
+
+  claim stands(commands, object, newer + 1)
+
+  rests_on_its_past(commands, commands.size)
+  prove in_force(commands, newer + 1).is_prefix_of(lasting)
+  stands_until_deleted(commands, action, newer + 1)
 }

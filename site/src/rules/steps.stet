@@ -93,6 +93,21 @@ pub fn of(log: Log, idle_limit: Millis) -> List<Step> {
     editor.stands_until_deleted(log.commands, i, log.commands.size)
   }
 
+  // A creation that survives stands beside the earlier work that does.
+  claim every j, later in result {
+    every i, earlier in result[..j] {
+      if earlier.verdict == some(Verdict.surviving)
+          and later.verdict == some(Verdict.surviving)
+          and earlier.command.verb != :delete
+          and later.command.verb == :create {
+        earlier.command.object != later.command.object
+          and editor.stands(log.commands, earlier.command.object, j + 1)
+      }
+    }
+  } by {
+    editor.stood_all_along(log.commands, i, j)
+  }
+
   claim every step in result { step.work <= idle_limit }
   claim result[0].work == 0 and result[0].idle == 0
   claim every i in 1..result.size {

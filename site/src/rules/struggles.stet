@@ -1,9 +1,10 @@
 // Groups repeated attempts at one result into struggles.
 import ./editor
 import ./fates { Verdict }
-import ./log { Command, Instant, Log }
+import ./log { Command, Instant, Log, Verb }
 import ./model { Passage }
 import ./names { family }
+import ./open_runs { OpenRuns, patience_minutes }
 import ./steps { Millis, Step, commands_in, is_replay }
 import ./tries
 
@@ -11,9 +12,6 @@ part struggles_proof
 
 // A second try is a correction, and a third is a struggle.
 pub const fewest_attempts = 3
-
-// Someone who comes back to a thing after longer than this has changed their mind about it.
-pub const patience_minutes = 30
 
 // `attempts` has the positions of the actions, in order.
 pub data Struggle { attempts: List<Size> } where attempts.size >= fewest_attempts
@@ -114,7 +112,7 @@ pub fn find(steps: [Step]) -> List<Struggle> {
     }
   }
 
-  proof if is_replay(steps) { retries_are_apart(steps, passages) }
+  proof tries_are_apart(commands, commands.size)
 
   var found = List<Struggle>()
   for attempts in runs(steps, model.passages(steps)) {
@@ -136,18 +134,10 @@ pub proof fn keeps_one_creation_at_most(log: Log, idle_limit: Millis) {
   }
 }
 
-// The result that a creation or an edit was after.
-type Goal = property(object: Text, name: Text) | object(Text)
+// The object and the property that an edit was after.
+type Goal = (Text, Text)
 
-fn goal_of(command: Command) -> Goal? {
-  match command.verb {
-    :modify => :property(command.object, command.property)
-    :create => :object(command.object)
-    else => none
-  }
-}
-
-// The end of a run: its place in the list of them, and when its latest attempt was made.
+// The end of a run of edits: its place in the list of runs, and when its latest attempt was made.
 type End { run: Size, at: Instant }
 
 fn open_run(ends: Map<Goal, End>, goal: Goal, now: Instant) -> Size? {
@@ -155,56 +145,8 @@ fn open_run(ends: Map<Goal, End>, goal: Goal, now: Instant) -> Size? {
   if now - end.at <= patience_minutes * 60_000 { end.run } else { none }
 }
 
-// `went` has each family's objects in the order that they went, though some may be back since.
-type Departures { gone: Set<Text> = Set(), went: Map<Text, List<Text>> = Map() }
-  claim every name, objects in @went {
-    every object in objects { family(object) == name }
-  }
-
-fn Departures.record(edit self, passage: Passage) {
-  claim is_recorded(old self, passage, self)
-
-  match passage {
-    :came(object) => _ = @gone.swap_remove(object)
-    :went(object) => {
-      _ = @gone.add(object)
-      @went.get_or_insert(family(object), []).push(object)
-    }
-  }
-}
-
-// Returns the object that went most recently, of those that this creation could follow. One that's
-// passed over can be dropped, since it can't be followed until it has come back and gone again.
-fn Departures.take_latest(edit self, creation: Command, ends: Map<Goal, End>) -> Text? {
-  claim identical(@gone, old @gone)
-  claim if result is some(object) {
-    @gone.has(object) and family(object) == family(creation.object)
-  }
-
-  // It takes the last in the queue that can be followed, and drops only what's behind that.
-  spec name = family(creation.object)
-  spec waiting = (old self).queue(name)
-  spec found = waiting.find_last_where(object => can_follow(old @gone, ends, object, creation.at))
-  claim result == if found is some(index) { some(waiting[index]) } else { none }
-  claim @queue(name) == waiting[..found else 0]
-  claim every other: Text { other == name or @queue(other) == (old self).queue(other) }
-
-  edit objects = try @went.get(family(creation.object))
-  loop {
-    invariant objects.is_prefix_of(waiting)
-    invariant every i in objects.size..waiting.size {
-      not can_follow(@gone, ends, waiting[i], creation.at)
-    }
-
-    object = try objects.pop()
-    if @gone.has(object) and open_run(ends, :object(object), creation.at) is not none {
-      return object
-    }
-  }
-}
-
-// Each creation and edit continues the run whose latest attempt had its goal. Failing that, a
-// creation continues the run of an object that's gone. Anything else starts a run.
+// Each edit continues the run whose latest attempt had its goal, and each creation the run that
+// rule 6 gives. If there's none, it starts a run.
 fn runs(steps: [Step], passages: [Passage?]) -> List<List<Size>> {
   require passages.size == steps.size
   claim every attempts in result { is_run(steps, passages, attempts) }
@@ -217,63 +159,47 @@ fn runs(steps: [Step], passages: [Passage?]) -> List<List<Size>> {
   claim if is_real_log { result == tries.runs_before(commands, commands.size) }
 
   var all = List<List<Size>>()
-  var ends = Map<Goal, End>()
-  var departures = Departures {}
+  var edits = Map<Goal, End>()
+  var creations = OpenRuns()
   for position, step in steps {
     invariant every attempts in all { is_run(steps, passages, attempts) }
-    invariant every attempts in all {
-      every attempt in attempts { attempt < position }
-    }
-
+    invariant are_runs(position, all)
     invariant share_nothing(all)
-    invariant every object in departures.gone { is_gone(passages, object, position) }
-    invariant are_ends(commands, position, all, ends)
+    invariant every object, _ in creations.lineup.gone { is_gone(passages, object, position) }
+    invariant are_ends(commands, all, edits)
+    invariant has_creations(commands, all, creations)
+    invariant has_tries(commands, all, creations)
     invariant if is_real_log { all == tries.runs_before(commands, position) }
 
     spec time = clock(commands, position)
 
-    invariant if is_real_log { has_open_runs(commands, position, all, ends, time) }
-    invariant if is_real_log { knows_the_gone(commands, position, departures.gone, ends) }
-    invariant if is_real_log { queues_the_gone(commands, position, departures, ends, time) }
+    invariant if is_real_log { has_open_edits(commands, all, edits, time) }
+    invariant if is_real_log { creations.clock <= time }
+    invariant if is_real_log { knows_the_gone(commands, position, creations) }
 
-    spec ends_before = ends
-    spec before = departures
+    spec before = creations
+    spec all_before = all
     command = step.command
-    if goal_of(command) is some(goal) {
-      proof if is_real_log {
-        finds_the_namesake(commands, position, all, ends, time, goal)
-        finds_the_last_to_go(commands, position, all, ends, time, departures)
+    if command.verb is :create | :modify {
+      var continued: Size? = none
+      if command.verb == :create {
+        continued = creations.add(command, position, all.size)
+        proof if is_real_log {
+          finds_the_creation(commands, position, all, before, continued)
+        }
+      } else {
+        goal = (command.object, command.property)
+        proof if is_real_log { finds_the_edit(commands, position, all, edits, time) }
+        continued = open_run(edits, goal, command.at)
+        edits[goal] = End { run: continued else all.size, at: command.at }
       }
 
-      var followed = goal
-      if command.verb == :create and open_run(ends, goal, command.at) is none {
-        if departures.take_latest(command, ends) is some(object) { followed = :object(object) }
-      }
-
-      continued = open_run(ends, followed, command.at)
       prove if is_real_log { continued == tries.continued(commands, all, position) }
-
-      _ = ends.swap_remove(followed)
-      ends[goal] = End { run: continued else all.size, at: command.at }
       if continued is some(run) { all[run].push(position) } else { all.push([position]) }
     }
 
-    prove if is_real_log { keeps_places(command, before, ends_before, departures, ends) }
-    spec between = departures
-    if passages[position] is some(passage) { departures.record(passage) }
-    proof if is_real_log {
-      keeps_up(
-        commands,
-        position,
-        time,
-        before,
-        ends_before,
-        between,
-        ends,
-        passages[position],
-        departures,
-      )
-    }
+    spec between = creations
+    if passages[position] is some(passage) { creations.record(passage, position) }
   }
 
   all

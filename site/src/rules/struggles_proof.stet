@@ -1,222 +1,202 @@
 // Why the tables in `runs` give the answers that rules 5 and 6 get by looking at every run.
 part of struggles
 
-// A family's objects, in the order that they went.
-spec fn Departures.queue(self, name: Str) -> [Text] { @went.get(name) else [] }
-
-spec fn is_open(ends: Map<Goal, End>, goal: Goal, time: Int) -> Bool {
-  ends.get(goal) is some(end) and time - end.at <= 1_800_000
-}
-
-spec fn can_follow(gone: Set<Text>, ends: Map<Goal, End>, object: Text, time: Int) -> Bool {
-  gone.has(object) and is_open(ends, :object(object), time)
-}
-
 // The time of the command before `now`, or of the first.
 spec fn clock(commands: [Command], now: Size) -> Int { commands.get(max(now - 1, 0))?.at else 0 }
 
-// Each entry is where a run ends, and is under the goal of that run's latest attempt.
-spec fn are_ends(commands: [Command], now: Size, all: [List<Size>], ends: Map<Goal, End>) -> Bool {
-  every goal, end in ends {
-    end.run < all.size
-      and all[end.run].last() is some(latest)
-      and latest < now <= commands.size
-      and goal_of(commands[latest]) == goal
-      and commands[latest].at == end.at
+// Each run has some attempts, which were all made before `now`.
+spec fn are_runs(now: Size, all: [List<Size>]) -> Bool {
+  every attempts in all {
+    attempts.size > 0 and every attempt in attempts { attempt < now }
   }
 }
 
-// Each run that could still be continued at `time` is found under its latest attempt's goal.
-spec fn has_open_runs(
+// Each entry is where a run of edits ends, and is under the goal of that run's latest attempt.
+spec fn are_ends(commands: [Command], all: [List<Size>], edits: Map<Goal, End>) -> Bool {
+  every goal, end in edits {
+    end.run < all.size
+      and commands.get(tries.latest(all[end.run])) is some(edit_made)
+      and edit_made.verb == :modify
+      and (edit_made.object, edit_made.property) == goal
+      and edit_made.at == end.at
+  }
+}
+
+// Each run of edits that could still be continued at `time` is under its latest attempt's goal.
+spec fn has_open_edits(
   commands: [Command],
-  now: Size,
   all: [List<Size>],
-  ends: Map<Goal, End>,
+  edits: Map<Goal, End>,
   time: Int,
 ) -> Bool {
   every run, attempts in all {
-    attempts.last() is some(latest)
-      and latest < now <= commands.size
-      and goal_of(commands[latest]) is some(goal)
-      and (time - commands[latest].at > 1_800_000 or ends.get(goal)?.run == run)
-  }
-}
-
-// `gone` has no object that's in the model, and has every other that ends a run.
-spec fn knows_the_gone(
-  commands: [Command],
-  now: Size,
-  gone: Set<Text>,
-  ends: Map<Goal, End>,
-) -> Bool {
-  require now <= commands.size
-
-  every object: Text {
-    if editor.stands(commands, object, now) {
-      not gone.has(object)
-    } else {
-      gone.has(object) or not ends.has(:object(object))
+    if commands.get(tries.latest(attempts)) is some(latest) and latest.verb == :modify {
+      time - latest.at > 1_800_000 or edits.get((latest.object, latest.property))?.run == run
     }
   }
 }
 
-// The object is in the queue, and all that are after it there have been in the model since it went.
-spec fn is_queued(commands: [Command], now: Size, queue: [Text], object: Text) -> Bool {
-  require now <= commands.size
-
-  any i in 0..queue.size {
-    queue[i] == object and every j in i + 1..queue.size {
-      tries.last_stood(commands, queue[j], now) > tries.last_stood(commands, object, now)
-    }
-  }
-}
-
-// Each object that could be followed at `time` is in its family's queue.
-spec fn queues_the_gone(
-  commands: [Command],
-  now: Size,
-  departures: Departures,
-  ends: Map<Goal, End>,
-  time: Int,
-) -> Bool {
-  require now <= commands.size
-
-  every object: Text {
-    if can_follow(departures.gone, ends, object, time) {
-      is_queued(commands, now, departures.queue(family(object)), object)
-    }
-  }
-}
-
-// Rule 6.1, and its like for an edit.
-proof fn finds_the_namesake(
-  commands: [Command],
-  now: Size,
-  all: [List<Size>],
-  ends: Map<Goal, End>,
-  time: Int,
-  goal: Goal,
-) {
-  require now < commands.size and goal_of(commands[now]) == goal and time <= commands[now].at
-  require are_ends(commands, now, all, ends) and has_open_runs(commands, now, all, ends, time)
-  claim all.find_where(run => tries.repeats(commands, tries.latest(run), now))
-    == if is_open(ends, goal, commands[now].at) { some(ends[goal].run) } else { none }
-}
-
-// Rule 6.2.
-proof fn finds_the_last_to_go(
-  commands: [Command],
-  now: Size,
-  all: [List<Size>],
-  ends: Map<Goal, End>,
-  time: Int,
-  departures: Departures,
-) {
-  require now < commands.size and time <= commands[now].at
-  require are_ends(commands, now, all, ends) and has_open_runs(commands, now, all, ends, time)
-  require knows_the_gone(commands, now, departures.gone, ends)
-  require queues_the_gone(commands, now, departures, ends, time)
-
-  spec queue = departures.queue(family(commands[now].object))
-  spec found =
-    queue.find_last_where(object => can_follow(departures.gone, ends, object, commands[now].at))
-  claim all.find_where(run => tries.replaces(commands, all, tries.latest(run), now))
-    == if commands[now].verb == :create and found is some(index) {
-      some(ends[:object(queue[index])].run)
-    } else {
-      none
-    }
-}
-
-// A command only takes entries off the end of a queue, and leaves all those of an object that can
-// still be followed. The only new end that it gives an object is its own creation.
-spec fn keeps_places(
-  command: Command,
-  before: Departures,
-  ends_before: Map<Goal, End>,
-  after: Departures,
-  ends: Map<Goal, End>,
-) -> Bool {
-  identical(after.gone, before.gone) and every object: Text {
-    (was, queue) = (before.queue(family(object)), after.queue(family(object)))
-    queue.is_prefix_of(was)
-      and if ends.has(:object(object)) and goal_of(command) != some(Goal.object(object)) {
-        ends.get(:object(object)) == ends_before.get(:object(object))
-          and (not can_follow(after.gone, ends, object, command.at)
-            or every i in queue.size..was.size { was[i] != object })
-      } else {
-        true
-      }
-  }
-}
-
-// An object that comes is no longer gone. One that goes is, and joins the end of its family's
-// queue.
-spec fn is_recorded(before: Departures, passage: Passage?, after: Departures) -> Bool {
-  (every object: Text {
-    after.gone.has(object)
-      == (passage == some(Passage.went(object))
-        or (before.gone.has(object) and passage != some(Passage.came(object))))
+// `creations` knows where each run of creations ends, and has no other runs.
+spec fn has_creations(commands: [Command], all: [List<Size>], creations: OpenRuns) -> Bool {
+  (every run, end in creations.ends {
+    run < all.size
+      and end.place.attempt == tries.latest(all[run])
+      and commands.get(end.place.attempt) is some(latest)
+      and latest.verb == :create
+      and latest.object == end.place.name
+      and latest.at == end.at
   })
-    and every name: Text {
-      after.queue(name)
-        == if passage is some(:went(object)) and family(object) == name {
-          before.queue(name) + [object]
-        } else {
-          before.queue(name)
-        }
+    and every run, attempts in all {
+      if commands.get(tries.latest(attempts))?.verb == some(Verb.create) { creations.ends.has(run) }
     }
 }
 
-// The tables are right again after the command at `now`. `between` is how they stood once it had
-// found its run, and before its passage was recorded.
-proof fn keeps_up(
+// It knows the names of their tries too.
+spec fn has_tries(commands: [Command], all: [List<Size>], creations: OpenRuns) -> Bool {
+  every run: Size {
+    every name: Text {
+      creations.lookout.has_try(run, name)
+        == (creations.ends.has(run) and run < all.size and any attempt in all[run] {
+          attempt < commands.size and commands[attempt].object == name
+        })
+    }
+  }
+}
+
+// `gone` has no object that's in the model, and has every other that was a try. It says when each
+// went, and no two went at once.
+spec fn knows_the_gone(commands: [Command], now: Size, creations: OpenRuns) -> Bool {
+  require now <= commands.size
+
+  gone = creations.lineup.gone
+  (every name, went in gone {
+    not editor.stands(commands, name, now) and went == tries.last_stood(commands, name, now)
+  })
+    and (every name, went in gone {
+      every other, other_went in gone { other == name or other_went != went }
+    })
+    and every run: Size {
+      every name: Text {
+        if creations.lookout.has_try(run, name) {
+          gone.has(name) or editor.stands(commands, name, now)
+        }
+      }
+    }
+}
+
+// Rule 5, for an edit.
+proof fn finds_the_edit(
   commands: [Command],
   now: Size,
+  all: [List<Size>],
+  edits: Map<Goal, End>,
   time: Int,
-  before: Departures,
-  ends_before: Map<Goal, End>,
-  between: Departures,
-  ends: Map<Goal, End>,
-  passage: Passage?,
-  after: Departures,
 ) {
-  require now < commands.size and time <= commands[now].at
-  require knows_the_gone(commands, now, before.gone, ends_before)
-  require queues_the_gone(commands, now, before, ends_before, time)
-  require keeps_places(commands[now], before, ends_before, between, ends)
-  require model.tells(commands, now, passage) and is_recorded(between, passage, after)
-  claim knows_the_gone(commands, now + 1, after.gone, ends)
-  claim queues_the_gone(commands, now + 1, after, ends, commands[now].at)
+  require now < commands.size and commands[now].verb == :modify and time <= commands[now].at
+  require are_runs(now, all) and are_ends(commands, all, edits)
+  require has_open_edits(commands, all, edits, time)
+  claim tries.continued(commands, all, now)
+    == if edits.get((commands[now].object, commands[now].property)) is some(end)
+        and commands[now].at - end.at <= 1_800_000 {
+          some(end.run)
+        } else {
+          none
+        }
+}
+
+// A run fits a creation just when rule 6.1 or 6.2 looks at it.
+proof fn fits_the_rule(
+  commands: [Command],
+  now: Size,
+  all: [List<Size>],
+  creations: OpenRuns,
+  run: Size,
+) {
+  require now < commands.size and commands[now].verb == :create and run < all.size
+  require creations.clock <= commands[now].at and are_runs(now, all)
+  require has_creations(commands, all, creations) and has_tries(commands, all, creations)
+  require knows_the_gone(commands, now, creations)
+  claim (creations.ends.get(run) is some(end) and creations.fits(end, commands[now]))
+    == (tries.could_repeat(commands, all[run], now) or tries.could_replace(commands, all[run], now))
+}
+
+// Rule 6.
+proof fn finds_the_creation(
+  commands: [Command],
+  now: Size,
+  all: [List<Size>],
+  creations: OpenRuns,
+  found: Size?,
+) {
+  require now < commands.size and commands[now].verb == :create
+  require creations.clock <= commands[now].at and are_runs(now, all) and share_nothing(all)
+  require has_creations(commands, all, creations) and has_tries(commands, all, creations)
+  require knows_the_gone(commands, now, creations)
+  require creations.is_best(found, commands[now], now)
+  claim tries.continued(commands, all, now) == found
+
+  prove every run in 0..all.size {
+    (creations.ends.get(run) is some(end) and creations.fits(end, commands[now]))
+      == (tries.could_repeat(commands, all[run], now)
+        or tries.could_replace(commands, all[run], now))
+  } by {
+    fits_the_rule(commands, now, all, creations, run)
+  }
+
+  if found is some(run) {
+    prove every other in 0..all.size {
+      other == run or tries.latest(all[other]) != tries.latest(all[run])
+    }
+
+    if creations.ends[run].place.name == commands[now].object {
+      prove tries.repeats(commands, all, all[run], now)
+      prove every other in 0..run { not tries.repeats(commands, all, all[other], now) }
+      find_at(all, other => tries.repeats(commands, all, other, now), run)
+    } else {
+      prove every other in all { not tries.could_repeat(commands, other, now) }
+      prove tries.replaces(commands, all, all[run], now)
+      prove every other in 0..run { not tries.replaces(commands, all, all[other], now) }
+      find_at(all, other => tries.replaces(commands, all, other, now), run)
+    }
+  }
+}
+
+// The rules never give a run in which an earlier try stands beside a later one.
+proof fn tries_are_apart(commands: [Command], now: Size) {
+  require now <= commands.size
+  claim every run in tries.runs_before(commands, now) {
+    are_apart(commands, run) and are_alike(commands, now, run)
+  }
+
+  if now > 0 {
+    tries_are_apart(commands, now - 1)
+    spec before = tries.runs_before(commands, now - 1)
+    if commands[now - 1].verb is :create | :modify
+        and tries.continued(commands, before, now - 1) is some(run) {
+      stays_apart(commands, before[run], now - 1)
+    }
+  }
+}
+
+// The attempts were made before `now`, and are all creations, or all edits of one object.
+spec fn are_alike(commands: [Command], now: Size, attempts: [Size]) -> Bool {
+  require now <= commands.size
+
+  attempts.last() is some(latest) and latest < now and every attempt in attempts {
+    attempt < now
+      and commands[attempt].verb == commands[latest].verb
+      and (commands[latest].verb == :create or commands[attempt].object == commands[latest].object)
+  }
+}
+
+proof fn stays_apart(commands: [Command], run: [Size], now: Size) {
+  require now < commands.size and are_apart(commands, run) and are_alike(commands, now, run)
+  require tries.could_repeat(commands, run, now) or tries.could_replace(commands, run, now)
+  claim are_apart(commands, run + [now]) and are_alike(commands, now + 1, run + [now])
 
   editor.lives_go_on(commands, now)
-  prove if commands[now].verb == :create { editor.stands(commands, commands[now].object, now + 1) }
-}
-
-// An object that `is_gone` isn't in the model.
-proof fn gone_is_absent(commands: [Command], passages: [Passage?], object: Text, now: Size) {
-  require now <= commands.size and passages.size == commands.size
-  require every i, passage in passages { model.tells(commands, i, passage) }
-  claim not (is_gone(passages, object, now) and editor.stands(commands, object, now))
-
-  if now > 0 { gone_is_absent(commands, passages, object, now - 1) }
-}
-
-// Nor does creating another object bring it back.
-proof fn retries_are_apart(steps: [Step], passages: [Passage?]) {
-  spec commands = commands_in(steps)
-
-  require passages.size == steps.size
-  require every i, passage in passages { model.tells(commands, i, passage) }
-
-  claim every later in 0..steps.size {
-    every earlier in 0..later {
-      if is_retry(steps, passages, earlier, later)
-          and commands[earlier].object != commands[later].object {
-        not editor.stands(commands, commands[earlier].object, later + 1)
-      }
-    }
-  } by {
-    gone_is_absent(commands, passages, commands[earlier].object, later)
+  prove every earlier in run {
+    commands[earlier].object == commands[now].object
+      or not editor.stands(commands, commands[earlier].object, now + 1)
   }
 }

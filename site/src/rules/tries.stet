@@ -15,16 +15,37 @@ spec fn is_recent(commands: [Command], attempt: Size, now: Size) -> Bool {
     and commands[now].at - commands[attempt].at <= 1_800_000
 }
 
-// It creates the same name, or edits the same property of the same object.
-pub spec fn repeats(commands: [Command], attempt: Size, now: Size) -> Bool {
+// A creation passes over a run that has a try standing, unless that try has its own name.
+pub spec fn is_passed_over(commands: [Command], run: [Size], now: Size) -> Bool {
+  now < commands.size and commands[now].verb == :create and any attempt in run {
+    attempt < now
+      and commands[attempt].object != commands[now].object
+      and editor.stands(commands, commands[attempt].object, now)
+  }
+}
+
+// It creates the same name as the run's latest attempt, or edits the same property of the same
+// object.
+pub spec fn could_repeat(commands: [Command], run: [Size], now: Size) -> Bool {
+  attempt = latest(run)
   is_recent(commands, attempt, now)
+    and not is_passed_over(commands, run, now)
     and commands[attempt].object == commands[now].object
     and (commands[now].verb == :create or commands[attempt].property == commands[now].property)
 }
 
-// It creates an object of the same family, when the attempt's own is gone from the model.
-pub spec fn could_replace(commands: [Command], attempt: Size, now: Size) -> Bool {
+// Of the runs that it could repeat, this one was tried most recently.
+pub spec fn repeats(commands: [Command], runs: [[Size]], run: [Size], now: Size) -> Bool {
+  could_repeat(commands, run, now) and every other in runs {
+    if could_repeat(commands, other, now) { latest(other) <= latest(run) }
+  }
+}
+
+// It creates an object of the same family, when the latest attempt's own is gone from the model.
+pub spec fn could_replace(commands: [Command], run: [Size], now: Size) -> Bool {
+  attempt = latest(run)
   is_recent(commands, attempt, now)
+    and not is_passed_over(commands, run, now)
     and commands[now].verb == :create
     and family(commands[attempt].object) == family(commands[now].object)
     and not editor.stands(commands, commands[attempt].object, now)
@@ -43,12 +64,14 @@ pub spec fn last_stood(commands: [Command], object: Text, now: Size) -> Int {
   }
 }
 
-// Of the runs' latest attempts that it could replace, this one's object went most recently.
-pub spec fn replaces(commands: [Command], runs: [[Size]], attempt: Size, now: Size) -> Bool {
-  could_replace(commands, attempt, now) and every other in runs {
-    if could_replace(commands, latest(other), now) {
-      last_stood(commands, commands[latest(other)].object, now)
-        <= last_stood(commands, commands[attempt].object, now)
+// Of the runs whose latest attempts it could replace, this one's object went most recently. Of
+// those that share that object's name, it was tried most recently.
+pub spec fn replaces(commands: [Command], runs: [[Size]], run: [Size], now: Size) -> Bool {
+  could_replace(commands, run, now) and every other in runs {
+    if could_replace(commands, other, now) {
+      (own, rival) = (commands[latest(run)].object, commands[latest(other)].object)
+      last_stood(commands, rival, now) <= last_stood(commands, own, now)
+        and (rival != own or latest(other) <= latest(run))
     }
   }
 }
@@ -57,10 +80,13 @@ pub spec fn replaces(commands: [Command], runs: [[Size]], attempt: Size, now: Si
 pub spec fn continued(commands: [Command], runs: [[Size]], now: Size) -> Int? {
   opaque
 
-  claim if result is some(run) { 0 <= run < runs.size }
+  claim if result is some(run) {
+    0 <= run < runs.size
+      and (could_repeat(commands, runs[run], now) or could_replace(commands, runs[run], now))
+  }
 
-  if runs.find_where(run => repeats(commands, latest(run), now)) is some(run) { return run }
-  runs.find_where(run => replaces(commands, runs, latest(run), now))
+  if runs.find_where(run => repeats(commands, runs, run, now)) is some(run) { return run }
+  runs.find_where(run => replaces(commands, runs, run, now))
 }
 
 // The runs that the commands before `now` make, in the order that they began.

@@ -28,6 +28,19 @@ test "a room that's drawn six times is listed as four struggles" {
   expect column_of(tab, "struggles", 3) == ["50 s", "50 s", "50 s", "50 s"]
 }
 
+test "a run that was passed over isn't joined to the one that took its place" {
+  tab = open_primer()
+  start = "Stair 1, delete Stair 1, Stair 2, undo, undo, Stair 2, delete Stair 1, delete Stair 2"
+  rows = logs.script("{start}, Stair 2, undo, Stair 3").map(command => {
+    "2027-03-01 {words.second(command.at + 9 * 3_600_000)},{command.verb.name},Stair,{command.object}"
+  })
+
+  open_log(tab, "stairs.csv", rows.join("\n"))
+  expect tab.texts(css(".struggles tbody :is(button, small)"))
+    == ["Stair 2 to Stair 3", "Stair · Mon 1 Mar, 09:01:00", "kept try 3 of 3"]
+  expect column_of(tab, "struggles", 3) == ["20 s"]
+}
+
 test "the costliest struggle comes first, and its cost follows the idle limit" {
   tab = open_primer()
   open_log(tab, "log.csv", second_thoughts)
