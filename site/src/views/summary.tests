@@ -1,5 +1,5 @@
-import test_tabs { css }
-import ./visits { open_primer }
+import test_tabs { BrowserTab, css }
+import ./visits { open_log, open_primer }
 
 with test_tabs
 
@@ -29,4 +29,26 @@ test "a lower idle limit turns the 80 seconds before the second stair into a bre
   tab.type("Idle limit", "1 min")
   expect tab.texts(css(".summary .time")) == ["3 min", "1 min 25 s", "20 s", "35 s"]
   expect tab.has_text(css(".uncharged"), "for 2 h 1 min in 2 idle gaps")
+}
+
+// Opens a log with a creation at each time, and selects the last.
+fn open_times(times: [Str]) -> BrowserTab {
+  tab = open_primer()
+  rows = List.filled_by(times.size, i => "2027-03-01 {times[i]},create,Wall,Wall {i}")
+  open_log(tab, "log.csv", rows.join("\n"))
+  tab.click("Previous command")
+  tab
+}
+
+test "a row with no zone makes up no idle time" {
+  (first, second) = each(("+01:00", ""), ("-05:00", ""), ("", "+01:00"))
+  tab = open_times(["09:00:00{first}", "09:00:10{second}"])
+  expect tab.texts(css(".summary h2")) == ["100% of 10 s of editing reached the final design."]
+  expect tab.texts(css(".facts")) == ["2 of 2 · Mon 1 Mar, 09:00:10 · Wall · 10 s"]
+}
+
+test "a row with no zone takes the nearest above it, and is shown in the first row's" {
+  tab = open_times(["09:00:00+01:00", "10:00:10+02:00", "10:00:20"])
+  expect tab.texts(css(".summary h2")) == ["100% of 20 s of editing reached the final design."]
+  expect tab.texts(css(".facts")) == ["3 of 3 · Mon 1 Mar, 09:00:20 · Wall · 10 s"]
 }
