@@ -113,6 +113,34 @@ test "a log reads back command for command, whatever its separator and its order
   expect read("log", file_of(rows, separator.text)).log.commands == commands
 }
 
+table Zone | text: Str | minutes: Int {
+  utc      | "Z"       | 0
+  paris    | "+01:00"  | 60
+  new_york | "-05:00"  | -300
+  nepal    | "+05:45"  | 345
+}
+
+test "a log's times are the same, whichever rows leave out a zone that they'd take anyway" (
+  rows: List<(Move, Zone?)>,
+  first: Zone?,
+) {
+  commands = commands_of(rows.map(row => row.0))
+  given = [first] + rows.map(row => row.1)
+  zones = List.filled_by(given.size, i => {
+    above = given[..i + 1].filter_map(zone => zone).last()
+    above else given[i..].filter_map(zone => zone).first() else Zone.utc
+  })
+
+  var lines = rows_of(commands)
+  for i, command in commands {
+    on_the_clock = "{Moment.from_ms(command.at + zones[i].minutes * 60_000)}"
+    lines[i + 1][0] = on_the_clock.replace("Z", given[i]?.text else "")
+  }
+
+  recording = read("log", file_of(lines, ","))
+  expect recording.log.commands == commands and recording.utc_offset == zones[0].minutes
+}
+
 type Fault = no_time | no_such_day | out_of_order | no_action | no_tool | no_object | extra_cell
 
 test "one bad line refuses the whole log, wherever it is" (
