@@ -14,7 +14,6 @@ It's written in Stet, whose pages are experimental, and has only been tried in C
 In each of these the page follows its rules, and its answer may mislead. Please settle the first three before a release.
 
 3. **Can an undo reach work from before the log began?** Take a log of Wall 1, undo, undo, redo. The page takes the second undo to do nothing, so the redo restores Wall 1, and it survives. If the recording began partway through a session, as rule 9 allows, that redo restored something older and Wall 1 stayed undone. Instead, such an undo could take an unknown action, which would be wrong for a program that logs an undo with nothing to take back.
-4. **Should a row with no zone take the first row's?** It's in UTC, so `09:00:00+01:00` followed by `09:00:10` is an idle hour, and the second command isn't charged. Instead, it could take that zone, or the log could be refused.
 5. **Is only a name's last number its number?** All the digits and marks at the end go, so "Stud 2x4 1", "Stud 2x6 1" and "Stud 2x8 1" can make a struggle. Instead, just the last group of digits could go, and then "Wall 1.2" and "Wall 2.1" would never be tries at one result.
 
 ## Using it
@@ -35,7 +34,7 @@ time,action,tool,object,property,value,shape
 2027-01-04 09:01:45,delete,Delete,Wall 1
 ```
 
-The last three columns are optional. A shape is strokes between semicolons, and each is `wall`, `glass`, `line`, `dashed` or `area`, followed by the x and y of its points. Times are shown in the first row's zone, and one with no zone is taken to be in UTC.
+The last three columns are optional. A shape is strokes between semicolons, and each is `wall`, `glass`, `line`, `dashed` or `area`, followed by the x and y of its points.
 
 ## The rules
 
@@ -58,6 +57,7 @@ The last three columns are optional. A shape is strokes between semicolons, and 
 8. **Every edit replaces its property,** so ten small moves are nine overwritten actions. An edit that names no property is taken to change one named after its tool.
 9. **An object that's edited without being created** is taken to have been there already. **An edit of an object that's gone,** by a deletion or an undo, brings it back, since the log has missed its return. Undoing that edit takes it away again, and redoing it brings it back. The plan, its caption and rule 6 follow this, but the edit is never a try in a run of creations, and the work that went with the object stays lost. That includes its outline, so it's only drawn again once an edit gives it one. In a log with no outlines, the plan names it.
 10. **A log with a bad or out-of-order line is refused whole,** since any undo after it could land on the wrong action. A quoted cell may have several lines, but a row is bad if more than one of its lines has a command's time and action, since a stray quote has then joined two commands.
+11. **A time with no zone takes the zone of the nearest row above it that gives one** or, if there's none, of the first row below that does. A log with no zones is read as UTC. Times are shown in the first row's zone.
 
 ## What's proved, and what's only tested
 
@@ -94,7 +94,7 @@ These are proved for every log and every idle limit.
 **Where the proofs stop.** They begin at a list of commands in order of time, and end at the figures, before any is rounded or drawn. Working out the fates and times is proved to finish without a panic. The other claims are about calls that return, and there indexes and sums are checked at run time. editor.stet and tries.stet are themselves readings of the rules, so the fates and the struggles are also compared with separate plain models on generated logs, the struggles under many kinds of name.
 
 **Only tested**
-- Reading a file: the 10 MB limit, rule 10, and the property of an edit that names none. Generated logs are read back, and refused with one bad line put anywhere. None loses a line to two stray quotes.
+- Reading a file: the 10 MB limit, rules 10 and 11, and the property of an edit that names none. Generated logs are read back, with zones on any of their rows, and refused with one bad line put anywhere. None loses a line to two stray quotes.
 - The plan and its count of objects, which are compared with a plain editor's after each command.
 - A command's story, the rest of the timeline's layout, and the downloaded CSV.
 - All that the page shows, including that it passes on the right log and idle limit, pools several logs and sorts its tables. Page tests read back the figures against answers worked out by hand.

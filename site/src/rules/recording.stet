@@ -26,7 +26,8 @@ fn read_rows(name: Str, text: Str) -> Recording {
   header = read_header(reader.row, reader.line)
 
   var commands = List<Command>()
-  var utc_offset: time.Offset = 0
+  var first_zone: time.Offset? = none
+  var latest_zone: time.Offset = 0
   while reader.next() {
     if reader.row.all(cell => cell.is_blank()) { continue }
     row = Row { header, cells: reader.row, line: reader.line }
@@ -34,19 +35,27 @@ fn read_rows(name: Str, text: Str) -> Recording {
       fail row.problem("a quote runs on into a later command")
     }
 
-    (at, offset) = row.time()
-    match commands.last()?.at {
-      none => utc_offset = offset
-      some(before) => if at < before {
-        fail row.problem("its time is earlier than the line before")
+    // A time with no zone takes the nearest above it or, if there's none, the first below.
+    (written, zone) = row.time()
+    if zone is some(offset) {
+      if first_zone is none {
+        first_zone = offset
+        for edit earlier in commands { earlier.at = row.in_zone(earlier.at, offset) }
       }
+
+      latest_zone = offset
+    }
+
+    at = if zone is none { row.in_zone(written, latest_zone) } else { written }
+    if commands.last() is some(before) and at < before.at {
+      fail row.problem("its time is earlier than the line before")
     }
 
     commands.push(row.command(at))
   }
 
   log = Log.of(commands) else fail Unreadable { line: 1, reason: "no commands follow the header" }
-  Recording { name, log, utc_offset }
+  Recording { name, log, utc_offset: first_zone else 0 }
 }
 
 // `columns` says where each of `column_names` is. `size` counts the header's other columns too.
@@ -106,16 +115,22 @@ fn Row.is_command(self, cells: [Str]) -> Bool {
   false
 }
 
-fn Row.time(self) -> (Instant, time.Offset) {
+fn Row.time(self) -> (Instant, time.Offset?) {
   written = @required("time")
   parse_time(written)
     else fail @problem("“{written.first_bytes(40)}” isn't a time such as 2027-01-04 09:30:00")
 }
 
-// A time with no zone is in UTC.
-fn parse_time(written: Str) -> (Instant, time.Offset)? {
+// Moves a time that was read as UTC to the same reading of a clock in `zone`.
+fn Row.in_zone(self, as_utc: Instant, zone: time.Offset) -> Instant {
+  Instant.of(as_utc - zone * 60_000) else fail @problem("a time falls outside the years 0 to 9999")
+}
+
+// Returns the time, and its zone if it gives one. If it doesn't, it's read as UTC.
+fn parse_time(written: Str) -> (Instant, time.Offset?)? {
   stamp = written.replace(" ", "T")
-  parse_zoned(stamp) else parse_zoned("{stamp}Z")
+  if parse_zoned(stamp) is some((at, zone)) { return (at, some(zone)) }
+  ((try parse_zoned("{stamp}Z")).0, none)
 }
 
 fn parse_zoned(text: Str) -> (Instant, time.Offset)? {

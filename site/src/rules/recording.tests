@@ -141,6 +141,15 @@ test "a log's times are the same, whichever rows leave out a zone that they'd ta
   expect recording.log.commands == commands and recording.utc_offset == zones[0].minutes
 }
 
+test "a time is checked in the zone that it takes" {
+  expect problem_with(header + "2027-01-04 09:00:10,undo\n2027-01-04 09:00:00-05:00,undo")
+    == "3: its time is earlier than the line before"
+  expect problem_with(header + "0000-01-01 00:00:00,undo\n2027-01-04 09:00:00+01:00,undo")
+    == "3: a time falls outside the years 0 to 9999"
+  expect problem_with(header + "2027-01-04 09:00:00-05:00,undo\n9999-12-31 23:00:00,undo")
+    == "3: a time falls outside the years 0 to 9999"
+}
+
 type Fault = no_time | no_such_day | out_of_order | no_action | no_tool | no_object | extra_cell
 
 test "one bad line refuses the whole log, wherever it is" (

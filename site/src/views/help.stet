@@ -19,6 +19,10 @@ pub view Help(on.close) {
       "Open or drop CSV files like this one, with the oldest command first. The last three columns "
       "are optional. Logs are read in your browser, and never leave it."
     </p>
+    <p>
+      "A time with no zone takes the zone of the nearest row above it that gives one or, if there's "
+      "none, of the first row below that does. Times are shown in the first row's zone."
+    </p>
     <code_view.Code text={samples.primer_csv} title="primer.csv"/>
     <h3>"Keys"</h3>
     <shortcuts.Sheet commands={hotkeys.commands}/>
