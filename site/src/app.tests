@@ -73,6 +73,21 @@ test "at any width, all that's in a table keeps its title's distance from both b
   }
 }
 
+test "the ranking isn't cut off at 1100 pixels" {
+  tab = open_tab("/")
+  tab.resize(1100, 800)
+  expect not tab.overflows_horizontally(css(".tools .findings"))
+}
+
+test "neither table overhangs its panel, which would hide its scrollbar" {
+  tab = open_tab("/")
+  tab.resize(1400, 800)
+  for panel in [".tools", ".struggles"] {
+    (outer, inner) = (tab.bounding_box(css(panel)), tab.bounding_box(css("{panel} .findings")))
+    expect outer.x <= inner.x and inner.x + inner.width <= outer.x + outer.width
+  }
+}
+
 test "random use never breaks the page" {
   set_time_limit(120s)
   open_primer().run_random_steps(60)
