@@ -1,15 +1,7 @@
 #!/usr/bin/env node
 // Drops logs of nearly 10 MB on the built page, and picks a struggle in each. Each log is large in
 // a different way, and none may take much longer than the first.
-import { spawn } from "node:child_process";
-import { once } from "node:events";
-import { mkdtempSync, readFileSync } from "node:fs";
-import { rm } from "node:fs/promises";
-import { createServer } from "node:http";
-import { tmpdir } from "node:os";
-import { extname, join } from "node:path";
-
-const { SITE, CHROME_PATH = "chromium" } = process.env;
+import { openTab, quit } from "./support/chromium.mjs";
 
 // Work that grows with the square of any of these sizes takes many times longer still.
 const slowestRatio = 10;
@@ -20,7 +12,8 @@ const rows = (count, row) => Array.from({ length: count }, (_, i) => `${at},${ro
 const walls = draft => rows(54_000, i => `create,Wall,Wall ${draft * 54_000 + i + 1}`);
 
 // Repeats a list such as "Wall 1, delete Wall 1, undo", in which a bare name is a creation.
-const rowFor = word => word === "undo" ? word : word.replace(/^(delete )?/, (_, is) => is ? "delete,D," : "create,C,");
+const rowFor = word =>
+  word === "undo" ? word : word.startsWith("delete ") ? word.replace(" ", ",D,") : `create,C,${word}`;
 const script = (count, list) => Array.from({ length: count }, (_, i) => list(i)).join(", ")
   .split(", ").map(word => `${at},${rowFor(word)}\n`).join("");
 const oneStruggle = script(3, () => "Roof");
@@ -77,63 +70,17 @@ async function dropLog(text) {
   return { heading: heading(), millis: Math.round(performance.now() - began) };
 }
 
-const types = { ".html": "text/html", ".js": "text/javascript", ".css": "text/css" };
-const server = createServer((request, response) => {
-  const file = join(SITE, request.url === "/" ? "index.html" : request.url);
-  try {
-    response.setHeader("content-type", types[extname(file)] ?? "application/octet-stream");
-    response.end(readFileSync(file));
-  } catch {
-    response.writeHead(404).end();
-  }
-}).listen(0, "127.0.0.1");
-await once(server, "listening");
-
-const profile = mkdtempSync(join(tmpdir(), "largest-log-"));
-const flags = ["--headless", "--no-sandbox", "--remote-debugging-pipe", `--user-data-dir=${profile}`];
-const stdio = ["ignore", "ignore", "ignore", "pipe", "pipe"];
-const browser = spawn(CHROME_PATH, flags, { stdio, timeout: 120_000 });
-const closed = once(browser, "exit");
-
-// Sends one command of the DevTools protocol, whose messages each end in a zero byte.
-const chunks = browser.stdio[4][Symbol.asyncIterator]();
-let lastId = 0, unread = "";
-async function send(method, params, sessionId) {
-  browser.stdio[3].write(JSON.stringify({ id: ++lastId, method, params, sessionId }) + "\0");
-  for (;;) {
-    const { value: chunk, done } = await chunks.next();
-    if (done) throw new Error(`Chromium ended during ${method}`);
-    const messages = (unread + chunk).split("\0");
-    unread = messages.pop();
-    const reply = messages.map(text => JSON.parse(text)).find(message => message.id === lastId);
-    if (reply?.error) throw new Error(reply.error.message);
-    if (reply) return reply.result;
-  }
-}
-
-async function open(text) {
-  const { targetId } = await send("Target.createTarget", { url: "about:blank" });
-  const { sessionId } = await send("Target.attachToTarget", { targetId, flatten: true });
-  await send("Page.navigate", { url: `http://127.0.0.1:${server.address().port}/` }, sessionId);
-  const expression = `(${dropLog})(${JSON.stringify(text)})`;
-  const call = { expression, awaitPromise: true, returnByValue: true };
-  const { value } = (await send("Runtime.evaluate", call, sessionId)).result;
-  await send("Target.closeTarget", { targetId });
-  return value;
-}
-
 try {
   let mostMillis;
   for (const { name, text, heading } of logs) {
     console.log(`${name}: ${text.length} bytes`);
-    const found = await open(text);
+    const tab = await openTab();
+    const found = await tab.run(dropLog, text);
+    await tab.close();
     console.log(found);
     mostMillis ??= found.millis * slowestRatio;
     if (found.heading !== heading || found.millis > mostMillis) process.exitCode = 1;
   }
 } finally {
-  browser.stdio[3].end();  // Chromium shuts down when its pipe closes.
-  await closed;
-  server.close();
-  await rm(profile, { recursive: true, force: true, maxRetries: 10 });
+  await quit();
 }
