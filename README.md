@@ -97,7 +97,7 @@ These are proved for every log and every idle limit.
 - Reading a file: the 10 MB limit, rules 10 and 11, and the property of an edit that names none. Generated logs are read back, with zones on any of their rows, and refused with one bad line put anywhere. None loses a line to two stray quotes.
 - The plan and its count of objects, which are compared with a plain editor's after each command.
 - A command's story, the rest of the timeline's layout, and the downloaded CSV.
-- All that the page shows, including that it passes on the right log and idle limit, pools several logs and sorts its tables. Page tests read back the figures against answers worked out by hand.
+- All that the page shows, including that it passes on the right log and idle limit, pools several logs and sorts its tables. Page tests read back the figures against answers worked out by hand. A script checks, from 390 to 1400 pixels, that both tables show every figure and a whole scrollbar.
 
 That a log is never sent or saved is partly checked by the compiler. package.stet bars the page's code from requests, links, connections to other computers or tabs, sharing, cookies, the clipboard and the browser's storage, and only the ranking's panel may download a file. It doesn't cover the style sheets, or what goes in that file.
 

@@ -57,9 +57,10 @@ main {
 .panel > header p { flex: 1 1 10rem; margin: 0; color: var(--muted-foreground); font-size: 0.8125rem }
 
 /* These fit extra/data_table into a panel. */
-.findings { max-height: 27rem; border: 0; border-radius: 0; --row-background: var(--card) }
+.findings { max-height: 27rem; margin-inline: 0; padding-inline: 0; border: 0; border-radius: 0; --row-background: var(--card) }
 .findings .tally-bar { min-width: 6rem; --surviving-opacity: 0.3 }
 .findings tr:has(.row-link) td { height: auto; padding-block: 0.45rem }
+.findings td:first-child { overflow-wrap: anywhere }
 
 /* Up to this width each row is a card, in which any cell may begin a line. */
 @media (width <= 768px) {
@@ -69,6 +70,7 @@ main {
 @media (width > 768px) {
   .findings tr > :first-child { padding-inline-start: 0.9rem }
   .findings tr > :last-child { padding-inline-end: 0.9rem }
+  .tools .findings tr > :nth-child(3) { padding-inline-start: 0.9rem }
 }
 
 .whole-page { min-height: 100dvh }

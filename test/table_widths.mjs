@@ -36,7 +36,7 @@ async function findFaults() {
   const overflows = element => element.scrollWidth > element.clientWidth;
   return [".tools", ".struggles"].flatMap(selector => {
     const panel = document.querySelector(selector), box = panel.querySelector(".findings");
-    const figures = [...box.querySelectorAll("th, tr:has(.row-link) > td:not(:first-child)")]
+    const figures = [...box.querySelectorAll("th, tr:has(.row-link) > td")]
       .filter(cell => cell.clientWidth > 1);
     return [
       figures.length === 0 && "has no figures",

@@ -41,7 +41,7 @@ pub view StruggleList() {
   live columns = [
     data_table.column("goal", "Result", cell_class: "wrap"),
     data_table.column("attempts", "Attempts", width: 170),
-    data_table.column("lost", "Cost", width: 120),
+    data_table.column("lost", "Cost", width: 140),
   ]
   live table = data_table.table(
     @rows,

@@ -8,7 +8,7 @@
 h2 { font-size: 1.7rem; font-weight: 400; line-height: 1.15 }
 h2 strong { color: var(--surviving) }
 
-.worst { margin: 0.3rem 0 0 }
+.worst { margin: 0.3rem 0 0; overflow-wrap: anywhere }
 .uncharged { margin: 0.4rem 0 0; color: var(--muted-foreground); font-size: 0.8125rem }
 .uncharged select { display: inline-block; width: auto; min-height: 0; height: 1.5rem; padding-block: 0; font-size: inherit }
 

@@ -26,10 +26,10 @@ pub view Tools() {
   live rows = List.filled_by(@scores.size, rank => row_of(rank, @scores[rank]))
   live columns = [
     data_table.column("tool", "Tool"),
-    data_table.column("lost", "Time lost"),
-    data_table.column("fates", "Time by fate", width: 240, has_data: false),
-    data_table.column("share", "Share lost"),
-    data_table.column("uses", "Uses"),
+    data_table.column("lost", "Time lost", width: 140),
+    data_table.column("fates", "Time by fate", has_data: false),
+    data_table.column("share", "Share lost", width: 110),
+    data_table.column("uses", "Uses", width: 90),
   ]
   live table =
     data_table.table(@rows, row => row.tool, @columns, default_sort: "-lost", is_paged: false)
