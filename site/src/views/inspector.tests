@@ -29,6 +29,13 @@ test "an action that was undone and redone survives" {
     == ["Surviving", "Undone on Mon 4 Jan, 09:01:40", "Redone on Mon 4 Jan, 09:01:50"]
 }
 
+test "a surviving deletion isn't described as if its object stood" {
+  tab = open_primer()
+  tab.type("Command number", "13")
+  expect lines(tab)[0] == "Deleted Stair 2"
+  expect lines(tab)[2..] == ["Surviving", "This deletion is still in force at the end of the log."]
+}
+
 test "the command after a break isn't charged for it" {
   tab = open_primer()
   for _ in 0..3 { tab.click("Previous command") }
