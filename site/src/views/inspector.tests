@@ -36,6 +36,17 @@ test "a surviving deletion isn't described as if its object stood" {
   expect lines(tab)[2..] == ["Surviving", "This deletion is still in force at the end of the log."]
 }
 
+test "only the creations and edits that survive are said to stand" {
+  tab = open_primer()
+  var standing = List<Int>()
+  for number in 1..=17 {
+    tab.type("Command number", "{number}")
+    if lines(tab).has("It still stands at the end of the log.") { standing.push(number) }
+  }
+
+  expect standing == [1, 2, 4, 14, 17]
+}
+
 test "the command after a break isn't charged for it" {
   tab = open_primer()
   for _ in 0..3 { tab.click("Previous command") }
