@@ -39,7 +39,11 @@ view Details(position: Size, step: Step) {
             label="{episode.turn.label} on {study.when(episode.position)}"
           />
         }
-        if fate == :surviving { <span>"It still stands at the end of the log."</span> }
+        if fate == :surviving and step.command.verb == :delete {
+          <span>"This deletion is still in force at the end of the log."</span>
+        } else if fate == :surviving {
+          <span>"It still stands at the end of the log."</span>
+        }
       } else if step.target is some(action) {
         verb = if step.command.verb == :undo { "Took back" } else { "Restored" }
         <Jump to={action} label="{verb}: {words.command(study.all_steps[action].command)}"/>
