@@ -44,11 +44,13 @@ test "a row with no zone makes up no idle time" {
   (first, second) = each(("+01:00", ""), ("-05:00", ""), ("", "+01:00"))
   tab = open_times(["09:00:00{first}", "09:00:10{second}"])
   expect tab.texts(css(".summary h2")) == ["100% of 10 s of editing reached the final design."]
+  expect tab.has_text(css(".uncharged"), "There are no idle gaps")
   expect tab.texts(css(".facts")) == ["2 of 2 · Mon 1 Mar, 09:00:10 · Wall · 10 s"]
 }
 
 test "a row with no zone takes the nearest above it, and is shown in the first row's" {
   tab = open_times(["09:00:00+01:00", "10:00:10+02:00", "10:00:20"])
   expect tab.texts(css(".summary h2")) == ["100% of 20 s of editing reached the final design."]
+  expect tab.has_text(css(".uncharged"), "There are no idle gaps")
   expect tab.texts(css(".facts")) == ["3 of 3 · Mon 1 Mar, 09:00:20 · Wall · 10 s"]
 }
