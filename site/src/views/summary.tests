@@ -54,3 +54,18 @@ test "a row with no zone takes the nearest above it, and is shown in the first r
   expect tab.has_text(css(".uncharged"), "There are no idle gaps")
   expect tab.texts(css(".facts")) == ["3 of 3 · Mon 1 Mar, 09:00:20 · Wall · 10 s"]
 }
+
+test "at each idle limit, the summary counts the idle gaps or says that there are none" {
+  tab = open_times(["09:00:00", "09:02:00", "09:12:00"])
+  start = "No tool is charged for 0 s of undoing and redoing"
+  for (limit, ending) in [
+    ("30 min", ". There are no idle gaps of over"),
+    ("5 min", ", or for 10 min in 1 idle gap of over"),
+    ("10 min", ". There are no idle gaps of over"),
+    ("1 min", ", or for 12 min in 2 idle gaps of over"),
+    ("2 min", ", or for 10 min in 1 idle gap of over"),
+  ] {
+    tab.type("Idle limit", limit)
+    expect tab.texts(css(".uncharged span")) == ["{start}{ending}"]
+  }
+}
