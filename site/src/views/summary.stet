@@ -47,8 +47,12 @@ pub view Summary() {
 view Uncharged() {
   <p class="uncharged">
     <span>
-      "No tool is charged for {words.duration(study.sums.backtracking)} of undoing and redoing, "
-      "or for {words.duration(study.sums.idle)} in {study.sums.breaks.with_noun("idle gap", "idle gaps")} of over "
+      "No tool is charged for {words.duration(study.sums.backtracking)} of undoing and redoing"
+      if study.sums.breaks == 0 {
+        ". There are no idle gaps of over "
+      } else {
+        ", or for {words.duration(study.sums.idle)} in {study.sums.breaks.with_noun("idle gap", "idle gaps")} of over "
+      }
     </span>
     <select
       aria-label="Idle limit"
