@@ -5,16 +5,9 @@ A web page that replays an architect's command log, and colors each action by wh
 It's written in Stet, whose pages are experimental, and has only been tried in Chromium. It has no server. Logs are read in the browser, and are never sent or saved.
 
     stet run --watch    # serves it at http://127.0.0.1:8080 (needs Node 22.15 or later)
-    stet test           # runs the tests (needs Chromium), and with --scripts some 10 MB logs too
+    stet test           # runs the tests (needs Chromium), and with --scripts some 10 MB logs and many widths too
     stet prove          # proves the claims
     stet release        # writes the site to site/dist
-
-## Questions for the owner
-
-In each of these the page follows its rules, and its answer may mislead. Please settle the first three before a release.
-
-3. **Can an undo reach work from before the log began?** Take a log of Wall 1, undo, undo, redo. The page takes the second undo to do nothing, so the redo restores Wall 1, and it survives. If the recording began partway through a session, as rule 9 allows, that redo restored something older and Wall 1 stayed undone. Instead, such an undo could take an unknown action, which would be wrong for a program that logs an undo with nothing to take back.
-5. **Is only a name's last number its number?** All the digits and marks at the end go, so "Stud 2x4 1", "Stud 2x6 1" and "Stud 2x8 1" can make a struggle. Instead, just the last group of digits could go, and then "Wall 1.2" and "Wall 2.1" would never be tries at one result.
 
 ## Using it
 
@@ -39,7 +32,7 @@ The last three columns are optional. A shape is strokes between semicolons, and 
 ## The rules
 
 1. **Each creation, edit and deletion has exactly one fate.** It's *undone* if an undo was the last thing to touch it. Otherwise the first later action that's still in force and wipes it out decides. It's *deleted* if that deleted its object, and *overwritten* if that edited the same property or created the object afresh. If there's none, it's *surviving*.
-2. **An action that's undone and redone is judged by what happened afterward.** There's one undo stack, and a new action abandons whatever could have been redone.
+2. **An action that's undone and redone is judged by what happened afterward.** There's one undo stack, and a new action abandons whatever could have been redone. An undo with nothing in the log to take back does nothing. So a recording that begins with work still there to undo may be misjudged: after Wall 1, undo, undo, redo, Wall 1 survives, though that redo may have restored something older.
 3. **Long idle gaps are never charged to a tool.** A command takes the time since the one before. If that's over the idle limit, which starts at 5 minutes, none of it is charged. Nor is the time that undos and redos take.
 4. **Tools are ranked by the time spent on their actions that didn't survive.** Those that tie are in order of name, by character code, so "Zone" comes before "align" and "Pen 10" before "Pen 2".
 5. **A struggle is a run of three or more attempts at one result,** each within 30 minutes of the last. They're edits of one property of one object, or creations that rule 6 joins. Every such run is listed, and no action is in two. Its cost is the time of its tries that didn't survive, and the try that it kept is the latest one that did.
@@ -50,9 +43,9 @@ The last three columns are optional. A shape is strokes between semicolons, and 
 
    A run that's passed over can still be continued later. Where two runs fit equally, because their latest attempts have one name, the creation continues the one tried most recently.
 
-   An object is known by its name, so "Wall 1" isn't gone while an older "Wall 1" stands in its place. No try is made beside an earlier one of its run, and no struggle over creations has two tries that both survive.
+   An object is known by its name, so "Wall 1" isn't gone while an older "Wall 1" stands in its place. No try is made beside an earlier one of its run that has another name, and no struggle over creations has two tries that both survive.
 
-   A name's number is all the digits, spaces and marks `# - _ . ( ) [ ]` at its end. So "Wall", "Wall.003" and "Wall (4)" are one family, but "Level 2 wall" and "Level 3 wall" are two. A name that has nothing else, such as "#4711", is only matched whole.
+   A name's number is all the digits, spaces and marks `# - _ . ( ) [ ]` at its end. So "Wall", "Wall.003" and "Wall (4)" are one family, but "Level 2 wall" and "Level 3 wall" are two. "Stud 2x4", "Stud 2x6" and "Stud 2x8" are one, since trying each size is a struggle too. A name that has nothing else, such as "#4711", is only matched whole.
 7. **A deletion that stays in force counts as surviving,** even if its name is used again.
 8. **Every edit replaces its property,** so ten small moves are nine overwritten actions. An edit that names no property is taken to change one named after its tool.
 9. **An object that's edited without being created** is taken to have been there already. **An edit of an object that's gone,** by a deletion or an undo, brings it back, since the log has missed its return. Undoing that edit takes it away again, and redoing it brings it back. The plan, its caption and rule 6 follow this, but the edit is never a try in a run of creations, and the work that went with the object stays lost. That includes its outline, so it's only drawn again once an edit gives it one. In a log with no outlines, the plan names it.
@@ -104,5 +97,7 @@ That a log is never sent or saved is partly checked by the compiler. package.ste
 ## The code
 
 In site/src, rules/ has the analysis and timeline/ the layout, and neither has vars or views. In rules/, editor.stet, tries.stet and struggles_proof.stet are only for the proofs, and never run. open_runs.stet applies rule 6, with lineup.stet to keep the runs in order and lookout.stet to say which have a try standing. state/ has what the page remembers, views/ draws it, and samples/ simulates an architect.
+
+A 10 MB log opens in a few seconds. The known exception has thousands of runs open within one half hour that all share a try, which keeps going and coming back between new creations. Each time, all those runs are looked at again, so 3,000 runs and 3,000 returns take about 20 seconds, and twice as many of each take four times as long.
 
 It uses Stet's look, data_table, code_view, gestures, uploads, icons, dialog, toasts, tooltips and shortcuts. It leaves out extra/zoomable, which magnifies a picture both ways: the timeline zooms only in time and is laid out afresh at each scale, so it uses extra/gestures.

@@ -37,6 +37,19 @@ test "the help gives the rule for which object replaces which, and says that it'
   expect tab.has_text(css("dialog ol"), "the one that went most recently")
 }
 
+test "the help says how a log's gaps are filled, and what a name's number is" {
+  tab = open_primer()
+  tab.click("How it works")
+  for rule in [
+    "by a deletion or an undo, brings it back",
+    "takes the zone of the nearest row above it",
+    "begins with work still there to undo may be misjudged",
+    "such as #4711, is only matched whole",
+  ] {
+    expect tab.has_text(css("dialog"), rule)
+  }
+}
+
 test "the page fits a phone" {
   tab = open_tab("/")
   tab.resize(390, 800)

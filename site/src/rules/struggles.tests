@@ -36,6 +36,11 @@ test "a number in brackets is a number too" {
   expect listed(script("Stair (east), undo, Stair (west), undo, Stair (north)")).is_empty()
 }
 
+test "trying three sizes of stud is a struggle" {
+  expect listed(script("Stud 2x4 1, undo, Stud 2x6 1, undo, Stud 2x8 1"))
+    == ["Stud 2x4 1, Stud 2x6 1, Stud 2x8 1: kept 3, cost 20 s"]
+}
+
 test "a row of columns is no struggle, even if it's deleted afterward" {
   commands = [
     create(0, "Column 1"), create(1, "Column 2"), create(2, "Column 3"),

@@ -39,8 +39,13 @@ view Rules() {
     <b class="fate-none">"undos and redos"</b> " themselves have no fate."
   </p>
   <p>
+    "An undo with nothing in the log to take back does nothing. So a recording that begins with "
+    "work still there to undo may be misjudged."
+  </p>
+  <p>
     "An edit of an object that's gone, by a deletion or an undo, brings it back as one more object. "
-    "Undoing that edit takes it away again."
+    "Undoing that edit takes it away again, and redoing it brings it back. The edit is never a try "
+    "in a run of creations."
   </p>
   <p>
     "A tool is charged the time since the command before, unless that's over the idle limit. Then "
@@ -69,5 +74,10 @@ view Rules() {
   <p>
     "A run that's passed over can still be continued later. Where two runs fit equally, because "
     "their latest tries have one name, the creation continues the one tried most recently."
+  </p>
+  <p>
+    "A name's number is all the digits, spaces and marks at its end, so trying Stud 2x4, Stud 2x6 "
+    "and Stud 2x8 is a struggle too. A name that has nothing else, such as #4711, is only matched "
+    "whole."
   </p>
 }
