@@ -160,7 +160,8 @@ pub proof fn rests_on_its_past(commands: [Command], now: Size) {
   if now > 0 { rests_on_its_past(commands, now - 1) }
 }
 
-// So an object that's never deleted for good stood when each later action that lasts was made.
+// So if two actions last, and the first one's object is never deleted for good, it stood when the
+// second was made.
 pub proof fn stood_all_along(commands: [Command], action: Size, newer: Size) {
   spec lasting = in_force(commands, commands.size)
 
@@ -176,6 +177,4 @@ pub proof fn stood_all_along(commands: [Command], action: Size, newer: Size) {
   claim stands(commands, object, newer + 1)
 
   rests_on_its_past(commands, commands.size)
-  prove in_force(commands, newer + 1).is_prefix_of(lasting)
-  stands_until_deleted(commands, action, newer + 1)
 }

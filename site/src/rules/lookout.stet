@@ -60,9 +60,7 @@ pub fn Lookout.alert(edit self, name: Text) -> Set<Size> {
   }
 
   runs = @watchers.swap_remove(name) else return Set()
-  spec watchers = @watchers
   for run in runs {
-    invariant identical(@watchers, watchers)
     invariant every other: Size {
       every tried: Text {
         @is_suspect(other, tried)

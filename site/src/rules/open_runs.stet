@@ -74,8 +74,8 @@ spec fn OpenRuns.is_free(self, end: End, stem: Text) -> Bool {
   }
 }
 
-// Returns the first free run of a family. The places ahead of it leave the lineup, since each is of a
-// run that has gone on since, is too old, or now waits for a try to go.
+// Returns the first free run of a family. The places ahead of it leave the lineup, since each is of
+// a run that has gone on since, is too old, or now waits for a try to go.
 fn OpenRuns.first_free(edit self, stem: Text, now: Instant) -> Size? {
   claim identical(@ends, old @ends) and identical(@lineup.gone, old @lineup.gone)
   claim @clock == max(old @clock, now) and @has_same_tries(old self)

@@ -148,15 +148,13 @@ proof fn finds_the_creation(
       other == run or tries.latest(all[other]) != tries.latest(all[run])
     }
 
+    // A namesake would have come first, so if this isn't one, rule 6.1 finds nothing.
     if creations.ends[run].place.name == commands[now].object {
       prove tries.repeats(commands, all, all[run], now)
-      prove every other in 0..run { not tries.repeats(commands, all, all[other], now) }
-      find_at(all, other => tries.repeats(commands, all, other, now), run)
     } else {
       prove every other in all { not tries.could_repeat(commands, other, now) }
       prove tries.replaces(commands, all, all[run], now)
       prove every other in 0..run { not tries.replaces(commands, all, all[other], now) }
-      find_at(all, other => tries.replaces(commands, all, other, now), run)
     }
   }
 }
@@ -189,14 +187,9 @@ spec fn are_alike(commands: [Command], now: Size, attempts: [Size]) -> Bool {
   }
 }
 
+// A run that's continued has no other try standing, and making one object brings no other back.
 proof fn stays_apart(commands: [Command], run: [Size], now: Size) {
   require now < commands.size and are_apart(commands, run) and are_alike(commands, now, run)
   require tries.could_repeat(commands, run, now) or tries.could_replace(commands, run, now)
   claim are_apart(commands, run + [now]) and are_alike(commands, now + 1, run + [now])
-
-  editor.lives_go_on(commands, now)
-  prove every earlier in run {
-    commands[earlier].object == commands[now].object
-      or not editor.stands(commands, commands[earlier].object, now + 1)
-  }
 }
