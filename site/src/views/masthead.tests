@@ -24,13 +24,15 @@ test "a log of one's own replaces the samples, and is shown on its own clock" {
   expect tab.is_visible("Made-up sample")
 }
 
-test "a command's time is on the first row's clock, and a row with no zone is in UTC" {
+test "a command's time is on the first row's clock, whichever zone its own row gives or takes" {
   tab = open_primer()
-  open_log(tab, "shed.csv", shed + "\n2027-03-02 05:01:00,redo")
+  open_log(tab, "shed.csv", shed + "\n2027-03-02 05:01:00,redo\n2027-03-02 10:02:00Z,undo")
   tab.type("Command number", "1")
   expect tab.texts(css(".plan h2")) == ["Mon 1 Mar, 23:59:50"]
   tab.type("Command number", "5")
-  expect tab.texts(css(".plan h2")) == ["Tue 2 Mar, 00:01:00"]
+  expect tab.texts(css(".plan h2")) == ["Tue 2 Mar, 05:01:00"]
+  tab.type("Command number", "6")
+  expect tab.texts(css(".plan h2")) == ["Tue 2 Mar, 05:02:00"]
 }
 
 test "closing a log closes the one that's showing, and forgets the command that was picked" {
