@@ -19,15 +19,17 @@ The page opens on a made-up week of work on a library. "Garden studio, a primer"
 - **Open logs,** or drop them on the page. Each is a CSV file of up to 10 MB, with its oldest command first.
 
 ```csv
-time,action,tool,object,property,value,shape
+time,action,tool,object,property,value,shape,batch
 2027-01-04 09:00:40,create,Wall,Wall 1,,,wall 0 0 8 0
 2027-01-04 09:01:00,edit,Properties,Wall 1,height,240 cm
 2027-01-04 09:01:10,undo
 2027-01-04 09:01:20,redo
 2027-01-04 09:01:45,delete,Delete,Wall 1
+2027-01-04 09:02:30,create,Array,Column 1,,,,a
+2027-01-04 09:02:30,create,Array,Column 2,,,,a
 ```
 
-The last three columns are optional. A shape is strokes between semicolons, and each is `wall`, `glass`, `line`, `dashed` or `area`, followed by the x and y of its points.
+The last four columns are optional. A batch makes one command of several rows, by rules 12 to 15. A shape is strokes between semicolons, and each is `wall`, `glass`, `line`, `dashed` or `area`, followed by the x and y of its points.
 
 ## The rules
 
@@ -51,6 +53,12 @@ The last three columns are optional. A shape is strokes between semicolons, and 
 9. **An object that's edited without being created** is taken to have been there already. **An edit of an object that's gone,** by a deletion or an undo, brings it back, since the log has missed its return. Undoing that edit takes it away again, and redoing it brings it back. The plan, its caption and rule 6 follow this, but the edit is never a try in a run of creations, and the work that went with the object stays lost. That includes its outline, so it's only drawn again once an edit gives it one. In a log with no outlines, the plan names it.
 10. **A log with a bad or out-of-order line is refused whole,** since any undo after it could land on the wrong action. A quoted cell may have several lines, but a row is bad if more than one of its lines has a command's time and action, since a stray quote has then joined two commands.
 11. **A time with no zone takes the zone of the nearest row above it that gives one** or, if there's none, of the first row below that does. A log with no zones is read as UTC. Times are shown in the first row's zone.
+12. **Neighboring creations, edits and deletions with the same batch are one command,** if it isn't blank. Any other row is a command by itself. An undo's or a redo's batch is ignored, and a batch that comes up again later is a new command. A command may mix kinds of action, and may name an object twice. Its rows must all name one tool, or the log is refused at the first that doesn't. Its time is its last row's, though its rows must be in order of time too.
+13. **An undo or a redo takes a whole command.** Rows take effect in order, and are taken back in reverse order. Each is still an action with its own fate, so nine columns of an array can survive while three are deleted.
+14. **A command's rows share its time equally,** to the millisecond, and the earliest take the odd ones. The idle limit applies to the whole gap since the command before. The ranking's Uses counts commands, while the summary counts actions and the plan's caption objects.
+15. **A command is one try at most.** Its lead is its first row that's a creation or an edit. Rules 5 and 6 see the try as that row alone, at the command's time: it's named by its lead, and kept if its lead survives. The other rows are never tries, though they still make objects come and go. So the lead sees what the rows above it have deleted, and not what those below it will. A struggle's cost is the time of every lost row of its tries.
+
+    This has a limit: tries at a selection that's logged in a different order each time can be missed.
 
 ## What's proved, and what's only tested
 
