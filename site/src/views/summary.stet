@@ -1,6 +1,7 @@
 // The log's verdict in one sentence, and the four fates, which are also the key to the colors.
 import ../rules/fates { Fate }
 import ../rules/ranking
+import ../rules/totals { Totals }
 import ../state/camera
 import ../state/study
 import ../words
@@ -46,14 +47,7 @@ pub view Summary() {
 
 view Uncharged() {
   <p class="uncharged">
-    <span>
-      "No tool is charged for {words.duration(study.sums.backtracking)} of undoing and redoing"
-      if study.sums.breaks == 0 {
-        ". There are no idle gaps of over "
-      } else {
-        ", or for {words.duration(study.sums.idle)} in {study.sums.breaks.with_noun("idle gap", "idle gaps")} of over "
-      }
-    </span>
+    <span>"{uncharged(study.sums)} of over "</span>
     <select
       aria-label="Idle limit"
       value={study.idle_minutes}
@@ -62,4 +56,16 @@ view Uncharged() {
       for minutes in [1, 2, 5, 10, 30] { <option value="{minutes}">"{minutes} min"</option> }
     </select>
   </p>
+}
+
+// The sentence goes on to give the idle limit.
+fn uncharged(sums: Totals) -> Text {
+  backtracking = "{words.duration(sums.backtracking)} of undoing and redoing"
+  idle = "{words.duration(sums.idle)} in {sums.breaks.with_noun("idle gap", "idle gaps")}"
+  match (sums.backtracking > 0, sums.breaks > 0) {
+    (true, true) => "No tool is charged for {backtracking}, or for {idle}"
+    (true, false) => "No tool is charged for {backtracking}. There are no idle gaps"
+    (false, true) => "No tool is charged for {idle}"
+    (false, false) => "There are no idle gaps"
+  }
 }

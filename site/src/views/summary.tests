@@ -57,15 +57,24 @@ test "a row with no zone takes the nearest above it, and is shown in the first r
 
 test "at each idle limit, the summary counts the idle gaps or says that there are none" {
   tab = open_times(["09:00:00", "09:02:00", "09:12:00"])
-  start = "No tool is charged for 0 s of undoing and redoing"
-  for (limit, ending) in [
-    ("30 min", ". There are no idle gaps of over"),
-    ("5 min", ", or for 10 min in 1 idle gap of over"),
-    ("10 min", ". There are no idle gaps of over"),
-    ("1 min", ", or for 12 min in 2 idle gaps of over"),
-    ("2 min", ", or for 10 min in 1 idle gap of over"),
+  for (limit, sentence) in [
+    ("30 min", "There are no idle gaps of over"),
+    ("5 min", "No tool is charged for 10 min in 1 idle gap of over"),
+    ("10 min", "There are no idle gaps of over"),
+    ("1 min", "No tool is charged for 12 min in 2 idle gaps of over"),
+    ("2 min", "No tool is charged for 10 min in 1 idle gap of over"),
   ] {
     tab.type("Idle limit", limit)
-    expect tab.texts(css(".uncharged span")) == ["{start}{ending}"]
+    expect tab.texts(css(".uncharged span")) == [sentence]
   }
+}
+
+test "the summary speaks of undoing and redoing only if some time went on it" {
+  tab = open_primer()
+  open_log(tab, "log.csv", "2027-03-01 09:00:00,create,Wall,A\n2027-03-01 09:10:00,undo")
+  expect tab.texts(css(".uncharged span"))
+    == ["No tool is charged for 10 min in 1 idle gap of over"]
+  tab.type("Idle limit", "30 min")
+  expect tab.texts(css(".uncharged span"))
+    == ["No tool is charged for 10 min of undoing and redoing. There are no idle gaps of over"]
 }
