@@ -1,11 +1,11 @@
 // Writes commands, times and shares for people to read.
 import time
 import ./rules/fates { Fate }
-import ./rules/log { Command }
+import ./rules/log { Row }
 import ./rules/steps { Step }
 import ./rules/struggles { Struggle }
 
-pub fn tool(of: Command) -> Str {
+pub fn tool(of: Row) -> Str {
   match of.verb {
     :undo => "Undo"
     :redo => "Redo"
@@ -13,7 +13,7 @@ pub fn tool(of: Command) -> Str {
   }
 }
 
-pub fn command(of: Command) -> Text {
+pub fn row(of: Row) -> Text {
   match of.verb {
     :create => "Created {of.object}"
     :modify if of.value.is_empty() => "Edited {of.object} ({of.property})"
@@ -25,7 +25,7 @@ pub fn command(of: Command) -> Text {
 
 // Names the result that a struggle was after.
 pub fn goal(struggle: Struggle, steps: [Step]) -> Text {
-  (first, last) = (steps[struggle.first()].command, steps[struggle.last()].command)
+  (first, last) = (steps[struggle.first()].row, steps[struggle.last()].row)
   if last.verb == :modify { return "{last.object}: {last.property}" }
   if first.object == last.object { last.object } else { "{first.object} to {last.object}" }
 }

@@ -1,5 +1,5 @@
 // Decides what became of each editing action.
-import ./log { Command }
+import ./log { Row }
 
 pub table Fate | label: Str    | meaning: Str {
   surviving    | "Surviving"   | "in the final design"
@@ -8,7 +8,7 @@ pub table Fate | label: Str    | meaning: Str {
   deleted      | "Deleted"     | "lost with the object"
 }
 
-// An action's fate, with the position of the command that ended it.
+// An action's fate, with the position of the row that ended it.
 pub type Verdict = surviving | undone(by: Size) | overwritten(by: Size) | deleted(by: Size)
 
 pub fn Verdict.fate(self) -> Fate {
@@ -29,7 +29,7 @@ pub fn Verdict.ended_by(self) -> Size? {
 
 // Deleting an object, or creating it afresh, wipes out all the work on it. An edit only wipes out
 // an edit of the same property. Nothing wipes out a deletion, since what it removed stays removed.
-spec fn wipes_out(later: Command, earlier: Command) -> Bool {
+spec fn wipes_out(later: Row, earlier: Row) -> Bool {
   earlier.verb is :create | :modify and later.object == earlier.object and match later.verb {
     :create | :delete => true
     :modify => earlier.verb == :modify and later.property == earlier.property
@@ -38,80 +38,74 @@ spec fn wipes_out(later: Command, earlier: Command) -> Bool {
 }
 
 // Whether no action that's still in force wipes out `action` before the position `until`.
-spec fn lasts_until(commands: [Command], undone_by: [Size?], action: Size, until: Size) -> Bool {
-  require action < commands.size and until <= commands.size and undone_by.size == commands.size
+spec fn lasts_until(rows: [Row], undone_by: [Size?], action: Size, until: Size) -> Bool {
+  require action < rows.size and until <= rows.size and undone_by.size == rows.size
 
   every later in action + 1..until {
-    undone_by[later] is not none or not wipes_out(commands[later], commands[action])
+    undone_by[later] is not none or not wipes_out(rows[later], rows[action])
   }
 }
 
 // The rule: an action that's undone is just that. Any other is judged by the first action still in
 // force that wiped it out, and survives if there's none.
-pub spec fn is_fair(
-  commands: [Command],
-  undone_by: [Size?],
-  action: Size,
-  verdict: Verdict,
-) -> Bool {
-  require action < commands.size and undone_by.size == commands.size
+pub spec fn is_fair(rows: [Row], undone_by: [Size?], action: Size, verdict: Verdict) -> Bool {
+  require action < rows.size and undone_by.size == rows.size
 
   match verdict {
     :undone(by) => undone_by[action] == by
-    :surviving =>
-      undone_by[action] is none and lasts_until(commands, undone_by, action, commands.size)
+    :surviving => undone_by[action] is none and lasts_until(rows, undone_by, action, rows.size)
     :overwritten(by) | :deleted(by) => {
       undone_by[action] is none
-        and action < by < commands.size
+        and action < by < rows.size
         and undone_by[by] is none
-        and wipes_out(commands[by], commands[action])
-        and lasts_until(commands, undone_by, action, by)
-        and (verdict is :deleted(_)) == (commands[by].verb == :delete)
+        and wipes_out(rows[by], rows[action])
+        and lasts_until(rows, undone_by, action, by)
+        and (verdict is :deleted(_)) == (rows[by].verb == :delete)
     }
   }
 }
 
 // The rule never allows an action two verdicts.
 pub proof fn only_one_verdict(
-  commands: [Command],
+  rows: [Row],
   undone_by: [Size?],
   action: Size,
   a: Verdict,
   b: Verdict,
 ) {
-  require action < commands.size and undone_by.size == commands.size
-  require is_fair(commands, undone_by, action, a) and is_fair(commands, undone_by, action, b)
+  require action < rows.size and undone_by.size == rows.size
+  require is_fair(rows, undone_by, action, a) and is_fair(rows, undone_by, action, b)
   claim a == b
 }
 
 // Returns a verdict for each action, and none for each undo or redo.
-pub fn judge(commands: [Command], undone_by: [Size?]) -> List<Verdict?> {
-  require undone_by.size == commands.size
-  claim result.size == commands.size
-  claim every i, command in commands { (result[i] is not none) == command.verb.is_action() }
+pub fn judge(rows: [Row], undone_by: [Size?]) -> List<Verdict?> {
+  require undone_by.size == rows.size
+  claim result.size == rows.size
+  claim every i, row in rows { (result[i] is not none) == row.verb.is_action() }
   claim every i, found in result {
-    if found is some(verdict) { is_fair(commands, undone_by, i, verdict) }
+    if found is some(verdict) { is_fair(rows, undone_by, i, verdict) }
   }
 
   // No tool gets credit for work on an object that was later deleted for good.
-  claim every later, deletion in commands {
+  claim every later, deletion in rows {
     every i in 0..later {
       if deletion.verb == :delete
           and undone_by[later] is none
-          and commands[i].object == deletion.object {
-        commands[i].verb == :delete or result[i] != some(Verdict.surviving)
+          and rows[i].object == deletion.object {
+        rows[i].verb == :delete or result[i] != some(Verdict.surviving)
       }
     }
   }
 
   // A deletion that stays in force survives, even if its name is used again.
-  claim every i, command in commands {
-    if command.verb == :delete and undone_by[i] is none { result[i] == some(Verdict.surviving) }
+  claim every i, row in rows {
+    if row.verb == :delete and undone_by[i] is none { result[i] == some(Verdict.surviving) }
   }
 
   // The final design never has two creations of one object, or two values of one property.
-  claim every j, later in commands {
-    every i, earlier in commands[..j] {
+  claim every j, later in rows {
+    every i, earlier in rows[..j] {
       is_same = (earlier.verb, earlier.object) == (later.verb, later.object)
         and (later.verb == :create
           or (later.verb == :modify and earlier.property == later.property))
@@ -125,58 +119,54 @@ pub fn judge(commands: [Command], undone_by: [Size?]) -> List<Verdict?> {
   // object, and the edit of each of its properties.
   var next_reset = Map<Text, Size>()
   var next_edit = Map<(Text, Text), Size>()
-  var verdicts = List<Verdict?>.filled(commands.size, none)
-  for i, command in reverse commands {
+  var verdicts = List<Verdict?>.filled(rows.size, none)
+  for i, row in reverse rows {
     // Every verdict so far is fair. The other invariants are what make the next one so.
     invariant every done, found in verdicts {
-      if found is some(verdict) { is_fair(commands, undone_by, done, verdict) }
+      if found is some(verdict) { is_fair(rows, undone_by, done, verdict) }
     }
 
     invariant every object, at in next_reset {
-      i <= at < commands.size
+      i <= at < rows.size
         and undone_by[at] is none
-        and commands[at].verb is :create | :delete
-        and commands[at].object == object
+        and rows[at].verb is :create | :delete
+        and rows[at].object == object
     }
 
     invariant every slot, at in next_edit {
-      i <= at < commands.size
+      i <= at < rows.size
         and undone_by[at] is none
-        and commands[at].verb == :modify
-        and (commands[at].object, commands[at].property) == slot
+        and rows[at].verb == :modify
+        and (rows[at].object, rows[at].property) == slot
     }
 
-    invariant every at, later in commands {
+    invariant every at, later in rows {
       if at >= i and undone_by[at] is none and later.verb is :create | :delete {
         next_reset.get(later.object) is some(nearest) and nearest <= at
       }
     }
 
-    invariant every at, later in commands {
+    invariant every at, later in rows {
       if at >= i and undone_by[at] is none and later.verb == :modify {
         next_edit.get((later.object, later.property)) is some(nearest) and nearest <= at
       }
     }
 
-    if not command.verb.is_action() { continue }
+    if not row.verb.is_action() { continue }
     if undone_by[i] is some(undo) {
       verdicts[i] = Verdict.undone(undo)
       continue
     }
 
-    reset = next_reset.get(command.object)
-    if command.verb == :modify {
-      ender = earliest(reset, next_edit.get((command.object, command.property)))
-      verdicts[i] = verdict_by(commands, ender)
-      next_edit[(command.object, command.property)] = i
+    reset = next_reset.get(row.object)
+    if row.verb == :modify {
+      ender = earliest(reset, next_edit.get((row.object, row.property)))
+      verdicts[i] = verdict_by(rows, ender)
+      next_edit[(row.object, row.property)] = i
     } else {
-      verdicts[i] = if command.verb == :create {
-        verdict_by(commands, reset)
-      } else {
-        Verdict.surviving
-      }
+      verdicts[i] = if row.verb == :create { verdict_by(rows, reset) } else { Verdict.surviving }
 
-      next_reset[command.object] = i
+      next_reset[row.object] = i
     }
   }
 
@@ -188,7 +178,7 @@ fn earliest(a: Size?, b: Size?) -> Size? {
   min(first, b else first)
 }
 
-fn verdict_by(commands: [Command], ender: Size?) -> Verdict {
+fn verdict_by(rows: [Row], ender: Size?) -> Verdict {
   by = ender else return :surviving
-  if commands[by].verb == :delete { :deleted(by) } else { :overwritten(by) }
+  if rows[by].verb == :delete { :deleted(by) } else { :overwritten(by) }
 }

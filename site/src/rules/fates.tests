@@ -1,30 +1,30 @@
 import ./history
-import ./logs { Move, commands_of, create, delete, modify, redo, undo }
+import ./logs { Move, rows_of, create, delete, modify, redo, undo }
 
-fn verdicts_of(commands: [Command]) -> List<Verdict> {
-  judge(commands, history.replay(commands).undone_by).filter_map(verdict => verdict)
+fn verdicts_of(rows: [Row]) -> List<Verdict> {
+  judge(rows, history.replay(rows).undone_by).filter_map(verdict => verdict)
 }
 
 test "an edit is overwritten only by an edit of the same property of the same object" {
-  commands = [
+  rows = [
     create(0, "A"), modify(1, "A", "height"), modify(2, "A", "color"), modify(3, "B", "height"),
     modify(4, "A", "height"),
   ]
-  expect verdicts_of(commands) == [:surviving, :overwritten(4), :surviving, :surviving, :surviving]
+  expect verdicts_of(rows) == [:surviving, :overwritten(4), :surviving, :surviving, :surviving]
 }
 
 test "an edit that was overwritten stays so when its object is deleted" {
-  commands = [create(0, "A"), modify(1, "A", "height"), modify(2, "A", "height"), delete(3, "A")]
-  expect verdicts_of(commands) == [:deleted(3), :overwritten(2), :deleted(3), :surviving]
+  rows = [create(0, "A"), modify(1, "A", "height"), modify(2, "A", "height"), delete(3, "A")]
+  expect verdicts_of(rows) == [:deleted(3), :overwritten(2), :deleted(3), :surviving]
 }
 
 test "an action that's undone harms nothing" {
-  commands = [modify(0, "A", "height"), modify(1, "A", "height"), delete(2, "A"), undo(3), undo(4)]
-  expect verdicts_of(commands) == [:surviving, :undone(4), :undone(3)]
+  rows = [modify(0, "A", "height"), modify(1, "A", "height"), delete(2, "A"), undo(3), undo(4)]
+  expect verdicts_of(rows) == [:surviving, :undone(4), :undone(3)]
 }
 
 test "an action that's undone and redone is judged by what happens afterward" {
-  start: List<Command> = [modify(0, "A", "height"), undo(1), redo(2)]
+  start: List<Row> = [modify(0, "A", "height"), undo(1), redo(2)]
   expect verdicts_of(start)[0] == :surviving
   expect verdicts_of(start + [undo(3)])[0] == :undone(3)
   expect verdicts_of(start + [modify(3, "A", "height")])[0] == :overwritten(3)
@@ -41,10 +41,8 @@ test "an undo never reaches back past the start of the log" {
 }
 
 test "using a name again doesn't bring back the old object's work" {
-  commands = [
-    create(0, "A"), delete(1, "A"), create(2, "A"), modify(3, "A", "color"), create(4, "A"),
-  ]
-  expect verdicts_of(commands)
+  rows = [create(0, "A"), delete(1, "A"), create(2, "A"), modify(3, "A", "color"), create(4, "A")]
+  expect verdicts_of(rows)
     == [:deleted(1), :surviving, :overwritten(4), :overwritten(4), :surviving]
 }
 
@@ -52,17 +50,15 @@ test "using a name again doesn't bring back the old object's work" {
 // level, and each copy lists the actions that went into it, with their fates so far.
 type Document = List<(Int, Fate)>
 
-fn applied(take document: Document, commands: [Command], position: Int) -> Document {
-  command = commands[position]
+fn applied(take document: Document, rows: [Row], position: Int) -> Document {
+  row = rows[position]
   for edit entry in document {
-    earlier = commands[entry.0]
-    if entry.1 != :surviving or earlier.verb == :delete or earlier.object != command.object {
-      continue
-    }
+    earlier = rows[entry.0]
+    if entry.1 != :surviving or earlier.verb == :delete or earlier.object != row.object { continue }
 
-    if command.verb == :delete {
+    if row.verb == :delete {
       entry.1 = :deleted
-    } else if command.verb == :create or earlier.property == command.property {
+    } else if row.verb == :create or earlier.property == row.property {
       entry.1 = :overwritten
     }
   }
@@ -74,24 +70,24 @@ fn applied(take document: Document, commands: [Command], position: Int) -> Docum
 test "the fates match those of an editor that copies its document at each step" (
   moves: List<Move>,
 ) {
-  commands = commands_of(moves)
+  rows = rows_of(moves)
   var versions: List<Document> = [[]]
   var current = 0
-  for position, command in commands {
-    match command.verb {
+  for position, row in rows {
+    match row.verb {
       :undo => current = max(current - 1, 0)
       :redo => current = min(current + 1, versions.size - 1)
       else => {
         versions.truncate(current + 1)
-        versions.push(applied(versions[current], commands, position))
+        versions.push(applied(versions[current], rows, position))
         current += 1
       }
     }
   }
 
-  verdicts = judge(commands, history.replay(commands).undone_by)
-  for position, command in commands {
-    if not command.verb.is_action() { continue }
+  verdicts = judge(rows, history.replay(rows).undone_by)
+  for position, row in rows {
+    if not row.verb.is_action() { continue }
     expected = versions[current].first_where(entry => entry.0 == position)?.1 else Fate.undone
     expect verdicts[position]?.fate() == expected
   }
@@ -102,9 +98,9 @@ test "undoing some actions and redoing them all changes no fate" (
   depth: u8,
   after: List<Move>,
 ) {
-  start = commands_of(before) + [create(0, "Slab")]
+  start = rows_of(before) + [create(0, "Slab")]
   count = Int(depth) % 4 + 1
   detour = List.filled(count, undo(0)) + List.filled(count, redo(0))
-  expect verdicts_of(start + detour + commands_of(after)[1..]).map(verdict => verdict.fate())
-    == verdicts_of(start + commands_of(after)[1..]).map(verdict => verdict.fate())
+  expect verdicts_of(start + detour + rows_of(after)[1..]).map(verdict => verdict.fate())
+    == verdicts_of(start + rows_of(after)[1..]).map(verdict => verdict.fate())
 }

@@ -1,6 +1,6 @@
 // Replays the undo stack, to find which action each undo and redo was about.
 import ./editor
-import ./log { Command, Verb }
+import ./log { Row, Verb }
 
 pub type History {
   pub readonly verbs: List<Verb> = [],
@@ -73,32 +73,32 @@ fn History.record(edit self, verb: Verb) {
   @parents.push(parent)
 }
 
-pub fn replay(commands: [Command]) -> History {
-  claim result.verbs == commands.map(command => command.verb)
-  claim every i, target in result.targets { target == editor.target(commands, i) }
-  claim every i, parent in result.parents { parent == editor.in_force(commands, i).last() }
+pub fn replay(rows: [Row]) -> History {
+  claim result.verbs == rows.map(row => row.verb)
+  claim every i, target in result.targets { target == editor.target(rows, i) }
+  claim every i, parent in result.parents { parent == editor.in_force(rows, i).last() }
 
   // An action is undone if, and only if, it isn't in force at the end.
-  claim every i, command in commands {
+  claim every i, row in rows {
     (result.undone_by[i] is not none)
-      == (command.verb.is_action() and not editor.in_force(commands, commands.size).has(i))
+      == (row.verb.is_action() and not editor.in_force(rows, rows.size).has(i))
   }
 
   var history = History {}
-  for now, command in commands {
-    spec state = editor.at(commands, now)
+  for now, row in rows {
+    spec state = editor.at(rows, now)
 
     // The stacks are the two halves of the editor's line, and their tops meet at `current`.
     invariant history.undoable == state.line[..state.current]
     invariant history.redoable.size == state.line.size - state.current
     invariant every i, action in history.redoable { action == state.line[state.line.size - 1 - i] }
-    invariant every i, target in history.targets { target == editor.target(commands, i) }
-    invariant every i, parent in history.parents { parent == editor.in_force(commands, i).last() }
+    invariant every i, target in history.targets { target == editor.target(rows, i) }
+    invariant every i, parent in history.parents { parent == editor.in_force(rows, i).last() }
     invariant every i, undo in history.undone_by {
-      (undo is not none) == (commands[i].verb.is_action() and not history.undoable.has(i))
+      (undo is not none) == (rows[i].verb.is_action() and not history.undoable.has(i))
     }
 
-    history.record(command.verb)
+    history.record(row.verb)
   }
 
   history

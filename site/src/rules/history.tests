@@ -1,4 +1,4 @@
-fn history_of(verbs: [Verb]) -> History { replay(verbs.map(verb => Command { at: 0, verb })) }
+fn history_of(verbs: [Verb]) -> History { replay(verbs.map(verb => Row { at: 0, verb })) }
 
 test "undos go back through the actions, and redos come forward again" {
   history = history_of([:create, :modify, :undo, :undo, :redo])

@@ -1,4 +1,4 @@
-// A command log, as the rest of the page sees it. A command is known by its position in the log.
+// A command log, as the rest of the page sees it. A row is known by its position in the log.
 import time
 import ./shape { Shape }
 
@@ -15,30 +15,30 @@ pub fn Verb.is_action(self) -> Bool {
 }
 
 // An undo or a redo has only its time and its verb, and only an edit has a property.
-pub data Command {
+pub data Row {
   at: Instant,
   verb: Verb,
   tool: Text = "",
   object: Text = "",
   property: Text = "",
   value: Text = "",
-  shape: Shape = [],  // The object's new outline, if this command changed it.
+  shape: Shape = [],  // The object's new outline, if this row changed it.
 }
 
-pub type Log { pub readonly commands: List<Command> }
-  claim not @commands.is_empty()
-  claim every i in 1..@commands.size { @commands[i - 1].at <= @commands[i].at }
+pub type Log { pub readonly rows: List<Row> }
+  claim not @rows.is_empty()
+  claim every i in 1..@rows.size { @rows[i - 1].at <= @rows[i].at }
 
-// Returns none if there are no commands, or if they aren't in order of time.
-pub fn Log.of(take commands: List<Command>) -> Log? {
+// Returns none if there are no rows, or if they aren't in order of time.
+pub fn Log.of(take rows: List<Row>) -> Log? {
   claim (result is none)
-    == (commands.is_empty() or any i in 1..commands.size { commands[i].at < commands[i - 1].at })
-  claim if result is some(log) { identical(log.commands, commands) }
+    == (rows.is_empty() or any i in 1..rows.size { rows[i].at < rows[i - 1].at })
+  claim if result is some(log) { identical(log.rows, rows) }
 
-  if commands.is_empty() { return none }
-  for i in 1..commands.size {
-    if commands[i].at < commands[i - 1].at { return none }
+  if rows.is_empty() { return none }
+  for i in 1..rows.size {
+    if rows[i].at < rows[i - 1].at { return none }
   }
 
-  Log { commands }
+  Log { rows }
 }

@@ -1,35 +1,35 @@
 // Short ways to write logs in tests. Times are in seconds.
-import ./log { Command, Log, Verb }
+import ./log { Row, Log, Verb }
 import ./steps { Step }
 
 // A gap of over five minutes is idle.
-pub fn steps_of(commands: [Command]) -> List<Step> {
-  steps.of(Log.of(commands) else panic("a test's log is in order"), 300_000)
+pub fn steps_of(rows: [Row]) -> List<Step> {
+  steps.of(Log.of(rows) else panic("a test's log is in order"), 300_000)
 }
 
-pub fn create(second: u32, object: Str, tool: Str = "Wall") -> Command {
-  Command { at: Int(second) * 1000, verb: :create, tool, object }
+pub fn create(second: u32, object: Str, tool: Str = "Wall") -> Row {
+  Row { at: Int(second) * 1000, verb: :create, tool, object }
 }
 
-pub fn modify(second: u32, object: Str, property: Str, tool: Str = "Move") -> Command {
-  Command { at: Int(second) * 1000, verb: :modify, tool, object, property }
+pub fn modify(second: u32, object: Str, property: Str, tool: Str = "Move") -> Row {
+  Row { at: Int(second) * 1000, verb: :modify, tool, object, property }
 }
 
-pub fn delete(second: u32, object: Str) -> Command {
-  Command { at: Int(second) * 1000, verb: :delete, tool: "Delete", object }
+pub fn delete(second: u32, object: Str) -> Row {
+  Row { at: Int(second) * 1000, verb: :delete, tool: "Delete", object }
 }
 
-pub fn undo(second: u32) -> Command { Command { at: Int(second) * 1000, verb: :undo } }
+pub fn undo(second: u32) -> Row { Row { at: Int(second) * 1000, verb: :undo } }
 
-pub fn redo(second: u32) -> Command { Command { at: Int(second) * 1000, verb: :redo } }
+pub fn redo(second: u32) -> Row { Row { at: Int(second) * 1000, verb: :redo } }
 
 // Reads a list such as "Wall 1, delete Wall 1, undo", in which a bare name is a creation. The log
 // begins by creating Slab, and the commands follow ten seconds apart.
-pub fn script(text: Str) -> List<Command> {
-  var commands: List<Command> = [create(0, "Slab")]
+pub fn script(text: Str) -> List<Row> {
+  var rows: List<Row> = [create(0, "Slab")]
   for word in text.split_text(", ") {
-    second = u32(commands.size * 10)
-    commands.push(match word {
+    second = u32(rows.size * 10)
+    rows.push(match word {
       "undo" => undo(second)
       "redo" => redo(second)
       else => if word.strip_prefix("delete ") is some(object) {
@@ -42,11 +42,11 @@ pub fn script(text: Str) -> List<Command> {
     })
   }
 
-  commands
+  rows
 }
 
 // Four walls are drawn six times under new numbers, and undone every time but the last.
-pub fn room() -> List<Command> {
+pub fn room() -> List<Row> {
   drafts = List.filled_by(6, draft => List.filled_by(4, i => "Wall {draft * 4 + i + 1}").join(", "))
   script(drafts.join(", undo, undo, undo, undo, "))
 }
@@ -72,19 +72,17 @@ pub table Pause | seconds: Int {
 pub data Move { pause: Pause, verb: Verb, tool: Tool, object: Object, property: Property }
 
 // A log always has a command, so this begins with one of its own.
-pub fn commands_of(moves: [Move]) -> List<Command> {
-  var commands: List<Command> = [create(0, "Roof")]
+pub fn rows_of(moves: [Move]) -> List<Row> {
+  var rows: List<Row> = [create(0, "Roof")]
   var at = 0
   for move in moves {
     at += move.pause.seconds * 1000
-    var command = Command { at, verb: move.verb }
-    if move.verb.is_action() {
-      (command.tool, command.object) = (move.tool.name, move.object.text)
-    }
+    var row = Row { at, verb: move.verb }
+    if move.verb.is_action() { (row.tool, row.object) = (move.tool.name, move.object.text) }
 
-    if move.verb == :modify { command.property = move.property.name }
-    commands.push(command)
+    if move.verb == :modify { row.property = move.property.name }
+    rows.push(row)
   }
 
-  commands
+  rows
 }

@@ -1,7 +1,7 @@
 // Works out what was in the model at any point in the log.
 import ./editor
-import ./log { Command, Verb }
-import ./steps { Step, commands_in, is_replay }
+import ./log { Row, Verb }
+import ./steps { Step, rows_in, is_replay }
 
 // `action` is the one that gave an object this form. A ghost is lost work that's already gone.
 pub data Figure { key action: Size, is_ghost: Bool }
@@ -13,35 +13,35 @@ pub fn figures(steps: [Step], traffic: [Passage?], by_shape: Bool) -> List<Figur
   var current = Map<Text, Size>()
   for action, is_in_force in actions_in_force(steps) {
     if not is_in_force { continue }
-    command = steps[action].command
-    if command.verb != :modify { _ = current.swap_remove(command.object) }
-    if gives_form(command, traffic[action], by_shape) { current[command.object] = action }
+    row = steps[action].row
+    if row.verb != :modify { _ = current.swap_remove(row.object) }
+    if gives_form(row, traffic[action], by_shape) { current[row.object] = action }
   }
 
   var found = List<Figure>()
   for action, step in steps {
-    if not gives_form(step.command, traffic[action], by_shape) { continue }
-    is_ghost = current.get(step.command.object) != action
+    if not gives_form(step.row, traffic[action], by_shape) { continue }
+    is_ghost = current.get(step.row.object) != action
     if step.is_lost() or not is_ghost { found.push(Figure { action, is_ghost }) }
   }
 
   found.sorted_by(figure => not figure.is_ghost)
 }
 
-fn gives_form(command: Command, passage: Passage?, by_shape: Bool) -> Bool {
-  if not by_shape { return makes_object(command, passage) }
-  command.verb != :delete and not command.shape.is_empty()
+fn gives_form(row: Row, passage: Passage?, by_shape: Bool) -> Bool {
+  if not by_shape { return makes_object(row, passage) }
+  row.verb != :delete and not row.shape.is_empty()
 }
 
 // Each creation makes an object, and so does an edit that brings one back.
-fn makes_object(command: Command, passage: Passage?) -> Bool {
-  command.verb == :create or (command.verb == :modify and passage is some(:came(_)))
+fn makes_object(row: Row, passage: Passage?) -> Bool {
+  row.verb == :create or (row.verb == :modify and passage is some(:came(_)))
 }
 
 fn actions_in_force(steps: [Step]) -> List<Bool> {
-  var in_force = steps.map(step => step.command.verb.is_action())
+  var in_force = steps.map(step => step.row.verb.is_action())
   for step in steps {
-    if step.target is some(action) { in_force[action] = step.command.verb == :redo }
+    if step.target is some(action) { in_force[action] = step.row.verb == :redo }
   }
 
   in_force
@@ -55,13 +55,13 @@ pub fn census(steps: [Step], traffic: [Passage?]) -> Census {
   var named = Set<Text>(), standing = Set<Text>()
   var ever = 0
   for action, is_in_force in actions_in_force(steps) {
-    command = steps[action].command
-    if not command.verb.is_action() { continue }
-    was_there = named.add(command.object) and command.verb != :create
-    is_made = makes_object(command, traffic[action])
+    row = steps[action].row
+    if not row.verb.is_action() { continue }
+    was_there = named.add(row.object) and row.verb != :create
+    is_made = makes_object(row, traffic[action])
     if was_there or is_made { ever += 1 }
-    if was_there or (is_in_force and is_made) { standing.add(command.object) }
-    if is_in_force and command.verb == :delete { standing.swap_remove(command.object) }
+    if was_there or (is_in_force and is_made) { standing.add(row.object) }
+    if is_in_force and row.verb == :delete { standing.swap_remove(row.object) }
   }
 
   Census { standing: standing.size, thrown_away: ever - standing.size }
@@ -70,13 +70,13 @@ pub fn census(steps: [Step], traffic: [Passage?]) -> Census {
 // A command may bring one object into the model, or take one out of it.
 pub type Passage = came(object: Text) | went(object: Text)
 
-// Whether `passage` is the whole of what the command at `position` did to the model's objects.
-pub spec fn tells(commands: [Command], position: Size, passage: Passage?) -> Bool {
-  require position < commands.size
+// Whether `passage` is the whole of what the row at `position` did to the model's objects.
+pub spec fn tells(rows: [Row], position: Size, passage: Passage?) -> Bool {
+  require position < rows.size
 
   every object: Text {
     (stood, still) =
-      (editor.stands(commands, object, position), editor.stands(commands, object, position + 1))
+      (editor.stands(rows, object, position), editor.stands(rows, object, position + 1))
     (passage == some(Passage.came(object))) == (still and not stood)
       and (passage == some(Passage.went(object))) == (stood and not still)
   }
@@ -85,10 +85,10 @@ pub spec fn tells(commands: [Command], position: Size, passage: Passage?) -> Boo
 // Returns what came or went at each step. An object is known by its name, and is in the model while
 // its latest action that's in force is a creation or an edit.
 pub fn passages(steps: [Step]) -> List<Passage?> {
-  spec commands = commands_in(steps)
+  spec rows = rows_in(steps)
   claim result.size == steps.size
   claim if is_replay(steps) {
-    every i, passage in result { tells(commands, i, passage) }
+    every i, passage in result { tells(rows, i, passage) }
   }
 
   var in_force = Map<Text, List<Verb>>()
@@ -98,28 +98,26 @@ pub fn passages(steps: [Step]) -> List<Passage?> {
 
     // Each object's list is its life in the editor, and an object with none hasn't been named yet.
     invariant if is_replay(steps) {
-      (every i in 0..position { tells(commands, i, found[i]) })
-        and (every object, known in in_force { known == editor.life(commands, object, position) })
-        and every done in commands[..position] {
+      (every i in 0..position { tells(rows, i, found[i]) })
+        and (every object, known in in_force { known == editor.life(rows, object, position) })
+        and every done in rows[..position] {
           not done.verb.is_action() or in_force.has(done.object)
         }
     }
 
-    proof editor.lives_go_on(commands, position)
-    proof if is_replay(steps)
-        and step.command.verb.is_action()
-        and not in_force.has(step.command.object) {
-      editor.life_begins(commands, position)
+    proof editor.lives_go_on(rows, position)
+    proof if is_replay(steps) and step.row.verb.is_action() and not in_force.has(step.row.object) {
+      editor.life_begins(rows, position)
     }
 
-    action = steps[step.target else position].command
+    action = steps[step.target else position].row
     if not action.verb.is_action() { continue }
 
     // An object that the log doesn't begin by creating was there already.
     at_first: List<Verb> = if action.verb == :create { [] } else { [:create] }
     edit verbs = in_force.get_or_insert(action.object, at_first)
     stood = verbs.last() is some(:create | :modify)
-    if step.command.verb == :undo { _ = verbs.pop() } else { verbs.push(action.verb) }
+    if step.row.verb == :undo { _ = verbs.pop() } else { verbs.push(action.verb) }
     stands = verbs.last() is some(:create | :modify)
     if stands and not stood { found[position] = Passage.came(action.object) }
     if stood and not stands { found[position] = Passage.went(action.object) }
@@ -134,7 +132,7 @@ pub data Bounds { left: F64, bottom: F64, right: F64, top: F64 }
 pub fn bounds(steps: [Step]) -> Bounds? {
   var found: Bounds? = none
   for step in steps {
-    for stroke in step.command.shape {
+    for stroke in step.row.shape {
       for point in stroke.points {
         (x, y) = (point.x, point.y)
         box = found else Bounds { left: x, bottom: y, right: x, top: y }

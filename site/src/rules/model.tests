@@ -1,9 +1,9 @@
-import ./log { Command }
-import ./logs { Move, commands_of, create, modify, script, steps_of, undo }
+import ./log { Row }
+import ./logs { Move, rows_of, create, modify, script, steps_of, undo }
 import ./shape
 
-fn outlined(command: Command, text: Str) -> Command {
-  Command { ..command, shape: shape.parse(text) else panic("that's a shape") }
+fn outlined(row: Row, text: Str) -> Row {
+  Row { ..row, shape: shape.parse(text) else panic("that's a shape") }
 }
 
 test "an object has the latest outline that's in force" {
@@ -25,38 +25,38 @@ data Document { drawn: List<Size>, objects: Set<Text> }
 
 // A plain editor keeps a whole copy of the document for each undo level. This returns what's drawn
 // after each command.
-fn plans(commands: [Command], by_shape: Bool) -> List<List<Size>> {
-  there_already = commands.map(command => command.object).filter(object => {
-    commands.first_where(first => first.object == object)?.verb is some(:modify | :delete)
+fn plans(rows: [Row], by_shape: Bool) -> List<List<Size>> {
+  there_already = rows.map(row => row.object).filter(object => {
+    rows.first_where(first => first.object == object)?.verb is some(:modify | :delete)
   })
 
   var versions: List<Document> = [Document { drawn: [], objects: Set.of(there_already) }]
   var current = 0
   var seen = List<List<Size>>()
-  for position, command in commands {
-    match command.verb {
+  for position, row in rows {
+    match row.verb {
       :undo => current = max(current - 1, 0)
       :redo => current = min(current + 1, versions.size - 1)
       else => {
-        has_outline = not command.shape.is_empty()
-        is_drawn = match command.verb {
+        has_outline = not row.shape.is_empty()
+        is_drawn = match row.verb {
           :create => has_outline or not by_shape
           :modify => if by_shape {
             has_outline
           } else {
-            not versions[current].objects.has(command.object)
+            not versions[current].objects.has(row.object)
           }
           else => false
         }
 
         var next = copy versions[current]
-        if is_drawn or command.verb != :modify {
-          next.drawn.retain(action => commands[action].object != command.object)
+        if is_drawn or row.verb != :modify {
+          next.drawn.retain(action => rows[action].object != row.object)
         }
 
         if is_drawn { next.drawn.push(position) }
-        if command.verb is :create | :modify { next.objects.add(command.object) }
-        if command.verb == :delete { next.objects.swap_remove(command.object) }
+        if row.verb is :create | :modify { next.objects.add(row.object) }
+        if row.verb == :delete { next.objects.swap_remove(row.object) }
         versions.truncate(current + 1)
         versions.push(next)
         current += 1
@@ -74,14 +74,11 @@ test "at each command, the plan has what an editor would show, over the ghosts o
   by_shape: Bool,
 ) {
   // Two of the three tools draw an outline.
-  commands = commands_of(moves).map(command => if command.tool is "pen" | "ruler" {
-    outlined(command, "line 0 0 1 1")
-  } else {
-    command
-  })
+  rows = rows_of(moves)
+    .map(row => if row.tool is "pen" | "ruler" { outlined(row, "line 0 0 1 1") } else { row })
 
-  all = steps_of(commands)
-  shown = plans(commands, by_shape)
+  all = steps_of(rows)
+  shown = plans(rows, by_shape)
   for position, standing in shown {
     ghosts = List.filled_by(position + 1, action => action).filter(action => {
       shown[action].has(action) and not standing.has(action) and all[action].fate() != :surviving
@@ -94,19 +91,19 @@ test "at each command, the plan has what an editor would show, over the ghosts o
 }
 
 test "the final design has each creation that survived, and no other" (moves: List<Move>) {
-  all = steps_of(commands_of(moves))
+  all = steps_of(rows_of(moves))
   found =
-    figures(all, passages(all), false).filter(figure => all[figure.action].command.verb == :create)
-  expect found.size == all.count(step => step.command.verb == :create)
+    figures(all, passages(all), false).filter(figure => all[figure.action].row.verb == :create)
+  expect found.size == all.count(step => step.row.verb == :create)
   for figure in found {
     expect figure.is_ghost == (all[figure.action].fate() != :surviving)
   }
 }
 
 test "every object with work that survived is counted as standing" (moves: List<Move>) {
-  all = steps_of(commands_of(moves))
-  kept = all.filter(step => step.fate() == :surviving and step.command.verb != :delete)
-  expect census(all, passages(all)).standing >= Set.of(kept.map(step => step.command.object)).size
+  all = steps_of(rows_of(moves))
+  kept = all.filter(step => step.fate() == :surviving and step.row.verb != :delete)
+  expect census(all, passages(all)).standing >= Set.of(kept.map(step => step.row.object)).size
 }
 
 fn counted(text: Str) -> (Int, Int) {

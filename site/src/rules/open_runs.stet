@@ -1,7 +1,7 @@
 // Finds the run that each creation continues, by rule 6, without looking at every run.
 import time
 import ./lineup { Lineup, Place, is_ahead }
-import ./log { Command, Instant }
+import ./log { Row, Instant }
 import ./lookout { Lookout }
 import ./model { Passage }
 import ./names { family }
@@ -100,7 +100,7 @@ fn OpenRuns.first_free(edit self, stem: Text, now: Instant) -> Size? {
 
 // Whether a creation could continue the run: it's recent and of the same family, and has no try of
 // another name standing.
-pub spec fn OpenRuns.fits(self, end: End, creation: Command) -> Bool {
+pub spec fn OpenRuns.fits(self, end: End, creation: Row) -> Bool {
   max(@clock, creation.at) - end.at <= 1_800_000
     and family(end.place.name) == family(creation.object)
     and every name: Text {
@@ -109,12 +109,12 @@ pub spec fn OpenRuns.fits(self, end: End, creation: Command) -> Bool {
 }
 
 // When an object went, as the creation at `position` sees it.
-pub spec fn OpenRuns.went(self, name: Text, creation: Command, position: Size) -> Int {
+pub spec fn OpenRuns.went(self, name: Text, creation: Row, position: Size) -> Int {
   if name == creation.object { position } else { @lineup.gone.get(name) else 0 }
 }
 
 // Whether `found` is the best of the runs that fit, or is none because none does.
-pub spec fn OpenRuns.is_best(self, found: Size?, creation: Command, position: Size) -> Bool {
+pub spec fn OpenRuns.is_best(self, found: Size?, creation: Row, position: Size) -> Bool {
   run = found else return every _, other in @ends { not @fits(other, creation) }
   @ends.get(run) is some(end) and @fits(end, creation) and every _, other in @ends {
     if @fits(other, creation) {
@@ -128,7 +128,7 @@ pub spec fn OpenRuns.is_best(self, found: Size?, creation: Command, position: Si
 pub spec fn is_added(
   before: OpenRuns,
   run: Size,
-  creation: Command,
+  creation: Row,
   position: Size,
   after: OpenRuns,
 ) -> Bool {
@@ -151,7 +151,7 @@ pub spec fn is_added(
 
 // Adds a creation to the run that it continues, and returns that. If there's none, it starts a run
 // with the number `unused`.
-pub fn OpenRuns.add(edit self, creation: Command, position: Size, unused: Size) -> Size? {
+pub fn OpenRuns.add(edit self, creation: Row, position: Size, unused: Size) -> Size? {
   claim (old self).is_best(result, creation, position)
   claim is_added(old self, result else unused, creation, position, self)
 

@@ -7,11 +7,11 @@ import ./totals { Tally }
 pub data Score { tool: Text, time: Tally = Tally {}, actions: Tally = Tally {} }
 
 spec fn time_spent(steps: [Step], tool: Str, fate: Fate) -> Int {
-  steps.sum(step => if step.command.tool == tool and step.fate() == fate { step.work } else { 0 })
+  steps.sum(step => if step.row.tool == tool and step.fate() == fate { step.work } else { 0 })
 }
 
 spec fn uses(steps: [Step], tool: Str, fate: Fate) -> Int {
-  steps.count(step => step.command.tool == tool and step.fate() == fate)
+  steps.count(step => step.row.tool == tool and step.fate() == fate)
 }
 
 spec fn time_lost(steps: [Step], tool: Str) -> Int {
@@ -21,7 +21,7 @@ spec fn time_lost(steps: [Step], tool: Str) -> Int {
 }
 
 spec fn is_used(steps: [Step], tool: Str) -> Bool {
-  steps.any(step => step.verdict is not none and step.command.tool == tool)
+  steps.any(step => step.verdict is not none and step.row.tool == tool)
 }
 
 // A score has all of its own tool's actions, and no others.
@@ -49,7 +49,7 @@ pub fn rank(steps: [Step]) -> List<Score> {
 
   // No tool escapes the ranking, none is made up, and none is in it twice.
   claim every step in steps {
-    step.verdict is none or any score in result { score.tool == step.command.tool }
+    step.verdict is none or any score in result { score.tool == step.row.tool }
   }
 
   claim every score in result { is_used(steps, score.tool) }
@@ -67,18 +67,18 @@ fn scores_by_tool(steps: [Step]) -> Map<Text, Score> {
   claim every tool, score in result { score.tool == tool and is_fair(score, steps) }
   claim every tool, _ in result { is_used(steps, tool) }
   claim result.values().sum(blame) == steps.sum(step => step.time_lost())
-  claim every step in steps { step.verdict is none or result.has(step.command.tool) }
+  claim every step in steps { step.verdict is none or result.has(step.row.tool) }
 
   var scores = Map<Text, Score>()
   for at, step in steps {
     invariant every tool, score in scores { score.tool == tool and is_fair(score, steps[..at]) }
     invariant every tool, _ in scores { is_used(steps, tool) }
     invariant every tool: Text { scores.has(tool) or is_fair(Score { tool }, steps[..at]) }
-    invariant every done in steps[..at] { done.verdict is none or scores.has(done.command.tool) }
+    invariant every done in steps[..at] { done.verdict is none or scores.has(done.row.tool) }
     invariant scores.values().sum(blame) == steps[..at].sum(done => done.time_lost())
 
     fate = step.fate() else continue
-    edit score = scores.get_or_insert(step.command.tool, Score { tool: step.command.tool })
+    edit score = scores.get_or_insert(step.row.tool, Score { tool: step.row.tool })
     score.time.add(fate, step.work)
     score.actions.add(fate, 1)
   }

@@ -1,4 +1,4 @@
-import ./logs { Move, commands_of, create, delete, modify, steps_of, undo }
+import ./logs { Move, rows_of, create, delete, modify, steps_of, undo }
 
 test "tools are ranked by time lost, and not by time spent or by actions lost" {
   ranked = rank(steps_of([
@@ -17,7 +17,7 @@ test "a tool isn't blamed for the lunch before it was used" {
 }
 
 test "the tools' losses add up to the log's" (moves: List<Move>) {
-  all = steps_of(commands_of(moves))
+  all = steps_of(rows_of(moves))
   expect rank(all).sum(score => score.time.lost()) == totals.of(all).time.lost()
   expect rank(all).sum(score => score.actions.lost()) == all.count(step => step.is_lost())
 }

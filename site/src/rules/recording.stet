@@ -1,7 +1,7 @@
 // Reads a volunteer's log from CSV.
 import csv
 import time
-import ./log { Command, Instant, Log, Verb }
+import ./log { Row, Instant, Log, Verb }
 import ./shape
 
 // Times are shown on the architect's own clock, which is `utc_offset` minutes ahead of UTC.
@@ -25,36 +25,36 @@ fn read_rows(name: Str, text: Str) -> Recording {
   if not reader.next() { fail Unreadable { line: 1, reason: "the file is empty" } }
   header = read_header(reader.row, reader.line)
 
-  var commands = List<Command>()
+  var rows = List<Row>()
   var first_zone: time.Offset? = none
   var latest_zone: time.Offset = 0
   while reader.next() {
     if reader.row.all(cell => cell.is_blank()) { continue }
-    row = Row { header, cells: reader.row, line: reader.line }
-    if row.has_several_commands(separator) {
-      fail row.problem("a quote runs on into a later command")
+    record = Record { header, cells: reader.row, line: reader.line }
+    if record.has_several_commands(separator) {
+      fail record.problem("a quote runs on into a later command")
     }
 
     // A time with no zone takes the nearest above it or, if there's none, the first below.
-    (written, zone) = row.time()
+    (written, zone) = record.time()
     if zone is some(offset) {
       if first_zone is none {
         first_zone = offset
-        for edit earlier in commands { earlier.at = row.in_zone(earlier.at, offset) }
+        for edit earlier in rows { earlier.at = record.in_zone(earlier.at, offset) }
       }
 
       latest_zone = offset
     }
 
-    at = if zone is none { row.in_zone(written, latest_zone) } else { written }
-    if commands.last() is some(before) and at < before.at {
-      fail row.problem("its time is earlier than the line before")
+    at = if zone is none { record.in_zone(written, latest_zone) } else { written }
+    if rows.last() is some(before) and at < before.at {
+      fail record.problem("its time is earlier than the line before")
     }
 
-    commands.push(row.command(at))
+    rows.push(record.row(at))
   }
 
-  log = Log.of(commands) else fail Unreadable { line: 1, reason: "no commands follow the header" }
+  log = Log.of(rows) else fail Unreadable { line: 1, reason: "no commands follow the header" }
   Recording { name, log, utc_offset: first_zone else 0 }
 }
 
@@ -79,24 +79,24 @@ fn read_header(cells: [Text], line: Int) -> Header {
   Header { columns, size: cells.size }
 }
 
-type Row { header: read Header, cells: [Text], line: Int }
+type Record { header: read Header, cells: [Text], line: Int }
 
-fn Row.problem(self, reason: Str) -> Unreadable { Unreadable { line: @line, reason } }
+fn Record.problem(self, reason: Str) -> Unreadable { Unreadable { line: @line, reason } }
 
 // A row may stop early, as an undo's often does.
-fn Row.cell(self, name: Str) -> Str {
+fn Record.cell(self, name: Str) -> Str {
   column = @header.columns.get(name) else return ""
   if column < @cells.size { @cells[column].trim() } else { "" }
 }
 
-fn Row.required(self, name: Str) -> Str {
+fn Record.required(self, name: Str) -> Str {
   if @cell(name).is_empty() { fail @problem("it has no {name}") }
   @cell(name)
 }
 
 // A quoted cell may have several lines, as a note does. But so does all that lies between a quote
 // that's left open and a later inch mark, and then more than one line has a time and an action.
-fn Row.has_several_commands(self, separator: csv.Separator) -> Bool {
+fn Record.has_several_commands(self, separator: csv.Separator) -> Bool {
   if not @cells.any(cell => cell.has('\n') or cell.has('\r')) { return false }
   lines = @cells.join("{Char(separator)}").replace("\r", "\n").lines()
   lines.count(line => @is_command(line.split(separator).list())) > 1
@@ -104,7 +104,7 @@ fn Row.has_several_commands(self, separator: csv.Separator) -> Bool {
 
 // Looks for a time and an action that are as far apart as the header has them. Both may have been
 // pushed along, by a separator in the cell with the stray quote.
-fn Row.is_command(self, cells: [Str]) -> Bool {
+fn Record.is_command(self, cells: [Str]) -> Bool {
   distance = @header.columns["action"] - @header.columns["time"]
   for i, cell in cells {
     action = cells.get(i + distance) else continue
@@ -115,14 +115,14 @@ fn Row.is_command(self, cells: [Str]) -> Bool {
   false
 }
 
-fn Row.time(self) -> (Instant, time.Offset?) {
+fn Record.time(self) -> (Instant, time.Offset?) {
   written = @required("time")
   parse_time(written)
     else fail @problem("“{written.first_bytes(40)}” isn't a time such as 2027-01-04 09:30:00")
 }
 
 // Moves a time that was read as UTC to the same reading of a clock in `zone`.
-fn Row.in_zone(self, as_utc: Instant, zone: time.Offset) -> Instant {
+fn Record.in_zone(self, as_utc: Instant, zone: time.Offset) -> Instant {
   Instant.of(as_utc - zone * 60_000) else fail @problem("a time falls outside the years 0 to 9999")
 }
 
@@ -147,7 +147,7 @@ table verb_named(word: Str) -> Verb? {
   else     => none
 }
 
-fn Row.command(self, at: Instant) -> Command {
+fn Record.row(self, at: Instant) -> Row {
   if @cells.size > @header.size and @cells[@header.size..].any(cell => not cell.is_blank()) {
     fail @problem("it has more cells than the header")
   }
@@ -155,9 +155,9 @@ fn Row.command(self, at: Instant) -> Command {
   word = @required("action")
   verb = verb_named(word.lower_ascii())
     else fail @problem("“{word.first_bytes(40)}” isn't create, edit, delete, undo or redo")
-  if not verb.is_action() { return Command { at, verb } }
+  if not verb.is_action() { return Row { at, verb } }
 
-  var command = Command {
+  var row = Row {
     at,
     verb,
     tool: @required("tool"),
@@ -169,8 +169,8 @@ fn Row.command(self, at: Instant) -> Command {
   if verb == :modify {
     // If a log doesn't say what an edit changed, the best guess is that each tool changes one
     // thing.
-    command.property = if @cell("property").is_empty() { @cell("tool") } else { @cell("property") }
+    row.property = if @cell("property").is_empty() { @cell("tool") } else { @cell("property") }
   }
 
-  command
+  row
 }

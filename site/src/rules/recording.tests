@@ -1,4 +1,4 @@
-import ./logs { Move, commands_of }
+import ./logs { Move, rows_of }
 
 const header = "time,action,tool,object,property,value,shape\n"
 
@@ -20,25 +20,18 @@ test "a log is read with its times, its zone and its short rows" {
       """,
   )
   expect recording.utc_offset == 60
-  expect recording.log.commands == [
-    Command { at: 1000, verb: :create, tool: "Wall", object: "Wall, north" },
-    Command {
-      at: 2500,
-      verb: :modify,
-      tool: "Stretch",
-      object: "A",
-      property: "height",
-      value: "3 m",
-    },
-    Command { at: 3000, verb: :modify, tool: "Move", object: "A", property: "Move" },
-    Command { at: 3000, verb: :undo },
+  expect recording.log.rows == [
+    Row { at: 1000, verb: :create, tool: "Wall", object: "Wall, north" },
+    Row { at: 2500, verb: :modify, tool: "Stretch", object: "A", property: "height", value: "3 m" },
+    Row { at: 3000, verb: :modify, tool: "Move", object: "A", property: "Move" },
+    Row { at: 3000, verb: :undo },
   ]
 }
 
 test "columns are found by name, between semicolons too" {
   recording =
     read("log", "Object;user;Tool;ACTION;Time\r\nA;kim;Erase;delete;1970-01-01 00:00:00\r\n")
-  expect recording.log.commands == [Command { at: 0, verb: :delete, tool: "Erase", object: "A" }]
+  expect recording.log.rows == [Row { at: 0, verb: :delete, tool: "Erase", object: "A" }]
 }
 
 test "a file that isn't a log is refused" {
@@ -76,24 +69,26 @@ table Separator | text: Str {
 }
 
 // Writes a log as a volunteer might, with no help from the reader. The first row is the header.
-fn rows_of(commands: [Command]) -> List<List<Text>> {
+fn table_of(rows: [Row]) -> List<List<Text>> {
   header_row: List<Text> = ["time", "action", "tool", "object", "property", "value"]
-  [header_row] + commands.map(command => {
-    action = if command.verb == :modify { "edit" } else { command.verb.name }
+  [header_row] + rows.map(row => {
+    action = if row.verb == :modify { "edit" } else { row.verb.name }
     cells: List<Text> = [
-      "{Moment.from_ms(command.at)}",
+      "{Moment.from_ms(row.at)}",
       action,
-      command.tool,
-      command.object,
-      command.property,
-      command.value,
+      row.tool,
+      row.object,
+      row.property,
+      row.value,
     ]
     cells
   })
 }
 
-fn file_of(rows: [List<Text>], separator: Str) -> Text {
-  rows.map(row => row.map(cell => "\"{cell.replace(`"`, `""`)}\"").join(separator)).join("\n")
+fn file_of(records: [List<Text>], separator: Str) -> Text {
+  records
+    .map(record => record.map(cell => "\"{cell.replace(`"`, `""`)}\"").join(separator))
+    .join("\n")
 }
 
 test "a log reads back command for command, whatever its separator and its order of columns" (
@@ -102,15 +97,12 @@ test "a log reads back command for command, whatever its separator and its order
   turns: u8,
   value: Text,
 ) {
-  commands = commands_of(moves).map(command => if command.verb == :modify {
-    Command { ..command, value: "<{value}>" }
-  } else {
-    command
-  })
+  rows = rows_of(moves)
+    .map(row => if row.verb == :modify { Row { ..row, value: "<{value}>" } } else { row })
 
   first = Int(turns) % 6
-  rows = rows_of(commands).map(row => row[first..] + row[..first])
-  expect read("log", file_of(rows, separator.text)).log.commands == commands
+  records = table_of(rows).map(record => record[first..] + record[..first])
+  expect read("log", file_of(records, separator.text)).log.rows == rows
 }
 
 table Zone | text: Str | minutes: Int {
@@ -121,24 +113,24 @@ table Zone | text: Str | minutes: Int {
 }
 
 test "a log's times are the same, whichever rows leave out a zone that they'd take anyway" (
-  rows: List<(Move, Zone?)>,
+  records: List<(Move, Zone?)>,
   first: Zone?,
 ) {
-  commands = commands_of(rows.map(row => row.0))
-  given = [first] + rows.map(row => row.1)
+  rows = rows_of(records.map(record => record.0))
+  given = [first] + records.map(record => record.1)
   zones = List.filled_by(given.size, i => {
     above = given[..i + 1].filter_map(zone => zone).last()
     above else given[i..].filter_map(zone => zone).first() else Zone.utc
   })
 
-  var lines = rows_of(commands)
-  for i, command in commands {
-    on_the_clock = "{Moment.from_ms(command.at + zones[i].minutes * 60_000)}"
+  var lines = table_of(rows)
+  for i, row in rows {
+    on_the_clock = "{Moment.from_ms(row.at + zones[i].minutes * 60_000)}"
     lines[i + 1][0] = on_the_clock.replace("Z", given[i]?.text else "")
   }
 
   recording = read("log", file_of(lines, ","))
-  expect recording.log.commands == commands and recording.utc_offset == zones[0].minutes
+  expect recording.log.rows == rows and recording.utc_offset == zones[0].minutes
 }
 
 test "a time is checked in the zone that it takes" {
@@ -157,43 +149,43 @@ test "one bad line refuses the whole log, wherever it is" (
   fault: Fault,
   after: List<Move>,
 ) {
-  var rows = rows_of(commands_of(before + after))
+  var records = table_of(rows_of(before + after))
   position = before.size + 2
-  at = commands_of(before)[before.size].at
-  good = rows_of([Command { at, verb: :delete, tool: "Delete", object: "Roof" }])[1]
-  rows.insert(position, good)
-  expect problem_with(file_of(rows, ",")) == "none"
+  at = rows_of(before)[before.size].at
+  good = table_of([Row { at, verb: :delete, tool: "Delete", object: "Roof" }])[1]
+  records.insert(position, good)
+  expect problem_with(file_of(records, ",")) == "none"
 
   match fault {
-    :no_time => rows[position][0] = ""
-    :no_such_day => rows[position][0] = "2027-02-30 09:00:00"
-    :out_of_order => rows[position][0] = "{Moment.from_ms(at - 1)}"
-    :no_action => rows[position][1] = "undone"
-    :no_tool => rows[position][2] = " "
-    :no_object => rows[position][3] = ""
-    :extra_cell => rows[position].push("undo")
+    :no_time => records[position][0] = ""
+    :no_such_day => records[position][0] = "2027-02-30 09:00:00"
+    :out_of_order => records[position][0] = "{Moment.from_ms(at - 1)}"
+    :no_action => records[position][1] = "undone"
+    :no_tool => records[position][2] = " "
+    :no_object => records[position][3] = ""
+    :extra_cell => records[position].push("undo")
   }
 
-  expect problem_with(file_of(rows, ",")).starts_with("{position + 1}: ")
+  expect problem_with(file_of(records, ",")).starts_with("{position + 1}: ")
 }
 
 test "a quote that's left open can't swallow the undo on the next line" {
-  rows = """
+  records = """
     2027-01-04 09:00:00,create,Wall,"Wall, north
     2027-01-04 09:00:05,undo
     2027-01-04 09:00:10,create,Wall,"Wall, south"
     """
-  expect problem_with(header + rows).starts_with("4: it isn't valid CSV")
+  expect problem_with(header + records).starts_with("4: it isn't valid CSV")
 }
 
 test "an inch mark on a later line doesn't close a quote that was left open" {
-  rows = """
+  records = """
     2027-01-04 09:00:00,edit,Text,Note 1,text,"see plan
     2027-01-04 09:00:05,undo
     2027-01-04 09:00:10,edit,Properties,Wall 1,height,96"
     2027-01-04 09:00:15,create,Wall,Wall 2
     """
-  expect problem_with(header + rows) == "2: a quote runs on into a later command"
+  expect problem_with(header + records) == "2: a quote runs on into a later command"
 
   names_first = """
     object,time,action,tool
@@ -220,44 +212,37 @@ test "no line is lost between two stray quotes, wherever they are" (
   opening: Spot,
   closing: Spot,
 ) {
-  commands = commands_of(moves)
+  rows = rows_of(moves)
   first = Int(turns) % 6
-  var rows = rows_of(commands).map(row => row[first..] + row[..first])
+  var records = table_of(rows).map(record => record[first..] + record[..first])
   for (spot, before, after) in [(opening, `"`, ""), (closing, "", `"`)] {
-    edit cell = rows[1 + Int(spot.row) % commands.size][Int(spot.column) % 6]
+    edit cell = records[1 + Int(spot.row) % rows.size][Int(spot.column) % 6]
     cell = "{before}{cell}{after}"
   }
 
-  text = rows.map(row => row.join(separator.text)).join(line_end.text)
+  text = records.map(record => record.join(separator.text)).join(line_end.text)
   recording = read("log", text) catch _ { return }
-  expect recording.log.commands.map(command => command.at) == commands.map(command => command.at)
+  expect recording.log.rows.map(row => row.at) == rows.map(row => row.at)
 }
 
 test "a note may have several lines, even with a time or an action's name on one" {
   note =
     each("Printed\n2027-01-04 09:00:00", "Stair:\r\nredo", "2027-01-04 09:00:00\ndelete, or keep")
   first = each(0..6)
-  command = Command {
-    at: 0,
-    verb: :modify,
-    tool: "Edit",
-    object: "A",
-    property: "text",
-    value: note,
-  }
+  row = Row { at: 0, verb: :modify, tool: "Edit", object: "A", property: "text", value: note }
 
-  rows = rows_of([command]).map(row => row[first..] + row[..first])
-  expect read("log", file_of(rows, ",")).log.commands == [command]
+  records = table_of([row]).map(record => record[first..] + record[..first])
+  expect read("log", file_of(records, ",")).log.rows == [row]
 }
 
 test "a file from Excel or an old Mac is read" {
   text = "{header}1970-01-01 00:00:01,undo\n1970-01-01 00:00:02,redo\n"
-  expect read("log", each("\u{feff}{text}", text.replace("\n", "\r"))).log.commands
-    == [Command { at: 1000, verb: :undo }, Command { at: 2000, verb: :redo }]
+  expect read("log", each("\u{feff}{text}", text.replace("\n", "\r"))).log.rows
+    == [Row { at: 1000, verb: :undo }, Row { at: 2000, verb: :redo }]
 }
 
 test "a header with a great many columns doesn't slow every row" {
-  rows = "1970-01-01 00:00:01,edit,Move,A\n".repeat(50_000)
-  expect read("log", "time,action,tool,object{",".repeat(500_000)}\n{rows}").log.commands.size
+  records = "1970-01-01 00:00:01,edit,Move,A\n".repeat(50_000)
+  expect read("log", "time,action,tool,object{",".repeat(500_000)}\n{records}").log.rows.size
     == 50_000
 }

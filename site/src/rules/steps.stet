@@ -1,13 +1,13 @@
-// Joins each command to its fate and its time. Everything that the page shows comes from these.
+// Joins each row to its fate and its time. Everything that the page shows comes from these.
 import ./editor
 import ./fates { Fate, Verdict }
 import ./history
-import ./log { Command, Log }
+import ./log { Row, Log }
 
 pub type Millis = Int where it >= 0
 
 pub data Step {
-  command: Command,
+  row: Row,
   verdict: Verdict?,
   target: Size?,  // The action that an undo or a redo was about.
   parent: Size?,  // The newest action that was in force just before this command.
@@ -42,13 +42,13 @@ pub spec fn Step.time_lost(self) -> Int {
   if @fate() is some(:undone | :overwritten | :deleted) { @work } else { 0 }
 }
 
-pub spec fn commands_in(steps: [Step]) -> [Command] { steps.map(step => step.command) }
+pub spec fn rows_in(steps: [Step]) -> [Row] { steps.map(step => step.row) }
 
 // Whether these are a log's steps: they're in order, and each undo and redo has its true target.
 pub spec fn is_replay(steps: [Step]) -> Bool {
-  (every i in 0..steps.size { steps[i].target == editor.target(commands_in(steps), i) })
+  (every i in 0..steps.size { steps[i].target == editor.target(rows_in(steps), i) })
     and every j in 0..steps.size {
-      every i in 0..j { steps[i].command.at <= steps[j].command.at }
+      every i in 0..j { steps[i].row.at <= steps[j].row.at }
     }
 }
 
@@ -57,28 +57,28 @@ pub spec fn is_replay(steps: [Step]) -> Bool {
 pub fn of(log: Log, idle_limit: Millis) -> List<Step> {
   claim never panics
   claim terminates
-  claim result.size == log.commands.size
-  claim every i, step in result { identical(step.command, log.commands[i]) }
-  claim every step in result { (step.verdict is not none) == step.command.verb.is_action() }
-  spec undone_by = history.replay(log.commands).undone_by
+  claim result.size == log.rows.size
+  claim every i, step in result { identical(step.row, log.rows[i]) }
+  claim every step in result { (step.verdict is not none) == step.row.verb.is_action() }
+  spec undone_by = history.replay(log.rows).undone_by
   claim every i, step in result {
-    if step.verdict is some(verdict) { fates.is_fair(log.commands, undone_by, i, verdict) }
+    if step.verdict is some(verdict) { fates.is_fair(log.rows, undone_by, i, verdict) }
   }
 
   // Each undo and redo takes the action that an editor would. The fates go by what that leaves in
   // force, and an action that's undone names the last undo or redo to touch it.
-  spec in_force = editor.in_force(log.commands, log.commands.size)
-  claim every i, step in result { step.target == editor.target(log.commands, i) }
-  claim identical(commands_in(result), log.commands) and is_replay(result)
-  claim every i, step in result { step.parent == editor.in_force(log.commands, i).last() }
+  spec in_force = editor.in_force(log.rows, log.rows.size)
+  claim every i, step in result { step.target == editor.target(log.rows, i) }
+  claim identical(rows_in(result), log.rows) and is_replay(result)
+  claim every i, step in result { step.parent == editor.in_force(log.rows, i).last() }
   claim every i, step in result {
-    (undone_by[i] is not none) == (step.command.verb is not :undo | :redo and not in_force.has(i))
+    (undone_by[i] is not none) == (step.row.verb is not :undo | :redo and not in_force.has(i))
   }
 
   claim every i, step in result {
     if step.verdict is some(:undone(by)) {
       i < by < result.size
-        and result[by].command.verb == :undo
+        and result[by].row.verb == :undo
         and result[by].target == i
         and every later in by + 1..result.size { result[later].target != i }
     }
@@ -86,11 +86,11 @@ pub fn of(log: Log, idle_limit: Millis) -> List<Step> {
 
   // No tool gets credit for work on an object that isn't in the final design.
   claim every i, step in result {
-    if step.verdict == some(Verdict.surviving) and step.command.verb != :delete {
-      editor.stands(log.commands, step.command.object, log.commands.size)
+    if step.verdict == some(Verdict.surviving) and step.row.verb != :delete {
+      editor.stands(log.rows, step.row.object, log.rows.size)
     }
   } by {
-    editor.stands_until_deleted(log.commands, i, log.commands.size)
+    editor.stands_until_deleted(log.rows, i, log.rows.size)
   }
 
   // A creation that survives stands beside the earlier work that does.
@@ -98,38 +98,37 @@ pub fn of(log: Log, idle_limit: Millis) -> List<Step> {
     every i, earlier in result[..j] {
       if earlier.verdict == some(Verdict.surviving)
           and later.verdict == some(Verdict.surviving)
-          and earlier.command.verb != :delete
-          and later.command.verb == :create {
-        earlier.command.object != later.command.object
-          and editor.stands(log.commands, earlier.command.object, j + 1)
+          and earlier.row.verb != :delete
+          and later.row.verb == :create {
+        earlier.row.object != later.row.object
+          and editor.stands(log.rows, earlier.row.object, j + 1)
       }
     }
   } by {
-    editor.stood_all_along(log.commands, i, j)
+    editor.stood_all_along(log.rows, i, j)
   }
 
   claim every step in result { step.work <= idle_limit }
   claim result[0].work == 0 and result[0].idle == 0
   claim every i in 1..result.size {
-    gap = log.commands[i].at - log.commands[i - 1].at
+    gap = log.rows[i].at - log.rows[i - 1].at
     (result[i].work, result[i].idle) == if gap > idle_limit { (0, gap) } else { (gap, 0) }
   }
 
   // The steps share out the time from the first command to the last.
-  claim result.sum(step => step.work + step.idle)
-    == log.commands[log.commands.size - 1].at - log.commands[0].at
+  claim result.sum(step => step.work + step.idle) == log.rows[log.rows.size - 1].at - log.rows[0].at
 
-  replayed = history.replay(log.commands)
-  verdicts = fates.judge(log.commands, replayed.undone_by)
+  replayed = history.replay(log.rows)
+  verdicts = fates.judge(log.rows, replayed.undone_by)
   var steps = List<Step>()
-  for i, command in log.commands {
+  for i, row in log.rows {
     invariant steps.sum(step => step.work + step.idle)
-      == log.commands[max(i - 1, 0)].at - log.commands[0].at
+      == log.rows[max(i - 1, 0)].at - log.rows[0].at
 
-    gap = if i == 0 { 0 } else { command.at - log.commands[i - 1].at }
+    gap = if i == 0 { 0 } else { row.at - log.rows[i - 1].at }
     idle = if gap > idle_limit { gap } else { 0 }
     steps.push(Step {
-      command,
+      row,
       verdict: verdicts[i],
       target: replayed.targets[i],
       parent: replayed.parents[i],

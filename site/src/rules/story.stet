@@ -16,7 +16,7 @@ pub fn of(steps: [Step], action: Size) -> List<Episode> {
     if steps[position].target != action { continue }
     episodes.push(Episode {
       position,
-      turn: if steps[position].command.verb == :undo { :undone } else { :redone },
+      turn: if steps[position].row.verb == :undo { :undone } else { :redone },
     })
   }
 

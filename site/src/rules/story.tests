@@ -1,4 +1,4 @@
-import ./logs { Move, commands_of, create, delete, redo, steps_of, undo }
+import ./logs { Move, rows_of, create, delete, redo, steps_of, undo }
 
 test "a story has each undo and redo, and then the end" {
   episodes = of(steps_of([create(0, "A"), undo(1), redo(2), delete(3, "A")]), 0)
@@ -12,7 +12,7 @@ test "a story can go on after the end" {
 }
 
 test "a story is in order, and has the command that decided the fate" (moves: List<Move>) {
-  all = steps_of(commands_of(moves))
+  all = steps_of(rows_of(moves))
   for action, step in all {
     positions = of(all, action).map(episode => episode.position)
     expect positions == positions.sorted()

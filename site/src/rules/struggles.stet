@@ -1,11 +1,11 @@
 // Groups repeated attempts at one result into struggles.
 import ./editor
 import ./fates { Verdict }
-import ./log { Command, Instant, Log, Verb }
+import ./log { Row, Instant, Log, Verb }
 import ./model { Passage }
 import ./names { family }
 import ./open_runs { OpenRuns, patience_minutes }
-import ./steps { Millis, Step, commands_in, is_replay }
+import ./steps { Millis, Step, rows_in, is_replay }
 import ./tries
 
 part struggles_proof
@@ -39,7 +39,7 @@ pub fn Struggle.survivor(self, steps: [Step]) -> Size? {
   @attempts.find_last_where(attempt => steps[attempt].fate() == :surviving)
 }
 
-// Whether the object went out of the model before the command at `now`, and hasn't come back.
+// Whether the object went out of the model before the row at `now`, and hasn't come back.
 spec fn is_gone(passages: [Passage?], object: Text, now: Size) -> Bool {
   require now <= passages.size
 
@@ -56,7 +56,7 @@ spec fn is_gone(passages: [Passage?], object: Text, now: Size) -> Bool {
 // struggle.
 spec fn is_retry(steps: [Step], passages: [Passage?], earlier: Size, later: Size) -> Bool {
   if not (earlier < later < steps.size and later < passages.size) { return false }
-  (before, after) = (steps[earlier].command, steps[later].command)
+  (before, after) = (steps[earlier].row, steps[later].row)
   if after.at - before.at > patience_minutes * 60_000 or before.verb != after.verb { return false }
 
   match after.verb {
@@ -79,12 +79,12 @@ spec fn share_nothing(all: [List<Size>]) -> Bool {
   }
 }
 
-spec fn are_apart(commands: [Command], attempts: [Size]) -> Bool {
+spec fn are_apart(rows: [Row], attempts: [Size]) -> Bool {
   every j, later in attempts {
     every earlier in attempts[..j] {
-      earlier < later < commands.size
-        and (commands[earlier].object == commands[later].object
-          or not editor.stands(commands, commands[earlier].object, later + 1))
+      earlier < later < rows.size
+        and (rows[earlier].object == rows[later].object
+          or not editor.stands(rows, rows[earlier].object, later + 1))
     }
   }
 }
@@ -95,14 +95,14 @@ pub fn find(steps: [Step]) -> List<Struggle> {
   claim every struggle in result { is_run(steps, passages, struggle.attempts) }
 
   // Given a log's steps, it finds every struggle that rules 5 and 6 give, and no other.
-  spec commands = commands_in(steps)
+  spec rows = rows_in(steps)
   claim if is_replay(steps) {
-    result.map(struggle => struggle.attempts) == tries.struggles_in(commands)
+    result.map(struggle => struggle.attempts) == tries.struggles_in(rows)
   }
 
   // When a try is made, no earlier one stands beside it.
   claim if is_replay(steps) {
-    every struggle in result { are_apart(commands, struggle.attempts) }
+    every struggle in result { are_apart(rows, struggle.attempts) }
   }
 
   // No action is in two struggles.
@@ -112,7 +112,7 @@ pub fn find(steps: [Step]) -> List<Struggle> {
     }
   }
 
-  proof tries_are_apart(commands, commands.size)
+  proof tries_are_apart(rows, rows.size)
 
   var found = List<Struggle>()
   for attempts in runs(steps, model.passages(steps)) {
@@ -128,7 +128,7 @@ pub proof fn keeps_one_creation_at_most(log: Log, idle_limit: Millis) {
   claim every struggle in find(all) {
     every j, later in struggle.attempts {
       every earlier in struggle.attempts[..j] {
-        all[later].command.verb != :create or all[earlier].is_lost() or all[later].is_lost()
+        all[later].row.verb != :create or all[earlier].is_lost() or all[later].is_lost()
       }
     }
   }
@@ -153,10 +153,10 @@ fn runs(steps: [Step], passages: [Passage?]) -> List<List<Size>> {
   claim share_nothing(result)
 
   // struggles_proof.stet has the words and the lemmas for this one.
-  spec commands = commands_in(steps)
+  spec rows = rows_in(steps)
   spec is_real_log = is_replay(steps)
-    and every i, passage in passages { model.tells(commands, i, passage) }
-  claim if is_real_log { result == tries.runs_before(commands, commands.size) }
+    and every i, passage in passages { model.tells(rows, i, passage) }
+  claim if is_real_log { result == tries.runs_before(rows, rows.size) }
 
   var all = List<List<Size>>()
   var edits = Map<Goal, End>()
@@ -166,35 +166,33 @@ fn runs(steps: [Step], passages: [Passage?]) -> List<List<Size>> {
     invariant are_runs(position, all)
     invariant share_nothing(all)
     invariant every object, _ in creations.lineup.gone { is_gone(passages, object, position) }
-    invariant are_ends(commands, all, edits)
-    invariant has_creations(commands, all, creations)
-    invariant has_tries(commands, all, creations)
-    invariant if is_real_log { all == tries.runs_before(commands, position) }
+    invariant are_ends(rows, all, edits)
+    invariant has_creations(rows, all, creations)
+    invariant has_tries(rows, all, creations)
+    invariant if is_real_log { all == tries.runs_before(rows, position) }
 
-    spec time = clock(commands, position)
+    spec time = clock(rows, position)
 
-    invariant if is_real_log { has_open_edits(commands, all, edits, time) }
+    invariant if is_real_log { has_open_edits(rows, all, edits, time) }
     invariant if is_real_log { creations.clock <= time }
-    invariant if is_real_log { knows_the_gone(commands, position, creations) }
+    invariant if is_real_log { knows_the_gone(rows, position, creations) }
 
     spec before = creations
     spec all_before = all
-    command = step.command
-    if command.verb is :create | :modify {
+    row = step.row
+    if row.verb is :create | :modify {
       var continued: Size? = none
-      if command.verb == :create {
-        continued = creations.add(command, position, all.size)
-        proof if is_real_log {
-          finds_the_creation(commands, position, all, before, continued)
-        }
+      if row.verb == :create {
+        continued = creations.add(row, position, all.size)
+        proof if is_real_log { finds_the_creation(rows, position, all, before, continued) }
       } else {
-        goal = (command.object, command.property)
-        proof if is_real_log { finds_the_edit(commands, position, all, edits, time) }
-        continued = open_run(edits, goal, command.at)
-        edits[goal] = End { run: continued else all.size, at: command.at }
+        goal = (row.object, row.property)
+        proof if is_real_log { finds_the_edit(rows, position, all, edits, time) }
+        continued = open_run(edits, goal, row.at)
+        edits[goal] = End { run: continued else all.size, at: row.at }
       }
 
-      prove if is_real_log { continued == tries.continued(commands, all, position) }
+      prove if is_real_log { continued == tries.continued(rows, all, position) }
       if continued is some(run) { all[run].push(position) } else { all.push([position]) }
     }
 

@@ -1,33 +1,33 @@
-import ./logs { Move, commands_of, create, delete, modify, room, script, steps_of, undo }
+import ./logs { Move, rows_of, create, delete, modify, room, script, steps_of, undo }
 
-fn attempts_in(commands: [Command]) -> List<List<Size>> {
-  find(steps_of(commands)).map(struggle => struggle.attempts)
+fn attempts_in(rows: [Row]) -> List<List<Size>> {
+  find(steps_of(rows)).map(struggle => struggle.attempts)
 }
 
 // Gives each struggle's objects, the try that was kept and the cost.
-fn listed(commands: [Command]) -> List<Text> {
-  all = steps_of(commands)
+fn listed(rows: [Row]) -> List<Text> {
+  all = steps_of(rows)
   find(all).map(struggle => {
-    objects = struggle.attempts.map(attempt => all[attempt].command.object).join(", ")
+    objects = struggle.attempts.map(attempt => all[attempt].row.object).join(", ")
     kept = struggle.survivor(all).map(index => "{index + 1}") else "none"
     "{objects}: kept {kept}, cost {struggle.time_lost(all) / 1000} s"
   })
 }
 
 test "three edits of one property are a struggle, even with other work between them" {
-  commands = [
+  rows = [
     modify(0, "A", "x"), modify(1, "A", "y"), modify(2, "A", "x"), modify(3, "B", "x"),
     modify(4, "A", "y"), modify(5, "A", "x"),
   ]
-  expect attempts_in(commands) == [[0, 2, 5]]
+  expect attempts_in(rows) == [[0, 2, 5]]
 }
 
 test "an object that's made again under new numbers is one struggle" {
-  commands = [
+  rows = [
     create(0, "Stair 1"), undo(1), create(2, "Stair 2"), delete(3, "Stair 2"), create(4, "Stair 3"),
     create(5, "Stair 4"),
   ]
-  expect attempts_in(commands) == [[0, 2, 4]]
+  expect attempts_in(rows) == [[0, 2, 4]]
 }
 
 test "a number in brackets is a number too" {
@@ -42,15 +42,15 @@ test "trying three sizes of stud is a struggle" {
 }
 
 test "a row of columns is no struggle, even if it's deleted afterward" {
-  commands = [
+  rows = [
     create(0, "Column 1"), create(1, "Column 2"), create(2, "Column 3"),
     delete(3, "Column 1"), delete(4, "Column 2"), delete(5, "Column 3"),
   ]
-  expect attempts_in(commands).is_empty()
+  expect attempts_in(rows).is_empty()
 }
 
 test "two objects that are made and undone together are each followed by name" {
-  pair: List<Command> = [create(0, "Wall 1"), create(0, "Wall 2"), undo(0), undo(0)]
+  pair: List<Row> = [create(0, "Wall 1"), create(0, "Wall 2"), undo(0), undo(0)]
   expect attempts_in(pair + pair + pair) == [[0, 4, 8], [1, 5, 9]]
 }
 
@@ -146,14 +146,14 @@ test "a try that an edit has brought back bars its run too" {
 
 test "of two runs whose latest attempts have one name, the one tried most recently goes on" {
   start = "Stair 1, delete Stair 1, Stair 2, undo, undo, Stair 2, delete Stair 1, delete Stair 2"
-  commands = script("{start}, Stair 2, undo, Stair 3")
-  expect attempts_in(commands) == [[6, 9, 11]]
-  expect listed(commands) == ["Stair 2, Stair 2, Stair 3: kept 3, cost 20 s"]
+  rows = script("{start}, Stair 2, undo, Stair 3")
+  expect attempts_in(rows) == [[6, 9, 11]]
+  expect listed(rows) == ["Stair 2, Stair 2, Stair 3: kept 3, cost 20 s"]
   expect attempts_in(script("{start}, Stair 3, undo, Stair 4")) == [[6, 9, 11]]
 }
 
 test "a wait of over half an hour ends a struggle" {
-  start: List<Command> = [modify(0, "A", "x"), modify(1, "A", "x")]
+  start: List<Row> = [modify(0, "A", "x"), modify(1, "A", "x")]
   expect attempts_in(start + [modify(1801, "A", "x")]) == [[0, 1, 2]]
   expect attempts_in(start + [modify(1802, "A", "x")]).is_empty()
 }
@@ -165,15 +165,15 @@ test "a struggle can end by going back to an earlier attempt" {
 }
 
 test "a struggle can keep nothing, and a break before a try adds nothing to its cost" {
-  commands = [
+  rows = [
     create(0, "Slab"), create(10, "Stair 1"), undo(15), create(1000, "Stair 2"), undo(1005),
     create(1045, "Stair 3"), delete(1050, "Stair 3"),
   ]
-  expect listed(commands) == ["Stair 1, Stair 2, Stair 3: kept none, cost 50 s"]
+  expect listed(rows) == ["Stair 1, Stair 2, Stair 3: kept none, cost 50 s"]
 }
 
 test "every struggle lost something, and no action is in two" (moves: List<Move>) {
-  all = steps_of(commands_of(moves))
+  all = steps_of(rows_of(moves))
   found = find(all)
   expect found.all(struggle => struggle.attempts.any(attempt => all[attempt].is_lost()))
   attempts = found.flat_map(struggle => struggle.attempts)

@@ -1,8 +1,8 @@
 // Why the tables in `runs` give the answers that rules 5 and 6 get by looking at every run.
 part of struggles
 
-// The time of the command before `now`, or of the first.
-spec fn clock(commands: [Command], now: Size) -> Int { commands.get(max(now - 1, 0))?.at else 0 }
+// The time of the row before `now`, or of the first.
+spec fn clock(rows: [Row], now: Size) -> Int { rows.get(max(now - 1, 0))?.at else 0 }
 
 // Each run has some attempts, which were all made before `now`.
 spec fn are_runs(now: Size, all: [List<Size>]) -> Bool {
@@ -12,10 +12,10 @@ spec fn are_runs(now: Size, all: [List<Size>]) -> Bool {
 }
 
 // Each entry is where a run of edits ends, and is under the goal of that run's latest attempt.
-spec fn are_ends(commands: [Command], all: [List<Size>], edits: Map<Goal, End>) -> Bool {
+spec fn are_ends(rows: [Row], all: [List<Size>], edits: Map<Goal, End>) -> Bool {
   every goal, end in edits {
     end.run < all.size
-      and commands.get(tries.latest(all[end.run])) is some(edit_made)
+      and rows.get(tries.latest(all[end.run])) is some(edit_made)
       and edit_made.verb == :modify
       and (edit_made.object, edit_made.property) == goal
       and edit_made.at == end.at
@@ -23,81 +23,74 @@ spec fn are_ends(commands: [Command], all: [List<Size>], edits: Map<Goal, End>) 
 }
 
 // Each run of edits that could still be continued at `time` is under its latest attempt's goal.
-spec fn has_open_edits(
-  commands: [Command],
-  all: [List<Size>],
-  edits: Map<Goal, End>,
-  time: Int,
-) -> Bool {
+spec fn has_open_edits(rows: [Row], all: [List<Size>], edits: Map<Goal, End>, time: Int) -> Bool {
   every run, attempts in all {
-    if commands.get(tries.latest(attempts)) is some(latest) and latest.verb == :modify {
+    if rows.get(tries.latest(attempts)) is some(latest) and latest.verb == :modify {
       time - latest.at > 1_800_000 or edits.get((latest.object, latest.property))?.run == run
     }
   }
 }
 
 // `creations` knows where each run of creations ends, and has no other runs.
-spec fn has_creations(commands: [Command], all: [List<Size>], creations: OpenRuns) -> Bool {
+spec fn has_creations(rows: [Row], all: [List<Size>], creations: OpenRuns) -> Bool {
   (every run, end in creations.ends {
     run < all.size
       and end.place.attempt == tries.latest(all[run])
-      and commands.get(end.place.attempt) is some(latest)
+      and rows.get(end.place.attempt) is some(latest)
       and latest.verb == :create
       and latest.object == end.place.name
       and latest.at == end.at
   })
     and every run, attempts in all {
-      if commands.get(tries.latest(attempts))?.verb == some(Verb.create) { creations.ends.has(run) }
+      if rows.get(tries.latest(attempts))?.verb == some(Verb.create) { creations.ends.has(run) }
     }
 }
 
 // It knows the names of their tries too.
-spec fn has_tries(commands: [Command], all: [List<Size>], creations: OpenRuns) -> Bool {
+spec fn has_tries(rows: [Row], all: [List<Size>], creations: OpenRuns) -> Bool {
   every run: Size {
     every name: Text {
       creations.lookout.has_try(run, name)
-        == (creations.ends.has(run) and run < all.size and any attempt in all[run] {
-          attempt < commands.size and commands[attempt].object == name
-        })
+        == (creations.ends.has(run)
+          and run < all.size
+          and any attempt in all[run] { attempt < rows.size and rows[attempt].object == name })
     }
   }
 }
 
 // `gone` has no object that's in the model, and has every other that was a try. It says when each
 // went, and no two went at once.
-spec fn knows_the_gone(commands: [Command], now: Size, creations: OpenRuns) -> Bool {
-  require now <= commands.size
+spec fn knows_the_gone(rows: [Row], now: Size, creations: OpenRuns) -> Bool {
+  require now <= rows.size
 
   gone = creations.lineup.gone
   (every name, went in gone {
-    not editor.stands(commands, name, now) and went == tries.last_stood(commands, name, now)
+    not editor.stands(rows, name, now) and went == tries.last_stood(rows, name, now)
   })
     and (every name, went in gone {
       every other, other_went in gone { other == name or other_went != went }
     })
     and every run: Size {
       every name: Text {
-        if creations.lookout.has_try(run, name) {
-          gone.has(name) or editor.stands(commands, name, now)
-        }
+        if creations.lookout.has_try(run, name) { gone.has(name) or editor.stands(rows, name, now) }
       }
     }
 }
 
 // Rule 5, for an edit.
 proof fn finds_the_edit(
-  commands: [Command],
+  rows: [Row],
   now: Size,
   all: [List<Size>],
   edits: Map<Goal, End>,
   time: Int,
 ) {
-  require now < commands.size and commands[now].verb == :modify and time <= commands[now].at
-  require are_runs(now, all) and are_ends(commands, all, edits)
-  require has_open_edits(commands, all, edits, time)
-  claim tries.continued(commands, all, now)
-    == if edits.get((commands[now].object, commands[now].property)) is some(end)
-        and commands[now].at - end.at <= 1_800_000 {
+  require now < rows.size and rows[now].verb == :modify and time <= rows[now].at
+  require are_runs(now, all) and are_ends(rows, all, edits)
+  require has_open_edits(rows, all, edits, time)
+  claim tries.continued(rows, all, now)
+    == if edits.get((rows[now].object, rows[now].property)) is some(end)
+        and rows[now].at - end.at <= 1_800_000 {
           some(end.run)
         } else {
           none
@@ -105,42 +98,35 @@ proof fn finds_the_edit(
 }
 
 // A run fits a creation just when rule 6.1 or 6.2 looks at it.
-proof fn fits_the_rule(
-  commands: [Command],
-  now: Size,
-  all: [List<Size>],
-  creations: OpenRuns,
-  run: Size,
-) {
-  require now < commands.size and commands[now].verb == :create and run < all.size
-  require creations.clock <= commands[now].at and are_runs(now, all)
-  require has_creations(commands, all, creations) and has_tries(commands, all, creations)
-  require knows_the_gone(commands, now, creations)
-  claim (creations.ends.get(run) is some(end) and creations.fits(end, commands[now]))
-    == (tries.could_repeat(commands, all[run], now) or tries.could_replace(commands, all[run], now))
+proof fn fits_the_rule(rows: [Row], now: Size, all: [List<Size>], creations: OpenRuns, run: Size) {
+  require now < rows.size and rows[now].verb == :create and run < all.size
+  require creations.clock <= rows[now].at and are_runs(now, all)
+  require has_creations(rows, all, creations) and has_tries(rows, all, creations)
+  require knows_the_gone(rows, now, creations)
+  claim (creations.ends.get(run) is some(end) and creations.fits(end, rows[now]))
+    == (tries.could_repeat(rows, all[run], now) or tries.could_replace(rows, all[run], now))
 }
 
 // Rule 6.
 proof fn finds_the_creation(
-  commands: [Command],
+  rows: [Row],
   now: Size,
   all: [List<Size>],
   creations: OpenRuns,
   found: Size?,
 ) {
-  require now < commands.size and commands[now].verb == :create
-  require creations.clock <= commands[now].at and are_runs(now, all) and share_nothing(all)
-  require has_creations(commands, all, creations) and has_tries(commands, all, creations)
-  require knows_the_gone(commands, now, creations)
-  require creations.is_best(found, commands[now], now)
-  claim tries.continued(commands, all, now) == found
+  require now < rows.size and rows[now].verb == :create
+  require creations.clock <= rows[now].at and are_runs(now, all) and share_nothing(all)
+  require has_creations(rows, all, creations) and has_tries(rows, all, creations)
+  require knows_the_gone(rows, now, creations)
+  require creations.is_best(found, rows[now], now)
+  claim tries.continued(rows, all, now) == found
 
   prove every run in 0..all.size {
-    (creations.ends.get(run) is some(end) and creations.fits(end, commands[now]))
-      == (tries.could_repeat(commands, all[run], now)
-        or tries.could_replace(commands, all[run], now))
+    (creations.ends.get(run) is some(end) and creations.fits(end, rows[now]))
+      == (tries.could_repeat(rows, all[run], now) or tries.could_replace(rows, all[run], now))
   } by {
-    fits_the_rule(commands, now, all, creations, run)
+    fits_the_rule(rows, now, all, creations, run)
   }
 
   if found is some(run) {
@@ -149,47 +135,47 @@ proof fn finds_the_creation(
     }
 
     // A namesake would have come first, so if this isn't one, rule 6.1 finds nothing.
-    if creations.ends[run].place.name == commands[now].object {
-      prove tries.repeats(commands, all, all[run], now)
+    if creations.ends[run].place.name == rows[now].object {
+      prove tries.repeats(rows, all, all[run], now)
     } else {
-      prove every other in all { not tries.could_repeat(commands, other, now) }
-      prove tries.replaces(commands, all, all[run], now)
-      prove every other in 0..run { not tries.replaces(commands, all, all[other], now) }
+      prove every other in all { not tries.could_repeat(rows, other, now) }
+      prove tries.replaces(rows, all, all[run], now)
+      prove every other in 0..run { not tries.replaces(rows, all, all[other], now) }
     }
   }
 }
 
 // The rules never give a run in which an earlier try stands beside a later one.
-proof fn tries_are_apart(commands: [Command], now: Size) {
-  require now <= commands.size
-  claim every run in tries.runs_before(commands, now) {
-    are_apart(commands, run) and are_alike(commands, now, run)
+proof fn tries_are_apart(rows: [Row], now: Size) {
+  require now <= rows.size
+  claim every run in tries.runs_before(rows, now) {
+    are_apart(rows, run) and are_alike(rows, now, run)
   }
 
   if now > 0 {
-    tries_are_apart(commands, now - 1)
-    spec before = tries.runs_before(commands, now - 1)
-    if commands[now - 1].verb is :create | :modify
-        and tries.continued(commands, before, now - 1) is some(run) {
-      stays_apart(commands, before[run], now - 1)
+    tries_are_apart(rows, now - 1)
+    spec before = tries.runs_before(rows, now - 1)
+    if rows[now - 1].verb is :create | :modify
+        and tries.continued(rows, before, now - 1) is some(run) {
+      stays_apart(rows, before[run], now - 1)
     }
   }
 }
 
 // The attempts were made before `now`, and are all creations, or all edits of one object.
-spec fn are_alike(commands: [Command], now: Size, attempts: [Size]) -> Bool {
-  require now <= commands.size
+spec fn are_alike(rows: [Row], now: Size, attempts: [Size]) -> Bool {
+  require now <= rows.size
 
   attempts.last() is some(latest) and latest < now and every attempt in attempts {
     attempt < now
-      and commands[attempt].verb == commands[latest].verb
-      and (commands[latest].verb == :create or commands[attempt].object == commands[latest].object)
+      and rows[attempt].verb == rows[latest].verb
+      and (rows[latest].verb == :create or rows[attempt].object == rows[latest].object)
   }
 }
 
 // A run that's continued has no other try standing, and making one object brings no other back.
-proof fn stays_apart(commands: [Command], run: [Size], now: Size) {
-  require now < commands.size and are_apart(commands, run) and are_alike(commands, now, run)
-  require tries.could_repeat(commands, run, now) or tries.could_replace(commands, run, now)
-  claim are_apart(commands, run + [now]) and are_alike(commands, now + 1, run + [now])
+proof fn stays_apart(rows: [Row], run: [Size], now: Size) {
+  require now < rows.size and are_apart(rows, run) and are_alike(rows, now, run)
+  require tries.could_repeat(rows, run, now) or tries.could_replace(rows, run, now)
+  claim are_apart(rows, run + [now]) and are_alike(rows, now + 1, run + [now])
 }

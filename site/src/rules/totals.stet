@@ -84,30 +84,29 @@ pub fn of(steps: [Step]) -> Totals {
   totals
 }
 
-// The time between the command at `position` and the one before it.
+// The time between the row at `position` and the one before it.
 spec fn gap_before(log: Log, position: Int) -> Int {
-  if not 0 < position < log.commands.size { return 0 }
-  log.commands[position].at - log.commands[position - 1].at
+  if not 0 < position < log.rows.size { return 0 }
+  log.rows[position].at - log.rows[position - 1].at
 }
 
 // What the totals say about the log itself. The time from its first command to its last is either
 // idle, backtracking or editing, and the gaps alone say which.
 pub proof fn account_for_the_log(log: Log, idle_limit: Millis) {
   spec totals = of(steps.of(log, idle_limit))
-  spec positions = range_list(0, log.commands.size)
+  spec positions = range_list(0, log.rows.size)
   claim totals.time.total() + totals.backtracking + totals.idle
-    == log.commands[log.commands.size - 1].at - log.commands[0].at
+    == log.rows[log.rows.size - 1].at - log.rows[0].at
   claim totals.idle
     == positions.sum(i => if gap_before(log, i) > idle_limit { gap_before(log, i) } else { 0 })
   claim totals.breaks == positions.count(i => gap_before(log, i) > idle_limit)
   claim totals.backtracking == positions.sum(i => {
-    if log.commands[i].verb is :undo | :redo and gap_before(log, i) <= idle_limit {
+    if log.rows[i].verb is :undo | :redo and gap_before(log, i) <= idle_limit {
       gap_before(log, i)
     } else {
       0
     }
   })
 
-  claim totals.actions.total()
-    == log.commands.count(command => command.verb is :create | :modify | :delete)
+  claim totals.actions.total() == log.rows.count(row => row.verb is :create | :modify | :delete)
 }

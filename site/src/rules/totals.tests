@@ -1,4 +1,4 @@
-import ./logs { Move, commands_of, create, delete, modify, steps_of, undo }
+import ./logs { Move, rows_of, create, delete, modify, steps_of, undo }
 
 test "each action's time goes to its fate, and an undo's to none" {
   totals = of(steps_of([
@@ -17,7 +17,7 @@ test "a gap at the limit is work, and one a second longer is all idle" {
 }
 
 test "the totals add up to the length of the log" (moves: List<Move>) {
-  commands = commands_of(moves)
-  totals = of(steps_of(commands))
-  expect totals.time.total() + totals.backtracking + totals.idle == commands[commands.size - 1].at
+  rows = rows_of(moves)
+  totals = of(steps_of(rows))
+  expect totals.time.total() + totals.backtracking + totals.idle == rows[rows.size - 1].at
 }

@@ -8,15 +8,15 @@ const pauses = [0, 0, 0, 0, 0, 0, 0, 0, 0, 1, 600, 900]
 
 // Most of the creations take a new number. The other commands name one of the last few objects,
 // whether or not it's still there.
-fn redrawing(seed: Int) -> List<Command> {
+fn redrawing(seed: Int) -> List<Row> {
   var rng = random.new(seed)
-  var commands = List<Command>()
+  var rows = List<Row>()
   var names: List<Text> = ["Wall 0"]
   var second: u32 = 0
   for _ in 0..60 {
     second += u32(pauses[rng.below(pauses.size)])
     recent = copy names[names.size - 1 - rng.below(min(names.size, 4))]
-    commands.push(match rng.below(14) {
+    rows.push(match rng.below(14) {
       0..=2 => {
         names.push("{if rng.below(4) == 0 { "Stair" } else { "Wall" }} {names.size}")
         create(second, names[names.size - 1])
@@ -29,27 +29,27 @@ fn redrawing(seed: Int) -> List<Command> {
     })
   }
 
-  commands
+  rows
 }
 
 // Returns the objects in the model before each command, and after the last. It works as a simple
 // editor does, with a whole copy of the document for each undo level.
-fn documents(commands: [Command]) -> List<Set<Text>> {
-  there_already = commands.map(command => command.object).filter(object => {
-    commands.first_where(first => first.object == object)?.verb is some(:modify | :delete)
+fn documents(rows: [Row]) -> List<Set<Text>> {
+  there_already = rows.map(row => row.object).filter(object => {
+    rows.first_where(first => first.object == object)?.verb is some(:modify | :delete)
   })
 
   var versions: List<Set<Text>> = [Set.of(there_already)]
   var current = 0
   var seen = copy versions
-  for command in commands {
-    match command.verb {
+  for row in rows {
+    match row.verb {
       :undo => current = max(current - 1, 0)
       :redo => current = min(current + 1, versions.size - 1)
       else => {
         var next = copy versions[current]
-        if command.verb is :create | :modify { _ = next.add(command.object) }
-        if command.verb == :delete { _ = next.swap_remove(command.object) }
+        if row.verb is :create | :modify { _ = next.add(row.object) }
+        if row.verb == :delete { _ = next.swap_remove(row.object) }
         versions.truncate(current + 1)
         versions.push(next)
         current += 1
@@ -62,30 +62,28 @@ fn documents(commands: [Command]) -> List<Set<Text>> {
   seen
 }
 
-fn plain_struggles(commands: [Command]) -> List<List<Size>> {
-  standing = documents(commands)
+fn plain_struggles(rows: [Row]) -> List<List<Size>> {
+  standing = documents(rows)
   var runs = List<List<Size>>()
-  for now, command in commands {
-    if command.verb is not :create | :modify { continue }
+  for now, row in rows {
+    if row.verb is not :create | :modify { continue }
 
     // These are in the order that they were tried, with the most recent first.
     latest = runs
       .filter(run => run.all(at => {
-        commands[at].object == command.object or not standing[now].has(commands[at].object)
+        rows[at].object == row.object or not standing[now].has(rows[at].object)
       }))
       .map(run => run[run.size - 1])
-      .filter(at => commands[at].verb == command.verb and command.at - commands[at].at <= 1_800_000)
+      .filter(at => rows[at].verb == row.verb and row.at - rows[at].at <= 1_800_000)
       .sorted_by(at => -at)
     namesake = latest.first_where(at => {
-      (commands[at].object, commands[at].property) == (command.object, command.property)
+      (rows[at].object, rows[at].property) == (row.object, row.property)
     })
 
     last_gone = latest
-      .filter(at => command.verb == :create and not standing[now].has(commands[at].object))
-      .filter(at => commands[at].object.cut(' ').0 == command.object.cut(' ').0)
-      .max_by(
-        at => (standing[..now].find_last_where(it => it.has(commands[at].object)) else -1, at)
-      )
+      .filter(at => row.verb == :create and not standing[now].has(rows[at].object))
+      .filter(at => rows[at].object.cut(' ').0 == row.object.cut(' ').0)
+      .max_by(at => (standing[..now].find_last_where(it => it.has(rows[at].object)) else -1, at))
     followed = if namesake is none { last_gone } else { namesake }
     match runs.find_where(run => run.last() == followed) {
       some(run) => runs[run].push(now)
@@ -96,22 +94,22 @@ fn plain_struggles(commands: [Command]) -> List<List<Size>> {
   runs.filter(run => run.size >= 3)
 }
 
-fn found_in(commands: [Command]) -> List<List<Size>> {
-  struggles.find(steps_of(commands)).map(struggle => struggle.attempts)
+fn found_in(rows: [Row]) -> List<List<Size>> {
+  struggles.find(steps_of(rows)).map(struggle => struggle.attempts)
 }
 
 test "every struggle that the rule gives is found, and no other" {
-  commands = redrawing(each(0..1000))
-  expect found_in(commands) == plain_struggles(commands)
+  rows = redrawing(each(0..1000))
+  expect found_in(rows) == plain_struggles(rows)
 }
 
 test "when a try is made, no earlier one stands beside it" {
-  commands = redrawing(each(0..1000))
-  standing = documents(commands)
-  for attempts in found_in(commands) {
+  rows = redrawing(each(0..1000))
+  standing = documents(rows)
+  for attempts in found_in(rows) {
     for i, later in attempts {
-      for earlier in attempts[..i].map(attempt => commands[attempt].object) {
-        expect earlier == commands[later].object or not standing[later + 1].has(earlier)
+      for earlier in attempts[..i].map(attempt => rows[attempt].object) {
+        expect earlier == rows[later].object or not standing[later + 1].has(earlier)
       }
     }
   }
@@ -149,27 +147,23 @@ fn numbered(stem: Str, number: Int) -> Text {
 }
 
 // Gives each "Wall 3" or "Stair 3" the name that `name` makes from its kind and its number.
-fn renamed(commands: [Command], name: fn(Bool, Int) -> Text) -> List<Command> {
-  commands.map(command => {
-    (kind, some(digits)) = command.object.cut(' ') else return command
-    Command {
-      ..command,
-      object: name(kind == "Wall", digits.to_int() else panic("that's a number")),
-    }
+fn renamed(rows: [Row], name: fn(Bool, Int) -> Text) -> List<Row> {
+  rows.map(row => {
+    (kind, some(digits)) = row.object.cut(' ') else return row
+    Row { ..row, object: name(kind == "Wall", digits.to_int() else panic("that's a number")) }
   })
 }
 
 // The plain reading gets the plain names, so it shares no idea with `family` of what a number is.
 test "the struggles are the same, whatever the objects are called and however they're numbered" {
   seed = each(0..1000)
-  commands = redrawing(seed)
+  rows = redrawing(seed)
   (wall, stair) = stems[seed % stems.size]
-  others =
-    renamed(commands, (is_wall, number) => numbered(if is_wall { wall } else { stair }, number))
-  expect found_in(others) == plain_struggles(commands)
+  others = renamed(rows, (is_wall, number) => numbered(if is_wall { wall } else { stair }, number))
+  expect found_in(others) == plain_struggles(rows)
 }
 
 test "objects that have only a number are followed by that alone" {
-  commands = renamed(redrawing(each(0..200)), (_, number) => "#{4700 + number}")
-  expect found_in(commands) == plain_struggles(commands)
+  rows = renamed(redrawing(each(0..200)), (_, number) => "#{4700 + number}")
+  expect found_in(rows) == plain_struggles(rows)
 }

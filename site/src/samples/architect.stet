@@ -1,6 +1,6 @@
 // A simulated architect, who builds what's asked for with a person's misses, doubts and breaks.
 import random
-import ../rules/log { Command, Log, Verb }
+import ../rules/log { Row, Log, Verb }
 import ../rules/recording { Recording }
 import ../rules/shape { Shape }
 import ./sketch
@@ -14,7 +14,7 @@ pub data Built { name: Text, part: Part }
 
 pub type Architect {
   rng: random.Rng,
-  commands: List<Command> = [],
+  rows: List<Row> = [],
   now: Int = monday_morning,
   next_break: Int = monday_morning + 70 * minute,
   numbers: Map<Part, Int> = Map(),
@@ -59,7 +59,7 @@ pub fn Architect.try_out(edit self, part: Part, shapes: [Shape]) {
 }
 
 pub fn Architect.finish(take self, name: Str) -> Recording {
-  Recording { name, log: Log.of(@commands) else panic("the architect's clock only goes forward") }
+  Recording { name, log: Log.of(@rows) else panic("the architect's clock only goes forward") }
 }
 
 fn Architect.misses(edit self, chance: F64) -> Int {
@@ -128,14 +128,14 @@ fn Architect.create(edit self, part: Part, shape: Shape) -> Text {
   @numbers.get_or_insert(part, 0) += 1
   object = "{part.title} {@numbers[part]}"
   at = @spend(part.seconds)
-  @commands.push(Command { at, verb: :create, tool: part.tool, object, shape })
+  @rows.push(Row { at, verb: :create, tool: part.tool, object, shape })
   object
 }
 
 fn Architect.set(edit self, object: Str, setting: Setting) {
   value = "{setting.usual * @rng.between(12, 28) / 20}{setting.unit}"
   at = @spend(setting.seconds)
-  @commands.push(Command {
+  @rows.push(Row {
     at,
     verb: :modify,
     tool: setting.tool,
@@ -147,13 +147,13 @@ fn Architect.set(edit self, object: Str, setting: Setting) {
 
 fn Architect.delete(edit self, object: Str) {
   at = @spend(6.0)
-  @commands.push(Command { at, verb: :delete, tool: "Delete", object })
+  @rows.push(Row { at, verb: :delete, tool: "Delete", object })
 }
 
 fn Architect.repeat(edit self, verb: Verb, count: Int) {
   for i in 0..count {
     at = @spend(if i == 0 { 12.0 } else { 5.0 })
-    @commands.push(Command { at, verb })
+    @rows.push(Row { at, verb })
   }
 }
 

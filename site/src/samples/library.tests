@@ -5,7 +5,7 @@ import ../rules/struggles
 
 test "the library takes from Monday to Friday, and shows every fate" {
   all = steps.of(record().log, 300_000)
-  days = [all[0], all[all.size - 1]].map(step => "{time.date(Moment.from_ms(step.command.at))}")
+  days = [all[0], all[all.size - 1]].map(step => "{time.date(Moment.from_ms(step.row.at))}")
   expect days == ["2027-01-04", "2027-01-08"]
   expect Fate.all.all(fate => all.any(step => step.fate() == fate))
   expect struggles.find(all).size > 10
@@ -13,5 +13,5 @@ test "the library takes from Monday to Friday, and shows every fate" {
 
 test "the simulated architect never undoes or redoes nothing" {
   expect steps.of(record().log, 300_000)
-    .all(step => step.command.verb.is_action() or step.target is not none)
+    .all(step => step.row.verb.is_action() or step.target is not none)
 }

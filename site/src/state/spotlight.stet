@@ -18,7 +18,7 @@ pub live title: Text? = if @struggle is some(picked) {
 pub live lit: List<Bool>? = if @struggle is some(picked) {
   marks_of(picked.attempts, study.all_steps.size)
 } else if @tool is some(name) {
-  study.all_steps.map(step => step.command.tool == name)
+  study.all_steps.map(step => step.row.tool == name)
 } else {
   none
 }

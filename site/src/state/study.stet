@@ -26,7 +26,7 @@ pub fn rank_across_logs() -> List<ranking.Score> {
 }
 
 pub fn when(position: Size) -> Text {
-  local = @all_steps[position].command.at + @clock_offset
+  local = @all_steps[position].row.at + @clock_offset
   "{words.day(local)}, {words.second(local)}"
 }
 

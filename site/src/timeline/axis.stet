@@ -39,7 +39,7 @@ pub fn Axis.new(steps: [Step], is_folded: Bool) -> Axis {
     start = length + if is_folded { min(step.idle, fold) } else { step.idle }
     end = start
       + if i == 0 or step.idle > 0 { untimed_command } else { max(step.work, narrowest_command) }
-    until = step.command.at
+    until = step.row.at
     slots.push(Slot { gap: length, start, end, since: until - step.work - step.idle, until })
     length = end
   }

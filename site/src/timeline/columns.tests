@@ -1,4 +1,4 @@
-import ../rules/logs { Move, commands_of, create, delete, modify, redo, steps_of, undo }
+import ../rules/logs { Move, rows_of, create, delete, modify, redo, steps_of, undo }
 import ./axis { Axis }
 import ./viewport { Viewport }
 
@@ -35,7 +35,7 @@ test "at any width, the columns hold each fate's whole length, and none of it tw
   is_folded: Bool,
   extra_pixels: u8,
 ) {
-  all = steps_of(commands_of(moves))
+  all = steps_of(rows_of(moves))
   axis = Axis(all, is_folded)
   viewport = Viewport(0, axis.length, axis.length)
   found = gather(Frame { axis, viewport, width: 100.0 + F64(extra_pixels) }, all, scene.depths(all))

@@ -1,4 +1,4 @@
-import ../rules/logs { Move, commands_of, create, steps_of }
+import ../rules/logs { Move, rows_of, create, steps_of }
 import ./axis { Axis }
 import ./viewport { Viewport }
 
@@ -40,7 +40,7 @@ test "labels are on the architect's clock" {
 }
 
 test "ticks never crowd each other" (moves: List<Move>, is_folded: Bool) {
-  axis = Axis(steps_of(commands_of(moves)), is_folded)
+  axis = Axis(steps_of(rows_of(moves)), is_folded)
   marks = ticks(whole(axis, 900.0), 0)
   for i in 1..marks.size { expect marks[i].x - marks[i - 1].x > 50.0 }
 }
@@ -51,7 +51,7 @@ test "every time has room before the next day's line and the edge" (
   is_folded: Bool,
   hours_ahead: u8,
 ) {
-  axis = Axis(steps_of(commands_of(moves)), is_folded)
+  axis = Axis(steps_of(rows_of(moves)), is_folded)
   offset = Int(hours_ahead) * 3_600_000
   for width in 300..340 {
     frame = whole(axis, F64(width))

@@ -116,13 +116,13 @@ view Commands(seen: Frame) {
 }
 
 view CommandBlock(step: Step, block: Block) {
-  command = step.command
+  command = step.row
 
   <g
     class="command {words.fate_class(step.fate())}"
     class.dimmed={spotlight.is_dimmed(block.position)}
     data-number={block.position + 1}
-    data-tip={words.command(command)}
+    data-tip={words.row(command)}
     transform="translate({block.x} {block.y})"
   >
     <rect width={block.width} height={block.height} rx="2.5"/>

@@ -28,7 +28,7 @@ pub view Inspector() {
 
 view Details(position: Size, step: Step) {
   <div class="details {words.fate_class(step.fate())}">
-    <h3>{words.command(step.command)}</h3>
+    <h3>{words.row(step.row)}</h3>
     <p class="facts">{facts(position, step).join(" · ")}</p>
     <p class="story">
       if step.fate() is some(fate) {
@@ -39,16 +39,16 @@ view Details(position: Size, step: Step) {
             label="{episode.turn.label} on {study.when(episode.position)}"
           />
         }
-        if fate == :surviving and step.command.verb == :delete {
+        if fate == :surviving and step.row.verb == :delete {
           <span>"This deletion is still in force at the end of the log."</span>
         } else if fate == :surviving {
           <span>"It still stands at the end of the log."</span>
         }
       } else if step.target is some(action) {
-        verb = if step.command.verb == :undo { "Took back" } else { "Restored" }
-        <Jump to={action} label="{verb}: {words.command(study.all_steps[action].command)}"/>
+        verb = if step.row.verb == :undo { "Took back" } else { "Restored" }
+        <Jump to={action} label="{verb}: {words.row(study.all_steps[action].row)}"/>
       } else {
-        <span>"The log has nothing for it to {step.command.verb.name}."</span>
+        <span>"The log has nothing for it to {step.row.verb.name}."</span>
       }
     </p>
   </div>
@@ -68,5 +68,5 @@ fn facts(position: Size, step: Step) -> List<Text> {
   }
 
   number = "{(position + 1).with_commas()} of {study.all_steps.size.with_commas()}"
-  [number, study.when(position), words.tool(step.command), time]
+  [number, study.when(position), words.tool(step.row), time]
 }

@@ -67,10 +67,10 @@ view Outline(figure: Figure) {
     class="figure {words.fate_class(step.fate())}"
     class.gone={figure.is_ghost}
     class.picked={@is_picked}
-    data-tip={step.command.object}
+    data-tip={step.row.object}
     on.pointerup={player.select(figure.action)}
   >
-    for i, stroke in step.command.shape key i {
+    for i, stroke in step.row.shape key i {
       <polyline class="pen-{stroke.pen.name}" points={points(stroke)}/>
     }
   </g>
@@ -82,7 +82,7 @@ fn points(stroke: Stroke) -> Text {
 }
 
 view Names(figures: [Figure]) {
-  has_edits = figures.any(figure => study.all_steps[figure.action].command.verb == :modify)
+  has_edits = figures.any(figure => study.all_steps[figure.action].row.verb == :modify)
 
   <div class="names">
     <p>
@@ -97,7 +97,7 @@ view Names(figures: [Figure]) {
         class.picked={picked(figure)}
         on.click={player.select(figure.action)}
       >
-        {step.command.object}
+        {step.row.object}
       </button>
     }
   </div>
@@ -107,5 +107,5 @@ fn picked(figure: Figure) -> Bool {
   if spotlight.struggle is not none and not spotlight.is_dimmed(figure.action) { return true }
   at = player.cursor else return false
   selected = study.all_steps[study.all_steps[at].target else at]
-  selected.command.object == study.all_steps[figure.action].command.object
+  selected.row.object == study.all_steps[figure.action].row.object
 }

@@ -26,7 +26,7 @@ fn row_of(position: Int) -> StruggleRow {
 
 // These are in the order that they were first tried.
 fn tools_of(struggle: Struggle) -> List<Text> {
-  Set.of(struggle.attempts.map(attempt => study.all_steps[attempt].command.tool)).keys()
+  Set.of(struggle.attempts.map(attempt => study.all_steps[attempt].row.tool)).keys()
 }
 
 fn is_listed(row: StruggleRow) -> Bool {
