@@ -1,4 +1,5 @@
-// A command log, as the rest of the page sees it. A row is known by its position in the log.
+// A command log, as the rest of the page sees it. A row is known by its position in the log, and a
+// command is one row or several.
 import time
 import ./shape { Shape }
 
@@ -23,21 +24,73 @@ pub data Row {
   property: Text = "",
   value: Text = "",
   shape: Shape = [],  // The object's new outline, if this row changed it.
+  batch: Text = "",
 }
 
+// Whether this row is part of the same command as the one above it.
+pub fn Row.joins(self, above: Row) -> Bool {
+  not @batch.is_empty() and @batch == above.batch and @verb.is_action() and above.verb.is_action()
+}
+
+// Rule 12, in words for claims to use: neighboring creations, edits and deletions with the same
+// batch, if it isn't blank, are one command.
+pub spec fn is_joined(rows: [Row], position: Int) -> Bool {
+  0 < position < rows.size
+    and rows[position - 1].verb is :create | :modify | :delete
+    and rows[position].verb is :create | :modify | :delete
+    and rows[position - 1].batch == rows[position].batch
+    and rows[position].batch != ""
+}
+
+// The first row of the command that has the row at `position`.
+pub spec fn start_of(rows: [Row], position: Size) -> Size {
+  claim result <= position and not is_joined(rows, result)
+  claim every other in result + 1..position + 1 { is_joined(rows, other) }
+
+  if is_joined(rows, position) { start_of(rows, position - 1) } else { position }
+}
+
+// The position just after that command's last row.
+pub spec fn end_of(rows: [Row], position: Size) -> Size {
+  require position < rows.size
+  decreases rows.size - position
+  claim position < result <= rows.size and not is_joined(rows, result)
+  claim every other in position + 1..result { is_joined(rows, other) }
+
+  if is_joined(rows, position + 1) { end_of(rows, position + 1) } else { position + 1 }
+}
+
+// All the rows of a command have its time and its tool.
 pub type Log { pub readonly rows: List<Row> }
   claim not @rows.is_empty()
   claim every i in 1..@rows.size { @rows[i - 1].at <= @rows[i].at }
+  claim every i, row in @rows {
+    if is_joined(@rows, i) { row.at == @rows[i - 1].at and row.tool == @rows[i - 1].tool }
+  }
 
-// Returns none if there are no rows, or if they aren't in order of time.
+// Returns none if there are no rows, if they aren't in order of time, or if a command names two
+// tools.
 pub fn Log.of(take rows: List<Row>) -> Log? {
-  claim (result is none)
-    == (rows.is_empty() or any i in 1..rows.size { rows[i].at < rows[i - 1].at })
-  claim if result is some(log) { identical(log.rows, rows) }
+  spec given = old rows
+  claim (result is none) == (given.is_empty() or any i in 1..given.size {
+    given[i].at < given[i - 1].at or (is_joined(given, i) and given[i].tool != given[i - 1].tool)
+  })
+
+  // A command's time is its last row's.
+  claim if result is some(log) {
+    log.rows.size == given.size and every i, row in given {
+      identical(log.rows[i], Row { ..row, at: given[end_of(given, i) - 1].at })
+    }
+  }
 
   if rows.is_empty() { return none }
   for i in 1..rows.size {
     if rows[i].at < rows[i - 1].at { return none }
+    if rows[i].joins(rows[i - 1]) and rows[i].tool != rows[i - 1].tool { return none }
+  }
+
+  for i in reverse 1..rows.size {
+    if rows[i].joins(rows[i - 1]) { rows[i - 1].at = rows[i].at }
   }
 
   Log { rows }

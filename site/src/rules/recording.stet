@@ -10,7 +10,9 @@ pub data Recording { name: Text, log: Log, utc_offset: time.Offset = 0 }
 // One bad line refuses the whole log, since every undo after it could land on the wrong action.
 pub data Unreadable { line: Int, reason: Text }
 
-const column_names: List<Text> = ["time", "action", "tool", "object", "property", "value", "shape"]
+const column_names: List<Text> = [
+  "time", "action", "tool", "object", "property", "value", "shape", "batch",
+]
 
 pub fn read(name: Str, text: Str) -> Recording fails Unreadable {
   read_rows(name, text) catch csv.ParseError(error) {
@@ -51,7 +53,12 @@ fn read_rows(name: Str, text: Str) -> Recording {
       fail record.problem("its time is earlier than the line before")
     }
 
-    rows.push(record.row(at))
+    row = record.row(at)
+    if rows.last() is some(above) and row.joins(above) and row.tool != above.tool {
+      fail record.problem("its tool isn't the same as the rest of its batch's")
+    }
+
+    rows.push(row)
   }
 
   log = Log.of(rows) else fail Unreadable { line: 1, reason: "no commands follow the header" }
@@ -164,6 +171,7 @@ fn Record.row(self, at: Instant) -> Row {
     object: @required("object"),
     value: @cell("value"),
     shape: shape.parse(@cell("shape")) else fail @problem("its shape isn't like “wall 0 0 6 0”"),
+    batch: @cell("batch"),
   }
 
   if verb == :modify {

@@ -246,3 +246,36 @@ test "a header with a great many columns doesn't slow every row" {
   expect read("log", "time,action,tool,object{",".repeat(500_000)}\n{records}").log.rows.size
     == 50_000
 }
+
+const with_batches = "time,action,tool,object,batch\n"
+
+test "a batch's rows all take the time of its last, and an undo's batch is ignored" {
+  rows = read(
+    "log",
+    with_batches + """
+      1970-01-01 00:00:01,create,Split,A,x
+      1970-01-01 00:00:02,edit,Split,A, x
+
+      1970-01-01 00:00:03,delete,Split,B,x
+      1970-01-01 00:00:04,undo,Undo,,x
+      1970-01-01 00:00:05,create,Wall,C,x
+      1970-01-01 00:00:06,create,Door,D,X
+      1970-01-01 00:00:07,create,Door,E," "
+      1970-01-01 00:00:08,create,Roof,F," "
+      """,
+  ).log.rows
+  expect rows.map(row => row.at / 1000) == [3, 3, 3, 4, 5, 6, 7, 8]
+  expect rows.map(row => row.batch) == ["x", "x", "x", "", "x", "X", "", ""]
+}
+
+test "a batch is refused at the first row that names another tool" {
+  start = with_batches + "2027-01-04 09:00:00,create,Floor,Slab\n"
+  rest = ["Pen,A,x", "Brush,B,x", "Ruler,C,x"].map(cells => "2027-01-04 09:01:00,create,{cells}\n")
+  expect problem_with(start + rest.join(""))
+    == "4: its tool isn't the same as the rest of its batch's"
+}
+
+test "a batch's own rows have to be in order of time" {
+  text = "2027-01-04 09:00:05,create,Pen,A,x\n2027-01-04 09:00:04,create,Pen,B,x"
+  expect problem_with(with_batches + text) == "3: its time is earlier than the line before"
+}
