@@ -1,21 +1,30 @@
-// Rule 2, in words for claims to use. It's stated as an editor sees it, with no stacks: there's a
-// line of actions, of which the first few are in force. Nothing here runs.
-import ./log { Row, Verb }
+// Rules 2 and 13, in words for claims to use. They're stated as an editor sees them, with no
+// stacks: there's a line of commands, of which the first few are in force. A command is known by
+// its first row. Nothing here runs.
+import ./log { Row, Verb, is_joined, start_of }
 
-// Undo and redo move `current` along the line, and a new action cuts off whatever lies ahead.
+// Undo and redo move `current` along the line, and a new command cuts off whatever lies ahead.
 pub spec data Editor { line: [Size], current: Int }
 
 // The editor just before the row at `now`.
 pub spec fn at(rows: [Row], now: Size) -> Editor {
   require now <= rows.size
   claim 0 <= result.current <= result.line.size
-  claim every action in result.line { action < now and rows[action].verb.is_action() }
+  claim every command in result.line {
+    command < now and rows[command].verb.is_action() and not is_joined(rows, command)
+  }
+
   claim every j in 0..result.line.size {
     every i in 0..j { result.line[i] < result.line[j] }
   }
 
+  claim if now > 0 and rows[now - 1].verb.is_action() {
+    result.current == result.line.size and result.line.last() == start_of(rows, now - 1)
+  }
+
   if now == 0 { return Editor { line: [], current: 0 } }
   before = at(rows, now - 1)
+  if is_joined(rows, now - 1) { return before }
   (line, current) = (before.line, before.current)
   match rows[now - 1].verb {
     :undo => Editor { line, current: max(current - 1, 0) }
@@ -24,14 +33,21 @@ pub spec fn at(rows: [Row], now: Size) -> Editor {
   }
 }
 
-// The actions in force just before the row at `now`, with the oldest first.
+// The commands in force just before the row at `now`, with the oldest first.
 pub spec fn in_force(rows: [Row], now: Size) -> [Size] {
   require now <= rows.size
 
   at(rows, now).line[..at(rows, now).current]
 }
 
-// The action that an undo takes back or a redo restores, if there's one to take.
+// An action is in force from when it's made, whenever its command is.
+pub spec fn is_in_force(rows: [Row], action: Size, now: Size) -> Bool {
+  require now <= rows.size
+
+  action < now and in_force(rows, now).has(start_of(rows, action))
+}
+
+// The command that an undo takes back or a redo restores, if there's one to take.
 pub spec fn target(rows: [Row], position: Size) -> Size? {
   require position < rows.size
 
@@ -43,21 +59,21 @@ pub spec fn target(rows: [Row], position: Size) -> Size? {
   }
 }
 
-// An undo takes back the newest action in force, and nothing else.
-pub proof fn undo_takes_the_newest(rows: [Row], undo: Size, action: Size) {
+// An undo takes back the newest command in force, and nothing else.
+pub proof fn undo_takes_the_newest(rows: [Row], undo: Size, command: Size) {
   require undo < rows.size and rows[undo].verb == :undo
 
   spec (before, after) = (in_force(rows, undo), in_force(rows, undo + 1))
-  claim (target(rows, undo) == action)
-    == (before.has(action) and every other in before { other <= action })
-  claim after.has(action) == (before.has(action) and target(rows, undo) != action)
+  claim (target(rows, undo) == command)
+    == (before.has(command) and every other in before { other <= command })
+  claim after.has(command) == (before.has(command) and target(rows, undo) != command)
 }
 
-// An action that's undone when a new one is made never comes back, however many redos follow.
-pub proof fn abandoned_for_good(rows: [Row], action: Size, newer: Size, now: Size) {
-  require action < newer < now <= rows.size and rows[newer].verb.is_action()
-  require not in_force(rows, newer).has(action)
-  claim not at(rows, now).line.has(action)
+// A command that's undone when a new one is made never comes back, however many redos follow.
+pub proof fn abandoned_for_good(rows: [Row], command: Size, newer: Size, now: Size) {
+  require command < newer < now <= rows.size and rows[newer].verb.is_action()
+  require not in_force(rows, newer).has(command)
+  claim not at(rows, now).line.has(command)
 }
 
 // Rule 9: an object that the log doesn't begin by creating was there already.

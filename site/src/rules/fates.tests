@@ -1,8 +1,10 @@
 import ./history
-import ./logs { Move, rows_of, create, delete, modify, redo, undo }
+import ./logs {
+  Move, batched, case, grouped, steps_of, rows_of, create, delete, modify, redo, undo,
+}
 
 fn verdicts_of(rows: [Row]) -> List<Verdict> {
-  judge(rows, history.replay(rows).undone_by).filter_map(verdict => verdict)
+  judge(rows, history.replay(rows).undone_rows(rows)).filter_map(verdict => verdict)
 }
 
 test "an edit is overwritten only by an edit of the same property of the same object" {
@@ -46,6 +48,28 @@ test "using a name again doesn't bring back the old object's work" {
     == [:deleted(1), :surviving, :overwritten(4), :overwritten(4), :surviving]
 }
 
+fn fates_in(text: Str) -> List<Fate> { verdicts_of(case(text))[1..].map(verdict => verdict.fate()) }
+
+test "an undo or a redo takes a whole command, whatever kinds of action it mixes" {
+  start = "Wall 1, Split [delete Wall 1, Wall 2, Wall 3], undo"
+  expect fates_in(start) == [:surviving, :undone, :undone, :undone]
+  expect fates_in("{start}, redo") == [:deleted, :surviving, :surviving, :surviving]
+}
+
+test "each row of a command has its own fate" {
+  expect fates_in("Array [Column 1 to Column 4], undo, redo, delete Column 4")
+    == [:surviving, :surviving, :surviving, :deleted, :surviving]
+  expect fates_in("Move [edit Desk, edit Desk, edit Desk]")
+    == [:overwritten, :overwritten, :surviving]
+}
+
+test "blank batches, an undo's batch and one that comes up again join nothing" {
+  var rows = case("A, B, C, D, E, undo, undo")
+  for i, batch in ["x", "x", "", "", "x", "x", "x"] { rows[i + 1].batch = batch }
+  expect steps_of(rows).map(step => step.start) == [0, 1, 1, 3, 4, 5, 6, 7]
+  expect verdicts_of(rows)[1..] == [:surviving, :surviving, :surviving, :undone(7), :undone(6)]
+}
+
 // A plain model works as a simple editor does. It keeps a whole copy of the document for each undo
 // level, and each copy lists the actions that went into it, with their fates so far.
 type Document = List<(Int, Fate)>
@@ -70,22 +94,24 @@ fn applied(take document: Document, rows: [Row], position: Int) -> Document {
 test "the fates match those of an editor that copies its document at each step" (
   moves: List<Move>,
 ) {
-  rows = rows_of(moves)
+  rows = each(rows_of(moves), batched(moves))
   var versions: List<Document> = [[]]
   var current = 0
-  for position, row in rows {
-    match row.verb {
+  for command in grouped(rows) {
+    match rows[command[0]].verb {
       :undo => current = max(current - 1, 0)
       :redo => current = min(current + 1, versions.size - 1)
       else => {
         versions.truncate(current + 1)
-        versions.push(applied(versions[current], rows, position))
+        var next = copy versions[current]
+        for position in command { next = applied(next, rows, position) }
+        versions.push(next)
         current += 1
       }
     }
   }
 
-  verdicts = judge(rows, history.replay(rows).undone_by)
+  verdicts = steps_of(rows).map(step => step.verdict)
   for position, row in rows {
     if not row.verb.is_action() { continue }
     expected = versions[current].first_where(entry => entry.0 == position)?.1 else Fate.undone

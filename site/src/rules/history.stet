@@ -1,14 +1,15 @@
-// Replays the undo stack, to find which action each undo and redo was about.
+// Replays the undo stack, to find which command each undo and redo was about. A command is known by
+// its first row.
 import ./editor
-import ./log { Row, Verb }
+import ./log { Row, Verb, is_joined, start_of }
 
 pub type History {
   pub readonly verbs: List<Verb> = [],
-  // For each undo or redo, the action that it took back or restored, if there was one.
+  // For each undo or redo, the command that it took back or restored, if there was one.
   pub readonly targets: List<Size?> = [],
-  // For each action that's undone now, the undo that did it.
+  // For each command that's undone now, the undo that did it.
   pub readonly undone_by: List<Size?> = [],
-  // For each command, the newest action that was in force just before it.
+  // For each row, the newest command that was in force just before it.
   pub readonly parents: List<Size?> = [],
   undoable: List<Size> = [],
   redoable: List<Size> = [],
@@ -20,7 +21,7 @@ pub type History {
   claim every i, target in @targets {
     if target is some(action) { action < i and @verbs[action].is_action() }
   }
-  // An action counts as undone if, and only if, an undo was the last thing to touch it.
+  // A command counts as undone if, and only if, an undo was the last thing to touch it.
   claim every undo, target in @targets {
     if target is some(action) and @verbs[undo] == :undo {
       @undone_by[action] == undo or any later in undo + 1..@verbs.size { @targets[later] == action }
@@ -35,8 +36,8 @@ pub type History {
     }
   }
 
-// An undo takes back the newest action in force, and a redo restores the latest one taken back. A
-// new action abandons all that could have been redone.
+// An undo takes back the newest command in force, and a redo restores the latest one taken back. A
+// new command abandons all that could have been redone.
 fn History.record(edit self, verb: Verb) {
   claim @verbs == old @verbs + [verb]
   claim if verb == :undo { @targets[old @verbs.size] == old @undoable.last() }
@@ -73,15 +74,25 @@ fn History.record(edit self, verb: Verb) {
   @parents.push(parent)
 }
 
+// A command's later rows leave the stacks alone.
+fn History.extend(edit self, verb: Verb) {
+  @verbs.push(verb)
+  @targets.push(none)
+  @undone_by.push(none)
+  @parents.push(@undoable.last())
+}
+
 pub fn replay(rows: [Row]) -> History {
   claim result.verbs == rows.map(row => row.verb)
   claim every i, target in result.targets { target == editor.target(rows, i) }
   claim every i, parent in result.parents { parent == editor.in_force(rows, i).last() }
 
-  // An action is undone if, and only if, it isn't in force at the end.
+  // A command is undone if, and only if, it isn't in force at the end.
   claim every i, row in rows {
     (result.undone_by[i] is not none)
-      == (row.verb.is_action() and not editor.in_force(rows, rows.size).has(i))
+      == (row.verb.is_action()
+        and not is_joined(rows, i)
+        and not editor.in_force(rows, rows.size).has(i))
   }
 
   var history = History {}
@@ -95,13 +106,32 @@ pub fn replay(rows: [Row]) -> History {
     invariant every i, target in history.targets { target == editor.target(rows, i) }
     invariant every i, parent in history.parents { parent == editor.in_force(rows, i).last() }
     invariant every i, undo in history.undone_by {
-      (undo is not none) == (rows[i].verb.is_action() and not history.undoable.has(i))
+      (undo is not none)
+        == (rows[i].verb.is_action() and not is_joined(rows, i) and not history.undoable.has(i))
     }
 
-    history.record(row.verb)
+    if now > 0 and row.joins(rows[now - 1]) {
+      history.extend(row.verb)
+    } else {
+      history.record(row.verb)
+    }
   }
 
   history
+}
+
+// For each row that's undone at the end, the undo that took its command.
+pub fn History.undone_rows(self, rows: [Row]) -> List<Size?> {
+  require rows.size == @verbs.size
+  claim result.size == rows.size
+  claim every i, undo in result { undo == @undone_by[start_of(rows, i)] }
+
+  var found = List<Size?>()
+  for i, row in rows {
+    found.push(if i > 0 and row.joins(rows[i - 1]) { found[i - 1] } else { @undone_by[i] })
+  }
+
+  found
 }
 
 fn followed_by(take history: History, verb: Verb) -> History? {
@@ -109,7 +139,7 @@ fn followed_by(take history: History, verb: Verb) -> History? {
   history
 }
 
-// An undo marks its action as undone, and a redo straight after it leaves no trace of that.
+// An undo marks its command as undone, and a redo straight after it leaves no trace of that.
 pub proof fn redo_cancels_undo(before: History, undone: History, redone: History, action: Size) {
   require before.undoable.last() == action
   require followed_by(before, :undo) == some(undone)

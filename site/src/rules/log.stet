@@ -72,9 +72,10 @@ pub type Log { pub readonly rows: List<Row> }
 // tools.
 pub fn Log.of(take rows: List<Row>) -> Log? {
   spec given = old rows
-  claim (result is none) == (given.is_empty() or any i in 1..given.size {
-    given[i].at < given[i - 1].at or (is_joined(given, i) and given[i].tool != given[i - 1].tool)
-  })
+  claim (result is none)
+    == (given.is_empty() or any i in 1..given.size {
+      given[i].at < given[i - 1].at or (is_joined(given, i) and given[i].tool != given[i - 1].tool)
+    })
 
   // A command's time is its last row's.
   claim if result is some(log) {
@@ -94,4 +95,15 @@ pub fn Log.of(take rows: List<Row>) -> Log? {
   }
 
   Log { rows }
+}
+
+pub fn Log.end_of_command(self, position: Size) -> Size {
+  require position < @rows.size
+  claim result == end_of(@rows, position)
+
+  for next in position + 1..@rows.size {
+    if not @rows[next].joins(@rows[next - 1]) { return next }
+  }
+
+  @rows.size
 }

@@ -27,22 +27,64 @@ pub fn redo(second: u32) -> Row { Row { at: Int(second) * 1000, verb: :redo } }
 // begins by creating Slab, and the commands follow ten seconds apart.
 pub fn script(text: Str) -> List<Row> {
   var rows: List<Row> = [create(0, "Slab")]
+  for word in text.split_text(", ") { rows.push(row_for(u32(rows.size * 10), word)) }
+
+  rows
+}
+
+fn row_for(second: u32, word: Str) -> Row {
+  if word == "undo" { return undo(second) }
+  if word == "redo" { return redo(second) }
+  if word.strip_prefix("delete ") is some(object) { return delete(second, object) }
+  if word.strip_prefix("edit ") is some(object) { return modify(second, object, "place") }
+  create(second, word)
+}
+
+// Reads a list such as "Array [Column 1 to Column 8], undo, Split [delete Wall 1, Wall 2]".
+// Brackets hold one batch, and the word before them is its tool. The log begins by creating Slab
+// at 09:00, and the commands follow a minute apart.
+pub fn case(text: Str) -> List<Row> {
+  var rows: List<Row> = [create(9 * 3600, "Slab", tool: "Floor")]
+  var second: u32 = 9 * 3600
+  var tool: Text? = none
   for word in text.split_text(", ") {
-    second = u32(rows.size * 10)
-    rows.push(match word {
-      "undo" => undo(second)
-      "redo" => redo(second)
-      else => if word.strip_prefix("delete ") is some(object) {
-        delete(second, object)
-      } else if word.strip_prefix("edit ") is some(object) {
-        modify(second, object, "place")
-      } else {
-        create(second, word)
-      }
-    })
+    if tool is none { second += 60 }
+    (before, after) = word.cut_text(" [")
+    if after is not none { tool = before }
+    for part in spelled_out((after else before).replace("]", "")) {
+      var row = row_for(second, part)
+      if tool is some(name) { (row.tool, row.batch) = (name, "{second}") }
+      if row.verb == :modify { row.property = row.tool }
+      rows.push(row)
+    }
+
+    if word.ends_with("]") { tool = none }
   }
 
   rows
+}
+
+// Turns "Column 1 to Column 3" into three names.
+fn spelled_out(word: Str) -> List<Text> {
+  (first, some(last)) = word.cut_text(" to ") else return [word]
+  (from, to) = (number_of(first), number_of(last))
+  List.filled_by(to - from + 1, i => "{first.cut_last(' ').0} {from + i}")
+}
+
+fn number_of(name: Str) -> Int { name.cut_last(' ').1?.to_int() else panic("it has a number") }
+
+// The positions of each command's rows, by a plain reading of rule 12 for the models to share.
+pub fn grouped(rows: [Row]) -> List<List<Size>> {
+  var groups = List<List<Size>>()
+  var open = ""
+  for position, row in rows {
+    batch = if row.verb is :undo | :redo { "" } else { row.batch }
+    if batch == "" or batch != open { groups.push([]) }
+    groups[groups.size - 1].push(position)
+    open = batch
+  }
+
+  groups
 }
 
 // Four walls are drawn six times under new numbers, and undone every time but the last.
@@ -69,7 +111,14 @@ pub table Pause | seconds: Int {
   lunch         | 3600
 }
 
-pub data Move { pause: Pause, verb: Verb, tool: Tool, object: Object, property: Property }
+pub data Move {
+  pause: Pause,
+  verb: Verb,
+  tool: Tool,
+  object: Object,
+  property: Property,
+  is_joined: Bool,
+}
 
 // A log always has a command, so this begins with one of its own.
 pub fn rows_of(moves: [Move]) -> List<Row> {
@@ -82,6 +131,24 @@ pub fn rows_of(moves: [Move]) -> List<Row> {
 
     if move.verb == :modify { row.property = move.property.name }
     rows.push(row)
+  }
+
+  rows
+}
+
+// Puts the row in the batch of the one above it, if both are actions.
+pub fn join(edit rows: List<Row>, position: Size) {
+  above = copy rows[position - 1]
+  if not above.verb.is_action() or not rows[position].verb.is_action() { return }
+  batch = if above.batch.is_empty() { "{position}" } else { above.batch }
+  (rows[position - 1].batch, rows[position].batch, rows[position].tool) = (batch, batch, above.tool)
+}
+
+// The same log, with batches.
+pub fn batched(moves: [Move]) -> List<Row> {
+  var rows = rows_of(moves)
+  for i, move in moves {
+    if move.is_joined { join(edit rows, i + 1) }
   }
 
   rows

@@ -2,15 +2,18 @@
 import ./editor
 import ./fates { Fate, Verdict }
 import ./history
-import ./log { Row, Log }
+import ./log { Log, Row, end_of, is_joined, start_of }
 
 pub type Millis = Int where it >= 0
 
 pub data Step {
   row: Row,
   verdict: Verdict?,
-  target: Size?,  // The action that an undo or a redo was about.
-  parent: Size?,  // The newest action that was in force just before this command.
+  // Its command has the rows from `start` up to `end`.
+  start: Size,
+  end: Size,
+  target: Size?,  // The first row of the command that an undo or a redo was about.
+  parent: Size?,  // The first row of the newest command that was in force just before this row.
   // The gap since the command before is either all work or all idle.
   work: Millis,
   idle: Millis,
@@ -44,9 +47,14 @@ pub spec fn Step.time_lost(self) -> Int {
 
 pub spec fn rows_in(steps: [Step]) -> [Row] { steps.map(step => step.row) }
 
-// Whether these are a log's steps: they're in order, and each undo and redo has its true target.
+// Whether these are a log's steps: they're in order, each knows its command, and each undo and redo
+// has its true target.
 pub spec fn is_replay(steps: [Step]) -> Bool {
-  (every i in 0..steps.size { steps[i].target == editor.target(rows_in(steps), i) })
+  rows = rows_in(steps)
+  (every i, step in steps {
+    step.start == start_of(rows, i) and step.end == end_of(rows, i)
+  })
+    and (every i, step in steps { step.target == editor.target(rows, i) })
     and every j in 0..steps.size {
       every i in 0..j { steps[i].row.at <= steps[j].row.at }
     }
@@ -60,27 +68,34 @@ pub fn of(log: Log, idle_limit: Millis) -> List<Step> {
   claim result.size == log.rows.size
   claim every i, step in result { identical(step.row, log.rows[i]) }
   claim every step in result { (step.verdict is not none) == step.row.verb.is_action() }
-  spec undone_by = history.replay(log.rows).undone_by
+  spec undone_by = history.replay(log.rows).undone_rows(log.rows)
   claim every i, step in result {
     if step.verdict is some(verdict) { fates.is_fair(log.rows, undone_by, i, verdict) }
   }
 
-  // Each undo and redo takes the action that an editor would. The fates go by what that leaves in
-  // force, and an action that's undone names the last undo or redo to touch it.
-  spec in_force = editor.in_force(log.rows, log.rows.size)
+  // Each undo and redo takes the command that an editor would. The fates go by what that leaves in
+  // force, and an action that's undone names the last undo or redo to touch its command.
   claim every i, step in result { step.target == editor.target(log.rows, i) }
   claim identical(rows_in(result), log.rows) and is_replay(result)
   claim every i, step in result { step.parent == editor.in_force(log.rows, i).last() }
   claim every i, step in result {
-    (undone_by[i] is not none) == (step.row.verb is not :undo | :redo and not in_force.has(i))
+    (undone_by[i] is not none)
+      == (step.row.verb is not :undo | :redo and not editor.is_in_force(log.rows, i, log.rows.size))
   }
 
   claim every i, step in result {
     if step.verdict is some(:undone(by)) {
       i < by < result.size
         and result[by].row.verb == :undo
-        and result[by].target == i
-        and every later in by + 1..result.size { result[later].target != i }
+        and result[by].target == step.start
+        and every later in by + 1..result.size { result[later].target != step.start }
+    }
+  }
+
+  // A command is undone whole or not at all.
+  claim every step in result {
+    if step.verdict is some(:undone(_)) {
+      every other in result[step.start..step.end] { other.verdict == step.verdict }
     }
   }
 
@@ -119,17 +134,21 @@ pub fn of(log: Log, idle_limit: Millis) -> List<Step> {
   claim result.sum(step => step.work + step.idle) == log.rows[log.rows.size - 1].at - log.rows[0].at
 
   replayed = history.replay(log.rows)
-  verdicts = fates.judge(log.rows, replayed.undone_by)
+  verdicts = fates.judge(log.rows, replayed.undone_rows(log.rows))
   var steps = List<Step>()
+  var start: Size = 0, end: Size = 0
   for i, row in log.rows {
     invariant steps.sum(step => step.work + step.idle)
       == log.rows[max(i - 1, 0)].at - log.rows[0].at
 
+    if i == end { (start, end) = (i, log.end_of_command(i)) }
     gap = if i == 0 { 0 } else { row.at - log.rows[i - 1].at }
     idle = if gap > idle_limit { gap } else { 0 }
     steps.push(Step {
       row,
       verdict: verdicts[i],
+      start,
+      end,
       target: replayed.targets[i],
       parent: replayed.parents[i],
       work: gap - idle,

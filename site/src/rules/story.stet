@@ -13,7 +13,7 @@ pub data Episode { key position: Size, turn: Turn }
 pub fn of(steps: [Step], action: Size) -> List<Episode> {
   var episodes = List<Episode>()
   for position in action + 1..steps.size {
-    if steps[position].target != action { continue }
+    if steps[position].target != steps[action].start { continue }
     episodes.push(Episode {
       position,
       turn: if steps[position].row.verb == :undo { :undone } else { :redone },
