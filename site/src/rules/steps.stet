@@ -14,7 +14,8 @@ pub data Step {
   end: Size,
   target: Size?,  // The first row of the command that an undo or a redo was about.
   parent: Size?,  // The first row of the newest command that was in force just before this row.
-  // The gap since the command before is either all work or all idle.
+  // The gap since the command before is either all work, which the command's rows share, or all
+  // idle, which its first row holds.
   work: Millis,
   idle: Millis,
 }
@@ -58,6 +59,24 @@ pub spec fn is_replay(steps: [Step]) -> Bool {
     and every j in 0..steps.size {
       every i in 0..j { steps[i].row.at <= steps[j].row.at }
     }
+}
+
+// The time between the row at `position` and the one before it.
+pub spec fn gap_before(log: Log, position: Int) -> Int {
+  if not 0 < position < log.rows.size { return 0 }
+  log.rows[position].at - log.rows[position - 1].at
+}
+
+// What the command that starts at this row is charged.
+spec fn charge(log: Log, start: Size, idle_limit: Int) -> Int {
+  if gap_before(log, start) > idle_limit { 0 } else { gap_before(log, start) }
+}
+
+// One of `count` equal shares, of which the earliest take the odd milliseconds.
+fn share(whole: Millis, count: Size, index: Size) -> Millis {
+  require index < count
+
+  whole / count + if index < whole % count { 1 } else { 0 }
 }
 
 // A command is stamped when it finishes, so it took the time since the one before. A gap that's
@@ -125,9 +144,19 @@ pub fn of(log: Log, idle_limit: Millis) -> List<Step> {
 
   claim every step in result { step.work <= idle_limit }
   claim result[0].work == 0 and result[0].idle == 0
-  claim every i in 1..result.size {
-    gap = log.rows[i].at - log.rows[i - 1].at
-    (result[i].work, result[i].idle) == if gap > idle_limit { (0, gap) } else { (gap, 0) }
+  claim every i, step in result {
+    step.idle == if gap_before(log, i) > idle_limit { gap_before(log, i) } else { 0 }
+  }
+
+  // A command's rows share its charge equally, and the earliest take the odd milliseconds.
+  claim every i, step in result {
+    (whole, count) = (charge(log, step.start, idle_limit), step.end - step.start)
+    step.work == whole / count + if i - step.start < whole % count { 1 } else { 0 }
+  }
+
+  // Their times add up to exactly that charge, which is nothing after a long idle gap.
+  claim every step in result {
+    result[step.start..step.end].sum(other => other.work) == charge(log, step.start, idle_limit)
   }
 
   // The steps share out the time from the first command to the last.
@@ -136,14 +165,17 @@ pub fn of(log: Log, idle_limit: Millis) -> List<Step> {
   replayed = history.replay(log.rows)
   verdicts = fates.judge(log.rows, replayed.undone_rows(log.rows))
   var steps = List<Step>()
-  var start: Size = 0, end: Size = 0
+  var start: Size = 0, end: Size = 0, charged: Millis = 0
   for i, row in log.rows {
     invariant steps.sum(step => step.work + step.idle)
       == log.rows[max(i - 1, 0)].at - log.rows[0].at
 
-    if i == end { (start, end) = (i, log.end_of_command(i)) }
     gap = if i == 0 { 0 } else { row.at - log.rows[i - 1].at }
     idle = if gap > idle_limit { gap } else { 0 }
+    if i == end {
+      (start, end, charged) = (i, log.end_of_command(i), gap - idle)
+    }
+
     steps.push(Step {
       row,
       verdict: verdicts[i],
@@ -151,7 +183,7 @@ pub fn of(log: Log, idle_limit: Millis) -> List<Step> {
       end,
       target: replayed.targets[i],
       parent: replayed.parents[i],
-      work: gap - idle,
+      work: share(charged, end - start, i - start),
       idle,
     })
   }

@@ -1,7 +1,7 @@
 // Adds up where a log's time went.
 import ./fates { Fate }
 import ./log { Log }
-import ./steps { Millis, Step }
+import ./steps { Millis, Step, gap_before }
 
 // An amount for each fate, such as a time or a count.
 pub data Tally { surviving: Int = 0, undone: Int = 0, overwritten: Int = 0, deleted: Int = 0 }
@@ -82,12 +82,6 @@ pub fn of(steps: [Step]) -> Totals {
   }
 
   totals
-}
-
-// The time between the row at `position` and the one before it.
-spec fn gap_before(log: Log, position: Int) -> Int {
-  if not 0 < position < log.rows.size { return 0 }
-  log.rows[position].at - log.rows[position - 1].at
 }
 
 // What the totals say about the log itself. The time from its first command to its last is either
