@@ -64,6 +64,13 @@ pub fn case(text: Str) -> List<Row> {
   rows
 }
 
+// Moves the rows after the first to these many seconds past 09:00.
+pub fn retimed(take rows: List<Row>, seconds: [Int]) -> List<Row> {
+  for i, second in seconds { rows[i + 1].at = (9 * 3600 + second) * 1000 }
+
+  rows
+}
+
 // Turns "Column 1 to Column 3" into three names.
 fn spelled_out(word: Str) -> List<Text> {
   (first, some(last)) = word.cut_text(" to ") else return [word]

@@ -4,14 +4,15 @@ import ./fates { Fate }
 import ./steps { Step }
 import ./totals { Tally }
 
-pub data Score { tool: Text, time: Tally = Tally {}, actions: Tally = Tally {} }
+// `uses` counts commands, however many rows each has.
+pub data Score { tool: Text, time: Tally = Tally {}, uses: Int = 0 }
 
 spec fn time_spent(steps: [Step], tool: Str, fate: Fate) -> Int {
   steps.sum(step => if step.row.tool == tool and step.fate() == fate { step.work } else { 0 })
 }
 
-spec fn uses(steps: [Step], tool: Str, fate: Fate) -> Int {
-  steps.count(step => step.row.tool == tool and step.fate() == fate)
+spec fn uses(steps: [Step], tool: Str) -> Int {
+  steps.count(step => step.row.tool == tool and step.verdict is not none and step.is_first)
 }
 
 spec fn time_lost(steps: [Step], tool: Str) -> Int {
@@ -26,10 +27,8 @@ spec fn is_used(steps: [Step], tool: Str) -> Bool {
 
 // A score has all of its own tool's actions, and no others.
 spec fn is_fair(score: Score, steps: [Step]) -> Bool {
-  every fate: Fate {
-    score.time.of(fate) == time_spent(steps, score.tool, fate)
-      and score.actions.of(fate) == uses(steps, score.tool, fate)
-  }
+  score.uses == uses(steps, score.tool)
+    and every fate: Fate { score.time.of(fate) == time_spent(steps, score.tool, fate) }
 }
 
 // This is `score.time.lost()`, with no limit on its size.
@@ -80,7 +79,7 @@ fn scores_by_tool(steps: [Step]) -> Map<Text, Score> {
     fate = step.fate() else continue
     edit score = scores.get_or_insert(step.row.tool, Score { tool: step.row.tool })
     score.time.add(fate, step.work)
-    score.actions.add(fate, 1)
+    if step.is_first { score.uses += 1 }
   }
 
   scores
@@ -91,9 +90,7 @@ pub fn to_csv(scores: [Score]) -> Text {
   writer.write_row(["tool", "uses", "lost_seconds"] + Fate.all.map(fate => "{fate.name}_seconds"))
   for score in scores {
     times = [score.time.lost()] + Fate.all.map(fate => score.time.of(fate))
-    writer.write_row(
-      [score.tool, "{score.actions.total()}"] + times.map(millis => "{F64(millis) / 1000.0}")
-    )
+    writer.write_row([score.tool, "{score.uses}"] + times.map(millis => "{F64(millis) / 1000.0}"))
   }
 
   writer.take_text()

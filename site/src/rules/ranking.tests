@@ -1,4 +1,4 @@
-import ./logs { Move, rows_of, create, delete, modify, steps_of, undo }
+import ./logs { Move, batched, case, grouped, rows_of, create, delete, modify, steps_of, undo }
 
 test "tools are ranked by time lost, and not by time spent or by actions lost" {
   ranked = rank(steps_of([
@@ -13,13 +13,15 @@ test "tools are ranked by time lost, and not by time spent or by actions lost" {
 
 test "a tool isn't blamed for the lunch before it was used" {
   ranked = rank(steps_of([create(0, "A"), create(3600, "B", tool: "Stair"), undo(3601)]))
-  expect ranked[0] == Score { tool: "Stair", actions: Tally { undone: 1 } }
+  expect ranked[0] == Score { tool: "Stair", uses: 1 }
 }
 
 test "the tools' losses add up to the log's" (moves: List<Move>) {
-  all = steps_of(rows_of(moves))
+  rows = each(rows_of(moves), batched(moves))
+  all = steps_of(rows)
   expect rank(all).sum(score => score.time.lost()) == totals.of(all).time.lost()
-  expect rank(all).sum(score => score.actions.lost()) == all.count(step => step.is_lost())
+  expect rank(all).sum(score => score.uses)
+    == grouped(rows).count(command => rows[command[0]].verb.is_action())
 }
 
 test "tools that tie are in order of name, whichever was used first or most" {
@@ -39,8 +41,13 @@ test "tools that tie are in order of name, whichever was used first or most" {
 
 test "the download has each fate in its own column, and no tool's name can run as a formula" {
   time = Tally { surviving: 1500, undone: 20_000, overwritten: 300_000, deleted: 1 }
-  actions = Tally { surviving: 1, undone: 2, overwritten: 4, deleted: 8 }
-  text = to_csv([Score { tool: "Trim, \"exact\"", time, actions }, Score { tool: "=1+1" }])
+  text = to_csv([Score { tool: "Trim, \"exact\"", time, uses: 15 }, Score { tool: "=1+1" }])
   expect text.lines()[1..].map(line => "{line}")
     == [`"Trim, ""exact""",15,320.001,1.5,20,300,0.001`, `"'=1+1","0","0","0","0","0","0"`]
+}
+
+test "a command is one use, whatever its rows' fates" {
+  ranked = rank(steps_of(case("Array [Column 1 to Column 4], undo, redo, delete Column 4")))
+  expect ranked[0]
+    == Score { tool: "Array", time: Tally { surviving: 45_000, deleted: 15_000 }, uses: 1 }
 }

@@ -12,6 +12,7 @@ pub data Step {
   // Its command has the rows from `start` up to `end`.
   start: Size,
   end: Size,
+  is_first: Bool,
   target: Size?,  // The first row of the command that an undo or a redo was about.
   parent: Size?,  // The first row of the newest command that was in force just before this row.
   // The gap since the command before is either all work, which the command's rows share, or all
@@ -95,6 +96,7 @@ pub fn of(log: Log, idle_limit: Millis) -> List<Step> {
   // Each undo and redo takes the command that an editor would. The fates go by what that leaves in
   // force, and an action that's undone names the last undo or redo to touch its command.
   claim every i, step in result { step.target == editor.target(log.rows, i) }
+  claim every i, step in result { step.is_first == not is_joined(log.rows, i) }
   claim identical(rows_in(result), log.rows) and is_replay(result)
   claim every i, step in result { step.parent == editor.in_force(log.rows, i).last() }
   claim every i, step in result {
@@ -181,6 +183,7 @@ pub fn of(log: Log, idle_limit: Millis) -> List<Step> {
       verdict: verdicts[i],
       start,
       end,
+      is_first: i == start,
       target: replayed.targets[i],
       parent: replayed.parents[i],
       work: share(charged, end - start, i - start),

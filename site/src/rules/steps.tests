@@ -1,11 +1,4 @@
-import ./logs { Move, batched, case, grouped, steps_of }
-
-// Moves the rows after the first to these many seconds past 09:00.
-fn retimed(take rows: List<Row>, seconds: [Int]) -> List<Row> {
-  for i, second in seconds { rows[i + 1].at = (9 * 3600 + second) * 1000 }
-
-  rows
-}
+import ./logs { Move, batched, case, grouped, retimed, steps_of }
 
 test "a command's rows share its time, and the earliest take the odd milliseconds" {
   all = steps_of(retimed(case("Array [Column 1 to Column 3], Array [A 1 to A 7]"), [1, 2, 10]))

@@ -16,7 +16,7 @@ ToolRow is fields.Fields
 fn row_of(rank: Int, score: Score) -> ToolRow {
   lost = score.time.lost()
   share = if lost == 0 { 0.0 } else { F64(lost) / F64(score.time.total()) }
-  ToolRow { rank, tool: score.tool, lost, share, uses: score.actions.total() }
+  ToolRow { rank, tool: score.tool, lost, share, uses: score.uses }
 }
 
 pub view Tools() {

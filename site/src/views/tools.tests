@@ -1,5 +1,8 @@
 import test_tabs { css, open_tab }
-import ./visits { column_of, open_log, open_primer, second_thoughts }
+import ../rules/logs { case, retimed }
+import ./visits {
+  column_of, drop_rows, open_case, three_arrays, open_log, open_primer, second_thoughts,
+}
 
 with test_tabs
 
@@ -92,4 +95,31 @@ test "the ranking can be downloaded" {
     "Stair Sketch,3,140,50,60,0,80",
     "Railing,2,60,0,25,0,35",
   ]
+}
+
+test "Uses counts commands, also when pooled or downloaded, and the summary counts actions" {
+  tab = open_case(three_arrays)
+  expect [1, 2, 4, 5].map(column => column_of(tab, "tools", column)[0])
+    == ["Array", "2 min", "67%", "3"]
+  expect tab.texts(css(".summary .count"))[..2]
+    == ["13 actions in the final design", "18 actions taken back for good"]
+
+  rows = retimed(case("Array [Column 1 to Column 3], delete Column 1"), [10, 10, 10])
+  drop_rows(tab, "second.csv", rows)
+  tab.click("Download the ranking")
+  expect tab.downloads()[0].text().lines()[1] == "Array,1,3.334,6.666,0,0,3.334"
+  tab.click("All 2 logs")
+  expect column_of(tab, "tools", 5)[0] == "4"
+  tab.click("Download the ranking")
+  expect tab.downloads()[1].text().lines()[1] == "Array,4,123.334,66.666,120,0,3.334"
+}
+
+test "an array after an idle gap is charged nothing, until the limit is raised" {
+  tab = open_primer()
+  rows = retimed(case("Array [Column 1 to Column 12], undo"), List.filled(12, 600) + [660])
+  drop_rows(tab, "log.csv", rows)
+  expect tab.texts(css(".summary h2")) == ["No editing time was charged in this log."]
+  expect tab.has_text(css(".uncharged"), "or for 10 min in 1 idle gap of over")
+  tab.type("Idle limit", "30 min")
+  expect tab.texts(css(".worst")) == ["Array lost the most: 10 min."]
 }

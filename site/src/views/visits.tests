@@ -1,5 +1,8 @@
 // Ways into the page that its tests share.
 import test_tabs { BoundingBox, BrowserTab, css, open_tab, wait }
+import ../rules/log { Row }
+import ../rules/logs
+import ../words
 
 // The primer is short enough that every figure in these tests was worked out by hand.
 pub fn open_primer() -> BrowserTab {
@@ -43,3 +46,27 @@ pub fn open_log(tab: BrowserTab, name: Str, rows: Str) {
   tab.drop_files(css("main"), [name])
   wait(100ms)
 }
+
+// Each creation and edit gets an outline of its own, and no edit names a property.
+pub fn drop_rows(tab: BrowserTab, name: Str, rows: [Row]) {
+  var text = "time,action,tool,object,shape,batch\n"
+  for i, row in rows {
+    action = if row.verb == :modify { "edit" } else { row.verb.name }
+    shape = if row.verb is :create | :modify { "wall {i} 0 {i} 9" } else { "" }
+    text.add("2027-03-01 {words.second(row.at)},{action},{row.tool},{row.object},{shape},{row.batch}\n")
+  }
+
+  tab.add_file(name, "text/csv", text.bytes)
+  tab.drop_files(css("main"), [name])
+  wait(100ms)
+}
+
+// Opens a log that's written as `logs.case` reads it.
+pub fn open_case(text: Str) -> BrowserTab {
+  tab = open_primer()
+  drop_rows(tab, "case.csv", logs.case(text))
+  tab
+}
+
+pub const three_arrays =
+  "Array [Column 1 to Column 8], undo, Array [Column 9 to Column 18], undo, Array [Column 19 to Column 30]"
