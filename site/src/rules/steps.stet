@@ -56,6 +56,7 @@ pub spec fn is_replay(steps: [Step]) -> Bool {
   (every i, step in steps {
     step.start == start_of(rows, i) and step.end == end_of(rows, i)
   })
+    and (every i, step in steps { step.is_first == not is_joined(rows, i) })
     and (every i, step in steps { step.target == editor.target(rows, i) })
     and every j in 0..steps.size {
       every i in 0..j { steps[i].row.at <= steps[j].row.at }
@@ -96,7 +97,6 @@ pub fn of(log: Log, idle_limit: Millis) -> List<Step> {
   // Each undo and redo takes the command that an editor would. The fates go by what that leaves in
   // force, and an action that's undone names the last undo or redo to touch its command.
   claim every i, step in result { step.target == editor.target(log.rows, i) }
-  claim every i, step in result { step.is_first == not is_joined(log.rows, i) }
   claim identical(rows_in(result), log.rows) and is_replay(result)
   claim every i, step in result { step.parent == editor.in_force(log.rows, i).last() }
   claim every i, step in result {

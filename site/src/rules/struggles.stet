@@ -13,18 +13,36 @@ part struggles_proof
 // A second try is a correction, and a third is a struggle.
 pub const fewest_attempts = 3
 
-// `attempts` has the positions of the actions, in order.
+// `attempts` has the positions of its commands' leads, in order.
 pub data Struggle { attempts: List<Size> } where attempts.size >= fewest_attempts
 
 pub fn Struggle.first(self) -> Size { @attempts[0] }
 
 pub fn Struggle.last(self) -> Size { @attempts[@attempts.size - 1] }
 
-pub fn Struggle.time_lost(self, steps: [Step]) -> Int {
-  // It costs the time of its tries that didn't last, which leaves out any idle gap before them.
-  claim result == @attempts.sum(attempt => steps.get(attempt)?.time_lost() else 0)
+// The rows of the command that an attempt leads.
+spec fn rows_tried(steps: [Step], attempt: Size) -> [Step] {
+  step = steps.get(attempt) else return []
+  if step.start <= step.end <= steps.size { steps[step.start..step.end] } else { [] }
+}
 
-  @attempts.sum(attempt => if steps[attempt].is_lost() { steps[attempt].work } else { 0 })
+pub fn Struggle.time_lost(self, steps: [Step]) -> Int {
+  // It costs the time of every lost row of its tries, which leaves out any idle gap before them.
+  claim result == @attempts.sum(attempt => rows_tried(steps, attempt).sum(step => step.time_lost()))
+
+  @attempts.sum(attempt => {
+    tried = steps[steps[attempt].start..steps[attempt].end]
+    tried.sum(step => if step.is_lost() { step.work } else { 0 })
+  })
+}
+
+// How many actions its largest try had.
+pub fn Struggle.most_actions(self, steps: [Step]) -> Size {
+  claim every attempt in @attempts { rows_tried(steps, attempt).size <= result }
+  claim any attempt in @attempts { rows_tried(steps, attempt).size == result }
+
+  sizes = @attempts.map(attempt => steps[steps[attempt].start..steps[attempt].end].size)
+  sizes.max() else panic("a struggle has tries")
 }
 
 // Which of the attempts reached the final design, counting from 0. It needn't be the last. If
@@ -94,7 +112,7 @@ pub fn find(steps: [Step]) -> List<Struggle> {
   spec passages = model.passages(steps)
   claim every struggle in result { is_run(steps, passages, struggle.attempts) }
 
-  // Given a log's steps, it finds every struggle that rules 5 and 6 give, and no other.
+  // Given a log's steps, it finds every struggle that rules 5, 6 and 15 give, and no other.
   spec rows = rows_in(steps)
   claim if is_replay(steps) {
     result.map(struggle => struggle.attempts) == tries.struggles_in(rows)
@@ -109,6 +127,17 @@ pub fn find(steps: [Step]) -> List<Struggle> {
   claim every j in 0..result.size {
     every i in 0..j {
       every attempt in result[i].attempts { not result[j].attempts.has(attempt) }
+    }
+  }
+
+  // No command is in two struggles, or twice in one.
+  claim if is_replay(steps) {
+    every i, one in result {
+      every j, other in result {
+        every k, a in one.attempts {
+          every l, b in other.attempts { steps[a].start != steps[b].start or (i == j and k == l) }
+        }
+      }
     }
   }
 
@@ -134,6 +163,26 @@ pub proof fn keeps_one_creation_at_most(log: Log, idle_limit: Millis) {
   }
 }
 
+// Marks each command's first row that's a creation or an edit.
+fn leads(steps: [Step]) -> List<Bool> {
+  claim result.size == steps.size
+  claim every i, is_lead in result { not is_lead or steps[i].row.verb is :create | :modify }
+  claim if is_replay(steps) {
+    every i, is_lead in result { is_lead == tries.is_lead(rows_in(steps), i) }
+  }
+
+  var found = List<Bool>()
+  var has_lead = false
+  for step in steps {
+    if step.is_first { has_lead = false }
+    is_lead = not has_lead and step.row.verb is :create | :modify
+    if is_lead { has_lead = true }
+    found.push(is_lead)
+  }
+
+  found
+}
+
 // The object and the property that an edit was after.
 type Goal = (Text, Text)
 
@@ -145,8 +194,8 @@ fn open_run(ends: Map<Goal, End>, goal: Goal, now: Instant) -> Size? {
   if now - end.at <= patience_minutes * 60_000 { end.run } else { none }
 }
 
-// Each edit continues the run whose latest attempt had its goal, and each creation the run that
-// rule 6 gives. If there's none, it starts a run.
+// A lead that's an edit continues the run whose latest attempt had its goal, and one that's a
+// creation the run that rule 6 gives. If there's none, it starts a run.
 fn runs(steps: [Step], passages: [Passage?]) -> List<List<Size>> {
   require passages.size == steps.size
   claim every attempts in result { is_run(steps, passages, attempts) }
@@ -158,6 +207,7 @@ fn runs(steps: [Step], passages: [Passage?]) -> List<List<Size>> {
     and every i, passage in passages { model.tells(rows, i, passage) }
   claim if is_real_log { result == tries.runs_before(rows, rows.size) }
 
+  is_lead = leads(steps)
   var all = List<List<Size>>()
   var edits = Map<Goal, End>()
   var creations = OpenRuns()
@@ -180,7 +230,7 @@ fn runs(steps: [Step], passages: [Passage?]) -> List<List<Size>> {
     spec before = creations
     spec all_before = all
     row = step.row
-    if row.verb is :create | :modify {
+    if is_lead[position] {
       var continued: Size? = none
       if row.verb == :create {
         continued = creations.add(row, position, all.size)

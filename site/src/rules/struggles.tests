@@ -1,4 +1,6 @@
-import ./logs { Move, rows_of, create, delete, modify, room, script, steps_of, undo }
+import ./logs {
+  Move, batched, case, retimed, rows_of, create, delete, modify, room, script, steps_of, undo,
+}
 
 fn attempts_in(rows: [Row]) -> List<List<Size>> {
   find(steps_of(rows)).map(struggle => struggle.attempts)
@@ -172,10 +174,52 @@ test "a struggle can keep nothing, and a break before a try adds nothing to its 
   expect listed(rows) == ["Stair 1, Stair 2, Stair 3: kept none, cost 50 s"]
 }
 
-test "every struggle lost something, and no action is in two" (moves: List<Move>) {
-  all = steps_of(rows_of(moves))
+test "every struggle lost something, and no command is in two" (moves: List<Move>) {
+  all = steps_of(each(rows_of(moves), batched(moves)))
   found = find(all)
   expect found.all(struggle => struggle.attempts.any(attempt => all[attempt].is_lost()))
   attempts = found.flat_map(struggle => struggle.attempts)
-  expect Set.of(attempts).size == attempts.size
+  expect Set.of(attempts.map(attempt => all[attempt].start)).size == attempts.size
+}
+
+test "an array that's tried three times is one struggle, named by its leads" {
+  arrays = "Array [Column 1 to Column 8], undo, Array [Column 9 to Column 18], undo"
+  rows = case("{arrays}, Array [Column 19 to Column 30]")
+  expect listed(rows) == ["Column 1, Column 9, Column 19: kept 3, cost 120 s"]
+  expect listed(rows.map(row => Row { ..row, batch: "" })).is_empty()
+}
+
+test "a selection that's moved three times is a struggle over its lead, if that's always first" {
+  (move, swapped) = ("Move [edit Desk, edit Chair]", "Move [edit Chair, edit Desk]")
+  rows = case("{move}, {move}, {move}, edit Chair")
+  expect steps_of(rows).count(step => step.fate() == :overwritten) == 5
+  expect listed(rows) == ["Desk, Desk, Desk: kept 3, cost 150 s"]
+  expect listed(case("{move}, {swapped}, {move}, edit Chair")).is_empty()
+}
+
+test "a command that edits one object three times is one try" {
+  rows = case("Move [edit Desk, edit Desk, edit Desk]")
+  expect steps_of(rows).sum(step => if step.is_lost() { step.work } else { 0 }) == 40_000
+  expect listed(rows).is_empty()
+}
+
+test "a command's deletions take effect in order" {
+  rest = "Stair 3, undo, Stair 4"
+  expect listed(case("Stair 1, Stair 2, Delete [delete Stair 1, delete Stair 2], {rest}"))
+    == ["Stair 2, Stair 3, Stair 4: kept 3, cost 120 s"]
+  expect listed(case("Stair 1, Stair 2, Delete [delete Stair 2, delete Stair 1], {rest}"))
+    == ["Stair 1, Stair 3, Stair 4: kept 3, cost 120 s"]
+}
+
+test "a lead sees what the rows above it deleted, and not what those below it will" {
+  expect listed(case("Stair 1, Swap [delete Stair 1, Stair 2], Swap [delete Stair 2, Stair 3]"))
+    == ["Stair 1, Stair 2, Stair 3: kept 3, cost 90 s"]
+  expect listed(case("Stair 1, Swap [Stair 2, delete Stair 1], Swap [Stair 3, delete Stair 2]"))
+    .is_empty()
+}
+
+test "the half hour runs between the commands' times, and not their leads'" {
+  rows = case("edit Desk, Move [edit Desk, edit Chair], Move [edit Desk, edit Chair]")
+  expect attempts_in(retimed(rows, [0, 0, 100, 1900, 1900])) == [[1, 2, 4]]
+  expect attempts_in(retimed(rows, [0, 0, 100, 100, 1901])).is_empty()
 }

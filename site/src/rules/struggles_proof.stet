@@ -155,8 +155,7 @@ proof fn tries_are_apart(rows: [Row], now: Size) {
   if now > 0 {
     tries_are_apart(rows, now - 1)
     spec before = tries.runs_before(rows, now - 1)
-    if rows[now - 1].verb is :create | :modify
-        and tries.continued(rows, before, now - 1) is some(run) {
+    if tries.is_lead(rows, now - 1) and tries.continued(rows, before, now - 1) is some(run) {
       stays_apart(rows, before[run], now - 1)
     }
   }

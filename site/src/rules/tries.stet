@@ -1,8 +1,15 @@
-// Rules 5 and 6, in words for claims to use. Nothing here runs, and it has its own copy of each
+// Rules 5, 6 and 15, in words for claims to use. Nothing here runs, and it has its own copy of each
 // limit.
 import ./editor
-import ./log { Row }
+import ./log { Row, start_of }
 import ./names { family }
+
+// A command's lead is its first row that's a creation or an edit. No other row is a try.
+pub spec fn is_lead(rows: [Row], position: Size) -> Bool {
+  position < rows.size
+    and rows[position].verb is :create | :modify
+    and every above in start_of(rows, position)..position { rows[above].verb == :delete }
+}
 
 // A run has the positions of its attempts, in order, and is never empty.
 pub spec fn latest(run: [Size]) -> Size { run.last() else 0 }
@@ -91,7 +98,7 @@ pub spec fn runs_before(rows: [Row], now: Size) -> [[Size]] {
 
   if now == 0 { return [] }
   runs = runs_before(rows, now - 1)
-  if rows[now - 1].verb is not :create | :modify { return runs }
+  if not is_lead(rows, now - 1) { return runs }
   match continued(rows, runs, now - 1) {
     some(run) => runs.with_item_at(run, runs[run] + [now - 1])
     none => runs + [[now - 1]]

@@ -90,6 +90,7 @@ view Goal(title: Str, struggle: Struggle) {
 
 view Attempts(struggle: Struggle) {
   count = struggle.attempts.size
+  most_actions = struggle.most_actions(study.all_steps)
 
   <span class="dots" aria-hidden="true">
     if count > most_dots { "…" }
@@ -104,4 +105,7 @@ view Attempts(struggle: Struggle) {
       "kept none of {count}"
     }
   </small>
+  if most_actions > 1 {
+    <small class="largest">"largest had {most_actions.with_commas()} actions"</small>
+  }
 }

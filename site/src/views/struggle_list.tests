@@ -1,7 +1,10 @@
 import test_tabs { css, open_tab }
 import ../rules/logs
 import ../words
-import ./visits { box_of, column_of, open_log, open_primer, press_and_settle, second_thoughts }
+import ./visits {
+  box_of, open_case, three_arrays, column_of, open_log, open_primer, press_and_settle,
+  second_thoughts,
+}
 
 with test_tabs
 
@@ -102,4 +105,20 @@ test "a struggle in the week is zoomed to, and forgotten with its log" {
   expect tab.count(css(".command:not(.dimmed)")) == tab.count(css("tr:has([aria-current]) .dots i"))
   tab.type("Log", "Garden studio, a primer")
   expect tab.count(css(".command:not(.dimmed)")) == 17
+}
+
+test "a struggle over arrays says how many actions its largest try had" {
+  tab = open_case(three_arrays)
+  expect tab.texts(css(".struggles tbody :is(button, small)")) == [
+    "Column 1 to Column 19",
+    "Array · Mon 1 Mar, 09:01:00",
+    "kept try 3 of 3",
+    "largest had 12 actions",
+  ]
+  expect column_of(tab, "struggles", 3) == ["2 min"]
+}
+
+test "the largest try needn't be the last" {
+  tab = open_case("edit Desk, Move [edit Desk, edit Chair], edit Desk")
+  expect tab.texts(css(".struggles .largest")) == ["largest had 2 actions"]
 }
