@@ -1,7 +1,7 @@
 // Rules 2 and 13, in words for claims to use. They're stated as an editor sees them, with no
 // stacks: there's a line of commands, of which the first few are in force. A command is known by
 // its first row. Nothing here runs.
-import ./log { Row, Verb, is_joined, start_of }
+import ./log { Row, end_of, is_joined, start_of }
 
 // Undo and redo move `current` along the line, and a new command cuts off whatever lies ahead.
 pub spec data Editor { line: [Size], current: Int }
@@ -82,90 +82,107 @@ pub spec fn was_there(rows: [Row], object: Text) -> Bool {
   rows[first].verb != :create
 }
 
-// What those of `actions` that are on an object did to it. If it was there already, this begins
-// with the creation that the log doesn't show.
-spec fn life_in(rows: [Row], object: Text, actions: [Size]) -> [Verb] {
-  require every action in actions { action < rows.size }
-  claim if every action in actions { rows[action].object != object } {
-    result == if was_there(rows, object) { [Verb.create] } else { [] }
-  }
-
-  claim if actions.find_last_where(action => acts_on(rows[action], object)) is some(latest) {
-    result.last() == rows[actions[latest]].verb
-  }
-
-  last = actions.last() else return if was_there(rows, object) { [:create] } else { [] }
-  earlier = life_in(rows, object, actions[..actions.size - 1])
-  if acts_on(rows[last], object) { earlier + [rows[last].verb] } else { earlier }
+pub spec fn acts_on(row: Row, object: Text) -> Bool {
+  row.object == object and row.verb.is_action()
 }
 
-spec fn acts_on(row: Row, object: Text) -> Bool { row.object == object and row.verb.is_action() }
-
-// Those that are in force just before the row at `now`.
-pub spec fn life(rows: [Row], object: Text, now: Size) -> [Verb] {
+// The latest action on an object that's in force just before the row at `now`.
+pub spec fn latest_on(rows: [Row], object: Text, now: Size) -> Size? {
   opaque
 
   require now <= rows.size
+  claim if result is some(latest) {
+    is_in_force(rows, latest, now) and acts_on(rows[latest], object)
+  }
 
-  life_in(rows, object, in_force(rows, now))
+  claim every action in 0..now {
+    if is_in_force(rows, action, now) and acts_on(rows[action], object) {
+      result is some(latest) and action <= latest
+    }
+  }
+
+  range_list(0, now)
+    .find_last_where(action => is_in_force(rows, action, now) and acts_on(rows[action], object))
 }
 
 // An object is in the model while its latest action that's in force is a creation or an edit.
 pub spec fn stands(rows: [Row], object: Text, now: Size) -> Bool {
+  opaque
+
   require now <= rows.size
 
-  life(rows, object, now).last() is some(:create | :modify)
+  latest = latest_on(rows, object, now) else return was_there(rows, object)
+  rows[latest].verb != :delete
 }
 
-// A command adds to the life of at most one object, or takes its last entry off.
-pub proof fn lives_go_on(rows: [Row], now: Size) {
-  require now < rows.size
+// Rule 13: rows take effect in order, and are taken back in reverse order. So an undo or a redo has
+// a beat for each row of its command. Any other row has one.
+pub spec fn beats(rows: [Row], position: Size) -> Size {
+  require position < rows.size
+  claim result >= 1
 
-  spec action = rows[target(rows, now) else now]
-  claim every object: Text {
-    (before, after) = (life(rows, object, now), life(rows, object, now + 1))
-    if not acts_on(action, object) {
-      after == before
-    } else if rows[now].verb == :undo {
-      before == after + [action.verb]
-    } else {
-      after == before + [action.verb]
-    }
-  }
+  command = target(rows, position) else return 1
+  end_of(rows, command) - command
 }
 
-// The first action on an object says whether it was there already.
-pub proof fn life_begins(rows: [Row], now: Size) {
-  require now < rows.size and rows[now].verb.is_action()
+// After this many beats of the row at `position`, the model is as it was just before the row that's
+// returned.
+pub spec fn likeness(rows: [Row], position: Size, beat: Size) -> Size {
+  require position < rows.size and beat <= beats(rows, position)
+  claim result <= rows.size
 
-  spec object = rows[now].object
+  command = target(rows, position) else return position + beat
+  if rows[position].verb == :undo { end_of(rows, command) - beat } else { command + beat }
+}
 
-  require every i in 0..now { not rows[i].verb.is_action() or rows[i].object != object }
+// How many beats come before the row at `now`.
+pub spec fn moment(rows: [Row], now: Size) -> Int {
+  require now <= rows.size
+  claim result >= 0
 
-  claim life(rows, object, now) == if rows[now].verb == :create { [] } else { [Verb.create] }
+  if now == 0 { 0 } else { moment(rows, now - 1) + beats(rows, now - 1) }
+}
+
+// The last moment before the row at `now` at which an object was in the model, or -1.
+pub spec fn last_stood(rows: [Row], object: Text, now: Size) -> Int {
+  require now <= rows.size
+  claim -1 <= result < moment(rows, now)
+
+  if now == 0 { return -1 }
+  beat = range_list(0, beats(rows, now - 1))
+      .find_last_where(beat => stands(rows, object, likeness(rows, now - 1, beat)))
+    else return last_stood(rows, object, now - 1)
+  moment(rows, now - 1) + beat
+}
+
+// That moment, for an object that isn't in the model.
+pub spec fn gone_since(rows: [Row], object: Text, now: Size) -> Int? {
+  require now <= rows.size
+
+  if stands(rows, object, now) { none } else { last_stood(rows, object, now) }
 }
 
 // An object that's created or edited stands for as long as that's in force and no later deletion
 // is.
 pub proof fn stands_until_deleted(rows: [Row], action: Size, now: Size) {
-  require now <= rows.size and in_force(rows, now).has(action)
+  require now <= rows.size and is_in_force(rows, action, now)
   require rows[action].verb != :delete
 
   spec object = rows[action].object
 
-  require every later in in_force(rows, now) {
-    later <= action or rows[later].object != object or rows[later].verb != :delete
+  require every later in action + 1..now {
+    not is_in_force(rows, later, now) or rows[later].object != object or rows[later].verb != :delete
   }
 
   claim stands(rows, object, now)
 }
 
-// What was in force beneath an action when it was made stays so for as long as it can be redone.
+// What was in force beneath a command when it was made stays so for as long as it can be redone.
 pub proof fn rests_on_its_past(rows: [Row], now: Size) {
   require now <= rows.size
 
   spec line = at(rows, now).line
-  claim every i, action in line { in_force(rows, action + 1) == line[..i + 1] }
+  claim every i, command in line { in_force(rows, command + 1) == line[..i + 1] }
 
   if now > 0 { rests_on_its_past(rows, now - 1) }
 }
@@ -173,15 +190,17 @@ pub proof fn rests_on_its_past(rows: [Row], now: Size) {
 // So if two actions last, and the first one's object is never deleted for good, it stood when the
 // second was made.
 pub proof fn stood_all_along(rows: [Row], action: Size, newer: Size) {
-  spec lasting = in_force(rows, rows.size)
-
-  require action < newer and lasting.has(action) and lasting.has(newer)
+  require action < newer
+    and is_in_force(rows, action, rows.size)
+    and is_in_force(rows, newer, rows.size)
   require rows[action].verb != :delete
 
   spec object = rows[action].object
 
-  require every later in lasting {
-    later <= action or rows[later].object != object or rows[later].verb != :delete
+  require every later in action + 1..rows.size {
+    not is_in_force(rows, later, rows.size)
+      or rows[later].object != object
+      or rows[later].verb != :delete
   }
 
   claim stands(rows, object, newer + 1)

@@ -1,12 +1,11 @@
 // Keeps runs in the order that a creation prefers them: by when the object of their latest attempt
 // went, and then by when that attempt was made.
-import ./model { Passage }
 import ./names { family }
 
 // A run, with the position of an attempt and the name of what that created.
 pub data Place { run: Size, attempt: Size, name: Text }
 
-// Gives up its items latest first, by a position in the log that each is added with.
+// Gives up its items latest first, by a position or a moment that each is added with.
 type Queue<T: Equal + Copy> { heap: Heap<(Size, T)> = Heap() }
   claim is_heap(@heap.items(), (a, b) => a.0 > b.0)
 
@@ -32,7 +31,7 @@ fn Queue.pop<T: Equal + Copy>(edit self) -> (Size, T)? {
 }
 
 pub type Lineup {
-  // Each object that's gone has the position of the command that took it.
+  // Each object that's gone has the moment that it went.
   pub readonly gone: Map<Text, Size> = Map(),
   // Each name has its attempts, with their runs.
   by_name: Map<Text, Queue<Size>> = Map(),
@@ -71,22 +70,18 @@ pub fn Lineup.add(edit self, place: Place) {
   }
 }
 
-pub fn Lineup.record(edit self, passage: Passage, position: Size) {
+// Notes the moment that an object went or, with none, that it came.
+pub fn Lineup.record(edit self, name: Text, went: Size?) {
   claim identical(@by_name, old @by_name)
-  claim every name: Text {
-    @gone.get(name) == match passage {
-      :came(object) if object == name => none
-      :went(object) if object == name => some(position)
-      else => (old @gone).get(name)
-    }
+  claim every other: Text {
+    @gone.get(other) == if other == name { went } else { (old @gone).get(other) }
   }
 
-  match passage {
-    :came(name) => _ = @gone.swap_remove(name)
-    :went(name) => {
-      @gone[name] = position
-      @by_family.get_or_insert(family(name), Queue {}).push((position, name))
-    }
+  if went is some(moment) {
+    @gone[name] = moment
+    @by_family.get_or_insert(family(name), Queue {}).push((moment, name))
+  } else {
+    _ = @gone.swap_remove(name)
   }
 }
 

@@ -1,6 +1,6 @@
 // Works out what was in the model at any point in the log.
 import ./editor
-import ./log { Row, Verb }
+import ./log { Row }
 import ./steps { Step, rows_in, is_replay }
 
 // `action` is the one that gave an object this form. A ghost is lost work that's already gone.
@@ -35,16 +35,16 @@ fn gives_form(row: Row, passage: Passage?, by_shape: Bool) -> Bool {
 
 // Each creation makes an object, and so does an edit that brings one back.
 fn makes_object(row: Row, passage: Passage?) -> Bool {
-  row.verb == :create or (row.verb == :modify and passage is some(:came(_)))
+  row.verb == :create or (row.verb == :modify and passage == some(Passage.came))
 }
 
 fn actions_in_force(steps: [Step]) -> List<Bool> {
   var in_force = steps.map(step => step.row.verb.is_action())
   for step in steps {
-    if step.target is some(action) { in_force[action] = step.row.verb == :redo }
+    if step.target is some(command) { in_force[command] = step.row.verb == :redo }
   }
 
-  in_force
+  steps.map(step => in_force[step.start])
 }
 
 pub data Census { standing: Int, thrown_away: Int }
@@ -67,60 +67,61 @@ pub fn census(steps: [Step], traffic: [Passage?]) -> Census {
   Census { standing: standing.size, thrown_away: ever - standing.size }
 }
 
-// A command may bring one object into the model, or take one out of it.
-pub type Passage = came(object: Text) | went(object: Text)
+// An action may bring its object into the model, or take it out.
+pub type Passage = came | went
 
-// Whether `passage` is the whole of what the row at `position` did to the model's objects.
+// Whether `passage` is the whole of what the action at `position` did to the model's objects.
 pub spec fn tells(rows: [Row], position: Size, passage: Passage?) -> Bool {
   require position < rows.size
 
   every object: Text {
     (stood, still) =
       (editor.stands(rows, object, position), editor.stands(rows, object, position + 1))
-    (passage == some(Passage.came(object))) == (still and not stood)
-      and (passage == some(Passage.went(object))) == (stood and not still)
+    own = if object == rows[position].object { passage } else { none }
+    (own == some(Passage.came)) == (still and not stood)
+      and (own == some(Passage.went)) == (stood and not still)
   }
 }
 
-// Returns what came or went at each step. An object is known by its name, and is in the model while
-// its latest action that's in force is a creation or an edit.
+// An object's actions, oldest first. Some may have been undone.
+type Life { was_there: Bool, actions: List<Size> = [] }
+
+// Returns what each action did when it was made. An object is known by its name, and is in the
+// model while its latest action that's in force is a creation or an edit.
 pub fn passages(steps: [Step]) -> List<Passage?> {
   spec rows = rows_in(steps)
   claim result.size == steps.size
   claim if is_replay(steps) {
-    every i, passage in result { tells(rows, i, passage) }
+    every i, passage in result {
+      if rows[i].verb.is_action() { tells(rows, i, passage) } else { passage is none }
+    }
   }
 
-  var in_force = Map<Text, List<Verb>>()
+  var lives = Map<Text, Life>()
+  var is_undone = List.filled(steps.size, false)
   var found = List<Passage?>.filled(steps.size, none)
   for position, step in steps {
-    invariant every i in position..found.size { found[i] is none }
-
-    // Each object's list is its life in the editor, and an object with none hasn't been named yet.
-    invariant if is_replay(steps) {
-      (every i in 0..position { tells(rows, i, found[i]) })
-        and (every object, known in in_force { known == editor.life(rows, object, position) })
-        and every done in rows[..position] {
-          not done.verb.is_action() or in_force.has(done.object)
-        }
-    }
-
-    proof editor.lives_go_on(rows, position)
-    proof if is_replay(steps) and step.row.verb.is_action() and not in_force.has(step.row.object) {
-      editor.life_begins(rows, position)
-    }
-
-    action = steps[step.target else position].row
-    if not action.verb.is_action() { continue }
+    row = step.row
+    if step.target is some(command) { is_undone[command] = row.verb == :undo }
+    if not row.verb.is_action() { continue }
 
     // An object that the log doesn't begin by creating was there already.
-    at_first: List<Verb> = if action.verb == :create { [] } else { [:create] }
-    edit verbs = in_force.get_or_insert(action.object, at_first)
-    stood = verbs.last() is some(:create | :modify)
-    if step.row.verb == :undo { _ = verbs.pop() } else { verbs.push(action.verb) }
-    stands = verbs.last() is some(:create | :modify)
-    if stands and not stood { found[position] = Passage.came(action.object) }
-    if stood and not stands { found[position] = Passage.went(action.object) }
+    edit life = lives.get_or_insert(row.object, Life { was_there: row.verb != :create })
+
+    // What's undone when an action is made never comes back.
+    while life.actions.last() is some(action) and is_undone[steps[action].start] {
+      _ = life.actions.pop()
+    }
+
+    stood = if life.actions.last() is some(action) {
+      steps[action].row.verb != :delete
+    } else {
+      life.was_there
+    }
+
+    if row.verb != :delete and not stood { found[position] = Passage.came }
+    if row.verb == :delete and stood { found[position] = Passage.went }
+    life.actions.push(position)
   }
 
   found

@@ -1,5 +1,5 @@
 import ./log { Row }
-import ./logs { Move, rows_of, create, modify, script, steps_of, undo }
+import ./logs { Move, batched, case, grouped, rows_of, create, modify, steps_of, undo }
 import ./shape
 
 fn outlined(row: Row, text: Str) -> Row {
@@ -24,7 +24,7 @@ test "an object has the latest outline that's in force" {
 data Document { drawn: List<Size>, objects: Set<Text> }
 
 // A plain editor keeps a whole copy of the document for each undo level. This returns what's drawn
-// after each command.
+// after each row.
 fn plans(rows: [Row], by_shape: Bool) -> List<List<Size>> {
   there_already = rows.map(row => row.object).filter(object => {
     rows.first_where(first => first.object == object)?.verb is some(:modify | :delete)
@@ -33,6 +33,7 @@ fn plans(rows: [Row], by_shape: Bool) -> List<List<Size>> {
   var versions: List<Document> = [Document { drawn: [], objects: Set.of(there_already) }]
   var current = 0
   var seen = List<List<Size>>()
+  starts = grouped(rows).map(command => command[0])
   for position, row in rows {
     match row.verb {
       :undo => current = max(current - 1, 0)
@@ -57,9 +58,9 @@ fn plans(rows: [Row], by_shape: Bool) -> List<List<Size>> {
         if is_drawn { next.drawn.push(position) }
         if row.verb is :create | :modify { next.objects.add(row.object) }
         if row.verb == :delete { next.objects.swap_remove(row.object) }
-        versions.truncate(current + 1)
+        if starts.has(position) { current += 1 }
+        versions.truncate(current)
         versions.push(next)
-        current += 1
       }
     }
 
@@ -74,7 +75,7 @@ test "at each command, the plan has what an editor would show, over the ghosts o
   by_shape: Bool,
 ) {
   // Two of the three tools draw an outline.
-  rows = rows_of(moves)
+  rows = each(rows_of(moves), batched(moves))
     .map(row => if row.tool is "pen" | "ruler" { outlined(row, "line 0 0 1 1") } else { row })
 
   all = steps_of(rows)
@@ -91,7 +92,7 @@ test "at each command, the plan has what an editor would show, over the ghosts o
 }
 
 test "the final design has each creation that survived, and no other" (moves: List<Move>) {
-  all = steps_of(rows_of(moves))
+  all = steps_of(each(rows_of(moves), batched(moves)))
   found =
     figures(all, passages(all), false).filter(figure => all[figure.action].row.verb == :create)
   expect found.size == all.count(step => step.row.verb == :create)
@@ -101,13 +102,13 @@ test "the final design has each creation that survived, and no other" (moves: Li
 }
 
 test "every object with work that survived is counted as standing" (moves: List<Move>) {
-  all = steps_of(rows_of(moves))
+  all = steps_of(each(rows_of(moves), batched(moves)))
   kept = all.filter(step => step.fate() == :surviving and step.row.verb != :delete)
   expect census(all, passages(all)).standing >= Set.of(kept.map(step => step.row.object)).size
 }
 
 fn counted(text: Str) -> (Int, Int) {
-  all = steps_of(script(text))
+  all = steps_of(case(text))
   found = census(all, passages(all))
   (found.standing, found.thrown_away)
 }
@@ -119,4 +120,17 @@ test "an edit brings back an object that's gone, as one more object" {
   expect counted("Wall 1, undo, edit Wall 1") == (2, 1)
   expect counted("Wall 1, delete Wall 1, edit Wall 1, Wall 2, undo, Wall 3") == (3, 2)
   expect counted("Wall 1, delete Wall 1, edit Wall 1, undo, Wall 2, undo, Wall 3") == (2, 3)
+}
+
+test "the count of objects follows a whole command's undo and redo" {
+  split = "Wall 1, Split [delete Wall 1, Wall 2, Wall 3], undo"
+  expect counted(split) == (2, 2) and counted("{split}, redo") == (3, 1)
+  expect counted("Wall 1, Mend [delete Wall 1, edit Wall 1], undo") == (2, 1)
+}
+
+test "three arrays leave one standing, and without their batches nearly all three" {
+  arrays = "Array [Column 1 to Column 8], undo, Array [Column 9 to Column 18], undo, Array [Column 19 to Column 30]"
+  expect counted(arrays) == (13, 18)
+  all = steps_of(case(arrays).map(row => Row { ..row, batch: "" }))
+  expect census(all, passages(all)) == Census { standing: 29, thrown_away: 2 }
 }

@@ -3,7 +3,6 @@ import time
 import ./lineup { Lineup, Place, is_ahead }
 import ./log { Row, Instant }
 import ./lookout { Lookout }
-import ./model { Passage }
 import ./names { family }
 
 // Someone who comes back to a thing after longer than this has changed their mind about it.
@@ -41,18 +40,14 @@ pub spec fn OpenRuns.has_same_tries(self, other: OpenRuns) -> Bool {
   }
 }
 
-// Notes that an object came or went, and gives each run that was watching it another turn.
-pub fn OpenRuns.record(edit self, passage: Passage, position: Size) {
+// Notes the moment that an object went or, with none, that it came. Each run that was watching it
+// gets another turn.
+pub fn OpenRuns.record(edit self, name: Text, went: Size?) {
   claim identical(@ends, old @ends) and @clock == old @clock and @has_same_tries(old self)
-  claim every name: Text {
-    @lineup.gone.get(name) == match passage {
-      :came(object) if object == name => none
-      :went(object) if object == name => some(position)
-      else => (old @lineup.gone).get(name)
-    }
+  claim every other: Text {
+    @lineup.gone.get(other) == if other == name { went } else { (old @lineup.gone).get(other) }
   }
 
-  (:came(name) | :went(name)) = passage
   alerted = @lookout.alert(name)
   for run in alerted {
     invariant identical(@lineup.gone, old @lineup.gone)
@@ -64,7 +59,7 @@ pub fn OpenRuns.record(edit self, passage: Passage, position: Size) {
     if @ends.get(run) is some(end) { @lineup.add(end.place) }
   }
 
-  @lineup.record(passage, position)
+  @lineup.record(name, went)
 }
 
 // Whether a run of the family is recent, and has no try standing.
@@ -108,17 +103,17 @@ pub spec fn OpenRuns.fits(self, end: End, creation: Row) -> Bool {
     }
 }
 
-// When an object went, as the creation at `position` sees it.
-pub spec fn OpenRuns.went(self, name: Text, creation: Row, position: Size) -> Int {
-  if name == creation.object { position } else { @lineup.gone.get(name) else 0 }
+// When an object went, as a creation at this moment sees it.
+pub spec fn OpenRuns.went(self, name: Text, creation: Row, moment: Int) -> Int {
+  if name == creation.object { moment } else { @lineup.gone.get(name) else 0 }
 }
 
 // Whether `found` is the best of the runs that fit, or is none because none does.
-pub spec fn OpenRuns.is_best(self, found: Size?, creation: Row, position: Size) -> Bool {
+pub spec fn OpenRuns.is_best(self, found: Size?, creation: Row, moment: Int) -> Bool {
   run = found else return every _, other in @ends { not @fits(other, creation) }
   @ends.get(run) is some(end) and @fits(end, creation) and every _, other in @ends {
     if @fits(other, creation) {
-      @went(other.place.name, creation, position) <= @went(end.place.name, creation, position)
+      @went(other.place.name, creation, moment) <= @went(end.place.name, creation, moment)
         and (other.place.name != end.place.name or other.place.attempt <= end.place.attempt)
     }
   }
@@ -151,15 +146,15 @@ pub spec fn is_added(
 
 // Adds a creation to the run that it continues, and returns that. If there's none, it starts a run
 // with the number `unused`.
-pub fn OpenRuns.add(edit self, creation: Row, position: Size, unused: Size) -> Size? {
-  claim (old self).is_best(result, creation, position)
+pub fn OpenRuns.add(edit self, creation: Row, position: Size, moment: Size, unused: Size) -> Size? {
+  claim (old self).is_best(result, creation, moment)
   claim is_added(old self, result else unused, creation, position, self)
 
   // A creation replaces any object of its own name. So that name bars no run, and as the one that
   // went most recently, it comes first.
-  @record(:went(creation.object), position)
+  @record(creation.object, moment)
   found = @first_free(family(creation.object), creation.at)
-  @record(:came(creation.object), position)
+  @record(creation.object, none)
 
   place = Place { run: found else unused, attempt: position, name: creation.object }
   @lookout.add_try(place.run, place.name)

@@ -2,10 +2,10 @@
 import ./editor
 import ./fates { Verdict }
 import ./log { Row, Instant, Log, Verb }
-import ./model { Passage }
 import ./names { family }
 import ./open_runs { OpenRuns, patience_minutes }
 import ./steps { Millis, Step, rows_in, is_replay }
+import ./traffic { Traffic }
 import ./tries
 
 part struggles_proof
@@ -57,36 +57,25 @@ pub fn Struggle.survivor(self, steps: [Step]) -> Size? {
   @attempts.find_last_where(attempt => steps[attempt].fate() == :surviving)
 }
 
-// Whether the object went out of the model before the row at `now`, and hasn't come back.
-spec fn is_gone(passages: [Passage?], object: Text, now: Size) -> Bool {
-  require now <= passages.size
-
-  if now == 0 { return false }
-  match passages[now - 1] {
-    some(:came(other)) if other == object => false
-    some(:went(other)) if other == object => true
-    else => is_gone(passages, object, now - 1)
-  }
-}
-
 // An edit tries again at an edit of the same property. A creation tries again at one of the same
 // name, or at one of its family that's gone at that moment, so that a row of columns is no
 // struggle.
-spec fn is_retry(steps: [Step], passages: [Passage?], earlier: Size, later: Size) -> Bool {
-  if not (earlier < later < steps.size and later < passages.size) { return false }
+spec fn is_retry(steps: [Step], earlier: Size, later: Size) -> Bool {
+  if not earlier < later < steps.size { return false }
   (before, after) = (steps[earlier].row, steps[later].row)
   if after.at - before.at > patience_minutes * 60_000 or before.verb != after.verb { return false }
 
   match after.verb {
     :modify => before.object == after.object and before.property == after.property
     :create => before.object == after.object
-      or (is_gone(passages, before.object, later) and family(before.object) == family(after.object))
+      or (family(before.object) == family(after.object)
+        and if is_replay(steps) { not editor.stands(rows_in(steps), before.object, later) })
     else => false
   }
 }
 
-spec fn is_run(steps: [Step], passages: [Passage?], attempts: [Size]) -> Bool {
-  every i in 1..attempts.size { is_retry(steps, passages, attempts[i - 1], attempts[i]) }
+spec fn is_run(steps: [Step], attempts: [Size]) -> Bool {
+  every i in 1..attempts.size { is_retry(steps, attempts[i - 1], attempts[i]) }
 }
 
 spec fn share_nothing(all: [List<Size>]) -> Bool {
@@ -109,8 +98,7 @@ spec fn are_apart(rows: [Row], attempts: [Size]) -> Bool {
 
 // Returns the struggles in the order that they began.
 pub fn find(steps: [Step]) -> List<Struggle> {
-  spec passages = model.passages(steps)
-  claim every struggle in result { is_run(steps, passages, struggle.attempts) }
+  claim every struggle in result { is_run(steps, struggle.attempts) }
 
   // Given a log's steps, it finds every struggle that rules 5, 6 and 15 give, and no other.
   spec rows = rows_in(steps)
@@ -144,7 +132,7 @@ pub fn find(steps: [Step]) -> List<Struggle> {
   proof tries_are_apart(rows, rows.size)
 
   var found = List<Struggle>()
-  for attempts in runs(steps, model.passages(steps)) {
+  for attempts in runs(steps) {
     if attempts.size >= fewest_attempts { found.push(Struggle { attempts }) }
   }
 
@@ -183,6 +171,21 @@ fn leads(steps: [Step]) -> List<Bool> {
   found
 }
 
+// Rule 6 only ever asks about an object that some command's lead created.
+fn names_tried(steps: [Step], is_lead: [Bool]) -> Set<Text> {
+  require is_lead.size == steps.size
+  claim every i, step in steps {
+    if is_lead[i] and step.row.verb == :create { result.has(step.row.object) }
+  }
+
+  var names = Set<Text>()
+  for i, step in steps {
+    if is_lead[i] and step.row.verb == :create { names.add(step.row.object) }
+  }
+
+  names
+}
+
 // The object and the property that an edit was after.
 type Goal = (Text, Text)
 
@@ -196,26 +199,25 @@ fn open_run(ends: Map<Goal, End>, goal: Goal, now: Instant) -> Size? {
 
 // A lead that's an edit continues the run whose latest attempt had its goal, and one that's a
 // creation the run that rule 6 gives. If there's none, it starts a run.
-fn runs(steps: [Step], passages: [Passage?]) -> List<List<Size>> {
-  require passages.size == steps.size
-  claim every attempts in result { is_run(steps, passages, attempts) }
+fn runs(steps: [Step]) -> List<List<Size>> {
+  claim every attempts in result { is_run(steps, attempts) }
   claim share_nothing(result)
 
   // struggles_proof.stet has the words and the lemmas for this one.
   spec rows = rows_in(steps)
   spec is_real_log = is_replay(steps)
-    and every i, passage in passages { model.tells(rows, i, passage) }
   claim if is_real_log { result == tries.runs_before(rows, rows.size) }
 
   is_lead = leads(steps)
+  traffic = Traffic(steps, names_tried(steps, is_lead))
   var all = List<List<Size>>()
   var edits = Map<Goal, End>()
   var creations = OpenRuns()
+  var told: Size = 0  // `creations` has heard what came and went before this row.
   for position, step in steps {
-    invariant every attempts in all { is_run(steps, passages, attempts) }
+    invariant every attempts in all { is_run(steps, attempts) }
     invariant are_runs(position, all)
     invariant share_nothing(all)
-    invariant every object, _ in creations.lineup.gone { is_gone(passages, object, position) }
     invariant are_ends(rows, all, edits)
     invariant has_creations(rows, all, creations)
     invariant has_tries(rows, all, creations)
@@ -225,15 +227,16 @@ fn runs(steps: [Step], passages: [Passage?]) -> List<List<Size>> {
 
     invariant if is_real_log { has_open_edits(rows, all, edits, time) }
     invariant if is_real_log { creations.clock <= time }
-    invariant if is_real_log { knows_the_gone(rows, position, creations) }
+    invariant if is_real_log { knows_the_gone(rows, told, creations) }
 
-    spec before = creations
-    spec all_before = all
     row = step.row
     if is_lead[position] {
       var continued: Size? = none
       if row.verb == :create {
-        continued = creations.add(row, position, all.size)
+        for name, went in traffic.between(steps, told, position) { creations.record(name, went) }
+        spec before = creations
+        continued = creations.add(row, position, traffic.moments[position], all.size)
+        told = position + 1
         proof if is_real_log { finds_the_creation(rows, position, all, before, continued) }
       } else {
         goal = (row.object, row.property)
@@ -245,9 +248,6 @@ fn runs(steps: [Step], passages: [Passage?]) -> List<List<Size>> {
       prove if is_real_log { continued == tries.continued(rows, all, position) }
       if continued is some(run) { all[run].push(position) } else { all.push([position]) }
     }
-
-    spec between = creations
-    if passages[position] is some(passage) { creations.record(passage, position) }
   }
 
   all

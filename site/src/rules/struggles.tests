@@ -218,6 +218,23 @@ test "a lead sees what the rows above it deleted, and not what those below it wi
     .is_empty()
 }
 
+test "a try is kept only if its lead is, and costs its lost rows above the lead too" {
+  tried = "Swap [delete Slab, Wall 1], undo, Wall 2, undo, Array [Wall 3 to Wall 6]"
+  expect listed(case("{tried}, delete Wall 3")) == ["Wall 1, Wall 2, Wall 3: kept none, cost 135 s"]
+}
+
+test "an undo takes a command's rows back in reverse order, and a redo in order again" {
+  start = "Wall 1, undo, Wall 2, Wall 3, Delete [delete Wall 2, delete Wall 3], Fit [edit Wall 2, edit Wall 3]"
+  expect listed(case("{start}, undo, Wall 4")) == ["Wall 1, Wall 2, Wall 4: kept 3, cost 120 s"]
+  expect listed(case("{start}, undo, undo, redo, Wall 4")).is_empty()
+}
+
+test "a row that's no try can still bring one back, and bar its run" {
+  start = "Wall 1, undo, Wall 2, undo, Paste [Door 1, Wall 1]"
+  expect listed(case("{start}, Wall 3")).is_empty()
+  expect listed(case("{start}, undo, Wall 3")) == ["Wall 1, Wall 2, Wall 3: kept 3, cost 120 s"]
+}
+
 test "the half hour runs between the commands' times, and not their leads'" {
   rows = case("edit Desk, Move [edit Desk, edit Chair], Move [edit Desk, edit Chair]")
   expect attempts_in(retimed(rows, [0, 0, 100, 1900, 1900])) == [[1, 2, 4]]

@@ -65,7 +65,7 @@ spec fn knows_the_gone(rows: [Row], now: Size, creations: OpenRuns) -> Bool {
 
   gone = creations.lineup.gone
   (every name, went in gone {
-    not editor.stands(rows, name, now) and went == tries.last_stood(rows, name, now)
+    not editor.stands(rows, name, now) and went == editor.last_stood(rows, name, now)
   })
     and (every name, went in gone {
       every other, other_went in gone { other == name or other_went != went }
@@ -119,7 +119,7 @@ proof fn finds_the_creation(
   require creations.clock <= rows[now].at and are_runs(now, all) and share_nothing(all)
   require has_creations(rows, all, creations) and has_tries(rows, all, creations)
   require knows_the_gone(rows, now, creations)
-  require creations.is_best(found, rows[now], now)
+  require creations.is_best(found, rows[now], editor.moment(rows, now))
   claim tries.continued(rows, all, now) == found
 
   prove every run in 0..all.size {

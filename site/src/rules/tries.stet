@@ -1,6 +1,6 @@
 // Rules 5, 6 and 15, in words for claims to use. Nothing here runs, and it has its own copy of each
 // limit.
-import ./editor
+import ./editor { last_stood }
 import ./log { Row, start_of }
 import ./names { family }
 
@@ -56,15 +56,6 @@ pub spec fn could_replace(rows: [Row], run: [Size], now: Size) -> Bool {
     and rows[now].verb == :create
     and family(rows[attempt].object) == family(rows[now].object)
     and not editor.stands(rows, rows[attempt].object, now)
-}
-
-// The last moment before `now` at which an object was in the model, or -1.
-pub spec fn last_stood(rows: [Row], object: Text, now: Size) -> Int {
-  require now <= rows.size
-  claim -1 <= result < now
-
-  if now == 0 { return -1 }
-  if editor.stands(rows, object, now - 1) { now - 1 } else { last_stood(rows, object, now - 1) }
 }
 
 // Of the runs whose latest attempts it could replace, this one's object went most recently. Of

@@ -1,6 +1,6 @@
 // Compares the struggles with a plain reading of their rule, on logs of much redrawing.
 import random
-import ./logs { create, delete, modify, redo, steps_of, undo }
+import ./logs { create, delete, grouped, join, modify, redo, steps_of, undo }
 import ./struggles
 
 // These pauses often add up to just half an hour, or to a second more.
@@ -32,58 +32,88 @@ fn redrawing(seed: Int) -> List<Row> {
   rows
 }
 
-// Returns the objects in the model before each command, and after the last. It works as a simple
-// editor does, with a whole copy of the document for each undo level.
-fn documents(rows: [Row]) -> List<Set<Text>> {
+// In every other log, about half of the actions join the one above.
+fn with_batches(seed: Int) -> List<Row> {
+  var rng = random.new(seed)
+  var rows = redrawing(seed / 2)
+  for position in 1..rows.size {
+    if seed % 2 == 1 and rng.below(2) == 0 { join(edit rows, position) }
+  }
+
+  rows
+}
+
+// `seen` has the objects in the model after each row that took effect or was taken back, and
+// `before` says how far that had got when each row began.
+data Film { seen: List<Set<Text>>, before: List<Size> }
+
+// This works as a simple editor does. Each undo level has a whole copy of the document for each of
+// its rows, as it was before that row and after the last.
+fn documents(rows: [Row]) -> Film {
   there_already = rows.map(row => row.object).filter(object => {
     rows.first_where(first => first.object == object)?.verb is some(:modify | :delete)
   })
 
-  var versions: List<Set<Text>> = [Set.of(there_already)]
+  var levels = List<List<Set<Text>>>()
   var current = 0
-  var seen = copy versions
-  for row in rows {
-    match row.verb {
-      :undo => current = max(current - 1, 0)
-      :redo => current = min(current + 1, versions.size - 1)
+  var seen: List<Set<Text>> = [Set.of(there_already)]
+  var before = List<Size>()
+  for command in grouped(rows) {
+    start = seen.size - 1
+    before.extend(List.filled_by(command.size, i => start + i))
+    match rows[command[0]].verb {
+      :undo => if current > 0 {
+        current -= 1
+        seen.extend(levels[current].reversed())
+      }
+      :redo => if current < levels.size {
+        seen.extend(levels[current])
+        current += 1
+      }
       else => {
-        var next = copy versions[current]
-        if row.verb is :create | :modify { _ = next.add(row.object) }
-        if row.verb == :delete { _ = next.swap_remove(row.object) }
-        versions.truncate(current + 1)
-        versions.push(next)
+        for row in command.map(position => rows[position]) {
+          var next = copy seen[seen.size - 1]
+          if row.verb is :create | :modify { _ = next.add(row.object) }
+          if row.verb == :delete { _ = next.swap_remove(row.object) }
+          seen.push(next)
+        }
+
+        levels.truncate(current)
+        levels.push(seen[start..])
         current += 1
       }
     }
-
-    seen.push(versions[current])
   }
 
-  seen
+  Film { seen, before }
 }
 
 fn plain_struggles(rows: [Row]) -> List<List<Size>> {
-  standing = documents(rows)
+  film = documents(rows)
+  commands = grouped(rows)
+  times =
+    commands.flat_map(command => List.filled(command.size, rows[command[command.size - 1]].at))
   var runs = List<List<Size>>()
-  for now, row in rows {
-    if row.verb is not :create | :modify { continue }
+  for command in commands {
+    now = command.first_where(position => rows[position].verb is :create | :modify) else continue
+    (row, past, standing) = (rows[now], film.seen[..film.before[now]], film.seen[film.before[now]])
 
     // These are in the order that they were tried, with the most recent first.
     latest = runs
       .filter(run => run.all(at => {
-        rows[at].object == row.object or not standing[now].has(rows[at].object)
+        rows[at].object == row.object or not standing.has(rows[at].object)
       }))
       .map(run => run[run.size - 1])
-      .filter(at => rows[at].verb == row.verb and row.at - rows[at].at <= 1_800_000)
+      .filter(at => rows[at].verb == row.verb and times[now] - times[at] <= 1_800_000)
       .sorted_by(at => -at)
     namesake = latest.first_where(at => {
       (rows[at].object, rows[at].property) == (row.object, row.property)
     })
 
     last_gone = latest
-      .filter(at => row.verb == :create and not standing[now].has(rows[at].object))
+      .filter(at => row.verb == :create and not standing.has(rows[at].object))
       .filter(at => rows[at].object.cut(' ').0 == row.object.cut(' ').0)
-      .max_by(at => (standing[..now].find_last_where(it => it.has(rows[at].object)) else -1, at))
+      .max_by(at => (past.find_last_where(it => it.has(rows[at].object)) else -1, at))
     followed = if namesake is none { last_gone } else { namesake }
     match runs.find_where(run => run.last() == followed) {
       some(run) => runs[run].push(now)
@@ -99,24 +129,24 @@ fn found_in(rows: [Row]) -> List<List<Size>> {
 }
 
 test "every struggle that the rule gives is found, and no other" {
-  rows = redrawing(each(0..1000))
+  rows = with_batches(each(0..2000))
   expect found_in(rows) == plain_struggles(rows)
 }
 
 test "when a try is made, no earlier one stands beside it" {
-  rows = redrawing(each(0..1000))
-  standing = documents(rows)
+  rows = with_batches(each(0..2000))
+  film = documents(rows)
   for attempts in found_in(rows) {
     for i, later in attempts {
       for earlier in attempts[..i].map(attempt => rows[attempt].object) {
-        expect earlier == rows[later].object or not standing[later + 1].has(earlier)
+        expect earlier == rows[later].object or not film.seen[film.before[later] + 1].has(earlier)
       }
     }
   }
 }
 
 test "no two tries of a struggle both reach the final design" {
-  all = steps_of(redrawing(each(0..1000)))
+  all = steps_of(with_batches(each(0..2000)))
   for struggle in struggles.find(all) {
     expect struggle.attempts.count(attempt => not all[attempt].is_lost()) <= 1
   }
