@@ -1,5 +1,6 @@
 // Writes commands, times and shares for people to read.
 import time
+import ./rules/commands { Command }
 import ./rules/fates { Fate }
 import ./rules/log { Row }
 import ./rules/steps { Step }
@@ -21,6 +22,19 @@ pub fn row(of: Row) -> Text {
     :delete => "Deleted {of.object}"
     :undo | :redo => tool(of)
   }
+}
+
+// How many actions a command made, took back or restored.
+pub fn action_count(of: Command, steps: [Step]) -> Int {
+  step = steps[steps[of.start].target else of.start]
+  step.end - step.start
+}
+
+pub fn command(of: Command, steps: [Step]) -> Text {
+  (first, count) = (steps[of.start].row, action_count(of, steps))
+  if count == 1 { return row(first) }
+  actions = "{count.with_commas()} actions"
+  if first.verb.is_action() { "{actions} with {first.tool}" } else { "{tool(first)} of {actions}" }
 }
 
 // Names the result that a struggle was after.

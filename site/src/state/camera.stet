@@ -25,8 +25,8 @@ var window: Viewport? = none
 // Where a glide will end, so that two quick presses of a button go twice as far.
 var destination: Viewport? = none
 
-pub live line = Axis(study.all_steps, @is_folded)
-pub live depths = scene.depths(study.all_steps)
+pub live line = Axis(study.all_commands, @is_folded)
+pub live depths = scene.depths(study.all_commands)
 live whole = Viewport(0, @line.length, @line.length)
 pub live shown = @window else @whole
 live aim = @destination else @shown
@@ -50,8 +50,8 @@ pub fn zoom_about(command: Size?, scale: F64) {
 
 pub fn command_under(x: F64) -> Size { @line.command_at(@shown.place_at(x / @width)) }
 
-pub fn keep_in_view(position: Size) {
-  slot = @line.slots[position]
+pub fn keep_in_view(command: Size) {
+  slot = @line.slots[command]
   if slot.end <= @aim.start or slot.start >= @aim.end() {
     jump(Viewport(slot.start - @aim.span / 5, @aim.span, @line.length))
   }

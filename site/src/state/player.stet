@@ -13,18 +13,28 @@ pub var cursor: Size? = none
 pub var is_playing = false
 var chosen_speed: Speed? = none
 
-pub live last = study.all_steps.size - 1
+pub live last = study.all_commands.size - 1
 
 // A short log would be over in a blink at any speed but the slowest.
 pub live speed: Speed = @chosen_speed else if @last < 100 { :slow } else { :brisk }
 
+// The objects that the selected command acted on, took back or restored.
+pub live objects: Set<Text> = if @cursor is some(number) {
+  command = study.all_commands[study.all_commands[number].target else number]
+  Set.of(study.all_steps[command.start..command.end].map(step => step.row.object))
+} else {
+  Set()
+}
+
 pub fn set_speed(to: Speed) { @chosen_speed = to }
 
-pub fn select(position: Size) {
+pub fn select(number: Size) {
   @is_playing = false
-  @cursor = position
-  camera.keep_in_view(position)
+  @cursor = number
+  camera.keep_in_view(number)
 }
+
+pub fn select_row(position: Size) { select(study.numbers[position]) }
 
 pub fn clear() {
   @is_playing = false
@@ -64,7 +74,7 @@ task play {
 }
 
 fn advance(count: Int) {
-  position = min((@cursor else 0) + count, @last)
-  @cursor = position
-  camera.keep_in_view(position)
+  number = min((@cursor else 0) + count, @last)
+  @cursor = number
+  camera.keep_in_view(number)
 }

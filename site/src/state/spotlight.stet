@@ -16,21 +16,21 @@ pub live title: Text? = if @struggle is some(picked) {
 
 // Which commands are lit, or none if nothing is picked out.
 pub live lit: List<Bool>? = if @struggle is some(picked) {
-  marks_of(picked.attempts, study.all_steps.size)
+  marks_of(picked.attempts.map(attempt => study.numbers[attempt]), study.all_commands.size)
 } else if @tool is some(name) {
-  study.all_steps.map(step => step.row.tool == name)
+  study.all_commands.map(command => study.all_steps[command.start].row.tool == name)
 } else {
   none
 }
 
-fn marks_of(positions: [Size], count: Size) -> List<Bool> {
+fn marks_of(numbers: [Size], count: Size) -> List<Bool> {
   var marks = List.filled(count, false)
-  for position in positions { marks[position] = true }
+  for number in numbers { marks[number] = true }
 
   marks
 }
 
-pub fn is_dimmed(position: Size) -> Bool { @lit is some(marks) and not marks[position] }
+pub fn is_dimmed(number: Size) -> Bool { @lit is some(marks) and not marks[number] }
 
 pub fn toggle_tool(name: Str) {
   @tool = if @tool == name { none } else { name }

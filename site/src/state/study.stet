@@ -1,4 +1,5 @@
 // The logs that are open, and all that's worked out from the one that's showing.
+import ../rules/commands
 import ../rules/ranking
 import ../rules/recording { Recording }
 import ../rules/steps
@@ -16,6 +17,8 @@ pub live current = @recordings[@chosen]
 pub live clock_offset = @current.utc_offset * 60_000
 live idle_limit = Int(@idle_minutes) * 60_000
 pub live all_steps = steps.of(@current.log, @idle_limit)
+pub live all_commands = commands.of(@all_steps)
+pub live numbers = commands.numbers(@all_steps)
 pub live all_struggles = struggles.find(@all_steps)
 pub live sums = totals.of(@all_steps)
 

@@ -1,6 +1,6 @@
 // Lays the commands end to end. A place on the axis is counted in milliseconds, but it isn't a
 // time, since an idle gap may be folded and the quickest commands are widened to be seen.
-import ../rules/steps { Step }
+import ../rules/commands { Command }
 
 const narrowest_command = 3000
 
@@ -27,20 +27,25 @@ spec fn are_end_to_end(slots: [Slot], length: Int) -> Bool {
   }
 }
 
-pub fn Axis.new(steps: [Step], is_folded: Bool) -> Axis {
-  require not steps.is_empty()
-  claim result.slots.size == steps.size
+pub fn Axis.new(commands: [Command], is_folded: Bool) -> Axis {
+  require not commands.is_empty()
+  claim result.slots.size == commands.size
 
   // A fold is a few pixels wide when the whole log shows.
-  fold = max(steps.sum(step => step.work) / 300, 30_000)
+  fold = max(commands.sum(command => command.work) / 300, 30_000)
   var slots = List<Slot>()
   var length = 0
-  for i, step in steps {
-    start = length + if is_folded { min(step.idle, fold) } else { step.idle }
+  for i, command in commands {
+    start = length + if is_folded { min(command.idle, fold) } else { command.idle }
     end = start
-      + if i == 0 or step.idle > 0 { untimed_command } else { max(step.work, narrowest_command) }
-    until = step.row.at
-    slots.push(Slot { gap: length, start, end, since: until - step.work - step.idle, until })
+      + if i == 0 or command.idle > 0 {
+        untimed_command
+      } else {
+        max(command.work, narrowest_command)
+      }
+
+    until = command.at
+    slots.push(Slot { gap: length, start, end, since: until - command.work - command.idle, until })
     length = end
   }
 

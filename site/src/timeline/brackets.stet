@@ -9,13 +9,15 @@ const top = 40.0
 pub data Bracket { key struggle: Size, x: F64, y: F64, width: F64 }
 
 // There are two lanes, for struggles that overlap. A third at the same time gets no bracket.
-pub fn place(frame: Frame, struggles: [Struggle]) -> List<Bracket> {
+// `numbers` has each row's command.
+pub fn place(frame: Frame, struggles: [Struggle], numbers: [Size]) -> List<Bracket> {
   var placed = List<Bracket>()
   var lane_ends = [-10.0, -10.0]
   for i, struggle in struggles {
-    if struggle.last() < frame.first() or struggle.first() > frame.last() { continue }
-    x = frame.x(frame.axis.slots[struggle.first()].start)
-    width = max(frame.x(frame.axis.slots[struggle.last()].end) - x - 1.0, 2.0)
+    (first, last) = (numbers[struggle.first()], numbers[struggle.last()])
+    if last < frame.first() or first > frame.last() { continue }
+    x = frame.x(frame.axis.slots[first].start)
+    width = max(frame.x(frame.axis.slots[last].end) - x - 1.0, 2.0)
     lane = lane_ends.find_where(end => end <= x) else continue
     lane_ends[lane] = x + width
     placed.push(Bracket { struggle: i, x, y: top + F64(1 - lane) * (height + 2.0), width })

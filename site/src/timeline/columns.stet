@@ -1,6 +1,6 @@
 // From far away, commands are too thin to see, so the timeline shows a column for each few pixels.
 import ../rules/fates { Fate }
-import ../rules/steps { Step }
+import ../rules/commands { Command }
 import ../rules/totals { Tally }
 import ./frame { Frame }
 import ./scene
@@ -15,7 +15,12 @@ pub data Band { key fate: Fate, y: F64, height: F64 }
 
 // Columns start at multiples of their span, so that they don't flicker as the timeline is dragged.
 // With `only`, they hold just the commands that it marks.
-pub fn gather(frame: Frame, steps: [Step], depths: [Int], only: [Bool]? = none) -> List<Column> {
+pub fn gather(
+  frame: Frame,
+  commands: [Command],
+  depths: [Int],
+  only: [Bool]? = none,
+) -> List<Column> {
   span = frame.reach(column_pixels)
   var columns = List<Column>()
   for index in frame.viewport.start / span..frame.viewport.end().ceil_div(span) {
@@ -26,13 +31,18 @@ pub fn gather(frame: Frame, steps: [Step], depths: [Int], only: [Bool]? = none) 
       span,
     }
 
-    for position in frame.axis.command_at(from)..=frame.axis.command_at(to - 1) {
-      slot = frame.axis.slots[position]
-      overlap = min(slot.end, to) - max(slot.start, from)
-      fate = steps[position].fate() else continue
-      if overlap <= 0 or (only is some(marks) and not marks[position]) { continue }
-      column.filled.add(fate, overlap)
-      column.depth = max(column.depth, depths[position])
+    for number in frame.axis.command_at(from)..=frame.axis.command_at(to - 1) {
+      slot = frame.axis.slots[number]
+      (left, right) = (max(slot.start, from) - slot.start, min(slot.end, to) - slot.start)
+      (actions, count) = (commands[number].actions, commands[number].actions.total())
+      if right <= left or count == 0 or (only is some(marks) and not marks[number]) { continue }
+
+      // Rounding each edge leaves a fate the same length, wherever the columns divide it.
+      for fate in Fate.all {
+        column.filled.add(fate, right * actions.of(fate) / count - left * actions.of(fate) / count)
+      }
+
+      column.depth = max(column.depth, depths[number])
     }
 
     columns.push(column)
@@ -42,11 +52,14 @@ pub fn gather(frame: Frame, steps: [Step], depths: [Int], only: [Bool]? = none) 
 }
 
 // Stacks the work that stayed in the trunk. What was undone leaves a notch, and hangs below it.
-pub fn Column.bands(self) -> List<Band> {
+pub fn Column.bands(self) -> List<Band> { stack(@filled, @span, scene.trunk_bottom) }
+
+// Stacks the amounts upward from `bottom`, so that `whole` would be as tall as the trunk.
+pub fn stack(amounts: Tally, whole: Int, bottom: F64) -> List<Band> {
   var bands = List<Band>()
-  var y = scene.trunk_bottom
+  var y = bottom
   for fate in [Fate.surviving, Fate.overwritten, Fate.deleted] {
-    height = (scene.trunk_bottom - scene.trunk_top) * F64(@filled.of(fate)) / F64(@span)
+    height = (scene.trunk_bottom - scene.trunk_top) * F64(amounts.of(fate)) / F64(whole)
     y -= height
     if height > 0.0 { bands.push(Band { fate, y, height }) }
   }

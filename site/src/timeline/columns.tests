@@ -1,9 +1,11 @@
-import ../rules/logs { Move, rows_of, create, delete, modify, redo, steps_of, undo }
+import ../rules/logs {
+  Move, batched, case, rows_of, create, delete, modify, redo, commands_of, undo,
+}
 import ./axis { Axis }
 import ./viewport { Viewport }
 
 test "a branch of a branch hangs from where it forked" {
-  all = steps_of([
+  all = commands_of([
     create(0, "A"), create(1, "B"), create(2, "C"), undo(3), create(4, "D"), undo(5), undo(6),
     create(7, "E"), undo(8), redo(9),
   ])
@@ -12,7 +14,7 @@ test "a branch of a branch hangs from where it forked" {
 
 test "a command that straddles two columns is shared between them" {
   // These lie at 0-20, 20-50, 50-60, 60-70, 70-75 and 75-80 seconds, and a column holds 40.
-  all = steps_of([
+  all = commands_of([
     create(0, "A"), modify(30, "B", "x"), modify(40, "B", "x"), create(50, "C"), undo(55),
     delete(60, "A"),
   ])
@@ -35,17 +37,23 @@ test "at any width, the columns hold each fate's whole length, and none of it tw
   is_folded: Bool,
   extra_pixels: u8,
 ) {
-  all = steps_of(rows_of(moves))
+  all = commands_of(each(rows_of(moves), batched(moves)))
   axis = Axis(all, is_folded)
   viewport = Viewport(0, axis.length, axis.length)
   found = gather(Frame { axis, viewport, width: 100.0 + F64(extra_pixels) }, all, scene.depths(all))
   for fate in Fate.all {
-    lengths = List.filled_by(all.size, i => if all[i].fate() == fate {
-      axis.slots[i].end - axis.slots[i].start
+    lengths = List.filled_by(all.size, i => if all[i].actions.of(fate) > 0 {
+      (axis.slots[i].end - axis.slots[i].start) * all[i].actions.of(fate)
+        / (all[i].end - all[i].start)
     } else {
       0
     })
 
     expect found.sum(column => column.filled.of(fate)) == lengths.sum()
   }
+}
+
+test "an undone command hangs one level down, however many rows it has" {
+  all = commands_of(case("Array [A 1 to A 5], Array [B 1 to B 3], undo, undo, Array [C 1, C 2]"))
+  expect scene.depths(all) == [0, 1, 2, 2, 1, 0]
 }

@@ -1,11 +1,11 @@
-import ../rules/logs { Move, rows_of, create, steps_of }
+import ../rules/logs { Move, rows_of, create, commands_of }
 import ./axis { Axis }
 import ./viewport { Viewport }
 
 // These have two minutes of work on a Thursday, and two more on the Saturday.
 fn two_sittings(is_folded: Bool) -> Axis {
   Axis(
-    steps_of([create(30, "A"), create(150, "B"), create(172_830, "C"), create(172_950, "D")]),
+    commands_of([create(30, "A"), create(150, "B"), create(172_830, "C"), create(172_950, "D")]),
     is_folded,
   )
 }
@@ -40,7 +40,7 @@ test "labels are on the architect's clock" {
 }
 
 test "ticks never crowd each other" (moves: List<Move>, is_folded: Bool) {
-  axis = Axis(steps_of(rows_of(moves)), is_folded)
+  axis = Axis(commands_of(rows_of(moves)), is_folded)
   marks = ticks(whole(axis, 900.0), 0)
   for i in 1..marks.size { expect marks[i].x - marks[i - 1].x > 50.0 }
 }
@@ -51,7 +51,7 @@ test "every time has room before the next day's line and the edge" (
   is_folded: Bool,
   hours_ahead: u8,
 ) {
-  axis = Axis(steps_of(rows_of(moves)), is_folded)
+  axis = Axis(commands_of(rows_of(moves)), is_folded)
   offset = Int(hours_ahead) * 3_600_000
   for width in 300..340 {
     frame = whole(axis, F64(width))

@@ -1,6 +1,6 @@
-// Places the commands in the picture. Actions that stayed in force form the trunk, and each
-// abandoned branch hangs below it, a level deeper for every action.
-import ../rules/steps { Step }
+// Places the commands in the picture. Those that stayed in force form the trunk, and each
+// abandoned branch hangs below it, a level deeper for every command.
+import ../rules/commands { Command }
 import ./frame { Frame }
 
 pub const height = 340.0
@@ -15,28 +15,28 @@ pub fn shows_commands(frame: Frame) -> Bool {
   F64(frame.last() - frame.first() + 1) * pixels_per_command <= frame.width
 }
 
-// An action hangs below the trunk only if it was undone, and then a level below its parent.
-spec fn hangs_right(steps: [Step], depths: [Int]) -> Bool {
-  depths.size <= steps.size and every i, depth in depths {
-    if steps[i].fate() == :undone {
-      above = if steps[i].parent is some(parent) { depths.get(parent) } else { some(0) }
+// A command hangs below the trunk only if it was undone, and then a level below its parent.
+spec fn hangs_right(commands: [Command], depths: [Int]) -> Bool {
+  depths.size <= commands.size and every i, depth in depths {
+    if commands[i].is_undone() {
+      above = if commands[i].parent is some(parent) { depths.get(parent) } else { some(0) }
       depth >= 1 and above == depth - 1
     } else {
-      depth == 0 or (depth > 0 and steps[i].target is not none)
+      depth == 0 or (depth > 0 and commands[i].target is not none)
     }
   }
 }
 
-// How far each command hangs below the trunk. An undo or a redo is level with its action.
-pub fn depths(steps: [Step]) -> List<Int> {
-  claim result.size == steps.size and hangs_right(steps, result)
+// How far each command hangs below the trunk. An undo or a redo is level with its target.
+pub fn depths(commands: [Command]) -> List<Int> {
+  claim result.size == commands.size and hangs_right(commands, result)
 
   var found = List<Int>()
-  for step in steps {
-    depth = if step.fate() == :undone {
-      1 + if step.parent is some(parent) { found[parent] } else { 0 }
-    } else if step.target is some(action) {
-      found[action]
+  for command in commands {
+    depth = if command.is_undone() {
+      1 + if command.parent is some(parent) { found[parent] } else { 0 }
+    } else if command.target is some(target) {
+      found[target]
     } else {
       0
     }
@@ -52,29 +52,29 @@ pub fn level_top(depth: Int) -> F64 {
   (trunk_bottom + 14.0 + 140.0 * (1.0 - (-0.2 * F64(depth - 1)).exp())).round()
 }
 
-pub data Block { key position: Size, x: F64, y: F64, width: F64, height: F64 }
+pub data Block { key number: Size, x: F64, y: F64, width: F64, height: F64 }
 
-pub fn block(frame: Frame, steps: [Step], depths: [Int], position: Size) -> Block {
-  slot = frame.axis.slots[position]
-  (top, tall) = if depths[position] > 0 {
-    (level_top(depths[position]), branch_height)
-  } else if steps[position].verdict is none {
+pub fn block(frame: Frame, commands: [Command], depths: [Int], number: Size) -> Block {
+  slot = frame.axis.slots[number]
+  (top, tall) = if depths[number] > 0 {
+    (level_top(depths[number]), branch_height)
+  } else if commands[number].actions.total() == 0 {
     (trunk_bottom - branch_height - 2.0, branch_height)
   } else {
     (trunk_top, trunk_bottom - trunk_top)
   }
 
   x = frame.x(slot.start)
-  Block { position, x, y: top, width: max(frame.x(slot.end) - x - 1.0, 1.0), height: tall }
+  Block { number, x, y: top, width: max(frame.x(slot.end) - x - 1.0, 1.0), height: tall }
 }
 
-// Returns the path that hangs an undone action from the one before it, or else from the trunk.
-pub fn stem(frame: Frame, steps: [Step], depths: [Int], position: Size) -> Text? {
-  if steps[position].fate() != :undone { return none }
-  child = block(frame, steps, depths, position)
+// Returns the path that hangs an undone command from the one before it, or else from the trunk.
+pub fn stem(frame: Frame, commands: [Command], depths: [Int], number: Size) -> Text? {
+  if not commands[number].is_undone() { return none }
+  child = block(frame, commands, depths, number)
   x = child.x + min(child.width / 2.0, 12.0)
-  if steps[position].parent is some(above) and depths[above] > 0 {
-    parent = block(frame, steps, depths, above)
+  if commands[number].parent is some(above) and depths[above] > 0 {
+    parent = block(frame, commands, depths, above)
     (from, y) = (parent.x + parent.width, parent.y + 6.0)
     return "M{from} {y} H{max(from, x - 8.0)} Q{x} {y} {x} {y + 8.0} V{child.y}"
   }

@@ -1,5 +1,5 @@
 // Draws the timeline, at one unit to a pixel.
-import ../rules/steps { Step }
+import ../rules/commands { Command }
 import ../state/camera
 import ../state/player
 import ../state/spotlight
@@ -23,7 +23,7 @@ pub view Chart() {
     <g class.dimmed={spotlight.lit is not none}><Columns seen={seen}/></g>
     if spotlight.lit is some(marks) { <g class="lit"><Columns seen={seen} only={marks}/></g> }
   }
-  if player.cursor is some(position) { <Cursor seen={seen} position={position}/> }
+  if player.cursor is some(number) { <Cursor seen={seen} number={number}/> }
 }
 
 view Ruler(seen: Frame) {
@@ -63,7 +63,7 @@ view Ruler(seen: Frame) {
 }
 
 view Brackets(seen: Frame) {
-  for bracket in brackets.place(seen, study.all_struggles) {
+  for bracket in brackets.place(seen, study.all_struggles, study.numbers) {
     struggle = study.all_struggles[bracket.struggle]
     label = "{struggle.attempts.size} tries · {words.goal(struggle, study.all_steps)}"
     <g
@@ -87,7 +87,7 @@ view Brackets(seen: Frame) {
 }
 
 view Columns(seen: Frame, only: [Bool]? = none) {
-  for i, column in columns.gather(seen, study.all_steps, camera.depths, only: only) key i {
+  for i, column in columns.gather(seen, study.all_commands, camera.depths, only: only) key i {
     <g class="column" transform="translate({column.x})">
       for band in column.bands() {
         <rect class="fate-{band.fate.name}" y={band.y} width={column.width} height={band.height}/>
@@ -102,51 +102,54 @@ view Columns(seen: Frame, only: [Bool]? = none) {
 }
 
 view Commands(seen: Frame) {
-  for position in seen.first()..=seen.last() {
-    if scene.stem(seen, study.all_steps, camera.depths, position) is some(path) {
-      <path class="stem" class.dimmed={spotlight.is_dimmed(position)} d={path}/>
+  for number in seen.first()..=seen.last() {
+    if scene.stem(seen, study.all_commands, camera.depths, number) is some(path) {
+      <path class="stem" class.dimmed={spotlight.is_dimmed(number)} d={path}/>
     }
   }
-  for position in seen.first()..=seen.last() {
+  for number in seen.first()..=seen.last() {
     <CommandBlock
-      step={study.all_steps[position]}
-      block={scene.block(seen, study.all_steps, camera.depths, position)}
+      command={study.all_commands[number]}
+      block={scene.block(seen, study.all_commands, camera.depths, number)}
     />
   }
 }
 
-view CommandBlock(step: Step, block: Block) {
-  command = step.row
+view CommandBlock(command: Command, block: Block) {
+  step = study.all_steps[command.start]
 
   <g
     class="command {words.fate_class(step.fate())}"
-    class.dimmed={spotlight.is_dimmed(block.position)}
-    data-number={block.position + 1}
-    data-tip={words.row(command)}
+    class.dimmed={spotlight.is_dimmed(block.number)}
+    data-number={block.number + 1}
+    data-tip={words.command(command, study.all_steps)}
     transform="translate({block.x} {block.y})"
   >
     <rect width={block.width} height={block.height} rx="2.5"/>
-    <text x="5" y="15" class="tool">{scene.fit(words.tool(command), block.width)}</text>
+    <text x="5" y="15" class="tool">{scene.fit(words.tool(step.row), block.width)}</text>
     if block.height > 60.0 {
-      for row, label in [command.object, command.property, command.value] key row {
-        <text x="5" y={31 + row * 15}>{scene.fit(label, block.width)}</text>
+      for line, label in [step.row.object, step.row.property, step.row.value] key line {
+        <text x="5" y={31 + line * 15}>{scene.fit(label, block.width)}</text>
       }
     }
   </g>
 }
 
 // Marks the selected command, and runs a thread from it to the command that ended it.
-view Cursor(seen: Frame, position: Size) {
-  block = scene.block(seen, study.all_steps, camera.depths, position)
+view Cursor(seen: Frame, number: Size) {
+  block = scene.block(seen, study.all_commands, camera.depths, number)
   (middle, right) = (block.x + block.width / 2.0, block.x + block.width)
 
   <g class="cursor">
     if player.is_playing {
       <rect class="future" x={right + 1.0} y="38" width={seen.width} height={scene.height}/>
-    } else if study.all_steps[position].ended_by() is some(end) {
+    } else if study.all_steps[study.all_commands[number].start].ended_by() is some(end) {
       <path
         class="thread"
-        d={scene.thread(block, scene.block(seen, study.all_steps, camera.depths, end))}
+        d={scene.thread(
+          block,
+          scene.block(seen, study.all_commands, camera.depths, study.numbers[end]),
+        )}
       />
     }
     <rect

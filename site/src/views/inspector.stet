@@ -1,6 +1,5 @@
 // Describes the selected command, and follows it to its fate.
 import icons { Icon }
-import ../rules/steps { Step }
 import ../rules/story
 import ../state/player
 import ../state/study
@@ -8,8 +7,8 @@ import ../words
 
 pub view Inspector() {
   <div class="inspector" tabindex="-1" aria-live={if player.is_playing { "off" } else { "polite" }}>
-    if player.cursor is some(position) {
-      <Details position={position} step={study.all_steps[position]}/>
+    if player.cursor is some(number) {
+      <Details number={number}/>
       <button
         class="ghost small icon"
         aria-label="Back to the final design"
@@ -26,10 +25,13 @@ pub view Inspector() {
   </div>
 }
 
-view Details(position: Size, step: Step) {
+view Details(number: Size) {
+  command = study.all_commands[number]
+  (position, step) = (command.start, study.all_steps[command.start])
+
   <div class="details {words.fate_class(step.fate())}">
-    <h3>{words.row(step.row)}</h3>
-    <p class="facts">{facts(position, step).join(" · ")}</p>
+    <h3>{words.command(command, study.all_steps)}</h3>
+    <p class="facts">{facts(number).join(" · ")}</p>
     <p class="story">
       if step.fate() is some(fate) {
         <strong class="verdict">{fate.label}</strong>
@@ -44,9 +46,10 @@ view Details(position: Size, step: Step) {
         } else if fate == :surviving {
           <span>"It still stands at the end of the log."</span>
         }
-      } else if step.target is some(action) {
+      } else if command.target is some(target) {
         verb = if step.row.verb == :undo { "Took back" } else { "Restored" }
-        <Jump to={action} label="{verb}: {words.row(study.all_steps[action].row)}"/>
+        taken = words.command(study.all_commands[target], study.all_steps)
+        <button class="link" on.click={player.select(target)}>"{verb}: {taken}"</button>
       } else {
         <span>"The log has nothing for it to {step.row.verb.name}."</span>
       }
@@ -55,18 +58,19 @@ view Details(position: Size, step: Step) {
 }
 
 view Jump(to: Size, label: Str) {
-  <button class="link" on.click={player.select(to)}>{label}</button>
+  <button class="link" on.click={player.select_row(to)}>{label}</button>
 }
 
-fn facts(position: Size, step: Step) -> List<Text> {
-  time = if position == 0 {
+fn facts(number: Size) -> List<Text> {
+  command = study.all_commands[number]
+  time = if number == 0 {
     "not timed, since it's the first"
-  } else if step.idle > 0 {
-    "not charged, after {words.duration(step.idle)} idle"
+  } else if command.idle > 0 {
+    "not charged, after {words.duration(command.idle)} idle"
   } else {
-    words.duration(step.work)
+    words.duration(command.work)
   }
 
-  number = "{(position + 1).with_commas()} of {study.all_steps.size.with_commas()}"
-  [number, study.when(position), words.tool(step.row), time]
+  place = "{(number + 1).with_commas()} of {study.all_commands.size.with_commas()}"
+  [place, study.when(command.start), words.tool(study.all_steps[command.start].row), time]
 }

@@ -1,5 +1,6 @@
 import test_tabs { BrowserTab, css, open_tab, wait }
-import ./visits { box_of, open_primer, press_and_settle }
+import ../rules/logs
+import ./visits { drop_rows, box_of, open_case, three_arrays, open_primer, press_and_settle }
 
 with test_tabs
 
@@ -86,4 +87,51 @@ test "changing to a shorter log in the middle of a replay and a zoom starts afre
   expect lines(tab).is_empty() and tab.is_visible("Replay") and tab.count(css(".command")) == 17
   tab.type("Log", "Courtyard library")
   expect tab.value("Command number") == tab.attribute("Command number", "max")
+}
+
+fn caption(tab: BrowserTab) -> Text { tab.texts(css(".plan .caption"))[0] }
+
+test "stepping goes by commands, and the plan gains or loses each one's work at once" {
+  tab = open_case(three_arrays)
+  expect tab.attribute("Command number", "max") == "6" and tab.count(css(".command")) == 6
+  expect caption(tab) == "13 objects standing, and 18 thrown away."
+  for i, (standing, thrown_away) in [(1, 0), (9, 0), (1, 8), (11, 8), (1, 18), (13, 18)] {
+    tab.click("Next command")
+    expect is_at(tab, i + 1)
+    expect caption(tab)
+      == "{standing.with_noun("object", "objects")} standing, and {thrown_away} thrown away."
+    expect tab.count(css(".figure:not(.gone)")) == standing
+      and tab.count(css(".figure.gone")) == thrown_away
+    expect tab.count(css(".figure.picked")) == [1, 8, 8, 10, 10, 12][i]
+  }
+}
+
+test "a replay goes by commands" {
+  tab = open_case(three_arrays)
+  tab.click("Replay")
+  wait(1700ms)
+  tab.click("Pause")
+  expect lines(tab)[..2]
+    == ["10 actions with Array", "4 of 6 · Mon 1 Mar, 09:03:00 · Array · 1 min"]
+}
+
+test "an undo or a redo of several actions says how many, and leads to them" {
+  tab = open_case("Array [Column 1 to Column 4], undo, redo, delete Column 4")
+  tab.type("Command number", "3")
+  expect lines(tab) == [
+    "Undo of 4 actions",
+    "3 of 5 · Mon 1 Mar, 09:02:00 · Undo · 1 min",
+    "Took back: 4 actions with Array",
+  ]
+  tab.click("Next command")
+  expect lines(tab)[0] == "Redo of 4 actions"
+  tab.click("Restored: 4 actions with Array")
+  expect is_at(tab, 2)
+}
+
+test "a command is at its last row's time, and the idle gap runs up to that" {
+  tab = open_primer()
+  drop_rows(tab, "log.csv", logs.retimed(logs.case("Array [Column 1, Column 2]"), [180, 360]))
+  tab.click("Previous command")
+  expect lines(tab)[1] == "2 of 2 · Mon 1 Mar, 09:06:00 · Array · not charged, after 6 min idle"
 }

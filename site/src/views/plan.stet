@@ -14,7 +14,7 @@ pub view Plan() {
   var shows_ghosts = true
   live bounds = model.bounds(study.all_steps)
   live passages = model.passages(study.all_steps)
-  live steps_so_far = (player.cursor else player.last) + 1
+  live steps_so_far = study.all_commands[player.cursor else player.last].end
   live figures = model.figures(study.all_steps[..@steps_so_far], @passages, @bounds is not none)
   live census = model.census(study.all_steps[..@steps_so_far], @passages)
   live wanted = @figures.filter(figure => @shows_ghosts or not figure.is_ghost)
@@ -23,7 +23,11 @@ pub view Plan() {
   <section class="panel plan" aria-label="Plan">
     <header>
       <h2>
-        if player.cursor is some(at) { {study.when(at)} } else { "The final design" }
+        if player.cursor is some(at) {
+          {study.when(study.all_commands[at].start)}
+        } else {
+          "The final design"
+        }
       </h2>
       <label><input type="checkbox" role="switch" checked={edit @shows_ghosts}/>"Lost work"</label>
     </header>
@@ -68,7 +72,7 @@ view Outline(figure: Figure) {
     class.gone={figure.is_ghost}
     class.picked={@is_picked}
     data-tip={step.row.object}
-    on.pointerup={player.select(figure.action)}
+    on.pointerup={player.select_row(figure.action)}
   >
     for i, stroke in step.row.shape key i {
       <polyline class="pen-{stroke.pen.name}" points={points(stroke)}/>
@@ -95,7 +99,7 @@ view Names(figures: [Figure]) {
         class="plain figure {words.fate_class(step.fate())}"
         class.gone={figure.is_ghost}
         class.picked={picked(figure)}
-        on.click={player.select(figure.action)}
+        on.click={player.select_row(figure.action)}
       >
         {step.row.object}
       </button>
@@ -104,8 +108,7 @@ view Names(figures: [Figure]) {
 }
 
 fn picked(figure: Figure) -> Bool {
-  if spotlight.struggle is not none and not spotlight.is_dimmed(figure.action) { return true }
-  at = player.cursor else return false
-  selected = study.all_steps[study.all_steps[at].target else at]
-  selected.row.object == study.all_steps[figure.action].row.object
+  is_lit = not spotlight.is_dimmed(study.numbers[figure.action])
+  if spotlight.struggle is not none and is_lit { return true }
+  player.objects.has(study.all_steps[figure.action].row.object)
 }

@@ -122,3 +122,13 @@ test "the largest try needn't be the last" {
   tab = open_case("edit Desk, Move [edit Desk, edit Chair], edit Desk")
   expect tab.texts(css(".struggles .largest")) == ["largest had 2 actions"]
 }
+
+test "a struggle's bracket spans its commands, and picks out all their objects" {
+  tab = open_case(three_arrays)
+  (bracket, last) = (tab.bounding_box(css(".bracket rect")), box_of(tab, 6))
+  expect (bracket.x - box_of(tab, 2).x).abs() < 0.5
+  expect (bracket.x + bracket.width - last.x - last.width).abs() < 0.5
+  press_and_settle(tab, css(".bracket"))
+  expect tab.count(css(".command:not(.dimmed)")) == 3 and tab.count(css(".figure.picked")) == 30
+  expect tab.value("Command number") == "6"
+}

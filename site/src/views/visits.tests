@@ -53,7 +53,9 @@ pub fn drop_rows(tab: BrowserTab, name: Str, rows: [Row]) {
   for i, row in rows {
     action = if row.verb == :modify { "edit" } else { row.verb.name }
     shape = if row.verb is :create | :modify { "wall {i} 0 {i} 9" } else { "" }
-    text.add("2027-03-01 {words.second(row.at)},{action},{row.tool},{row.object},{shape},{row.batch}\n")
+    text.add(
+      "2027-03-01 {words.second(row.at)},{action},{row.tool},{row.object},{shape},{row.batch}\n"
+    )
   }
 
   tab.add_file(name, "text/csv", text.bytes)
@@ -68,5 +70,4 @@ pub fn open_case(text: Str) -> BrowserTab {
   tab
 }
 
-pub const three_arrays =
-  "Array [Column 1 to Column 8], undo, Array [Column 9 to Column 18], undo, Array [Column 19 to Column 30]"
+pub const three_arrays = "Array [Column 1 to Column 8], undo, Array [Column 9 to Column 18], undo, Array [Column 19 to Column 30]"
