@@ -90,9 +90,22 @@ pub fn thread(from: Block, to: Block) -> Text {
   "M{start} {from.y} Q{start} {top} {start + bend} {top} H{end - bend} Q{end} {top} {end} {to.y}"
 }
 
+// Returns two lines above a block, so that it looks like the front sheet of a pile.
+pub fn pile(block: Block) -> Text {
+  inset = min(block.width / 6.0, 2.5)
+  "M{inset} -2 H{block.width - inset} M{2.0 * inset} -5 H{block.width - 2.0 * inset}"
+}
+
+fn letters_in(width: F64) -> Int { ((width - 8.0) / 6.2).to_int_clamped(0, 1000) }
+
+// Returns the first label that fits whole in this many pixels, or else nothing.
+pub fn first_to_fit(labels: [Text], width: F64) -> Text {
+  labels.first_where(label => label.char_count() <= letters_in(width)) else ""
+}
+
 // Shortens a label to what fits in this many pixels.
 pub fn fit(label: Str, width: F64) -> Text {
-  room = ((width - 8.0) / 6.2).to_int_clamped(0, 1000)
+  room = letters_in(width)
   if label.size <= room {
     label
   } else if room < 5 {

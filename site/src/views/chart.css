@@ -12,6 +12,10 @@ text { fill: var(--muted-foreground); font-size: 11px }
 .column :is(rect, circle), .command rect { fill: var(--fate) }
 .command text { fill: var(--on-fate) }
 .command .tool { font-weight: 600 }
+.command .pile { stroke: var(--fate); stroke-width: 2 }
+
+/* A label may run across bands of other colors. */
+.band ~ text { stroke: var(--fate); stroke-width: 3; stroke-linejoin: round; paint-order: stroke }
 
 .cursor { fill: none; stroke: var(--foreground); stroke-width: 1.5; pointer-events: none }
 .cursor .head { fill: var(--foreground) }

@@ -1,5 +1,6 @@
 // Draws the timeline, at one unit to a pixel.
 import ../rules/commands { Command }
+import ../rules/log { Row }
 import ../state/camera
 import ../state/player
 import ../state/spotlight
@@ -115,24 +116,60 @@ view Commands(seen: Frame) {
   }
 }
 
+// A command whose rows met several fates has a band for each, and is labeled in the top one's
+// color.
 view CommandBlock(command: Command, block: Block) {
   step = study.all_steps[command.start]
+  count = words.action_count(command, study.all_steps)
+  bands = columns.stack(command.actions, command.end - command.start, block.height)
+  fate = if bands.last() is some(top) { some(top.fate) } else { step.fate() }
 
   <g
-    class="command {words.fate_class(step.fate())}"
+    class="command {words.fate_class(fate)}"
     class.dimmed={spotlight.is_dimmed(block.number)}
     data-number={block.number + 1}
     data-tip={words.command(command, study.all_steps)}
     transform="translate({block.x} {block.y})"
   >
     <rect width={block.width} height={block.height} rx="2.5"/>
-    <text x="5" y="15" class="tool">{scene.fit(words.tool(step.row), block.width)}</text>
-    if block.height > 60.0 {
-      for line, label in [step.row.object, step.row.property, step.row.value] key line {
-        <text x="5" y={31 + line * 15}>{scene.fit(label, block.width)}</text>
+    if bands.size > 1 {
+      for band in bands {
+        <rect
+          class="band fate-{band.fate.name}"
+          y={band.y}
+          width={block.width}
+          height={band.height}
+        />
       }
     }
+    if count > 1 { <path class="pile" d={scene.pile(block)}/> }
+    for line, label in labels(step.row, count, block) key line {
+      <text x="5" y={if line == 0 { 15 } else { 16 + line * 15 }} class.tool={line == 0}>
+        {label}
+      </text>
+    }
   </g>
+}
+
+// Where there's little room, a count of several actions matters more than the tool.
+fn labels(first: Row, count: Int, block: Block) -> List<Text> {
+  (tool, is_tall) = (words.tool(first), block.height > 60.0)
+  if count == 1 {
+    lines: List<Text> = if is_tall {
+      [tool, first.object, first.property, first.value]
+    } else {
+      [tool]
+    }
+
+    return lines.map(line => scene.fit(line, block.width))
+  }
+
+  number = count.with_commas()
+  if not is_tall {
+    return [scene.first_to_fit(["{tool} ×{number}", "×{number}"], block.width)]
+  }
+
+  [scene.fit(tool, block.width), scene.first_to_fit(["{number} actions", "×{number}"], block.width)]
 }
 
 // Marks the selected command, and runs a thread from it to the command that ended it.

@@ -1,5 +1,5 @@
 import test_tabs { BrowserTab, css, open_tab, wait }
-import ./visits { box_of, open_primer }
+import ./visits { box_of, open_case, three_arrays, open_primer }
 
 with test_tabs
 
@@ -79,4 +79,28 @@ test "with the gaps unfolded, each night's length is clear of midnight's line" {
     expect_clear_labels(tab)
     expect tab.texts(css(".gap text")).count(label => label.starts_with("Idle for")) == 4
   }
+}
+
+test "a command is one mark, with its rows' fates in proportion" {
+  tab = open_case(
+    "Move [edit A, edit A, edit B, edit C, edit D, edit E, edit F, edit G], Delete [delete B, delete C]"
+  )
+  whole = box_of(tab, 2)
+  bands =
+    ["surviving", "overwritten", "deleted"].map(fate => tab.bounding_box(css(".band.fate-{fate}")))
+  expect bands.map(band => (band.y - whole.y, band.height))
+    == [(30.0, 50.0), (20.0, 10.0), (0.0, 20.0)]
+  expect bands.all(band => band.x == whole.x and band.width == whole.width)
+  expect tab.count(css(".command")) == 3 and tab.count(css(".band")) == 3
+}
+
+test "a mark says that it has several actions, and hangs one level down when it's undone" {
+  tab = open_case("{three_arrays}, Wall 1, undo")
+  tab.resize(1400, 900)
+  wait(100ms)
+  expect tab.texts(css(".command text")).filter(label => not label.is_empty()) == [
+    "Slab", "Array ×8", "Undo ×8", "Array ×10", "Undo ×10", "Array", "12 actions", "Wall", "Undo",
+  ]
+  expect tab.count(css(".pile")) == 5 and tab.count(css("[data-number='7'] .pile")) == 0
+  expect box_of(tab, 2).y == box_of(tab, 7).y and box_of(tab, 4).y == box_of(tab, 7).y
 }

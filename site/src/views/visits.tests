@@ -18,7 +18,7 @@ pub fn press_and_settle(tab: BrowserTab, target: Str) {
 }
 
 pub fn box_of(tab: BrowserTab, number: Int) -> BoundingBox {
-  tab.bounding_box(css(".command[data-number='{number}'] rect"))
+  tab.bounding_box(css(".command[data-number='{number}'] rect:first-child"))
 }
 
 // The texts down one column of a panel's table, counting columns from 1.
