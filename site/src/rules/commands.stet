@@ -17,6 +17,8 @@ pub data Command {
   parent: Size?,   // The newest command that was in force just before this one.
 }
 
+pub fn Command.size(self) -> Int { @end - @start }
+
 pub fn Command.is_undone(self) -> Bool { @actions.undone > 0 }
 
 // The number of each row's command.

@@ -10,6 +10,7 @@ pub table Speed | label: Str | commands_per_second: F64 {
 
 // With none selected, the page shows the final design.
 pub var cursor: Size? = none
+var picked_row: Size? = none
 pub var is_playing = false
 var chosen_speed: Speed? = none
 
@@ -18,8 +19,17 @@ pub live last = study.all_commands.size - 1
 // A short log would be over in a blink at any speed but the slowest.
 pub live speed: Speed = @chosen_speed else if @last < 100 { :slow } else { :brisk }
 
-// The objects that the selected command acted on, took back or restored.
-pub live objects: Set<Text> = if @cursor is some(number) {
+// The row that's followed to its fate. A command of one row needs no picking.
+pub live row: Size? = if @cursor is some(number) and study.all_commands[number].size() == 1 {
+  study.all_commands[number].start
+} else {
+  @picked_row
+}
+
+// The picked row's object, or else all those that the command acted on, took back or restored.
+pub live objects: Set<Text> = if @picked_row is some(position) and study.all_steps[position].verdict is not none {
+  Set.of([study.all_steps[position].row.object])
+} else if @cursor is some(number) {
   command = study.all_commands[study.all_commands[number].target else number]
   Set.of(study.all_steps[command.start..command.end].map(step => step.row.object))
 } else {
@@ -30,15 +40,18 @@ pub fn set_speed(to: Speed) { @chosen_speed = to }
 
 pub fn select(number: Size) {
   @is_playing = false
-  @cursor = number
-  camera.keep_in_view(number)
+  move_to(number)
 }
 
-pub fn select_row(position: Size) { select(study.numbers[position]) }
+pub fn select_row(position: Size) {
+  select(study.numbers[position])
+  @picked_row = position
+}
 
 pub fn clear() {
   @is_playing = false
   @cursor = none
+  @picked_row = none
 }
 
 pub fn go_back() {
@@ -67,14 +80,14 @@ task play {
     last_frame = now
     count = due.floor().to_int_clamped(0, 1000)
     due -= F64(count)
-    if count > 0 { advance(count) }
+    if count > 0 { move_to(min((@cursor else 0) + count, @last)) }
   }
 
   @is_playing = false
 }
 
-fn advance(count: Int) {
-  number = min((@cursor else 0) + count, @last)
+fn move_to(number: Size) {
   @cursor = number
+  @picked_row = none
   camera.keep_in_view(number)
 }

@@ -121,7 +121,7 @@ view Commands(seen: Frame) {
 view CommandBlock(command: Command, block: Block) {
   step = study.all_steps[command.start]
   count = words.action_count(command, study.all_steps)
-  bands = columns.stack(command.actions, command.end - command.start, block.height)
+  bands = columns.stack(command.actions, command.size(), block.height)
   fate = if bands.last() is some(top) { some(top.fate) } else { step.fate() }
 
   <g
@@ -172,20 +172,31 @@ fn labels(first: Row, count: Int, block: Block) -> List<Text> {
   [scene.fit(tool, block.width), scene.first_to_fit(["{number} actions", "×{number}"], block.width)]
 }
 
+// The command that ended the picked row or, with none picked, all the rows that were lost.
+fn ended_by(number: Size) -> Size? {
+  command = study.all_commands[number]
+  (start, end) = if player.row is some(row) { (row, row + 1) } else { (command.start, command.end) }
+  enders = study.all_steps[start..end].filter_map(step => step.ended_by()).map(row => study.numbers[row])
+  ender = try enders.first()
+  if ender != number and enders.all(other => other == ender) { ender } else { none }
+}
+
 // Marks the selected command, and runs a thread from it to the command that ended it.
 view Cursor(seen: Frame, number: Size) {
+  live ender = ended_by(number)
+
   block = scene.block(seen, study.all_commands, camera.depths, number)
   (middle, right) = (block.x + block.width / 2.0, block.x + block.width)
 
   <g class="cursor">
     if player.is_playing {
       <rect class="future" x={right + 1.0} y="38" width={seen.width} height={scene.height}/>
-    } else if study.all_steps[study.all_commands[number].start].ended_by() is some(end) {
+    } else if @ender is some(end) {
       <path
         class="thread"
         d={scene.thread(
           block,
-          scene.block(seen, study.all_commands, camera.depths, study.numbers[end]),
+          scene.block(seen, study.all_commands, camera.depths, end),
         )}
       />
     }

@@ -4,7 +4,7 @@ import ./visits { drop_rows, box_of, open_case, three_arrays, open_primer, press
 
 with test_tabs
 
-fn lines(tab: BrowserTab) -> List<Text> { tab.texts(css(".details h3, .facts, .story > *")) }
+fn lines(tab: BrowserTab) -> List<Text> { tab.texts(css(".details :is(h3, .facts, .story > *)")) }
 
 fn is_at(tab: BrowserTab, number: Int) -> Bool { lines(tab)[1].starts_with("{number} of ") }
 
@@ -134,4 +134,87 @@ test "a command is at its last row's time, and the idle gap runs up to that" {
   drop_rows(tab, "log.csv", logs.retimed(logs.case("Array [Column 1, Column 2]"), [180, 360]))
   tab.click("Previous command")
   expect lines(tab)[1] == "2 of 2 · Mon 1 Mar, 09:06:00 · Array · not charged, after 6 min idle"
+}
+
+fn picked_row(tab: BrowserTab) -> List<Text> {
+  tab.texts(css(".picked-row :is(h4, .facts, .story > *)"))
+}
+
+const partly_deleted = "Array [Column 1 to Column 4], undo, redo, delete Column 4"
+
+test "a command gives its rows' fates, and a row leads to what ended it" {
+  tab = open_case(partly_deleted)
+  tab.click(css("[data-number='2']"))
+  expect lines(tab) == [
+    "4 actions with Array",
+    "2 of 5 · Mon 1 Mar, 09:01:00 · Array · 1 min",
+    "3 surviving",
+    "1 deleted",
+  ]
+  expect tab.texts(css(".rows .action")) == List.filled_by(4, i => "Created Column {i + 1}")
+  expect tab.texts(css(".rows .fate")) == ["Surviving", "Surviving", "Surviving", "Deleted"]
+  tab.click(css(".rows .action", text: "Created Column 4"))
+  expect picked_row(tab) == [
+    "Created Column 4", "Row 4 of 4", "Deleted", "Undone on Mon 1 Mar, 09:02:00",
+    "Redone on Mon 1 Mar, 09:03:00", "Deleted on Mon 1 Mar, 09:04:00",
+  ]
+  tab.click("Deleted on Mon 1 Mar, 09:04:00")
+  expect lines(tab)[0] == "Deleted Column 4" and tab.count(css(".rows")) == 0
+}
+
+test "an outline in the plan picks its row, and stepping on forgets that" {
+  tab = open_case(partly_deleted)
+  tab.resize(1400, 1200)
+  drawing = tab.bounding_box(css(".sheet svg"))
+  tab.click(css(".figure[data-tip='Column 2']"))
+  expect tab.bounding_box(css(".sheet svg")) == drawing
+  expect is_at(tab, 2) and picked_row(tab)[..3] == ["Created Column 2", "Row 2 of 4", "Surviving"]
+  expect tab.texts(css(".rows [aria-selected=true] .action")) == ["Created Column 2"]
+  expect tab.count(css(".figure.picked")) == 1 and tab.count(css(".thread")) == 0
+  for button in ["Next command", "Previous command"] { tab.click(button) }
+  expect picked_row(tab) == ["Pick a row to follow it to its fate."]
+  expect tab.count(css(".figure.picked")) == 4 and tab.count(css(".thread")) == 1
+}
+
+test "the keyboard reaches the last of a thousand rows, and follows it to a row of another batch" {
+  tab = open_case("Array [Column 1 to Column 1000], Delete [delete Column 7, delete Column 1000]")
+  tab.type("Command number", "2")
+  tab.focus("Back to the final design")
+  for key in ["tab", "end", "enter"] { tab.press(key) }
+  expect picked_row(tab)[..3] == ["Created Column 1000", "Row 1,000 of 1,000", "Deleted"]
+  expect tab.count(css(".rows .action")) < 100
+  for key in ["up", "enter"] { tab.press(key) }
+  expect picked_row(tab)[0] == "Created Column 999"
+  for key in ["down", "enter", "tab", "enter"] { tab.press(key) }
+  expect is_at(tab, 3) and picked_row(tab)[..2] == ["Deleted Column 1000", "Row 2 of 2"]
+}
+
+test "typing a name among the rows goes to it, and sets off no shortcut" {
+  tab = open_case("Paste [Wall 1, Pillar 1, Oven 1], Wall 2")
+  tab.type("Command number", "2")
+  tab.focus("Rows")
+  for key in ["p", "i", "l"] { tab.press(key) }
+  wait(2s)
+  tab.press("enter")
+  expect is_at(tab, 2) and picked_row(tab)[0] == "Created Pillar 1"
+  expect tab.is_disabled("Zoom out")
+}
+
+test "a fate's count goes to each of its rows in turn" {
+  tab = open_case("Array [Column 1 to Column 300], Delete [delete Column 250, delete Column 7]")
+  tab.type("Command number", "2")
+  for column in [7, 250, 7] {
+    tab.click("2 deleted")
+    expect picked_row(tab)[0] == "Created Column {column}"
+    expect tab.texts(css(".rows [aria-selected=true] .action")) == ["Created Column {column}"]
+  }
+}
+
+test "a row that its own command overwrote leads to the row that did" {
+  tab = open_case("Move [edit Desk, edit Desk, edit Desk]")
+  tab.click("Previous command")
+  expect lines(tab)[2..] == ["1 surviving", "2 overwritten"]
+  tab.click("2 overwritten")
+  tab.click("Overwritten on Mon 1 Mar, 09:01:00")
+  expect picked_row(tab)[1..3] == ["Row 2 of 3", "Overwritten"] and tab.count(css(".thread")) == 0
 }

@@ -12,6 +12,9 @@ p { margin: 0; color: var(--muted-foreground); font-size: 0.8125rem }
 
 .sheet > * { position: absolute; width: 100%; height: 100% }
 
+/* The drawing stays under the pointer when a list of rows makes the panel taller. */
+.sheet > svg { max-height: 27rem }
+
 .figure { cursor: pointer }
 svg .gone { opacity: 0.38 }
 svg .picked { opacity: 1; filter: drop-shadow(0 0 0.25px var(--fate)); --extra: 0.75px }

@@ -52,7 +52,7 @@ pub fn drop_rows(tab: BrowserTab, name: Str, rows: [Row]) {
   var text = "time,action,tool,object,shape,batch\n"
   for i, row in rows {
     action = if row.verb == :modify { "edit" } else { row.verb.name }
-    shape = if row.verb is :create | :modify { "wall {i} 0 {i} 9" } else { "" }
+    shape = if row.verb is :create | :modify { "wall {i} 0 {i}.5 9" } else { "" }
     text.add(
       "2027-03-01 {words.second(row.at)},{action},{row.tool},{row.object},{shape},{row.batch}\n"
     )
