@@ -50,6 +50,30 @@ test "the help says how a log's gaps are filled, and what a name's number is" {
   }
 }
 
+test "the help explains batches, and shows a log that has them" {
+  tab = open_primer()
+  tab.click("How it works")
+  for rule in [
+    "with the same batch, if it isn't blank, are one command",
+    "An undo or a redo takes a whole command",
+    "in a different order each time can be missed",
+    "time,action,tool,object,shape,batch",
+  ] {
+    expect tab.has_text(css("dialog"), rule)
+  }
+}
+
+test "the third sample has an array that's tried three times, and then partly deleted" {
+  tab = open_tab("/")
+  expect tab.texts(css("[aria-label=Log] option"))
+    == ["Courtyard library", "Garden studio, a primer", "Colonnade, in batches"]
+  tab.type("Log", "Colonnade, in batches")
+  expect tab.texts(css(".plan .caption")) == ["6 objects standing, and 9 thrown away."]
+  expect tab.texts(css(".struggles .outcome")) == ["kept try 3 of 3"]
+  tab.click("Column 1 to Column 8")
+  expect tab.texts(css(".details .verdict")) == ["4 surviving", "2 deleted"]
+}
+
 test "the page fits a phone" {
   tab = open_tab("/")
   tab.resize(390, 800)
@@ -104,4 +128,12 @@ test "neither table overhangs its panel, which would hide its scrollbar" {
 test "random use never breaks the page" {
   set_time_limit(120s)
   open_primer().run_random_steps(60)
+}
+
+test "random use never breaks the page when it has batches" {
+  set_time_limit(120s)
+  tab = open_tab("/")
+  tab.type("Log", "Colonnade, in batches")
+  tab.click("Column 1 to Column 8")
+  tab.run_random_steps(40)
 }

@@ -3,11 +3,12 @@ import ../rules/recording { Recording }
 import ./library
 
 pub const primer_csv: Str = embed "primer.csv"
+pub const colonnade_csv: Str = embed "colonnade.csv"
 
 pub fn all() -> List<Recording> {
-  primer = recording.read("Garden studio, a primer", primer_csv) catch _ {
-    panic("the primer is a valid log")
-  }
+  [library.record(), read("Garden studio, a primer", primer_csv), read("Colonnade, in batches", colonnade_csv)]
+}
 
-  [library.record(), primer]
+fn read(name: Str, text: Str) -> Recording {
+  recording.read(name, text) catch _ { panic("each sample is a valid log") }
 }

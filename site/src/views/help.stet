@@ -17,13 +17,14 @@ pub view Help(on.close) {
     <h3>"Your own logs"</h3>
     <p>
       "Open or drop CSV files like this one, with the oldest command first. The last three columns "
-      "are optional. Logs are read in your browser, and never leave it."
+      "are optional, as is a column of batches. Logs are read in your browser, and never leave it."
     </p>
     <p>
       "A time with no zone takes the zone of the nearest row above it that gives one or, if there's "
       "none, of the first row below that does. Times are shown in the first row's zone."
     </p>
     <code_view.Code text={samples.primer_csv} title="primer.csv"/>
+    <Batches/>
     <h3>"Keys"</h3>
     <shortcuts.Sheet commands={hotkeys.commands}/>
   </dialog.Dialog>
@@ -80,4 +81,26 @@ view Rules() {
     "and Stud 2x8 is a struggle too. A name that has nothing else, such as #4711, is only matched "
     "whole."
   </p>
+}
+
+view Batches() {
+  <h3>"Batches"</h3>
+  <p>
+    "Neighboring creations, edits and deletions with the same batch, if it isn't blank, are one "
+    "command, and must all name one tool. A batch that comes up again later is a new command."
+  </p>
+  <p>
+    "An undo or a redo takes a whole command. Rows take effect in order, and are taken back in "
+    "reverse order. Each is still an action with its own fate."
+  </p>
+  <p>
+    "A command's time is its last row's, and its rows share what it's charged equally. The "
+    "ranking's Uses counts commands, while the summary counts actions."
+  </p>
+  <p>
+    "A command is one try at most. Its lead is its first row that's a creation or an edit. The try "
+    "is named by its lead, and kept if its lead survives, but every row that it lost adds to the "
+    "cost. So tries at a selection that's logged in a different order each time can be missed."
+  </p>
+  <code_view.Code text={samples.colonnade_csv} title="colonnade.csv"/>
 }
