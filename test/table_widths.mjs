@@ -1,6 +1,6 @@
 #!/usr/bin/env node
-// Checks that both tables show every figure and a whole scrollbar, from 390 to 1400 pixels. The page
-// tests can't, since their browser gives a scrollbar no room.
+// Checks that both tables and a command's rows show every figure and a whole scrollbar, from 390 to
+// 1400 pixels. The page tests can't, since their browser gives a scrollbar no room.
 import { openTab, quit } from "./support/chromium.mjs";
 
 // Every tenth width, and the two beside each hundred and beside 768, where the layout may change.
@@ -14,6 +14,11 @@ const largeFigures = "time,action,tool,object\n" + Array.from({ length: 15_120 }
   return `${new Date(i * 299_000).toISOString()},edit,${which},${i < 15_000 ? which : name(i >> 2)}\n`;
 }).join("");
 
+// Three commands of thousands of rows, with names as long.
+const largeBatches = "time,action,tool,object,batch\n" + Array.from({ length: 36_000 }, (_, i) =>
+  `2027-01-04 09:0${Math.floor(i / 12_000)}:00,edit,${name(0)},${name(i % 6000)},${Math.floor(i / 12_000)}\n`
+).join("");
+
 // These two run in the page.
 async function show(log) {
   const rankedFirst = () => document.querySelector(".tools .row-link")?.textContent;
@@ -24,6 +29,11 @@ async function show(log) {
   dataTransfer.items.add(new File([log], "log.csv"));
   document.querySelector("main").dispatchEvent(new DragEvent("drop", { dataTransfer, bubbles: true }));
   while (rankedFirst() === before) await pause();
+  if (!document.querySelector(".largest")) return;
+  for (const selector of [".struggles .row-link", ".details button.verdict", ".picked-row h4"]) {
+    while (!document.querySelector(selector)) await pause();
+    document.querySelector(selector).click();
+  }
 }
 
 async function findFaults() {
@@ -34,9 +44,10 @@ async function findFaults() {
   };
 
   const overflows = element => element.scrollWidth > element.clientWidth;
-  return [".tools", ".struggles"].flatMap(selector => {
-    const panel = document.querySelector(selector), box = panel.querySelector(".findings");
-    const figures = [...box.querySelectorAll("th, tr:has(.row-link) > td")]
+  return [".tools", ".struggles", ".timeline:has(.rows)"].flatMap(selector => {
+    const panel = document.querySelector(selector), box = panel?.querySelector(".findings, .rows");
+    if (!panel) return [];
+    const figures = [...panel.querySelectorAll("th, tr:has(.row-link) > td, .rows .fate, .picked-row")]
       .filter(cell => cell.clientWidth > 1);
     return [
       figures.length === 0 && "has no figures",
@@ -48,14 +59,15 @@ async function findFaults() {
 }
 
 try {
-  for (const log of ["", largeFigures]) {
+  const logs = { "the sample": "", "large figures": largeFigures, "large batches": largeBatches };
+  for (const [title, log] of Object.entries(logs)) {
     const tab = await openTab();
     await tab.run(show, log);
     for (const width of widths) {
       await tab.resize(width);
       const faults = await tab.run(findFaults);
       if (faults.length === 0) continue;
-      console.log(`${log ? "large figures" : "the sample"} at ${width}: ${faults.join(", ")}`);
+      console.log(`${title} at ${width}: ${faults.join(", ")}`);
       process.exitCode = 1;
     }
 
