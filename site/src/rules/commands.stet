@@ -1,8 +1,9 @@
 // Gathers the steps into commands, which is what the timeline shows. A command is known by its
 // number, counting from 0.
+import ./charges { Millis }
 import ./fates { Fate }
 import ./log { Instant }
-import ./steps { Millis, Step, is_replay }
+import ./steps { Step, is_replay }
 import ./totals { Tally }
 
 // It has the rows from `start` up to `end`.
@@ -21,11 +22,20 @@ pub fn Command.size(self) -> Int { @end - @start }
 
 pub fn Command.is_undone(self) -> Bool { @actions.undone > 0 }
 
+// How many commands began before the one that has this row.
+spec fn number_at(steps: [Step], position: Size) -> Int {
+  steps[..min(position + 1, steps.size)].count(step => step.is_first) - 1
+}
+
 // The number of each row's command.
 pub fn numbers(steps: [Step]) -> List<Size> {
+  claim result.size == steps.size and every i, number in result { number == number_at(steps, i) }
+
   var found = List<Size>()
   var count: Size = 0
-  for step in steps {
+  for position, step in steps {
+    invariant count == steps[..position].count(done => done.is_first)
+
     if step.is_first { count += 1 }
     found.push(count - 1)
   }
@@ -39,6 +49,7 @@ spec fn sums_up(command: Command, steps: [Step]) -> Bool {
     and steps[command.start].is_first
     and command.end == steps[command.start].end
     and command.start <= command.end <= steps.size
+    and (command.at, command.idle) == (steps[command.start].row.at, steps[command.start].idle)
     and command.work == steps[command.start..command.end].sum(step => step.work)
     and every fate: Fate {
       command.actions.of(fate)
@@ -46,8 +57,20 @@ spec fn sums_up(command: Command, steps: [Step]) -> Bool {
     }
 }
 
+spec fn is_numbered(steps: [Step], row: Size?, number: Size?) -> Bool {
+  if row is some(position) { number == number_at(steps, position) } else { number is none }
+}
+
 pub fn of(steps: [Step]) -> List<Command> {
   claim every command in result { sums_up(command, steps) }
+
+  // It's known by its place in the list, also to the commands that are made on it or take it back.
+  claim every i, command in result {
+    first = steps[command.start]
+    number_at(steps, command.start) == i
+      and is_numbered(steps, first.parent, command.parent)
+      and is_numbered(steps, first.target, command.target)
+  }
 
   // Every row is in just one command.
   claim if is_replay(steps) {
@@ -59,6 +82,14 @@ pub fn of(steps: [Step]) -> List<Command> {
   number_of = numbers(steps)
   var found = List<Command>()
   for start, first in steps {
+    invariant found.size == steps[..start].count(done => done.is_first)
+    invariant if is_replay(steps) {
+      (found.last()?.end else 0) == (if start == 0 { 0 } else { steps[start - 1].end })
+        and every i, command in found {
+          command.start == if i == 0 { 0 } else { found[i - 1].end }
+        }
+    }
+
     if not first.is_first { continue }
     own = steps[start..first.end]
     found.push(Command {

@@ -143,15 +143,32 @@ pub spec fn moment(rows: [Row], now: Size) -> Int {
   if now == 0 { 0 } else { moment(rows, now - 1) + beats(rows, now - 1) }
 }
 
+// The last of a row's beats that began with an object in the model.
+pub spec fn last_beat(rows: [Row], object: Text, position: Size) -> Size? {
+  opaque
+
+  require position < rows.size
+  claim if result is some(beat) {
+    beat < beats(rows, position) and stands(rows, object, likeness(rows, position, beat))
+  }
+
+  claim every beat in 0..beats(rows, position) {
+    if stands(rows, object, likeness(rows, position, beat)) {
+      result is some(last) and beat <= last
+    }
+  }
+
+  range_list(0, beats(rows, position))
+    .find_last_where(beat => stands(rows, object, likeness(rows, position, beat)))
+}
+
 // The last moment before the row at `now` at which an object was in the model, or -1.
 pub spec fn last_stood(rows: [Row], object: Text, now: Size) -> Int {
   require now <= rows.size
   claim -1 <= result < moment(rows, now)
 
   if now == 0 { return -1 }
-  beat = range_list(0, beats(rows, now - 1))
-      .find_last_where(beat => stands(rows, object, likeness(rows, now - 1, beat)))
-    else return last_stood(rows, object, now - 1)
+  beat = last_beat(rows, object, now - 1) else return last_stood(rows, object, now - 1)
   moment(rows, now - 1) + beat
 }
 
@@ -206,4 +223,113 @@ pub proof fn stood_all_along(rows: [Row], action: Size, newer: Size) {
   claim stands(rows, object, newer + 1)
 
   rests_on_its_past(rows, rows.size)
+}
+
+// An action changes its own object, and no other.
+pub proof fn takes_effect(rows: [Row], action: Size) {
+  require action < rows.size and rows[action].verb.is_action()
+  claim every object: Text {
+    stands(rows, object, action + 1)
+      == if object == rows[action].object {
+        rows[action].verb != :delete
+      } else {
+        stands(rows, object, action)
+      }
+  }
+
+  prove every other in 0..action + 1 {
+    is_in_force(rows, other, action + 1) == (other == action or is_in_force(rows, other, action))
+  }
+
+  prove every object: Text {
+    latest_on(rows, object, action + 1)
+      == if object == rows[action].object { some(action) } else { latest_on(rows, object, action) }
+  }
+}
+
+// Which commands are in force is all that decides the model, between one command and the next.
+proof fn same_model(rows: [Row], earlier: Size, later: Size) {
+  require earlier <= later <= rows.size and not is_joined(rows, earlier)
+  require in_force(rows, earlier) == in_force(rows, later)
+  claim every object: Text { stands(rows, object, earlier) == stands(rows, object, later) }
+
+  prove every action in 0..later {
+    is_in_force(rows, action, earlier) == is_in_force(rows, action, later)
+  }
+
+  prove every object: Text {
+    latest_on(rows, object, earlier) == latest_on(rows, object, later)
+  }
+}
+
+// A command's later rows leave the editor as it was.
+proof fn rests_within(rows: [Row], position: Size) {
+  require position < rows.size
+  claim in_force(rows, position + 1) == in_force(rows, start_of(rows, position) + 1)
+
+  if is_joined(rows, position) { rests_within(rows, position - 1) }
+}
+
+// A row's beats lead from the model as it was before that row to the model after it.
+pub proof fn beats_join_up(rows: [Row], position: Size) {
+  require position < rows.size
+  claim every object: Text {
+    stands(rows, object, likeness(rows, position, 0)) == stands(rows, object, position)
+      and stands(rows, object, likeness(rows, position, beats(rows, position)))
+        == stands(rows, object, position + 1)
+  }
+
+  if target(rows, position) is some(command) {
+    spec end = end_of(rows, command)
+    rests_on_its_past(rows, position)
+    rests_within(rows, end - 1)
+    prove start_of(rows, end - 1) == command and end <= position
+    prove in_force(rows, command + 1) == in_force(rows, command) + [command]
+    spec (with_it, without) = if rows[position].verb == :undo {
+      (position, position + 1)
+    } else {
+      (position + 1, position)
+    }
+
+    prove in_force(rows, with_it) == in_force(rows, command + 1)
+    prove in_force(rows, with_it) == in_force(rows, without) + [command]
+    same_model(rows, end, with_it)
+    same_model(rows, command, without)
+  }
+}
+
+// An undo or a redo with nothing to take changes nothing.
+pub proof fn takes_nothing(rows: [Row], position: Size) {
+  require position < rows.size
+    and not rows[position].verb.is_action()
+    and target(rows, position) is none
+  claim every object: Text {
+    stands(rows, object, position + 1) == stands(rows, object, position)
+  }
+
+  same_model(rows, position, position + 1)
+}
+
+// Each beat changes one object at most, so no two go at once.
+pub proof fn go_one_at_a_time(rows: [Row], a: Text, b: Text, now: Size) {
+  require now <= rows.size and a != b and not stands(rows, a, now) and not stands(rows, b, now)
+  claim last_stood(rows, a, now) != last_stood(rows, b, now) or last_stood(rows, a, now) == -1
+
+  if now > 0 {
+    spec position = now - 1
+    beats_join_up(rows, position)
+    if last_beat(rows, a, position) is some(beat) {
+      if last_beat(rows, b, position) == beat {
+        spec (before, after) = (likeness(rows, position, beat), likeness(rows, position, beat + 1))
+        prove not stands(rows, a, after) and not stands(rows, b, after)
+        if rows[min(before, after)].verb.is_action() {
+          takes_effect(rows, min(before, after))
+        } else {
+          takes_nothing(rows, position)
+        }
+      }
+    } else if last_beat(rows, b, position) is none {
+      go_one_at_a_time(rows, a, b, position)
+    }
+  }
 }

@@ -60,6 +60,15 @@ pub spec fn end_of(rows: [Row], position: Size) -> Size {
   if is_joined(rows, position + 1) { end_of(rows, position + 1) } else { position + 1 }
 }
 
+// Each of a command's rows gives the same answer for where it starts and ends.
+pub proof fn rows_agree(rows: [Row], position: Size) {
+  require position < rows.size
+  claim every other in start_of(rows, position)..end_of(rows, position) {
+    start_of(rows, other) == start_of(rows, position)
+      and end_of(rows, other) == end_of(rows, position)
+  }
+}
+
 // All the rows of a command have its time and its tool.
 pub type Log { pub readonly rows: List<Row> }
   claim not @rows.is_empty()
@@ -91,6 +100,13 @@ pub fn Log.of(take rows: List<Row>) -> Log? {
   }
 
   for i in reverse 1..rows.size {
+    invariant rows.size == given.size and every j, row in given {
+      identical(rows[j], Row {
+        ..row,
+        at: if j >= i - 1 { given[end_of(given, j) - 1].at } else { row.at },
+      })
+    }
+
     if rows[i].joins(rows[i - 1]) { rows[i - 1].at = rows[i].at }
   }
 

@@ -1,7 +1,9 @@
 // Works out what was in the model at any point in the log.
 import ./editor
-import ./log { Row }
+import ./log { Row, is_joined, start_of }
 import ./steps { Step, rows_in, is_replay }
+
+part model_proof
 
 // `action` is the one that gave an object this form. A ghost is lost work that's already gone.
 pub data Figure { key action: Size, is_ghost: Bool }
@@ -86,6 +88,49 @@ pub spec fn tells(rows: [Row], position: Size, passage: Passage?) -> Bool {
 // An object's actions, oldest first. Some may have been undone.
 type Life { was_there: Bool, actions: List<Size> = [] }
 
+// Adds the action at `position`, and returns what it did.
+fn Life.add(edit self, steps: [Step], is_undone: [Bool], position: Size) -> Passage? {
+  require position < steps.size
+
+  spec rows = rows_in(steps)
+  spec object = rows[position].object
+  spec is_up_to_date = is_replay(steps)
+    and rows[position].verb.is_action()
+    and marks_the_undone(rows, position, is_undone)
+    and is_life(rows, object, position, editor.at(rows, position).line, old self)
+  claim if is_up_to_date {
+    tells(rows, position, result)
+      and is_life(rows, object, position + 1, editor.at(rows, position + 1).line, self)
+  }
+
+  // What's undone when an action is made never comes back.
+  while @actions.last() is some(action) and is_undone[steps[action].start] {
+    invariant if is_up_to_date {
+      is_life(rows, object, position, editor.in_force(rows, position), self)
+    }
+
+    _ = @actions.pop()
+  }
+
+  stood = if @actions.last() is some(action) {
+    steps[action].row.verb != :delete
+  } else {
+    @was_there
+  }
+
+  prove if is_up_to_date { @actions.last() == editor.latest_on(rows, object, position) }
+  prove if is_up_to_date { stood == editor.stands(rows, object, position) }
+  proof if is_up_to_date { editor.takes_effect(rows, position) }
+  spec kept = self
+  @actions.push(position)
+  proof if is_up_to_date { life_goes_on(rows, position, kept, self) }
+  match (stood, steps[position].row.verb) {
+    (true, :delete) => Passage.went
+    (false, :create | :modify) => Passage.came
+    else => none
+  }
+}
+
 // Returns what each action did when it was made. An object is known by its name, and is in the
 // model while its latest action that's in force is a creation or an edit.
 pub fn passages(steps: [Step]) -> List<Passage?> {
@@ -101,27 +146,32 @@ pub fn passages(steps: [Step]) -> List<Passage?> {
   var is_undone = List.filled(steps.size, false)
   var found = List<Passage?>.filled(steps.size, none)
   for position, step in steps {
+    invariant every i in position..found.size { found[i] is none }
+    invariant if is_replay(steps) {
+      every i in 0..position {
+        if rows[i].verb.is_action() { tells(rows, i, found[i]) } else { found[i] is none }
+      }
+    }
+
+    invariant if is_replay(steps) { marks_the_undone(rows, position, is_undone) }
+    invariant every i in 0..position { not rows[i].verb.is_action() or lives.has(rows[i].object) }
+    invariant if is_replay(steps) {
+      every object, life in lives {
+        is_life(rows, object, position, editor.at(rows, position).line, life)
+      }
+    }
+
+    proof if is_replay(steps) { other_lives_go_on(rows, position, lives) }
     row = step.row
-    if step.target is some(command) { is_undone[command] = row.verb == :undo }
-    if not row.verb.is_action() { continue }
+    if row.verb.is_action() {
+      proof if not lives.has(row.object) { life_begins(rows, position) }
 
-    // An object that the log doesn't begin by creating was there already.
-    edit life = lives.get_or_insert(row.object, Life { was_there: row.verb != :create })
-
-    // What's undone when an action is made never comes back.
-    while life.actions.last() is some(action) and is_undone[steps[action].start] {
-      _ = life.actions.pop()
+      // An object that the log doesn't begin by creating was there already.
+      edit life = lives.get_or_insert(row.object, Life { was_there: row.verb != :create })
+      found[position] = life.add(steps, is_undone, position)
+    } else if step.target is some(command) {
+      is_undone[command] = row.verb == :undo
     }
-
-    stood = if life.actions.last() is some(action) {
-      steps[action].row.verb != :delete
-    } else {
-      life.was_there
-    }
-
-    if row.verb != :delete and not stood { found[position] = Passage.came }
-    if row.verb == :delete and stood { found[position] = Passage.went }
-    life.actions.push(position)
   }
 
   found

@@ -4,6 +4,7 @@ import ./lineup { Lineup, Place, is_ahead }
 import ./log { Row, Instant }
 import ./lookout { Lookout }
 import ./names { family }
+import ./traffic { News }
 
 // Someone who comes back to a thing after longer than this has changed their mind about it.
 pub const patience_minutes = 30
@@ -42,7 +43,7 @@ pub spec fn OpenRuns.has_same_tries(self, other: OpenRuns) -> Bool {
 
 // Notes the moment that an object went or, with none, that it came. Each run that was watching it
 // gets another turn.
-pub fn OpenRuns.record(edit self, name: Text, went: Size?) {
+fn OpenRuns.record(edit self, name: Text, went: Size?) {
   claim identical(@ends, old @ends) and @clock == old @clock and @has_same_tries(old self)
   claim every other: Text {
     @lineup.gone.get(other) == if other == name { went } else { (old @lineup.gone).get(other) }
@@ -60,6 +61,28 @@ pub fn OpenRuns.record(edit self, name: Text, went: Size?) {
   }
 
   @lineup.record(name, went)
+}
+
+pub fn OpenRuns.hear(edit self, news: News) {
+  claim identical(@ends, old @ends) and @clock == old @clock and @has_same_tries(old self)
+  claim every name: Text {
+    @lineup.gone.get(name)
+      == if news.get(name) is some(went) { went } else { (old @lineup.gone).get(name) }
+  }
+
+  for name, went in news {
+    invariant identical(@ends, old @ends) and @clock == old @clock and @has_same_tries(old self)
+    invariant every other: Text {
+      @lineup.gone.get(other)
+        == if news.get(other) is some(heard) and not _rest.has(other) {
+          heard
+        } else {
+          (old @lineup.gone).get(other)
+        }
+    }
+
+    @record(name, went)
+  }
 }
 
 // Whether a run of the family is recent, and has no try standing.

@@ -1,10 +1,9 @@
 // Joins each row to its fate and its time. Everything that the page shows comes from these.
+import ./charges { Millis, charge, equal_part, gap_before }
 import ./editor
 import ./fates { Fate, Verdict }
 import ./history
-import ./log { Log, Row, end_of, is_joined, start_of }
-
-pub type Millis = Int where it >= 0
+import ./log { Log, Row, end_of, is_joined, rows_agree, start_of }
 
 pub data Step {
   row: Row,
@@ -63,26 +62,6 @@ pub spec fn is_replay(steps: [Step]) -> Bool {
     }
 }
 
-// The time between the row at `position` and the one before it.
-pub spec fn gap_before(log: Log, position: Int) -> Int {
-  if not 0 < position < log.rows.size { return 0 }
-  log.rows[position].at - log.rows[position - 1].at
-}
-
-// What the command that starts at this row is charged.
-spec fn charge(log: Log, start: Size, idle_limit: Int) -> Int {
-  if gap_before(log, start) > idle_limit { 0 } else { gap_before(log, start) }
-}
-
-// One of `count` equal shares, of which the earliest take the odd milliseconds.
-fn share(whole: Millis, count: Size, index: Size) -> Millis {
-  require index < count
-
-  whole / count + if index < whole % count { 1 } else { 0 }
-}
-
-// A command is stamped when it finishes, so it took the time since the one before. A gap that's
-// longer than `idle_limit` is a break, and none of it is charged.
 pub fn of(log: Log, idle_limit: Millis) -> List<Step> {
   claim never panics
   claim terminates
@@ -114,10 +93,12 @@ pub fn of(log: Log, idle_limit: Millis) -> List<Step> {
   }
 
   // A command is undone whole or not at all.
-  claim every step in result {
+  claim every i, step in result {
     if step.verdict is some(:undone(_)) {
       every other in result[step.start..step.end] { other.verdict == step.verdict }
     }
+  } by {
+    rows_agree(log.rows, i)
   }
 
   // No tool gets credit for work on an object that isn't in the final design.
@@ -152,8 +133,8 @@ pub fn of(log: Log, idle_limit: Millis) -> List<Step> {
 
   // A command's rows share its charge equally, and the earliest take the odd milliseconds.
   claim every i, step in result {
-    (whole, count) = (charge(log, step.start, idle_limit), step.end - step.start)
-    step.work == whole / count + if i - step.start < whole % count { 1 } else { 0 }
+    step.work
+      == equal_part(charge(log, step.start, idle_limit), step.end - step.start, i - step.start)
   }
 
   // Their times add up to exactly that charge, which is nothing after a long idle gap.
@@ -166,29 +147,31 @@ pub fn of(log: Log, idle_limit: Millis) -> List<Step> {
 
   replayed = history.replay(log.rows)
   verdicts = fates.judge(log.rows, replayed.undone_rows(log.rows))
+  shares = charges.of(log, idle_limit)
   var steps = List<Step>()
-  var start: Size = 0, end: Size = 0, charged: Millis = 0
-  for i, row in log.rows {
+  for i, share in shares {
     invariant steps.sum(step => step.work + step.idle)
-      == log.rows[max(i - 1, 0)].at - log.rows[0].at
-
-    gap = if i == 0 { 0 } else { row.at - log.rows[i - 1].at }
-    idle = if gap > idle_limit { gap } else { 0 }
-    if i == end {
-      (start, end, charged) = (i, log.end_of_command(i), gap - idle)
-    }
+      == shares[..i].sum(done => done.work + done.idle)
 
     steps.push(Step {
-      row,
+      row: log.rows[i],
       verdict: verdicts[i],
-      start,
-      end,
-      is_first: i == start,
+      start: share.start,
+      end: share.end,
+      is_first: i == share.start,
       target: replayed.targets[i],
       parent: replayed.parents[i],
-      work: share(charged, end - start, i - start),
-      idle,
+      work: share.work,
+      idle: share.idle,
     })
+  }
+
+  prove every step in steps {
+    steps[step.start..step.end].sum(other => other.work)
+      == shares[step.start..step.end].sum(share => share.work)
+  } by {
+    prove steps[step.start..step.end].map(other => other.work)
+      == shares[step.start..step.end].map(share => share.work)
   }
 
   steps

@@ -1,11 +1,12 @@
 // Groups repeated attempts at one result into struggles.
+import ./charges { Millis }
 import ./editor
 import ./fates { Verdict }
-import ./log { Row, Instant, Log, Verb }
+import ./log { Row, Instant, Log, Verb, start_of }
 import ./names { family }
 import ./open_runs { OpenRuns, patience_minutes }
-import ./steps { Millis, Step, rows_in, is_replay }
-import ./traffic { Traffic }
+import ./steps { Step, rows_in, is_replay }
+import ./traffic { News, Traffic }
 import ./tries
 
 part struggles_proof
@@ -123,17 +124,27 @@ pub fn find(steps: [Step]) -> List<Struggle> {
     every i, one in result {
       every j, other in result {
         every k, a in one.attempts {
-          every l, b in other.attempts { steps[a].start != steps[b].start or (i == j and k == l) }
+          every l, b in other.attempts {
+            start_of(rows, a) != start_of(rows, b) or (i == j and k == l)
+          }
         }
       }
     }
   }
 
   proof tries_are_apart(rows, rows.size)
+  proof tries_are_leads(rows, rows.size)
+  proof one_lead_each(rows)
 
   var found = List<Struggle>()
   for attempts in runs(steps) {
     if attempts.size >= fewest_attempts { found.push(Struggle { attempts }) }
+  }
+
+  prove if is_replay(steps) {
+    every struggle in found {
+      every attempt in struggle.attempts { tries.is_lead(rows, attempt) }
+    }
   }
 
   found
@@ -161,7 +172,13 @@ fn leads(steps: [Step]) -> List<Bool> {
 
   var found = List<Bool>()
   var has_lead = false
-  for step in steps {
+  for position, step in steps {
+    invariant if is_replay(steps) and position > 0 {
+      has_lead == any above in steps[position - 1].start..position {
+        steps[above].row.verb is :create | :modify
+      }
+    }
+
     if step.is_first { has_lead = false }
     is_lead = not has_lead and step.row.verb is :create | :modify
     if is_lead { has_lead = true }
@@ -227,17 +244,28 @@ fn runs(steps: [Step]) -> List<List<Size>> {
 
     invariant if is_real_log { has_open_edits(rows, all, edits, time) }
     invariant if is_real_log { creations.clock <= time }
+    invariant told <= position
     invariant if is_real_log { knows_the_gone(rows, told, creations) }
+    invariant if is_real_log { follows_only(traffic.names, creations) }
 
     row = step.row
     if is_lead[position] {
       var continued: Size? = none
       if row.verb == :create {
-        for name, went in traffic.between(steps, told, position) { creations.record(name, went) }
+        spec behind = creations
+        news = traffic.between(steps, told, position)
+        creations.hear(news)
+        proof if is_real_log {
+          catches_up(rows, told, position, traffic.names, news, behind, creations)
+        }
+
         spec before = creations
         continued = creations.add(row, position, traffic.moments[position], all.size)
         told = position + 1
         proof if is_real_log { finds_the_creation(rows, position, all, before, continued) }
+        proof if is_real_log {
+          keeps_up(rows, position, continued else all.size, before, creations)
+        }
       } else {
         goal = (row.object, row.property)
         proof if is_real_log { finds_the_edit(rows, position, all, edits, time) }

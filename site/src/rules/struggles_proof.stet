@@ -59,7 +59,7 @@ spec fn has_tries(rows: [Row], all: [List<Size>], creations: OpenRuns) -> Bool {
 }
 
 // `gone` has no object that's in the model, and has every other that was a try. It says when each
-// went, and no two went at once.
+// went.
 spec fn knows_the_gone(rows: [Row], now: Size, creations: OpenRuns) -> Bool {
   require now <= rows.size
 
@@ -67,14 +67,51 @@ spec fn knows_the_gone(rows: [Row], now: Size, creations: OpenRuns) -> Bool {
   (every name, went in gone {
     not editor.stands(rows, name, now) and went == editor.last_stood(rows, name, now)
   })
-    and (every name, went in gone {
-      every other, other_went in gone { other == name or other_went != went }
-    })
     and every run: Size {
       every name: Text {
         if creations.lookout.has_try(run, name) { gone.has(name) or editor.stands(rows, name, now) }
       }
     }
+}
+
+// It knows of no objects but those with these names.
+spec fn follows_only(names: Set<Text>, creations: OpenRuns) -> Bool {
+  (every name, _ in creations.lineup.gone { names.has(name) }) and every run: Size {
+    every name: Text { names.has(name) or not creations.lookout.has_try(run, name) }
+  }
+}
+
+// The news brings it up to date.
+proof fn catches_up(
+  rows: [Row],
+  told: Size,
+  now: Size,
+  names: Set<Text>,
+  news: News,
+  before: OpenRuns,
+  after: OpenRuns,
+) {
+  require told <= now <= rows.size and traffic.is_news(rows, names, told, now, news)
+  require knows_the_gone(rows, told, before) and follows_only(names, before)
+  require after.has_same_tries(before)
+  require every name: Text {
+    after.lineup.gone.get(name)
+      == if news.get(name) is some(went) { went } else { before.lineup.gone.get(name) }
+  }
+
+  claim knows_the_gone(rows, now, after) and follows_only(names, after)
+}
+
+// It's still up to date once it has added a creation.
+proof fn keeps_up(rows: [Row], now: Size, run: Size, before: OpenRuns, after: OpenRuns) {
+  require now < rows.size and rows[now].verb == :create and knows_the_gone(rows, now, before)
+  require open_runs.is_added(before, run, rows[now], now, after)
+  claim knows_the_gone(rows, now + 1, after)
+
+  editor.takes_effect(rows, now)
+  prove every name: Text {
+    editor.stands(rows, name, now) or editor.last_beat(rows, name, now) is none
+  }
 }
 
 // Rule 5, for an edit.
@@ -129,6 +166,12 @@ proof fn finds_the_creation(
     fits_the_rule(rows, now, all, creations, run)
   }
 
+  prove every name, went in creations.lineup.gone {
+    every other, other_went in creations.lineup.gone { other == name or other_went != went }
+  } by {
+    if other != name { editor.go_one_at_a_time(rows, name, other, now) }
+  }
+
   if found is some(run) {
     prove every other in 0..all.size {
       other == run or tries.latest(all[other]) != tries.latest(all[run])
@@ -174,7 +217,29 @@ spec fn are_alike(rows: [Row], now: Size, attempts: [Size]) -> Bool {
 
 // A run that's continued has no other try standing, and making one object brings no other back.
 proof fn stays_apart(rows: [Row], run: [Size], now: Size) {
-  require now < rows.size and are_apart(rows, run) and are_alike(rows, now, run)
+  require now < rows.size and rows[now].verb.is_action()
+  require are_apart(rows, run) and are_alike(rows, now, run)
   require tries.could_repeat(rows, run, now) or tries.could_replace(rows, run, now)
   claim are_apart(rows, run + [now]) and are_alike(rows, now + 1, run + [now])
+
+  editor.takes_effect(rows, now)
+}
+
+proof fn tries_are_leads(rows: [Row], now: Size) {
+  require now <= rows.size
+  claim every run in tries.runs_before(rows, now) {
+    every attempt in run { tries.is_lead(rows, attempt) }
+  }
+
+  if now > 0 { tries_are_leads(rows, now - 1) }
+}
+
+proof fn one_lead_each(rows: [Row]) {
+  claim every a in 0..rows.size {
+    every b in 0..rows.size {
+      if tries.is_lead(rows, a) and tries.is_lead(rows, b) {
+        a == b or start_of(rows, a) != start_of(rows, b)
+      }
+    }
+  }
 }

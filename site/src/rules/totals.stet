@@ -1,7 +1,8 @@
 // Adds up where a log's time went.
+import ./charges { Millis, charge, gap_before }
 import ./fates { Fate }
 import ./log { Log }
-import ./steps { Millis, Step, gap_before }
+import ./steps { Step }
 
 // An amount for each fate, such as a time or a count.
 pub data Tally { surviving: Int = 0, undone: Int = 0, overwritten: Int = 0, deleted: Int = 0 }
@@ -103,4 +104,11 @@ pub proof fn account_for_the_log(log: Log, idle_limit: Millis) {
   })
 
   claim totals.actions.total() == log.rows.count(row => row.verb is :create | :modify | :delete)
+
+  // An undo or a redo is a command by itself, so it has the whole of its charge.
+  prove every i, step in steps.of(log, idle_limit) {
+    if step.verdict is none {
+      step.start == i and step.end == i + 1 and step.work == charge(log, i, idle_limit)
+    }
+  }
 }

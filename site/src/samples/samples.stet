@@ -6,7 +6,11 @@ pub const primer_csv: Str = embed "primer.csv"
 pub const colonnade_csv: Str = embed "colonnade.csv"
 
 pub fn all() -> List<Recording> {
-  [library.record(), read("Garden studio, a primer", primer_csv), read("Colonnade, in batches", colonnade_csv)]
+  [
+    library.record(),
+    read("Garden studio, a primer", primer_csv),
+    read("Colonnade, in batches", colonnade_csv),
+  ]
 }
 
 fn read(name: Str, text: Str) -> Recording {

@@ -27,7 +27,8 @@ pub live row: Size? = if @cursor is some(number) and study.all_commands[number].
 }
 
 // The picked row's object, or else all those that the command acted on, took back or restored.
-pub live objects: Set<Text> = if @picked_row is some(position) and study.all_steps[position].verdict is not none {
+pub live objects: Set<Text> = if @picked_row is some(position)
+    and study.all_steps[position].verdict is not none {
   Set.of([study.all_steps[position].row.object])
 } else if @cursor is some(number) {
   command = study.all_commands[study.all_commands[number].target else number]

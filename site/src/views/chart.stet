@@ -176,7 +176,8 @@ fn labels(first: Row, count: Int, block: Block) -> List<Text> {
 fn ended_by(number: Size) -> Size? {
   command = study.all_commands[number]
   (start, end) = if player.row is some(row) { (row, row + 1) } else { (command.start, command.end) }
-  enders = study.all_steps[start..end].filter_map(step => step.ended_by()).map(row => study.numbers[row])
+  enders =
+    study.all_steps[start..end].filter_map(step => step.ended_by()).map(row => study.numbers[row])
   ender = try enders.first()
   if ender != number and enders.all(other => other == ender) { ender } else { none }
 }
@@ -194,10 +195,7 @@ view Cursor(seen: Frame, number: Size) {
     } else if @ender is some(end) {
       <path
         class="thread"
-        d={scene.thread(
-          block,
-          scene.block(seen, study.all_commands, camera.depths, end),
-        )}
+        d={scene.thread(block, scene.block(seen, study.all_commands, camera.depths, end))}
       />
     }
     <rect
