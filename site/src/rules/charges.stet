@@ -54,8 +54,9 @@ pub fn of(log: Log, idle_limit: Millis) -> List<Share> {
   var shares = List<Share>()
   while shares.size < log.rows.size {
     decreases log.rows.size - shares.size
+
+    // Each turn shares out one whole command.
     invariant shares.size <= log.rows.size and not is_joined(log.rows, shares.size)
-    invariant every i, share in shares { is_fair(log, idle_limit, i, share) }
     invariant add_up(log, idle_limit, shares)
     invariant shares.sum(share => share.work + share.idle)
       == log.rows[max(shares.size - 1, 0)].at - log.rows[0].at
@@ -63,12 +64,10 @@ pub fn of(log: Log, idle_limit: Millis) -> List<Share> {
     (start, end) = (shares.size, log.end_of_command(shares.size))
     gap = if start == 0 { 0 } else { log.rows[start].at - log.rows[start - 1].at }
     idle = if gap > idle_limit { gap } else { 0 }
-    proof rows_agree(log.rows, start)
     prove every i in start..end { log.rows[i].at == log.rows[start].at }
     spec before = shares
     own = split(start, end, gap - idle, idle)
     shares.extend(own)
-    prove shares[start..end] == own
     prove every share in before {
       shares[share.start..share.end] == before[share.start..share.end]
     }
@@ -106,8 +105,6 @@ fn split(start: Size, end: Size, work: Millis, idle: Millis) -> List<Share> {
   var shares = List<Share>()
   for i in 0..count {
     invariant shares.sum(share => share.work) == i * even + min(i, odd)
-    invariant shares.sum(share => share.work + share.idle)
-      == i * even + min(i, odd) + if i > 0 { idle } else { 0 }
 
     shares.push(Share {
       start,

@@ -236,15 +236,6 @@ pub proof fn takes_effect(rows: [Row], action: Size) {
         stands(rows, object, action)
       }
   }
-
-  prove every other in 0..action + 1 {
-    is_in_force(rows, other, action + 1) == (other == action or is_in_force(rows, other, action))
-  }
-
-  prove every object: Text {
-    latest_on(rows, object, action + 1)
-      == if object == rows[action].object { some(action) } else { latest_on(rows, object, action) }
-  }
 }
 
 // Which commands are in force is all that decides the model, between one command and the next.
@@ -252,14 +243,6 @@ proof fn same_model(rows: [Row], earlier: Size, later: Size) {
   require earlier <= later <= rows.size and not is_joined(rows, earlier)
   require in_force(rows, earlier) == in_force(rows, later)
   claim every object: Text { stands(rows, object, earlier) == stands(rows, object, later) }
-
-  prove every action in 0..later {
-    is_in_force(rows, action, earlier) == is_in_force(rows, action, later)
-  }
-
-  prove every object: Text {
-    latest_on(rows, object, earlier) == latest_on(rows, object, later)
-  }
 }
 
 // A command's later rows leave the editor as it was.
@@ -284,14 +267,13 @@ pub proof fn beats_join_up(rows: [Row], position: Size) {
     rests_on_its_past(rows, position)
     rests_within(rows, end - 1)
     prove start_of(rows, end - 1) == command and end <= position
-    prove in_force(rows, command + 1) == in_force(rows, command) + [command]
     spec (with_it, without) = if rows[position].verb == :undo {
       (position, position + 1)
     } else {
       (position + 1, position)
     }
 
-    prove in_force(rows, with_it) == in_force(rows, command + 1)
+    // One side of the undo or redo is like the command's end, and the other like its start.
     prove in_force(rows, with_it) == in_force(rows, without) + [command]
     same_model(rows, end, with_it)
     same_model(rows, command, without)
@@ -306,8 +288,6 @@ pub proof fn takes_nothing(rows: [Row], position: Size) {
   claim every object: Text {
     stands(rows, object, position + 1) == stands(rows, object, position)
   }
-
-  same_model(rows, position, position + 1)
 }
 
 // Each beat changes one object at most, so no two go at once.

@@ -103,8 +103,6 @@ pub fn replay(rows: [Row]) -> History {
     invariant history.undoable == state.line[..state.current]
     invariant history.redoable.size == state.line.size - state.current
     invariant every i, action in history.redoable { action == state.line[state.line.size - 1 - i] }
-    invariant every i, target in history.targets { target == editor.target(rows, i) }
-    invariant every i, parent in history.parents { parent == editor.in_force(rows, i).last() }
     invariant every i, undo in history.undone_by {
       (undo is not none)
         == (rows[i].verb.is_action() and not is_joined(rows, i) and not history.undoable.has(i))

@@ -109,9 +109,6 @@ proof fn keeps_up(rows: [Row], now: Size, run: Size, before: OpenRuns, after: Op
   claim knows_the_gone(rows, now + 1, after)
 
   editor.takes_effect(rows, now)
-  prove every name: Text {
-    editor.stands(rows, name, now) or editor.last_beat(rows, name, now) is none
-  }
 }
 
 // Rule 5, for an edit.

@@ -81,7 +81,6 @@ proof fn last_taken_back(rows: [Row], position: Size, action: Size, object: Text
   editor.beats_join_up(rows, position)
   stays_put(rows, start, action, object)
   prove editor.likeness(rows, position, end - 1 - action) == action + 1
-  prove stands(rows, object, action) or editor.last_beat(rows, object, position) == end - 1 - action
 }
 
 proof fn last_put_in_effect(rows: [Row], position: Size, action: Size, object: Text) {
@@ -104,6 +103,4 @@ proof fn last_put_in_effect(rows: [Row], position: Size, action: Size, object: T
   editor.beats_join_up(rows, position)
   stays_put(rows, action + 1, end, object)
   prove editor.likeness(rows, position, action - start) == action
-  prove stands(rows, object, action + 1)
-    or editor.last_beat(rows, object, position) == action - start
 }
