@@ -51,3 +51,8 @@ test "a command is one use, whatever its rows' fates" {
   expect ranked[0]
     == Score { tool: "Array", time: Tally { surviving: 45_000, deleted: 15_000 }, uses: 1 }
 }
+
+test "a selection that's moved three times, and then a chair alone, is four uses" {
+  move = "Move [edit Desk, edit Chair]"
+  expect rank(steps_of(case("{move}, {move}, {move}, edit Chair")))[0].uses == 4
+}

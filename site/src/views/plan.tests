@@ -30,10 +30,10 @@ test "partway through, doomed work still stands, in the color of its fate" {
   expect drawn_as(tab, ".picked.fate-deleted") == ["Stair 2"]
 }
 
-// Each row has an action, a tool, an object and a shape.
+// Each row has an action, a tool, an object, and perhaps a shape and a batch.
 fn open_rows(tab: BrowserTab, rows: [Text]) {
   lines = rows.map(row => "2027-03-01 09:00:00,{row}").join("\n")
-  tab.add_file("log.csv", "text/csv", "time,action,tool,object,shape\n{lines}".bytes)
+  tab.add_file("log.csv", "text/csv", "time,action,tool,object,shape,batch\n{lines}".bytes)
   tab.drop_files(css("main"), ["log.csv"])
   wait(100ms)
 }
@@ -84,17 +84,17 @@ test "an edit with no outline doesn't bring back the outline that was thrown awa
 
 // A plain editor keeps a whole copy of the model for each undo level, and knows nothing of
 // outlines. This returns how many objects it has after each command, and how many others it has
-// ever had.
-fn head_counts(commands: [(Text, Text)]) -> List<(Int, Int)> {
+// ever had. A command has an action and an object for each of its rows.
+fn head_counts(commands: [List<(Text, Text)>]) -> List<(Int, Int)> {
   var versions: List<Set<Text>> = [Set()]
   var current = 0, ever = 0
   var named = Set<Text>()
   var counts = List<(Int, Int)>()
-  for (action, object) in commands {
-    match action {
+  for rows in commands {
+    match rows[0].0 {
       "undo" => current = max(current - 1, 0)
       "redo" => current = min(current + 1, versions.size - 1)
-      else => {
+      else => for i, (action, object) in rows {
         was_there = named.add(object) and action != "create"
         if was_there {
           for edit version in versions { version.add(object) }
@@ -105,9 +105,9 @@ fn head_counts(commands: [(Text, Text)]) -> List<(Int, Int)> {
         if was_there or is_back or action == "create" { ever += 1 }
         if action is "create" | "edit" { next.add(object) }
         if action == "delete" { next.swap_remove(object) }
-        versions.truncate(current + 1)
+        if i == 0 { current += 1 }
+        versions.truncate(current)
         versions.push(next)
-        current += 1
       }
     }
 
@@ -128,10 +128,36 @@ test "at each command, the caption counts an editor's objects, whichever of them
       "{action},Pen,{object},{if rng.below(3) < outlines_in_three { "wall 0 0 1 1" } else { "" }}"
     }))
 
-    for i, (standing, thrown_away) in head_counts(commands) {
-      tab.type("Command number", "{i + 1}")
-      expect tab.texts(css(".plan .caption"))[0].cut('.').0
-        == "{standing.with_noun("object", "objects")} standing, and {thrown_away} thrown away"
+    expect_head_counts(tab, commands.map(command => List.filled(1, command)))
+  }
+}
+
+fn expect_head_counts(tab: BrowserTab, commands: [List<(Text, Text)>]) {
+  for i, (standing, thrown_away) in head_counts(commands) {
+    tab.type("Command number", "{i + 1}")
+    expect tab.texts(css(".plan .caption"))[0].cut('.').0
+      == "{standing.with_noun("object", "objects")} standing, and {thrown_away} thrown away"
+  }
+}
+
+test "the caption counts an editor's objects when commands have several rows too" {
+  set_time_limit(120s)
+  tab = open_primer()
+  actions: List<Text> = ["create", "edit", "delete"]
+  var rng = random.new(2)
+  for _ in 0..4 {
+    commands = List.filled_by(16, _ => match rng.below(6) {
+      0..=1 => List<(Text, Text)>.filled(1, ("undo", ""))
+      2 => List<(Text, Text)>.filled(1, ("redo", ""))
+      else => List.filled_by(rng.between(2, 4), _ => (actions[rng.below(3)], "Wall {rng.below(5)}"))
+    })
+
+    var lines = List<Text>()
+    for batch, rows in commands {
+      for (action, object) in rows { lines.push("{action},Pen,{object},,{batch}") }
     }
+
+    open_rows(tab, lines)
+    expect_head_counts(tab, commands)
   }
 }
