@@ -11,9 +11,10 @@ It's written in Stet, whose pages are experimental, and has only been tried in C
 
 ## Using it
 
-The page opens on a made-up week of work on a library. "Garden studio, a primer" has just 17 commands, and shows every fate.
+The page opens on a made-up week of work on a library. "Garden studio, a primer" has just 17 commands, and shows every fate. "Colonnade, in batches" has an array that's tried three times and then partly deleted.
 
 - **The timeline** zooms from the whole log to single commands, by its buttons, the wheel or a pinch. Struggles are bracketed above it, two at a time at most, and abandoned branches hang below it. A time label is left out if it can't be whole and clear. Pick a command to follow its fate.
+- **A command of several rows** is one mark, which looks like a pile and has its rows' fates in proportion. Picking it counts those fates and lists the rows, except while a replay runs. Pick a row from the list, or by its outline in the plan, to follow it to its fate. In the list, the arrows, Home, End or typing a name move, and Enter picks. A fate's count goes to each row that met it in turn.
 - **Replay** rebuilds the plan a command at a time, and leaves lost work as ghosts. Its caption counts objects, with outlines or without. Each creation makes one, as does an edit that brings one back, and one that was there already counts from when the log first names it.
 - **Pick a tool or a struggle** to find it on the timeline. The ranking can cover all the open logs, and can be downloaded.
 - **Open logs,** or drop them on the page. Each is a CSV file of up to 10 MB, with its oldest command first.
@@ -56,7 +57,7 @@ The last four columns are optional. A batch makes one command of several rows, b
 12. **Neighboring creations, edits and deletions with the same batch are one command,** if it isn't blank. Any other row is a command by itself. An undo's or a redo's batch is ignored, and a batch that comes up again later is a new command. A command may mix kinds of action, and may name an object twice. Its rows must all name one tool, or the log is refused at the first that doesn't. Its time is its last row's, though its rows must be in order of time too.
 13. **An undo or a redo takes a whole command.** Rows take effect in order, and are taken back in reverse order. Each is still an action with its own fate, so nine columns of an array can survive while three are deleted.
 14. **A command's rows share its time equally,** to the millisecond, and the earliest take the odd ones. The idle limit applies to the whole gap since the command before. The ranking's Uses counts commands, while the summary counts actions and the plan's caption objects.
-15. **A command is one try at most.** Its lead is its first row that's a creation or an edit. Rules 5 and 6 see the try as that row alone, at the command's time: it's named by its lead, and kept if its lead survives. The other rows are never tries, though they still make objects come and go. So the lead sees what the rows above it have deleted, and not what those below it will. A struggle's cost is the time of every lost row of its tries.
+15. **A command is one try at most.** Its lead is its first row that's a creation or an edit. Rules 5 and 6 see the try as that row alone, at the command's time: it's named by its lead, and kept if its lead survives. The other rows are never tries, though they still make objects come and go. So the lead sees what the rows above it have deleted, and not what those below it will. A struggle's cost is the time of every lost row of its tries, and the list says how many actions its largest try had, if that's more than one.
 
     This has a limit: tries at a selection that's logged in a different order each time can be missed.
 
@@ -64,48 +65,54 @@ The last four columns are optional. A batch makes one command of several rows, b
 
 These are proved for every log and every idle limit.
 
-**Undo and redo (rule 2)**
-- Through the whole log, each undo and redo takes the action that a plain editor would, as rules/editor.stet describes one. An undo takes the newest action in force, and an action that's undone when a new one is made never comes back.
-- An action counts as undone exactly when it isn't in force at the end, and then an undo was the last thing to touch it. A redo straight after an undo puts that action back in force, and leaves the stacks as they were.
+**Commands (rule 12)**
+- Rows are one command just when rule 12 says so, and all take the time of the last. No log has a command with two tools.
+- Every row is in just one command, and a command has its own rows' time and fates.
+
+**Undo and redo (rules 2 and 13)**
+- Through the whole log, each undo and redo takes the command that a plain editor would, as rules/editor.stet describes one. An undo takes the newest command in force, and a command that's undone when a new one is made never comes back.
+- An action counts as undone exactly when its command isn't in force at the end, and then an undo was the last thing to touch it. A redo straight after an undo puts that command back in force, and leaves the stacks as they were.
+- A command is undone whole or not at all: if one row is undone, they all are, by the same undo.
 
 **Fates (rules 1 and 7, and that an edit replaces its property)**
 - Every action has a fate, no undo or redo has one, and the fate is the only one that rule 1 allows.
 - No creation or edit survives a later deletion of its object that stays in force, and that deletion always survives. Two creations of one object never both survive, and nor do two edits of one of its properties.
 - Every creation or edit that survives is of an object that stands at the end.
 
-**Time (rule 3)**
+**Time (rules 3 and 14)**
 - A gap over the idle limit is charged nothing, and any other gap is charged in full to the command that ends it.
+- A command's rows share its charge equally, with the odd milliseconds going to the earliest, and their times add up to exactly that charge.
 - The totals add up to the time from the first command to the last. The idle time is just the gaps over the limit, the backtracking is just the other gaps that end in an undo or a redo, and each fate has its own actions' time. The counts of actions and of idle gaps are exact.
 
 **The ranking (rule 4)**
-- Each tool that made an action is in it once, and no other is. It has just its own actions' time and count for each fate.
+- Each tool that made an action is in it once, and no other is. It has just its own actions' time for each fate, and its uses are its commands.
 - It's in order of time lost and then of name, and the tools' losses add up to the log's.
 
-**Struggles (rules 5, 6 and 9)**
-- The struggles are exactly those that rules 5 and 6 give, as rules/tries.stet states them. None is missed or made up, and each try continues the right run.
-- An object is found to come and go just when it does in the plain editor, including one that was there before the log began or that an edit brings back. A name loses its number and nothing more.
-- No struggle over creations has two tries that both survive. When a try is made, no earlier one of another name stands beside it.
-- Each try comes within 30 minutes of the one before. No action is in two struggles.
-- A struggle's cost and its kept try are those that rule 5 gives.
+**Struggles (rules 5, 6, 9, 13 and 15)**
+- The struggles are exactly those that rules 5, 6 and 15 give, as rules/tries.stet states them. None is missed or made up, and each try continues the right run.
+- An object that's a try is found to come and go just when it does in the plain editor, a row at a time, including one that was there before the log began or that an edit brings back. A name loses its number and nothing more.
+- No struggle over creations has two tries that both survive. When a try's lead takes effect, no earlier one of another name stands beside it.
+- Each try comes within 30 minutes of the one before. No command is in two struggles, or twice in one.
+- A struggle's cost, its kept try and the size of its largest try are those that rules 5 and 15 give.
 
 **The timeline**
 - The commands lie end to end on its axis, each at least three seconds wide, and a place on the axis leads to the command that's there or that follows the gap there. The view always lies within the length that it's given for the axis.
-- An action hangs below the trunk only if it was undone, and then a level below the action that it was made on top of.
+- A command hangs below the trunk only if it was undone, and then one level below the command that it was made on top of.
 
-**Where the proofs stop.** They begin at a list of commands in order of time, and end at the figures, before any is rounded or drawn. Working out the fates and times is proved to finish without a panic. The other claims are about calls that return, and there indexes and sums are checked at run time. editor.stet and tries.stet are themselves readings of the rules, so the fates and the struggles are also compared with separate plain models on generated logs, the struggles under many kinds of name.
+**Where the proofs stop.** They begin at a list of rows in order of time, and end at the figures, before any is rounded or drawn. Working out the fates and times is proved to finish without a panic. The other claims are about calls that return, and there indexes and sums are checked at run time. editor.stet and tries.stet are themselves readings of the rules, so the fates and the struggles are also compared with separate plain models on generated logs, with batches and without, the struggles under many kinds of name.
 
 **Only tested**
-- Reading a file: the 10 MB limit, rules 10 and 11, and the property of an edit that names none. Generated logs are read back, with zones on any of their rows, and refused with one bad line put anywhere. None loses a line to two stray quotes.
+- Reading a file: the 10 MB limit, rules 10 and 11, the batch column and the line that's named for a second tool, and the property of an edit that names none. Generated logs are read back, with zones on any of their rows, and refused with one bad line put anywhere. None loses a line to two stray quotes.
 - The plan and its count of objects, which are compared with a plain editor's after each command.
-- A command's story, the rest of the timeline's layout, and the downloaded CSV.
-- All that the page shows, including that it passes on the right log and idle limit, pools several logs and sorts its tables. Page tests read back the figures against answers worked out by hand. A script checks, from 390 to 1400 pixels, that both tables show every figure and a whole scrollbar.
+- A row's story, the rest of the timeline's layout, including a mark's proportions, and the downloaded CSV.
+- All that the page shows, including that it passes on the right log and idle limit, pools several logs and sorts its tables. Page tests read back the figures against answers worked out by hand. A script checks, from 390 to 1400 pixels, that both tables and a command's rows show every figure and a whole scrollbar.
 
 That a log is never sent or saved is partly checked by the compiler. package.stet bars the page's code from requests, links, connections to other computers or tabs, sharing, cookies, the clipboard and the browser's storage, and only the ranking's panel may download a file. It doesn't cover the style sheets, or what goes in that file.
 
 ## The code
 
-In site/src, rules/ has the analysis and timeline/ the layout, and neither has vars or views. In rules/, editor.stet, tries.stet and struggles_proof.stet are only for the proofs, and never run. open_runs.stet applies rule 6, with lineup.stet to keep the runs in order and lookout.stet to say which have a try standing. state/ has what the page remembers, views/ draws it, and samples/ simulates an architect.
+In site/src, rules/ has the analysis and timeline/ the layout, and neither has vars or views. In rules/, editor.stet, tries.stet and the files that end in _proof are only for the proofs, and never run. steps.stet gives each row its fate and its time, and commands.stet gathers those into the commands that the timeline shows. open_runs.stet applies rule 6, with traffic.stet to say what came and went, lineup.stet to keep the runs in order and lookout.stet to say which have a try standing. state/ has what the page remembers, views/ draws it, and samples/ simulates an architect.
 
-A 10 MB log opens in a few seconds. The known exception has thousands of runs open within one half hour that all share a try, which keeps going and coming back between new creations. Each time, all those runs are looked at again, so 3,000 runs and 3,000 returns take about 20 seconds, and twice as many of each take four times as long.
+A 10 MB log opens in a few seconds, even if it's all one command. There are two known exceptions. One has thousands of runs open within one half hour that all share a try, which keeps going and coming back between new creations. Each time, all those runs are looked at again, so 3,000 runs and 3,000 returns take about 20 seconds. The other has one command that deletes thousands of objects that were each made by a command of their own, and is undone and redone thousands of times with a new creation after each. With 3,000 of each it takes about 5 seconds. In both, twice as many of each take four times as long.
 
-It uses Stet's look, data_table, code_view, gestures, uploads, icons, dialog, toasts, tooltips and shortcuts. It leaves out extra/zoomable, which magnifies a picture both ways: the timeline zooms only in time and is laid out afresh at each scale, so it uses extra/gestures.
+It uses Stet's look, data_table, tree_view, code_view, gestures, uploads, icons, dialog, toasts, tooltips and shortcuts. It leaves out extra/zoomable, which magnifies a picture both ways: the timeline zooms only in time and is laid out afresh at each scale, so it uses extra/gestures. A command's rows are in a flat tree_view and not a data_table, since that's one stop for the Tab key, and scrolls to the row that's picked.

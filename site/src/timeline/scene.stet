@@ -18,7 +18,7 @@ pub fn shows_commands(frame: Frame) -> Bool {
 // A command hangs below the trunk only if it was undone, and then a level below its parent.
 spec fn hangs_right(commands: [Command], depths: [Int]) -> Bool {
   depths.size <= commands.size and every i, depth in depths {
-    if commands[i].is_undone() {
+    if commands[i].actions.undone > 0 {
       above = if commands[i].parent is some(parent) { depths.get(parent) } else { some(0) }
       depth >= 1 and above == depth - 1
     } else {

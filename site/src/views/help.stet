@@ -99,8 +99,9 @@ view Batches() {
   </p>
   <p>
     "A command is one try at most. Its lead is its first row that's a creation or an edit. The try "
-    "is named by its lead, and kept if its lead survives, but every row that it lost adds to the "
-    "cost. So tries at a selection that's logged in a different order each time can be missed."
+    "is named by its lead, and kept if its lead survives, so tries at a selection that's logged in "
+    "a different order each time can be missed. The other rows still make objects come and go, and "
+    "every lost row adds to the cost."
   </p>
   <code_view.Code text={samples.colonnade_csv} title="colonnade.csv"/>
 }
