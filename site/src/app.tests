@@ -57,7 +57,7 @@ test "the help explains batches, and shows a log that has them" {
     "with the same batch, if it isn't blank, are one command",
     "An undo or a redo takes a whole command",
     "in a different order each time can be missed",
-    "time,action,tool,object,shape,batch",
+    "time,action,tool,object,batch,shape",
   ] {
     expect tab.has_text(css("dialog"), rule)
   }
