@@ -1,7 +1,5 @@
 // Charges each command its time, and shares that among its rows.
-import ./log { Log, end_of, is_joined, rows_agree, start_of }
-
-pub type Millis = Int where it >= 0
+import ./log { Log, Millis, end_of, is_joined, rows_agree, start_of }
 
 // A row's part of the gap before its command, which has the rows from `start` up to `end`.
 pub data Share { start: Size, end: Size, work: Millis, idle: Millis }

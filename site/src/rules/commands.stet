@@ -1,8 +1,7 @@
 // Gathers the steps into commands, which is what the timeline shows. A command is known by its
 // number, counting from 0.
-import ./charges { Millis }
 import ./fates { Fate }
-import ./log { Instant }
+import ./log { Instant, Millis }
 import ./steps { Step, is_replay }
 import ./totals { Tally }
 

@@ -6,6 +6,8 @@ import ./shape { Shape }
 // Milliseconds since 1970, within the years that a timestamp can name.
 pub type Instant = Int where time.min_millis <= it <= time.max_millis
 
+pub type Millis = Int where it >= 0
+
 pub type Verb = create | modify | delete | undo | redo
 
 // Creations, edits and deletions are the editing actions. Only they have a fate.
@@ -15,7 +17,7 @@ pub fn Verb.is_action(self) -> Bool {
   self is :create | :modify | :delete
 }
 
-// An undo or a redo has only its time and its verb, and only an edit has a property.
+// An undo or a redo has only its time, its verb and its duration, and only an edit has a property.
 pub data Row {
   at: Instant,
   verb: Verb,
@@ -25,6 +27,7 @@ pub data Row {
   value: Text = "",
   shape: Shape = [],  // The object's new outline, if this row changed it.
   batch: Text = "",
+  duration: Millis? = none,  // How long the tool had been in hand, if the log says.
 }
 
 // Whether this row is part of the same command as the one above it.

@@ -1,7 +1,7 @@
 // Reads a volunteer's log from CSV.
 import csv
 import time
-import ./log { Row, Instant, Log, Verb }
+import ./log { Row, Instant, Log, Millis, Verb }
 import ./shape
 
 // Times are shown on the architect's own clock, which is `utc_offset` minutes ahead of UTC.
@@ -11,7 +11,7 @@ pub data Recording { name: Text, log: Log, utc_offset: time.Offset = 0 }
 pub data Unreadable { line: Int, reason: Text }
 
 const column_names: List<Text> = [
-  "time", "action", "tool", "object", "property", "value", "shape", "batch",
+  "time", "action", "tool", "object", "property", "value", "shape", "batch", "duration",
 ]
 
 pub fn read(name: Str, text: Str) -> Recording fails Unreadable {
@@ -145,6 +145,26 @@ fn parse_zoned(text: Str) -> (Instant, time.Offset)? {
   (try Instant.of(stamp.moment().ms()), offset)
 }
 
+fn Record.duration(self) -> Millis? {
+  written = @cell("duration")
+  if written.is_empty() { return none }
+  millis = parse_seconds(written)
+    else fail @problem("“{written.first_bytes(40)}” isn't a duration in seconds, such as 12.5")
+  millis
+}
+
+// No two times are this far apart, so any longer duration means the same as this one.
+const most_seconds = (time.max_millis - time.min_millis) / 1000 + 1
+
+// Reads digits, perhaps with a point and more digits, and drops what's finer than a millisecond.
+fn parse_seconds(written: Str) -> Millis? {
+  (whole, after_point) = written.cut('.')
+  fraction = after_point else "0"
+  if fraction.is_empty() or not fraction.bytes.all(byte => byte.is_digit()) { return none }
+  seconds = min(try whole.parse_size_clamped(), most_seconds)
+  seconds * 1000 + try fraction.first_bytes(3).pad_end(3, fill: '0').parse_digits(10)
+}
+
 table verb_named(word: Str) -> Verb? {
   "create" => :create
   "edit"   => :modify
@@ -162,7 +182,8 @@ fn Record.row(self, at: Instant) -> Row {
   word = @required("action")
   verb = verb_named(word.lower_ascii())
     else fail @problem("“{word.first_bytes(40)}” isn't create, edit, delete, undo or redo")
-  if not verb.is_action() { return Row { at, verb } }
+  duration = @duration()
+  if not verb.is_action() { return Row { at, verb, duration } }
 
   var row = Row {
     at,
@@ -172,6 +193,7 @@ fn Record.row(self, at: Instant) -> Row {
     value: @cell("value"),
     shape: shape.parse(@cell("shape")) else fail @problem("its shape isn't like “wall 0 0 6 0”"),
     batch: @cell("batch"),
+    duration,
   }
 
   if verb == :modify {

@@ -1,9 +1,9 @@
 // Joins each row to its fate and its time. Everything that the page shows comes from these.
-import ./charges { Millis, charge, equal_part, gap_before }
+import ./charges { charge, equal_part, gap_before }
 import ./editor
 import ./fates { Fate, Verdict }
 import ./history
-import ./log { Log, Row, end_of, is_joined, rows_agree, start_of }
+import ./log { Log, Millis, Row, end_of, is_joined, rows_agree, start_of }
 
 pub data Step {
   row: Row,

@@ -1,8 +1,7 @@
 // Groups repeated attempts at one result into struggles.
-import ./charges { Millis }
 import ./editor
 import ./fates { Verdict }
-import ./log { Row, Instant, Log, Verb, start_of }
+import ./log { Row, Instant, Log, Millis, Verb, start_of }
 import ./names { family }
 import ./open_runs { OpenRuns, patience_minutes }
 import ./steps { Step, rows_in, is_replay }

@@ -1,7 +1,7 @@
 // Adds up where a log's time went.
-import ./charges { Millis, charge, gap_before }
+import ./charges { charge, gap_before }
 import ./fates { Fate }
-import ./log { Log }
+import ./log { Log, Millis }
 import ./steps { Step }
 
 // An amount for each fate, such as a time or a count.
