@@ -2,7 +2,7 @@
 import ./log { Log, Millis, end_of, is_joined, rows_agree, start_of }
 
 // A row's part of the gap before its command, which has the rows from `start` up to `end`.
-pub data Share { start: Size, end: Size, work: Millis, idle: Millis }
+pub data Share { start: Size, end: Size, work: Millis, between: Millis, idle: Millis }
 
 // The time between the row at `position` and the one before it.
 pub spec fn gap_before(log: Log, position: Int) -> Int {
@@ -10,9 +10,33 @@ pub spec fn gap_before(log: Log, position: Int) -> Int {
   log.rows[position].at - log.rows[position - 1].at
 }
 
+// How long the command that starts at this row took. That's its last row's duration if there is
+// one, but never more than the time since the command before.
+pub spec fn time_taken(log: Log, start: Size) -> Int {
+  if start >= log.rows.size { return 0 }
+  duration = log.rows[end_of(log.rows, start) - 1].duration else return gap_before(log, start)
+  min(duration, gap_before(log, start))
+}
+
 // What the command that starts at this row is charged.
 pub spec fn charge(log: Log, start: Size, idle_limit: Int) -> Int {
-  if gap_before(log, start) > idle_limit { 0 } else { gap_before(log, start) }
+  if time_taken(log, start) > idle_limit { 0 } else { time_taken(log, start) }
+}
+
+// The rest of the gap before this row. Within a command there's no gap, so there's none left over.
+pub spec fn left_over(log: Log, position: Size, idle_limit: Int) -> Int {
+  gap_before(log, position) - charge(log, position, idle_limit)
+}
+
+// What's left over is an idle gap if it's over the limit, and otherwise time between commands.
+pub spec fn idle_before(log: Log, position: Size, idle_limit: Int) -> Int {
+  rest = left_over(log, position, idle_limit)
+  if rest > idle_limit { rest } else { 0 }
+}
+
+pub spec fn between_before(log: Log, position: Size, idle_limit: Int) -> Int {
+  rest = left_over(log, position, idle_limit)
+  if rest > idle_limit { 0 } else { rest }
 }
 
 // One of `count` equal parts, of which the earliest take the odd milliseconds.
@@ -30,7 +54,8 @@ spec fn is_fair(log: Log, idle_limit: Int, position: Size, share: Share) -> Bool
   position < log.rows.size
     and share.start == start_of(log.rows, position)
     and share.end == end_of(log.rows, position)
-    and share.idle == gap_before(log, position) - charge(log, position, idle_limit)
+    and share.between == between_before(log, position, idle_limit)
+    and share.idle == idle_before(log, position, idle_limit)
     and share.work == equal_part(
       charge(log, share.start, idle_limit),
       share.end - share.start,
@@ -38,15 +63,16 @@ spec fn is_fair(log: Log, idle_limit: Int, position: Size, share: Share) -> Bool
     )
 }
 
-// A command is stamped when it finishes, so it took the time since the one before. A gap that's
-// longer than `idle_limit` is a break, and none of it is charged.
+// A command is stamped when it finishes, so it took the time since the one before, unless its
+// duration is shorter. If it took longer than `idle_limit` there was a break, even with the tool in
+// hand, and none of it is charged.
 pub fn of(log: Log, idle_limit: Millis) -> List<Share> {
   claim never panics
   claim terminates
   claim result.size == log.rows.size
   claim every i, share in result { is_fair(log, idle_limit, i, share) }
   claim add_up(log, idle_limit, result)
-  claim result.sum(share => share.work + share.idle)
+  claim result.sum(share => share.work + share.between + share.idle)
     == log.rows[log.rows.size - 1].at - log.rows[0].at
 
   var shares = List<Share>()
@@ -56,15 +82,17 @@ pub fn of(log: Log, idle_limit: Millis) -> List<Share> {
     // Each turn shares out one whole command.
     invariant shares.size <= log.rows.size and not is_joined(log.rows, shares.size)
     invariant add_up(log, idle_limit, shares)
-    invariant shares.sum(share => share.work + share.idle)
+    invariant shares.sum(share => share.work + share.between + share.idle)
       == log.rows[max(shares.size - 1, 0)].at - log.rows[0].at
 
     (start, end) = (shares.size, log.end_of_command(shares.size))
     gap = if start == 0 { 0 } else { log.rows[start].at - log.rows[start - 1].at }
-    idle = if gap > idle_limit { gap } else { 0 }
+    taken = min(log.rows[end - 1].duration else gap, gap)
+    work = if taken > idle_limit { 0 } else { taken }
+    idle = if gap - work > idle_limit { gap - work } else { 0 }
     prove every i in start..end { log.rows[i].at == log.rows[start].at }
     spec before = shares
-    own = split(start, end, gap - idle, idle)
+    own = split(start, end, work, gap - work - idle, idle)
     shares.extend(own)
     prove every share in before {
       shares[share.start..share.end] == before[share.start..share.end]
@@ -84,7 +112,7 @@ spec fn add_up(log: Log, idle_limit: Int, shares: [Share]) -> Bool {
 }
 
 // Returns the shares of one command.
-fn split(start: Size, end: Size, work: Millis, idle: Millis) -> List<Share> {
+fn split(start: Size, end: Size, work: Millis, between: Millis, idle: Millis) -> List<Share> {
   require start < end
   claim result.size == end - start
   claim every i, share in result {
@@ -92,12 +120,13 @@ fn split(start: Size, end: Size, work: Millis, idle: Millis) -> List<Share> {
       start,
       end,
       work: equal_part(work, end - start, i),
+      between: if i == 0 { between } else { 0 },
       idle: if i == 0 { idle } else { 0 },
     }
   }
 
   claim result.sum(share => share.work) == work
-  claim result.sum(share => share.work + share.idle) == work + idle
+  claim result.sum(share => share.work + share.between + share.idle) == work + between + idle
 
   (count, even, odd) = (end - start, work / (end - start), work % (end - start))
   var shares = List<Share>()
@@ -108,6 +137,7 @@ fn split(start: Size, end: Size, work: Millis, idle: Millis) -> List<Share> {
       start,
       end,
       work: if i < odd { even + 1 } else { even },
+      between: if i == 0 { between } else { 0 },
       idle: if i == 0 { idle } else { 0 },
     })
   }

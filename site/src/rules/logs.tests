@@ -1,6 +1,6 @@
 // Short ways to write logs in tests. Times are in seconds.
 import ./commands { Command }
-import ./log { Row, Log, Verb }
+import ./log { Row, Log, Millis, Verb }
 import ./steps { Step }
 
 // A gap of over five minutes is idle.
@@ -73,6 +73,9 @@ pub fn retimed(take rows: List<Row>, seconds: [Int]) -> List<Row> {
 
   rows
 }
+
+// Says that the tool was picked up this many seconds before the row's time.
+pub fn lasting(row: Row, seconds: u32) -> Row { Row { ..row, duration: Int(seconds) * 1000 } }
 
 // Turns "Column 1 to Column 3" into three names.
 fn spelled_out(word: Str) -> List<Text> {
@@ -160,6 +163,25 @@ pub fn batched(moves: [Move]) -> List<Row> {
   for i, move in moves {
     if move.is_joined { join(edit rows, i + 1) }
   }
+
+  rows
+}
+
+// These fall on both sides of the pauses and of the idle limit, and some leave just the limit over.
+pub table Hold | millis: Millis? {
+  blank        | none
+  zero         | 0
+  second       | 1000
+  odd          | 6998
+  whole_limit  | 300_000
+  over_limit   | 300_001
+  all_day      | 86_400_000
+}
+
+// A log with batches and durations.
+pub fn timed(moves: [(Move, Hold)]) -> List<Row> {
+  var rows = batched(moves.map(move => move.0))
+  for i, move in moves { rows[i + 1].duration = move.1.millis }
 
   rows
 }

@@ -1,5 +1,5 @@
 // Joins each row to its fate and its time. Everything that the page shows comes from these.
-import ./charges { charge, equal_part, gap_before }
+import ./charges { between_before, charge, equal_part, idle_before }
 import ./editor
 import ./fates { Fate, Verdict }
 import ./history
@@ -14,9 +14,10 @@ pub data Step {
   is_first: Bool,
   target: Size?,  // The first row of the command that an undo or a redo was about.
   parent: Size?,  // The first row of the newest command that was in force just before this row.
-  // The gap since the command before is either all work, which the command's rows share, or all
-  // idle, which its first row holds.
+  // The gap since the command before ends in work, which the command's rows share. Its first row
+  // holds the rest, which is either all between commands or all idle.
   work: Millis,
+  between: Millis,
   idle: Millis,
 }
 
@@ -126,10 +127,9 @@ pub fn of(log: Log, idle_limit: Millis) -> List<Step> {
   }
 
   claim every step in result { step.work <= idle_limit }
-  claim result[0].work == 0 and result[0].idle == 0
-  claim every i, step in result {
-    step.idle == if gap_before(log, i) > idle_limit { gap_before(log, i) } else { 0 }
-  }
+  claim result[0].work == 0 and result[0].between == 0 and result[0].idle == 0
+  claim every i, step in result { step.between == between_before(log, i, idle_limit) }
+  claim every i, step in result { step.idle == idle_before(log, i, idle_limit) }
 
   // A command's rows share its charge equally, and the earliest take the odd milliseconds.
   claim every i, step in result {
@@ -137,21 +137,22 @@ pub fn of(log: Log, idle_limit: Millis) -> List<Step> {
       == equal_part(charge(log, step.start, idle_limit), step.end - step.start, i - step.start)
   }
 
-  // Their times add up to exactly that charge, which is nothing after a long idle gap.
+  // Their times add up to exactly that charge, which is nothing if it took longer than the limit.
   claim every step in result {
     result[step.start..step.end].sum(other => other.work) == charge(log, step.start, idle_limit)
   }
 
   // The steps share out the time from the first command to the last.
-  claim result.sum(step => step.work + step.idle) == log.rows[log.rows.size - 1].at - log.rows[0].at
+  claim result.sum(step => step.work + step.between + step.idle)
+    == log.rows[log.rows.size - 1].at - log.rows[0].at
 
   replayed = history.replay(log.rows)
   verdicts = fates.judge(log.rows, replayed.undone_rows(log.rows))
   shares = charges.of(log, idle_limit)
   var steps = List<Step>()
   for i, share in shares {
-    invariant steps.sum(step => step.work + step.idle)
-      == shares[..i].sum(done => done.work + done.idle)
+    invariant steps.sum(step => step.work + step.between + step.idle)
+      == shares[..i].sum(done => done.work + done.between + done.idle)
 
     steps.push(Step {
       row: log.rows[i],
@@ -162,6 +163,7 @@ pub fn of(log: Log, idle_limit: Millis) -> List<Step> {
       target: replayed.targets[i],
       parent: replayed.parents[i],
       work: share.work,
+      between: share.between,
       idle: share.idle,
     })
   }

@@ -1,5 +1,5 @@
 // Adds up where a log's time went.
-import ./charges { charge, gap_before }
+import ./charges { between_before, charge, idle_before }
 import ./fates { Fate }
 import ./log { Log, Millis }
 import ./steps { Step }
@@ -41,6 +41,7 @@ pub data Totals {
   time: Tally = Tally {},
   actions: Tally = Tally {},
   backtracking: Int = 0,  // The time that undos and redos took, which belongs to no tool.
+  between: Int = 0,       // What durations left over, apart from idle gaps.
   idle: Int = 0,
   breaks: Int = 0,
 }
@@ -57,6 +58,7 @@ pub fn of(steps: [Step]) -> Totals {
   claim result.actions.total() == steps.count(step => step.verdict is not none)
   claim result.time.lost() == steps.sum(step => step.time_lost())
   claim result.backtracking == steps.sum(step => if step.verdict is none { step.work } else { 0 })
+  claim result.between == steps.sum(step => step.between)
   claim result.idle == steps.sum(step => step.idle)
   claim result.breaks == steps.count(step => step.idle > 0)
 
@@ -66,8 +68,9 @@ pub fn of(steps: [Step]) -> Totals {
       + result.time.overwritten
       + result.time.deleted
       + result.backtracking
+      + result.between
       + result.idle
-    == steps.sum(step => step.work + step.idle)
+    == steps.sum(step => step.work + step.between + step.idle)
 
   var totals = Totals {}
   for step in steps {
@@ -78,6 +81,7 @@ pub fn of(steps: [Step]) -> Totals {
       totals.backtracking += step.work
     }
 
+    totals.between += step.between
     totals.idle += step.idle
     if step.idle > 0 { totals.breaks += 1 }
   }
@@ -86,21 +90,17 @@ pub fn of(steps: [Step]) -> Totals {
 }
 
 // What the totals say about the log itself. The time from its first command to its last is either
-// idle, backtracking or editing, and the gaps alone say which.
+// idle, between commands, backtracking or editing, and the gaps and durations alone say which.
 pub proof fn account_for_the_log(log: Log, idle_limit: Millis) {
   spec totals = of(steps.of(log, idle_limit))
   spec positions = range_list(0, log.rows.size)
-  claim totals.time.total() + totals.backtracking + totals.idle
+  claim totals.time.total() + totals.backtracking + totals.between + totals.idle
     == log.rows[log.rows.size - 1].at - log.rows[0].at
-  claim totals.idle
-    == positions.sum(i => if gap_before(log, i) > idle_limit { gap_before(log, i) } else { 0 })
-  claim totals.breaks == positions.count(i => gap_before(log, i) > idle_limit)
+  claim totals.between == positions.sum(i => between_before(log, i, idle_limit))
+  claim totals.idle == positions.sum(i => idle_before(log, i, idle_limit))
+  claim totals.breaks == positions.count(i => idle_before(log, i, idle_limit) > 0)
   claim totals.backtracking == positions.sum(i => {
-    if log.rows[i].verb is :undo | :redo and gap_before(log, i) <= idle_limit {
-      gap_before(log, i)
-    } else {
-      0
-    }
+    if log.rows[i].verb is :undo | :redo { charge(log, i, idle_limit) } else { 0 }
   })
 
   claim totals.actions.total() == log.rows.count(row => row.verb is :create | :modify | :delete)
