@@ -10,7 +10,9 @@ pub data Command {
   start: Size,
   end: Size,
   at: Instant,
+  duration: Millis?,  // What the log gave, which isn't always what's charged.
   work: Millis,
+  between: Millis,
   idle: Millis,
   actions: Tally,  // How many of its rows met each fate.
   target: Size?,   // The command that an undo or a redo was about.
@@ -20,6 +22,10 @@ pub data Command {
 pub fn Command.size(self) -> Int { @end - @start }
 
 pub fn Command.is_undone(self) -> Bool { @actions.undone > 0 }
+
+// Nobody knows how long the first command took, or one after an idle gap unless it's charged its
+// duration.
+pub fn Command.is_timed(self) -> Bool { @start > 0 and (@idle == 0 or @duration == @work) }
 
 // How many commands began before the one that has this row.
 spec fn number_at(steps: [Step], position: Size) -> Int {
@@ -49,6 +55,8 @@ spec fn sums_up(command: Command, steps: [Step]) -> Bool {
     and command.end == steps[command.start].end
     and command.start <= command.end <= steps.size
     and (command.at, command.idle) == (steps[command.start].row.at, steps[command.start].idle)
+    and command.between == steps[command.start].between
+    and command.duration == steps[command.start..command.end].last()?.row.duration
     and command.work == steps[command.start..command.end].sum(step => step.work)
     and every fate: Fate {
       command.actions.of(fate)
@@ -95,7 +103,9 @@ pub fn of(steps: [Step]) -> List<Command> {
       start,
       end: first.end,
       at: first.row.at,
+      duration: own.last()?.row.duration,
       work: own.sum(step => step.work),
+      between: first.between,
       idle: first.idle,
       actions: totals.of(own).actions,
       target: first.target.map(row => number_of[row]),

@@ -133,7 +133,8 @@ fn facts(number: Size) -> List<Text> {
   time = if number == 0 {
     "not timed, since it's the first"
   } else if command.idle > 0 {
-    "not charged, after {words.duration(command.idle)} idle"
+    charged = if command.is_timed() { words.duration(command.work) } else { "not charged" }
+    "{charged}, after {words.duration(command.idle)} idle"
   } else {
     words.duration(command.work)
   }

@@ -60,12 +60,20 @@ view Uncharged() {
 
 // The sentence goes on to give the idle limit.
 fn uncharged(sums: Totals) -> Text {
-  backtracking = "{words.duration(sums.backtracking)} of undoing and redoing"
-  idle = "{words.duration(sums.idle)} in {sums.breaks.with_noun("idle gap", "idle gaps")}"
-  match (sums.backtracking > 0, sums.breaks > 0) {
-    (true, true) => "No tool is charged for {backtracking}, or for {idle}"
-    (true, false) => "No tool is charged for {backtracking}. There are no idle gaps"
-    (false, true) => "No tool is charged for {idle}"
-    (false, false) => "There are no idle gaps"
+  var parts = List<Text>()
+  if sums.backtracking > 0 {
+    parts.push("{words.duration(sums.backtracking)} of undoing and redoing")
   }
+
+  if sums.between > 0 {
+    parts.push("{words.duration(sums.between)} between commands")
+  }
+
+  if sums.breaks > 0 {
+    parts.push("{words.duration(sums.idle)} in {sums.breaks.with_noun("idle gap", "idle gaps")}")
+  }
+
+  last = parts.pop() else return "There are no idle gaps"
+  listed = if parts.is_empty() { last } else { "{parts.join(", for ")}, or for {last}" }
+  "No tool is charged for {listed}{if sums.breaks == 0 { ". There are no idle gaps" } else { "" }}"
 }

@@ -42,7 +42,11 @@ pub const second_thoughts = """
   """
 
 pub fn open_log(tab: BrowserTab, name: Str, rows: Str) {
-  tab.add_file(name, "text/csv", "time,action,tool,object,property\n{rows}".bytes)
+  drop_text(tab, name, "time,action,tool,object,property\n{rows}")
+}
+
+pub fn drop_text(tab: BrowserTab, name: Str, text: Str) {
+  tab.add_file(name, "text/csv", text.bytes)
   tab.drop_files(css("main"), [name])
   wait(100ms)
 }
@@ -58,9 +62,7 @@ pub fn drop_rows(tab: BrowserTab, name: Str, rows: [Row]) {
     )
   }
 
-  tab.add_file(name, "text/csv", text.bytes)
-  tab.drop_files(css("main"), [name])
-  wait(100ms)
+  drop_text(tab, name, text)
 }
 
 // Opens a log that's written as `logs.case` reads it.
