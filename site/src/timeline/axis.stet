@@ -4,16 +4,13 @@ import ../rules/commands { Command }
 
 const narrowest_command = 3000
 
-// Nobody knows how long the first command took, or one that follows an idle gap.
+// A command that isn't timed gets this much of the axis.
 const untimed_command = 20_000
 
-// A command lies from `start` to `end`, and any idle gap before it from `gap` to `start`.
-pub data Slot { gap: Int, start: Int, end: Int, since: Int, until: Int }
-
-// The places between which the clock runs from `since` to `until`.
-fn Slot.running(self) -> (Int, Int) {
-  if @gap < @start { (@gap, @start) } else { (@start, @end) }
-}
+// A command lies from `start` to `end`, and any gap before it from `gap` to `start`. That's either
+// idle or time between commands. At those three places, the clock says `since`, `began` and
+// `until`.
+pub data Slot { gap: Int, start: Int, end: Int, since: Int, began: Int, until: Int, is_idle: Bool }
 
 pub type Axis { pub readonly slots: List<Slot>, pub readonly length: Int, is_folded: Bool }
   claim not @slots.is_empty() and are_end_to_end(@slots, @length)
@@ -31,28 +28,40 @@ pub fn Axis.new(commands: [Command], is_folded: Bool) -> Axis {
   require not commands.is_empty()
   claim result.slots.size == commands.size
 
+  // The time between commands is left empty at its full length, and the mark begins after it.
+  claim every i, slot in result.slots {
+    command = commands[i]
+    slot.began == command.at - command.work
+      and (command.idle > 0 or slot.start - slot.gap == command.between)
+  }
+
   // A fold is a few pixels wide when the whole log shows.
-  fold = max(commands.sum(command => command.work) / 300, 30_000)
+  fold = max(commands.sum(command => command.work + command.between) / 300, 30_000)
   var slots = List<Slot>()
   var length = 0
-  for i, command in commands {
-    start = length + if is_folded { min(command.idle, fold) } else { command.idle }
-    end = start
-      + if i == 0 or command.idle > 0 {
-        untimed_command
-      } else {
-        max(command.work, narrowest_command)
-      }
+  for command in commands {
+    idle = if is_folded { min(command.idle, fold) } else { command.idle }
+    start = length + command.between + idle
+    width = if command.is_timed() { max(command.work, narrowest_command) } else { untimed_command }
+    end = start + width
+    began = command.at - command.work
+    slots.push(Slot {
+      gap: length,
+      start,
+      end,
+      since: began - command.between - command.idle,
+      began,
+      until: command.at,
+      is_idle: command.idle > 0,
+    })
 
-    until = command.at
-    slots.push(Slot { gap: length, start, end, since: until - command.work - command.idle, until })
     length = end
   }
 
   Axis { slots, length, is_folded }
 }
 
-// Returns the command at this place, or the one that follows the idle gap there.
+// Returns the command at this place, or the one that follows the gap there.
 pub fn Axis.command_at(self, place: Int) -> Size {
   claim result < @slots.size
   claim if 0 <= place < @length { @slots[result].gap <= place < @slots[result].end }
@@ -62,21 +71,28 @@ pub fn Axis.command_at(self, place: Int) -> Size {
 
 // Returns the place itself, unless it's in a fold, and then where that ends.
 pub fn Axis.past_fold(self, place: Int) -> Int {
-  if @is_folded { max(place, @slots[@command_at(place)].start) } else { place }
+  slot = @slots[@command_at(place)]
+  if @is_folded and slot.is_idle { max(place, slot.start) } else { place }
 }
 
 pub fn Axis.time_at(self, place: Int) -> Int {
   slot = @slots[@command_at(place)]
-  (from, to) = slot.running()
-  slot.since + rescale(place.clamp(from, to) - from, to - from, slot.until - slot.since)
+  if slot.gap <= place < slot.start {
+    slot.since + rescale(place - slot.gap, slot.start - slot.gap, slot.began - slot.since)
+  } else {
+    slot.began + rescale(place - slot.start, slot.end - slot.start, slot.until - slot.began)
+  }
 }
 
 // Returns none for a time after the last command.
 pub fn Axis.place_of(self, time: Int) -> Int? {
   slot = try @slots.get(@slots.partition_point(other => other.until < time))
-  (from, to) = slot.running()
-  if time <= slot.since { return from }
-  from + rescale(time - slot.since, slot.until - slot.since, to - from)
+  if time <= slot.since { return slot.gap }
+  if time <= slot.began {
+    slot.gap + rescale(time - slot.since, slot.began - slot.since, slot.start - slot.gap)
+  } else {
+    slot.start + rescale(time - slot.began, slot.until - slot.began, slot.end - slot.start)
+  }
 }
 
 fn rescale(part: Int, whole: Int, new_whole: Int) -> Int {

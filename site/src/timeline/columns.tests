@@ -1,5 +1,5 @@
 import ../rules/logs {
-  Move, batched, case, rows_of, create, delete, modify, redo, commands_of, undo,
+  Move, batched, case, rows_of, create, delete, lasting, modify, redo, commands_of, undo,
 }
 import ./axis { Axis }
 import ./viewport { Viewport }
@@ -30,6 +30,14 @@ test "a command that straddles two columns is shared between them" {
     Band { fate: :surviving, y: 128.0, height: 30.0 },
     Band { fate: :overwritten, y: 108.0, height: 20.0 },
   ]
+}
+
+test "the columns leave the time between commands empty" {
+  all = commands_of([create(0, "A"), lasting(create(100, "B"), 10)])
+  axis = Axis(all, true)
+  frame = Frame { axis, viewport: Viewport(0, 120_000, 120_000), width: 18.0 }
+  expect gather(frame, all, scene.depths(all)).map(column => column.filled.total())
+    == [20_000, 0, 10_000]
 }
 
 test "at any width, the columns hold each fate's whole length, and none of it twice" (

@@ -68,13 +68,13 @@ pub fn days(frame: Frame, offset: Int) -> List<Mark> {
 pub fn gaps(frame: Frame) -> List<Mark> {
   var marks = List<Mark>()
   for slot in frame.axis.slots[frame.first()..frame.last() + 1] {
-    if slot.start == slot.gap { continue }
+    if not slot.is_idle { continue }
     width = frame.x(slot.start) - frame.x(slot.gap)
     if width < 1.0 { continue }
     label = if width < gap_label_width {
       ""
     } else {
-      "Idle for {words.duration(slot.until - slot.since)}"
+      "Idle for {words.duration(slot.began - slot.since)}"
     }
 
     marks.push(Mark { x: frame.x(slot.gap), width, label })

@@ -1,4 +1,4 @@
-import ../rules/logs { Move, rows_of, create, commands_of }
+import ../rules/logs { Hold, Move, rows_of, create, commands_of, lasting, timed }
 import ./axis { Axis }
 import ./viewport { Viewport }
 
@@ -28,6 +28,16 @@ test "a folded axis skips the times and the days in its gaps" {
   expect described(gaps(frame)) == ["Idle for 47 h 58 min at 280"]
 }
 
+test "the time between commands has ticks, and isn't marked as idle" {
+  // The axis has 20 + 170 + 10 seconds, a fold of 30, and 60 more, at two pixels each.
+  all = commands_of([create(0, "A"), lasting(create(180, "B"), 10), lasting(create(3840, "C"), 60)])
+  axis = Axis(all, true)
+  frame = whole(axis, 580.0)
+  expect described(ticks(frame, 0))
+    == ["00:00 at 0", "00:01 at 160", "00:02 at 280", "01:03 at 460"]
+  expect described(gaps(frame)) == ["Idle for 1 h at 400"]
+}
+
 test "an unfolded axis has every day" {
   axis = two_sittings(false)
   expect days(whole(axis, 620.0), 0).map(mark => mark.label) == ["Thu 1 Jan", "Fri 2 Jan", ""]
@@ -41,6 +51,12 @@ test "labels are on the architect's clock" {
 
 test "ticks never crowd each other" (moves: List<Move>, is_folded: Bool) {
   axis = Axis(commands_of(rows_of(moves)), is_folded)
+  marks = ticks(whole(axis, 900.0), 0)
+  for i in 1..marks.size { expect marks[i].x - marks[i - 1].x > 50.0 }
+}
+
+test "ticks never crowd each other with durations" (moves: List<(Move, Hold)>, is_folded: Bool) {
+  axis = Axis(commands_of(timed(moves)), is_folded)
   marks = ticks(whole(axis, 900.0), 0)
   for i in 1..marks.size { expect marks[i].x - marks[i - 1].x > 50.0 }
 }

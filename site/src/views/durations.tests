@@ -1,6 +1,6 @@
 // Logs with durations, from the file to the page's figures.
 import test_tabs { BrowserTab, css }
-import ./visits { column_of, drop_text, open_primer }
+import ./visits { box_of, column_of, drop_text, open_primer }
 
 with test_tabs
 
@@ -53,6 +53,17 @@ test "a wall isn't blamed for the time spent studying the plan" {
   expect uncharged(tab)
     == "No tool is charged for 10 s of undoing and redoing, or for 3 min 50 s between commands. There are no idle gaps of over"
   expect facts_of(tab, 2) == "2 of 6 · Mon 1 Mar, 09:04:00 · Wall · 10 s"
+}
+
+test "that wall's mark begins at 09:03:50, after an empty stretch" {
+  tab = open(log_of(long_study))
+  tick = tab.bounding_box(css(".tick", text: "09:03")).x
+  second = (tab.bounding_box(css(".tick", text: "09:04")).x - tick) / 60.0
+  (slab, wall) = (box_of(tab, 1), box_of(tab, 2))
+  expect (wall.x - tick - 50.0 * second).abs() < 1.0
+  expect (wall.width + 1.0 - 10.0 * second).abs() < 0.5
+  expect (wall.x - (slab.x + slab.width + 1.0) - 230.0 * second).abs() < 1.0
+  expect tab.count(css("#chart .gap")) == 0
 }
 
 test "without the column, that wall leads the ranking" {
@@ -131,6 +142,8 @@ test "a duration is charged after an idle gap, unless it's over the limit itself
   tab = open(log_of(breaks))
   expect uncharged(tab)
     == "No tool is charged for 2 s of undoing and redoing, for 58 s between commands, or for 40 min in 3 idle gaps of over"
+  expect tab.texts(css("#chart .gap text"))
+    == ["Idle for 20 min", "Idle for 10 min", "Idle for 10 min"]
   expect facts_of(tab, 2).ends_with("Wall · 10 s, after 20 min idle")
   expect facts_of(tab, 4).ends_with("Door · not charged, after 10 min idle")
   expect facts_of(tab, 5).ends_with("Roof · 0 s, after 10 min idle")
