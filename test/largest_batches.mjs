@@ -39,7 +39,7 @@ const logs = [
     commands: [columns(100_000), ...list(40_000, () => [undo, redo, ["create,Wall,W"], undo]).flat()],
     figures: [
       "100,001 objects standing, and 40,000 thrown away", "Wall", "40,000", "1 struggle",
-      "kept none of 40000", "666 h 40 min",
+      "kept none of 40,000", "666 h 40 min",
     ],
   },
   {

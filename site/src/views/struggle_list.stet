@@ -100,9 +100,9 @@ view Attempts(struggle: Struggle) {
   </span>
   <small class="outcome">
     if struggle.survivor(study.all_steps) is some(kept) {
-      "kept try {kept + 1} of {count}"
+      "kept try {(kept + 1).with_commas()} of {count.with_commas()}"
     } else {
-      "kept none of {count}"
+      "kept none of {count.with_commas()}"
     }
   </small>
   if most_actions > 1 {

@@ -65,6 +65,15 @@ test "a long struggle shows its last twelve tries" {
   expect tab.texts(css(".struggles .outcome")) == ["kept try 14 of 14"]
 }
 
+test "a count of over a thousand tries has its commas" {
+  tab = open_primer()
+  moves = "2027-03-01 09:00:00,edit,Move,A,x\n".repeat(1200)
+  open_log(tab, "kept.csv", moves)
+  expect tab.texts(css(".struggles .outcome")) == ["kept try 1,200 of 1,200"]
+  open_log(tab, "lost.csv", moves + "2027-03-01 09:00:00,delete,Delete,A")
+  expect tab.texts(css(".struggles .outcome")) == ["kept none of 1,200"]
+}
+
 test "a struggle is listed under each tool that it tried" {
   tab = open_primer()
   open_log(tab, "log.csv", second_thoughts)
