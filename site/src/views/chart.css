@@ -14,8 +14,10 @@ text { fill: var(--muted-foreground); font-size: 11px }
 .command .tool { font-weight: 600 }
 .command .pile { stroke: var(--fate); stroke-width: 2 }
 
-/* A label may run across bands of other colors. */
-.band ~ text { stroke: var(--fate); stroke-width: 3; stroke-linejoin: round; paint-order: stroke }
+/* Bands get their mark's round corners, and nothing under them shows at their edges. */
+.banded { clip-path: inset(0 round 2.5px); shape-rendering: crispEdges }
+.banded rect:first-child { fill: none }
+stop { stop-color: var(--on-fate) }
 
 .cursor { fill: none; stroke: var(--foreground); stroke-width: 1.5; pointer-events: none }
 .cursor .head { fill: var(--foreground) }

@@ -6,7 +6,7 @@ import ../state/player
 import ../state/spotlight
 import ../state/study
 import ../timeline/brackets
-import ../timeline/columns
+import ../timeline/columns { Band }
 import ../timeline/frame { Frame }
 import ../timeline/ruler
 import ../timeline/scene { Block }
@@ -116,14 +116,15 @@ view Commands(seen: Frame) {
   }
 }
 
-// A command whose rows met several fates has a band for each, and is labeled in the top one's
-// color.
+// A command whose rows met several fates has a band for each.
 view CommandBlock(command: Command, block: Block) {
   step = study.all_steps[command.start]
   count = words.action_count(command, study.all_steps)
   bands = columns.stack(command.actions, command.size(), block.height)
   fate = if bands.last() is some(top) { some(top.fate) } else { step.fate() }
+  is_banded = bands.size > 1
 
+  if is_banded { <Ink block={block} bands={bands}/> }
   <g
     class="command {words.fate_class(fate)}"
     class.dimmed={spotlight.is_dimmed(block.number)}
@@ -131,24 +132,41 @@ view CommandBlock(command: Command, block: Block) {
     data-tip={words.command(command, study.all_steps)}
     transform="translate({block.x} {block.y})"
   >
-    <rect width={block.width} height={block.height} rx="2.5"/>
-    if bands.size > 1 {
-      for band in bands {
-        <rect
-          class="band fate-{band.fate.name}"
-          y={band.y}
-          width={block.width}
-          height={band.height}
-        />
+    <g class.banded={is_banded}>
+      <rect width={block.width} height={block.height} rx="2.5"/>
+      if is_banded {
+        for band in bands {
+          <rect
+            class="band fate-{band.fate.name}"
+            y={band.y}
+            width={block.width}
+            height={band.height}
+          />
+        }
       }
-    }
+    </g>
     if count > 1 { <path class="pile" d={scene.pile(block)}/> }
     for line, label in labels(step.row, count, block) key line {
-      <text x="5" y={if line == 0 { 15 } else { 16 + line * 15 }} class.tool={line == 0}>
+      <text
+        x="5"
+        y={if line == 0 { 15 } else { 16 + line * 15 }}
+        class.tool={line == 0}
+        style.fill={if is_banded { "url(#ink-{block.number})" } else { none }}
+      >
         {label}
       </text>
     }
   </g>
+}
+
+// A label may run across bands, so at each height it takes the color that's written on that band.
+view Ink(block: Block, bands: [Band]) {
+  <linearGradient id="ink-{block.number}" gradientUnits="userSpaceOnUse" x2="0" y2={block.height}>
+    for band in bands.reversed() {
+      <stop class="fate-{band.fate.name}" offset={band.y / block.height}/>
+      <stop class="fate-{band.fate.name}" offset={(band.y + band.height) / block.height}/>
+    }
+  </linearGradient>
 }
 
 // Where there's little room, a count of several actions matters more than the tool.

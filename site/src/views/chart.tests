@@ -94,6 +94,18 @@ test "a command is one mark, with its rows' fates in proportion" {
   expect tab.count(css(".command")) == 3 and tab.count(css(".band")) == 3
 }
 
+test "a banded mark is clipped, and its label changes color where its bands meet" {
+  tab = open_case("Move [edit A, edit A, edit B, edit C], Array [D, E]")
+  expect tab.count(css(".banded")) == 1 and tab.count(css(".banded .band")) == 2
+  expect (tab.attribute(css("[data-number='2'] .tool"), "style") else "").contains("#ink-1")
+  expect tab.count(
+    css(
+      "#ink-1 > .fate-overwritten[offset='0'] + .fate-overwritten[offset='0.25']"
+        + " + .fate-surviving[offset='0.25'] + .fate-surviving[offset='1']"
+    )
+  ) == 1
+}
+
 test "a mark says that it has several actions, and hangs one level down when it's undone" {
   tab = open_case("{three_arrays}, Wall 1, undo")
   tab.resize(1400, 900)
