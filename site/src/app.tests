@@ -63,6 +63,19 @@ test "the help explains batches, and shows a log that has them" {
   }
 }
 
+test "the help explains durations, and how they meet the idle limit" {
+  tab = open_primer()
+  tab.click("How it works")
+  for rule in [
+    "the seconds from picking up the tool to the row's time",
+    "never more than the time since the command before",
+    "What's left over is time between commands",
+    "If the command itself takes longer than the limit",
+  ] {
+    expect tab.has_text(css("dialog"), rule)
+  }
+}
+
 test "the third sample has an array that's tried three times, and then partly deleted" {
   tab = open_tab("/")
   expect tab.texts(css("[aria-label=Log] option"))

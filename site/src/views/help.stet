@@ -17,7 +17,8 @@ pub view Help(on.close) {
     <h3>"Your own logs"</h3>
     <p>
       "Open or drop CSV files like this one, with the oldest command first. The last three columns "
-      "are optional, as is a column of batches. Logs are read in your browser, and never leave it."
+      "are optional, as are columns of batches and of durations. Logs are read in your browser, and "
+      "never leave it."
     </p>
     <p>
       "A time with no zone takes the zone of the nearest row above it that gives one or, if there's "
@@ -25,6 +26,7 @@ pub view Help(on.close) {
     </p>
     <code_view.Code text={samples.primer_csv} title="primer.csv"/>
     <Batches/>
+    <Durations/>
     <h3>"Keys"</h3>
     <shortcuts.Sheet commands={hotkeys.commands}/>
   </dialog.Dialog>
@@ -49,8 +51,8 @@ view Rules() {
     "in a run of creations."
   </p>
   <p>
-    "A tool is charged the time since the command before, unless that's over the idle limit. Then "
-    "it's charged nothing."
+    "A tool is charged the time since the command before, or the command's duration if the log "
+    "gives one. If that's over the idle limit, it's charged nothing."
   </p>
   <p>
     "A struggle is a run of {struggles.fewest_attempts} or more tries at one object, or at one of "
@@ -104,4 +106,23 @@ view Batches() {
     "every lost row adds to the cost."
   </p>
   <code_view.Code text={samples.colonnade_csv} title="colonnade.csv"/>
+}
+
+view Durations() {
+  <h3>"Durations"</h3>
+  <p>
+    "A column named duration gives the seconds from picking up the tool to the row's time, such as "
+    "10 or 12.5. Anything finer than a millisecond is dropped. A duration may be blank, but a log "
+    "with anything else there is refused."
+  </p>
+  <p>
+    "A command with a duration takes that long, even an undo or a redo, but never more than the "
+    "time since the command before. The first command still isn't timed, and a batch's duration is "
+    "its last row's. A duration never changes a fate, or which tries make a struggle."
+  </p>
+  <p>
+    "What's left over is time between commands. It belongs to no tool, and the timeline leaves it "
+    "empty. If it's over the idle limit, it's an idle gap instead. If the command itself takes "
+    "longer than the limit, the tool may have been held through a break, so the whole gap is idle."
+  </p>
 }
