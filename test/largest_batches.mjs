@@ -1,6 +1,6 @@
 #!/usr/bin/env node
-// Drops logs of up to 10 MB with large commands on the built page, reads its figures, and picks some
-// commands. None may take much longer to open than the first log, which has no batches.
+// Drops logs of up to 10 MB with large commands or with durations on the built page, reads its figures,
+// and picks some commands. None may take much longer to open than the first log, which has neither.
 import { openTab, quit } from "./support/chromium.mjs";
 
 // Going through a large command at each of its undos and redos takes many times longer still.
@@ -8,7 +8,7 @@ const slowestRatio = 5;
 
 // Each command is a list of rows, and the commands follow a minute apart.
 const clock = minute => new Date(Date.UTC(2027, 0, 4, 9, minute)).toISOString().slice(0, 19);
-const logOf = commands => "time,action,tool,object,batch\n" + [["create,Floor,Slab"], ...commands]
+const logOf = (commands, column = "batch") => `time,action,tool,object,${column}\n` + [["create,Floor,Slab"], ...commands]
   .flatMap((rows, i) => rows.map(row => `${clock(i)},${row}${rows.length > 1 ? `,${i}` : ""}\n`)).join("");
 const list = (count, item) => Array.from({ length: count }, (_, i) => item(i));
 const columns = (count, from = 1) => list(count, i => `create,Array,Column ${from + i}`);
@@ -52,6 +52,21 @@ const logs = [
     ],
     figures: ["2 objects standing, and 60,000 thrown away", "Array", "60,000", "0 struggles"],
   },
+  {
+    name: "a duration on every row",
+    column: "duration",
+    commands: list(240_001, () => ["edit,Move,Desk,1.5"]),
+    figures: [
+      "2 objects standing, and 0 thrown away", "Move", "240,001", "1 struggle",
+      "kept try 240,001 of 240,001", "100 h",
+    ],
+  },
+  {
+    name: "durations of millions of digits",
+    column: "duration",
+    commands: singly(["9".repeat(4_900_000), `2.${"9".repeat(4_900_000)}`, "1"].map(it => `edit,Move,Desk,${it}`)),
+    figures: ["2 objects standing, and 0 thrown away", "Move", "3", "1 struggle", "kept try 3 of 3", "1 min 3 s"],
+  },
 ];
 
 // This runs in the page.
@@ -89,8 +104,8 @@ async function dropLog(text) {
 
 try {
   let usualMillis;
-  for (const { name, commands, figures } of logs) {
-    const text = logOf(commands);
+  for (const { name, column, commands, figures } of logs) {
+    const text = logOf(commands, column);
     console.log(`${name}: ${text.length} bytes`);
     const tab = await openTab();
     const found = await tab.run(dropLog, text);
