@@ -127,6 +127,13 @@ pub fn of(log: Log, idle_limit: Millis) -> List<Step> {
   }
 
   claim every step in result { step.work <= idle_limit }
+
+  // A long break never passes for time between commands, and a short one never counts as idle.
+  claim every step in result {
+    step.between <= idle_limit
+      and (step.idle == 0 or (step.idle > idle_limit and step.between == 0))
+  }
+
   claim result[0].work == 0 and result[0].between == 0 and result[0].idle == 0
   claim every i, step in result { step.between == between_before(log, i, idle_limit) }
   claim every i, step in result { step.idle == idle_before(log, i, idle_limit) }
