@@ -79,9 +79,9 @@ pub fn of(log: Log, idle_limit: Millis) -> List<Share> {
   while shares.size < log.rows.size {
     decreases log.rows.size - shares.size
 
-    // Each turn shares out one whole command.
-    invariant shares.size <= log.rows.size and not is_joined(log.rows, shares.size)
+    // Each turn shares out one whole command, and leaves the earlier ones adding up.
     invariant add_up(log, idle_limit, shares)
+    invariant shares.size <= log.rows.size and not is_joined(log.rows, shares.size)
     invariant shares.sum(share => share.work + share.between + share.idle)
       == log.rows[max(shares.size - 1, 0)].at - log.rows[0].at
 
@@ -91,12 +91,8 @@ pub fn of(log: Log, idle_limit: Millis) -> List<Share> {
     work = if taken > idle_limit { 0 } else { taken }
     idle = if gap - work > idle_limit { gap - work } else { 0 }
     prove every i in start..end { log.rows[i].at == log.rows[start].at }
-    spec before = shares
     own = split(start, end, work, gap - work - idle, idle)
     shares.extend(own)
-    prove every share in before {
-      shares[share.start..share.end] == before[share.start..share.end]
-    }
   }
 
   shares

@@ -102,9 +102,9 @@ proof fn same_undoing(a: [Row], b: [Row]) {
   }
 
   same_commands(a, b)
-  same_editor(a, b, a.size)
 }
 
+// The lemmas below follow the rules' own definitions, none of which looks at a duration.
 proof fn same_commands(a: [Row], b: [Row]) {
   require differ_only_in_durations(a, b)
   claim every i in 0..a.size {
@@ -124,9 +124,6 @@ proof fn same_model(a: [Row], b: [Row], object: Text, now: Size) {
   claim editor.stands(a, object, now) == editor.stands(b, object, now)
 
   same_commands(a, b)
-  same_editor(a, b, now)
-  prove editor.latest_on(a, object, now) == editor.latest_on(b, object, now)
-  prove editor.was_there(a, object) == editor.was_there(b, object)
 }
 
 proof fn same_departure(a: [Row], b: [Row], object: Text, now: Size) {
@@ -161,11 +158,6 @@ proof fn same_choice(a: [Row], b: [Row], runs: [[Size]], now: Size) {
   }
 
   prove every run in runs {
-    tries.could_repeat(a, run, now) == tries.could_repeat(b, run, now)
-      and tries.could_replace(a, run, now) == tries.could_replace(b, run, now)
-  }
-
-  prove every run in runs {
     tries.repeats(a, runs, run, now) == tries.repeats(b, runs, run, now)
       and tries.replaces(a, runs, run, now) == tries.replaces(b, runs, run, now)
   }
@@ -177,7 +169,6 @@ proof fn same_runs(a: [Row], b: [Row], now: Size) {
 
   if now > 0 {
     same_runs(a, b, now - 1)
-    same_commands(a, b)
     same_choice(a, b, tries.runs_before(a, now - 1), now - 1)
   }
 }
