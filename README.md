@@ -17,7 +17,7 @@ It's written in Stet, whose pages are experimental, and has only been tried in C
 
 The page opens on a made-up week of work on a library. "Garden studio, a primer" has just 17 commands, and shows every fate. "Colonnade, in batches" has an array that's tried three times and then partly deleted.
 
-- **The timeline** zooms from the whole log to single commands, by its buttons, the wheel or a pinch. Struggles are bracketed above it, two at a time at most, and abandoned branches hang below it. A time label is left out if it can't be whole and clear. Pick a command to follow its fate.
+- **The timeline** zooms from the whole log to single commands, by its buttons, the wheel or a pinch. Struggles are bracketed above it, two at a time at most, and abandoned branches hang below it. A time label is left out if it can't be whole and clear. Time between commands is left empty, and is never folded. Pick a command to follow its fate.
 - **A command of several rows** is one mark, which looks like a pile and has its rows' fates in proportion. Picking it counts those fates and lists the rows, except while a replay runs. Pick a row from the list, or by its outline in the plan, to follow it to its fate. In the list, the arrows, Home, End or typing a name move, and Enter picks. A fate's count goes to each row that met it in turn.
 - **Replay** rebuilds the plan a command at a time, and leaves lost work as ghosts. Its caption counts objects, with outlines or without. Each creation makes one, as does an edit that brings one back, and one that was there already counts from when the log first names it.
 - **Pick a tool or a struggle** to find it on the timeline. The ranking can cover all the open logs, and can be downloaded.
@@ -87,10 +87,13 @@ These are proved for every log and every idle limit.
 - No creation or edit survives a later deletion of its object that stays in force, and that deletion always survives. Two creations of one object never both survive, and nor do two edits of one of its properties.
 - Every creation or edit that survives is of an object that stands at the end.
 
-**Time (rules 3 and 14)**
-- A gap over the idle limit is charged nothing, and any other gap is charged in full to the command that ends it.
+**Time (rules 3, 14, 16 and 17)**
+- A command with no duration is charged the whole gap before it, or nothing if that's over the idle limit, and leaves no time between commands. So a log without durations is timed by its gaps alone.
+- A command with a duration is charged that or its gap, whichever is shorter, or nothing if both are over the limit. No command is ever charged more than the limit, and the first is charged nothing.
+- What's left of a gap is idle if it's over the limit, and otherwise time between commands.
+- A duration never changes a fate, or which tries make a struggle: two logs that differ only in their durations have the same ones.
 - A command's rows share its charge equally, with the odd milliseconds going to the earliest, and their times add up to exactly that charge.
-- The totals add up to the time from the first command to the last. The idle time is just the gaps over the limit, the backtracking is just the other gaps that end in an undo or a redo, and each fate has its own actions' time. The counts of actions and of idle gaps are exact.
+- The totals count every millisecond from the first command to the last once. The idle time and the time between commands are just what's left of the gaps, the backtracking is just the undos' and redos' own time, and each fate has its own actions' time. The counts of actions and of idle gaps are exact.
 
 **The ranking (rule 4)**
 - Each tool that made an action is in it once, and no other is. It has just its own actions' time for each fate, and its uses are its commands.
@@ -104,15 +107,15 @@ These are proved for every log and every idle limit.
 - A struggle's cost, its kept try and the size of its largest try are those that rules 5 and 15 give.
 
 **The timeline**
-- The commands lie end to end on its axis, each at least three seconds wide, and a place on the axis leads to the command that's there or that follows the gap there. The view always lies within the length that it's given for the axis.
+- The commands and their gaps lie end to end on its axis, and each command is at least three seconds wide. Time between commands has its full length there, just before the command. A place on the axis leads to the command that's there or that follows the gap there. The view always lies within the length that it's given for the axis.
 - A command hangs below the trunk only if it was undone, and then one level below the command that it was made on top of.
 
 **Where the proofs stop.** They begin at a list of rows in order of time, and end at the figures, before any is rounded or drawn. Working out the fates and times is proved to finish without a panic. The other claims are about calls that return, and there indexes and sums are checked at run time. editor.stet and tries.stet are themselves readings of the rules, so the fates and the struggles are also compared with separate plain models on generated logs, with batches and without, the struggles under many kinds of name.
 
 **Only tested**
-- Reading a file: the 10 MB limit, rules 10 and 11, the batch column and the line that's named for a second tool, and the property of an edit that names none. Generated logs are read back, with zones on any of their rows, and refused with one bad line put anywhere. None loses a line to two stray quotes.
+- Reading a file: the 10 MB limit, rules 10 and 11, the batch column and the line that's named for a second tool, how a duration is written, and the property of an edit that names none. Generated logs are read back, with zones on any of their rows, and refused with one bad line put anywhere. None loses a line to two stray quotes.
 - The plan and its count of objects, which are compared with a plain editor's after each command.
-- A row's story, the rest of the timeline's layout, including a mark's proportions, and the downloaded CSV.
+- A row's story, the rest of the timeline's layout, including a mark's proportions and the clock's time at each place, and the downloaded CSV.
 - All that the page shows, including that it passes on the right log and idle limit, pools several logs and sorts its tables. Page tests read back the figures against answers worked out by hand. A script checks, from 390 to 1400 pixels, that both tables and a command's rows show every figure and a whole scrollbar.
 
 That a log is never sent or saved is partly checked by the compiler. package.stet bars the page's code from requests, links, connections to other computers or tabs, sharing, cookies, the clipboard and the browser's storage, and only the ranking's panel may download a file. It doesn't cover the style sheets, or what goes in that file.
@@ -121,6 +124,6 @@ That a log is never sent or saved is partly checked by the compiler. package.ste
 
 In site/src, rules/ has the analysis and timeline/ the layout, and neither has vars or views. In rules/, editor.stet, tries.stet and the files that end in _proof are only for the proofs, and never run. steps.stet gives each row its fate and its time, and commands.stet gathers those into the commands that the timeline shows. open_runs.stet applies rule 6, with traffic.stet to say what came and went, lineup.stet to keep the runs in order and lookout.stet to say which have a try standing. state/ has what the page remembers, views/ draws it, and samples/ simulates an architect.
 
-A 10 MB log opens in a few seconds, even if it's all one command. There are two known exceptions. One has thousands of runs open within one half hour that all share a try, which keeps going and coming back between new creations. Each time, all those runs are looked at again, so 3,000 runs and 3,000 returns take about 20 seconds. The other has one command that deletes thousands of objects that were each made by a command of their own, and is undone and redone thousands of times with a new creation after each. With 3,000 of each it takes about 5 seconds. In both, twice as many of each take four times as long.
+A 10 MB log opens in a few seconds, even if it's all one command or has a duration on every row. There are two known exceptions. One has thousands of runs open within one half hour that all share a try, which keeps going and coming back between new creations. Each time, all those runs are looked at again, so 3,000 runs and 3,000 returns take about 20 seconds. The other has one command that deletes thousands of objects that were each made by a command of their own, and is undone and redone thousands of times with a new creation after each. With 3,000 of each it takes about 5 seconds. In both, twice as many of each take four times as long.
 
 It uses Stet's look, data_table, tree_view, code_view, gestures, uploads, icons, dialog, toasts, tooltips and shortcuts. It leaves out extra/zoomable, which magnifies a picture both ways: the timeline zooms only in time and is laid out afresh at each scale, so it uses extra/gestures. A command's rows are in a flat tree_view and not a data_table, since that's one stop for the Tab key, and scrolls to the row that's picked.
