@@ -74,12 +74,12 @@ The last five columns are optional. A batch makes one command of several rows, b
 These are proved for every log and every idle limit.
 
 **Commands (rule 12)**
-- Rows are one command just when rule 12 says so, and all take the time of the last. No log has a command with two tools.
+- Rows are one command just when rule 12 says so, and they all get the last row's time stamp. No command has two tools.
 - Every row is in just one command, and a command has its own rows' time and fates.
 
 **Undo and redo (rules 2 and 13)**
-- Through the whole log, each undo and redo takes the command that a plain editor would, as rules/editor.stet describes one. An undo takes the newest command in force, and a command that's undone when a new one is made never comes back.
-- An action counts as undone exactly when its command isn't in force at the end, and then an undo was the last thing to touch it. A redo straight after an undo puts that command back in force, and leaves the stacks as they were.
+- Each undo and redo takes the command that a plain editor with one undo stack would. An undo takes the newest command in force, and a command that's undone when a new one is made never comes back.
+- An action counts as undone exactly when its command isn't in force at the end, and then an undo was the last thing to touch it. A redo straight after an undo puts that command back, and leaves the same commands to undo and redo as before.
 - A command is undone whole or not at all: if one row is undone, they all are, by the same undo.
 
 **Fates (rules 1 and 7, and that an edit replaces its property)**
@@ -89,36 +89,45 @@ These are proved for every log and every idle limit.
 
 **Time (rules 3, 14, 16 and 17)**
 - A command with no duration is charged the whole gap before it, or nothing if that's over the idle limit, and leaves no time between commands. So a log without durations is timed by its gaps alone.
-- A command with a duration is charged that or its gap, whichever is shorter, or nothing if both are over the limit. No command is ever charged more than the limit, and the first is charged nothing.
+- A command with a duration is charged that or its gap, whichever is shorter, or nothing if both are over the limit.
+- No command is ever charged more than the limit, and the first is charged nothing.
 - What's left of a gap is idle if it's over the limit, and otherwise time between commands.
 - A duration never changes a fate, or which tries make a struggle: two logs that differ only in their durations have the same ones.
 - A command's rows share its charge equally, with the odd milliseconds going to the earliest, and their times add up to exactly that charge.
-- The totals count every millisecond from the first command to the last once. The idle time and the time between commands are just what's left of the gaps, the backtracking is just the undos' and redos' own time, and each fate has its own actions' time. The counts of actions and of idle gaps are exact.
+- Every millisecond from the first command to the last is counted once, in the right total: one of the four fates, undoing and redoing, time between commands, or idle gaps. The counts of actions and of idle gaps are exact.
 
 **The ranking (rule 4)**
-- Each tool that made an action is in it once, and no other is. It has just its own actions' time for each fate, and its uses are its commands.
-- It's in order of time lost and then of name, and the tools' losses add up to the log's.
+- Each tool that made an action is in it once, and no other is. Its time for each fate is that of its own actions, and its uses count its commands.
+- The tools are in order of time lost and then of name, and their losses add up to the log's.
 
 **Struggles (rules 5, 6, 9, 13 and 15)**
-- The struggles are exactly those that rules 5, 6 and 15 give, as rules/tries.stet states them. None is missed or made up, and each try continues the right run.
-- An object that's a try is found to come and go just when it does in the plain editor, a row at a time, including one that was there before the log began or that an edit brings back. A name loses its number and nothing more.
-- No struggle over creations has two tries that both survive. When a try's lead takes effect, no earlier one of another name stands beside it.
+- The struggles are exactly those that rules 5, 6 and 15 give. None is missed or made up, and each try continues the right run.
+- Rule 6 always knows whether a try's object is standing or gone, and when it went. That includes an object that was there before the log began, or that an edit brings back.
+- When names are compared without their numbers, just the number is taken off.
+- No struggle over creations has two tries that both survive, and no try is made while an earlier one of another name is standing. For a try of several rows, both go by its lead alone, so other rows may survive from more than one try.
 - Each try comes within 30 minutes of the one before. No command is in two struggles, or twice in one.
 - A struggle's cost, its kept try and the size of its largest try are those that rules 5 and 15 give.
 
 **The timeline**
-- The commands and their gaps lie end to end on its axis, and each command is at least three seconds wide. Time between commands has its full length there, just before the command. A place on the axis leads to the command that's there or that follows the gap there. The view always lies within the length that it's given for the axis.
-- A command hangs below the trunk only if it was undone, and then one level below the command that it was made on top of.
+- Commands and gaps lie end to end, in order, and each command is at least three seconds wide. Time between commands has its full length, just before the command.
+- Each point along it belongs to the command that's there or, in a gap, to the next one.
+- Zooming and dragging never go past either end of the length that the page gives for the timeline.
+- An undone command hangs one level below the command that it was made on top of. Every other creation, edit and deletion stays on the trunk. Undos and redos can hang below it too, and their level is only tested.
 
-**Where the proofs stop.** They begin at a list of rows in order of time, and end at the figures, before any is rounded or drawn. Working out the fates and times is proved to finish without a panic. The other claims are about calls that return, and there indexes and sums are checked at run time. editor.stet and tries.stet are themselves readings of the rules, so the fates and the struggles are also compared with separate plain models on generated logs, with batches and without, the struggles under many kinds of name.
+**Where the proofs stop.** They begin once a file has been read into rows, and end at the figures, before any is rounded or drawn. Working out each action's fate and time is proved to finish without a crash. The rest is proved to be right whenever it gives an answer, but not to always give one.
+
+The proofs go by the rules as rules/editor.stet and rules/tries.stet restate them, and those could have a slip. So tests also compare the fates and the struggles with separate, simple models, on generated logs with batches and without.
 
 **Only tested**
-- Reading a file: the 10 MB limit, rules 10 and 11, the batch column and the line that's named for a second tool, how a duration is written, and the property of an edit that names none. Generated logs are read back, with zones on any of their rows, and refused with one bad line put anywhere. None loses a line to two stray quotes.
-- The plan and its count of objects, which are compared with a plain editor's after each command.
-- A row's story, the rest of the timeline's layout, including a mark's proportions and the clock's time at each place, and the downloaded CSV.
+- Reading a file: the 10 MB limit, rules 10 and 11, the batch column and the line that's named for a second tool, how a duration is written, and the property of an edit that names none. Generated logs are read back, with zones on any of their rows, and refused with one bad line put anywhere. None loses a line to two stray quotes below its header.
+- Which objects the plan has, and its count of them. Both are compared with a plain editor's after each command, but the picture itself isn't.
+- The rest of the timeline, including that a mark is as wide as its time, its fates' proportions, the times on the ruler, and which command a click picks.
+- What a picked row says happened to it, and the downloaded CSV.
 - All that the page shows, including that it passes on the right log and idle limit, pools several logs and sorts its tables. Page tests read back the figures against answers worked out by hand. A script checks, from 390 to 1400 pixels, that both tables and a command's rows show every figure and a whole scrollbar.
 
-That a log is never sent or saved is partly checked by the compiler. package.stet bars the page's code from requests, links, connections to other computers or tabs, sharing, cookies, the clipboard and the browser's storage, and only the ranking's panel may download a file. It doesn't cover the style sheets, or what goes in that file.
+REVIEWS.md lists the known bugs, which are in reading a file and in drawing the plan.
+
+That a log is never sent or saved is partly checked by the compiler. package.stet bars the page's code from requests, links, connections to other computers or tabs, sharing, cookies and the browser's storage. Only the viewer that shows the help's samples may use the clipboard, and only the ranking's panel may download a file. That doesn't cover the style sheets, or what's copied or downloaded.
 
 ## The code
 
