@@ -63,3 +63,56 @@ None of these is counted as a bug. All but the second are in README.md. Each log
 5. **Should the page warn of an undo that has nothing to take back?** A log of just Wall 1, undo, undo, redo has Wall 1 standing. The redo may have restored older work, and only picking the second undo hints at that (rule 2).
 
 The two slow kinds of log in README.md took 9 s and 5 s, with 3,000 of each thing. Neither looks like an architect's work.
+
+## 2027-01-09, a second review, of commit 7afb238
+
+Three more bugs were found, and none changes a fate, a time or the ranking. This review looked where the first didn't, so it didn't check those rules again. No code has changed since, and the three bugs above are still open.
+
+### What was tried
+
+All of it was on the built page, in Chromium.
+
+- The mouse, keys and touch, sent as a person's would be: each of the primer's marks, the library's brackets, a pinch, a drag that ends on the plan, and keys in the help, the slider and a command's rows.
+- The ruler against the log's own times, in 1,200 views of 150 random logs with zones and durations, folded and not. No time or day's name disagreed with the command under it.
+- Both tables sorted each way by every column, and a list of 890 struggles scrolled from end to end.
+- Many logs at once: 300 of 0.5 MB, 30 of 8 MB, and 15 bad ones among 15 good, each of which got its own message. Also a folder, the page's own download, and a file that's mended and chosen again.
+- 29 files with odd encodings, line ends, quotes and time stamps. Each was read or refused, and none lost a row.
+- Screenshots of the plan in five units, of long names, of dark mode, and of a picked struggle at several widths.
+
+### Bugs, worst first
+
+**1. A picked struggle's name runs under the timeline's controls, and its × works another control.** In a window that's 1024 or 390 pixels wide, open the page, and pick the struggle "Curtain wall 22 to Curtain wall 27". Then press the × after its name, above the timeline.
+
+- *Right:* the name and "Fold idle gaps" can both be read, and the × puts the struggle away, as at 1280 pixels.
+- *Seen:* the two are printed over each other, and the switch's label covers the ×. Pressing it, at 390, unfolds the idle gaps and leaves the struggle picked. The name reaches the switch for all 36 of the sample's struggles at 1024, and for 33 at 390.
+
+Longer names do it in a wide window too. At 1440 pixels, this struggle's × is under the "All" button:
+
+```csv
+time,action,tool,object
+2027-01-04 09:00:30,create,Wall,Basic Wall: Exterior Brick 350mm [41231]
+2027-01-04 09:00:35,undo
+2027-01-04 09:01:00,create,Wall,Basic Wall: Exterior Brick 350mm [41232]
+2027-01-04 09:01:05,undo
+2027-01-04 09:01:30,create,Wall,Basic Wall: Exterior Brick 350mm [41233]
+2027-01-04 09:01:35,undo
+```
+
+**2. Opening many logs takes minutes if the ranking already covers all logs.** A vendor with 200 volunteers has such a pile. Each log here is 400 KB, with 10,000 rows 5 s apart: Wall creates Wall 0, Move edits it three times, and so on to Wall 2499. Each starts a second later than the last, so that none is a copy. Turn on "All 3 logs", and drop all 200 on the page.
+
+- *Right:* about 17 s. That's what it takes to drop them first and turn the switch on afterward, for the same ranking.
+- *Seen:* 2 min 13 s. With 300 mixed logs of that length it was over 7 min, against a minute and a half, on a busier machine. Each log took longer than the one before.
+
+**3. With 1,500 outlines standing, the plan shows no lost work, and its caption says what's false.** Create Chair 0 to Chair 1499, each with an outline. Then create Stair 1, Stair 2 and Stair 3, with outlines, and undo each at once. Leave "Lost work" on.
+
+- *Right:* the three stairs are ghosts, since README.md says that lost work is left as ghosts, and they're the latest things drawn. Or else the caption says that lost work is left out.
+- *Seen:* no stair is drawn, but Chair 0, the oldest of all, is. The caption ends "Only the latest 1,500 are shown." Picking the stairs' struggle draws Stair 3 alone, without the two tries before it. README.md doesn't mention the limit.
+
+### For the owner to decide
+
+None of these is counted as a bug.
+
+1. **Should lost work set the plan's scale?** In a room of 8 by 5, Move sends Desk to x = 50001 by a slip, and it's undone. "The final design" is then a dot, even with "Lost work" off, and the plan can't be zoomed.
+2. **Should a click on a hanging branch pick that branch?** With the whole library showing, a click on each of the 95 red dots picked an undone command 31 times, and a surviving one 38 times. A click goes by its time alone, and a dot stands for several minutes.
+3. **Should a tooltip take a click?** In the primer, at 1440 pixels, rest on Door 2's mark and move to the undo before it. The tooltip covers that mark, and the first click picks nothing. A second one works.
+4. **Should full-width digits be part of a name's number?** 壁１, undo, 壁２, undo, 壁３ has no struggle, though Wall 1, Wall 2 and Wall 3 would be one. Rule 6 says "digits", and only 0 to 9 count.
