@@ -44,6 +44,7 @@ async function send(method, params, sessionId) {
 }
 
 // In the tab that this returns, `run` calls a function in the page, and `resize` sets its width.
+// `click` presses the mouse at a point of the window, and `picture` gives a PNG of it, in base 64.
 export async function openTab() {
   const { targetId } = await send("Target.createTarget", { url: "about:blank" });
   const { sessionId } = await send("Target.attachToTarget", { targetId, flatten: true });
@@ -60,6 +61,12 @@ export async function openTab() {
       const screen = { width, height: 800, deviceScaleFactor: 1, mobile: false };
       return send("Emulation.setDeviceMetricsOverride", screen, sessionId);
     },
+    async click({ x, y }) {
+      for (const type of ["mousePressed", "mouseReleased"]) {
+        await send("Input.dispatchMouseEvent", { type, x, y, button: "left", clickCount: 1 }, sessionId);
+      }
+    },
+    picture: async () => (await send("Page.captureScreenshot", {}, sessionId)).data,
     close: () => send("Target.closeTarget", { targetId }),
   };
 }
