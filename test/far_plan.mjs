@@ -13,6 +13,7 @@ const places = {
   "far to the northeast": { shift: [500_000, 5_400_000], scale: 1 },
   "far to the southwest": { shift: [-500_000, -5_400_000], scale: 1 },
   "far away, in millimeters": { shift: [500_000, 5_400_000], scale: 1000 },
+  "reaching from the origin to as far away": { shift: [0, 0], scale: 1e9 },
 };
 
 const logAt = ({ shift, scale }) => "time,action,tool,object,shape\n" + objects.map(([name, pen, numbers], row) => {

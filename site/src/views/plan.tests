@@ -1,5 +1,5 @@
 import random
-import test_tabs { BrowserTab, css, wait }
+import test_tabs { BoundingBox, BrowserTab, css, wait }
 import ./visits { open_primer }
 
 with test_tabs
@@ -80,6 +80,34 @@ test "a log with no outlines names the wall that an edit brought back" {
 test "an edit with no outline doesn't bring back the outline that was thrown away" {
   expect caption_for(["create,Wall,A,wall 0 0 8 0", "delete,Delete,A", "edit,Paint,A"])
     == ["1 object standing, and 1 thrown away. Only those with outlines are drawn."]
+}
+
+// Opens a log of lines, whose ends are in tenths, and returns where each is on the screen.
+fn places_of(tab: BrowserTab, lines: [List<Int>], east: Int, north: Int) -> List<BoundingBox> {
+  open_rows(tab, List.filled_by(lines.size, i => {
+    ends = List.filled_by(4, j => F64(lines[i][j] + if j % 2 == 0 { east } else { north }) / 10.0)
+    "create,Pen,Line {i},line {ends.map(end => end.to_fixed(1)).join(" ")}"
+  }))
+
+  tab.bounding_boxes(css(".figure"))
+}
+
+test "moving every outline by the same amount doesn't change the plan" {
+  set_time_limit(120s)
+  tab = open_primer()
+  var rng = random.new(3)
+  for digits in 1..=12 {
+    size = Int(10).pow(rng.between(2, 6))
+    lines = List.filled_by(4, _ => List.filled_by(4, _ => rng.below(size)))
+    reach = 9 * Int(10).pow(digits)
+    near = places_of(tab, lines, 0, 0)
+    far = places_of(tab, lines, rng.between(-reach, reach), rng.between(-reach, reach))
+    expect near.size == 4 and far.size == 4
+    for i, box in near {
+      expect box.x.is_near(far[i].x, 0.5) and box.width.is_near(far[i].width, 0.5)
+      expect box.y.is_near(far[i].y, 0.5) and box.height.is_near(far[i].height, 0.5)
+    }
+  }
 }
 
 // A plain editor keeps a whole copy of the model for each undo level, and knows nothing of
