@@ -1,7 +1,7 @@
 // The design as it stood at the selected command. Each object has the color of its final fate, so
 // work that's doomed shows as soon as it's drawn.
 import ../rules/model { Bounds, Figure }
-import ../rules/shape { Stroke }
+import ../rules/shape { Point, Stroke }
 import ../state/player
 import ../state/spotlight
 import ../state/study
@@ -9,6 +9,9 @@ import ../words
 
 // A browser slows down with more than this, so the oldest figures are left out, ghosts first.
 const most_figures = 1500
+
+// Chromium stops picking outlines in a drawing that's a few hundred times as large as this.
+const most_units_across = 1e6
 
 pub view Plan() {
   var shows_ghosts = true
@@ -50,19 +53,19 @@ pub view Plan() {
 }
 
 view Drawing(figures: [Figure], bounds: Bounds) {
-  (width, height) = (bounds.right - bounds.left, bounds.top - bounds.bottom)
+  (width, height) = place(Point { x: bounds.right, y: bounds.bottom }, bounds)
   margin = max(max(width, height) * 0.04, 0.001)
 
   <svg
-    viewBox="{bounds.left - margin} {-bounds.top - margin} {width + 2.0 * margin} {height + 2.0 * margin}"
+    viewBox="{-margin} {-margin} {width + 2.0 * margin} {height + 2.0 * margin}"
     role="img"
     aria-label="Floor plan"
   >
-    for figure in figures { <Outline figure={figure}/> }
+    for figure in figures { <Outline figure={figure} bounds={bounds}/> }
   </svg>
 }
 
-view Outline(figure: Figure) {
+view Outline(figure: Figure, bounds: Bounds) {
   live is_picked = picked(figure)
 
   step = study.all_steps[figure.action]
@@ -75,14 +78,22 @@ view Outline(figure: Figure) {
     on.pointerup={player.select_row(figure.action)}
   >
     for i, stroke in step.row.shape key i {
-      <polyline class="pen-{stroke.pen.name}" points={points(stroke)}/>
+      <polyline class="pen-{stroke.pen.name}" points={points(stroke, bounds)}/>
     }
   </g>
 }
 
-// North is up in a plan, and down in SVG.
-fn points(stroke: Stroke) -> Text {
-  stroke.points.map(point => "{point.x},{0.0 - point.y}").join(" ")
+fn points(stroke: Stroke, bounds: Bounds) -> Text {
+  stroke.points.map(point => place(point, bounds)).map(((x, y)) => "{x},{y}").join(" ")
+}
+
+// A browser loses outlines whose numbers are as large as a survey grid's. So a point is measured
+// from the plan's own northwest corner, and a vast plan is shrunk. North is up in a plan, and down
+// in SVG.
+fn place(point: Point, bounds: Bounds) -> (F64, F64) {
+  across = max(bounds.right - bounds.left, bounds.top - bounds.bottom)
+  unit = max(across / most_units_across, 1.0)
+  ((point.x - bounds.left) / unit, (bounds.top - point.y) / unit)
 }
 
 view Names(figures: [Figure]) {

@@ -15,7 +15,7 @@ test "the final design stands over the ghosts of lost work, which can be hidden"
   expect drawn_as(tab, ":not(.gone)") == ["Slab", "Wall 1", "Stair 3", "Door 2"]
   expect drawn_as(tab, ".gone.fate-undone") == ["Stair 1", "Door 1"]
   expect drawn_as(tab, ".gone.fate-deleted") == ["Stair 2"]
-  expect tab.attribute(css("[data-tip='Slab'] polyline"), "points") == "0,0 8,0 8,-5 0,-5"
+  expect tab.attribute(css("[data-tip='Slab'] polyline"), "points") == "0,5 8,5 8,0 0,0"
   tab.click("Lost work")
   expect drawn_as(tab, ".gone").is_empty()
   expect tab.texts(css(".plan .caption")) == ["4 objects standing, and 3 thrown away."]
@@ -63,8 +63,8 @@ test "objects that were there before the log began are counted" {
 test "a wall that's edited after it has gone is drawn, and counted, as standing" {
   tab = open_primer()
   open_rows(tab, ["create,Wall,A,wall 0 0 8 0", "delete,Delete,A", "edit,Move,A,wall 0 1 8 1"])
-  expect tab.attribute(css(".figure.fate-surviving:not(.gone) polyline"), "points") == "0,-1 8,-1"
-  expect tab.attribute(css(".figure.fate-deleted.gone polyline"), "points") == "0,0 8,0"
+  expect tab.attribute(css(".figure.fate-surviving:not(.gone) polyline"), "points") == "0,0 8,0"
+  expect tab.attribute(css(".figure.fate-deleted.gone polyline"), "points") == "0,1 8,1"
   expect tab.texts(css(".plan .caption")) == ["1 object standing, and 1 thrown away."]
 }
 
