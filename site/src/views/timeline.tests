@@ -1,5 +1,5 @@
 import test_tabs { BrowserTab, css, open_tab, wait }
-import ./visits { box_of, open_primer, press_and_settle }
+import ./visits { box_of, open_log, open_primer, press_and_settle }
 
 with test_tabs
 
@@ -57,4 +57,37 @@ test "unfolding gives the idle gap its true length, and changes no total" {
   expect tab.texts(css(".gap text")) == ["Idle for 2 h"]
   expect tab.bounding_box(css(".gap rect")).width > 0.9 * tab.bounding_box(surface).width
   expect tab.count(css(".command")) == 17 and tab.texts(css(".summary h2 strong")) == ["45%"]
+}
+
+// Picks the struggle or the tool of this name at four widths, and presses its × with the mouse.
+fn expect_clear_of_the_controls(tab: BrowserTab, name: Str) {
+  for width in [390, 768, 1024, 1440] {
+    tab.resize(width, 800)
+    press_and_settle(tab, name)
+    picked = tab.bounding_box("Stop picking out {name}")
+    others = tab.bounding_boxes(css(".timeline > header :is(h2, label, .zoom)"))
+    expect others.size == 3 and not others.any(other => other.overlaps(picked))
+
+    tab.point_at(css(".spotlit button"), picked.width - 16.0, picked.height / 2.0)
+    tab.pointer_down()
+    tab.pointer_up()
+    expect tab.count(css(".spotlit")) == 0 and tab.is_checked("Fold idle gaps")
+  }
+}
+
+test "a picked struggle's name covers no control, and its × puts it away" {
+  set_time_limit(120s)
+  expect_clear_of_the_controls(open_tab("/"), "Curtain wall 22 to Curtain wall 27")
+}
+
+test "a long name of a struggle or a tool covers no control either" {
+  set_time_limit(120s)
+  (wall, tool) = ("Basic Wall: Exterior Brick 350mm", "Wall".repeat(20))
+  tries = List.filled_by(3, i => {
+    "2027-03-01 09:0{i}:00,create,{tool},{wall} [{41231 + i}]\n2027-03-01 09:0{i}:10,undo\n"
+  })
+
+  tab = open_primer()
+  open_log(tab, "walls.csv", tries.join(""))
+  expect_clear_of_the_controls(tab, each("{wall} [41231] to {wall} [41233]", tool))
 }
