@@ -52,7 +52,7 @@ main {
   border-bottom: 1px solid var(--border);
 }
 
-.panel > header h2 { font-size: 1.1rem }
+.panel > header h2 { font-size: 1.1rem; overflow-wrap: anywhere }
 .panel > header label { font-size: 0.8125rem; font-weight: 400 }
 .panel > header p { flex: 1 1 10rem; margin: 0; color: var(--muted-foreground); font-size: 0.8125rem }
 

@@ -20,7 +20,7 @@ pub view Timeline() {
       if spotlight.title is some(title) {
         <div class="spotlit">
           <button class="small" aria-label="Stop picking out {title}" on.click={spotlight.widen()}>
-            {title} <Icon name={icons.x}/>
+            <span>{title}</span> <Icon name={icons.x}/>
           </button>
         </div>
       } else {
