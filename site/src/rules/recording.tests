@@ -317,3 +317,30 @@ test "a bad duration is refused at its line, also on an undo or the first row of
   expect problem_with(with_durations + rows)
     == "3: “{cell}” isn't a duration in seconds, such as 12.5"
 }
+
+// Each row creates one of `objects`, ten seconds after the last, and ends in `rest`.
+fn creations(objects: [Text], separator: Str, rest: Str = "") -> Text {
+  List
+    .filled_by(objects.size, i => {
+      ["{Moment.from_ms(i * 10_000)}", "create", "Wall", "{objects[i]}{rest}\n"].join(separator)
+    })
+    .join("")
+}
+
+const names_with_commas: List<Text> = ["Wall 1", "Wall 2, north", "Wall 3, south"]
+
+test "names with unquoted commas are refused at the first, though the shapes have semicolons" {
+  objects = names_with_commas + List.filled_by(each(0, 22), i => "Wall {i + 4}")
+  rows = creations(objects, ",", rest: ",wall 0 0 1 1; line 1 1 2 2")
+  expect problem_with("time,action,tool,object,shape\n{rows}")
+    == "3: it has more cells than the header"
+  expect problem_with("time,action,object,shape\n{rows.replace(",Wall,", ",")}")
+    == "1: the header has no “tool” column"
+}
+
+test "those names need no quotes between semicolons or tabs" {
+  separator = each(";", "\t")
+  text =
+    "time,action,tool,object\n".replace(",", separator) + creations(names_with_commas, separator)
+  expect read("log", text).log.rows.map(row => row.object) == names_with_commas
+}
