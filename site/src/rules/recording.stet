@@ -2,6 +2,7 @@
 import csv
 import time
 import ./log { Row, Instant, Log, Millis, Verb }
+import ./separators
 import ./shape
 
 // Times are shown on the architect's own clock, which is `utc_offset` minutes ahead of UTC.
@@ -10,9 +11,8 @@ pub data Recording { name: Text, log: Log, utc_offset: time.Offset = 0 }
 // One bad line refuses the whole log, since every undo after it could land on the wrong action.
 pub data Unreadable { line: Int, reason: Text }
 
-const column_names: List<Text> = [
-  "time", "action", "tool", "object", "property", "value", "shape", "batch", "duration",
-]
+const required_names: List<Text> = ["time", "action", "tool", "object"]
+const optional_names: List<Text> = ["property", "value", "shape", "batch", "duration"]
 
 pub fn read(name: Str, text: Str) -> Recording fails Unreadable {
   read_rows(name, text) catch csv.ParseError(error) {
@@ -21,17 +21,17 @@ pub fn read(name: Str, text: Str) -> Recording fails Unreadable {
 }
 
 fn read_rows(name: Str, text: Str) -> Recording {
-  separator = csv.guess_separator(text)
+  separator = separators.find(text, required_names)
   repaired = csv.repair(text, separator)
   var reader = csv.reader(repaired, separator)
-  if not reader.next() { fail Unreadable { line: 1, reason: "the file is empty" } }
-  header = read_header(reader.row, reader.line)
+  if not next_row(edit reader) { fail Unreadable { line: 1, reason: "the file is empty" } }
+  header_line = reader.line
+  header = read_header(reader.row, header_line)
 
   var rows = List<Row>()
   var first_zone: time.Offset? = none
   var latest_zone: time.Offset = 0
-  while reader.next() {
-    if reader.row.all(cell => cell.is_blank()) { continue }
+  while next_row(edit reader) {
     record = Record { header, cells: reader.row, line: reader.line }
     if record.has_several_commands(separator) {
       fail record.problem("a quote runs on into a later command")
@@ -61,24 +61,34 @@ fn read_rows(name: Str, text: Str) -> Recording {
     rows.push(row)
   }
 
-  log = Log.of(rows) else fail Unreadable { line: 1, reason: "no commands follow the header" }
+  log = Log.of(rows)
+    else fail Unreadable { line: header_line, reason: "no commands follow the header" }
   Recording { name, log, utc_offset: first_zone else 0 }
 }
 
-// `columns` says where each of `column_names` is. `size` counts the header's other columns too.
+// Moves to the next row that isn't blank, and returns false if there's none.
+fn next_row(edit reader: csv.Reader) -> Bool {
+  while reader.next() {
+    if not reader.row.all(cell => cell.is_blank()) { return true }
+  }
+
+  false
+}
+
+// `columns` says where each column that's read is. `size` counts the header's other columns too.
 type Header { columns: Map<Text, Size>, size: Size }
 
 fn read_header(cells: [Text], line: Int) -> Header {
   names = cells.map(cell => cell.trim().lower_ascii())
   var columns = Map<Text, Size>()
-  for name in column_names {
+  for name in required_names + optional_names {
     if names.count(other => other == name) > 1 {
       fail Unreadable { line, reason: "the header has “{name}” twice" }
     }
 
     if names.find(name) is some(column) {
       columns[name] = column
-    } else if name is "time" | "action" | "tool" | "object" {
+    } else if required_names.has(name) {
       fail Unreadable { line, reason: "the header has no “{name}” column" }
     }
   }
