@@ -392,3 +392,19 @@ test "a header is found among other separators, and isn't called bad CSV for its
   expect problem_with("\"Zeit\";\"Befehl\"{row}") == "1: the header has no “time” column"
   expect problem_with("time;action;tool;object;x,\"y\"{row}").starts_with("1: it isn't valid CSV")
 }
+
+// Pipe 1 to Pipe 102, of which only the one with this number has a note.
+fn pipes(number: Int, note: Str) -> Text {
+  objects = List.filled_by(102, i => "Pipe {i + 1}{if i + 1 == number { ",{note}" } else { "" }}")
+  creations(objects, ",")
+}
+
+test "a stray quote in the header can't swallow the commands below it" {
+  expect problem_with("time,action,tool,object,\"note\n{pipes(each(100, 1), `6"`)}")
+    == "1: a quote runs on into a later command"
+}
+
+test "a column's name may have several lines" {
+  name = each("note\nby hand", "note\n2027-01-04 09:00:00", "note\n2027-01-04 09:00:00,by,edit")
+  expect read("log", "time,action,tool,object,\"{name}\"\n{pipes(1, "")}").log.rows.size == 102
+}
