@@ -205,25 +205,75 @@ table LineEnd | text: Str {
 // Where a stray quote is. Both numbers wrap round.
 data Spot { row: u8, column: u8 }
 
-test "no line is lost between two stray quotes, wherever they are" (
+test "two stray quotes lose no line, and a refusal names the first, wherever they are" (
   moves: List<Move>,
   separator: Separator,
   line_end: LineEnd,
   turns: u8,
   opening: Spot,
   closing: Spot,
+  after_closing: Bool,
 ) {
   rows = rows_of(moves)
   first = Int(turns) % 6
   var records = table_of(rows).map(record => record[first..] + record[..first])
-  for (spot, before, after) in [(opening, `"`, ""), (closing, "", `"`)] {
-    edit cell = records[1 + Int(spot.row) % rows.size][Int(spot.column) % 6]
-    cell = "{before}{cell}{after}"
-  }
+  (opens_at, closes_at) = (Int(opening.row) % records.size, Int(closing.row) % records.size)
+  edit opened = records[opens_at][Int(opening.column) % 6]
+  opened = "\"{opened}"
+  records[closes_at][Int(closing.column) % 6].add(if after_closing { `" pipe` } else { `"` })
 
   text = records.map(record => record.join(separator.text)).join(line_end.text)
-  recording = read("log", text) catch _ { return }
+  recording = read("log", text) catch problem {
+    expect problem.line == min(opens_at, closes_at) + 1
+    if opens_at != closes_at { expect problem.reason.contains("quote") }
+    if opens_at < closes_at and not after_closing {
+      expect problem.reason == "a quote runs on into a later command"
+    }
+
+    return
+  }
+
   expect recording.log.rows.map(row => row.at) == rows.map(row => row.at)
+}
+
+table Remark | text: Str {
+  plain      | "Kim"
+  with_comma | `"Smith, J"`
+  two_lines  | "\"Kim\nat home\""
+}
+
+test "a stray quote swallows no command, whatever is rightly quoted in the rows that it joins" {
+  remark = each(Remark.plain, Remark.with_comma, Remark.two_lines).text
+  (at, header_row) = ("2027-01-04 09:00:00", "before,time,user,action,after,tool,object\n")
+  rows = each(
+    ",{at},{remark},undo,\"see plan\n,{at},Kim,redo,6\"",
+    "\"see plan,{at},Kim,undo\n6\",{at},{remark},redo",
+  )
+  expect problem_with(header_row + rows) == "2: a quote runs on into a later command"
+}
+
+test "an open quote swallows no command if its name's comma parts the time from the action" {
+  rows = "create,Wall,\"Wall, north,2027-01-04 09:00:00\ncreate,Pipe,Pipe 6\",2027-01-04 09:00:10"
+  expect problem_with("action,tool,object,time\n{rows}")
+    == "2: a quote runs on into a later command"
+}
+
+test "a header isn't said to lack a column that a stray quote has hidden, whatever follows" {
+  column = each(0..4)
+  separator = each(",", ";")
+  var names = copy required_names
+  names[column] = "\"{names[column]}"
+  problem = problem_with("{names.join(separator)}\n{each(`noon 6"`, `6" pipe`, `"x"`, "x")}")
+  expect problem.starts_with("1: ") and problem.contains("quote")
+}
+
+test "a note's lines are counted in a bad line's number, however lines end" (
+  line_end: LineEnd,
+  breaks: u8,
+) {
+  note = "\"{"and so on\n".repeat(breaks)}\""
+  text = "{header}2027-01-04 09:00:00,edit,Text,A,text,{note}\n2027-01-04 09:00:00,create,Wall"
+  expect problem_with(text.replace("\n", line_end.text)) == "{Int(breaks) + 3}: it has no object"
 }
 
 test "a note may have several lines, even with a time or an action's name on one" {
