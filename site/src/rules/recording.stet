@@ -14,28 +14,24 @@ pub data Unreadable { line: Int, reason: Text }
 const required_names: List<Text> = ["time", "action", "tool", "object"]
 const optional_names: List<Text> = ["property", "value", "shape", "batch", "duration"]
 
-pub fn read(name: Str, text: Str) -> Recording fails Unreadable {
-  read_rows(name, text) catch csv.ParseError(error) {
-    fail Unreadable { line: error.line, reason: "it isn't valid CSV ({error.kind.message()})" }
-  }
-}
+const runs_on = "a quote runs on into a later command"
 
-fn read_rows(name: Str, text: Str) -> Recording {
+pub fn read(name: Str, text: Str) -> Recording fails Unreadable {
   separator = separators.find(text, required_names)
-  repaired = csv.repair(text, separator)
+
+  // An old Mac ends its lines in CR, and `repair` would leave a note's lines uncounted.
+  repaired = if text.has('\n') { csv.repair(text, separator) } else { text.replace("\r", "\n") }
   var reader = csv.reader(repaired, separator)
   if not next_row(edit reader) { fail Unreadable { line: 1, reason: "the file is empty" } }
   header_line = reader.line
-  header = read_header(reader.row, header_line)
+  header = read_header(reader.row, header_line, separator)
 
   var rows = List<Row>()
   var first_zone: time.Offset? = none
   var latest_zone: time.Offset = 0
   while next_row(edit reader) {
     record = Record { header, cells: reader.row, line: reader.line }
-    if record.has_several_commands(separator) {
-      fail record.problem("a quote runs on into a later command")
-    }
+    if record.has_several_commands(separator) { fail record.problem(runs_on) }
 
     // A time with no zone takes the nearest above it or, if there's none, the first below.
     (written, zone) = record.time()
@@ -68,18 +64,25 @@ fn read_rows(name: Str, text: Str) -> Recording {
 
 // Moves to the next row that isn't blank, and returns false if there's none.
 fn next_row(edit reader: csv.Reader) -> Bool {
-  while reader.next() {
-    if not reader.row.all(cell => cell.is_blank()) { return true }
+  loop {
+    has_row = reader.next() catch error { fail invalid_csv(reader.line, error) }
+    if not has_row or not reader.row.all(cell => cell.is_blank()) { return has_row }
   }
+}
 
-  false
+// A quote that's left open may only show as an error on a later line, which is a good one.
+fn invalid_csv(row_line: Int, error: csv.ParseError) -> Unreadable {
+  lead = if error.line == row_line { "" } else { "a quote runs on into line {error.line}, where " }
+  Unreadable { line: row_line, reason: "{lead}it isn't valid CSV ({error.kind.message()})" }
 }
 
 // `columns` says where each column that's read is. `size` counts the header's other columns too.
 type Header { columns: Map<Text, Size>, size: Size }
 
-fn read_header(cells: [Text], line: Int) -> Header {
+fn read_header(cells: [Text], line: Int, separator: csv.Separator) -> Header {
   names = cells.map(cell => cell.trim().lower_ascii())
+  if hides_a_command(names, cells, separator) { fail Unreadable { line, reason: runs_on } }
+
   var columns = Map<Text, Size>()
   for name in required_names + optional_names {
     if names.count(other => other == name) > 1 {
@@ -89,11 +92,27 @@ fn read_header(cells: [Text], line: Int) -> Header {
     if names.find(name) is some(column) {
       columns[name] = column
     } else if required_names.has(name) {
+      for cell in cells.filter(has_line_break) {
+        if separators.names_in(cell, separator, [name]).is_empty() { continue }
+        fail Unreadable { line, reason: "a quote runs on past “{name}” into the next line" }
+      }
+
       fail Unreadable { line, reason: "the header has no “{name}” column" }
     }
   }
 
   Header { columns, size: cells.size }
+}
+
+// A column's name may have several lines, but a header has no command of its own.
+fn hides_a_command(names: [Text], cells: [Text], separator: csv.Separator) -> Bool {
+  if not cells.any(has_line_break) { return false }
+  distance = match (names.find("time"), names.find("action")) {
+    (some(at), some(action)) => some(Int(action) - at)
+    else => none
+  }
+
+  unquoted(cells, separator).lines()[1..].any(line => is_command(line, separator, distance))
 }
 
 type Record { header: read Header, cells: [Text], line: Int }
@@ -114,23 +133,48 @@ fn Record.required(self, name: Str) -> Str {
 // A quoted cell may have several lines, as a note does. But so does all that lies between a quote
 // that's left open and a later inch mark, and then more than one line has a time and an action.
 fn Record.has_several_commands(self, separator: csv.Separator) -> Bool {
-  if not @cells.any(cell => cell.has('\n') or cell.has('\r')) { return false }
-  lines = @cells.join("{Char(separator)}").replace("\r", "\n").lines()
-  lines.count(line => @is_command(line.split(separator).list())) > 1
+  if not @cells.any(has_line_break) { return false }
+  (at, action) = (@header.columns["time"], @header.columns["action"])
+  if count_commands(@cells, separator, action - at) > 1 { return true }
+
+  // A note between the row's own time and action would keep its own command from being counted.
+  var closed_up: List<Text> = copy @cells
+  for i in min(at, action) + 1..min(max(at, action), @cells.size) { closed_up[i] = "" }
+  count_commands(closed_up, separator, action - at) > 1
 }
 
-// Looks for a time and an action that are as far apart as the header has them. Both may have been
-// pushed along, by a separator in the cell with the stray quote.
-fn Record.is_command(self, cells: [Str]) -> Bool {
-  distance = @header.columns["action"] - @header.columns["time"]
-  for i, cell in cells {
-    action = cells.get(i + distance) else continue
-    if verb_named(action.trim().lower_ascii()) is none { continue }
-    if parse_time(cell.trim()) is not none { return true }
+fn count_commands(cells: [Text], separator: csv.Separator, distance: Int) -> Int {
+  unquoted(cells, separator).lines().count(line => is_command(line, separator, distance))
+}
+
+fn has_line_break(cell: Str) -> Bool { cell.has('\n') or cell.has('\r') }
+
+// Returns a row as it would be written with no quotes.
+fn unquoted(cells: [Text], separator: csv.Separator) -> Text {
+  cells.join("{Char(separator)}").replace("\r", "\n")
+}
+
+// Looks for a time, and an action that's `distance` columns after it. A separator inside a cell may
+// have pushed both along or, if there's a column between them, apart. `distance` is none if the
+// header's own quote has hidden their columns.
+fn is_command(line: Str, separator: csv.Separator, distance: Int?) -> Bool {
+  var cells = line.split(separator).list()
+  apart = distance else return cells.any(is_action) and cells.any(is_time)
+  if apart < 0 { cells.reverse() }
+  if apart.abs() > 1 {
+    action = cells.find_last_where(is_action) else return false
+    return action >= apart.abs() and cells[..action - apart.abs() + 1].any(is_time)
+  }
+
+  for i in 1..cells.size {
+    if is_action(cells[i]) and is_time(cells[i - 1]) { return true }
   }
 
   false
 }
+
+fn is_action(cell: Str) -> Bool { verb_named(cell.trim().lower_ascii()) is not none }
+fn is_time(cell: Str) -> Bool { parse_time(cell.trim()) is not none }
 
 fn Record.time(self) -> (Instant, time.Offset?) {
   written = @required("time")

@@ -176,7 +176,8 @@ test "a quote that's left open can't swallow the undo on the next line" {
     2027-01-04 09:00:05,undo
     2027-01-04 09:00:10,create,Wall,"Wall, south"
     """
-  expect problem_with(header + records).starts_with("4: it isn't valid CSV")
+  expect problem_with(header + records)
+    .starts_with("2: a quote runs on into line 4, where it isn't valid CSV")
 }
 
 test "an inch mark on a later line doesn't close a quote that was left open" {
@@ -224,7 +225,10 @@ test "two stray quotes lose no line, and a refusal names the first, wherever the
 
   text = records.map(record => record.join(separator.text)).join(line_end.text)
   recording = read("log", text) catch problem {
-    expect problem.line == min(opens_at, closes_at) + 1
+    // Two quotes in the header may make one good name of several, and then the first row is too
+    // long.
+    is_joined_name = (opens_at, closes_at) == (0, 0) and problem.line == 2
+    expect problem.line == min(opens_at, closes_at) + 1 or is_joined_name
     if opens_at != closes_at { expect problem.reason.contains("quote") }
     if opens_at < closes_at and not after_closing {
       expect problem.reason == "a quote runs on into a later command"

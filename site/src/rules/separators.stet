@@ -29,7 +29,7 @@ fn through_header(text: Str) -> Str {
 
 // Returns those of `names` that stand between separators or line breaks. It ignores quotes, since
 // one of them may be stray.
-fn names_in(text: Str, separator: csv.Separator, names: [Text]) -> Set<Text> {
+pub fn names_in(text: Str, separator: csv.Separator, names: [Text]) -> Set<Text> {
   var found = Set<Text>()
   for line in text.replace("\"", "").replace("\r", "\n").lower_ascii().lines() {
     for cell in line.split(separator) {
