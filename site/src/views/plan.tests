@@ -82,6 +82,76 @@ test "an edit with no outline doesn't bring back the outline that was thrown awa
     == ["1 object standing, and 1 thrown away. Only those with outlines are drawn."]
 }
 
+// Chairs that all stand, and then stairs that are each undone at once.
+fn open_chairs_and_stairs(chairs: Size, stairs: Size, shape: Str) -> BrowserTab {
+  tab = open_primer()
+  rows = List.filled_by(chairs, i => "create,Chair,Chair {i},{shape}")
+    + List.filled_by(stairs * 2, i => if i % 2 == 0 {
+      "create,Stair,Stair {i / 2 + 1},{shape}"
+    } else {
+      "undo"
+    })
+
+  open_rows(tab, rows)
+  tab
+}
+
+// A log has outlines or it has none, and the plan has the same objects either way.
+const shapes_or_none: List<Text> = ["line 0 0 1 1", ""]
+
+// Expects `count` figures of this kind, which run from the one that's numbered `first`.
+fn expect_figures(tab: BrowserTab, kind: Str, family: Str, first: Int, count: Int) {
+  expect tab.count(css(".figure{kind}")) == count
+  for name in ["{family} {first}", "{family} {first + count - 1}"] {
+    expect tab.count(css(".figure{kind}[data-tip='{name}']"))
+        + tab.count(css(".figure{kind}", text: name))
+      == 1
+  }
+}
+
+fn caption(tab: BrowserTab) -> Text { tab.texts(css(".plan .caption"))[0] }
+
+test "lost work is shown beside 1,500 objects that stand" {
+  set_time_limit(120s)
+  tab = open_chairs_and_stairs(1500, 3, shapes_or_none[each(0, 1)])
+  expect_figures(tab, ":not(.gone)", "Chair", 0, 1500)
+  expect_figures(tab, ".gone", "Stair", 1, 3)
+  expect caption(tab) == "1,500 objects standing, and 3 thrown away."
+  tab.click(css(".struggles .row-link"))
+  expect_figures(tab, ".picked", "Stair", 1, 3)
+}
+
+test "only the latest 1,500 standing are shown, and the caption says so" {
+  set_time_limit(120s)
+  tab = open_chairs_and_stairs(1600, 3, shapes_or_none[each(0, 1)])
+  expect_figures(tab, ":not(.gone)", "Chair", 100, 1500)
+  expect_figures(tab, ".gone", "Stair", 1, 3)
+  expect caption(tab)
+    == "1,600 objects standing, and 3 thrown away. Only the latest 1,500 standing are shown."
+}
+
+test "only the latest 1,500 ghosts are shown, and with none showing no limit is spoken of" {
+  set_time_limit(120s)
+  tab = open_chairs_and_stairs(10, 1600, shapes_or_none[each(0, 1)])
+  expect_figures(tab, ":not(.gone)", "Chair", 0, 10)
+  expect_figures(tab, ".gone", "Stair", 101, 1500)
+  expect caption(tab)
+    == "10 objects standing, and 1,600 thrown away. Only the latest 1,500 of the lost are shown."
+  tab.click("Lost work")
+  expect_figures(tab, "", "Chair", 0, 10)
+  expect caption(tab) == "10 objects standing, and 1,600 thrown away."
+}
+
+test "the caption says so if both kinds are cut short" {
+  set_time_limit(120s)
+  tab = open_chairs_and_stairs(1501, 1501, shapes_or_none[0])
+  expect_figures(tab, ":not(.gone)", "Chair", 1, 1500)
+  expect_figures(tab, ".gone", "Stair", 2, 1500)
+  expect caption(tab).ends_with(
+    "away. Only the latest 1,500 standing are shown. Only the latest 1,500 of the lost are shown."
+  )
+}
+
 // Opens a log of lines, whose ends are in tenths, and returns where each is on the screen.
 fn places_of(tab: BrowserTab, lines: [List<Int>], east: Int, north: Int) -> List<BoundingBox> {
   open_rows(tab, List.filled_by(lines.size, i => {
