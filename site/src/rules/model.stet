@@ -30,6 +30,9 @@ pub fn figures(steps: [Step], traffic: [Passage?], by_shape: Bool) -> List<Figur
   found.sorted_by(figure => not figure.is_ghost)
 }
 
+// Leaves out the oldest of `all`, ghosts first.
+pub fn latest(all: [Figure], most: Size) -> List<Figure> { all[max(all.size - most, 0)..] }
+
 fn gives_form(row: Row, passage: Passage?, by_shape: Bool) -> Bool {
   if not by_shape { return makes_object(row, passage) }
   row.verb != :delete and not row.shape.is_empty()

@@ -91,6 +91,18 @@ test "at each command, the plan has what an editor would show, over the ghosts o
   }
 }
 
+test "a figure is left out just if the limit's worth of its own kind come later in the log" (
+  moves: List<Move>,
+  by_shape: Bool,
+) {
+  most = each(0..4)
+  steps = steps_of(batched(moves).map(row => outlined(row, "line 0 0 1 1")))
+  all = figures(steps, passages(steps), by_shape)
+  expect latest(all, most) == all.filter(figure => {
+    all.count(other => other.is_ghost == figure.is_ghost and other.action > figure.action) < most
+  })
+}
+
 test "the final design has each creation that survived, and no other" (moves: List<Move>) {
   all = steps_of(each(rows_of(moves), batched(moves)))
   found =

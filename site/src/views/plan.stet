@@ -21,7 +21,7 @@ pub view Plan() {
   live figures = model.figures(study.all_steps[..@steps_so_far], @passages, @bounds is not none)
   live census = model.census(study.all_steps[..@steps_so_far], @passages)
   live wanted = @figures.filter(figure => @shows_ghosts or not figure.is_ghost)
-  live drawn: List<Figure> = @wanted[max(@wanted.size - most_figures, 0)..]
+  live drawn = model.latest(@wanted, most_figures)
 
   <section class="panel plan" aria-label="Plan">
     <header>
