@@ -30,8 +30,12 @@ pub fn figures(steps: [Step], traffic: [Passage?], by_shape: Bool) -> List<Figur
   found.sorted_by(figure => not figure.is_ghost)
 }
 
-// Leaves out the oldest of `all`, ghosts first.
-pub fn latest(all: [Figure], most: Size) -> List<Figure> { all[max(all.size - most, 0)..] }
+// Keeps the latest `most` ghosts, and as many that stand. `all` is in the order that `figures`
+// gives.
+pub fn latest(all: [Figure], most: Size) -> List<Figure> {
+  ghosts = all.count(figure => figure.is_ghost)
+  all[max(ghosts - most, 0)..ghosts] + all[max(all.size - most, ghosts)..]
+}
 
 fn gives_form(row: Row, passage: Passage?, by_shape: Bool) -> Bool {
   if not by_shape { return makes_object(row, passage) }

@@ -7,8 +7,9 @@ import ../state/spotlight
 import ../state/study
 import ../words
 
-// A browser slows down with more than this, so the oldest figures are left out, ghosts first.
-const most_figures = 1500
+// A browser slows down with many more figures, so the plan has this many ghosts at most, and as
+// many that stand.
+const most_of_a_kind = 1500
 
 // Chromium stops picking outlines in a drawing that's a few hundred times as large as this.
 const most_units_across = 1e6
@@ -21,7 +22,9 @@ pub view Plan() {
   live figures = model.figures(study.all_steps[..@steps_so_far], @passages, @bounds is not none)
   live census = model.census(study.all_steps[..@steps_so_far], @passages)
   live wanted = @figures.filter(figure => @shows_ghosts or not figure.is_ghost)
-  live drawn = model.latest(@wanted, most_figures)
+  live ghosts = @wanted.count(figure => figure.is_ghost)
+  live standing = @wanted.size - @ghosts
+  live drawn = model.latest(@wanted, most_of_a_kind)
 
   <section class="panel plan" aria-label="Plan">
     <header>
@@ -44,10 +47,15 @@ pub view Plan() {
     <p class="caption">
       "{@census.standing.with_noun("object", "objects")} standing, "
       "and {@census.thrown_away.with_commas()} thrown away."
-      if @bounds is not none and @figures.count(figure => not figure.is_ghost) < @census.standing {
+      if @bounds is not none and @standing < @census.standing {
         " Only those with outlines are drawn."
       }
-      if @drawn.size < @wanted.size { " Only the latest {most_figures.with_commas()} are shown." }
+      if @standing > most_of_a_kind {
+        " Only the latest {most_of_a_kind.with_commas()} standing are shown."
+      }
+      if @ghosts > most_of_a_kind {
+        " Only the latest {most_of_a_kind.with_commas()} of the lost are shown."
+      }
     </p>
   </section>
 }
