@@ -5,13 +5,9 @@ A web page that replays an architect's command log, and colors each action by wh
 It's written in Stet, whose pages are experimental, and has only been tried in Chromium. It has no server. Logs are read in the browser, and are never sent or saved.
 
     stet run --watch    # serves it at http://127.0.0.1:8080 (needs Node 22.15 or later)
-    stet test           # runs the tests (needs Chromium), and with --scripts some 10 MB logs and many widths too
+    stet test           # runs the tests (needs Chromium), and with --scripts 10 MB logs, many widths and pictures too
     stet prove          # proves the claims
     stet release        # writes the site to site/dist
-
-## An open question
-
-**Should a duration that's over the idle limit be charged?** The ticket says that a command with a duration takes that long, and SPEC.md that long idle gaps are never charged to a tool. A tool that's picked up before lunch and used after it has the whole lunch in its duration, and the log can't tell that from slow work. So it's charged nothing, by rule 17, unless the limit is raised.
 
 ## Using it
 
@@ -20,8 +16,9 @@ The page opens on a made-up week of work on a library. "Garden studio, a primer"
 - **The timeline** zooms from the whole log to single commands, by its buttons, the wheel or a pinch. Struggles are bracketed above it, two at a time at most, and abandoned branches hang below it. A time label is left out if it can't be whole and clear. Time between commands is left empty, and is never folded. Pick a command to follow its fate.
 - **A command of several rows** is one mark, which looks like a pile and has its rows' fates in proportion. Picking it counts those fates and lists the rows, except while a replay runs. Pick a row from the list, or by its outline in the plan, to follow it to its fate. In the list, the arrows, Home, End or typing a name move, and Enter picks. A fate's count goes to each row that met it in turn.
 - **Replay** rebuilds the plan a command at a time, and leaves lost work as ghosts. Its caption counts objects, with outlines or without. Each creation makes one, as does an edit that brings one back, and one that was there already counts from when the log first names it.
-- **Pick a tool or a struggle** to find it on the timeline. The ranking can cover all the open logs, and can be downloaded.
-- **Open logs,** or drop them on the page. Each is a CSV file of up to 10 MB, with its oldest command first.
+- **The plan** is the same wherever the model is placed, even on a survey grid. It has the latest 1,500 standing outlines and, with "Lost work" on, the latest 1,500 ghosts as well. The latest are those whose rows come last in the log, and the caption says which kind was cut short. The same goes for the names in a log with no outlines.
+- **Pick a tool or a struggle** to find it on the timeline. Its name is shown above, shortened if it doesn't fit, and its × puts it away. The ranking can cover all the open logs, and can be downloaded.
+- **Open logs,** or drop them on the page. Each is a CSV file of up to 10 MB, with its oldest command first. Its header is the first row that isn't blank, and that alone says whether cells are separated by commas, semicolons, tabs or bars.
 
 ```csv
 time,action,tool,object,property,value,shape,batch,duration
@@ -35,6 +32,14 @@ time,action,tool,object,property,value,shape,batch,duration
 ```
 
 The last five columns are optional. A batch makes one command of several rows, by rules 12 to 15. A duration is the seconds from picking up the tool to the row's time, by rules 16 and 17. A shape is strokes between semicolons, and each is `wall`, `glass`, `line`, `dashed` or `area`, followed by the x and y of its points.
+
+### Limits
+
+- A log that's opened beside a longer copy of itself is pooled twice.
+- The plan's scale takes in lost outlines too, so one far-off slip can shrink the design to a dot.
+- A click on the timeline goes by its time alone, so a click on a hanging branch may pick a command on the trunk.
+- Only 0 to 9 are digits in a name.
+- Hundreds of logs open much faster if the ranking is switched to all logs afterward.
 
 ## The rules
 
@@ -56,7 +61,7 @@ The last five columns are optional. A batch makes one command of several rows, b
 7. **A deletion that stays in force counts as surviving,** even if its name is used again.
 8. **Every edit replaces its property,** so ten small moves are nine overwritten actions. An edit that names no property is taken to change one named after its tool.
 9. **An object that's edited without being created** is taken to have been there already. **An edit of an object that's gone,** by a deletion or an undo, brings it back, since the log has missed its return. Undoing that edit takes it away again, and redoing it brings it back. The plan, its caption and rule 6 follow this, but the edit is never a try in a run of creations, and the work that went with the object stays lost. That includes its outline, so it's only drawn again once an edit gives it one. In a log with no outlines, the plan names it.
-10. **A log with a bad or out-of-order line is refused whole,** since any undo after it could land on the wrong action. A quoted cell may have several lines, but a row is bad if more than one of its lines has a command's time and action, since a stray quote has then joined two commands.
+10. **A log with a bad or out-of-order line is refused whole,** since any undo after it could land on the wrong action. The first bad row is named, by the line that it begins on. A quoted cell may have several lines, but a row is bad if they have the time and the action of more than one command, since a stray quote has then joined two. The header is bad if it has any below its first line. A time and an action count if they're on one line, in the header's order: side by side if their columns are, and otherwise at least as far apart.
 11. **A time with no zone takes the zone of the nearest row above it that gives one** or, if there's none, of the first row below that does. A log with no zones is read as UTC. Times are shown in the first row's zone.
 12. **Neighboring creations, edits and deletions with the same batch are one command,** if it isn't blank. Any other row is a command by itself. An undo's or a redo's batch is ignored, and a batch that comes up again later is a new command. A command may mix kinds of action, and may name an object twice. Its rows must all name one tool, or the log is refused at the first that doesn't. Its time is its last row's, though its rows must be in order of time too.
 13. **An undo or a redo takes a whole command.** Rows take effect in order, and are taken back in reverse order. Each is still an action with its own fate, so nine columns of an array can survive while three are deleted.
@@ -119,13 +124,12 @@ These are proved for every log and every idle limit.
 The proofs go by the rules as rules/editor.stet and rules/tries.stet restate them, and those could have a slip. So tests also compare the fates and the struggles with separate, simple models, on generated logs with batches and without.
 
 **Only tested**
-- Reading a file: the 10 MB limit, rules 10 and 11, the batch column and the line that's named for a second tool, how a duration is written, and the property of an edit that names none. Generated logs are read back, with zones on any of their rows, and refused with one bad line put anywhere. None loses a line to two stray quotes below its header.
-- Which objects the plan has, and its count of them. Both are compared with a plain editor's after each command, but the picture itself isn't.
+- Reading a file: the 10 MB limit, rules 10 and 11, the batch column and the line that's named for a second tool, how a duration is written, and the property of an edit that names none. Generated logs are read back, with zones on any of their rows, and refused with one bad line put anywhere. None loses a line to two stray quotes, in its header or below, and none is told that its header lacks a column that it has, whatever separators its rows hold.
+- Which objects the plan has, and its count of them. Both are compared with a plain editor's after each command, and the limit on each kind is tried on generated logs.
+- That moving every outline doesn't change the plan. Random plans are moved by up to 900 billion and measured on the screen, and a script compares pictures of one plan in five places, and clicks it.
 - The rest of the timeline, including that a mark is as wide as its time, its fates' proportions, the times on the ruler, and which command a click picks.
 - What a picked row says happened to it, and the downloaded CSV.
-- All that the page shows, including that it passes on the right log and idle limit, pools several logs and sorts its tables. Page tests read back the figures against answers worked out by hand. A script checks, from 390 to 1400 pixels, that both tables and a command's rows show every figure and a whole scrollbar.
-
-REVIEWS.md lists the known bugs, which are in reading a file and in drawing the plan.
+- All that the page shows, including that it passes on the right log and idle limit, pools several logs and sorts its tables. Page tests read back the figures against answers worked out by hand. A script checks, from 390 to 1400 pixels, that both tables and a command's rows show every figure and a whole scrollbar. Another checks, from 390 to 1700, that a picked name covers nothing in a panel's header, and that its × can be pressed.
 
 That a log is never sent or saved is partly checked by the compiler. package.stet bars the page's code from requests, links, connections to other computers or tabs, sharing, cookies and the browser's storage. Only the viewer that shows the help's samples may use the clipboard, and only the ranking's panel may download a file. That doesn't cover the style sheets, or what's copied or downloaded.
 

@@ -1,5 +1,7 @@
 # Reviews
 
+The owner has answered both reviews below. Five of their bugs are fixed. The sixth, that many logs open slowly, is among README.md's limits, and on all nine questions the page stays as it is.
+
 ## 2027-01-09, of commit e7becec
 
 Three bugs were found. The fates, times, ranking and struggles were right for every well-formed log that was tried.
