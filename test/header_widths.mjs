@@ -24,12 +24,13 @@ async function show([log, count]) {
   while (links() !== count) await pause();
 }
 
-function pick(number) {
+async function pick(number) {
   document.querySelectorAll(".row-link")[number].click();
+  await new Promise(requestAnimationFrame);
 }
 
-async function findFaults() {
-  await new Promise(requestAnimationFrame);
+async function findFaults(width) {
+  while (innerWidth !== width) await new Promise(requestAnimationFrame);
   document.querySelector(".timeline").scrollIntoView({ behavior: "instant" });
   const boxOf = element => element.getBoundingClientRect();
   const overlap = (a, b) => a.left < b.right && b.left < a.right && a.top < b.bottom && b.top < a.bottom;
@@ -65,7 +66,7 @@ try {
     await tab.run(pick, number);
     for (const width of widths) {
       await tab.resize(width);
-      const faults = await tab.run(findFaults);
+      const faults = await tab.run(findFaults, width);
       if (faults.length === 0) continue;
       console.log(`pick ${number} at ${width}: ${faults.join(", ")}`);
       process.exitCode = 1;
