@@ -31,7 +31,7 @@ time,action,tool,object,property,value,shape,batch,duration
 2027-01-04 09:02:30,create,Array,Column 2,,,,a
 ```
 
-The last five columns are optional. A batch makes one command of several rows, by rules 12 to 15. A duration is the seconds from picking up the tool to the row's time, by rules 16 and 17. A shape is strokes between semicolons, and each is `wall`, `glass`, `line`, `dashed` or `area`, followed by the x and y of its points.
+The last five columns are optional. A batch makes one command of several rows, by rule 12. A duration is the seconds from picking up the tool to the row's time, by rule 3. A shape is strokes between semicolons, and each is `wall`, `glass`, `line`, `dashed` or `area`, followed by the x and y of its points.
 
 ### Limits
 
@@ -45,9 +45,16 @@ The last five columns are optional. A batch makes one command of several rows, b
 
 1. **Each creation, edit and deletion has exactly one fate.** It's *undone* if an undo was the last thing to touch it. Otherwise the first later action that's still in force and wipes it out decides. It's *deleted* if that deleted its object, and *overwritten* if that edited the same property or created the object afresh. If there's none, it's *surviving*.
 2. **An action that's undone and redone is judged by what happened afterward.** There's one undo stack, and a new action abandons whatever could have been redone. An undo with nothing in the log to take back does nothing. So a recording that begins with work still there to undo may be misjudged: after Wall 1, undo, undo, redo, Wall 1 survives, though that redo may have restored something older.
-3. **Long idle gaps are never charged to a tool.** A command takes the time since the one before, or its duration by rule 16. If that's over the idle limit, which starts at 5 minutes, none of it is charged. Nor is the time that undos and redos take.
+3. **A tool is charged its commands' own time, and never a long idle gap.**
+   1. A command takes the time since the one before. If it has a duration, it takes that long instead, but never more than the time since the one before. A batch's duration is its last row's, even if that's blank. The first command isn't timed.
+   2. A command that takes longer than the idle limit, which starts at 5 minutes, is charged nothing, and the whole gap since the command before is idle.
+   3. What a duration leaves over is time between commands, and belongs to no tool. The summary gives it, and the timeline leaves it empty before the command's mark. If it's itself over the idle limit, it's an idle gap instead. So a wall that takes 10 seconds after lunch is charged 10 seconds, and the lunch is still folded.
+   4. A command's rows share its time equally, to the millisecond, and the earliest take the odd ones. The idle limit applies to the whole command's time, and not to each row's part of it.
+   5. Undos and redos are timed in the same way, but no tool is charged for them.
+
+   A duration never changes a fate, or which tries make a struggle. It's written as digits, perhaps with a point and more digits, and anything finer than a millisecond is dropped. On any row, one that's neither that nor blank makes the line bad.
 4. **Tools are ranked by the time spent on their actions that didn't survive.** Those that tie are in order of name, by character code, so "Zone" comes before "align" and "Pen 10" before "Pen 2".
-5. **A struggle is a run of three or more attempts at one result,** each within 30 minutes of the last. They're edits of one property of one object, or creations that rule 6 joins. Every such run is listed, and no action is in two. Its cost is the time of its tries that didn't survive, and the try that it kept is the latest one that did.
+5. **A struggle is a run of three or more attempts at one result,** each within 30 minutes of the last. They're edits of one property of one object, or creations that rule 6 joins. Every such run is listed, and no action is in two. Its cost is the time of every lost row of its tries, and the try that it kept is the latest one that survived.
 6. **Which object replaces which is a guess,** since a log can't say for certain. A creation first passes over every run that has a try standing at that moment, unless that try has the creation's own name. It looks at the latest attempt of each other run of creations, if that was made no more than 30 minutes before.
    1. If one has the same name, the creation continues that run.
    2. Otherwise it looks at those with the same name apart from its number that are gone from the model at that moment, by an undo or a deletion. It continues the run of the one that went most recently, even if a later undo brings that one back.
@@ -65,14 +72,10 @@ The last five columns are optional. A batch makes one command of several rows, b
 11. **A time with no zone takes the zone of the nearest row above it that gives one** or, if there's none, of the first row below that does. A log with no zones is read as UTC. Times are shown in the first row's zone.
 12. **Neighboring creations, edits and deletions with the same batch are one command,** if it isn't blank. Any other row is a command by itself. An undo's or a redo's batch is ignored, and a batch that comes up again later is a new command. A command may mix kinds of action, and may name an object twice. Its rows must all name one tool, or the log is refused at the first that doesn't. Its time is its last row's, though its rows must be in order of time too.
 13. **An undo or a redo takes a whole command.** Rows take effect in order, and are taken back in reverse order. Each is still an action with its own fate, so nine columns of an array can survive while three are deleted.
-14. **A command's rows share its time equally,** to the millisecond, and the earliest take the odd ones. The idle limit applies to the whole command's time, and not to each row's part of it. The ranking's Uses counts commands, while the summary counts actions and the plan's caption objects.
-15. **A command is one try at most.** Its lead is its first row that's a creation or an edit. Rules 5 and 6 see the try as that row alone, at the command's time: it's named by its lead, and kept if its lead survives. The other rows are never tries, though they still make objects come and go. So the lead sees what the rows above it have deleted, and not what those below it will. A struggle's cost is the time of every lost row of its tries, and the list says how many actions its largest try had, if that's more than one.
+14. **Each figure counts one kind of thing.** The ranking's Uses counts commands, the summary counts actions, and the plan's caption counts objects.
+15. **A command is one try at most.** Its lead is its first row that's a creation or an edit. Rules 5 and 6 see the try as that row alone, at the command's time: it's named by its lead, and kept if its lead survives. The other rows are never tries, though they still make objects come and go. So the lead sees what the rows above it have deleted, and not what those below it will. The list of struggles says how many actions the largest try had, if that's more than one.
 
     This has a limit: tries at a selection that's logged in a different order each time can be missed.
-16. **A command with a duration takes that long,** even an undo or a redo, but never more than the time since the command before. The first command still isn't timed. A batch's duration is its last row's, even if that's blank. A duration never changes a fate, or which tries make a struggle.
-
-    It's written as digits, perhaps with a point and more digits, and anything finer than a millisecond is dropped. On any row, one that's neither that nor blank makes the line bad.
-17. **What's left over is time between commands, and belongs to no tool.** The summary gives it, and the timeline leaves it empty before the command's mark. If what's left over is itself over the idle limit, it's an idle gap instead, so a wall that takes 10 seconds after lunch is charged 10 seconds, and the lunch is still folded. If the command itself takes longer than the limit, it's charged nothing, and the whole gap since the command before is idle.
 
 ## What's proved, and what's only tested
 
@@ -92,7 +95,7 @@ These are proved for every log and every idle limit.
 - No creation or edit survives a later deletion of its object that stays in force, and that deletion always survives. Two creations of one object never both survive, and nor do two edits of one of its properties.
 - Every creation or edit that survives is of an object that stands at the end.
 
-**Time (rules 3, 14, 16 and 17)**
+**Time (rule 3)**
 - A command with no duration is charged the whole gap before it, or nothing if that's over the idle limit, and leaves no time between commands. So a log without durations is timed by its gaps alone.
 - A command with a duration is charged that or its gap, whichever is shorter, or nothing if both are over the limit.
 - No command is ever charged more than the limit, and the first is charged nothing.

@@ -69,7 +69,7 @@ test "a tool that's held through a break isn't charged for it" {
   expect times_after(300, 9000) == (300, 0, 0)
 }
 
-test "each command's gap is split as a plain reading of rules 16 and 17 says" (
+test "each command's gap is split as a plain reading of rule 3 says" (
   moves: List<(Move, Hold)>,
 ) {
   rows = timed(moves)
