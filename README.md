@@ -38,6 +38,9 @@ The last five columns are optional. A batch makes one command of several rows, b
 - A log that's opened beside a longer copy of itself is pooled twice.
 - The plan's scale takes in lost outlines too, so one far-off slip can shrink the design to a dot.
 - A click on the timeline goes by its time alone, so a click on a hanging branch may pick a command on the trunk.
+- A tooltip can cover the mark beside it, and then takes the first click on that mark.
+- An `area` is picked by its outline, and not by its inside.
+- A stray quote goes unnoticed if the commands that it swallows can't be recognized by rule 10.
 - Only 0 to 9 are digits in a name.
 - Hundreds of logs open much faster if the ranking is switched to all logs afterward.
 
