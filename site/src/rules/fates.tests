@@ -1,6 +1,6 @@
 import ./history
 import ./logs {
-  Move, batched, case, grouped, steps_of, rows_of, create, delete, modify, redo, undo,
+  Move, batched, script, grouped, steps_of, rows_of, create, delete, modify, redo, undo,
 }
 
 fn verdicts_of(rows: [Row]) -> List<Verdict> {
@@ -48,7 +48,9 @@ test "using a name again doesn't bring back the old object's work" {
     == [:deleted(1), :surviving, :overwritten(4), :overwritten(4), :surviving]
 }
 
-fn fates_in(text: Str) -> List<Fate> { verdicts_of(case(text))[1..].map(verdict => verdict.fate()) }
+fn fates_in(text: Str) -> List<Fate> {
+  verdicts_of(script(text))[1..].map(verdict => verdict.fate())
+}
 
 test "an undo or a redo takes a whole command, whatever kinds of action it mixes" {
   start = "Wall 1, Split [delete Wall 1, Wall 2, Wall 3], undo"
@@ -64,7 +66,7 @@ test "each row of a command has its own fate" {
 }
 
 test "blank batches, an undo's batch and one that comes up again join nothing" {
-  var rows = case("A, B, C, D, E, undo, undo")
+  var rows = script("A, B, C, D, E, undo, undo")
   for i, batch in ["x", "x", "", "", "x", "x", "x"] { rows[i + 1].batch = batch }
   expect steps_of(rows).map(step => step.start) == [0, 1, 1, 3, 4, 5, 6, 7]
   expect verdicts_of(rows)[1..] == [:surviving, :surviving, :surviving, :undone(7), :undone(6)]

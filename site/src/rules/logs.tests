@@ -26,32 +26,18 @@ pub fn undo(second: u32) -> Row { Row { at: Int(second) * 1000, verb: :undo } }
 
 pub fn redo(second: u32) -> Row { Row { at: Int(second) * 1000, verb: :redo } }
 
-// Reads a list such as "Wall 1, delete Wall 1, undo", in which a bare name is a creation. The log
-// begins by creating Slab, and the commands follow ten seconds apart.
-pub fn script(text: Str) -> List<Row> {
-  var rows: List<Row> = [create(0, "Slab")]
-  for word in text.split_text(", ") { rows.push(row_for(u32(rows.size * 10), word)) }
+// A script begins at this second, which is 09:00 on Monday, March 1, 2027.
+pub const nine_o_clock: u32 = 1_803_891_600
 
-  rows
-}
-
-fn row_for(second: u32, word: Str) -> Row {
-  if word == "undo" { return undo(second) }
-  if word == "redo" { return redo(second) }
-  if word.strip_prefix("delete ") is some(object) { return delete(second, object) }
-  if word.strip_prefix("edit ") is some(object) { return modify(second, object, "place") }
-  create(second, word)
-}
-
-// Reads a list such as "Array [Column 1 to Column 8], undo, Split [delete Wall 1, Wall 2]".
-// Brackets hold one batch, and the word before them is its tool. The log begins by creating Slab
-// at 09:00, and the commands follow a minute apart.
-pub fn case(text: Str) -> List<Row> {
-  var rows: List<Row> = [create(9 * 3600, "Slab", tool: "Floor")]
-  var second: u32 = 9 * 3600
+// Reads a list such as "Wall 1, edit Wall 1, undo, Split [delete Wall 1, Wall 2 to Wall 4]". A bare
+// name is a creation. Brackets hold one batch, and the word before them is its tool. The log begins
+// by creating Slab at nine o'clock, and these commands follow.
+pub fn script(text: Str, seconds_apart: u32 = 60) -> List<Row> {
+  var rows: List<Row> = [create(nine_o_clock, "Slab", tool: "Floor")]
+  var second = nine_o_clock
   var tool: Text? = none
   for word in text.split_text(", ") {
-    if tool is none { second += 60 }
+    if tool is none { second += seconds_apart }
     (before, after) = word.cut_text(" [")
     if after is not none { tool = before }
     for part in spelled_out((after else before).replace("]", "")) {
@@ -67,9 +53,17 @@ pub fn case(text: Str) -> List<Row> {
   rows
 }
 
-// Moves the rows after the first to these many seconds past 09:00.
+fn row_for(second: u32, word: Str) -> Row {
+  if word == "undo" { return undo(second) }
+  if word == "redo" { return redo(second) }
+  if word.strip_prefix("delete ") is some(object) { return delete(second, object) }
+  if word.strip_prefix("edit ") is some(object) { return modify(second, object, "") }
+  create(second, word)
+}
+
+// Moves a script's rows after the first to these many seconds past nine.
 pub fn retimed(take rows: List<Row>, seconds: [Int]) -> List<Row> {
-  for i, second in seconds { rows[i + 1].at = (9 * 3600 + second) * 1000 }
+  for i, second in seconds { rows[i + 1].at = (nine_o_clock + second) * 1000 }
 
   rows
 }
@@ -103,7 +97,7 @@ pub fn grouped(rows: [Row]) -> List<List<Size>> {
 // Four walls are drawn six times under new numbers, and undone every time but the last.
 pub fn room() -> List<Row> {
   drafts = List.filled_by(6, draft => List.filled_by(4, i => "Wall {draft * 4 + i + 1}").join(", "))
-  script(drafts.join(", undo, undo, undo, undo, "))
+  script(drafts.join(", undo, undo, undo, undo, "), seconds_apart: 10)
 }
 
 // With so few objects, properties and tools, generated commands often meet.

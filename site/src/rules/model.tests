@@ -1,5 +1,5 @@
 import ./log { Row }
-import ./logs { Move, batched, case, grouped, rows_of, create, modify, steps_of, undo }
+import ./logs { Move, batched, script, grouped, rows_of, create, modify, steps_of, undo }
 import ./shape
 
 fn outlined(row: Row, text: Str) -> Row {
@@ -120,7 +120,7 @@ test "every object with work that survived is counted as standing" (moves: List<
 }
 
 fn counted(text: Str) -> (Int, Int) {
-  all = steps_of(case(text))
+  all = steps_of(script(text))
   found = census(all, passages(all))
   (found.standing, found.thrown_away)
 }
@@ -143,6 +143,6 @@ test "the count of objects follows a whole command's undo and redo" {
 test "three arrays leave one standing, and without their batches nearly all three" {
   arrays = "Array [Column 1 to Column 8], undo, Array [Column 9 to Column 18], undo, Array [Column 19 to Column 30]"
   expect counted(arrays) == (13, 18)
-  all = steps_of(case(arrays).map(row => Row { ..row, batch: "" }))
+  all = steps_of(script(arrays).map(row => Row { ..row, batch: "" }))
   expect census(all, passages(all)) == Census { standing: 29, thrown_away: 2 }
 }

@@ -1,4 +1,4 @@
-import ./logs { Move, batched, case, grouped, rows_of, create, delete, modify, steps_of, undo }
+import ./logs { Move, batched, script, grouped, rows_of, create, delete, modify, steps_of, undo }
 
 test "tools are ranked by time lost, and not by time spent or by actions lost" {
   ranked = rank(steps_of([
@@ -47,12 +47,12 @@ test "the download has each fate in its own column, and no tool's name can run a
 }
 
 test "a command is one use, whatever its rows' fates" {
-  ranked = rank(steps_of(case("Array [Column 1 to Column 4], undo, redo, delete Column 4")))
+  ranked = rank(steps_of(script("Array [Column 1 to Column 4], undo, redo, delete Column 4")))
   expect ranked[0]
     == Score { tool: "Array", time: Tally { surviving: 45_000, deleted: 15_000 }, uses: 1 }
 }
 
 test "a selection that's moved three times, and then a chair alone, is four uses" {
   move = "Move [edit Desk, edit Chair]"
-  expect rank(steps_of(case("{move}, {move}, {move}, edit Chair")))[0].uses == 4
+  expect rank(steps_of(script("{move}, {move}, {move}, edit Chair")))[0].uses == 4
 }

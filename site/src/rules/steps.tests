@@ -1,21 +1,21 @@
 import ./logs {
-  Hold, Move, batched, case, create, grouped, lasting, redo, retimed, steps_of, timed, undo,
+  Hold, Move, batched, script, create, grouped, lasting, redo, retimed, steps_of, timed, undo,
 }
 import ./struggles
 
 test "a command's rows share its time, and the earliest take the odd milliseconds" {
-  all = steps_of(retimed(case("Array [Column 1 to Column 3], Array [A 1 to A 7]"), [1, 2, 10]))
+  all = steps_of(retimed(script("Array [Column 1 to Column 3], Array [A 1 to A 7]"), [1, 2, 10]))
   expect all.map(step => step.work)
     == [0, 3334, 3333, 3333, 15_715, 15_715, 15_714, 15_714, 15_714, 15_714, 15_714]
 }
 
 test "the idle limit applies to the whole gap, and not to each row's part of it" {
-  all = steps_of(retimed(case("Array [Column 1, Column 2]"), [180, 360]))
+  all = steps_of(retimed(script("Array [Column 1, Column 2]"), [180, 360]))
   expect all.map(step => (step.work, step.idle)) == [(0, 0), (0, 360_000), (0, 0)]
 }
 
 test "a log's first command is charged nothing, however long its rows took" {
-  all = steps_of(retimed(case("Array [Column 1, Column 2], undo"), [10, 50, 60])[1..])
+  all = steps_of(retimed(script("Array [Column 1, Column 2], undo"), [10, 50, 60])[1..])
   expect all.map(step => (step.work, step.idle)) == [(0, 0), (0, 0), (10_000, 0)]
 }
 
@@ -45,7 +45,7 @@ test "a command takes its duration, but no more than its gap, and the first stil
 }
 
 test "a batch's duration is its last row's, even if that's blank" {
-  var rows = case("Array [Column 1 to Column 3]")
+  var rows = script("Array [Column 1 to Column 3]")
   (rows[1].duration, rows[3].duration) = (50_000, 10_000)
   expect steps_of(rows).map(step => (step.work, step.between))
     == [(0, 0), (3334, 50_000), (3333, 0), (3333, 0)]
@@ -69,9 +69,7 @@ test "a tool that's held through a break isn't charged for it" {
   expect times_after(300, 9000) == (300, 0, 0)
 }
 
-test "each command's gap is split as a plain reading of rule 3 says" (
-  moves: List<(Move, Hold)>,
-) {
+test "each command's gap is split as a plain reading of rule 3 says" (moves: List<(Move, Hold)>) {
   rows = timed(moves)
   all = steps_of(rows)
   var before: Int? = none

@@ -22,7 +22,7 @@ test "a story is in order, and has the command that decided the fate" (moves: Li
 }
 
 test "each row's story has its command's undos and redos" {
-  all = steps_of(logs.case("Array [Column 1 to Column 4], undo, redo, delete Column 4"))
+  all = steps_of(logs.script("Array [Column 1 to Column 4], undo, redo, delete Column 4"))
   expect of(all, 2).map(episode => (episode.position, episode.turn)) == [(5, :undone), (6, :redone)]
   expect of(all, 4).map(episode => episode.turn) == [:undone, :redone, :deleted]
 }

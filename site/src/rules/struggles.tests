@@ -1,5 +1,6 @@
 import ./logs {
-  Move, batched, case, retimed, rows_of, create, delete, modify, room, script, steps_of, undo,
+  Move, batched, nine_o_clock, retimed, rows_of, create, delete, modify, room, script, steps_of,
+  undo,
 }
 
 fn attempts_in(rows: [Row]) -> List<List<Size>> {
@@ -33,14 +34,14 @@ test "an object that's made again under new numbers is one struggle" {
 }
 
 test "a number in brackets is a number too" {
-  expect listed(script("Stair (1), undo, Stair (2), undo, Stair [3]"))
-    == ["Stair (1), Stair (2), Stair [3]: kept 3, cost 20 s"]
+  rows = script("Stair (1), undo, Stair (2), undo") + [create(nine_o_clock + 300, "Stair [3]")]
+  expect listed(rows) == ["Stair (1), Stair (2), Stair [3]: kept 3, cost 120 s"]
   expect listed(script("Stair (east), undo, Stair (west), undo, Stair (north)")).is_empty()
 }
 
 test "trying three sizes of stud is a struggle" {
   expect listed(script("Stud 2x4 1, undo, Stud 2x6 1, undo, Stud 2x8 1"))
-    == ["Stud 2x4 1, Stud 2x6 1, Stud 2x8 1: kept 3, cost 20 s"]
+    == ["Stud 2x4 1, Stud 2x6 1, Stud 2x8 1: kept 3, cost 120 s"]
 }
 
 test "a row of columns is no struggle, even if it's deleted afterward" {
@@ -58,7 +59,7 @@ test "two objects that are made and undone together are each followed by name" {
 
 test "two walls that are drawn three times under new numbers are two struggles" {
   expect listed(script("Wall 1, Wall 2, undo, undo, Wall 3, Wall 4, undo, undo, Wall 5, Wall 6"))
-    == ["Wall 1, Wall 3, Wall 5: kept 3, cost 20 s", "Wall 2, Wall 4, Wall 6: kept 3, cost 20 s"]
+    == ["Wall 1, Wall 3, Wall 5: kept 3, cost 120 s", "Wall 2, Wall 4, Wall 6: kept 3, cost 120 s"]
 }
 
 test "a room that's drawn six times is a struggle for each wall" {
@@ -72,37 +73,37 @@ test "a room that's drawn six times is a struggle for each wall" {
 
 test "another stair may be placed between the tries at one" {
   expect listed(script("Stair 1, delete Stair 1, Stair 2, Stair 3, delete Stair 2, Stair 4"))
-    == ["Stair 1, Stair 2, Stair 4: kept 3, cost 20 s"]
+    == ["Stair 1, Stair 2, Stair 4: kept 3, cost 120 s"]
 }
 
 test "the half hour runs from when the last try was made, and not from when it went" {
   start = script("Stair 1, delete Stair 1, Stair 2, Stair 3, delete Stair 2")
-  expect listed(start + [create(1830, "Stair 4")])
-    == ["Stair 1, Stair 2, Stair 4: kept 3, cost 20 s"]
-  expect listed(start + [create(1831, "Stair 4")]).is_empty()
+  expect listed(start + [create(nine_o_clock + 180 + 1800, "Stair 4")])
+    == ["Stair 1, Stair 2, Stair 4: kept 3, cost 120 s"]
+  expect listed(start + [create(nine_o_clock + 180 + 1801, "Stair 4")]).is_empty()
 }
 
 test "undoing back to the first stair leaves the struggle, which kept that one" {
   expect listed(script("Stair 1, delete Stair 1, Stair 2, undo, Stair 3, undo, undo"))
-    == ["Stair 1, Stair 2, Stair 3: kept 1, cost 20 s"]
+    == ["Stair 1, Stair 2, Stair 3: kept 1, cost 120 s"]
 }
 
 test "a new wall follows the one that went most recently" {
   start = "Wall 1, undo, Wall 2, Wall 3"
   expect listed(script("{start}, delete Wall 3, delete Wall 2, Wall 4"))
-    == ["Wall 1, Wall 2, Wall 4: kept 3, cost 20 s"]
+    == ["Wall 1, Wall 2, Wall 4: kept 3, cost 120 s"]
   expect listed(script("{start}, delete Wall 2, delete Wall 3, Wall 4")).is_empty()
 }
 
 test "the same name counts for more than having gone recently" {
   expect listed(script("Wall 1, undo, Wall 1, Wall 2, delete Wall 1, delete Wall 2, Wall 1"))
-    == ["Wall 1, Wall 1, Wall 1: kept 3, cost 20 s"]
+    == ["Wall 1, Wall 1, Wall 1: kept 3, cost 120 s"]
 }
 
 test "a wall that has come back isn't followed, until a redo takes it away again" {
   start = "Wall 1, undo, Wall 2, delete Wall 2, undo"
   expect listed(script("{start}, Wall 3")).is_empty()
-  expect listed(script("{start}, redo, Wall 3")) == ["Wall 1, Wall 2, Wall 3: kept 3, cost 20 s"]
+  expect listed(script("{start}, redo, Wall 3")) == ["Wall 1, Wall 2, Wall 3: kept 3, cost 120 s"]
 }
 
 test "a wall isn't gone if undoing it brings back an older one of that name" {
@@ -112,7 +113,7 @@ test "a wall isn't gone if undoing it brings back an older one of that name" {
 
 test "a wall that was there before the log began can come back too" {
   redrawn = script("Wall 1, undo, Wall 2, undo, Wall 3")
-  expect listed(redrawn) == ["Wall 1, Wall 2, Wall 3: kept 3, cost 20 s"]
+  expect listed(redrawn) == ["Wall 1, Wall 2, Wall 3: kept 3, cost 120 s"]
   expect listed([modify(0, "Wall 1", "height")] + redrawn).is_empty()
 }
 
@@ -120,7 +121,7 @@ test "a wall that an edit has brought back isn't followed, until that edit is un
   start = "Wall 1, delete Wall 1, edit Wall 1"
   expect listed(script("{start}, Wall 2, undo, Wall 3")).is_empty()
   expect listed(script("{start}, undo, Wall 2, undo, Wall 3"))
-    == ["Wall 1, Wall 2, Wall 3: kept 3, cost 20 s"]
+    == ["Wall 1, Wall 2, Wall 3: kept 3, cost 120 s"]
   expect listed(script("{start}, undo, redo, Wall 2, undo, Wall 3")).is_empty()
 }
 
@@ -132,14 +133,14 @@ test "a run is passed over while an earlier try stands" {
 test "a run that's passed over can be continued once that try has gone again" {
   start = "Stair 1, delete Stair 1, Stair 2, undo, undo"
   expect listed(script("{start}, delete Stair 1, Stair 3"))
-    == ["Stair 1, Stair 2, Stair 3: kept 3, cost 20 s"]
+    == ["Stair 1, Stair 2, Stair 3: kept 3, cost 120 s"]
   expect listed(script("{start}, Stair 3, delete Stair 1, Stair 4"))
-    == ["Stair 1, Stair 2, Stair 4: kept 3, cost 20 s"]
+    == ["Stair 1, Stair 2, Stair 4: kept 3, cost 120 s"]
 }
 
 test "a standing try with the creation's own name doesn't bar its run" {
   expect listed(script("Stair 1, delete Stair 1, Stair 2, undo, undo, Stair 1"))
-    == ["Stair 1, Stair 2, Stair 1: kept 3, cost 20 s"]
+    == ["Stair 1, Stair 2, Stair 1: kept 3, cost 120 s"]
 }
 
 test "a try that an edit has brought back bars its run too" {
@@ -150,7 +151,7 @@ test "of two runs whose latest attempts have one name, the one tried most recent
   start = "Stair 1, delete Stair 1, Stair 2, undo, undo, Stair 2, delete Stair 1, delete Stair 2"
   rows = script("{start}, Stair 2, undo, Stair 3")
   expect attempts_in(rows) == [[6, 9, 11]]
-  expect listed(rows) == ["Stair 2, Stair 2, Stair 3: kept 3, cost 20 s"]
+  expect listed(rows) == ["Stair 2, Stair 2, Stair 3: kept 3, cost 120 s"]
   expect attempts_in(script("{start}, Stair 3, undo, Stair 4")) == [[6, 9, 11]]
 }
 
@@ -184,59 +185,60 @@ test "every struggle lost something, and no command is in two" (moves: List<Move
 
 test "an array that's tried three times is one struggle, named by its leads" {
   arrays = "Array [Column 1 to Column 8], undo, Array [Column 9 to Column 18], undo"
-  rows = case("{arrays}, Array [Column 19 to Column 30]")
+  rows = script("{arrays}, Array [Column 19 to Column 30]")
   expect listed(rows) == ["Column 1, Column 9, Column 19: kept 3, cost 120 s"]
   expect listed(rows.map(row => Row { ..row, batch: "" })).is_empty()
 }
 
 test "a selection that's moved three times is a struggle over its lead, if that's always first" {
   (move, swapped) = ("Move [edit Desk, edit Chair]", "Move [edit Chair, edit Desk]")
-  rows = case("{move}, {move}, {move}, edit Chair")
+  rows = script("{move}, {move}, {move}, edit Chair")
   expect steps_of(rows).count(step => step.fate() == :overwritten) == 5
   expect listed(rows) == ["Desk, Desk, Desk: kept 3, cost 150 s"]
-  expect listed(case("{move}, {swapped}, {move}, edit Chair")).is_empty()
+  expect listed(script("{move}, {swapped}, {move}, edit Chair")).is_empty()
 }
 
 test "a command that edits one object three times is one try" {
-  rows = case("Move [edit Desk, edit Desk, edit Desk]")
+  rows = script("Move [edit Desk, edit Desk, edit Desk]")
   expect steps_of(rows).sum(step => if step.is_lost() { step.work } else { 0 }) == 40_000
   expect listed(rows).is_empty()
 }
 
 test "a command's deletions take effect in order" {
   rest = "Stair 3, undo, Stair 4"
-  expect listed(case("Stair 1, Stair 2, Delete [delete Stair 1, delete Stair 2], {rest}"))
+  expect listed(script("Stair 1, Stair 2, Delete [delete Stair 1, delete Stair 2], {rest}"))
     == ["Stair 2, Stair 3, Stair 4: kept 3, cost 120 s"]
-  expect listed(case("Stair 1, Stair 2, Delete [delete Stair 2, delete Stair 1], {rest}"))
+  expect listed(script("Stair 1, Stair 2, Delete [delete Stair 2, delete Stair 1], {rest}"))
     == ["Stair 1, Stair 3, Stair 4: kept 3, cost 120 s"]
 }
 
 test "a lead sees what the rows above it deleted, and not what those below it will" {
-  expect listed(case("Stair 1, Swap [delete Stair 1, Stair 2], Swap [delete Stair 2, Stair 3]"))
+  expect listed(script("Stair 1, Swap [delete Stair 1, Stair 2], Swap [delete Stair 2, Stair 3]"))
     == ["Stair 1, Stair 2, Stair 3: kept 3, cost 90 s"]
-  expect listed(case("Stair 1, Swap [Stair 2, delete Stair 1], Swap [Stair 3, delete Stair 2]"))
+  expect listed(script("Stair 1, Swap [Stair 2, delete Stair 1], Swap [Stair 3, delete Stair 2]"))
     .is_empty()
 }
 
 test "a try is kept only if its lead is, and costs its lost rows above the lead too" {
   tried = "Swap [delete Slab, Wall 1], undo, Wall 2, undo, Array [Wall 3 to Wall 6]"
-  expect listed(case("{tried}, delete Wall 3")) == ["Wall 1, Wall 2, Wall 3: kept none, cost 135 s"]
+  expect listed(script("{tried}, delete Wall 3"))
+    == ["Wall 1, Wall 2, Wall 3: kept none, cost 135 s"]
 }
 
 test "an undo takes a command's rows back in reverse order, and a redo in order again" {
   start = "Wall 1, undo, Wall 2, Wall 3, Delete [delete Wall 2, delete Wall 3], Fit [edit Wall 2, edit Wall 3]"
-  expect listed(case("{start}, undo, Wall 4")) == ["Wall 1, Wall 2, Wall 4: kept 3, cost 120 s"]
-  expect listed(case("{start}, undo, undo, redo, Wall 4")).is_empty()
+  expect listed(script("{start}, undo, Wall 4")) == ["Wall 1, Wall 2, Wall 4: kept 3, cost 120 s"]
+  expect listed(script("{start}, undo, undo, redo, Wall 4")).is_empty()
 }
 
 test "a row that's no try can still bring one back, and bar its run" {
   start = "Wall 1, undo, Wall 2, undo, Paste [Door 1, Wall 1]"
-  expect listed(case("{start}, Wall 3")).is_empty()
-  expect listed(case("{start}, undo, Wall 3")) == ["Wall 1, Wall 2, Wall 3: kept 3, cost 120 s"]
+  expect listed(script("{start}, Wall 3")).is_empty()
+  expect listed(script("{start}, undo, Wall 3")) == ["Wall 1, Wall 2, Wall 3: kept 3, cost 120 s"]
 }
 
 test "the half hour runs between the commands' times, and not their leads'" {
-  rows = case("edit Desk, Move [edit Desk, edit Chair], Move [edit Desk, edit Chair]")
+  rows = script("edit Desk, Move [edit Desk, edit Chair], Move [edit Desk, edit Chair]")
   expect attempts_in(retimed(rows, [0, 0, 100, 1900, 1900])) == [[1, 2, 4]]
   expect attempts_in(retimed(rows, [0, 0, 100, 100, 1901])).is_empty()
 }

@@ -5,7 +5,7 @@ import ./viewport { Viewport }
 // The first command lies at 0 to 20 seconds, and each of the other ten takes ten. A second is a
 // pixel.
 fn placed(runs: [List<Size>], from_second: Int = 0, seconds: Int = 120) -> List<Bracket> {
-  axis = Axis(commands_of(script("A, B, C, D, E, F, G, H, I, J")), true)
+  axis = Axis(commands_of(script("A, B, C, D, E, F, G, H, I, J", seconds_apart: 10)), true)
   viewport = Viewport(from_second * 1000, seconds * 1000, axis.length)
   place(
     Frame { axis, viewport, width: F64(seconds) },

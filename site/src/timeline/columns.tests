@@ -1,5 +1,5 @@
 import ../rules/logs {
-  Move, batched, case, rows_of, create, delete, lasting, modify, redo, commands_of, undo,
+  Move, batched, script, rows_of, create, delete, lasting, modify, redo, commands_of, undo,
 }
 import ./axis { Axis }
 import ./viewport { Viewport }
@@ -62,6 +62,6 @@ test "at any width, the columns hold each fate's whole length, and none of it tw
 }
 
 test "an undone command hangs one level down, however many rows it has" {
-  all = commands_of(case("Array [A 1 to A 5], Array [B 1 to B 3], undo, undo, Array [C 1, C 2]"))
+  all = commands_of(script("Array [A 1 to A 5], Array [B 1 to B 3], undo, undo, Array [C 1, C 2]"))
   expect scene.depths(all) == [0, 1, 2, 2, 1, 0]
 }

@@ -131,7 +131,7 @@ test "an undo or a redo of several actions says how many, and leads to them" {
 
 test "a command is at its last row's time, and the idle gap runs up to that" {
   tab = open_primer()
-  drop_rows(tab, "log.csv", logs.retimed(logs.case("Array [Column 1, Column 2]"), [180, 360]))
+  drop_rows(tab, "log.csv", logs.retimed(logs.script("Array [Column 1, Column 2]"), [180, 360]))
   tab.click("Previous command")
   expect lines(tab)[1] == "2 of 2 · Mon 1 Mar, 09:06:00 · Array · not charged, after 6 min idle"
 }

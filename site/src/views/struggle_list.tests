@@ -34,8 +34,8 @@ test "a room that's drawn six times is listed as four struggles" {
 test "a run that was passed over isn't joined to the one that took its place" {
   tab = open_primer()
   start = "Stair 1, delete Stair 1, Stair 2, undo, undo, Stair 2, delete Stair 1, delete Stair 2"
-  rows = logs.script("{start}, Stair 2, undo, Stair 3").map(command => {
-    "2027-03-01 {words.second(command.at + 9 * 3_600_000)},{command.verb.name},Stair,{command.object}"
+  rows = logs.script("{start}, Stair 2, undo, Stair 3", seconds_apart: 10).map(command => {
+    "2027-03-01 {words.second(command.at)},{command.verb.name},Stair,{command.object}"
   })
 
   open_log(tab, "stairs.csv", rows.join("\n"))

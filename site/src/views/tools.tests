@@ -1,5 +1,5 @@
 import test_tabs { css, open_tab }
-import ../rules/logs { case, retimed }
+import ../rules/logs { script, retimed }
 import ./visits {
   column_of, drop_rows, open_case, three_arrays, open_log, open_primer, second_thoughts,
 }
@@ -104,7 +104,7 @@ test "Uses counts commands, also when pooled or downloaded, and the summary coun
   expect tab.texts(css(".summary .count"))[..2]
     == ["13 actions in the final design", "18 actions taken back for good"]
 
-  rows = retimed(case("Array [Column 1 to Column 3], delete Column 1"), [10, 10, 10])
+  rows = retimed(script("Array [Column 1 to Column 3], delete Column 1"), [10, 10, 10])
   drop_rows(tab, "second.csv", rows)
   tab.click("Download the ranking")
   expect tab.downloads()[0].text().lines()[1] == "Array,1,3.334,6.666,0,0,3.334"
@@ -116,7 +116,7 @@ test "Uses counts commands, also when pooled or downloaded, and the summary coun
 
 test "an array after an idle gap is charged nothing, until the limit is raised" {
   tab = open_primer()
-  rows = retimed(case("Array [Column 1 to Column 12], undo"), List.filled(12, 600) + [660])
+  rows = retimed(script("Array [Column 1 to Column 12], undo"), List.filled(12, 600) + [660])
   drop_rows(tab, "log.csv", rows)
   expect tab.texts(css(".summary h2")) == ["No editing time was charged in this log."]
   expect tab.has_text(css(".uncharged"), "or for 10 min in 1 idle gap of over")

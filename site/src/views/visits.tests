@@ -65,10 +65,10 @@ pub fn drop_rows(tab: BrowserTab, name: Str, rows: [Row]) {
   drop_text(tab, name, text)
 }
 
-// Opens a log that's written as `logs.case` reads it.
+// Opens a log that's written as `logs.script` reads it.
 pub fn open_case(text: Str) -> BrowserTab {
   tab = open_primer()
-  drop_rows(tab, "case.csv", logs.case(text))
+  drop_rows(tab, "case.csv", logs.script(text))
   tab
 }
 
