@@ -118,6 +118,17 @@ pub table Pause | seconds: Int {
   lunch         | 3600
 }
 
+// These fall on both sides of the pauses and of the idle limit, and some leave just the limit over.
+pub table Hold | millis: Millis? {
+  blank        | none
+  zero         | 0
+  second       | 1000
+  odd          | 6998
+  whole_limit  | 300_000
+  over_limit   | 300_001
+  all_day      | 86_400_000
+}
+
 pub data Move {
   pause: Pause,
   verb: Verb,
@@ -125,6 +136,7 @@ pub data Move {
   object: Object,
   property: Property,
   is_joined: Bool,
+  hold: Hold,
 }
 
 // A log always has a command, so this begins with one of its own.
@@ -161,21 +173,10 @@ pub fn batched(moves: [Move]) -> List<Row> {
   rows
 }
 
-// These fall on both sides of the pauses and of the idle limit, and some leave just the limit over.
-pub table Hold | millis: Millis? {
-  blank        | none
-  zero         | 0
-  second       | 1000
-  odd          | 6998
-  whole_limit  | 300_000
-  over_limit   | 300_001
-  all_day      | 86_400_000
-}
-
-// A log with batches and durations.
-pub fn timed(moves: [(Move, Hold)]) -> List<Row> {
-  var rows = batched(moves.map(move => move.0))
-  for i, move in moves { rows[i + 1].duration = move.1.millis }
+// The same log, with batches and durations.
+pub fn timed(moves: [Move]) -> List<Row> {
+  var rows = batched(moves)
+  for i, move in moves { rows[i + 1].duration = move.hold.millis }
 
   rows
 }

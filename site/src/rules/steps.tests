@@ -1,5 +1,5 @@
 import ./logs {
-  Hold, Move, batched, script, create, grouped, lasting, redo, retimed, steps_of, timed, undo,
+  Move, batched, script, create, grouped, lasting, redo, retimed, steps_of, timed, undo,
 }
 import ./struggles
 
@@ -17,19 +17,6 @@ test "the idle limit applies to the whole gap, and not to each row's part of it"
 test "a log's first command is charged nothing, however long its rows took" {
   all = steps_of(retimed(script("Array [Column 1, Column 2], undo"), [10, 50, 60])[1..])
   expect all.map(step => (step.work, step.idle)) == [(0, 0), (0, 0), (10_000, 0)]
-}
-
-test "a command's rows add up to its gap, or to nothing if that's idle" (moves: List<Move>) {
-  rows = batched(moves)
-  all = steps_of(rows)
-  var before: Int? = none
-  for command in grouped(rows) {
-    at = rows[command[command.size - 1]].at
-    gap = at - (before else at)
-    expect command.sum(row => all[row].work) == if gap > 300_000 { 0 } else { gap }
-    expect command.sum(row => all[row].work + all[row].idle) == gap
-    before = at
-  }
 }
 
 // Each row's work, time between commands and idle time, in seconds.
@@ -69,8 +56,8 @@ test "a tool that's held through a break isn't charged for it" {
   expect times_after(300, 9000) == (300, 0, 0)
 }
 
-test "each command's gap is split as a plain reading of rule 3 says" (moves: List<(Move, Hold)>) {
-  rows = timed(moves)
+test "each command's gap is split as a plain reading of rule 3 says" (moves: List<Move>) {
+  rows = each(batched(moves), timed(moves))
   all = steps_of(rows)
   var before: Int? = none
   for command in grouped(rows) {
@@ -91,8 +78,8 @@ test "each command's gap is split as a plain reading of rule 3 says" (moves: Lis
   }
 }
 
-test "a duration changes no fate, and no struggle's tries" (moves: List<(Move, Hold)>) {
-  (given, blank) = (steps_of(timed(moves)), steps_of(batched(moves.map(move => move.0))))
+test "a duration changes no fate, and no struggle's tries" (moves: List<Move>) {
+  (given, blank) = (steps_of(timed(moves)), steps_of(batched(moves)))
   expect given.map(step => step.verdict) == blank.map(step => step.verdict)
   expect struggles.find(given) == struggles.find(blank)
 }

@@ -1,4 +1,4 @@
-import ./logs { Hold, Move, rows_of, create, delete, modify, steps_of, timed, undo }
+import ./logs { Move, rows_of, create, delete, modify, steps_of, timed, undo }
 
 test "each action's time goes to its fate, and an undo's to none" {
   totals = of(steps_of([
@@ -17,14 +17,9 @@ test "a gap at the limit is work, and one a second longer is all idle" {
 }
 
 test "the totals add up to the length of the log" (moves: List<Move>) {
-  rows = rows_of(moves)
-  totals = of(steps_of(rows))
-  expect totals.time.total() + totals.backtracking + totals.idle == rows[rows.size - 1].at
-}
-
-test "with durations, the time between commands makes up the rest" (moves: List<(Move, Hold)>) {
-  all = steps_of(timed(moves))
+  all = steps_of(each(rows_of(moves), timed(moves)))
   totals = of(all)
   expect totals.time.total() + totals.backtracking + totals.between + totals.idle
     == all[all.size - 1].row.at - all[0].row.at
+  if all.all(step => step.row.duration is none) { expect totals.between == 0 }
 }

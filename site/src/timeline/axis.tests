@@ -1,4 +1,4 @@
-import ../rules/logs { Hold, Move, commands_of, create, lasting, timed }
+import ../rules/logs { Move, commands_of, create, lasting, timed }
 
 // In seconds.
 fn places(axis: Axis) -> List<(Int, Int, Int)> {
@@ -24,7 +24,7 @@ test "after an idle gap, a mark is as wide as its duration, if that was charged"
 }
 
 test "the clock never runs backward, and each mark begins when its tool was picked up" (
-  moves: List<(Move, Hold)>,
+  moves: List<Move>,
   is_folded: Bool,
 ) {
   all = commands_of(timed(moves))

@@ -1,4 +1,4 @@
-import ../rules/logs { Hold, Move, rows_of, create, commands_of, lasting, timed }
+import ../rules/logs { Move, rows_of, create, commands_of, lasting, timed }
 import ./axis { Axis }
 import ./viewport { Viewport }
 
@@ -50,13 +50,7 @@ test "labels are on the architect's clock" {
 }
 
 test "ticks never crowd each other" (moves: List<Move>, is_folded: Bool) {
-  axis = Axis(commands_of(rows_of(moves)), is_folded)
-  marks = ticks(whole(axis, 900.0), 0)
-  for i in 1..marks.size { expect marks[i].x - marks[i - 1].x > 50.0 }
-}
-
-test "ticks never crowd each other with durations" (moves: List<(Move, Hold)>, is_folded: Bool) {
-  axis = Axis(commands_of(timed(moves)), is_folded)
+  axis = Axis(commands_of(each(rows_of(moves), timed(moves))), is_folded)
   marks = ticks(whole(axis, 900.0), 0)
   for i in 1..marks.size { expect marks[i].x - marks[i - 1].x > 50.0 }
 }
