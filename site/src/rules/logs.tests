@@ -1,6 +1,7 @@
 // Short ways to write logs in tests. Times are in seconds.
 import ./commands { Command }
 import ./log { Row, Log, Millis, Verb }
+import ./shape
 import ./steps { Step }
 
 // A gap of over five minutes is idle.
@@ -70,6 +71,10 @@ pub fn retimed(take rows: List<Row>, seconds: [Int]) -> List<Row> {
 
 // Says that the tool was picked up this many seconds before the row's time.
 pub fn lasting(row: Row, seconds: u32) -> Row { Row { ..row, duration: Int(seconds) * 1000 } }
+
+pub fn outlined(row: Row, text: Str) -> Row {
+  Row { ..row, shape: shape.parse(text) else panic("that's a shape") }
+}
 
 // Turns "Column 1 to Column 3" into three names.
 fn spelled_out(word: Str) -> List<Text> {

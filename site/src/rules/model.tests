@@ -1,10 +1,5 @@
 import ./log { Row }
-import ./logs { Move, batched, script, grouped, rows_of, create, modify, steps_of, undo }
-import ./shape
-
-fn outlined(row: Row, text: Str) -> Row {
-  Row { ..row, shape: shape.parse(text) else panic("that's a shape") }
-}
+import ./logs { Move, batched, script, grouped, rows_of, create, modify, outlined, steps_of, undo }
 
 test "an object has the latest outline that's in force" {
   all = steps_of([

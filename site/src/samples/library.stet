@@ -1,5 +1,5 @@
 // A week's work on a library round a courtyard. Its auditorium is cut on Thursday.
-import ../rules/recording { Recording }
+import ../reading/recording { Recording }
 import ../rules/shape { Point }
 import ./architect { Architect }
 import ./sketch { arc, around, at, box, path }

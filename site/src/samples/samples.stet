@@ -1,5 +1,5 @@
 // The logs that the page opens with. None of them comes from a real person.
-import ../rules/recording { Recording }
+import ../reading/recording { Recording }
 import ./library
 
 pub const primer_csv: Str = embed "primer.csv"

@@ -1,6 +1,6 @@
 // Opens the person's own logs. They're read in the browser, and never sent or stored.
 import widgets/toasts
-import ../rules/recording
+import ../reading/recording
 import ./session
 
 const most_megabytes = 10

@@ -1,5 +1,5 @@
 // Changes that reach across the page's state.
-import ../rules/recording { Recording }
+import ../reading/recording { Recording }
 import ../rules/struggles { Struggle }
 import ./camera
 import ./player

@@ -1,7 +1,7 @@
 // The logs that are open, and all that's worked out from the one that's showing.
 import ../rules/commands
 import ../rules/ranking
-import ../rules/recording { Recording }
+import ../reading/recording { Recording }
 import ../rules/steps
 import ../rules/struggles
 import ../rules/totals

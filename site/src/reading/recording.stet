@@ -1,9 +1,9 @@
 // Reads a volunteer's log from CSV.
 import csv
 import time
-import ./log { Row, Instant, Log, Millis, Verb }
+import ../rules/log { Row, Instant, Log, Millis, Verb }
 import ./separators
-import ./shape
+import ../rules/shape
 
 // Times are shown on the architect's own clock, which is `utc_offset` minutes ahead of UTC.
 pub data Recording { name: Text, log: Log, utc_offset: time.Offset = 0 }

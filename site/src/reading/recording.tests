@@ -1,11 +1,7 @@
-import ./logs { Move, rows_of }
+import ../rules/logs { Move, create, outlined, rows_of }
+import ./log_files { LineEnd, LogFile, Separator, problem_with }
 
 const header = "time,action,tool,object,property,value,shape\n"
-
-fn problem_with(text: Str) -> Text {
-  _ = read("log", text) catch problem { return "{problem.line}: {problem.reason}" }
-  "none"
-}
 
 test "a log is read with its times, its zone and its short rows" {
   recording = read(
@@ -62,36 +58,6 @@ test "no text makes the reader panic" (text: Text) {
   _ = problem_with(header + "2027-01-04 09:00:00," + text)
 }
 
-table Separator | text: Str {
-  comma         | ","
-  semicolon     | ";"
-  tab           | "\t"
-  bar           | "|"
-}
-
-// Writes a log as a volunteer might, with no help from the reader. The first row is the header.
-fn table_of(rows: [Row]) -> List<List<Text>> {
-  header_row: List<Text> = ["time", "action", "tool", "object", "property", "value"]
-  [header_row] + rows.map(row => {
-    action = if row.verb == :modify { "edit" } else { row.verb.name }
-    cells: List<Text> = [
-      "{Moment.from_ms(row.at)}",
-      action,
-      row.tool,
-      row.object,
-      row.property,
-      row.value,
-    ]
-    cells
-  })
-}
-
-fn file_of(records: [List<Text>], separator: Str) -> Text {
-  records
-    .map(record => record.map(cell => "\"{cell.replace(`"`, `""`)}\"").join(separator))
-    .join("\n")
-}
-
 test "a log reads back command for command, whatever its separator and its order of columns" (
   moves: List<Move>,
   separator: Separator,
@@ -101,9 +67,8 @@ test "a log reads back command for command, whatever its separator and its order
   rows = rows_of(moves)
     .map(row => if row.verb == :modify { Row { ..row, value: "<{value}>" } } else { row })
 
-  first = Int(turns) % 6
-  records = table_of(rows).map(record => record[first..] + record[..first])
-  expect read("log", file_of(records, separator.text)).log.rows == rows
+  expect read("log", LogFile(rows).rotated(turns).quoted().text(separator: separator)).log.rows
+    == rows
 }
 
 table Zone | text: Str | minutes: Int {
@@ -124,13 +89,13 @@ test "a log's times are the same, whichever rows leave out a zone that they'd ta
     above else given[i..].filter_map(zone => zone).first() else Zone.utc
   })
 
-  var lines = table_of(rows)
+  var file = LogFile(rows)
   for i, row in rows {
     on_the_clock = "{Moment.from_ms(row.at + zones[i].minutes * 60_000)}"
-    lines[i + 1][0] = on_the_clock.replace("Z", given[i]?.text else "")
+    file.records[i + 1][0] = on_the_clock.replace("Z", given[i]?.text else "")
   }
 
-  recording = read("log", file_of(lines, ","))
+  recording = read("log", file.quoted().text())
   expect recording.log.rows == rows and recording.utc_offset == zones[0].minutes
 }
 
@@ -150,24 +115,24 @@ test "one bad line refuses the whole log, wherever it is" (
   fault: Fault,
   after: List<Move>,
 ) {
-  var records = table_of(rows_of(before + after))
+  var file = LogFile(rows_of(before + after))
   position = before.size + 2
   at = rows_of(before)[before.size].at
-  good = table_of([Row { at, verb: :delete, tool: "Delete", object: "Roof" }])[1]
-  records.insert(position, good)
-  expect problem_with(file_of(records, ",")) == "none"
+  good = LogFile([Row { at, verb: :delete, tool: "Delete", object: "Roof" }]).records[1]
+  file.records.insert(position, good)
+  expect problem_with(file.quoted().text()) == "none"
 
   match fault {
-    :no_time => records[position][0] = ""
-    :no_such_day => records[position][0] = "2027-02-30 09:00:00"
-    :out_of_order => records[position][0] = "{Moment.from_ms(at - 1)}"
-    :no_action => records[position][1] = "undone"
-    :no_tool => records[position][2] = " "
-    :no_object => records[position][3] = ""
-    :extra_cell => records[position].push("undo")
+    :no_time => file.records[position][0] = ""
+    :no_such_day => file.records[position][0] = "2027-02-30 09:00:00"
+    :out_of_order => file.records[position][0] = "{Moment.from_ms(at - 1)}"
+    :no_action => file.records[position][1] = "undone"
+    :no_tool => file.records[position][2] = " "
+    :no_object => file.records[position][3] = ""
+    :extra_cell => file.records[position].push("undo")
   }
 
-  expect problem_with(file_of(records, ",")).starts_with("{position + 1}: ")
+  expect problem_with(file.quoted().text()).starts_with("{position + 1}: ")
 }
 
 test "a quote that's left open can't swallow the undo on the next line" {
@@ -197,12 +162,6 @@ test "an inch mark on a later line doesn't close a quote that was left open" {
   expect problem_with(names_first) == "2: a quote runs on into a later command"
 }
 
-table LineEnd | text: Str {
-  unix        | "\n"
-  windows     | "\r\n"
-  old_mac     | "\r"
-}
-
 // Where a stray quote is. Both numbers wrap round.
 data Spot { row: u8, column: u8 }
 
@@ -216,14 +175,14 @@ test "two stray quotes lose no line, and a refusal names the first, wherever the
   after_closing: Bool,
 ) {
   rows = rows_of(moves)
-  first = Int(turns) % 6
-  var records = table_of(rows).map(record => record[first..] + record[..first])
-  (opens_at, closes_at) = (Int(opening.row) % records.size, Int(closing.row) % records.size)
-  edit opened = records[opens_at][Int(opening.column) % 6]
+  var file = LogFile(rows).rotated(turns)
+  count = file.records.size
+  (opens_at, closes_at) = (Int(opening.row) % count, Int(closing.row) % count)
+  edit opened = file.records[opens_at][Int(opening.column) % 6]
   opened = "\"{opened}"
-  records[closes_at][Int(closing.column) % 6].add(if after_closing { `" pipe` } else { `"` })
+  file.records[closes_at][Int(closing.column) % 6].add(if after_closing { `" pipe` } else { `"` })
 
-  text = records.map(record => record.join(separator.text)).join(line_end.text)
+  text = file.text(separator: separator, line_end: line_end)
   recording = read("log", text) catch problem {
     // Two quotes in the header may make one good name of several, and then the first row is too
     // long.
@@ -283,11 +242,9 @@ test "a note's lines are counted in a bad line's number, however lines end" (
 test "a note may have several lines, even with a time or an action's name on one" {
   note =
     each("Printed\n2027-01-04 09:00:00", "Stair:\r\nredo", "2027-01-04 09:00:00\ndelete, or keep")
-  first = each(0..6)
   row = Row { at: 0, verb: :modify, tool: "Edit", object: "A", property: "text", value: note }
 
-  records = table_of([row]).map(record => record[first..] + record[..first])
-  expect read("log", file_of(records, ",")).log.rows == [row]
+  expect read("log", LogFile([row]).rotated(each(0..6)).quoted().text()).log.rows == [row]
 }
 
 test "a file from Excel or an old Mac is read" {
@@ -373,31 +330,22 @@ test "a bad duration is refused at its line, also on an undo or the first row of
     == "3: “{cell}” isn't a duration in seconds, such as 12.5"
 }
 
-// Each row creates one of `objects`, ten seconds after the last, and ends in `rest`.
-fn creations(objects: [Text], separator: Str, rest: Str = "") -> Text {
-  List
-    .filled_by(objects.size, i => {
-      ["{Moment.from_ms(i * 10_000)}", "create", "Wall", "{objects[i]}{rest}\n"].join(separator)
-    })
-    .join("")
-}
-
 const names_with_commas: List<Text> = ["Wall 1", "Wall 2, north", "Wall 3, south"]
 
 test "names with unquoted commas are refused at the first, though the shapes have semicolons" {
   objects = names_with_commas + List.filled_by(each(0, 22), i => "Wall {i + 4}")
-  rows = creations(objects, ",", rest: ",wall 0 0 1 1; line 1 1 2 2")
-  expect problem_with("time,action,tool,object,shape\n{rows}")
+  rows = objects.map(object => outlined(create(0, object), "wall 0 0 1 1; line 1 1 2 2"))
+  expect problem_with(LogFile(rows, columns: "time,action,tool,object,shape").text())
     == "3: it has more cells than the header"
-  expect problem_with("time,action,object,shape\n{rows.replace(",Wall,", ",")}")
+  expect problem_with(LogFile(rows, columns: "time,action,object,shape").text())
     == "1: the header has no “tool” column"
 }
 
 test "those names need no quotes between semicolons or tabs" {
-  separator = each(";", "\t")
-  text =
-    "time,action,tool,object\n".replace(",", separator) + creations(names_with_commas, separator)
-  expect read("log", text).log.rows.map(row => row.object) == names_with_commas
+  rows = names_with_commas.map(object => create(0, object))
+  file = LogFile(rows, columns: "time,action,tool,object")
+  expect read("log", file.text(separator: each(Separator.semicolon, Separator.tab))).log.rows
+    == rows
 }
 
 // Text such as "x,x;x", which another separator would split.
@@ -425,7 +373,7 @@ test "whatever its rows hold, a log opens whole, or is told truly what's wrong w
   }
 
   if blank_above { records.insert(0, ["", " ", ""]) }
-  text = records.map(record => record.join(separator.text)).join(line_end.text)
+  text = LogFile { records }.text(separator: separator, line_end: line_end)
   header_line = if blank_above { 2 } else { 1 }
   if missing is some(column) {
     expect problem_with(text) == "{header_line}: the header has no “{column.name}” column"
@@ -447,18 +395,21 @@ test "a header is found among other separators, and isn't called bad CSV for its
   expect problem_with("time;action;tool;object;x,\"y\"{row}").starts_with("1: it isn't valid CSV")
 }
 
-// Pipe 1 to Pipe 102, of which only the one with this number has a note.
-fn pipes(number: Int, note: Str) -> Text {
-  objects = List.filled_by(102, i => "Pipe {i + 1}{if i + 1 == number { ",{note}" } else { "" }}")
-  creations(objects, ",")
+// Pipe 1 to Pipe 102, under a header that ends in a spare column of this name.
+fn pipes(spare_name: Str) -> LogFile {
+  rows = List.filled_by(102, i => create(u32(i * 10), "Pipe {i + 1}"))
+  var file = LogFile(rows, columns: "time,action,tool,object")
+  file.records[0].push(spare_name)
+  file
 }
 
 test "a stray quote in the header can't swallow the commands below it" {
-  expect problem_with("time,action,tool,object,\"note\n{pipes(each(100, 1), `6"`)}")
-    == "1: a quote runs on into a later command"
+  var file = pipes(`"note`)
+  file.records[each(100, 1)].push(`6"`)
+  expect problem_with(file.text()) == "1: a quote runs on into a later command"
 }
 
 test "a column's name may have several lines" {
   name = each("note\nby hand", "note\n2027-01-04 09:00:00", "note\n2027-01-04 09:00:00,by,edit")
-  expect read("log", "time,action,tool,object,\"{name}\"\n{pipes(1, "")}").log.rows.size == 102
+  expect read("log", pipes("\"{name}\"").text()).log.rows.size == 102
 }
