@@ -1,5 +1,5 @@
 import test_tabs { css, open_tab }
-import ./views/visits { open_primer }
+import ./views/visits { caption, open_primer }
 
 with test_tabs
 
@@ -81,7 +81,7 @@ test "the third sample has an array that's tried three times, and then partly de
   expect tab.texts(css("[aria-label=Log] option"))
     == ["Courtyard library", "Garden studio, a primer", "Colonnade, in batches"]
   tab.type("Log", "Colonnade, in batches")
-  expect tab.texts(css(".plan .caption")) == ["6 objects standing, and 9 thrown away."]
+  expect caption(tab) == "6 objects standing, and 9 thrown away."
   expect tab.texts(css(".struggles .outcome")) == ["kept try 3 of 3"]
   tab.click("Column 1 to Column 8")
   expect tab.texts(css(".details .verdict")) == ["4 surviving", "2 deleted"]

@@ -1,5 +1,6 @@
 import test_tabs { BrowserTab, css, open_tab, wait }
-import ./visits { box_of, open_case, three_arrays, open_primer }
+import ../rules/logs { script }
+import ./visits { box_of, file_of, open_log, open_primer, three_arrays }
 
 with test_tabs
 
@@ -82,8 +83,12 @@ test "with the gaps unfolded, each night's length is clear of midnight's line" {
 }
 
 test "a command is one mark, with its rows' fates in proportion" {
-  tab = open_case(
-    "Move [edit A, edit A, edit B, edit C, edit D, edit E, edit F, edit G], Delete [delete B, delete C]"
+  tab = open_log(
+    file_of(
+      script(
+        "Move [edit A, edit A, edit B, edit C, edit D, edit E, edit F, edit G], Delete [delete B, delete C]"
+      )
+    )
   )
   whole = box_of(tab, 2)
   bands =
@@ -95,7 +100,7 @@ test "a command is one mark, with its rows' fates in proportion" {
 }
 
 test "a banded mark is clipped, and its label changes color where its bands meet" {
-  tab = open_case("Move [edit A, edit A, edit B, edit C], Array [D, E]")
+  tab = open_log(file_of(script("Move [edit A, edit A, edit B, edit C], Array [D, E]")))
   expect tab.count(css(".banded")) == 1 and tab.count(css(".banded .band")) == 2
   expect (tab.attribute(css("[data-number='2'] .tool"), "style") else "").contains("#ink-1")
   expect tab.count(
@@ -107,7 +112,7 @@ test "a banded mark is clipped, and its label changes color where its bands meet
 }
 
 test "a mark says that it has several actions, and hangs one level down when it's undone" {
-  tab = open_case("{three_arrays}, Wall 1, undo")
+  tab = open_log(file_of(script("{three_arrays}, Wall 1, undo")))
   tab.resize(1400, 900)
   wait(100ms)
   expect tab.texts(css(".command text")).filter(label => not label.is_empty()) == [

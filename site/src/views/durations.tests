@@ -1,6 +1,6 @@
 // Logs with durations, from the file to the page's figures.
 import test_tabs { BrowserTab, css }
-import ./visits { box_of, column_of, drop_text, open_primer }
+import ./visits { box_of, column_of, downloaded_rows, drop_log, open_log }
 
 with test_tabs
 
@@ -14,23 +14,11 @@ fn without_durations(text: Str) -> Text {
   text.lines().map(line => line.cut_last(',').0).join("\n")
 }
 
-fn open(text: Str) -> BrowserTab {
-  tab = open_primer()
-  drop_text(tab, "log.csv", text)
-  tab
-}
-
 fn uncharged(tab: BrowserTab) -> Text { tab.texts(css(".uncharged span")).join("") }
 
 fn ranking(tab: BrowserTab) -> List<Text> {
   (tools, lost) = (column_of(tab, "tools", 1), column_of(tab, "tools", 2))
   List.filled_by(tools.size, i => "{tools[i]} {lost[i]}")
-}
-
-// Each tool's uses, and its seconds lost, surviving, undone, overwritten and deleted.
-fn download(tab: BrowserTab) -> List<Text> {
-  tab.click("Download the ranking")
-  tab.downloads()[0].text().lines()[1..].map(line => "{line}")
 }
 
 fn facts_of(tab: BrowserTab, number: Int) -> Text {
@@ -47,7 +35,7 @@ const long_study = """
   """
 
 test "a wall isn't blamed for the time spent studying the plan" {
-  tab = open(log_of(long_study))
+  tab = open_log(log_of(long_study))
   expect ranking(tab) == ["Door 1 min", "Wall 10 s", "Floor 0 s", "Roof 0 s"]
   expect tab.texts(css(".summary h2")) == ["30% of 1 min 40 s of editing reached the final design."]
   expect uncharged(tab)
@@ -56,7 +44,7 @@ test "a wall isn't blamed for the time spent studying the plan" {
 }
 
 test "that wall's mark begins at 09:03:50, after an empty stretch" {
-  tab = open(log_of(long_study))
+  tab = open_log(log_of(long_study))
   tick = tab.bounding_box(css(".tick", text: "09:03")).x
   second = (tab.bounding_box(css(".tick", text: "09:04")).x - tick) / 60.0
   (slab, wall) = (box_of(tab, 1), box_of(tab, 2))
@@ -67,7 +55,7 @@ test "that wall's mark begins at 09:03:50, after an empty stretch" {
 }
 
 test "without the column, that wall leads the ranking" {
-  tab = open(without_durations(log_of(long_study)))
+  tab = open_log(without_durations(log_of(long_study)))
   expect ranking(tab) == ["Wall 4 min", "Door 1 min", "Floor 0 s", "Roof 0 s"]
   expect uncharged(tab)
     == "No tool is charged for 10 s of undoing and redoing. There are no idle gaps of over"
@@ -80,8 +68,8 @@ test "the first command isn't timed, and no other takes more than its gap" {
     ("2.0019", "2.001", "No tool is charged for 8 s between commands. "),
     ("99999999999999999999999", "10", ""),
   )
-  tab = open(log_of("09:00:10,create,Wall,Wall 1,,{duration}", slab: "45"))
-  expect download(tab) == ["Floor,1,0,0,0,0,0", "Wall,1,0,{seconds},0,0,0"]
+  tab = open_log(log_of("09:00:10,create,Wall,Wall 1,,{duration}", slab: "45"))
+  expect downloaded_rows(tab) == ["Floor,1,0,0,0,0,0", "Wall,1,0,{seconds},0,0,0"]
   expect uncharged(tab) == "{sentence}There are no idle gaps of over"
   expect facts_of(tab, 1).ends_with("not timed, since it's the first")
 }
@@ -91,39 +79,39 @@ test "a batch's rows share its last row's duration" {
     ("", "10", "Array,1,3.334,6.666,0,0,3.334", "No tool is charged for 50 s between commands. "),
     ("10", "", "Array,1,20,40,0,0,20", ""),
   )
-  tab = open(log_of("""
+  tab = open_log(log_of("""
     09:01:00,create,Array,Column 1,a,50
     09:01:00,create,Array,Column 2,a,{second}
     09:01:00,create,Array,Column 3,a,{third}
     09:01:05,delete,Delete,Column 1,,
     """))
-  expect download(tab)[0] == scores
+  expect downloaded_rows(tab)[0] == scores
   expect uncharged(tab) == "{sentence}There are no idle gaps of over"
 }
 
 test "a struggle costs its lost tries' durations, and can be pooled with a log that has none" {
   text =
     log_of("09:01:00,edit,Move,Desk,,5\n09:02:00,edit,Move,Desk,,7\n09:03:00,edit,Move,Desk,,9")
-  tab = open(text)
+  tab = open_log(text)
   expect tab.texts(css(".struggles .outcome")) == ["kept try 3 of 3"]
   expect column_of(tab, "struggles", 3) == ["12 s"]
   expect uncharged(tab)
     == "No tool is charged for 2 min 39 s between commands. There are no idle gaps of over"
 
-  drop_text(tab, "plain.csv", without_durations(text))
+  drop_log(tab, "plain.csv", without_durations(text))
   tab.click("All 2 logs")
   expect ranking(tab)[0] == "Move 2 min 12 s" and column_of(tab, "tools", 5)[0] == "6"
 }
 
 test "an undo takes its duration too" {
-  tab = open(log_of("09:00:20,create,Wall,Wall 1,,\n09:01:20,undo,,,,1"))
+  tab = open_log(log_of("09:00:20,create,Wall,Wall 1,,\n09:01:20,undo,,,,1"))
   expect ranking(tab)[0] == "Wall 20 s"
   expect uncharged(tab)
     == "No tool is charged for 1 s of undoing and redoing, or for 59 s between commands. There are no idle gaps of over"
 }
 
 test "a log with a bad duration isn't opened" {
-  tab = open(log_of("09:01:00,create,Wall,Wall 1,,1:30"))
+  tab = open_log(log_of("09:01:00,create,Wall,Wall 1,,1:30"))
   expect tab.is_visible(
     "log.csv wasn't opened. At line 3, “1:30” isn't a duration in seconds, such as 12.5."
   )
@@ -139,7 +127,7 @@ const breaks = """
   """
 
 test "a duration is charged after an idle gap, unless it's over the limit itself" {
-  tab = open(log_of(breaks))
+  tab = open_log(log_of(breaks))
   expect uncharged(tab)
     == "No tool is charged for 2 s of undoing and redoing, for 58 s between commands, or for 40 min in 3 idle gaps of over"
   expect tab.texts(css("#chart .gap text"))

@@ -1,6 +1,6 @@
 import test_tabs { BrowserTab, css, open_tab, wait }
-import ../rules/logs
-import ./visits { drop_rows, box_of, open_case, three_arrays, open_primer, press_and_settle }
+import ../rules/logs { retimed, script }
+import ./visits { box_of, caption, file_of, open_log, open_primer, press_and_settle, three_arrays }
 
 with test_tabs
 
@@ -89,10 +89,8 @@ test "changing to a shorter log in the middle of a replay and a zoom starts afre
   expect tab.value("Command number") == tab.attribute("Command number", "max")
 }
 
-fn caption(tab: BrowserTab) -> Text { tab.texts(css(".plan .caption"))[0] }
-
 test "stepping goes by commands, and the plan gains or loses each one's work at once" {
-  tab = open_case(three_arrays)
+  tab = open_log(file_of(script(three_arrays)))
   expect tab.attribute("Command number", "max") == "6" and tab.count(css(".command")) == 6
   expect caption(tab) == "13 objects standing, and 18 thrown away."
   for i, (standing, thrown_away) in [(1, 0), (9, 0), (1, 8), (11, 8), (1, 18), (13, 18)] {
@@ -107,7 +105,7 @@ test "stepping goes by commands, and the plan gains or loses each one's work at 
 }
 
 test "a replay goes by commands" {
-  tab = open_case(three_arrays)
+  tab = open_log(file_of(script(three_arrays)))
   tab.click("Replay")
   wait(1700ms)
   tab.click("Pause")
@@ -116,7 +114,7 @@ test "a replay goes by commands" {
 }
 
 test "an undo or a redo of several actions says how many, and leads to them" {
-  tab = open_case("Array [Column 1 to Column 4], undo, redo, delete Column 4")
+  tab = open_log(file_of(script("Array [Column 1 to Column 4], undo, redo, delete Column 4")))
   tab.type("Command number", "3")
   expect lines(tab) == [
     "Undo of 4 actions",
@@ -130,8 +128,7 @@ test "an undo or a redo of several actions says how many, and leads to them" {
 }
 
 test "a command is at its last row's time, and the idle gap runs up to that" {
-  tab = open_primer()
-  drop_rows(tab, "log.csv", logs.retimed(logs.script("Array [Column 1, Column 2]"), [180, 360]))
+  tab = open_log(file_of(retimed(script("Array [Column 1, Column 2]"), [180, 360])))
   tab.click("Previous command")
   expect lines(tab)[1] == "2 of 2 · Mon 1 Mar, 09:06:00 · Array · not charged, after 6 min idle"
 }
@@ -143,7 +140,7 @@ fn picked_row(tab: BrowserTab) -> List<Text> {
 const partly_deleted = "Array [Column 1 to Column 4], undo, redo, delete Column 4"
 
 test "a command gives its rows' fates, and a row leads to what ended it" {
-  tab = open_case(partly_deleted)
+  tab = open_log(file_of(script(partly_deleted)))
   tab.click(css("[data-number='2']"))
   expect lines(tab) == [
     "4 actions with Array",
@@ -163,7 +160,7 @@ test "a command gives its rows' fates, and a row leads to what ended it" {
 }
 
 test "an outline in the plan picks its row, and stepping on forgets that" {
-  tab = open_case(partly_deleted)
+  tab = open_log(file_of(script(partly_deleted)))
   tab.resize(1400, 1200)
   drawing = tab.bounding_box(css(".sheet svg"))
   tab.click(css(".figure[data-tip='Column 2']"))
@@ -177,7 +174,9 @@ test "an outline in the plan picks its row, and stepping on forgets that" {
 }
 
 test "the keyboard reaches the last of a thousand rows, and follows it to a row of another batch" {
-  tab = open_case("Array [Column 1 to Column 1000], Delete [delete Column 7, delete Column 1000]")
+  tab = open_log(
+    file_of(script("Array [Column 1 to Column 1000], Delete [delete Column 7, delete Column 1000]"))
+  )
   tab.type("Command number", "2")
   tab.focus("Back to the final design")
   for key in ["tab", "end", "enter"] { tab.press(key) }
@@ -190,7 +189,7 @@ test "the keyboard reaches the last of a thousand rows, and follows it to a row 
 }
 
 test "typing a name among the rows goes to it, and sets off no shortcut" {
-  tab = open_case("Paste [Wall 1, Pillar 1, Oven 1], Wall 2")
+  tab = open_log(file_of(script("Paste [Wall 1, Pillar 1, Oven 1], Wall 2")))
   tab.type("Command number", "2")
   tab.focus("Rows")
   for key in ["p", "i", "l"] { tab.press(key) }
@@ -201,7 +200,9 @@ test "typing a name among the rows goes to it, and sets off no shortcut" {
 }
 
 test "a fate's count goes to each of its rows in turn" {
-  tab = open_case("Array [Column 1 to Column 300], Delete [delete Column 250, delete Column 7]")
+  tab = open_log(
+    file_of(script("Array [Column 1 to Column 300], Delete [delete Column 250, delete Column 7]"))
+  )
   tab.type("Command number", "2")
   for column in [7, 250, 7] {
     tab.click("2 deleted")
@@ -211,7 +212,7 @@ test "a fate's count goes to each of its rows in turn" {
 }
 
 test "a row that its own command overwrote leads to the row that did" {
-  tab = open_case("Move [edit Desk, edit Desk, edit Desk]")
+  tab = open_log(file_of(script("Move [edit Desk, edit Desk, edit Desk]")))
   tab.click("Previous command")
   expect lines(tab)[2..] == ["1 surviving", "2 overwritten"]
   tab.click("2 overwritten")

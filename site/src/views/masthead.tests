@@ -1,9 +1,9 @@
 import test_tabs { css, open_tab, wait }
-import ./visits { column_of, open_log, open_primer }
+import ./visits { column_of, drop_log, header, open_log, open_primer }
 
 with test_tabs
 
-const shed = """
+const shed = header + """
   2027-03-01T23:59:50-05:00,create,Wall,North wall
   2027-03-02T00:00:00-05:00,create,Wall,South wall
   2027-03-02T00:00:30-05:00,create,Roof,Roof
@@ -13,7 +13,7 @@ const shed = """
 test "a log of one's own replaces the samples, and is shown on its own clock" {
   tab = open_tab("/")
   tab.type("Command number", "900")
-  open_log(tab, "shed.csv", shed)
+  drop_log(tab, "shed.csv", shed)
   expect tab.texts(css("[aria-label=Log] option")) == ["shed.csv"]
   expect tab.texts(css(".summary h2")) == ["25% of 40 s of editing reached the final design."]
   expect tab.texts(css("#chart .day text")) == ["Mon 1 Mar", "Tue 2 Mar"]
@@ -25,8 +25,7 @@ test "a log of one's own replaces the samples, and is shown on its own clock" {
 }
 
 test "a command's time is on the first row's clock, whichever zone its own row gives or takes" {
-  tab = open_primer()
-  open_log(tab, "shed.csv", shed + "\n2027-03-02 05:01:00,redo\n2027-03-02 10:02:00Z,undo")
+  tab = open_log(shed + "\n2027-03-02 05:01:00,redo\n2027-03-02 10:02:00Z,undo")
   tab.type("Command number", "1")
   expect tab.texts(css(".plan h2")) == ["Mon 1 Mar, 23:59:50"]
   tab.type("Command number", "5")
@@ -37,8 +36,8 @@ test "a command's time is on the first row's clock, whichever zone its own row g
 
 test "closing a log closes the one that's showing, and forgets the command that was picked" {
   tab = open_primer()
-  open_log(tab, "tiny.csv", "2027-03-01 09:00:00,undo")
-  open_log(tab, "shed.csv", shed)
+  drop_log(tab, "tiny.csv", header + "2027-03-01 09:00:00,undo")
+  drop_log(tab, "shed.csv", shed)
   tab.type("Command number", "3")
   expect not tab.is_visible("The final design")
   tab.click("Close log")
@@ -48,7 +47,7 @@ test "closing a log closes the one that's showing, and forgets the command that 
 
 test "a bad log is refused by its line, and leaves the page as it was" {
   tab = open_primer()
-  open_log(tab, "bad.csv", shed + "\nsoon,undo")
+  drop_log(tab, "bad.csv", shed + "\nsoon,undo")
   expect tab.has_text(css(".toast"), "bad.csv wasn't opened. At line 6, “soon” isn't a time")
   expect tab.texts(css(".summary h2 strong")) == ["45%"]
 }
@@ -56,7 +55,7 @@ test "a bad log is refused by its line, and leaves the page as it was" {
 test "a log that's dropped on the help is opened, and the help gets out of its way" {
   tab = open_primer()
   tab.click("How it works")
-  tab.add_file("shed.csv", "text/csv", "time,action,tool,object\n{shed}".bytes)
+  tab.add_file("shed.csv", "text/csv", shed.bytes)
   tab.drop_files(css("dialog"), ["shed.csv"])
   wait(100ms)
   expect tab.texts(css("[aria-label=Log] option")) == ["shed.csv"]
@@ -66,7 +65,7 @@ test "a log that's dropped on the help is opened, and the help gets out of its w
 test "all that the page shows takes a drop, out to the window's edges" {
   tab = open_primer()
   tab.resize(1900, 1600)
-  open_log(tab, "bad.csv", "soon,undo")
+  drop_log(tab, "bad.csv", header + "soon,undo")
   tab.click("How it works")
   expect tab.count(css("dialog, .toast")) == 2
   expect tab.texts(css("body *:not(.drop-zone, .drop-zone *, :has(.drop-zone))")).is_empty()
@@ -94,17 +93,15 @@ test "a file of 10 MB is read, and one that's a byte longer is refused" {
 }
 
 test "the same log isn't opened twice, but another with its name is" {
-  tab = open_primer()
-  open_log(tab, "log.csv", shed)
-  open_log(tab, "copy.csv", shed)
+  tab = open_log(shed)
+  drop_log(tab, "copy.csv", shed)
   expect tab.has_text(css(".toast"), "copy.csv is the same as a log that's already open.")
-  open_log(tab, "log.csv", shed + "\n2027-03-03 00:00:00,redo")
+  drop_log(tab, "log.csv", shed + "\n2027-03-03 00:00:00,redo")
   expect tab.texts(css("[aria-label=Log] option")) == ["log.csv", "log.csv (2)"]
 }
 
 test "a log of one stray undo shows empty panels, and can be replayed" {
-  tab = open_primer()
-  open_log(tab, "tiny.csv", "9999-12-31 23:59:59,undo")
+  tab = open_log(header + "9999-12-31 23:59:59,undo")
   expect tab.texts(css(".summary h2")) == ["No editing time was charged in this log."]
   expect column_of(tab, "tools", 1).is_empty()
     and tab.is_visible("This log has no editing actions.")

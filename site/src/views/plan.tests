@@ -1,6 +1,6 @@
 import random
 import test_tabs { BoundingBox, BrowserTab, css, wait }
-import ./visits { open_primer }
+import ./visits { caption, drop_log, open_log, open_primer }
 
 with test_tabs
 
@@ -18,7 +18,7 @@ test "the final design stands over the ghosts of lost work, which can be hidden"
   expect tab.attribute(css("[data-tip='Slab'] polyline"), "points") == "0,5 8,5 8,0 0,0"
   tab.click("Lost work")
   expect drawn_as(tab, ".gone").is_empty()
-  expect tab.texts(css(".plan .caption")) == ["4 objects standing, and 3 thrown away."]
+  expect caption(tab) == "4 objects standing, and 3 thrown away."
 }
 
 test "partway through, doomed work still stands, in the color of its fate" {
@@ -30,61 +30,56 @@ test "partway through, doomed work still stands, in the color of its fate" {
   expect drawn_as(tab, ".picked.fate-deleted") == ["Stair 2"]
 }
 
-// Each row has an action, a tool, an object, and perhaps a shape and a batch.
-fn open_rows(tab: BrowserTab, rows: [Text]) {
-  lines = rows.map(row => "2027-03-01 09:00:00,{row}").join("\n")
-  tab.add_file("log.csv", "text/csv", "time,action,tool,object,shape,batch\n{lines}".bytes)
-  tab.drop_files(css("main"), ["log.csv"])
-  wait(100ms)
+// A log whose rows all have one time. Each has an action, a tool, an object, and perhaps a shape
+// and a batch.
+fn all_at_once(rows: [Text]) -> Text {
+  "time,action,tool,object,shape,batch\n" + rows.map(row => "2027-03-01 09:00:00,{row}\n").join("")
 }
 
-fn caption_for(rows: [Text]) -> List<Text> {
-  tab = open_primer()
-  open_rows(tab, rows)
-  tab.texts(css(".plan .caption"))
-}
+fn caption_for(rows: [Text]) -> Text { caption(open_log(all_at_once(rows))) }
 
 test "a wall that's moved isn't thrown away" {
   moves = List.filled_by(3, i => "edit,Move,A,wall 0 {i} 8 {i}")
   expect caption_for(["create,Wall,A,wall 0 5 8 5", moves[0], moves[1], moves[2]])
-    == ["1 object standing, and 0 thrown away."]
+    == "1 object standing, and 0 thrown away."
 }
 
 test "objects with no outline are counted, though they aren't drawn" {
   expect caption_for(["create,Wall,A,wall 0 0 8 0", "create,Tag,B", "create,Tag,C", "undo"])
-    == ["2 objects standing, and 1 thrown away. Only those with outlines are drawn."]
+    == "2 objects standing, and 1 thrown away. Only those with outlines are drawn."
 }
 
 test "objects that were there before the log began are counted" {
   expect caption_for(["edit,Move,A", "edit,Move,B", "delete,Delete,C"])
-    == ["2 objects standing, and 1 thrown away."]
+    == "2 objects standing, and 1 thrown away."
 }
 
 test "a wall that's edited after it has gone is drawn, and counted, as standing" {
-  tab = open_primer()
-  open_rows(tab, ["create,Wall,A,wall 0 0 8 0", "delete,Delete,A", "edit,Move,A,wall 0 1 8 1"])
+  tab = open_log(all_at_once([
+    "create,Wall,A,wall 0 0 8 0",
+    "delete,Delete,A",
+    "edit,Move,A,wall 0 1 8 1",
+  ]))
   expect tab.attribute(css(".figure.fate-surviving:not(.gone) polyline"), "points") == "0,0 8,0"
   expect tab.attribute(css(".figure.fate-deleted.gone polyline"), "points") == "0,1 8,1"
-  expect tab.texts(css(".plan .caption")) == ["1 object standing, and 1 thrown away."]
+  expect caption(tab) == "1 object standing, and 1 thrown away."
 }
 
 test "a log with no outlines names the wall that an edit brought back" {
-  tab = open_primer()
-  open_rows(tab, ["create,Wall,A", "delete,Delete,A", "edit,Move,A", "edit,Paint,A"])
+  tab = open_log(all_at_once(["create,Wall,A", "delete,Delete,A", "edit,Move,A", "edit,Paint,A"]))
   expect tab.has_text(css(".names p"), "the objects that it created or brought back.")
   expect tab.texts(css(".figure:not(.gone)")) == ["A"]
   expect tab.texts(css(".figure.fate-deleted.gone")) == ["A"]
-  expect tab.texts(css(".plan .caption")) == ["1 object standing, and 1 thrown away."]
+  expect caption(tab) == "1 object standing, and 1 thrown away."
 }
 
 test "an edit with no outline doesn't bring back the outline that was thrown away" {
   expect caption_for(["create,Wall,A,wall 0 0 8 0", "delete,Delete,A", "edit,Paint,A"])
-    == ["1 object standing, and 1 thrown away. Only those with outlines are drawn."]
+    == "1 object standing, and 1 thrown away. Only those with outlines are drawn."
 }
 
 // Chairs that all stand, and then stairs that are each undone at once.
-fn open_chairs_and_stairs(chairs: Size, stairs: Size, shape: Str) -> BrowserTab {
-  tab = open_primer()
+fn chairs_and_stairs(chairs: Size, stairs: Size, shape: Str) -> Text {
   rows = List.filled_by(chairs, i => "create,Chair,Chair {i},{shape}")
     + List.filled_by(stairs * 2, i => if i % 2 == 0 {
       "create,Stair,Stair {i / 2 + 1},{shape}"
@@ -92,8 +87,7 @@ fn open_chairs_and_stairs(chairs: Size, stairs: Size, shape: Str) -> BrowserTab 
       "undo"
     })
 
-  open_rows(tab, rows)
-  tab
+  all_at_once(rows)
 }
 
 // A log has outlines or it has none, and the plan has the same objects either way.
@@ -109,11 +103,9 @@ fn expect_figures(tab: BrowserTab, kind: Str, family: Str, first: Int, count: In
   }
 }
 
-fn caption(tab: BrowserTab) -> Text { tab.texts(css(".plan .caption"))[0] }
-
 test "lost work is shown beside 1,500 objects that stand" {
   set_time_limit(120s)
-  tab = open_chairs_and_stairs(1500, 3, shapes_or_none[each(0, 1)])
+  tab = open_log(chairs_and_stairs(1500, 3, shapes_or_none[each(0, 1)]))
   expect_figures(tab, ":not(.gone)", "Chair", 0, 1500)
   expect_figures(tab, ".gone", "Stair", 1, 3)
   expect caption(tab) == "1,500 objects standing, and 3 thrown away."
@@ -123,7 +115,7 @@ test "lost work is shown beside 1,500 objects that stand" {
 
 test "only the latest 1,500 standing are shown, and the caption says so" {
   set_time_limit(120s)
-  tab = open_chairs_and_stairs(1600, 3, shapes_or_none[each(0, 1)])
+  tab = open_log(chairs_and_stairs(1600, 3, shapes_or_none[each(0, 1)]))
   expect_figures(tab, ":not(.gone)", "Chair", 100, 1500)
   expect_figures(tab, ".gone", "Stair", 1, 3)
   expect caption(tab)
@@ -132,7 +124,7 @@ test "only the latest 1,500 standing are shown, and the caption says so" {
 
 test "only the latest 1,500 ghosts are shown, and with none showing no limit is spoken of" {
   set_time_limit(120s)
-  tab = open_chairs_and_stairs(10, 1600, shapes_or_none[each(0, 1)])
+  tab = open_log(chairs_and_stairs(10, 1600, shapes_or_none[each(0, 1)]))
   expect_figures(tab, ":not(.gone)", "Chair", 0, 10)
   expect_figures(tab, ".gone", "Stair", 101, 1500)
   expect caption(tab)
@@ -144,7 +136,7 @@ test "only the latest 1,500 ghosts are shown, and with none showing no limit is 
 
 test "the caption says so if both kinds are cut short" {
   set_time_limit(120s)
-  tab = open_chairs_and_stairs(1501, 1501, shapes_or_none[0])
+  tab = open_log(chairs_and_stairs(1501, 1501, shapes_or_none[0]))
   expect_figures(tab, ":not(.gone)", "Chair", 1, 1500)
   expect_figures(tab, ".gone", "Stair", 2, 1500)
   expect caption(tab).ends_with(
@@ -154,11 +146,12 @@ test "the caption says so if both kinds are cut short" {
 
 // Opens a log of lines, whose ends are in tenths, and returns where each is on the screen.
 fn places_of(tab: BrowserTab, lines: [List<Int>], east: Int, north: Int) -> List<BoundingBox> {
-  open_rows(tab, List.filled_by(lines.size, i => {
+  rows = List.filled_by(lines.size, i => {
     ends = List.filled_by(4, j => F64(lines[i][j] + if j % 2 == 0 { east } else { north }) / 10.0)
     "create,Pen,Line {i},line {ends.map(end => end.to_fixed(1)).join(" ")}"
-  }))
+  })
 
+  drop_log(tab, "log.csv", all_at_once(rows))
   tab.bounding_boxes(css(".figure"))
 }
 
@@ -222,10 +215,11 @@ test "at each command, the caption counts an editor's objects, whichever of them
   var rng = random.new(1)
   for outlines_in_three in [3, 2, 1, 0, 3, 2, 1, 0] {
     commands = List.filled_by(16, _ => (actions[rng.below(actions.size)], "Wall {rng.below(4)}"))
-    open_rows(tab, commands.map(((action, object)) => {
+    rows = commands.map(((action, object)) => {
       "{action},Pen,{object},{if rng.below(3) < outlines_in_three { "wall 0 0 1 1" } else { "" }}"
-    }))
+    })
 
+    drop_log(tab, "log.csv", all_at_once(rows))
     expect_head_counts(tab, commands.map(command => List.filled(1, command)))
   }
 }
@@ -233,7 +227,7 @@ test "at each command, the caption counts an editor's objects, whichever of them
 fn expect_head_counts(tab: BrowserTab, commands: [List<(Text, Text)>]) {
   for i, (standing, thrown_away) in head_counts(commands) {
     tab.type("Command number", "{i + 1}")
-    expect tab.texts(css(".plan .caption"))[0].cut('.').0
+    expect caption(tab).cut('.').0
       == "{standing.with_noun("object", "objects")} standing, and {thrown_away} thrown away"
   }
 }
@@ -255,7 +249,7 @@ test "the caption counts an editor's objects when commands have several rows too
       for (action, object) in rows { lines.push("{action},Pen,{object},,{batch}") }
     }
 
-    open_rows(tab, lines)
+    drop_log(tab, "log.csv", all_at_once(lines))
     expect_head_counts(tab, commands)
   }
 }

@@ -1,9 +1,9 @@
 import test_tabs { css, open_tab }
-import ../rules/logs
-import ../words
+import ../rules/log { Row }
+import ../rules/logs { room, script }
 import ./visits {
-  box_of, open_case, three_arrays, column_of, open_log, open_primer, press_and_settle,
-  second_thoughts,
+  box_of, column_of, drop_log, file_of, header, open_log, open_primer, press_and_settle,
+  second_thoughts, three_arrays,
 }
 
 with test_tabs
@@ -18,12 +18,7 @@ test "three stairs are a struggle, and two doors aren't" {
 }
 
 test "a room that's drawn six times is listed as four struggles" {
-  tab = open_primer()
-  rows = logs.room().map(command => {
-    "2027-03-01 {words.second(command.at)},{command.verb.name},{command.tool},{command.object}"
-  })
-
-  open_log(tab, "room.csv", rows.join("\n"))
+  tab = open_log(file_of(room()))
   expect tab.texts(css(".struggles h2")) == ["4 struggles"]
   expect tab.texts(css(".struggles .row-link"))
     == ["Wall 1 to Wall 21", "Wall 2 to Wall 22", "Wall 3 to Wall 23", "Wall 4 to Wall 24"]
@@ -32,21 +27,16 @@ test "a room that's drawn six times is listed as four struggles" {
 }
 
 test "a run that was passed over isn't joined to the one that took its place" {
-  tab = open_primer()
   start = "Stair 1, delete Stair 1, Stair 2, undo, undo, Stair 2, delete Stair 1, delete Stair 2"
-  rows = logs.script("{start}, Stair 2, undo, Stair 3", seconds_apart: 10).map(command => {
-    "2027-03-01 {words.second(command.at)},{command.verb.name},Stair,{command.object}"
-  })
-
-  open_log(tab, "stairs.csv", rows.join("\n"))
+  rows = script("{start}, Stair 2, undo, Stair 3", seconds_apart: 10)
+  tab = open_log(file_of(rows.map(row => Row { ..row, tool: "Stair" })))
   expect tab.texts(css(".struggles tbody :is(button, small)"))
     == ["Stair 2 to Stair 3", "Stair · Mon 1 Mar, 09:01:00", "kept try 3 of 3"]
   expect column_of(tab, "struggles", 3) == ["20 s"]
 }
 
 test "the costliest struggle comes first, and its cost follows the idle limit" {
-  tab = open_primer()
-  open_log(tab, "log.csv", second_thoughts)
+  tab = open_log(second_thoughts)
   expect tab.texts(css(".struggles tbody :is(button, small)")) == [
     "Stair 1 to Stair 3", "Stair · Mon 1 Mar, 09:01:15", "kept none of 3",
     "Wall 1: place", "Move, Nudge · Mon 1 Mar, 09:00:20", "kept try 3 of 3",
@@ -58,25 +48,22 @@ test "the costliest struggle comes first, and its cost follows the idle limit" {
 }
 
 test "a long struggle shows its last twelve tries" {
-  tab = open_primer()
-  open_log(tab, "long.csv", List.filled(14, "2027-03-01 09:00:00,edit,Move,A,x").join("\n"))
+  tab = open_log(header + "2027-03-01 09:00:00,edit,Move,A,x\n".repeat(14))
   expect tab.count(css(".dots .fate-overwritten")) == 11
   expect tab.count(css(".dots .fate-surviving:last-child")) == 1
   expect tab.texts(css(".struggles .outcome")) == ["kept try 14 of 14"]
 }
 
 test "a count of over a thousand tries has its commas" {
-  tab = open_primer()
-  moves = "2027-03-01 09:00:00,edit,Move,A,x\n".repeat(1200)
-  open_log(tab, "kept.csv", moves)
+  moves = header + "2027-03-01 09:00:00,edit,Move,A,x\n".repeat(1200)
+  tab = open_log(moves)
   expect tab.texts(css(".struggles .outcome")) == ["kept try 1,200 of 1,200"]
-  open_log(tab, "lost.csv", moves + "2027-03-01 09:00:00,delete,Delete,A")
+  drop_log(tab, "lost.csv", moves + "2027-03-01 09:00:00,delete,Delete,A")
   expect tab.texts(css(".struggles .outcome")) == ["kept none of 1,200"]
 }
 
 test "a struggle is listed under each tool that it tried" {
-  tab = open_primer()
-  open_log(tab, "log.csv", second_thoughts)
+  tab = open_log(second_thoughts)
   for tool in ["Move", "Nudge"] {
     tab.click(css(".tools button", text: tool))
     expect tab.texts(css(".struggles .row-link")) == ["Wall 1: place"]
@@ -117,7 +104,7 @@ test "a struggle in the week is zoomed to, and forgotten with its log" {
 }
 
 test "a struggle over arrays says how many actions its largest try had" {
-  tab = open_case(three_arrays)
+  tab = open_log(file_of(script(three_arrays)))
   expect tab.texts(css(".struggles tbody :is(button, small)")) == [
     "Column 1 to Column 19",
     "Array · Mon 1 Mar, 09:01:00",
@@ -128,12 +115,12 @@ test "a struggle over arrays says how many actions its largest try had" {
 }
 
 test "the largest try needn't be the last" {
-  tab = open_case("edit Desk, Move [edit Desk, edit Chair], edit Desk")
+  tab = open_log(file_of(script("edit Desk, Move [edit Desk, edit Chair], edit Desk")))
   expect tab.texts(css(".struggles .largest")) == ["largest had 2 actions"]
 }
 
 test "a struggle's bracket spans its commands, and picks out all their objects" {
-  tab = open_case(three_arrays)
+  tab = open_log(file_of(script(three_arrays)))
   (bracket, last) = (tab.bounding_box(css(".bracket rect")), box_of(tab, 6))
   expect (bracket.x - box_of(tab, 2).x).abs() < 0.5
   expect (bracket.x + bracket.width - last.x - last.width).abs() < 0.5

@@ -1,5 +1,5 @@
 import test_tabs { BrowserTab, css }
-import ./visits { open_log, open_primer }
+import ./visits { header, open_log, open_primer }
 
 with test_tabs
 
@@ -31,32 +31,31 @@ test "a lower idle limit turns the 80 seconds before the second stair into a bre
   expect tab.has_text(css(".uncharged"), "for 2 h 1 min in 2 idle gaps")
 }
 
-// Opens a log with a creation at each time, and selects the last.
-fn open_times(times: [Str]) -> BrowserTab {
-  tab = open_primer()
-  rows = List.filled_by(times.size, i => "2027-03-01 {times[i]},create,Wall,Wall {i}")
-  open_log(tab, "log.csv", rows.join("\n"))
-  tab.click("Previous command")
-  tab
+// A log with a creation at each time.
+fn walls_at(times: [Str]) -> Text {
+  header + List.filled_by(times.size, i => "2027-03-01 {times[i]},create,Wall,Wall {i}\n").join("")
 }
 
 test "a row with no zone makes up no idle time" {
   (first, second) = each(("+01:00", ""), ("-05:00", ""), ("", "+01:00"))
-  tab = open_times(["09:00:00{first}", "09:00:10{second}"])
+  tab = open_log(walls_at(["09:00:00{first}", "09:00:10{second}"]))
   expect tab.texts(css(".summary h2")) == ["100% of 10 s of editing reached the final design."]
   expect tab.has_text(css(".uncharged"), "There are no idle gaps")
+  tab.click("Previous command")
   expect tab.texts(css(".facts")) == ["2 of 2 · Mon 1 Mar, 09:00:10 · Wall · 10 s"]
 }
 
 test "a row with no zone takes the nearest above it, and is shown in the first row's" {
-  tab = open_times(["09:00:00+01:00", "10:00:10+02:00", "10:00:20"])
+  tab = open_log(walls_at(["09:00:00+01:00", "10:00:10+02:00", "10:00:20"]))
   expect tab.texts(css(".summary h2")) == ["100% of 20 s of editing reached the final design."]
   expect tab.has_text(css(".uncharged"), "There are no idle gaps")
+  tab.click("Previous command")
   expect tab.texts(css(".facts")) == ["3 of 3 · Mon 1 Mar, 09:00:20 · Wall · 10 s"]
 }
 
 test "at each idle limit, the summary counts the idle gaps or says that there are none" {
-  tab = open_times(["09:00:00", "09:02:00", "09:12:00"])
+  tab = open_log(walls_at(["09:00:00", "09:02:00", "09:12:00"]))
+  tab.click("Previous command")
   for (limit, sentence) in [
     ("30 min", "There are no idle gaps of over"),
     ("5 min", "No tool is charged for 10 min in 1 idle gap of over"),
@@ -70,8 +69,7 @@ test "at each idle limit, the summary counts the idle gaps or says that there ar
 }
 
 test "the summary speaks of undoing and redoing only if some time went on it" {
-  tab = open_primer()
-  open_log(tab, "log.csv", "2027-03-01 09:00:00,create,Wall,A\n2027-03-01 09:10:00,undo")
+  tab = open_log(header + "2027-03-01 09:00:00,create,Wall,A\n2027-03-01 09:10:00,undo")
   expect tab.texts(css(".uncharged span"))
     == ["No tool is charged for 10 min in 1 idle gap of over"]
   tab.type("Idle limit", "30 min")

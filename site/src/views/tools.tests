@@ -1,7 +1,8 @@
 import test_tabs { css, open_tab }
-import ../rules/logs { script, retimed }
+import ../rules/logs { retimed, script }
 import ./visits {
-  column_of, drop_rows, open_case, three_arrays, open_log, open_primer, second_thoughts,
+  column_of, downloaded_rows, drop_log, file_of, header, open_log, open_primer, second_thoughts,
+  three_arrays,
 }
 
 with test_tabs
@@ -52,23 +53,23 @@ test "over the week, the stairs show only on Thursday" {
 }
 
 test "logs are ranked together, and one's undo doesn't reach into another" {
-  tab = open_primer()
-  start = "2027-03-01 09:00:00,undo\n2027-03-01 09:00:10,edit,Move,A,x\n"
-  open_log(tab, "first.csv", start + "2027-03-01 09:00:30,edit,Move,A,x")
-  open_log(tab, "second.csv", start + "2027-03-01 09:00:50,edit,Move,A,x")
+  start = header + "2027-03-01 09:00:00,undo\n2027-03-01 09:00:10,edit,Move,A,x\n"
+  tab = open_log(start + "2027-03-01 09:00:30,edit,Move,A,x")
+  drop_log(tab, "second.csv", start + "2027-03-01 09:00:50,edit,Move,A,x")
   expect column_of(tab, "tools", 2) == ["10 s"] and column_of(tab, "tools", 4) == ["20%"]
   tab.click("All 2 logs")
   expect column_of(tab, "tools", 2) == ["20 s"] and column_of(tab, "tools", 4) == ["25%"]
 }
 
 test "the idle limit starts at 5 minutes, and the ranking follows it for one log or for all" {
-  tab = open_primer()
-  open_log(
-    tab,
-    "first.csv",
-    "2027-03-01 08:00:00,create,Stair,A\n2027-03-01 08:01:30,create,Stair,B\n2027-03-01 08:01:35,undo",
+  tab = open_log(
+    header + """
+      2027-03-01 08:00:00,create,Stair,A
+      2027-03-01 08:01:30,create,Stair,B
+      2027-03-01 08:01:35,undo
+      """
   )
-  open_log(tab, "second.csv", second_thoughts)
+  drop_log(tab, "second.csv", second_thoughts)
   expect tab.value("Idle limit") == "5"
   expect column_of(tab, "tools", 2)[..2] == ["2 min 15 s", "50 s"]
 
@@ -77,8 +78,7 @@ test "the idle limit starts at 5 minutes, and the ranking follows it for one log
   expect column_of(tab, "tools", 2)[..2] == ["12 min 15 s", "50 s"]
   tab.click("All 2 logs")
   expect column_of(tab, "tools", 2)[..2] == ["13 min 45 s", "50 s"]
-  tab.click("Download the ranking")
-  expect tab.downloads()[0].text().lines()[1] == "Stair,5,825,0,225,0,600"
+  expect downloaded_rows(tab)[0] == "Stair,5,825,0,225,0,600"
 
   tab.type("Idle limit", "1 min")
   expect column_of(tab, "tools", 1)[..2] == ["Move", "Stair"]
@@ -98,26 +98,23 @@ test "the ranking can be downloaded" {
 }
 
 test "Uses counts commands, also when pooled or downloaded, and the summary counts actions" {
-  tab = open_case(three_arrays)
+  tab = open_log(file_of(script(three_arrays)))
   expect [1, 2, 4, 5].map(column => column_of(tab, "tools", column)[0])
     == ["Array", "2 min", "67%", "3"]
   expect tab.texts(css(".summary .count"))[..2]
     == ["13 actions in the final design", "18 actions taken back for good"]
 
   rows = retimed(script("Array [Column 1 to Column 3], delete Column 1"), [10, 10, 10])
-  drop_rows(tab, "second.csv", rows)
-  tab.click("Download the ranking")
-  expect tab.downloads()[0].text().lines()[1] == "Array,1,3.334,6.666,0,0,3.334"
+  drop_log(tab, "second.csv", file_of(rows))
+  expect downloaded_rows(tab)[0] == "Array,1,3.334,6.666,0,0,3.334"
   tab.click("All 2 logs")
   expect column_of(tab, "tools", 5)[0] == "4"
-  tab.click("Download the ranking")
-  expect tab.downloads()[1].text().lines()[1] == "Array,4,123.334,66.666,120,0,3.334"
+  expect downloaded_rows(tab)[0] == "Array,4,123.334,66.666,120,0,3.334"
 }
 
 test "an array after an idle gap is charged nothing, until the limit is raised" {
-  tab = open_primer()
   rows = retimed(script("Array [Column 1 to Column 12], undo"), List.filled(12, 600) + [660])
-  drop_rows(tab, "log.csv", rows)
+  tab = open_log(file_of(rows))
   expect tab.texts(css(".summary h2")) == ["No editing time was charged in this log."]
   expect tab.has_text(css(".uncharged"), "or for 10 min in 1 idle gap of over")
   tab.type("Idle limit", "30 min")
