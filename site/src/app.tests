@@ -1,7 +1,29 @@
-import test_tabs { css, open_tab }
-import ./views/visits { caption, open_primer }
+import test_tabs { css, open_tab, wait }
+import ./views/visits { box_of, caption, downloaded_rows, open_log, open_primer, uncharged_time }
 
 with test_tabs
+
+test "README.md's example gives the figures that it says" {
+  tab = open_log("""
+    time,action,tool,object,property,value,shape,batch,duration
+    2027-01-04 09:00:40,create,Wall,Wall 1,,,wall 0 0 8 0
+    2027-01-04 09:01:00,edit,Properties,Wall 1,height,240 cm,,,4.5
+    2027-01-04 09:01:10,undo
+    2027-01-04 09:01:20,redo
+    2027-01-04 09:01:45,delete,Delete,Wall 1
+    2027-01-04 09:02:30,create,Array,Column 1,,,,a
+    2027-01-04 09:02:30,create,Array,Column 2,,,,a
+    """)
+  expect tab.texts(css(".summary h2")) == ["94% of 1 min 15 s of editing reached the final design."]
+  expect tab.texts(css(".worst")) == ["Properties lost the most: 5 s."]
+  expect uncharged_time(tab)
+    == "No tool is charged for 20 s of undoing and redoing, or for 16 s between commands. There are no idle gaps of over"
+  expect caption(tab)
+    == "2 objects standing, and 1 thrown away. Only those with outlines are drawn."
+  expect downloaded_rows(tab) == [
+    "Properties,1,4.5,0,0,0,4.5", "Array,1,0,45,0,0,0", "Delete,1,0,25,0,0,0", "Wall,1,0,0,0,0,0",
+  ]
+}
 
 test "the arrows step through the log, and Escape goes back to the final design" {
   tab = open_primer()
@@ -10,6 +32,26 @@ test "the arrows step through the log, and Escape goes back to the final design"
   expect tab.texts(css(".details h3")) == ["Created Wall 1"]
   tab.press("escape")
   expect tab.is_visible("The final design")
+}
+
+test "I and O zoom in and out, P replays and pauses, and ? opens the help" {
+  tab = open_primer()
+  tab.focus("Replay")
+  before = box_of(tab, 10).width + 1.0
+  for (key, scale) in [("i", 2.0), ("o", 1.0)] {
+    tab.press(key)
+    wait(500ms)
+    expect (box_of(tab, 10).width + 1.0).is_near(before * scale, 0.5)
+  }
+
+  tab.press("p")
+  wait(1200ms)
+  expect tab.is_visible("Pause") and tab.value("Command number") == "3"
+  tab.press("p")
+  wait(2s)
+  expect tab.is_visible("Replay") and tab.value("Command number") == "3"
+  tab.press("?")
+  expect tab.texts(css("dialog h2")) == ["How it works"]
 }
 
 test "an arrow on the slider moves by one command, and not by two" {

@@ -83,13 +83,8 @@ test "with the gaps unfolded, each night's length is clear of midnight's line" {
 }
 
 test "a command is one mark, with its rows' fates in proportion" {
-  tab = open_log(
-    file_of(
-      script(
-        "Move [edit A, edit A, edit B, edit C, edit D, edit E, edit F, edit G], Delete [delete B, delete C]"
-      )
-    )
-  )
+  move = "Move [edit A, edit A, edit B, edit C, edit D, edit E, edit F, edit G]"
+  tab = open_log(file_of(script("{move}, Delete [delete B, delete C]")))
   whole = box_of(tab, 2)
   bands =
     ["surviving", "overwritten", "deleted"].map(fate => tab.bounding_box(css(".band.fate-{fate}")))

@@ -1,6 +1,6 @@
 // Logs with durations, from the file to the page's figures.
 import test_tabs { BrowserTab, css }
-import ./visits { box_of, column_of, downloaded_rows, drop_log, open_log }
+import ./visits { box_of, column_of, downloaded_rows, drop_log, open_log, uncharged_time }
 
 with test_tabs
 
@@ -13,8 +13,6 @@ fn log_of(rows: Str, slab: Str = "") -> Text {
 fn without_durations(text: Str) -> Text {
   text.lines().map(line => line.cut_last(',').0).join("\n")
 }
-
-fn uncharged(tab: BrowserTab) -> Text { tab.texts(css(".uncharged span")).join("") }
 
 fn ranking(tab: BrowserTab) -> List<Text> {
   (tools, lost) = (column_of(tab, "tools", 1), column_of(tab, "tools", 2))
@@ -38,7 +36,7 @@ test "a wall isn't blamed for the time spent studying the plan" {
   tab = open_log(log_of(long_study))
   expect ranking(tab) == ["Door 1 min", "Wall 10 s", "Floor 0 s", "Roof 0 s"]
   expect tab.texts(css(".summary h2")) == ["30% of 1 min 40 s of editing reached the final design."]
-  expect uncharged(tab)
+  expect uncharged_time(tab)
     == "No tool is charged for 10 s of undoing and redoing, or for 3 min 50 s between commands. There are no idle gaps of over"
   expect facts_of(tab, 2) == "2 of 6 · Mon 1 Mar, 09:04:00 · Wall · 10 s"
 }
@@ -57,7 +55,7 @@ test "that wall's mark begins at 09:03:50, after an empty stretch" {
 test "without the column, that wall leads the ranking" {
   tab = open_log(without_durations(log_of(long_study)))
   expect ranking(tab) == ["Wall 4 min", "Door 1 min", "Floor 0 s", "Roof 0 s"]
-  expect uncharged(tab)
+  expect uncharged_time(tab)
     == "No tool is charged for 10 s of undoing and redoing. There are no idle gaps of over"
 }
 
@@ -70,7 +68,7 @@ test "the first command isn't timed, and no other takes more than its gap" {
   )
   tab = open_log(log_of("09:00:10,create,Wall,Wall 1,,{duration}", slab: "45"))
   expect downloaded_rows(tab) == ["Floor,1,0,0,0,0,0", "Wall,1,0,{seconds},0,0,0"]
-  expect uncharged(tab) == "{sentence}There are no idle gaps of over"
+  expect uncharged_time(tab) == "{sentence}There are no idle gaps of over"
   expect facts_of(tab, 1).ends_with("not timed, since it's the first")
 }
 
@@ -86,7 +84,7 @@ test "a batch's rows share its last row's duration" {
     09:01:05,delete,Delete,Column 1,,
     """))
   expect downloaded_rows(tab)[0] == scores
-  expect uncharged(tab) == "{sentence}There are no idle gaps of over"
+  expect uncharged_time(tab) == "{sentence}There are no idle gaps of over"
 }
 
 test "a struggle costs its lost tries' durations, and can be pooled with a log that has none" {
@@ -95,7 +93,7 @@ test "a struggle costs its lost tries' durations, and can be pooled with a log t
   tab = open_log(text)
   expect tab.texts(css(".struggles .outcome")) == ["kept try 3 of 3"]
   expect column_of(tab, "struggles", 3) == ["12 s"]
-  expect uncharged(tab)
+  expect uncharged_time(tab)
     == "No tool is charged for 2 min 39 s between commands. There are no idle gaps of over"
 
   drop_log(tab, "plain.csv", without_durations(text))
@@ -106,7 +104,7 @@ test "a struggle costs its lost tries' durations, and can be pooled with a log t
 test "an undo takes its duration too" {
   tab = open_log(log_of("09:00:20,create,Wall,Wall 1,,\n09:01:20,undo,,,,1"))
   expect ranking(tab)[0] == "Wall 20 s"
-  expect uncharged(tab)
+  expect uncharged_time(tab)
     == "No tool is charged for 1 s of undoing and redoing, or for 59 s between commands. There are no idle gaps of over"
 }
 
@@ -128,7 +126,7 @@ const breaks = """
 
 test "a duration is charged after an idle gap, unless it's over the limit itself" {
   tab = open_log(log_of(breaks))
-  expect uncharged(tab)
+  expect uncharged_time(tab)
     == "No tool is charged for 2 s of undoing and redoing, for 58 s between commands, or for 40 min in 3 idle gaps of over"
   expect tab.texts(css("#chart .gap text"))
     == ["Idle for 20 min", "Idle for 10 min", "Idle for 10 min"]
@@ -137,7 +135,7 @@ test "a duration is charged after an idle gap, unless it's over the limit itself
   expect facts_of(tab, 5).ends_with("Roof · 0 s, after 10 min idle")
 
   tab.type("Idle limit", "10 min")
-  expect uncharged(tab)
+  expect uncharged_time(tab)
     == "No tool is charged for 2 s of undoing and redoing, for 12 min 58 s between commands, or for 20 min in 1 idle gap of over"
   expect facts_of(tab, 4).ends_with("Door · 8 min")
 }

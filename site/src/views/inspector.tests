@@ -70,6 +70,12 @@ test "a replay pauses, resumes, stops at the end and starts over" {
   expect is_at(tab, 2) and tab.is_visible("Replay")
 }
 
+test "a replay starts slow for up to 100 commands, and brisk for more" {
+  (count, speed) = each((100, "slow"), (101, "brisk"))
+  tab = open_log(file_of(script(List.filled(count - 1, "edit Slab").join(", "))))
+  expect tab.attribute("Command number", "max") == "{count}" and tab.value("Speed") == speed
+}
+
 test "the timeline keeps up with the selection" {
   tab = open_tab("/")
   press_and_settle(tab, "Commands")
@@ -174,9 +180,8 @@ test "an outline in the plan picks its row, and stepping on forgets that" {
 }
 
 test "the keyboard reaches the last of a thousand rows, and follows it to a row of another batch" {
-  tab = open_log(
-    file_of(script("Array [Column 1 to Column 1000], Delete [delete Column 7, delete Column 1000]"))
-  )
+  rows = script("Array [Column 1 to Column 1000], Delete [delete Column 7, delete Column 1000]")
+  tab = open_log(file_of(rows))
   tab.type("Command number", "2")
   tab.focus("Back to the final design")
   for key in ["tab", "end", "enter"] { tab.press(key) }
@@ -200,9 +205,8 @@ test "typing a name among the rows goes to it, and sets off no shortcut" {
 }
 
 test "a fate's count goes to each of its rows in turn" {
-  tab = open_log(
-    file_of(script("Array [Column 1 to Column 300], Delete [delete Column 250, delete Column 7]"))
-  )
+  rows = script("Array [Column 1 to Column 300], Delete [delete Column 250, delete Column 7]")
+  tab = open_log(file_of(rows))
   tab.type("Command number", "2")
   for column in [7, 250, 7] {
     tab.click("2 deleted")
@@ -218,4 +222,38 @@ test "a row that its own command overwrote leads to the row that did" {
   tab.click("2 overwritten")
   tab.click("Overwritten on Mon 1 Mar, 09:01:00")
   expect picked_row(tab)[1..3] == ["Row 2 of 3", "Overwritten"] and tab.count(css(".thread")) == 0
+}
+
+// The array has two rows, so each later command's number differs from its row's.
+const moved_column = """
+  time,action,tool,object,batch
+  2027-01-04 09:00:00,create,Floor,Slab
+  2027-01-04 09:00:10,create,Array,Column 1,a
+  2027-01-04 09:00:10,create,Array,Column 2,a
+  2027-01-04 09:02:10,edit,Move,Column 2
+  2027-01-04 09:02:20,delete,Delete,Column 2
+  """
+
+test "a command after a batch has its own number and story, and an edit may name only its tool" {
+  tab = open_log(moved_column)
+  tab.type("Command number", "3")
+  expect lines(tab) == [
+    "Edited Column 2 (Move)",
+    "3 of 4 · Mon 4 Jan, 09:02:10 · Move · 2 min",
+    "Deleted",
+    "Deleted on Mon 4 Jan, 09:02:20",
+  ]
+}
+
+test "a new idle limit leaves the tool, the command and the row that were picked" {
+  tab = open_log(moved_column)
+  tab.type("Command number", "2")
+  tab.click("1 deleted")
+  tab.click(css(".tools button", text: "Array"))
+  expect tab.texts(css(".summary h2"))[0].starts_with("11% of 2 min 20 s of")
+  tab.type("Idle limit", "1 min")
+  expect tab.texts(css(".summary h2"))[0].starts_with("75% of 20 s of")
+  expect tab.texts(css(".tools [aria-current]")) == ["Array"]
+  expect tab.is_visible("Stop picking out Array")
+  expect is_at(tab, 2) and picked_row(tab)[1] == "Row 2 of 2"
 }

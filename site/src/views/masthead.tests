@@ -52,6 +52,22 @@ test "a bad log is refused by its line, and leaves the page as it was" {
   expect tab.texts(css(".summary h2 strong")) == ["45%"]
 }
 
+test "a log with a stray quote is refused, in words that say where it is" {
+  row = "2027-01-04 09:00:00,create,Pipe,"
+  (text, why) = each(
+    (
+      "time,action,\"tool\nby hand\",object\n{row}Pipe 1",
+      "At line 1, a quote runs on past “tool” into the next line.",
+    ),
+    (
+      "time,action,tool,object\n{row}Pipe 6\"",
+      "At line 2, it isn't valid CSV (an unquoted cell contains a quote).",
+    ),
+  )
+  tab = open_log(text)
+  expect tab.is_visible("log.csv wasn't opened. {why}") and tab.is_visible("Made-up sample")
+}
+
 test "a log that's dropped on the help is opened, and the help gets out of its way" {
   tab = open_primer()
   tab.click("How it works")

@@ -73,6 +73,12 @@ test "a log with no outlines names the wall that an edit brought back" {
   expect caption(tab) == "1 object standing, and 1 thrown away."
 }
 
+test "a ghost's name keeps the focus when picking it goes back to where it stood" {
+  tab = open_log(all_at_once(["create,Wall,A", "undo", "create,Wall,B"]))
+  tab.press_in(css(".figure.gone"), "enter")
+  expect tab.texts(css(".figure")) == ["A"] and tab.is_focused(css(".figure:not(.gone)"))
+}
+
 test "an edit with no outline doesn't bring back the outline that was thrown away" {
   expect caption_for(["create,Wall,A,wall 0 0 8 0", "delete,Delete,A", "edit,Paint,A"])
     == "1 object standing, and 1 thrown away. Only those with outlines are drawn."

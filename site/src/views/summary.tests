@@ -1,5 +1,5 @@
 import test_tabs { BrowserTab, css }
-import ./visits { header, open_log, open_primer }
+import ./visits { header, open_log, open_primer, uncharged_time }
 
 with test_tabs
 
@@ -64,15 +64,14 @@ test "at each idle limit, the summary counts the idle gaps or says that there ar
     ("2 min", "No tool is charged for 10 min in 1 idle gap of over"),
   ] {
     tab.type("Idle limit", limit)
-    expect tab.texts(css(".uncharged span")) == [sentence]
+    expect uncharged_time(tab) == sentence
   }
 }
 
 test "the summary speaks of undoing and redoing only if some time went on it" {
   tab = open_log(header + "2027-03-01 09:00:00,create,Wall,A\n2027-03-01 09:10:00,undo")
-  expect tab.texts(css(".uncharged span"))
-    == ["No tool is charged for 10 min in 1 idle gap of over"]
+  expect uncharged_time(tab) == "No tool is charged for 10 min in 1 idle gap of over"
   tab.type("Idle limit", "30 min")
-  expect tab.texts(css(".uncharged span"))
-    == ["No tool is charged for 10 min of undoing and redoing. There are no idle gaps of over"]
+  expect uncharged_time(tab)
+    == "No tool is charged for 10 min of undoing and redoing. There are no idle gaps of over"
 }

@@ -27,6 +27,15 @@ test "two quick presses zoom twice as far" {
   expect (box_of(tab, 10).width + 1.0 - before * 2.0).abs() < 0.5
 }
 
+test "a double click picks a command, and makes it four times as wide" {
+  tab = open_primer()
+  before = box_of(tab, 10).width + 1.0
+  tab.double_click(css("[data-number='10']"))
+  wait(500ms)
+  expect tab.value("Command number") == "10"
+  expect (box_of(tab, 10).width + 1.0).is_near(before * 4.0, 0.5)
+}
+
 test "the wheel zooms, and a drag moves the commands with it" {
   tab = open_primer()
   tab.scroll_by(surface, 0.0, -300.0)

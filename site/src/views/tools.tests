@@ -61,6 +61,21 @@ test "logs are ranked together, and one's undo doesn't reach into another" {
   expect column_of(tab, "tools", 2) == ["20 s"] and column_of(tab, "tools", 4) == ["25%"]
 }
 
+test "the ranking goes on covering all logs when one is closed, and the summary only ever one" {
+  tab = open_primer()
+  for (name, second) in [("a.csv", 10), ("b.csv", 20), ("c.csv", 40)] {
+    drop_log(tab, name, file_of(retimed(script("Wall 1, undo"), [second, second + 5])))
+  }
+
+  tab.click("All 3 logs")
+  expect downloaded_rows(tab)[0] == "Wall,3,70,0,70,0,0"
+  expect tab.texts(css(".worst")) == ["Wall lost the most: 40 s."]
+  tab.click("Close log")
+  expect tab.texts(css("[aria-label=Log] option")) == ["a.csv", "b.csv"] and tab.value("Log") == "0"
+  expect tab.is_checked("All 2 logs") and downloaded_rows(tab)[0] == "Wall,2,30,0,30,0,0"
+  expect tab.texts(css(".worst")) == ["Wall lost the most: 10 s."]
+}
+
 test "the idle limit starts at 5 minutes, and the ranking follows it for one log or for all" {
   tab = open_log(
     header + """

@@ -41,6 +41,9 @@ pub fn column_of(tab: BrowserTab, panel: Str, column: Int) -> List<Text> {
 
 pub fn caption(tab: BrowserTab) -> Text { tab.texts(css(".plan .caption")).join("\n") }
 
+// The summary's sentence on the time that no tool is charged for, up to the idle limit.
+pub fn uncharged_time(tab: BrowserTab) -> Text { tab.texts(css(".uncharged span")).join("") }
+
 // Downloads the ranking. A row has a tool, its uses, and its seconds lost, surviving, undone,
 // overwritten and deleted.
 pub fn downloaded_rows(tab: BrowserTab) -> List<Text> {
