@@ -21,16 +21,9 @@ const logAt = ({ shift, scale }) => "time,action,tool,object,shape\n" + objects.
   return `2027-01-04 09:00:${row}0,create,Pen,${name},${pen} ${moved.join(" ")}\n`;
 }).join("");
 
-// These three run in the page. The first returns where each outline is.
-async function show(log) {
-  const pause = () => new Promise(resolve => setTimeout(resolve, 50));
-  const figures = () => [...document.querySelectorAll(".figure")];
-  while (figures().length === 0) await pause();
-  const dataTransfer = new DataTransfer();
-  dataTransfer.items.add(new File([log], "log.csv"));
-  document.querySelector("main").dispatchEvent(new DragEvent("drop", { dataTransfer, bubbles: true }));
-  while (figures().length !== 3) await pause();
-  return figures().map(figure => figure.getBoundingClientRect().toJSON());
+// These three run in the page.
+function outlineBoxes() {
+  return [...document.querySelectorAll(".figure")].map(figure => figure.getBoundingClientRect().toJSON());
 }
 
 // Returns the plan's pixels that are teal, which is the color of work that survived.
@@ -59,7 +52,9 @@ async function pickedTitle() {
 async function look(place, point) {
   const tab = await openTab();
   await tab.resize(1280);
-  const boxes = await tab.run(show, logAt(place));
+  await tab.drop(logAt(place));
+  const boxes = await tab.run(outlineBoxes);
+  if (boxes.length !== objects.length) throw new Error(`the plan has ${boxes.length} outlines`);
   const ink = await tab.run(inkIn, await tab.picture());
   point ??= { x: boxes[2].right, y: boxes[2].top + boxes[2].height / 2 };
   await tab.click(point);

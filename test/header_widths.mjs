@@ -13,17 +13,7 @@ const log = "time,action,tool,object\n" + names.flatMap(name => [1, 2, 3].map(nu
   `2027-01-04 09:00:00,create,${name},${name} ${number}\n2027-01-04 09:00:00,undo\n`
 )).join("");
 
-// These three run in the page.
-async function show([log, count]) {
-  const links = () => document.querySelectorAll(".row-link").length;
-  const pause = () => new Promise(resolve => setTimeout(resolve, 50));
-  while (links() === 0) await pause();
-  const dataTransfer = new DataTransfer();
-  dataTransfer.items.add(new File([log], "log.csv"));
-  document.querySelector("main").dispatchEvent(new DragEvent("drop", { dataTransfer, bubbles: true }));
-  while (links() !== count) await pause();
-}
-
+// These two run in the page.
 async function pick(number) {
   document.querySelectorAll(".row-link")[number].click();
   await new Promise(requestAnimationFrame);
@@ -59,7 +49,8 @@ async function findFaults(width) {
 
 try {
   const tab = await openTab(), count = 2 * names.length;
-  await tab.run(show, [log, count]);
+  await tab.drop(log);
+  await tab.run(count => until(() => document.querySelectorAll(".row-link").length === count), count);
 
   // The struggles come first, since picking a tool hides those of the others.
   for (let number = count - 1; number >= 0; number--) {

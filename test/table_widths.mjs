@@ -20,18 +20,9 @@ const largeBatches = "time,action,tool,object,batch\n" + Array.from({ length: 36
 ).join("");
 
 // These two run in the page.
-async function show(log) {
-  const rankedFirst = () => document.querySelector(".tools .row-link")?.textContent;
-  const pause = () => new Promise(resolve => setTimeout(resolve, 50));
-  while (!rankedFirst()) await pause();
-  if (!log) return;
-  const [before, dataTransfer] = [rankedFirst(), new DataTransfer()];
-  dataTransfer.items.add(new File([log], "log.csv"));
-  document.querySelector("main").dispatchEvent(new DragEvent("drop", { dataTransfer, bubbles: true }));
-  while (rankedFirst() === before) await pause();
-  if (!document.querySelector(".largest")) return;
+async function pickARow() {
   for (const selector of [".struggles .row-link", ".details button.verdict", ".picked-row h4"]) {
-    while (!document.querySelector(selector)) await pause();
+    await until(() => document.querySelector(selector));
     document.querySelector(selector).click();
   }
 }
@@ -62,7 +53,8 @@ try {
   const logs = { "the sample": "", "large figures": largeFigures, "large batches": largeBatches };
   for (const [title, log] of Object.entries(logs)) {
     const tab = await openTab();
-    await tab.run(show, log);
+    if (log) await tab.drop(log);
+    if (log === largeBatches) await tab.run(pickARow);
     for (const width of widths) {
       await tab.resize(width);
       const faults = await tab.run(findFaults);

@@ -5,7 +5,7 @@ import { mkdtempSync, readFileSync } from "node:fs";
 import { rm } from "node:fs/promises";
 import { createServer } from "node:http";
 import { tmpdir } from "node:os";
-import { extname, join } from "node:path";
+import { basename, extname, join } from "node:path";
 
 const { SITE, CHROME_PATH = "chromium" } = process.env;
 
@@ -21,7 +21,7 @@ const server = createServer((request, response) => {
 }).listen(0, "127.0.0.1");
 await once(server, "listening");
 
-const profile = mkdtempSync(join(tmpdir(), "largest-log-"));
+const profile = mkdtempSync(join(tmpdir(), `${basename(process.argv[1], ".mjs")}-`));
 const flags = ["--headless", "--no-sandbox", "--remote-debugging-pipe", `--user-data-dir=${profile}`];
 const stdio = ["ignore", "ignore", "ignore", "pipe", "pipe"];
 const browser = spawn(CHROME_PATH, flags, { stdio, timeout: 120_000 });
@@ -43,29 +43,51 @@ async function send(method, params, sessionId) {
   }
 }
 
-// In the tab that this returns, `run` calls a function in the page, and `resize` sets its width.
-// `click` presses the mouse at a point of the window, and `picture` gives a PNG of it, in base 64.
+// These two run in the page, where any function that's run can call `until`.
+async function until(isDone) {
+  while (!isDone()) await new Promise(resolve => setTimeout(resolve, 10));
+}
+
+async function dropLog(text) {
+  const [began, dataTransfer] = [performance.now(), new DataTransfer()];
+  dataTransfer.items.add(new File([text], "log.csv"));
+  document.querySelector("main").dispatchEvent(new DragEvent("drop", { dataTransfer, bubbles: true }));
+  await until(() => document.querySelector("[aria-label=Log] option").textContent === "log.csv");
+  await until(() => document.querySelector(".tools .row-link"));
+  return Math.round(performance.now() - began);
+}
+
+// Opens the page in a new tab, and waits for it to show its sample.
 export async function openTab() {
   const { targetId } = await send("Target.createTarget", { url: "about:blank" });
   const { sessionId } = await send("Target.attachToTarget", { targetId, flatten: true });
   await send("Page.navigate", { url: `http://127.0.0.1:${server.address().port}/` }, sessionId);
+
+  async function run(inPage, argument) {
+    const expression = `(until => (${inPage})(${JSON.stringify(argument)}))(${until})`;
+    const call = { expression, awaitPromise: true, returnByValue: true };
+    const { result, exceptionDetails } = await send("Runtime.evaluate", call, sessionId);
+    if (exceptionDetails) throw new Error(result.description);
+    return result.value;
+  }
+
+  await run(() => until(() => document.querySelector(".tools .row-link")));
   return {
-    async run(inPage, argument) {
-      const expression = `(${inPage})(${JSON.stringify(argument)})`;
-      const call = { expression, awaitPromise: true, returnByValue: true };
-      const { result, exceptionDetails } = await send("Runtime.evaluate", call, sessionId);
-      if (exceptionDetails) throw new Error(result.description);
-      return result.value;
-    },
+    // Calls a function in the page, and returns its result.
+    run,
+    // Drops a log on the page, and returns how many milliseconds it took to show.
+    drop: text => run(dropLog, text),
     resize(width) {
       const screen = { width, height: 800, deviceScaleFactor: 1, mobile: false };
       return send("Emulation.setDeviceMetricsOverride", screen, sessionId);
     },
+    // Presses the mouse at a point of the window.
     async click({ x, y }) {
       for (const type of ["mousePressed", "mouseReleased"]) {
         await send("Input.dispatchMouseEvent", { type, x, y, button: "left", clickCount: 1 }, sessionId);
       }
     },
+    // Returns a PNG of the window, in base 64.
     picture: async () => (await send("Page.captureScreenshot", {}, sessionId)).data,
     close: () => send("Target.closeTarget", { targetId }),
   };
