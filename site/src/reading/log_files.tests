@@ -3,6 +3,9 @@ import ../rules/log { Row }
 import ../rules/shape { Stroke }
 import ./recording
 
+// The header of a file that's written by hand.
+pub const header = "time,action,tool,object,property,value,shape\n"
+
 pub table Separator | text: Str {
   comma             | ","
   semicolon         | ";"

@@ -2,7 +2,9 @@
 import csv
 import time
 import ../rules/log { Row, Instant, Log, Millis, Verb }
+import ./durations
 import ./separators
+import ./stamps { Stamp, Zones }
 import ../rules/shape
 
 // Times are shown on the architect's own clock, which is `utc_offset` minutes ahead of UTC.
@@ -27,24 +29,13 @@ pub fn read(name: Str, text: Str) -> Recording fails Unreadable {
   header = read_header(reader.row, header_line, separator)
 
   var rows = List<Row>()
-  var first_zone: time.Offset? = none
-  var latest_zone: time.Offset = 0
+  var zones = Zones()
   while next_row(edit reader) {
     record = Record { header, cells: reader.row, line: reader.line }
     if record.has_several_commands(separator) { fail record.problem(runs_on) }
 
-    // A time with no zone takes the nearest above it or, if there's none, the first below.
-    (written, zone) = record.time()
-    if zone is some(offset) {
-      if first_zone is none {
-        first_zone = offset
-        for edit earlier in rows { earlier.at = record.in_zone(earlier.at, offset) }
-      }
-
-      latest_zone = offset
-    }
-
-    at = if zone is none { record.in_zone(written, latest_zone) } else { written }
+    at = zones.place(record.stamp(), edit rows)
+      else fail record.problem("a time falls outside the years 0 to 9999")
     if rows.last() is some(before) and at < before.at {
       fail record.problem("its time is earlier than the line before")
     }
@@ -59,7 +50,7 @@ pub fn read(name: Str, text: Str) -> Recording fails Unreadable {
 
   log = Log.of(rows)
     else fail Unreadable { line: header_line, reason: "no commands follow the header" }
-  Recording { name, log, utc_offset: first_zone else 0 }
+  Recording { name, log, utc_offset: zones.of_first_row() }
 }
 
 // Moves to the next row that isn't blank, and returns false if there's none.
@@ -174,49 +165,20 @@ fn is_command(line: Str, separator: csv.Separator, distance: Int?) -> Bool {
 }
 
 fn is_action(cell: Str) -> Bool { verb_named(cell.trim().lower_ascii()) is not none }
-fn is_time(cell: Str) -> Bool { parse_time(cell.trim()) is not none }
+fn is_time(cell: Str) -> Bool { stamps.parse(cell.trim()) is not none }
 
-fn Record.time(self) -> (Instant, time.Offset?) {
+fn Record.stamp(self) -> Stamp {
   written = @required("time")
-  parse_time(written)
+  stamps.parse(written)
     else fail @problem("“{written.first_bytes(40)}” isn't a time such as 2027-01-04 09:30:00")
-}
-
-// Moves a time that was read as UTC to the same reading of a clock in `zone`.
-fn Record.in_zone(self, as_utc: Instant, zone: time.Offset) -> Instant {
-  Instant.of(as_utc - zone * 60_000) else fail @problem("a time falls outside the years 0 to 9999")
-}
-
-// Returns the time, and its zone if it gives one. If it doesn't, it's read as UTC.
-fn parse_time(written: Str) -> (Instant, time.Offset?)? {
-  stamp = written.replace(" ", "T")
-  if parse_zoned(stamp) is some((at, zone)) { return (at, some(zone)) }
-  ((try parse_zoned("{stamp}Z")).0, none)
-}
-
-fn parse_zoned(text: Str) -> (Instant, time.Offset)? {
-  (stamp, offset) = time.Timestamp.parse_zoned(text) catch _ { return none }
-  (try Instant.of(stamp.moment().ms()), offset)
 }
 
 fn Record.duration(self) -> Millis? {
   written = @cell("duration")
   if written.is_empty() { return none }
-  millis = parse_seconds(written)
+  millis = durations.parse(written)
     else fail @problem("“{written.first_bytes(40)}” isn't a duration in seconds, such as 12.5")
   millis
-}
-
-// No two times are this far apart, so any longer duration means the same as this one.
-const most_seconds = (time.max_millis - time.min_millis) / 1000 + 1
-
-// Reads digits, perhaps with a point and more digits, and drops what's finer than a millisecond.
-fn parse_seconds(written: Str) -> Millis? {
-  (whole, after_point) = written.cut('.')
-  fraction = after_point else "0"
-  if fraction.is_empty() or not fraction.bytes.all(byte => byte.is_digit()) { return none }
-  seconds = min(try whole.parse_size_clamped(), most_seconds)
-  seconds * 1000 + try fraction.first_bytes(3).pad_end(3, fill: '0').parse_digits(10)
 }
 
 table verb_named(word: Str) -> Verb? {

@@ -1,7 +1,5 @@
 import ../rules/logs { Move, create, outlined, rows_of }
-import ./log_files { LineEnd, LogFile, Separator, problem_with }
-
-const header = "time,action,tool,object,property,value,shape\n"
+import ./log_files { LineEnd, LogFile, Separator, header, problem_with }
 
 test "a log is read with its times, its zone and its short rows" {
   recording = read(
@@ -69,43 +67,6 @@ test "a log reads back command for command, whatever its separator and its order
 
   expect read("log", LogFile(rows).rotated(turns).quoted().text(separator: separator)).log.rows
     == rows
-}
-
-table Zone | text: Str | minutes: Int {
-  utc      | "Z"       | 0
-  paris    | "+01:00"  | 60
-  new_york | "-05:00"  | -300
-  nepal    | "+05:45"  | 345
-}
-
-test "a log's times are the same, whichever rows leave out a zone that they'd take anyway" (
-  records: List<(Move, Zone?)>,
-  first: Zone?,
-) {
-  rows = rows_of(records.map(record => record.0))
-  given = [first] + records.map(record => record.1)
-  zones = List.filled_by(given.size, i => {
-    above = given[..i + 1].filter_map(zone => zone).last()
-    above else given[i..].filter_map(zone => zone).first() else Zone.utc
-  })
-
-  var file = LogFile(rows)
-  for i, row in rows {
-    on_the_clock = "{Moment.from_ms(row.at + zones[i].minutes * 60_000)}"
-    file.records[i + 1][0] = on_the_clock.replace("Z", given[i]?.text else "")
-  }
-
-  recording = read("log", file.quoted().text())
-  expect recording.log.rows == rows and recording.utc_offset == zones[0].minutes
-}
-
-test "a time is checked in the zone that it takes" {
-  expect problem_with(header + "2027-01-04 09:00:10,undo\n2027-01-04 09:00:00-05:00,undo")
-    == "3: its time is earlier than the line before"
-  expect problem_with(header + "0000-01-01 00:00:00,undo\n2027-01-04 09:00:00+01:00,undo")
-    == "3: a time falls outside the years 0 to 9999"
-  expect problem_with(header + "2027-01-04 09:00:00-05:00,undo\n9999-12-31 23:00:00,undo")
-    == "3: a time falls outside the years 0 to 9999"
 }
 
 type Fault = no_time | no_such_day | out_of_order | no_action | no_tool | no_object | extra_cell
@@ -290,44 +251,6 @@ test "a batch is refused at the first row that names another tool" {
 test "a batch's own rows have to be in order of time" {
   text = "2027-01-04 09:00:05,create,Pen,A,x\n2027-01-04 09:00:04,create,Pen,B,x"
   expect problem_with(with_batches + text) == "3: its time is earlier than the line before"
-}
-
-const with_durations = """
-  time,action,tool,object,batch,duration
-  2027-01-04 09:00:00,create,Floor,Slab
-
-  """
-
-fn duration_of(cell: Str) -> Int? {
-  read("log", "{with_durations}2027-01-04 09:01:00,undo,,,,{cell}").log.rows[1].duration
-}
-
-test "a duration is read in seconds, and what's finer than a millisecond is dropped" {
-  expect ["10", "12.5", "0", "2.0019", "0.0009", "1.05", " 007 "].map(cell => duration_of(cell))
-    == [some(10_000), some(12_500), some(0), some(2001), some(0), some(1050), some(7000)]
-  expect duration_of(each("", " ")) is none
-}
-
-test "any duration reads back, whatever digits follow its milliseconds" (millis: u32, finer: u64) {
-  expect duration_of("{millis / 1000}.{Int(millis % 1000).zero_pad(3)}{finer}") == Int(millis)
-}
-
-test "a duration may have any number of digits" {
-  expect duration_of("{"0".repeat(40)}1.{"9".repeat(40)}") == 1999
-  expect duration_of("9".repeat(each(12..40))) is some(millis)
-    and millis > time.max_millis - time.min_millis
-}
-
-test "a bad duration is refused at its line, also on an undo or the first row of a batch" {
-  cell = each("-3", "1:30", "12 s", "+3", "5.", ".5", ".", "1.2.3", "1.0009x", "1e3", "1,5", "٣")
-  at = "2027-01-04 09:01:00"
-  rows = each(
-    "{at},create,Wall,Wall 1,,\"{cell}\"",
-    "{at},undo,,,,\"{cell}\"",
-    "{at},create,Array,A,x,\"{cell}\"\n{at},create,Array,B,x,5",
-  )
-  expect problem_with(with_durations + rows)
-    == "3: “{cell}” isn't a duration in seconds, such as 12.5"
 }
 
 const names_with_commas: List<Text> = ["Wall 1", "Wall 2, north", "Wall 3, south"]

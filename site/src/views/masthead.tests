@@ -1,5 +1,6 @@
 import test_tabs { css, open_tab, wait }
-import ./visits { column_of, drop_log, header, open_log, open_primer }
+import ../reading/log_files { header }
+import ./visits { column_of, drop_log, open_log, open_primer }
 
 with test_tabs
 

@@ -1,9 +1,10 @@
 import test_tabs { css, open_tab }
+import ../reading/log_files { header }
 import ../rules/log { Row }
 import ../rules/logs { room, script }
 import ./visits {
-  box_of, column_of, drop_log, file_of, header, open_log, open_primer, press_and_settle,
-  second_thoughts, three_arrays,
+  box_of, column_of, drop_log, file_of, open_log, open_primer, press_and_settle, second_thoughts,
+  three_arrays,
 }
 
 with test_tabs

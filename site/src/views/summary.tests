@@ -1,5 +1,6 @@
 import test_tabs { BrowserTab, css }
-import ./visits { header, open_log, open_primer, uncharged_time }
+import ../reading/log_files { header }
+import ./visits { open_log, open_primer, uncharged_time }
 
 with test_tabs
 

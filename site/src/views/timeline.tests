@@ -1,5 +1,6 @@
 import test_tabs { BrowserTab, css, open_tab, wait }
-import ./visits { box_of, header, open_log, open_primer, press_and_settle }
+import ../reading/log_files { header }
+import ./visits { box_of, open_log, open_primer, press_and_settle }
 
 with test_tabs
 

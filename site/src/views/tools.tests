@@ -1,7 +1,8 @@
 import test_tabs { css, open_tab }
+import ../reading/log_files { header }
 import ../rules/logs { retimed, script }
 import ./visits {
-  column_of, downloaded_rows, drop_log, file_of, header, open_log, open_primer, second_thoughts,
+  column_of, downloaded_rows, drop_log, file_of, open_log, open_primer, second_thoughts,
   three_arrays,
 }
 

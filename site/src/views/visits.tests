@@ -1,6 +1,6 @@
 // What the page's tests share: opening a log, and reading the page back.
 import test_tabs { BoundingBox, BrowserTab, css, open_tab, wait }
-import ../reading/log_files { LogFile }
+import ../reading/log_files { LogFile, header }
 import ../rules/log { Row }
 import ../rules/logs { outlined }
 
@@ -51,9 +51,6 @@ pub fn downloaded_rows(tab: BrowserTab) -> List<Text> {
   file = tab.downloads().last() else panic("nothing was downloaded")
   file.text().lines()[1..].map(line => "{line}")
 }
-
-// The header of a file that's written by hand.
-pub const header = "time,action,tool,object,property\n"
 
 // The file for these rows, in which each creation and edit gets an outline of its own.
 pub fn file_of(rows: [Row]) -> Text {
