@@ -4,7 +4,7 @@ import ../rules/shape { Stroke }
 import ./recording
 
 // The header of a file that's written by hand.
-pub const header = "time,action,tool,object,property,value,shape\n"
+pub const usual_header = "time,action,tool,object,property,value,shape\n"
 
 pub table Separator | text: Str {
   comma             | ","

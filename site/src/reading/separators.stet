@@ -1,6 +1,7 @@
 // Finds what separates a log's cells. Only the header has a say, since bad rows may well fit
 // another separator better.
 import csv
+import ./line_ends
 
 const candidates: List<csv.Separator> = [',', ';', '\t', '|']
 
@@ -31,7 +32,7 @@ fn through_header(text: Str) -> Str {
 // one of them may be stray.
 pub fn names_in(text: Str, separator: csv.Separator, names: [Text]) -> Set<Text> {
   var found = Set<Text>()
-  for line in text.replace("\"", "").replace("\r", "\n").lower_ascii().lines() {
+  for line in line_ends.as_line_feeds(text).replace("\"", "").lower_ascii().lines() {
     for cell in line.split(separator) {
       if names.has(cell.trim()) { found.add(cell.trim()) }
     }

@@ -1,5 +1,5 @@
 import ../rules/logs { Move, rows_of }
-import ./log_files { LogFile, header, problem_with }
+import ./log_files { LogFile, problem_with, usual_header }
 import ./recording { read }
 
 table Zone | text: Str | minutes: Int {
@@ -31,10 +31,10 @@ test "a log's times are the same, whichever rows leave out a zone that they'd ta
 }
 
 test "a time is checked in the zone that it takes" {
-  expect problem_with(header + "2027-01-04 09:00:10,undo\n2027-01-04 09:00:00-05:00,undo")
+  expect problem_with(usual_header + "2027-01-04 09:00:10,undo\n2027-01-04 09:00:00-05:00,undo")
     == "3: its time is earlier than the line before"
-  expect problem_with(header + "0000-01-01 00:00:00,undo\n2027-01-04 09:00:00+01:00,undo")
+  expect problem_with(usual_header + "0000-01-01 00:00:00,undo\n2027-01-04 09:00:00+01:00,undo")
     == "3: a time falls outside the years 0 to 9999"
-  expect problem_with(header + "2027-01-04 09:00:00-05:00,undo\n9999-12-31 23:00:00,undo")
+  expect problem_with(usual_header + "2027-01-04 09:00:00-05:00,undo\n9999-12-31 23:00:00,undo")
     == "3: a time falls outside the years 0 to 9999"
 }

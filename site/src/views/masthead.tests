@@ -1,10 +1,10 @@
 import test_tabs { css, open_tab, wait }
-import ../reading/log_files { header }
+import ../reading/log_files { usual_header }
 import ./visits { column_of, drop_log, open_log, open_primer }
 
 with test_tabs
 
-const shed = header + """
+const shed = usual_header + """
   2027-03-01T23:59:50-05:00,create,Wall,North wall
   2027-03-02T00:00:00-05:00,create,Wall,South wall
   2027-03-02T00:00:30-05:00,create,Roof,Roof
@@ -37,7 +37,7 @@ test "a command's time is on the first row's clock, whichever zone its own row g
 
 test "closing a log closes the one that's showing, and forgets the command that was picked" {
   tab = open_primer()
-  drop_log(tab, "tiny.csv", header + "2027-03-01 09:00:00,undo")
+  drop_log(tab, "tiny.csv", usual_header + "2027-03-01 09:00:00,undo")
   drop_log(tab, "shed.csv", shed)
   tab.type("Command number", "3")
   expect not tab.is_visible("The final design")
@@ -82,7 +82,7 @@ test "a log that's dropped on the help is opened, and the help gets out of its w
 test "all that the page shows takes a drop, out to the window's edges" {
   tab = open_primer()
   tab.resize(1900, 1600)
-  drop_log(tab, "bad.csv", header + "soon,undo")
+  drop_log(tab, "bad.csv", usual_header + "soon,undo")
   tab.click("How it works")
   expect tab.count(css("dialog, .toast")) == 2
   expect tab.texts(css("body *:not(.drop-zone, .drop-zone *, :has(.drop-zone))")).is_empty()
@@ -118,7 +118,7 @@ test "the same log isn't opened twice, but another with its name is" {
 }
 
 test "a log of one stray undo shows empty panels, and can be replayed" {
-  tab = open_log(header + "9999-12-31 23:59:59,undo")
+  tab = open_log(usual_header + "9999-12-31 23:59:59,undo")
   expect tab.texts(css(".summary h2")) == ["No editing time was charged in this log."]
   expect column_of(tab, "tools", 1).is_empty()
     and tab.is_visible("This log has no editing actions.")

@@ -1,5 +1,5 @@
 import test_tabs { css, open_tab }
-import ../reading/log_files { header }
+import ../reading/log_files { usual_header }
 import ../rules/log { Row }
 import ../rules/logs { room, script }
 import ./visits {
@@ -49,14 +49,14 @@ test "the costliest struggle comes first, and its cost follows the idle limit" {
 }
 
 test "a long struggle shows its last twelve tries" {
-  tab = open_log(header + "2027-03-01 09:00:00,edit,Move,A,x\n".repeat(14))
+  tab = open_log(usual_header + "2027-03-01 09:00:00,edit,Move,A,x\n".repeat(14))
   expect tab.count(css(".dots .fate-overwritten")) == 11
   expect tab.count(css(".dots .fate-surviving:last-child")) == 1
   expect tab.texts(css(".struggles .outcome")) == ["kept try 14 of 14"]
 }
 
 test "a count of over a thousand tries has its commas" {
-  moves = header + "2027-03-01 09:00:00,edit,Move,A,x\n".repeat(1200)
+  moves = usual_header + "2027-03-01 09:00:00,edit,Move,A,x\n".repeat(1200)
   tab = open_log(moves)
   expect tab.texts(css(".struggles .outcome")) == ["kept try 1,200 of 1,200"]
   drop_log(tab, "lost.csv", moves + "2027-03-01 09:00:00,delete,Delete,A")

@@ -1,5 +1,5 @@
 import test_tabs { BrowserTab, css }
-import ../reading/log_files { header }
+import ../reading/log_files { usual_header }
 import ./visits { open_log, open_primer, uncharged_time }
 
 with test_tabs
@@ -34,7 +34,8 @@ test "a lower idle limit turns the 80 seconds before the second stair into a bre
 
 // A log with a creation at each time.
 fn walls_at(times: [Str]) -> Text {
-  header + List.filled_by(times.size, i => "2027-03-01 {times[i]},create,Wall,Wall {i}\n").join("")
+  usual_header
+    + List.filled_by(times.size, i => "2027-03-01 {times[i]},create,Wall,Wall {i}\n").join("")
 }
 
 test "a row with no zone makes up no idle time" {
@@ -70,7 +71,7 @@ test "at each idle limit, the summary counts the idle gaps or says that there ar
 }
 
 test "the summary speaks of undoing and redoing only if some time went on it" {
-  tab = open_log(header + "2027-03-01 09:00:00,create,Wall,A\n2027-03-01 09:10:00,undo")
+  tab = open_log(usual_header + "2027-03-01 09:00:00,create,Wall,A\n2027-03-01 09:10:00,undo")
   expect uncharged_time(tab) == "No tool is charged for 10 min in 1 idle gap of over"
   tab.type("Idle limit", "30 min")
   expect uncharged_time(tab)

@@ -1,5 +1,5 @@
 import test_tabs { BrowserTab, css, open_tab, wait }
-import ../reading/log_files { header }
+import ../reading/log_files { usual_header }
 import ./visits { box_of, open_log, open_primer, press_and_settle }
 
 with test_tabs
@@ -97,6 +97,6 @@ test "a long name of a struggle or a tool covers no control either" {
     "2027-03-01 09:0{i}:00,create,{tool},{wall} [{41231 + i}]\n2027-03-01 09:0{i}:10,undo\n"
   })
 
-  tab = open_log(header + tries.join(""))
+  tab = open_log(usual_header + tries.join(""))
   expect_clear_of_the_controls(tab, each("{wall} [41231] to {wall} [41233]", tool))
 }

@@ -1,5 +1,5 @@
 import test_tabs { css, open_tab }
-import ../reading/log_files { header }
+import ../reading/log_files { usual_header }
 import ../rules/logs { retimed, script }
 import ./visits {
   column_of, downloaded_rows, drop_log, file_of, open_log, open_primer, second_thoughts,
@@ -54,7 +54,7 @@ test "over the week, the stairs show only on Thursday" {
 }
 
 test "logs are ranked together, and one's undo doesn't reach into another" {
-  start = header + "2027-03-01 09:00:00,undo\n2027-03-01 09:00:10,edit,Move,A,x\n"
+  start = usual_header + "2027-03-01 09:00:00,undo\n2027-03-01 09:00:10,edit,Move,A,x\n"
   tab = open_log(start + "2027-03-01 09:00:30,edit,Move,A,x")
   drop_log(tab, "second.csv", start + "2027-03-01 09:00:50,edit,Move,A,x")
   expect column_of(tab, "tools", 2) == ["10 s"] and column_of(tab, "tools", 4) == ["20%"]
@@ -79,7 +79,7 @@ test "the ranking goes on covering all logs when one is closed, and the summary 
 
 test "the idle limit starts at 5 minutes, and the ranking follows it for one log or for all" {
   tab = open_log(
-    header + """
+    usual_header + """
       2027-03-01 08:00:00,create,Stair,A
       2027-03-01 08:01:30,create,Stair,B
       2027-03-01 08:01:35,undo

@@ -1,6 +1,6 @@
 // What the page's tests share: opening a log, and reading the page back.
 import test_tabs { BoundingBox, BrowserTab, css, open_tab, wait }
-import ../reading/log_files { LogFile, header }
+import ../reading/log_files { LogFile, usual_header }
 import ../rules/log { Row }
 import ../rules/logs { outlined }
 
@@ -67,7 +67,7 @@ pub fn file_of(rows: [Row]) -> Text {
 
 // Three moves, of which two are lost, and then three stairs that are all lost. The second stair
 // comes two minutes after the command before, and the third after ten.
-pub const second_thoughts = header + """
+pub const second_thoughts = usual_header + """
   2027-03-01 09:00:00,create,Wall,Wall 1
   2027-03-01 09:00:20,edit,Move,Wall 1,place
   2027-03-01 09:00:50,edit,Move,Wall 1,place
