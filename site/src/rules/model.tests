@@ -9,9 +9,8 @@ test "an object has the latest outline that's in force" {
     undo(3),
     undo(4),
   ])
-  expect figures(all[..3], passages(all), true) == [Figure { action: 1, is_ghost: false }]
-  expect figures(all, passages(all), true)
-    == [Figure { action: 1, is_ghost: true }, Figure { action: 0, is_ghost: false }]
+  expect figures(all[..3], passages.of(all), true) == Figures { standing: [1] }
+  expect figures(all, passages.of(all), true) == Figures { ghosts: [1], standing: [0] }
   expect bounds(all) == Bounds { left: -4.0, bottom: 1.0, right: 2.0, top: 5.0 }
 }
 
@@ -76,13 +75,11 @@ test "at each command, the plan has what an editor would show, over the ghosts o
   all = steps_of(rows)
   shown = plans(rows, by_shape)
   for position, standing in shown {
-    ghosts = List.filled_by(position + 1, action => action).filter(action => {
+    ghosts = List.filled_by(position + 1, action => Size(action)).filter(action => {
       shown[action].has(action) and not standing.has(action) and all[action].fate() != :surviving
     })
 
-    expect figures(all[..position + 1], passages(all), by_shape)
-      == ghosts.map(action => Figure { action, is_ghost: true })
-        + standing.map(action => Figure { action, is_ghost: false })
+    expect figures(all[..position + 1], passages.of(all), by_shape) == Figures { ghosts, standing }
   }
 }
 
@@ -92,31 +89,33 @@ test "a figure is left out just if the limit's worth of its own kind come later 
 ) {
   most = each(0..4)
   steps = steps_of(batched(moves).map(row => outlined(row, "line 0 0 1 1")))
-  all = figures(steps, passages(steps), by_shape)
-  expect latest(all, most) == all.filter(figure => {
-    all.count(other => other.is_ghost == figure.is_ghost and other.action > figure.action) < most
-  })
+  all = figures(steps, passages.of(steps), by_shape)
+  latest = all.latest(most)
+  for (kind, kept) in [(all.ghosts, latest.ghosts), (all.standing, latest.standing)] {
+    expect kept == kind.filter(action => kind.count(other => other > action) < most)
+  }
 }
 
 test "the final design has each creation that survived, and no other" (moves: List<Move>) {
   all = steps_of(each(rows_of(moves), batched(moves)))
-  found =
-    figures(all, passages(all), false).filter(figure => all[figure.action].row.verb == :create)
-  expect found.size == all.count(step => step.row.verb == :create)
-  for figure in found {
-    expect figure.is_ghost == (all[figure.action].fate() != :surviving)
+  found = figures(all, passages.of(all), false)
+  for action, step in all {
+    if step.row.verb != :create { continue }
+    expected = if step.fate() == :surviving { (1, 0) } else { (0, 1) }
+    expect (found.standing.count(it => it == action), found.ghosts.count(it => it == action))
+      == expected
   }
 }
 
 test "every object with work that survived is counted as standing" (moves: List<Move>) {
   all = steps_of(each(rows_of(moves), batched(moves)))
   kept = all.filter(step => step.fate() == :surviving and step.row.verb != :delete)
-  expect census(all, passages(all)).standing >= Set.of(kept.map(step => step.row.object)).size
+  expect census(all, passages.of(all)).standing >= Set.of(kept.map(step => step.row.object)).size
 }
 
 fn counted(text: Str) -> (Int, Int) {
   all = steps_of(script(text))
-  found = census(all, passages(all))
+  found = census(all, passages.of(all))
   (found.standing, found.thrown_away)
 }
 
@@ -139,5 +138,5 @@ test "three arrays leave one standing, and without their batches nearly all thre
   arrays = "Array [Column 1 to Column 8], undo, Array [Column 9 to Column 18], undo, Array [Column 19 to Column 30]"
   expect counted(arrays) == (13, 18)
   all = steps_of(script(arrays).map(row => Row { ..row, batch: "" }))
-  expect census(all, passages(all)) == Census { standing: 29, thrown_away: 2 }
+  expect census(all, passages.of(all)) == Census { standing: 29, thrown_away: 2 }
 }

@@ -2,7 +2,7 @@
 // be undone and redone thousands of times, so this doesn't go through every row each time.
 import ./editor { beats, gone_since, stands }
 import ./log { Row, end_of }
-import ./model { Passage }
+import ./passages { Passage }
 import ./steps { Step, is_replay, rows_in }
 
 part traffic_proof
@@ -63,7 +63,7 @@ pub fn Traffic.new(steps: [Step], take names: Set<Text>) -> Traffic {
   claim identical(result.names, old names)
   claim if is_replay(steps) { result.is_of(rows_in(steps)) }
 
-  passages = model.passages(steps)
+  passages = passages.of(steps)
   var moments = List<Size>(), notable = List<Size>()
   var moment: Size = 0
   for position, step in steps {

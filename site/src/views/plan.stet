@@ -1,6 +1,7 @@
 // The design as it stood at the selected command. Each object has the color of its final fate, so
 // work that's doomed shows as soon as it's drawn.
-import ../rules/model { Bounds, Figure }
+import ../rules/model { Bounds, Figures }
+import ../rules/passages
 import ../rules/shape { Point, Stroke }
 import ../state/player
 import ../state/spotlight
@@ -14,17 +15,24 @@ const most_of_a_kind = 1500
 // Chromium stops picking outlines in a drawing that's a few hundred times as large as this.
 const most_units_across = 1e6
 
+data Figure { key action: Size, is_ghost: Bool }
+
+// The ghosts lie beneath what stands. They're drawn from one list, so that a figure keeps its
+// element, and the focus, when it changes kind.
+fn in_layers(figures: Figures, shows_ghosts: Bool) -> List<Figure> {
+  standing = figures.standing.map(action => Figure { action, is_ghost: false })
+  if not shows_ghosts { return standing }
+  figures.ghosts.map(action => Figure { action, is_ghost: true }) + standing
+}
+
 pub view Plan() {
   var shows_ghosts = true
   live bounds = model.bounds(study.all_steps)
-  live passages = model.passages(study.all_steps)
+  live all_passages = passages.of(study.all_steps)
   live steps_so_far = study.all_commands[player.cursor else player.last].end
-  live figures = model.figures(study.all_steps[..@steps_so_far], @passages, @bounds is not none)
-  live census = model.census(study.all_steps[..@steps_so_far], @passages)
-  live wanted = @figures.filter(figure => @shows_ghosts or not figure.is_ghost)
-  live ghosts = @wanted.count(figure => figure.is_ghost)
-  live standing = @wanted.size - @ghosts
-  live drawn = model.latest(@wanted, most_of_a_kind)
+  live figures = model.figures(study.all_steps[..@steps_so_far], @all_passages, @bounds is not none)
+  live census = model.census(study.all_steps[..@steps_so_far], @all_passages)
+  live drawn = in_layers(@figures.latest(most_of_a_kind), @shows_ghosts)
 
   <section class="panel plan" aria-label="Plan">
     <header>
@@ -47,13 +55,13 @@ pub view Plan() {
     <p class="caption">
       "{@census.standing.with_noun("object", "objects")} standing, "
       "and {@census.thrown_away.with_commas()} thrown away."
-      if @bounds is not none and @standing < @census.standing {
+      if @bounds is not none and @figures.standing.size < @census.standing {
         " Only those with outlines are drawn."
       }
-      if @standing > most_of_a_kind {
+      if @figures.standing.size > most_of_a_kind {
         " Only the latest {most_of_a_kind.with_commas()} standing are shown."
       }
-      if @ghosts > most_of_a_kind {
+      if @shows_ghosts and @figures.ghosts.size > most_of_a_kind {
         " Only the latest {most_of_a_kind.with_commas()} of the lost are shown."
       }
     </p>

@@ -15,6 +15,8 @@ test "the final design stands over the ghosts of lost work, which can be hidden"
   expect drawn_as(tab, ":not(.gone)") == ["Slab", "Wall 1", "Stair 3", "Door 2"]
   expect drawn_as(tab, ".gone.fate-undone") == ["Stair 1", "Door 1"]
   expect drawn_as(tab, ".gone.fate-deleted") == ["Stair 2"]
+  expect tab.count(css(".gone + .figure:not(.gone)")) == 1
+  expect tab.count(css(".figure:not(.gone) + .gone")) == 0
   expect tab.attribute(css("[data-tip='Slab'] polyline"), "points") == "0,5 8,5 8,0 0,0"
   tab.click("Lost work")
   expect drawn_as(tab, ".gone").is_empty()

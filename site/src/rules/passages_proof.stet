@@ -1,5 +1,5 @@
-// Why an object's list in `passages` ends with its latest action that's in force.
-part of model
+// Why an object's list in `passages.of` ends with its latest action that's in force.
+part of passages
 
 // Whether it has actions on the object, in order, including each that belongs to one of `commands`.
 spec fn is_life(rows: [Row], object: Text, now: Size, commands: [Size], life: Life) -> Bool {
