@@ -26,12 +26,12 @@ pub fn row(of: Row) -> Text {
 
 // How many actions a command made, took back or restored.
 pub fn action_count(of: Command, steps: [Step]) -> Int {
-  step = steps[steps[of.start].target else of.start]
-  step.end - step.start
+  step = steps[steps[of.start_row].target_row else of.start_row]
+  step.end_row - step.start_row
 }
 
 pub fn command(of: Command, steps: [Step]) -> Text {
-  (first, count) = (steps[of.start].row, action_count(of, steps))
+  (first, count) = (steps[of.start_row].row, action_count(of, steps))
   if count == 1 { return row(first) }
   actions = "{count.with_commas()} actions"
   if first.verb.is_action() { "{actions} with {first.tool}" } else { "{tool(first)} of {actions}" }
@@ -39,7 +39,7 @@ pub fn command(of: Command, steps: [Step]) -> Text {
 
 // Names the result that a struggle was after.
 pub fn goal(struggle: Struggle, steps: [Step]) -> Text {
-  (first, last) = (steps[struggle.first()].row, steps[struggle.last()].row)
+  (first, last) = (steps[struggle.first_row()].row, steps[struggle.last_row()].row)
   if last.verb == :modify { return "{last.object}: {last.property}" }
   if first.object == last.object { last.object } else { "{first.object} to {last.object}" }
 }

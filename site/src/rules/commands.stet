@@ -1,14 +1,14 @@
 // Gathers the steps into commands, which is what the timeline shows. A command is known by its
 // number, counting from 0.
 import ./fates { Fate }
-import ./log { Instant, Millis }
+import ./log { Instant, Millis, RowPosition }
 import ./steps { Step, is_replay }
 import ./totals { Tally }
 
-// It has the rows from `start` up to `end`.
+// It has the rows from `start_row` up to `end_row`.
 pub data Command {
-  start: Size,
-  end: Size,
+  start_row: RowPosition,
+  end_row: RowPosition,
   at: Instant,
   duration: Millis?,  // What the log gave, which isn't always what's charged.
   work: Millis,
@@ -19,13 +19,13 @@ pub data Command {
   parent: Size?,   // The newest command that was in force just before this one.
 }
 
-pub fn Command.size(self) -> Int { @end - @start }
+pub fn Command.size(self) -> Int { @end_row - @start_row }
 
 pub fn Command.is_undone(self) -> Bool { @actions.undone > 0 }
 
 // Nobody knows how long the first command took, or one after an idle gap unless it's charged its
 // duration.
-pub fn Command.is_timed(self) -> Bool { @start > 0 and (@idle == 0 or @duration == @work) }
+pub fn Command.is_timed(self) -> Bool { @start_row > 0 and (@idle == 0 or @duration == @work) }
 
 // How many commands began before the one that has this row.
 spec fn number_at(steps: [Step], position: Size) -> Int {
@@ -50,17 +50,18 @@ pub fn numbers(steps: [Step]) -> List<Size> {
 
 // A command has its own rows' time and fates, and no others.
 spec fn sums_up(command: Command, steps: [Step]) -> Bool {
-  command.start < steps.size
-    and steps[command.start].is_first
-    and command.end == steps[command.start].end
-    and command.start <= command.end <= steps.size
-    and (command.at, command.idle) == (steps[command.start].row.at, steps[command.start].idle)
-    and command.between == steps[command.start].between
-    and command.duration == steps[command.start..command.end].last()?.row.duration
-    and command.work == steps[command.start..command.end].sum(step => step.work)
+  command.start_row < steps.size
+    and steps[command.start_row].is_first
+    and command.end_row == steps[command.start_row].end_row
+    and command.start_row <= command.end_row <= steps.size
+    and (command.at, command.idle)
+      == (steps[command.start_row].row.at, steps[command.start_row].idle)
+    and command.between == steps[command.start_row].between
+    and command.duration == steps[command.start_row..command.end_row].last()?.row.duration
+    and command.work == steps[command.start_row..command.end_row].sum(step => step.work)
     and every fate: Fate {
       command.actions.of(fate)
-        == steps[command.start..command.end].count(step => step.fate() == fate)
+        == steps[command.start_row..command.end_row].count(step => step.fate() == fate)
     }
 }
 
@@ -73,16 +74,16 @@ pub fn of(steps: [Step]) -> List<Command> {
 
   // It's known by its place in the list, also to the commands that are made on it or take it back.
   claim every i, command in result {
-    first = steps[command.start]
-    number_at(steps, command.start) == i
-      and is_numbered(steps, first.parent, command.parent)
-      and is_numbered(steps, first.target, command.target)
+    first = steps[command.start_row]
+    number_at(steps, command.start_row) == i
+      and is_numbered(steps, first.parent_row, command.parent)
+      and is_numbered(steps, first.target_row, command.target)
   }
 
   // Every row is in just one command.
   claim if is_replay(steps) {
-    (result.last()?.end else 0) == steps.size and every i, command in result {
-      command.start == if i == 0 { 0 } else { result[i - 1].end }
+    (result.last()?.end_row else 0) == steps.size and every i, command in result {
+      command.start_row == if i == 0 { 0 } else { result[i - 1].end_row }
     }
   }
 
@@ -91,25 +92,25 @@ pub fn of(steps: [Step]) -> List<Command> {
   for start, first in steps {
     invariant found.size == steps[..start].count(done => done.is_first)
     invariant if is_replay(steps) {
-      (found.last()?.end else 0) == (if start == 0 { 0 } else { steps[start - 1].end })
+      (found.last()?.end_row else 0) == (if start == 0 { 0 } else { steps[start - 1].end_row })
         and every i, command in found {
-          command.start == if i == 0 { 0 } else { found[i - 1].end }
+          command.start_row == if i == 0 { 0 } else { found[i - 1].end_row }
         }
     }
 
     if not first.is_first { continue }
-    own = steps[start..first.end]
+    own = steps[start..first.end_row]
     found.push(Command {
-      start,
-      end: first.end,
+      start_row: start,
+      end_row: first.end_row,
       at: first.row.at,
       duration: own.last()?.row.duration,
       work: own.sum(step => step.work),
       between: first.between,
       idle: first.idle,
       actions: totals.of(own).actions,
-      target: first.target.map(row => number_of[row]),
-      parent: first.parent.map(row => number_of[row]),
+      target: first.target_row.map(row => number_of[row]),
+      parent: first.parent_row.map(row => number_of[row]),
     })
   }
 

@@ -49,8 +49,8 @@ pub proof fn same_fate(a: Log, b: Log, idle_limit: Millis, position: Size) {
   spec undone_in_a = history.replay(a.rows).undone_rows(a.rows)
   spec undone_in_b = history.replay(b.rows).undone_rows(b.rows)
   same_undoing(a.rows, b.rows)
-  prove every i in 0..a.rows.size { ours[i].target == theirs[i].target }
-  prove ours[position].start == theirs[position].start
+  prove every i in 0..a.rows.size { ours[i].target_row == theirs[i].target_row }
+  prove ours[position].start_row == theirs[position].start_row
   prove every i in 0..a.rows.size { (undone_in_a[i] is none) == (undone_in_b[i] is none) }
   if ours[position].verdict is some(one) and theirs[position].verdict is some(other) {
     if undone_in_a[position] is none {

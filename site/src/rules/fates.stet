@@ -1,5 +1,5 @@
 // Decides what became of each editing action.
-import ./log { Row }
+import ./log { Row, RowPosition }
 
 pub table Fate | label: Str    | meaning: Str {
   surviving    | "Surviving"   | "in the final design"
@@ -9,7 +9,11 @@ pub table Fate | label: Str    | meaning: Str {
 }
 
 // An action's fate, with the position of the row that ended it.
-pub type Verdict = surviving | undone(by: Size) | overwritten(by: Size) | deleted(by: Size)
+pub type Verdict =
+  | surviving
+  | undone(by: RowPosition)
+  | overwritten(by: RowPosition)
+  | deleted(by: RowPosition)
 
 pub fn Verdict.fate(self) -> Fate {
   match self {
@@ -20,7 +24,7 @@ pub fn Verdict.fate(self) -> Fate {
   }
 }
 
-pub fn Verdict.ended_by(self) -> Size? {
+pub fn Verdict.ended_by(self) -> RowPosition? {
   match self {
     :surviving => none
     :undone(by) | :overwritten(by) | :deleted(by) => by

@@ -68,7 +68,7 @@ test "each row of a command has its own fate" {
 test "blank batches, an undo's batch and one that comes up again join nothing" {
   var rows = script("A, B, C, D, E, undo, undo")
   for i, batch in ["x", "x", "", "", "x", "x", "x"] { rows[i + 1].batch = batch }
-  expect steps_of(rows).map(step => step.start) == [0, 1, 1, 3, 4, 5, 6, 7]
+  expect steps_of(rows).map(step => step.start_row) == [0, 1, 1, 3, 4, 5, 6, 7]
   expect verdicts_of(rows)[1..] == [:surviving, :surviving, :surviving, :undone(7), :undone(6)]
 }
 

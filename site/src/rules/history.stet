@@ -1,38 +1,40 @@
-// Replays the undo stack, to find which command each undo and redo was about. A command is known by
-// its first row.
+// Replays the undo stack, to find which command each undo and redo was about. Every number here is
+// a row's position, and a command is known by the row that it starts at.
 import ./editor
-import ./log { Row, Verb, is_joined, start_of }
+import ./log { Row, RowPosition, Verb, is_joined, start_of }
 
 pub type History {
   pub readonly verbs: List<Verb> = [],
-  // For each undo or redo, the command that it took back or restored, if there was one.
-  pub readonly targets: List<Size?> = [],
-  // For each command that's undone now, the undo that did it.
-  pub readonly undone_by: List<Size?> = [],
-  // For each row, the newest command that was in force just before it.
-  pub readonly parents: List<Size?> = [],
-  undoable: List<Size> = [],
-  redoable: List<Size> = [],
+  // For each undo or redo, the start of the command that it took back or restored, if there was
+  // one.
+  pub readonly target_rows: List<RowPosition?> = [],
+  // At the start of each command that's undone now, the undo that did it.
+  pub readonly undone_by: List<RowPosition?> = [],
+  // For each row, the start of the newest command that was in force just before it.
+  pub readonly parent_rows: List<RowPosition?> = [],
+  undoable: List<RowPosition> = [],
+  redoable: List<RowPosition> = [],
 }
-  claim @targets.size == @verbs.size and @undone_by.size == @verbs.size
-  claim @parents.size == @verbs.size
-  claim every action in @undoable { action < @verbs.size and @verbs[action].is_action() }
-  claim every action in @redoable { action < @verbs.size and @verbs[action].is_action() }
-  claim every i, target in @targets {
-    if target is some(action) { action < i and @verbs[action].is_action() }
+  claim @target_rows.size == @verbs.size and @undone_by.size == @verbs.size
+  claim @parent_rows.size == @verbs.size
+  claim every start_row in @undoable { start_row < @verbs.size and @verbs[start_row].is_action() }
+  claim every start_row in @redoable { start_row < @verbs.size and @verbs[start_row].is_action() }
+  claim every i, target in @target_rows {
+    if target is some(start_row) { start_row < i and @verbs[start_row].is_action() }
   }
   // A command counts as undone if, and only if, an undo was the last thing to touch it.
-  claim every undo, target in @targets {
-    if target is some(action) and @verbs[undo] == :undo {
-      @undone_by[action] == undo or any later in undo + 1..@verbs.size { @targets[later] == action }
+  claim every undo, target in @target_rows {
+    if target is some(start_row) and @verbs[undo] == :undo {
+      @undone_by[start_row] == undo
+        or any later in undo + 1..@verbs.size { @target_rows[later] == start_row }
     }
   }
-  claim every action, by in @undone_by {
+  claim every start_row, by in @undone_by {
     if by is some(undo) {
       undo < @verbs.size
         and @verbs[undo] == :undo
-        and @targets[undo] == action
-        and every later in undo + 1..@verbs.size { @targets[later] != action }
+        and @target_rows[undo] == start_row
+        and every later in undo + 1..@verbs.size { @target_rows[later] != start_row }
     }
   }
 
@@ -40,26 +42,26 @@ pub type History {
 // new command abandons all that could have been redone.
 fn History.record(edit self, verb: Verb) {
   claim @verbs == old @verbs + [verb]
-  claim if verb == :undo { @targets[old @verbs.size] == old @undoable.last() }
-  claim if verb == :redo { @targets[old @verbs.size] == old @redoable.last() }
+  claim if verb == :undo { @target_rows[old @verbs.size] == old @undoable.last() }
+  claim if verb == :redo { @target_rows[old @verbs.size] == old @redoable.last() }
   claim if verb.is_action() { @undoable.last() == old @verbs.size and @redoable.is_empty() }
 
   position = @verbs.size
   parent = @undoable.last()
-  var target: Size? = none
+  var target: RowPosition? = none
   match verb {
     :undo => {
       target = @undoable.pop()
-      if target is some(action) {
-        @redoable.push(action)
-        @undone_by[action] = position
+      if target is some(start_row) {
+        @redoable.push(start_row)
+        @undone_by[start_row] = position
       }
     }
     :redo => {
       target = @redoable.pop()
-      if target is some(action) {
-        @undoable.push(action)
-        @undone_by[action] = none
+      if target is some(start_row) {
+        @undoable.push(start_row)
+        @undone_by[start_row] = none
       }
     }
     else => {
@@ -69,23 +71,23 @@ fn History.record(edit self, verb: Verb) {
   }
 
   @verbs.push(verb)
-  @targets.push(target)
+  @target_rows.push(target)
   @undone_by.push(none)
-  @parents.push(parent)
+  @parent_rows.push(parent)
 }
 
 // A command's later rows leave the stacks alone.
 fn History.extend(edit self, verb: Verb) {
   @verbs.push(verb)
-  @targets.push(none)
+  @target_rows.push(none)
   @undone_by.push(none)
-  @parents.push(@undoable.last())
+  @parent_rows.push(@undoable.last())
 }
 
 pub fn replay(rows: [Row]) -> History {
   claim result.verbs == rows.map(row => row.verb)
-  claim every i, target in result.targets { target == editor.target(rows, i) }
-  claim every i, parent in result.parents { parent == editor.in_force(rows, i).last() }
+  claim every i, target in result.target_rows { target == editor.target(rows, i) }
+  claim every i, parent in result.parent_rows { parent == editor.in_force(rows, i).last() }
 
   // A command is undone if, and only if, it isn't in force at the end.
   claim every i, row in rows {
@@ -102,7 +104,10 @@ pub fn replay(rows: [Row]) -> History {
     // The stacks are the two halves of the editor's line, and their tops meet at `current`.
     invariant history.undoable == state.line[..state.current]
     invariant history.redoable.size == state.line.size - state.current
-    invariant every i, action in history.redoable { action == state.line[state.line.size - 1 - i] }
+    invariant every i, start_row in history.redoable {
+      start_row == state.line[state.line.size - 1 - i]
+    }
+
     invariant every i, undo in history.undone_by {
       (undo is not none)
         == (rows[i].verb.is_action() and not is_joined(rows, i) and not history.undoable.has(i))
@@ -119,12 +124,12 @@ pub fn replay(rows: [Row]) -> History {
 }
 
 // For each row that's undone at the end, the undo that took its command.
-pub fn History.undone_rows(self, rows: [Row]) -> List<Size?> {
+pub fn History.undone_rows(self, rows: [Row]) -> List<RowPosition?> {
   require rows.size == @verbs.size
   claim result.size == rows.size
   claim every i, undo in result { undo == @undone_by[start_of(rows, i)] }
 
-  var found = List<Size?>()
+  var found = List<RowPosition?>()
   for i, row in rows {
     found.push(if i > 0 and row.joins(rows[i - 1]) { found[i - 1] } else { @undone_by[i] })
   }
@@ -138,11 +143,16 @@ fn followed_by(take history: History, verb: Verb) -> History? {
 }
 
 // An undo marks its command as undone, and a redo straight after it leaves no trace of that.
-pub proof fn redo_cancels_undo(before: History, undone: History, redone: History, action: Size) {
-  require before.undoable.last() == action
+pub proof fn redo_cancels_undo(
+  before: History,
+  undone: History,
+  redone: History,
+  start_row: RowPosition,
+) {
+  require before.undoable.last() == start_row
   require followed_by(before, :undo) == some(undone)
   require followed_by(undone, :redo) == some(redone)
-  claim undone.undone_by[action] == before.verbs.size
-  claim redone.undone_by[action] is none
+  claim undone.undone_by[start_row] == before.verbs.size
+  claim redone.undone_by[start_row] is none
   claim redone.undoable == before.undoable and redone.redoable == before.redoable
 }

@@ -1,5 +1,4 @@
-// A command log, as the rest of the page sees it. A row is known by its position in the log, and a
-// command is one row or several.
+// A command log, as the rest of the page sees it. A command is one row or several.
 import time
 import ./shape { Shape }
 
@@ -7,6 +6,9 @@ import ./shape { Shape }
 pub type Instant = Int where time.min_millis <= it <= time.max_millis
 
 pub type Millis = Int where it >= 0
+
+// Where a row is in the log, counting from 0. A command's number is another type, in commands.stet.
+pub type RowPosition = Size
 
 pub type Verb = create | modify | delete | undo | redo
 

@@ -1,17 +1,17 @@
 // Works out what the plan draws and counts, at any point in the log.
-import ./log { Row }
+import ./log { Row, RowPosition }
 import ./passages { Passage }
 import ./steps { Step }
 
 // What the plan draws. Each list has the actions that gave its objects their forms, in the log's
 // order. A ghost is lost work that's already gone.
-pub data Figures { ghosts: List<Size> = [], standing: List<Size> = [] }
+pub data Figures { ghosts: List<RowPosition> = [], standing: List<RowPosition> = [] }
 
 // Returns the figures as they stood just after the last of `steps`, given the whole log's
 // `passages`. With `by_shape`, an object is shown by its latest outline, and otherwise by the
 // action that made it.
 pub fn figures(steps: [Step], passages: [Passage?], by_shape: Bool) -> Figures {
-  var current = Map<Text, Size>()
+  var current = Map<Text, RowPosition>()
   for action, is_in_force in actions_in_force(steps) {
     if not is_in_force { continue }
     row = steps[action].row
@@ -53,10 +53,10 @@ fn makes_object(row: Row, passage: Passage?) -> Bool {
 fn actions_in_force(steps: [Step]) -> List<Bool> {
   var in_force = steps.map(step => step.row.verb.is_action())
   for step in steps {
-    if step.target is some(command) { in_force[command] = step.row.verb == :redo }
+    if step.target_row is some(start_row) { in_force[start_row] = step.row.verb == :redo }
   }
 
-  steps.map(step => in_force[step.start])
+  steps.map(step => in_force[step.start_row])
 }
 
 pub data Census { standing: Int, thrown_away: Int }

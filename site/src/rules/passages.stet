@@ -41,7 +41,7 @@ fn Life.add(edit self, steps: [Step], is_undone: [Bool], position: Size) -> Pass
   }
 
   // What's undone when an action is made never comes back.
-  while @actions.last() is some(action) and is_undone[steps[action].start] {
+  while @actions.last() is some(action) and is_undone[steps[action].start_row] {
     invariant if is_up_to_date {
       is_life(rows, object, position, editor.in_force(rows, position), self)
     }
@@ -106,8 +106,8 @@ pub fn of(steps: [Step]) -> List<Passage?> {
       // An object that the log doesn't begin by creating was there already.
       edit life = lives.get_or_insert(row.object, Life { was_there: row.verb != :create })
       found[position] = life.add(steps, is_undone, position)
-    } else if step.target is some(command) {
-      is_undone[command] = row.verb == :undo
+    } else if step.target_row is some(start_row) {
+      is_undone[start_row] = row.verb == :undo
     }
   }
 

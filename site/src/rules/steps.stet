@@ -3,17 +3,17 @@ import ./charges { between_before, charge, equal_part, idle_before }
 import ./editor
 import ./fates { Fate, Verdict }
 import ./history
-import ./log { Log, Millis, Row, end_of, is_joined, rows_agree, start_of }
+import ./log { Log, Millis, Row, RowPosition, end_of, is_joined, rows_agree, start_of }
 
 pub data Step {
   row: Row,
   verdict: Verdict?,
-  // Its command has the rows from `start` up to `end`.
-  start: Size,
-  end: Size,
+  // Its command has the rows from `start_row` up to `end_row`.
+  start_row: RowPosition,
+  end_row: RowPosition,
   is_first: Bool,
-  target: Size?,  // The first row of the command that an undo or a redo was about.
-  parent: Size?,  // The first row of the newest command that was in force just before this row.
+  target_row: RowPosition?,  // The start of the command that an undo or a redo was about.
+  parent_row: RowPosition?,  // The start of the newest command in force just before this row.
   // The gap since the command before ends in work, which the command's rows share. Its first row
   // holds the rest, which is either all between commands or all idle.
   work: Millis,
@@ -33,7 +33,7 @@ pub fn Step.fate(self) -> Fate? {
   @verdict?.fate()
 }
 
-pub fn Step.ended_by(self) -> Size? { (try @verdict).ended_by() }
+pub fn Step.ended_by(self) -> RowPosition? { (try @verdict).ended_by() }
 
 // Whether this is an action that didn't reach the final design.
 pub fn Step.is_lost(self) -> Bool {
@@ -54,10 +54,10 @@ pub spec fn rows_in(steps: [Step]) -> [Row] { steps.map(step => step.row) }
 pub spec fn is_replay(steps: [Step]) -> Bool {
   rows = rows_in(steps)
   (every i, step in steps {
-    step.start == start_of(rows, i) and step.end == end_of(rows, i)
+    step.start_row == start_of(rows, i) and step.end_row == end_of(rows, i)
   })
     and (every i, step in steps { step.is_first == not is_joined(rows, i) })
-    and (every i, step in steps { step.target == editor.target(rows, i) })
+    and (every i, step in steps { step.target_row == editor.target(rows, i) })
     and every j in 0..steps.size {
       every i in 0..j { steps[i].row.at <= steps[j].row.at }
     }
@@ -76,9 +76,9 @@ pub fn of(log: Log, idle_limit: Millis) -> List<Step> {
 
   // Each undo and redo takes the command that an editor would. The fates go by what that leaves in
   // force, and an action that's undone names the last undo or redo to touch its command.
-  claim every i, step in result { step.target == editor.target(log.rows, i) }
+  claim every i, step in result { step.target_row == editor.target(log.rows, i) }
   claim identical(rows_in(result), log.rows) and is_replay(result)
-  claim every i, step in result { step.parent == editor.in_force(log.rows, i).last() }
+  claim every i, step in result { step.parent_row == editor.in_force(log.rows, i).last() }
   claim every i, step in result {
     (undone_by[i] is not none)
       == (step.row.verb is not :undo | :redo and not editor.is_in_force(log.rows, i, log.rows.size))
@@ -88,15 +88,15 @@ pub fn of(log: Log, idle_limit: Millis) -> List<Step> {
     if step.verdict is some(:undone(by)) {
       i < by < result.size
         and result[by].row.verb == :undo
-        and result[by].target == step.start
-        and every later in by + 1..result.size { result[later].target != step.start }
+        and result[by].target_row == step.start_row
+        and every later in by + 1..result.size { result[later].target_row != step.start_row }
     }
   }
 
   // A command is undone whole or not at all.
   claim every i, step in result {
     if step.verdict is some(:undone(_)) {
-      every other in result[step.start..step.end] { other.verdict == step.verdict }
+      every other in result[step.start_row..step.end_row] { other.verdict == step.verdict }
     }
   } by {
     rows_agree(log.rows, i)
@@ -140,13 +140,17 @@ pub fn of(log: Log, idle_limit: Millis) -> List<Step> {
 
   // A command's rows share its charge equally, and the earliest take the odd milliseconds.
   claim every i, step in result {
-    step.work
-      == equal_part(charge(log, step.start, idle_limit), step.end - step.start, i - step.start)
+    step.work == equal_part(
+      charge(log, step.start_row, idle_limit),
+      step.end_row - step.start_row,
+      i - step.start_row,
+    )
   }
 
   // Their times add up to exactly that charge, which is nothing if it took longer than the limit.
   claim every step in result {
-    result[step.start..step.end].sum(other => other.work) == charge(log, step.start, idle_limit)
+    result[step.start_row..step.end_row].sum(other => other.work)
+      == charge(log, step.start_row, idle_limit)
   }
 
   // The steps share out the time from the first command to the last.
@@ -164,11 +168,11 @@ pub fn of(log: Log, idle_limit: Millis) -> List<Step> {
     steps.push(Step {
       row: log.rows[i],
       verdict: verdicts[i],
-      start: share.start,
-      end: share.end,
+      start_row: share.start,
+      end_row: share.end,
       is_first: i == share.start,
-      target: replayed.targets[i],
-      parent: replayed.parents[i],
+      target_row: replayed.target_rows[i],
+      parent_row: replayed.parent_rows[i],
       work: share.work,
       between: share.between,
       idle: share.idle,
@@ -176,11 +180,11 @@ pub fn of(log: Log, idle_limit: Millis) -> List<Step> {
   }
 
   prove every step in steps {
-    steps[step.start..step.end].sum(other => other.work)
-      == shares[step.start..step.end].sum(share => share.work)
+    steps[step.start_row..step.end_row].sum(other => other.work)
+      == shares[step.start_row..step.end_row].sum(share => share.work)
   } by {
-    prove steps[step.start..step.end].map(other => other.work)
-      == shares[step.start..step.end].map(share => share.work)
+    prove steps[step.start_row..step.end_row].map(other => other.work)
+      == shares[step.start_row..step.end_row].map(share => share.work)
   }
 
   steps

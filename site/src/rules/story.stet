@@ -1,4 +1,5 @@
 // Tells what happened to one action after it was made.
+import ./log { RowPosition }
 import ./steps { Step }
 
 pub table Turn | label: Str {
@@ -8,12 +9,12 @@ pub table Turn | label: Str {
   deleted      | "Deleted"
 }
 
-pub data Episode { key position: Size, turn: Turn }
+pub data Episode { key position: RowPosition, turn: Turn }
 
-pub fn of(steps: [Step], action: Size) -> List<Episode> {
+pub fn of(steps: [Step], action: RowPosition) -> List<Episode> {
   var episodes = List<Episode>()
   for position in action + 1..steps.size {
-    if steps[position].target != steps[action].start { continue }
+    if steps[position].target_row != steps[action].start_row { continue }
     episodes.push(Episode {
       position,
       turn: if steps[position].row.verb == :undo { :undone } else { :redone },

@@ -1,7 +1,7 @@
 // Groups repeated attempts at one result into struggles.
 import ./editor
 import ./fates { Verdict }
-import ./log { Row, Instant, Log, Millis, Verb, start_of }
+import ./log { Row, RowPosition, Instant, Log, Millis, Verb, start_of }
 import ./names { family }
 import ./open_runs { OpenRuns, patience_minutes }
 import ./steps { Step, rows_in, is_replay }
@@ -14,16 +14,20 @@ part struggles_proof
 pub const fewest_attempts = 3
 
 // `attempts` has the positions of its commands' leads, in order.
-pub data Struggle { attempts: List<Size> } where attempts.size >= fewest_attempts
+pub data Struggle { attempts: List<RowPosition> } where attempts.size >= fewest_attempts
 
-pub fn Struggle.first(self) -> Size { @attempts[0] }
+pub fn Struggle.first_row(self) -> RowPosition { @attempts[0] }
 
-pub fn Struggle.last(self) -> Size { @attempts[@attempts.size - 1] }
+pub fn Struggle.last_row(self) -> RowPosition { @attempts[@attempts.size - 1] }
 
 // The rows of the command that an attempt leads.
 spec fn rows_tried(steps: [Step], attempt: Size) -> [Step] {
   step = steps.get(attempt) else return []
-  if step.start <= step.end <= steps.size { steps[step.start..step.end] } else { [] }
+  if step.start_row <= step.end_row <= steps.size {
+    steps[step.start_row..step.end_row]
+  } else {
+    []
+  }
 }
 
 pub fn Struggle.time_lost(self, steps: [Step]) -> Int {
@@ -31,7 +35,7 @@ pub fn Struggle.time_lost(self, steps: [Step]) -> Int {
   claim result == @attempts.sum(attempt => rows_tried(steps, attempt).sum(step => step.time_lost()))
 
   @attempts.sum(attempt => {
-    tried = steps[steps[attempt].start..steps[attempt].end]
+    tried = steps[steps[attempt].start_row..steps[attempt].end_row]
     tried.sum(step => if step.is_lost() { step.work } else { 0 })
   })
 }
@@ -41,7 +45,7 @@ pub fn Struggle.most_actions(self, steps: [Step]) -> Size {
   claim every attempt in @attempts { rows_tried(steps, attempt).size <= result }
   claim any attempt in @attempts { rows_tried(steps, attempt).size == result }
 
-  sizes = @attempts.map(attempt => steps[steps[attempt].start..steps[attempt].end].size)
+  sizes = @attempts.map(attempt => steps[steps[attempt].start_row..steps[attempt].end_row].size)
   sizes.max() else panic("a struggle has tries")
 }
 
@@ -173,7 +177,7 @@ fn leads(steps: [Step]) -> List<Bool> {
   var has_lead = false
   for position, step in steps {
     invariant if is_replay(steps) and position > 0 {
-      has_lead == any above in steps[position - 1].start..position {
+      has_lead == any above in steps[position - 1].start_row..position {
         steps[above].row.verb is :create | :modify
       }
     }

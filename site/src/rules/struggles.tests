@@ -180,7 +180,7 @@ test "every struggle lost something, and no command is in two" (moves: List<Move
   found = find(all)
   expect found.all(struggle => struggle.attempts.any(attempt => all[attempt].is_lost()))
   attempts = found.flat_map(struggle => struggle.attempts)
-  expect Set.of(attempts.map(attempt => all[attempt].start)).size == attempts.size
+  expect Set.of(attempts.map(attempt => all[attempt].start_row)).size == attempts.size
 }
 
 test "an array that's tried three times is one struggle, named by its leads" {

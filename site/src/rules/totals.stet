@@ -108,7 +108,7 @@ pub proof fn account_for_the_log(log: Log, idle_limit: Millis) {
   // An undo or a redo is a command by itself, so it has the whole of its charge.
   prove every i, step in steps.of(log, idle_limit) {
     if step.verdict is none {
-      step.start == i and step.end == i + 1 and step.work == charge(log, i, idle_limit)
+      step.start_row == i and step.end_row == i + 1 and step.work == charge(log, i, idle_limit)
     }
   }
 }

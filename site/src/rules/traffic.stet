@@ -88,7 +88,12 @@ pub fn Traffic.new(steps: [Step], take names: Set<Text>) -> Traffic {
     }
 
     moments.push(moment)
-    moment += if step.target is some(command) { steps[command].end - command } else { 1 }
+    moment += if step.target_row is some(start_row) {
+      steps[start_row].end_row - start_row
+    } else {
+      1
+    }
+
     if passages[position] is not none and names.has(step.row.object) { notable.push(position) }
   }
 
@@ -122,9 +127,9 @@ pub fn Traffic.between(self, steps: [Step], from: Size, to: Size) -> News {
   for position in reverse from..to {
     invariant if is_real_log { is_news(rows, @names, position, to, news) }
     invariant if is_real_log {
-      every command in seen {
-        command < rows.size and every object in @names {
-          news.has(object) or leave_alone(rows, command, end_of(rows, command), object)
+      every start_row in seen {
+        start_row < rows.size and every object in @names {
+          news.has(object) or leave_alone(rows, start_row, end_of(rows, start_row), object)
         }
       }
     }
@@ -132,7 +137,7 @@ pub fn Traffic.between(self, steps: [Step], from: Size, to: Size) -> News {
     proof changes_nothing_else(rows, position)
 
     // A later undo or redo of the same command has had the last word on all its objects.
-    if steps[position].target is some(command) and not seen.add(command) { continue }
+    if steps[position].target_row is some(start_row) and not seen.add(start_row) { continue }
     @add_news(edit news, steps, position)
   }
 
@@ -159,8 +164,8 @@ fn Traffic.add_news(self, edit news: News, steps: [Step], position: Size) {
   }
 
   step = steps[position]
-  (start, end) = if step.target is some(command) {
-    (command, steps[command].end)
+  (start, end) = if step.target_row is some(start_row) {
+    (start_row, steps[start_row].end_row)
   } else {
     (position, position + 1)
   }

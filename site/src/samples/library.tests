@@ -13,5 +13,5 @@ test "the library takes from Monday to Friday, and shows every fate" {
 
 test "the simulated architect never undoes or redoes nothing" {
   expect steps.of(record().log, 300_000)
-    .all(step => step.row.verb.is_action() or step.target is not none)
+    .all(step => step.row.verb.is_action() or step.target_row is not none)
 }

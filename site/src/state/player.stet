@@ -21,7 +21,7 @@ pub live speed: Speed = @chosen_speed else if @last < 100 { :slow } else { :bris
 
 // The row that's followed to its fate. A command of one row needs no picking.
 pub live row: Size? = if @cursor is some(number) and study.all_commands[number].size() == 1 {
-  study.all_commands[number].start
+  study.all_commands[number].start_row
 } else {
   @picked_row
 }
@@ -32,7 +32,7 @@ pub live objects: Set<Text> = if @picked_row is some(position)
   Set.of([study.all_steps[position].row.object])
 } else if @cursor is some(number) {
   command = study.all_commands[study.all_commands[number].target else number]
-  Set.of(study.all_steps[command.start..command.end].map(step => step.row.object))
+  Set.of(study.all_steps[command.start_row..command.end_row].map(step => step.row.object))
 } else {
   Set()
 }

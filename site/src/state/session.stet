@@ -24,8 +24,8 @@ pub fn close_log() {
 // Selects the last attempt, so that the plan has the ghosts of all those before it.
 pub fn show_struggle(struggle: Struggle) {
   spotlight.pick_struggle(struggle)
-  camera.show(study.numbers[struggle.first()], study.numbers[struggle.last()])
-  player.select(study.numbers[struggle.last()])
+  camera.show(study.numbers[struggle.first_row()], study.numbers[struggle.last_row()])
+  player.select(study.numbers[struggle.last_row()])
   Window.scroll_into_view("timeline")
 }
 

@@ -18,7 +18,7 @@ pub live title: Text? = if @struggle is some(picked) {
 pub live lit: List<Bool>? = if @struggle is some(picked) {
   marks_of(picked.attempts.map(attempt => study.numbers[attempt]), study.all_commands.size)
 } else if @tool is some(name) {
-  study.all_commands.map(command => study.all_steps[command.start].row.tool == name)
+  study.all_commands.map(command => study.all_steps[command.start_row].row.tool == name)
 } else {
   none
 }

@@ -14,7 +14,7 @@ pub fn place(frame: Frame, struggles: [Struggle], numbers: [Size]) -> List<Brack
   var placed = List<Bracket>()
   var lane_ends = [-10.0, -10.0]
   for i, struggle in struggles {
-    (first, last) = (numbers[struggle.first()], numbers[struggle.last()])
+    (first, last) = (numbers[struggle.first_row()], numbers[struggle.last_row()])
     if last < frame.first() or first > frame.last() { continue }
     x = frame.x(frame.axis.slots[first].start)
     width = max(frame.x(frame.axis.slots[last].end) - x - 1.0, 2.0)

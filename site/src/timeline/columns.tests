@@ -52,7 +52,7 @@ test "at any width, the columns hold each fate's whole length, and none of it tw
   for fate in Fate.all {
     lengths = List.filled_by(all.size, i => if all[i].actions.of(fate) > 0 {
       (axis.slots[i].end - axis.slots[i].start) * all[i].actions.of(fate)
-        / (all[i].end - all[i].start)
+        / (all[i].end_row - all[i].start_row)
     } else {
       0
     })

@@ -118,7 +118,7 @@ view Commands(seen: Frame) {
 
 // A command whose rows met several fates has a band for each.
 view CommandBlock(command: Command, block: Block) {
-  step = study.all_steps[command.start]
+  step = study.all_steps[command.start_row]
   count = words.action_count(command, study.all_steps)
   bands = columns.stack(command.actions, command.size(), block.height)
   fate = if bands.last() is some(top) { some(top.fate) } else { step.fate() }
@@ -193,7 +193,12 @@ fn labels(first: Row, count: Int, block: Block) -> List<Text> {
 // The command that ended the picked row or, with none picked, all the rows that were lost.
 fn ended_by(number: Size) -> Size? {
   command = study.all_commands[number]
-  (start, end) = if player.row is some(row) { (row, row + 1) } else { (command.start, command.end) }
+  (start, end) = if player.row is some(row) {
+    (row, row + 1)
+  } else {
+    (command.start_row, command.end_row)
+  }
+
   enders =
     study.all_steps[start..end].filter_map(step => step.ended_by()).map(row => study.numbers[row])
   ender = try enders.first()

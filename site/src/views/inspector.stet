@@ -31,7 +31,7 @@ pub view Inspector() {
 }
 
 view Details(number: Size, command: Command) {
-  verb = study.all_steps[command.start].row.verb
+  verb = study.all_steps[command.start_row].row.verb
 
   <div class="details">
     <h3>{words.command(command, study.all_steps)}</h3>
@@ -48,7 +48,7 @@ view Details(number: Size, command: Command) {
           </button>
         }
       } else if verb.is_action() {
-        <Story position={command.start}/>
+        <Story position={command.start_row}/>
       } else if command.target is some(target) {
         done = if verb == :undo { "Took back" } else { "Restored" }
         taken = words.command(study.all_commands[target], study.all_steps)
@@ -63,7 +63,7 @@ view Details(number: Size, command: Command) {
 // After the last row with this fate, it goes round to the first.
 fn pick_next(command: Command, fate: Fate) {
   rows = List
-    .filled_by(command.size(), i => command.start + i)
+    .filled_by(command.size(), i => command.start_row + i)
     .filter(row => study.all_steps[row].fate() == fate)
   player.select_row(rows.first_where(row => row > (player.row else -1)) else rows[0])
 }
@@ -72,10 +72,10 @@ fn pick_next(command: Command, fate: Fate) {
 view Batch(command: Command) {
   // Typing goes by a row's label, so that's its object's name.
   live items = List.filled_by(command.size(), i => {
-    tree_view.Item { id: "{i}", label: study.all_steps[command.start + i].row.object }
+    tree_view.Item { id: "{i}", label: study.all_steps[command.start_row + i].row.object }
   })
 
-  live picked = player.row.map(position => "{position - command.start}")
+  live picked = player.row.map(position => "{position - command.start_row}")
 
   <div class="batch">
     <tree_view.Tree
@@ -84,10 +84,10 @@ view Batch(command: Command) {
       selected={@picked}
       class="rows"
       aria-live="off"
-      on.select={player.select_row(command.start + index_of(value))}
+      on.select={player.select_row(command.start_row + index_of(value))}
     >
       view text(item) {
-        step = study.all_steps[command.start + index_of(item.id)]
+        step = study.all_steps[command.start_row + index_of(item.id)]
         <span class="action">{words.row(step.row)}</span>
         if step.fate() is some(fate) { <span class="fate fate-{fate.name}">{fate.label}</span> }
       }
@@ -97,7 +97,7 @@ view Batch(command: Command) {
         step = study.all_steps[position]
         <h4>{words.row(step.row)}</h4>
         <p class="facts">
-          "Row {(position - command.start + 1).with_commas()} of {command.size().with_commas()}"
+          "Row {(position - command.start_row + 1).with_commas()} of {command.size().with_commas()}"
         </p>
         <p class="story"><Story position={position}/></p>
       } else {
@@ -140,5 +140,5 @@ fn facts(number: Size) -> List<Text> {
   }
 
   place = "{(number + 1).with_commas()} of {study.all_commands.size.with_commas()}"
-  [place, study.when(command.start), words.tool(study.all_steps[command.start].row), time]
+  [place, study.when(command.start_row), words.tool(study.all_steps[command.start_row].row), time]
 }

@@ -29,7 +29,7 @@ pub view Plan() {
   var shows_ghosts = true
   live bounds = model.bounds(study.all_steps)
   live all_passages = passages.of(study.all_steps)
-  live steps_so_far = study.all_commands[player.cursor else player.last].end
+  live steps_so_far = study.all_commands[player.cursor else player.last].end_row
   live figures = model.figures(study.all_steps[..@steps_so_far], @all_passages, @bounds is not none)
   live census = model.census(study.all_steps[..@steps_so_far], @all_passages)
   live drawn = in_layers(@figures.latest(most_of_a_kind), @shows_ghosts)
@@ -38,7 +38,7 @@ pub view Plan() {
     <header>
       <h2>
         if player.cursor is some(at) {
-          {study.when(study.all_commands[at].start)}
+          {study.when(study.all_commands[at].start_row)}
         } else {
           "The final design"
         }

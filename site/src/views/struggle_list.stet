@@ -85,7 +85,7 @@ view Goal(title: Str, struggle: Struggle) {
   >
     {title}
   </button>
-  <small>"{tools_of(struggle).join(", ")} · {study.when(struggle.first())}"</small>
+  <small>"{tools_of(struggle).join(", ")} · {study.when(struggle.first_row())}"</small>
 }
 
 view Attempts(struggle: Struggle) {
