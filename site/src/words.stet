@@ -1,6 +1,5 @@
 // Writes commands, times and shares for people to read.
 import time
-import ./rules/commands { Command }
 import ./rules/fates { Fate }
 import ./rules/log { Row }
 import ./rules/steps { Step }
@@ -24,16 +23,10 @@ pub fn row(of: Row) -> Text {
   }
 }
 
-// How many actions a command made, took back or restored.
-pub fn action_count(of: Command, steps: [Step]) -> Int {
-  step = steps[steps[of.start_row].target_row else of.start_row]
-  step.end_row - step.start_row
-}
-
-pub fn command(of: Command, steps: [Step]) -> Text {
-  (first, count) = (steps[of.start_row].row, action_count(of, steps))
-  if count == 1 { return row(first) }
-  actions = "{count.with_commas()} actions"
+// Names a command by its first row, and how many actions it made, took back or restored.
+pub fn command(first: Row, action_count: Int) -> Text {
+  if action_count == 1 { return row(first) }
+  actions = "{action_count.with_commas()} actions"
   if first.verb.is_action() { "{actions} with {first.tool}" } else { "{tool(first)} of {actions}" }
 }
 

@@ -1,5 +1,5 @@
 // Short ways to write logs in tests. Times are in seconds.
-import ./commands { Command }
+import ./commands { Commands }
 import ./log { Row, Log, Millis, Verb }
 import ./shape
 import ./steps { Step }
@@ -9,7 +9,7 @@ pub fn steps_of(rows: [Row]) -> List<Step> {
   steps.of(Log.of(rows) else panic("a test's log is in order"), 300_000)
 }
 
-pub fn commands_of(rows: [Row]) -> List<Command> { commands.of(steps_of(rows)) }
+pub fn commands_of(rows: [Row]) -> Commands { commands.of(steps_of(rows)) }
 
 pub fn create(second: u32, object: Str, tool: Str = "Wall") -> Row {
   Row { at: Int(second) * 1000, verb: :create, tool, object }

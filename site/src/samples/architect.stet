@@ -1,7 +1,7 @@
 // A simulated architect, who builds what's asked for with a person's misses, doubts and breaks.
 import random
-import ../rules/log { Row, Log, Verb }
 import ../reading/recording { Recording }
+import ../rules/log { Row, Log, Verb }
 import ../rules/shape { Shape }
 import ./sketch
 import ./toolbox { Part, Setting }

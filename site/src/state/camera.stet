@@ -1,5 +1,6 @@
 // Where the timeline is looking.
 import extra/gestures { Motion }
+import ../rules/commands { CommandNumber }
 import ../timeline/axis { Axis }
 import ../timeline/scene
 import ../timeline/viewport { Viewport }
@@ -25,8 +26,8 @@ var window: Viewport? = none
 // Where a glide will end, so that two quick presses of a button go twice as far.
 var destination: Viewport? = none
 
-pub live line = Axis(study.all_commands, @is_folded)
-pub live depths = scene.depths(study.all_commands)
+pub live line = Axis(study.all_commands.list, @is_folded)
+pub live depths = scene.depths(study.all_commands.list)
 live whole = Viewport(0, @line.length, @line.length)
 pub live shown = @window else @whole
 live aim = @destination else @shown
@@ -42,15 +43,15 @@ pub fn follow(motion: Motion) {
 pub fn zoom(scale: F64, fraction: F64) { glide(@aim.zoomed(scale, fraction)) }
 
 // Keeps the command where it is if it's on screen, and otherwise zooms about the middle.
-pub fn zoom_about(command: Size?, scale: F64) {
+pub fn zoom_about(command: CommandNumber?, scale: F64) {
   fraction =
     command.map(at => @aim.fraction_at((@line.slots[at].start + @line.slots[at].end) / 2)) else 0.5
   zoom(scale, if 0.0 <= fraction <= 1.0 { fraction } else { 0.5 })
 }
 
-pub fn command_under(x: F64) -> Size { @line.command_at(@shown.place_at(x / @width)) }
+pub fn command_under(x: F64) -> CommandNumber { @line.command_at(@shown.place_at(x / @width)) }
 
-pub fn keep_in_view(command: Size) {
+pub fn keep_in_view(command: CommandNumber) {
   slot = @line.slots[command]
   if slot.end <= @aim.start or slot.start >= @aim.end() {
     jump(Viewport(slot.start - @aim.span / 5, @aim.span, @line.length))
@@ -58,13 +59,13 @@ pub fn keep_in_view(command: Size) {
 }
 
 // Frames the commands from `first` to `last`, with some room on each side.
-pub fn show(first: Size, last: Size) {
+pub fn show(first: CommandNumber, last: CommandNumber) {
   tight = around(first, last)
   glide(tight.centered(tight.middle(), tight.span * 5 / 4))
 }
 
 // Zooms to the command that's given, or else to the one in the middle.
-pub fn zoom_to(level: Level, command: Size?) {
+pub fn zoom_to(level: Level, command: CommandNumber?) {
   slot = @line.slots[command else @line.command_at(@aim.middle())]
   middle = (slot.start + slot.end) / 2
   glide(match level {
@@ -80,11 +81,12 @@ fn close_span() -> Int { (@width / 3.0).to_int_clamped(1, 3600) * 1000 }
 
 fn day_around(time: Int) -> Viewport {
   midnight = (time + study.clock_offset).floor_div(day) * day - study.clock_offset
-  first = @line.slots.partition_point(slot => slot.until < midnight)
-  around(first, @line.slots.partition_point(slot => slot.until < midnight + day) - 1)
+  first = @line.slots.items.partition_point(slot => slot.until < midnight)
+  end = @line.slots.items.partition_point(slot => slot.until < midnight + day)
+  around(CommandNumber(first), CommandNumber(end - 1))
 }
 
-fn around(first: Size, last: Size) -> Viewport {
+fn around(first: CommandNumber, last: CommandNumber) -> Viewport {
   start = @line.slots[first].start
   Viewport(start, @line.slots[last].end - start, @line.length)
 }

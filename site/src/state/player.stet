@@ -1,4 +1,6 @@
 // The command that's selected, which is also where the replay has reached.
+import ../rules/commands { CommandNumber }
+import ../rules/log { RowPosition }
 import ./camera
 import ./study
 
@@ -8,20 +10,22 @@ pub table Speed | label: Str | commands_per_second: F64 {
   fast          | "Fast"     | 400.0
 }
 
+const first = CommandNumber(0)
+
 // With none selected, the page shows the final design.
-pub var cursor: Size? = none
-var picked_row: Size? = none
+pub var cursor: CommandNumber? = none
+var picked_row: RowPosition? = none
 pub var is_playing = false
 var chosen_speed: Speed? = none
 
-pub live last = study.all_commands.size - 1
+pub live last = study.all_commands.last()
 
 // A short log would be over in a blink at any speed but the slowest.
-pub live speed: Speed = @chosen_speed else if @last < 100 { :slow } else { :brisk }
+pub live speed: Speed = @chosen_speed else if @last.shown() <= 100 { :slow } else { :brisk }
 
 // The row that's followed to its fate. A command of one row needs no picking.
-pub live row: Size? = if @cursor is some(number) and study.all_commands[number].size() == 1 {
-  study.all_commands[number].start_row
+pub live row: RowPosition? = if @cursor is some(number) and study.command(number).size() == 1 {
+  study.command(number).start_row
 } else {
   @picked_row
 }
@@ -31,21 +35,20 @@ pub live objects: Set<Text> = if @picked_row is some(position)
     and study.all_steps[position].verdict is not none {
   Set.of([study.all_steps[position].row.object])
 } else if @cursor is some(number) {
-  command = study.all_commands[study.all_commands[number].target else number]
-  Set.of(study.all_steps[command.start_row..command.end_row].map(step => step.row.object))
+  Set.of(study.all_commands.acted_on(number).steps(study.all_steps).map(step => step.row.object))
 } else {
   Set()
 }
 
 pub fn set_speed(to: Speed) { @chosen_speed = to }
 
-pub fn select(number: Size) {
+pub fn select(number: CommandNumber) {
   @is_playing = false
   move_to(number)
 }
 
-pub fn select_row(position: Size) {
-  select(study.numbers[position])
+pub fn select_row(position: RowPosition) {
+  select(study.command_with(position))
   @picked_row = position
 }
 
@@ -56,15 +59,15 @@ pub fn clear() {
 }
 
 pub fn go_back() {
-  select(if @cursor is some(at) { max(at - 1, 0) } else { @last })
+  select(if @cursor is some(at) { study.all_commands.moved(at, -1) } else { @last })
 }
 
 pub fn go_forward() {
-  select(if @cursor is some(at) { min(at + 1, @last) } else { 0 })
+  select(if @cursor is some(at) { study.all_commands.moved(at, 1) } else { first })
 }
 
 pub fn toggle() {
-  if not @is_playing and (@cursor else @last) == @last { select(0) }
+  if not @is_playing and (@cursor else @last) == @last { select(first) }
   @is_playing = not @is_playing
 }
 
@@ -81,13 +84,13 @@ task play {
     last_frame = now
     count = due.floor().to_int_clamped(0, 1000)
     due -= F64(count)
-    if count > 0 { move_to(min((@cursor else 0) + count, @last)) }
+    if count > 0 { move_to(study.all_commands.moved(@cursor else first, count)) }
   }
 
   @is_playing = false
 }
 
-fn move_to(number: Size) {
+fn move_to(number: CommandNumber) {
   @cursor = number
   @picked_row = none
   camera.keep_in_view(number)

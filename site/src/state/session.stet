@@ -6,9 +6,9 @@ import ./player
 import ./spotlight
 import ./study
 
-pub fn choose_log(position: Size) {
+pub fn choose_log(index: Size) {
   start_afresh()
-  study.choose(position)
+  study.choose(index)
 }
 
 pub fn add_log(take opened: Recording) -> Bool {
@@ -23,9 +23,10 @@ pub fn close_log() {
 
 // Selects the last attempt, so that the plan has the ghosts of all those before it.
 pub fn show_struggle(struggle: Struggle) {
+  last = study.command_with(struggle.last_row())
   spotlight.pick_struggle(struggle)
-  camera.show(study.numbers[struggle.first_row()], study.numbers[struggle.last_row()])
-  player.select(study.numbers[struggle.last_row()])
+  camera.show(study.command_with(struggle.first_row()), last)
+  player.select(last)
   Window.scroll_into_view("timeline")
 }
 

@@ -1,4 +1,5 @@
 // What the timeline picks out, while it dims the rest.
+import ../rules/commands { ByCommand, CommandNumber }
 import ../rules/struggles { Struggle }
 import ../words
 import ./study
@@ -15,22 +16,25 @@ pub live title: Text? = if @struggle is some(picked) {
 }
 
 // Which commands are lit, or none if nothing is picked out.
-pub live lit: List<Bool>? = if @struggle is some(picked) {
-  marks_of(picked.attempts.map(attempt => study.numbers[attempt]), study.all_commands.size)
+pub live lit: ByCommand<Bool>? = if @struggle is some(picked) {
+  tries_of(picked)
 } else if @tool is some(name) {
-  study.all_commands.map(command => study.all_steps[command.start_row].row.tool == name)
+  ByCommand<Bool>.filled_by(
+    study.all_commands.list,
+    command => command.first_step(study.all_steps).row.tool == name,
+  )
 } else {
   none
 }
 
-fn marks_of(numbers: [Size], count: Size) -> List<Bool> {
-  var marks = List.filled(count, false)
-  for number in numbers { marks[number] = true }
+fn tries_of(picked: Struggle) -> ByCommand<Bool> {
+  var marks = ByCommand<Bool>.filled(study.all_commands.list, false)
+  for lead in picked.attempts { marks[study.command_with(lead)] = true }
 
   marks
 }
 
-pub fn is_dimmed(number: Size) -> Bool { @lit is some(marks) and not marks[number] }
+pub fn is_dimmed(number: CommandNumber) -> Bool { @lit is some(marks) and not marks[number] }
 
 pub fn toggle_tool(name: Str) {
   @tool = if @tool == name { none } else { name }

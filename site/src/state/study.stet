@@ -1,7 +1,8 @@
 // The logs that are open, and all that's worked out from the one that's showing.
-import ../rules/commands
-import ../rules/ranking
 import ../reading/recording { Recording }
+import ../rules/commands { Command, CommandNumber }
+import ../rules/log { Instant, RowPosition }
+import ../rules/ranking
 import ../rules/steps
 import ../rules/struggles
 import ../rules/totals
@@ -18,7 +19,6 @@ pub live clock_offset = @current.utc_offset * 60_000
 live idle_limit = Int(@idle_minutes) * 60_000
 pub live all_steps = steps.of(@current.log, @idle_limit)
 pub live all_commands = commands.of(@all_steps)
-pub live numbers = commands.numbers(@all_steps)
 pub live all_struggles = struggles.find(@all_steps)
 pub live sums = totals.of(@all_steps)
 
@@ -28,19 +28,31 @@ pub fn rank_across_logs() -> List<ranking.Score> {
   ranking.rank(@recordings.flat_map(each => steps.of(each.log, limit)))
 }
 
-pub fn when(position: Size) -> Text {
-  local = @all_steps[position].row.at + @clock_offset
+pub fn command(number: CommandNumber) -> Command { @all_commands.list[number] }
+
+pub fn command_with(row: RowPosition) -> CommandNumber { @all_commands.number_by_row[row] }
+
+// How many actions a command made, took back or restored.
+pub fn action_count(number: CommandNumber) -> Int { @all_commands.acted_on(number).size() }
+
+pub fn title(number: CommandNumber) -> Text {
+  words.command(command(number).first_step(@all_steps).row, action_count(number))
+}
+
+// Writes a time as it was on the architect's clock.
+pub fn when(at: Instant) -> Text {
+  local = at + @clock_offset
   "{words.day(local)}, {words.second(local)}"
 }
 
-pub fn choose(position: Size) { @chosen = position }
+pub fn choose(index: Size) { @chosen = index }
 
 // The first real log replaces the samples. Returns false, and just shows it, if it's already open.
 pub fn add(take opened: Recording) -> Bool {
   if @has_samples { @recordings.clear() }
   @has_samples = false
-  if @recordings.find_where(other => other.log == opened.log) is some(position) {
-    @chosen = position
+  if @recordings.find_where(other => other.log == opened.log) is some(index) {
+    @chosen = index
     return false
   }
 

@@ -1,6 +1,6 @@
 // Lays the commands end to end. A place on the axis is counted in milliseconds, but it isn't a
 // time, since an idle gap may be folded and the quickest commands are widened to be seen.
-import ../rules/commands { Command }
+import ../rules/commands { ByCommand, Command, CommandNumber }
 
 const narrowest_command = 3000
 
@@ -12,8 +12,8 @@ const untimed_command = 20_000
 // `until`.
 pub data Slot { gap: Int, start: Int, end: Int, since: Int, began: Int, until: Int, is_idle: Bool }
 
-pub type Axis { pub readonly slots: List<Slot>, pub readonly length: Int, is_folded: Bool }
-  claim not @slots.is_empty() and are_end_to_end(@slots, @length)
+pub type Axis { pub readonly slots: ByCommand<Slot>, pub readonly length: Int, is_folded: Bool }
+  claim not @slots.is_empty() and are_end_to_end(@slots.items, @length)
 
 // The slots fill the axis in order, and each command has at least three seconds of it.
 spec fn are_end_to_end(slots: [Slot], length: Int) -> Bool {
@@ -26,10 +26,10 @@ spec fn are_end_to_end(slots: [Slot], length: Int) -> Bool {
 
 pub fn Axis.new(commands: [Command], is_folded: Bool) -> Axis {
   require not commands.is_empty()
-  claim result.slots.size == commands.size
+  claim result.slots.items.size == commands.size
 
   // The time between commands is left empty at its full length, and the mark begins after it.
-  claim every i, slot in result.slots {
+  claim every i, slot in result.slots.items {
     command = commands[i]
     slot.began == command.at - command.work
       and (command.idle > 0 or slot.start - slot.gap == command.between)
@@ -58,15 +58,15 @@ pub fn Axis.new(commands: [Command], is_folded: Bool) -> Axis {
     length = end
   }
 
-  Axis { slots, length, is_folded }
+  Axis { slots: ByCommand<Slot> { items: slots }, length, is_folded }
 }
 
 // Returns the command at this place, or the one that follows the gap there.
-pub fn Axis.command_at(self, place: Int) -> Size {
-  claim result < @slots.size
+pub fn Axis.command_at(self, place: Int) -> CommandNumber {
+  claim Int(result) < @slots.items.size
   claim if 0 <= place < @length { @slots[result].gap <= place < @slots[result].end }
 
-  min(@slots.partition_point(slot => slot.end <= place), @slots.size - 1)
+  CommandNumber(min(@slots.items.partition_point(slot => slot.end <= place), @slots.items.size - 1))
 }
 
 // Returns the place itself, unless it's in a fold, and then where that ends.
@@ -86,7 +86,7 @@ pub fn Axis.time_at(self, place: Int) -> Int {
 
 // Returns none for a time after the last command.
 pub fn Axis.place_of(self, time: Int) -> Int? {
-  slot = try @slots.get(@slots.partition_point(other => other.until < time))
+  slot = try @slots.items.get(@slots.items.partition_point(other => other.until < time))
   if time <= slot.since { return slot.gap }
   if time <= slot.began {
     slot.gap + rescale(time - slot.since, slot.began - slot.since, slot.start - slot.gap)

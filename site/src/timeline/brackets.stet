@@ -1,4 +1,5 @@
 // Places a bracket over each struggle.
+import ../rules/commands { Commands }
 import ../rules/struggles { Struggle }
 import ./frame { Frame }
 
@@ -9,12 +10,12 @@ const top = 40.0
 pub data Bracket { key struggle: Size, x: F64, y: F64, width: F64 }
 
 // There are two lanes, for struggles that overlap. A third at the same time gets no bracket.
-// `numbers` has each row's command.
-pub fn place(frame: Frame, struggles: [Struggle], numbers: [Size]) -> List<Bracket> {
+pub fn place(frame: Frame, struggles: [Struggle], commands: Commands) -> List<Bracket> {
   var placed = List<Bracket>()
   var lane_ends = [-10.0, -10.0]
   for i, struggle in struggles {
-    (first, last) = (numbers[struggle.first_row()], numbers[struggle.last_row()])
+    first = commands.number_by_row[struggle.first_row()]
+    last = commands.number_by_row[struggle.last_row()]
     if last < frame.first() or first > frame.last() { continue }
     x = frame.x(frame.axis.slots[first].start)
     width = max(frame.x(frame.axis.slots[last].end) - x - 1.0, 2.0)

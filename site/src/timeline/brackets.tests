@@ -5,12 +5,13 @@ import ./viewport { Viewport }
 // The first command lies at 0 to 20 seconds, and each of the other ten takes ten. A second is a
 // pixel.
 fn placed(runs: [List<Size>], from_second: Int = 0, seconds: Int = 120) -> List<Bracket> {
-  axis = Axis(commands_of(script("A, B, C, D, E, F, G, H, I, J", seconds_apart: 10)), true)
+  all = commands_of(script("A, B, C, D, E, F, G, H, I, J", seconds_apart: 10))
+  axis = Axis(all.list, true)
   viewport = Viewport(from_second * 1000, seconds * 1000, axis.length)
   place(
     Frame { axis, viewport, width: F64(seconds) },
     runs.map(attempts => Struggle { attempts }),
-    List.filled_by(11, row => row),
+    all,
   )
 }
 

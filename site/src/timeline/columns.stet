@@ -1,6 +1,6 @@
 // From far away, commands are too thin to see, so the timeline shows a column for each few pixels.
 import ../rules/fates { Fate }
-import ../rules/commands { Command }
+import ../rules/commands { ByCommand, Commands }
 import ../rules/totals { Tally }
 import ./frame { Frame }
 import ./scene
@@ -17,9 +17,9 @@ pub data Band { key fate: Fate, y: F64, height: F64 }
 // With `only`, they hold just the commands that it marks.
 pub fn gather(
   frame: Frame,
-  commands: [Command],
-  depths: [Int],
-  only: [Bool]? = none,
+  commands: Commands,
+  depths: ByCommand<Int>,
+  only: read ByCommand<Bool>? = none,
 ) -> List<Column> {
   span = frame.reach(column_pixels)
   var columns = List<Column>()
@@ -34,7 +34,7 @@ pub fn gather(
     for number in frame.axis.command_at(from)..=frame.axis.command_at(to - 1) {
       slot = frame.axis.slots[number]
       (left, right) = (max(slot.start, from) - slot.start, min(slot.end, to) - slot.start)
-      (actions, count) = (commands[number].actions, commands[number].actions.total())
+      (actions, count) = (commands.list[number].actions, commands.list[number].actions.total())
       if right <= left or count == 0 or (only is some(marks) and not marks[number]) { continue }
 
       // Rounding each edge leaves a fate the same length, wherever the columns divide it.

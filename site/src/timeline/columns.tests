@@ -9,7 +9,7 @@ test "a branch of a branch hangs from where it forked" {
     create(0, "A"), create(1, "B"), create(2, "C"), undo(3), create(4, "D"), undo(5), undo(6),
     create(7, "E"), undo(8), redo(9),
   ])
-  expect scene.depths(all) == [0, 1, 2, 2, 2, 2, 1, 0, 0, 0]
+  expect scene.depths(all.list).items == [0, 1, 2, 2, 2, 2, 1, 0, 0, 0]
 }
 
 test "a command that straddles two columns is shared between them" {
@@ -18,11 +18,11 @@ test "a command that straddles two columns is shared between them" {
     create(0, "A"), modify(30, "B", "x"), modify(40, "B", "x"), create(50, "C"), undo(55),
     delete(60, "A"),
   ])
-  axis = Axis(all, true)
+  axis = Axis(all.list, true)
   found = gather(
     Frame { axis, viewport: Viewport(0, 80_000, 80_000), width: 12.0 },
     all,
-    scene.depths(all),
+    scene.depths(all.list),
   )
   expect found.map(column => column.depth) == [0, 1]
   expect found[0].filled == Tally { deleted: 20_000, overwritten: 20_000 }
@@ -34,9 +34,9 @@ test "a command that straddles two columns is shared between them" {
 
 test "the columns leave the time between commands empty" {
   all = commands_of([create(0, "A"), lasting(create(100, "B"), 10)])
-  axis = Axis(all, true)
+  axis = Axis(all.list, true)
   frame = Frame { axis, viewport: Viewport(0, 120_000, 120_000), width: 18.0 }
-  expect gather(frame, all, scene.depths(all)).map(column => column.filled.total())
+  expect gather(frame, all, scene.depths(all.list)).map(column => column.filled.total())
     == [20_000, 0, 10_000]
 }
 
@@ -46,13 +46,14 @@ test "at any width, the columns hold each fate's whole length, and none of it tw
   extra_pixels: u8,
 ) {
   all = commands_of(each(rows_of(moves), batched(moves)))
-  axis = Axis(all, is_folded)
+  axis = Axis(all.list, is_folded)
   viewport = Viewport(0, axis.length, axis.length)
-  found = gather(Frame { axis, viewport, width: 100.0 + F64(extra_pixels) }, all, scene.depths(all))
+  found =
+    gather(Frame { axis, viewport, width: 100.0 + F64(extra_pixels) }, all, scene.depths(all.list))
   for fate in Fate.all {
-    lengths = List.filled_by(all.size, i => if all[i].actions.of(fate) > 0 {
-      (axis.slots[i].end - axis.slots[i].start) * all[i].actions.of(fate)
-        / (all[i].end_row - all[i].start_row)
+    lengths = List.filled_by(all.list.size, i => if all.list[i].actions.of(fate) > 0 {
+      (axis.slots.items[i].end - axis.slots.items[i].start) * all.list[i].actions.of(fate)
+        / (all.list[i].end_row - all.list[i].start_row)
     } else {
       0
     })
@@ -63,5 +64,5 @@ test "at any width, the columns hold each fate's whole length, and none of it tw
 
 test "an undone command hangs one level down, however many rows it has" {
   all = commands_of(script("Array [A 1 to A 5], Array [B 1 to B 3], undo, undo, Array [C 1, C 2]"))
-  expect scene.depths(all) == [0, 1, 2, 2, 1, 0]
+  expect scene.depths(all.list).items == [0, 1, 2, 2, 1, 0]
 }

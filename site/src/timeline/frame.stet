@@ -1,3 +1,4 @@
+import ../rules/commands { CommandNumber }
 import ./axis { Axis }
 import ./viewport { Viewport }
 
@@ -15,6 +16,8 @@ pub fn Frame.reach(self, pixels: F64) -> Int {
   (F64(@viewport.span) * pixels / @width).to_int_clamped(1, @viewport.length)
 }
 
-pub fn Frame.first(self) -> Size { @axis.command_at(@viewport.start) }
+pub fn Frame.first(self) -> CommandNumber { @axis.command_at(@viewport.start) }
 
-pub fn Frame.last(self) -> Size { @axis.command_at(@viewport.end() - 1) }
+pub fn Frame.last(self) -> CommandNumber { @axis.command_at(@viewport.end() - 1) }
+
+pub fn Frame.command_count(self) -> Int { Int(@last()) - Int(@first()) + 1 }

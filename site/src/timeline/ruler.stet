@@ -67,7 +67,8 @@ pub fn days(frame: Frame, offset: Int) -> List<Mark> {
 
 pub fn gaps(frame: Frame) -> List<Mark> {
   var marks = List<Mark>()
-  for slot in frame.axis.slots[frame.first()..frame.last() + 1] {
+  for number in frame.first()..=frame.last() {
+    slot = frame.axis.slots[number]
     if not slot.is_idle { continue }
     width = frame.x(slot.start) - frame.x(slot.gap)
     if width < 1.0 { continue }

@@ -5,7 +5,9 @@ import ./viewport { Viewport }
 // These have two minutes of work on a Thursday, and two more on the Saturday.
 fn two_sittings(is_folded: Bool) -> Axis {
   Axis(
-    commands_of([create(30, "A"), create(150, "B"), create(172_830, "C"), create(172_950, "D")]),
+    commands_of([
+      create(30, "A"), create(150, "B"), create(172_830, "C"), create(172_950, "D"),
+    ]).list,
     is_folded,
   )
 }
@@ -31,7 +33,7 @@ test "a folded axis skips the times and the days in its gaps" {
 test "the time between commands has ticks, and isn't marked as idle" {
   // The axis has 20 + 170 + 10 seconds, a fold of 30, and 60 more, at two pixels each.
   all = commands_of([create(0, "A"), lasting(create(180, "B"), 10), lasting(create(3840, "C"), 60)])
-  axis = Axis(all, true)
+  axis = Axis(all.list, true)
   frame = whole(axis, 580.0)
   expect described(ticks(frame, 0))
     == ["00:00 at 0", "00:01 at 160", "00:02 at 280", "01:03 at 460"]
@@ -50,7 +52,7 @@ test "labels are on the architect's clock" {
 }
 
 test "ticks never crowd each other" (moves: List<Move>, is_folded: Bool) {
-  axis = Axis(commands_of(each(rows_of(moves), timed(moves))), is_folded)
+  axis = Axis(commands_of(each(rows_of(moves), timed(moves))).list, is_folded)
   marks = ticks(whole(axis, 900.0), 0)
   for i in 1..marks.size { expect marks[i].x - marks[i - 1].x > 50.0 }
 }
@@ -61,7 +63,7 @@ test "every time has room before the next day's line and the edge" (
   is_folded: Bool,
   hours_ahead: u8,
 ) {
-  axis = Axis(commands_of(rows_of(moves)), is_folded)
+  axis = Axis(commands_of(rows_of(moves)).list, is_folded)
   offset = Int(hours_ahead) * 3_600_000
   for width in 300..340 {
     frame = whole(axis, F64(width))

@@ -1,6 +1,6 @@
 // Places the commands in the picture. Those that stayed in force form the trunk, and each
 // abandoned branch hangs below it, a level deeper for every command.
-import ../rules/commands { Command }
+import ../rules/commands { ByCommand, Command, CommandNumber, Commands }
 import ./frame { Frame }
 
 pub const height = 340.0
@@ -12,14 +12,14 @@ const branch_height = 22.0
 const pixels_per_command = 7.0
 
 pub fn shows_commands(frame: Frame) -> Bool {
-  F64(frame.last() - frame.first() + 1) * pixels_per_command <= frame.width
+  F64(frame.command_count()) * pixels_per_command <= frame.width
 }
 
 // A command hangs below the trunk only if it was undone, and then a level below its parent.
 spec fn hangs_right(commands: [Command], depths: [Int]) -> Bool {
   depths.size <= commands.size and every i, depth in depths {
     if commands[i].actions.undone > 0 {
-      above = if commands[i].parent is some(parent) { depths.get(parent) } else { some(0) }
+      above = if commands[i].parent is some(parent) { depths.get(Int(parent)) } else { some(0) }
       depth >= 1 and above == depth - 1
     } else {
       depth == 0 or (depth > 0 and commands[i].target is not none)
@@ -28,10 +28,10 @@ spec fn hangs_right(commands: [Command], depths: [Int]) -> Bool {
 }
 
 // How far each command hangs below the trunk. An undo or a redo is level with its target.
-pub fn depths(commands: [Command]) -> List<Int> {
-  claim result.size == commands.size and hangs_right(commands, result)
+pub fn depths(commands: [Command]) -> ByCommand<Int> {
+  claim result.items.size == commands.size and hangs_right(commands, result.items)
 
-  var found = List<Int>()
+  var found = ByCommand<Int>.new()
   for command in commands {
     depth = if command.is_undone() {
       1 + if command.parent is some(parent) { found[parent] } else { 0 }
@@ -52,13 +52,18 @@ pub fn level_top(depth: Int) -> F64 {
   (trunk_bottom + 14.0 + 140.0 * (1.0 - (-0.2 * F64(depth - 1)).exp())).round()
 }
 
-pub data Block { key number: Size, x: F64, y: F64, width: F64, height: F64 }
+pub data Block { key number: CommandNumber, x: F64, y: F64, width: F64, height: F64 }
 
-pub fn block(frame: Frame, commands: [Command], depths: [Int], number: Size) -> Block {
+pub fn block(
+  frame: Frame,
+  commands: Commands,
+  depths: ByCommand<Int>,
+  number: CommandNumber,
+) -> Block {
   slot = frame.axis.slots[number]
   (top, tall) = if depths[number] > 0 {
     (level_top(depths[number]), branch_height)
-  } else if commands[number].actions.total() == 0 {
+  } else if commands.list[number].actions.total() == 0 {
     (trunk_bottom - branch_height - 2.0, branch_height)
   } else {
     (trunk_top, trunk_bottom - trunk_top)
@@ -69,11 +74,16 @@ pub fn block(frame: Frame, commands: [Command], depths: [Int], number: Size) -> 
 }
 
 // Returns the path that hangs an undone command from the one before it, or else from the trunk.
-pub fn stem(frame: Frame, commands: [Command], depths: [Int], number: Size) -> Text? {
-  if not commands[number].is_undone() { return none }
+pub fn stem(
+  frame: Frame,
+  commands: Commands,
+  depths: ByCommand<Int>,
+  number: CommandNumber,
+) -> Text? {
+  if not commands.list[number].is_undone() { return none }
   child = block(frame, commands, depths, number)
   x = child.x + min(child.width / 2.0, 12.0)
-  if commands[number].parent is some(above) and depths[above] > 0 {
+  if commands.list[number].parent is some(above) and depths[above] > 0 {
     parent = block(frame, commands, depths, above)
     (from, y) = (parent.x + parent.width, parent.y + 6.0)
     return "M{from} {y} H{max(from, x - 8.0)} Q{x} {y} {x} {y + 8.0} V{child.y}"

@@ -1,5 +1,5 @@
 // Draws the timeline, at one unit to a pixel.
-import ../rules/commands { Command }
+import ../rules/commands { ByCommand, CommandNumber }
 import ../rules/log { Row }
 import ../state/camera
 import ../state/player
@@ -64,7 +64,7 @@ view Ruler(seen: Frame) {
 }
 
 view Brackets(seen: Frame) {
-  for bracket in brackets.place(seen, study.all_struggles, study.numbers) {
+  for bracket in brackets.place(seen, study.all_struggles, study.all_commands) {
     struggle = study.all_struggles[bracket.struggle]
     label = "{struggle.attempts.size} tries · {words.goal(struggle, study.all_steps)}"
     <g
@@ -87,7 +87,7 @@ view Brackets(seen: Frame) {
   }
 }
 
-view Columns(seen: Frame, only: [Bool]? = none) {
+view Columns(seen: Frame, only: read ByCommand<Bool>? = none) {
   for i, column in columns.gather(seen, study.all_commands, camera.depths, only: only) key i {
     <g class="column" transform="translate({column.x})">
       for band in column.bands() {
@@ -109,17 +109,15 @@ view Commands(seen: Frame) {
     }
   }
   for number in seen.first()..=seen.last() {
-    <CommandBlock
-      command={study.all_commands[number]}
-      block={scene.block(seen, study.all_commands, camera.depths, number)}
-    />
+    <CommandBlock block={scene.block(seen, study.all_commands, camera.depths, number)}/>
   }
 }
 
 // A command whose rows met several fates has a band for each.
-view CommandBlock(command: Command, block: Block) {
-  step = study.all_steps[command.start_row]
-  count = words.action_count(command, study.all_steps)
+view CommandBlock(block: Block) {
+  command = study.command(block.number)
+  step = command.first_step(study.all_steps)
+  count = study.action_count(block.number)
   bands = columns.stack(command.actions, command.size(), block.height)
   fate = if bands.last() is some(top) { some(top.fate) } else { step.fate() }
   is_banded = bands.size > 1
@@ -128,8 +126,8 @@ view CommandBlock(command: Command, block: Block) {
   <g
     class="command {words.fate_class(fate)}"
     class.dimmed={spotlight.is_dimmed(block.number)}
-    data-number={block.number + 1}
-    data-tip={words.command(command, study.all_steps)}
+    data-number={block.number.shown()}
+    data-tip={study.title(block.number)}
     transform="translate({block.x} {block.y})"
   >
     <g class.banded={is_banded}>
@@ -191,22 +189,20 @@ fn labels(first: Row, count: Int, block: Block) -> List<Text> {
 }
 
 // The command that ended the picked row or, with none picked, all the rows that were lost.
-fn ended_by(number: Size) -> Size? {
-  command = study.all_commands[number]
-  (start, end) = if player.row is some(row) {
-    (row, row + 1)
+fn ended_by(number: CommandNumber) -> CommandNumber? {
+  steps = if player.row is some(row) {
+    study.all_steps[row..row + 1]
   } else {
-    (command.start_row, command.end_row)
+    study.command(number).steps(study.all_steps)
   }
 
-  enders =
-    study.all_steps[start..end].filter_map(step => step.ended_by()).map(row => study.numbers[row])
+  enders = steps.filter_map(step => step.ended_by()).map(row => study.command_with(row))
   ender = try enders.first()
   if ender != number and enders.all(other => other == ender) { ender } else { none }
 }
 
 // Marks the selected command, and runs a thread from it to the command that ended it.
-view Cursor(seen: Frame, number: Size) {
+view Cursor(seen: Frame, number: CommandNumber) {
   live ender = ended_by(number)
 
   block = scene.block(seen, study.all_commands, camera.depths, number)

@@ -1,8 +1,9 @@
 // Describes the selected command, and follows it to its fate.
 import icons { Icon }
 import extra/tree_view
-import ../rules/commands { Command }
+import ../rules/commands { Command, CommandNumber }
 import ../rules/fates { Fate }
+import ../rules/log { RowPosition }
 import ../rules/story
 import ../state/player
 import ../state/study
@@ -11,7 +12,7 @@ import ../words
 pub view Inspector() {
   <div class="inspector" tabindex="-1" aria-live={if player.is_playing { "off" } else { "polite" }}>
     if player.cursor is some(number) {
-      command = study.all_commands[number]
+      command = study.command(number)
       <Details number={number} command={command}/>
       <button
         class="ghost small icon"
@@ -30,11 +31,11 @@ pub view Inspector() {
   </div>
 }
 
-view Details(number: Size, command: Command) {
-  verb = study.all_steps[command.start_row].row.verb
+view Details(number: CommandNumber, command: Command) {
+  verb = command.first_step(study.all_steps).row.verb
 
   <div class="details">
-    <h3>{words.command(command, study.all_steps)}</h3>
+    <h3>{study.title(number)}</h3>
     <p class="facts">{facts(number).join(" · ")}</p>
     <p class="story">
       if command.size() > 1 {
@@ -51,7 +52,7 @@ view Details(number: Size, command: Command) {
         <Story position={command.start_row}/>
       } else if command.target is some(target) {
         done = if verb == :undo { "Took back" } else { "Restored" }
-        taken = words.command(study.all_commands[target], study.all_steps)
+        taken = study.title(target)
         <button class="link" on.click={player.select(target)}>"{done}: {taken}"</button>
       } else {
         <span>"The log has nothing for it to {verb.name}."</span>
@@ -62,20 +63,18 @@ view Details(number: Size, command: Command) {
 
 // After the last row with this fate, it goes round to the first.
 fn pick_next(command: Command, fate: Fate) {
-  rows = List
-    .filled_by(command.size(), i => command.start_row + i)
-    .filter(row => study.all_steps[row].fate() == fate)
+  rows = command.rows().filter(row => study.all_steps[row].fate() == fate)
   player.select_row(rows.first_where(row => row > (player.row else -1)) else rows[0])
 }
 
 // Lists a command's rows, beside the story of the one that's picked.
 view Batch(command: Command) {
   // Typing goes by a row's label, so that's its object's name.
-  live items = List.filled_by(command.size(), i => {
-    tree_view.Item { id: "{i}", label: study.all_steps[command.start_row + i].row.object }
+  live items = command.rows().map(position => {
+    tree_view.Item { id: "{position}", label: study.all_steps[position].row.object }
   })
 
-  live picked = player.row.map(position => "{position - command.start_row}")
+  live picked = player.row.map(position => "{position}")
 
   <div class="batch">
     <tree_view.Tree
@@ -84,10 +83,10 @@ view Batch(command: Command) {
       selected={@picked}
       class="rows"
       aria-live="off"
-      on.select={player.select_row(command.start_row + index_of(value))}
+      on.select={player.select_row(position_of(value))}
     >
       view text(item) {
-        step = study.all_steps[command.start_row + index_of(item.id)]
+        step = study.all_steps[position_of(item.id)]
         <span class="action">{words.row(step.row)}</span>
         if step.fate() is some(fate) { <span class="fate fate-{fate.name}">{fate.label}</span> }
       }
@@ -107,15 +106,16 @@ view Batch(command: Command) {
   </div>
 }
 
-fn index_of(id: Str) -> Int { id.to_int() else panic("a row's id is its index") }
+fn position_of(id: Str) -> RowPosition { id.to_int() else panic("a row's id is its position") }
 
-view Story(position: Size) {
+view Story(position: RowPosition) {
   step = study.all_steps[position]
   fate = step.fate() else return
 
   <strong class="verdict fate-{fate.name}">{fate.label}</strong>
   for episode in story.of(study.all_steps, position) {
-    <Jump to={episode.position} label="{episode.turn.label} on {study.when(episode.position)}"/>
+    when = study.when(study.all_steps[episode.position].row.at)
+    <Jump to={episode.position} label="{episode.turn.label} on {when}"/>
   }
   if fate == :surviving and step.row.verb == :delete {
     <span>"This deletion is still in force at the end of the log."</span>
@@ -124,13 +124,13 @@ view Story(position: Size) {
   }
 }
 
-view Jump(to: Size, label: Str) {
+view Jump(to: RowPosition, label: Str) {
   <button class="link" on.click={player.select_row(to)}>{label}</button>
 }
 
-fn facts(number: Size) -> List<Text> {
-  command = study.all_commands[number]
-  time = if number == 0 {
+fn facts(number: CommandNumber) -> List<Text> {
+  command = study.command(number)
+  time = if number.shown() == 1 {
     "not timed, since it's the first"
   } else if command.idle > 0 {
     charged = if command.is_timed() { words.duration(command.work) } else { "not charged" }
@@ -139,6 +139,6 @@ fn facts(number: Size) -> List<Text> {
     words.duration(command.work)
   }
 
-  place = "{(number + 1).with_commas()} of {study.all_commands.size.with_commas()}"
-  [place, study.when(command.start_row), words.tool(study.all_steps[command.start_row].row), time]
+  place = "{number.shown().with_commas()} of {study.all_commands.list.size.with_commas()}"
+  [place, study.when(command.at), words.tool(command.first_step(study.all_steps).row), time]
 }

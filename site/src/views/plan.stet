@@ -1,5 +1,6 @@
 // The design as it stood at the selected command. Each object has the color of its final fate, so
 // work that's doomed shows as soon as it's drawn.
+import ../rules/log { RowPosition }
 import ../rules/model { Bounds, Figures }
 import ../rules/passages
 import ../rules/shape { Point, Stroke }
@@ -15,7 +16,7 @@ const most_of_a_kind = 1500
 // Chromium stops picking outlines in a drawing that's a few hundred times as large as this.
 const most_units_across = 1e6
 
-data Figure { key action: Size, is_ghost: Bool }
+data Figure { key action: RowPosition, is_ghost: Bool }
 
 // The ghosts lie beneath what stands. They're drawn from one list, so that a figure keeps its
 // element, and the focus, when it changes kind.
@@ -29,7 +30,7 @@ pub view Plan() {
   var shows_ghosts = true
   live bounds = model.bounds(study.all_steps)
   live all_passages = passages.of(study.all_steps)
-  live steps_so_far = study.all_commands[player.cursor else player.last].end_row
+  live steps_so_far = study.command(player.cursor else player.last).end_row
   live figures = model.figures(study.all_steps[..@steps_so_far], @all_passages, @bounds is not none)
   live census = model.census(study.all_steps[..@steps_so_far], @all_passages)
   live drawn = in_layers(@figures.latest(most_of_a_kind), @shows_ghosts)
@@ -37,8 +38,8 @@ pub view Plan() {
   <section class="panel plan" aria-label="Plan">
     <header>
       <h2>
-        if player.cursor is some(at) {
-          {study.when(study.all_commands[at].start_row)}
+        if player.cursor is some(number) {
+          {study.when(study.command(number).at)}
         } else {
           "The final design"
         }
@@ -135,7 +136,7 @@ view Names(figures: [Figure]) {
 }
 
 fn picked(figure: Figure) -> Bool {
-  is_lit = not spotlight.is_dimmed(study.numbers[figure.action])
+  is_lit = not spotlight.is_dimmed(study.command_with(figure.action))
   if spotlight.struggle is not none and is_lit { return true }
   player.objects.has(study.all_steps[figure.action].row.object)
 }

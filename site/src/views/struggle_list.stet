@@ -78,6 +78,8 @@ pub view StruggleList() {
 }
 
 view Goal(title: Str, struggle: Struggle) {
+  began = study.all_steps[struggle.first_row()].row.at
+
   <button
     class="plain row-link"
     aria-current={if spotlight.struggle == struggle { "true" } else { none }}
@@ -85,7 +87,7 @@ view Goal(title: Str, struggle: Struggle) {
   >
     {title}
   </button>
-  <small>"{tools_of(struggle).join(", ")} · {study.when(struggle.first_row())}"</small>
+  <small>"{tools_of(struggle).join(", ")} · {study.when(began)}"</small>
 }
 
 view Attempts(struggle: Struggle) {

@@ -103,7 +103,7 @@ view Surface() {
 
 fn struggle_under(event: PointerEvent) -> Size? {
   seen = Frame { axis: camera.line, viewport: camera.shown, width: camera.width }
-  brackets.at(brackets.place(seen, study.all_struggles, study.numbers), event.x, event.y)
+  brackets.at(brackets.place(seen, study.all_struggles, study.all_commands), event.x, event.y)
 }
 
 fn turn_wheel(event: PointerEvent) {

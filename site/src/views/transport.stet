@@ -1,5 +1,6 @@
 // The replay's controls.
 import icons { Icon }
+import ../rules/commands { CommandNumber }
 import ../state/player { Speed }
 
 pub view Transport() {
@@ -21,9 +22,9 @@ pub view Transport() {
       type="range"
       aria-label="Command number"
       min="1"
-      max={player.last + 1}
-      value={(player.cursor else player.last) + 1}
-      on.input={player.select(value - 1)}
+      max={player.last.shown()}
+      value={(player.cursor else player.last).shown()}
+      on.input={player.select(CommandNumber(value - 1))}
     />
     <select aria-label="Speed" value={player.speed} on.change={player.set_speed(value)}>
       for speed in Speed.all { <option value={speed.name}>{speed.label}</option> }
