@@ -4,10 +4,8 @@ import ./lineup { Lineup, Place, is_ahead }
 import ./log { Row, Instant }
 import ./lookout { Lookout }
 import ./names { family }
+import ./runs { patience_minutes }
 import ./traffic { News }
-
-// Someone who comes back to a thing after longer than this has changed their mind about it.
-pub const patience_minutes = 30
 
 // A run's latest attempt, and when that was made.
 pub data End { place: Place, at: Instant }

@@ -2,7 +2,7 @@
 import extra/code_view
 import widgets/dialog
 import widgets/shortcuts
-import ../rules/open_runs
+import ../rules/runs
 import ../rules/struggles
 import ../samples/samples
 import ../state/hotkeys
@@ -56,14 +56,14 @@ view Rules() {
   </p>
   <p>
     "A struggle is a run of {struggles.fewest_attempts} or more tries at one object, or at one of "
-    "its properties, each within {open_runs.patience_minutes} minutes of the last. Its cost is the "
+    "its properties, each within {runs.patience_minutes} minutes of the last. Its cost is the "
     "time of the tries that didn't survive."
   </p>
   <p>
     "A log can't say for certain which object replaces which, so this is a guess. A creation first "
     "passes over every run that has a try standing at that moment, unless that try has the "
     "creation's own name. It looks at the latest try of each other run of creations, if that was "
-    "made no more than {open_runs.patience_minutes} minutes before."
+    "made no more than {runs.patience_minutes} minutes before."
   </p>
   <ol>
     <li>"If one has the same name, the creation continues that run."</li>
