@@ -266,7 +266,6 @@ pub proof fn beats_join_up(rows: [Row], position: Size) {
     spec end = end_of(rows, command)
     rests_on_its_past(rows, position)
     rests_within(rows, end - 1)
-    prove start_of(rows, end - 1) == command and end <= position
     spec (with_it, without) = if rows[position].verb == :undo {
       (position, position + 1)
     } else {

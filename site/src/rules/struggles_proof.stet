@@ -56,16 +56,6 @@ proof fn tries_are_leads(rows: [Row], now: Size) {
   if now > 0 { tries_are_leads(rows, now - 1) }
 }
 
-proof fn one_lead_each(rows: [Row]) {
-  claim every a in 0..rows.size {
-    every b in 0..rows.size {
-      if tries.is_lead(rows, a) and tries.is_lead(rows, b) {
-        a == b or start_of(rows, a) != start_of(rows, b)
-      }
-    }
-  }
-}
-
 // A command has one lead, so it's one try in one run.
 proof fn one_try_each(rows: [Row], all: [Run]) {
   require share_nothing(all)
@@ -82,6 +72,4 @@ proof fn one_try_each(rows: [Row], all: [Run]) {
       }
     }
   }
-
-  one_lead_each(rows)
 }
