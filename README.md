@@ -1,24 +1,16 @@
 # Work That Survived
 
-A web page that replays an architect's command log, and colors each action by whether it reached the final design. It shows which tools make people try again and again.
+This web page replays an architect's command log, and colors each action by whether it reached the final design. It's for people who make architecture software and are sent such logs by volunteers. It shows them which tools make architects try again and again, and how much time that loses.
 
-It's written in Stet, whose pages are experimental, and has only been tried in Chromium. It has no server. Logs are read in the browser, and are never sent or saved.
+The page has no server. Logs are read in the browser, and are never sent or saved. It's written in Stet, whose pages are experimental, and has only been tried in Chromium.
 
-    stet run --watch    # serves it at http://127.0.0.1:8080 (needs Node 22.15 or later)
-    stet test           # runs the tests (needs Chromium), and with --scripts 10 MB logs, many widths and pictures too
-    stet prove          # proves the claims
-    stet release        # writes the site to site/dist
+## Finding the tool that loses the most time
 
-## Using it
+**1. Start the page.** Run this in the project's folder, and go to http://127.0.0.1:8080. It needs Stet, and Node 22.15 or later.
 
-The page opens on a made-up week of work on a library. "Garden studio, a primer" has just 17 commands, and shows every fate. "Colonnade, in batches" has an array that's tried three times and then partly deleted.
+    stet run --watch
 
-- **The timeline** zooms from the whole log to single commands, by its buttons, the wheel or a pinch. Struggles are bracketed above it, two at a time at most, and abandoned branches hang below it. A time label is left out if it can't be whole and clear. Time between commands is left empty, and is never folded. Pick a command to follow its fate.
-- **A command of several rows** is one mark, which looks like a pile and has its rows' fates in proportion. Picking it counts those fates and lists the rows, except while a replay runs. Pick a row from the list, or by its outline in the plan, to follow it to its fate. In the list, the arrows, Home, End or typing a name move, and Enter picks. A fate's count goes to each row that met it in turn.
-- **Replay** rebuilds the plan a command at a time, and leaves lost work as ghosts. Its caption counts objects, with outlines or without. Each creation makes one, as does an edit that brings one back, and one that was there already counts from when the log first names it.
-- **The plan** is the same wherever the model is placed, even on a survey grid. It has the latest 1,500 standing outlines and, with "Lost work" on, the latest 1,500 ghosts as well. The latest are those whose rows come last in the log, and the caption says which kind was cut short. The same goes for the names in a log with no outlines.
-- **Pick a tool or a struggle** to find it on the timeline. Its name is shown above, shortened if it doesn't fit, and its × puts it away. The ranking can cover all the open logs, and can be downloaded.
-- **Open logs,** or drop them on the page. Each is a CSV file of up to 10 MB, with its oldest command first. Its header is the first row that isn't blank, and that alone says whether cells are separated by commas, semicolons, tabs or bars.
+**2. Open a log.** Save this one as example.csv. Then press "Open logs" and choose it, or drop it on the page.
 
 ```csv
 time,action,tool,object,property,value,shape,batch,duration
@@ -31,9 +23,42 @@ time,action,tool,object,property,value,shape,batch,duration
 2027-01-04 09:02:30,create,Array,Column 2,,,,a
 ```
 
-The last five columns are optional. A batch makes one command of several rows, by rule 12. A duration is the seconds from picking up the tool to the row's time, by rule 3. A shape is strokes between semicolons, and each is `wall`, `glass`, `line`, `dashed` or `area`, followed by the x and y of its points.
+**3. Read the answer.** The summary at the top says "94% of 1 min 15 s of editing reached the final design." Below that it says "Properties lost the most: 5 s." That's because the edit of the wall's height took 4.5 seconds, and was lost when the wall was deleted. No tool is charged for 20 s of undoing and redoing, or for 16 s between commands. The plan's caption is "2 objects standing, and 1 thrown away. Only those with outlines are drawn."
 
-### Limits
+The table "Tools that lose the most time" ranks all four tools, with Properties first. Its download button gives the exact seconds:
+
+```csv
+tool,uses,lost_seconds,surviving_seconds,undone_seconds,overwritten_seconds,deleted_seconds
+Properties,1,4.5,0,0,0,4.5
+Array,1,0,45,0,0,0
+Delete,1,0,25,0,0,0
+Wall,1,0,0,0,0,0
+```
+
+Wall loses nothing, though its wall was deleted, because a log's first command isn't timed. If you open several logs, a switch such as "All 3 logs" ranks their tools together.
+
+## The rest of the page
+
+Until you open a log, the page has three made-up ones. It begins on a week of work on a library. "Garden studio, a primer" has just 17 commands, and shows every fate. "Colonnade, in batches" has an array that's tried three times and then partly deleted. "How it works" lists the keys.
+
+- **The timeline** zooms from the whole log to single commands, by its buttons, the wheel or a pinch. Struggles are bracketed above it, two at a time at most, and abandoned branches hang below it. A time label is left out if it can't be whole and clear. Time between commands is left empty, and is never folded. Pick a command to follow its fate.
+- **A command of several rows** is one mark, which looks like a pile and has its rows' fates in proportion. Picking it counts those fates and lists the rows, except while a replay runs. Pick a row from the list, or by its outline in the plan, to follow it to its fate. In the list, the arrows, Home, End or typing a name move, and Enter picks. A fate's count goes to each row that met it in turn.
+- **Replay** rebuilds the plan a command at a time, and leaves lost work as ghosts. Its caption counts objects, with outlines or without. Each creation makes one, as does an edit that brings one back, and one that was there already counts from when the log first names it.
+- **The plan** is the same wherever the model is placed, even on a survey grid. It has the latest 1,500 standing outlines and, with "Lost work" on, the latest 1,500 ghosts as well. The latest are those whose rows come last in the log, and the caption says which kind was cut short. The same goes for the names in a log with no outlines.
+- **Pick a tool or a struggle** to find it on the timeline. Its name is shown above, shortened if it doesn't fit, and its × puts it away.
+
+## Writing a log
+
+A log is a CSV file of up to 10 MB, with its oldest command first. Its header is the first row that isn't blank, and that alone says whether cells are separated by commas, semicolons, tabs or bars.
+
+The header has to name the columns `time`, `action`, `tool` and `object`. An action is `create`, `edit`, `delete`, `undo` or `redo`. These five columns are optional:
+
+- `property` and `value` say what an edit changed, and to what.
+- `shape` is the object's outline. It's strokes between semicolons, and each is `wall`, `glass`, `line`, `dashed` or `area`, followed by the x and y of its points.
+- `batch` makes one command of several rows, by rule 12.
+- `duration` is the seconds from picking up the tool to the row's time, and is used by rule 3.
+
+## Limits
 
 - A log that's opened beside a longer copy of itself is pooled twice.
 - The plan's scale takes in lost outlines too, so one far-off slip can shrink the design to a dot.
@@ -43,6 +68,8 @@ The last five columns are optional. A batch makes one command of several rows, b
 - A stray quote goes unnoticed if the commands that it swallows can't be recognized by rule 10.
 - Only 0 to 9 are digits in a name.
 - Hundreds of logs open much faster if the ranking is switched to all logs afterward.
+
+A 10 MB log opens in a few seconds, even if it's all one command or has a duration on every row. There are two known exceptions. One has thousands of runs open within one half hour that all share a try, which keeps going and coming back between new creations. Each time, all those runs are looked at again, so 3,000 runs and 3,000 returns take about 20 seconds. The other has one command that deletes thousands of objects that were each made by a command of their own, and is undone and redone thousands of times with a new creation after each. With 3,000 of each it takes about 5 seconds. In both, twice as many of each take four times as long.
 
 ## The rules
 
@@ -82,7 +109,15 @@ The last five columns are optional. A batch makes one command of several rows, b
 
 ## What's proved, and what's only tested
 
-These are proved for every log and every idle limit.
+All three rules in SPEC.md are proved, for every log and every idle limit:
+
+- Each editing action ends as exactly one of surviving, undone, overwritten or deleted with its object.
+- An action that was undone and then redone is judged by what happened afterward.
+- A gap that's over the idle limit is never charged to a tool. The command after it is charged nothing, or just its own duration if that's within the limit.
+
+So are the ranking's figures and order, and which tries make a struggle. Reading a file into rows, and showing the figures on the page, are only tested.
+
+### Proved
 
 **Commands (rule 12)**
 - Rows are one command just when rule 12 says so, and they all get the last row's time stamp. No command has two tools.
@@ -125,24 +160,71 @@ These are proved for every log and every idle limit.
 - Zooming and dragging never go past either end of the length that the page gives for the timeline.
 - An undone command hangs one level below the command that it was made on top of. Every other creation, edit and deletion stays on the trunk. Undos and redos can hang below it too, and their level is only tested.
 
-**Where the proofs stop.** They begin once a file has been read into rows, and end at the figures, before any is rounded or drawn. Working out each action's fate and time is proved to finish without a crash. The rest is proved to be right whenever it gives an answer, but not to always give one.
+### Where the proofs stop
+
+They begin once a file has been read into rows, and end at the figures, before any is rounded or drawn. Working out each action's fate and time is proved to finish without a crash. The rest is proved to be right whenever it gives an answer, but not to always give one.
 
 The proofs go by the rules as rules/editor.stet and rules/tries.stet restate them, and those could have a slip. So tests also compare the fates and the struggles with separate, simple models, on generated logs with batches and without.
 
-**Only tested**
-- Reading a file: the 10 MB limit, rules 10 and 11, the batch column and the line that's named for a second tool, how a duration is written, and the property of an edit that names none. Generated logs are read back, with zones on any of their rows, and refused with one bad line put anywhere. None loses a line to two stray quotes, in its header or below, and none is told that its header lacks a column that it has, whatever separators its rows hold.
-- Which objects the plan has, and its count of them. Both are compared with a plain editor's after each command, and the limit on each kind is tried on generated logs.
-- That moving every outline doesn't change the plan. Random plans are moved by up to 900 billion and measured on the screen, and a script compares pictures of one plan in five places, and clicks it.
-- The rest of the timeline, including that a mark is as wide as its time, its fates' proportions, the times on the ruler, and which command a click picks.
-- What a picked row says happened to it, and the downloaded CSV.
-- All that the page shows, including that it passes on the right log and idle limit, pools several logs and sorts its tables. Page tests read back the figures against answers worked out by hand. A script checks, from 390 to 1400 pixels, that both tables and a command's rows show every figure and a whole scrollbar. Another checks, from 390 to 1700, that a picked name covers nothing in a panel's header, and that its × can be pressed.
+### Only tested
+
+- **Reading a file is tested.** That covers the 10 MB limit, rules 10 and 11, the batch column and the line that's named for a second tool, how a duration is written, and the property of an edit that names none. Generated logs are read back, with zones on any of their rows, and refused with one bad line put anywhere. None loses a line to two stray quotes, in its header or below, and none is told that its header lacks a column that it has, whatever separators its rows hold.
+- **The plan's objects and their count are tested.** Both are compared with a plain editor's after each command, and the limit on each kind is tried on generated logs.
+- **The plan is tested far from the origin.** Random plans are moved by up to 900 billion and measured on the screen, and a script compares pictures of one plan in five places, and clicks it.
+- **The rest of the timeline is tested.** That includes that a mark is as wide as its time, its fates' proportions, the times on the ruler, and which command a click picks.
+- **A picked row's story and the downloaded CSV are tested.**
+- **All that the page shows is tested,** including that it passes on the right log and idle limit, pools several logs and sorts its tables. Page tests read back the figures against answers worked out by hand, and one has the example above. A script checks, from 390 to 1400 pixels, that both tables and a command's rows show every figure and a whole scrollbar. Another checks, from 390 to 1700, that a picked name covers nothing in a panel's header, and that its × can be pressed.
+- **Speed is tested.** Three scripts open logs of up to 10 MB, and none may take five times as long as a plain log of that size.
 
 That a log is never sent or saved is partly checked by the compiler. package.stet bars the page's code from requests, links, connections to other computers or tabs, sharing, cookies and the browser's storage. Only the viewer that shows the help's samples may use the clipboard, and only the ranking's panel may download a file. That doesn't cover the style sheets, or what's copied or downloaded.
 
 ## The code
 
-In site/src, rules/ has the analysis and timeline/ the layout, and neither has vars or views. In rules/, editor.stet, tries.stet and the files that end in _proof are only for the proofs, and never run. steps.stet gives each row its fate and its time, and commands.stet gathers those into the commands that the timeline shows. open_runs.stet applies rule 6, with traffic.stet to say what came and went, lineup.stet to keep the runs in order and lookout.stet to say which have a try standing. state/ has what the page remembers, views/ draws it, and samples/ simulates an architect.
+    stet test             # runs the tests, which need Chromium
+    stet test --scripts   # also runs the scripts in test/ on the built page
+    stet prove            # proves the claims
+    stet release          # writes the site to site/dist
 
-A 10 MB log opens in a few seconds, even if it's all one command or has a duration on every row. There are two known exceptions. One has thousands of runs open within one half hour that all share a try, which keeps going and coming back between new creations. Each time, all those runs are looked at again, so 3,000 runs and 3,000 returns take about 20 seconds. The other has one command that deletes thousands of objects that were each made by a command of their own, and is undone and redone thousands of times with a new creation after each. With 3,000 of each it takes about 5 seconds. In both, twice as many of each take four times as long.
+The page is in site/src, where app.stet puts it together and words.stet writes times, shares and names for people to read. A log passes through reading/, rules/ and timeline/, which have no vars or views, and then through state/ and views/. A module's tests and styles are beside it, under the same name.
 
-It uses Stet's look, data_table, tree_view, code_view, gestures, uploads, icons, dialog, toasts, tooltips and shortcuts. It leaves out extra/zoomable, which magnifies a picture both ways: the timeline zooms only in time and is laid out afresh at each scale, so it uses extra/gestures. A command's rows are in a flat tree_view and not a data_table, since that's one stop for the Tab key, and scrolls to the row that's picked.
+A *row* is one creation, edit, deletion, undo or redo, and a *step* is a row with its fate and its time. A *command* is one row or several. A row is known by a `RowPosition`, and a command by a `CommandNumber`, which is a type of its own so that the two can't be mixed up. Apart from commands.stet, the files in rules/ know a command by the row that it starts at.
+
+**reading/ turns a file into rows.**
+
+| File | What it does |
+|-|-|
+| recording.stet | It reads a whole file, or says which line is bad. |
+| separators.stet, line_ends.stet | They find where cells and lines end. |
+| header.stet, record.stet | They read the header, and one row. |
+| stamps.stet, durations.stet | They read times with their zones, and durations. |
+| stray_quotes.stet | It finds a quote that has swallowed a command. |
+
+**rules/ works out the figures.**
+
+| File | What it does |
+|-|-|
+| log.stet, shape.stet | They define a row, a log and an outline. |
+| history.stet, fates.stet, charges.stet | They replay the undo stack, judge each action, and time each command. |
+| steps.stet, commands.stet | They join each row to those answers, and gather the rows into commands. |
+| totals.stet, ranking.stet, story.stet | They add up the time, rank the tools, and tell what happened to one action. |
+| passages.stet | It says which actions made an object come or go, for the plan and for rule 6. |
+| model.stet | It works out what the plan draws and counts. |
+| struggles.stet, runs.stet | They put each try in a run, and keep the long runs as struggles. |
+| edit_runs.stet, creation_runs.stet | They say which run an edit continues, and which a creation does. |
+| open_runs.stet | It applies rule 6 without looking at every run. traffic.stet says what came and went, lineup.stet keeps the runs in order, lookout.stet says which have a try standing, and names.stet takes the number off a name. |
+| editor.stet, tries.stet | They restate the rules for the claims, and never run. |
+| The files that end in _proof | They hold lemmas, and never run either. |
+
+The restated rules and the tests' plain models have their own copies of the limits, on purpose. Keep them apart from the code that they check.
+
+**timeline/ lays the commands out.** axis.stet puts them end to end, viewport.stet says which stretch shows, and frame.stet turns that into pixels. scene.stet places the marks, columns.stet stands in for them from far away, and ruler.stet and brackets.stet add the times and the struggles.
+
+**state/ has what the page remembers.** study.stet has the open logs and all that's worked out from them, and opening.stet adds a file to those. player.stet has the picked command, spotlight.stet the picked tool or struggle, and camera.stet the zoom. session.stet makes the changes that touch several of these, and hotkeys.stet takes the keys.
+
+**views/ draws it.** masthead.stet, summary.stet, timeline.stet, plan.stet, tools.stet, struggle_list.stet and help.stet are the page's parts. The timeline's panel holds chart.stet, transport.stet and inspector.stet, and tally_bar.stet is the bar of four fates.
+
+**samples/ has the three made-up logs.** samples.stet lists them. Two are CSV files, and library.stet has architect.stet simulate the third, with toolbox.stet and sketch.stet.
+
+**The tests share three files.** rules/logs.tests writes rows, often by `script`, reading/log_files.tests writes rows as a file, and views/visits.tests opens a file on the page. Outside site/src, the scripts in test/ check what takes the built page: large logs, many widths and pictures. They drive it by support/chromium.mjs, and support/large_logs.mjs writes and judges the large ones. proofs/found/ keeps the proofs that took a long search.
+
+The page uses Stet's look, data_table, tree_view, code_view, gestures, uploads, icons, dialog, toasts, tooltips and shortcuts. It leaves out extra/zoomable, which magnifies a picture both ways: the timeline zooms only in time and is laid out afresh at each scale, so it uses extra/gestures. A command's rows are in a flat tree_view and not a data_table, since that's one stop for the Tab key, and scrolls to the row that's picked.

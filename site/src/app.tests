@@ -1,5 +1,7 @@
 import test_tabs { css, open_tab, wait }
-import ./views/visits { box_of, caption, downloaded_rows, open_log, open_primer, uncharged_time }
+import ./views/visits {
+  box_of, caption, column_of, downloaded_rows, open_log, open_primer, uncharged_time,
+}
 
 with test_tabs
 
@@ -20,6 +22,7 @@ test "README.md's example gives the figures that it says" {
     == "No tool is charged for 20 s of undoing and redoing, or for 16 s between commands. There are no idle gaps of over"
   expect caption(tab)
     == "2 objects standing, and 1 thrown away. Only those with outlines are drawn."
+  expect column_of(tab, "tools", 1) == ["Properties", "Array", "Delete", "Wall"]
   expect downloaded_rows(tab) == [
     "Properties,1,4.5,0,0,0,4.5", "Array,1,0,45,0,0,0", "Delete,1,0,25,0,0,0", "Wall,1,0,0,0,0,0",
   ]
