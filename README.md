@@ -174,7 +174,7 @@ The proofs go by the rules as rules/editor.stet and rules/tries.stet restate the
 - **The rest of the timeline is tested.** That includes that a mark is as wide as its time, its fates' proportions, the times on the ruler, and which command a click picks.
 - **A picked row's story and the downloaded CSV are tested.**
 - **All that the page shows is tested,** including that it passes on the right log and idle limit, pools several logs and sorts its tables. Page tests read back the figures against answers worked out by hand, and one has the example above. A script checks, from 390 to 1400 pixels, that both tables and a command's rows show every figure and a whole scrollbar. Another checks, from 390 to 1700, that a picked name covers nothing in a panel's header, and that its × can be pressed.
-- **Speed is tested.** Three scripts open logs of up to 10 MB, and none may take five times as long as a plain log of that size.
+- **Speed is tested.** Four scripts open logs of up to 10 MB, and none may take five times as long as a plain log of that size.
 
 That a log is never sent or saved is partly checked by the compiler. package.stet bars the page's code from requests, links, connections to other computers or tabs, sharing, cookies and the browser's storage. Only the viewer that shows the help's samples may use the clipboard, and only the ranking's panel may download a file. That doesn't cover the style sheets, or what's copied or downloaded.
 

@@ -1,5 +1,5 @@
 #!/usr/bin/env node
-// Checks logs of nearly 10 MB that have struggles. Each is large in a different way.
+// Checks logs of nearly 10 MB whose struggles are hard to find, each in a different way.
 import { checkLargeLogs, list, logOf } from "./support/large_logs.mjs";
 
 const walls = draft => list(54_000, i => `create,Wall,Wall ${draft * 54_000 + i + 1}`);
@@ -15,21 +15,11 @@ await checkLargeLogs([
     figures: { heading: "54,000 struggles" },
   },
   {
-    name: "millions of columns",
-    text: logOf(list(150_000, () => "edit,Move,A"), { more: ",".repeat(5_000_000) }),
-    figures: oneStruggle,
-  },
-  {
     name: "one struggle, with a new tool for each try",
     text: logOf(
       [...list(1500, i => `create,Wall,Wall ${i}`), ...list(270_000, i => `edit,${i},A,x`)],
       { more: ",property" },
     ),
-    figures: oneStruggle,
-  },
-  {
-    name: "a note of a million lines",
-    text: logOf(list(3, () => `edit,Text,A,"${"soon,redo\n".repeat(330_000)}"`), { more: ",value" }),
     figures: oneStruggle,
   },
   {
